@@ -1,0 +1,38 @@
+# Notes
+
+## Open questions
+The brief leaves these open. Each has the answer that the app gives today.
+
+- **How long is "a few days", and does a scene ever close?** A scene opens three days before its shooting date, and closes at the end of the day after it, which covers a night shoot. So someone who takes over a part isn't handed its past scenes. Days are Lagos days.
+- **Is a stage direction a line?** Yes. It can be tagged, and if it comes just before an actor's line, it's their cue and the speech before it isn't. A direction is nobody's own line, so a writer has to brief an actor whose part in a secret is only in a direction.
+- **What if a line is tagged after someone has read it?** They go on the secret's list, from the day that they read it, if the line still has the words that they read. If it's reworded and tagged in one save they don't, since the app can't tell a corrected typo from a new twist. The editor says so.
+- **Can a writer act?** Not on one account. Only an actor's account can be given a part.
+
+## Who may do what
+- **A visitor** can only sign in. Nobody joins without an invitation.
+- **An actor** sees their own parts and the dates of their own scenes, and opens those scenes while they're open. They never see a secret's name or its list, a draft, or who else has opened what.
+- **A writer** reads and changes every scene, secret and character, casts the parts, and sees every list. They invite and disable actors.
+- **The showrunner** is a writer who also invites writers and gives out roles.
+
+## Rules that always hold
+1. Only writers change scenes, secrets and the casting.
+2. An actor can only open a scene that they're cast in, that isn't a draft, and whose date is near.
+3. An actor always gets their own lines, and the line just before each.
+4. Every other secret line is masked, even if they already know its secret. A mask gives away nothing about the line: not its words, its length, its speaker or its secret.
+5. Whoever has opened a line that gives away a secret is on that secret's list.
+6. Nobody ever comes off a list, whatever is rewritten, recast or deleted.
+7. No actor is put on a list unless they've opened a line that gives that secret away.
+8. The record of what an actor opened is made only by that actor, and is never changed.
+9. A scene never names a character or a secret that doesn't exist, and a secret that anyone knows is never deleted.
+
+## Other rules that you'd notice
+- A scene's cast is everyone who speaks in it, and anyone who is added as being there without lines.
+- A scene's heading can't be masked. Its whole cast sees it once the scene is open.
+- An actor may play several characters, and gets the lines and cues of them all.
+- Opening a scene takes a press of a button. Following a link to it records nothing, and shows no lines.
+- If a rewrite or a recasting changes what an actor would read, they have to open the scene again, and what's new to them is marked. A change to a masked line's words goes unnoticed.
+- "Will learn" counts the scenes that aren't drafts and haven't closed, as they're cast today. It gives each person's first chance, and includes parts that nobody plays yet.
+- Writers know every secret, so they're named once and not on each list. A writer who is made an actor goes on the list of every secret that there is by then.
+- An actor who is disabled, made a writer or uninvited loses their parts.
+- No two scenes have the same episode and number, and no two characters have the same name.
+- A scene has up to 200 lines of up to 1,000 characters each.
