@@ -1,0 +1,49 @@
+import server/access_test { Customer }
+import server/scenarios { anonymous }
+import server/two_worlds
+import ./account { signed_in }
+import ./main { play }
+import ./people { invited }
+
+// This fails if an actor can see or change what's another's, or use what's only for writers. It
+// finds each export by itself, so one that's added later is tested too.
+test "each route keeps actors apart, and out of the writers' room" with scenarios {
+  set_time_limit(5m)
+  access_test.run(play, set_up_users, [:shared("/_calls/reset/*")])
+}
+
+// This plays a scene twice, changing only a secret, and fails if any route then sends an outsider
+// something different.
+test "only writers can tell what an actor's email address is" with scenarios {
+  set_time_limit(5m)
+  two_worlds.run(play, worlds => {
+    (admin, (bo, _)) = (signed_in("admin"), invited("bo"))
+    _ = worlds.secretly_either(
+      owner: admin,
+      outsiders: [bo, anonymous()],
+      () => admin.post_call(Server.people.invite("Ann", "ann@example.com", :actor)),
+      () => admin.post_call(Server.people.invite("Ann", "amy@example.com", :actor)),
+    )
+  })
+}
+
+// What a writer may use comes after `except`, so that a route that's added later is refused too.
+const only_for_showrunners = """
+  /_calls/people/* except /_calls/people/list /_calls/people/invite /_calls/people/withdraw
+  /_calls/people/set_disabled
+  """
+
+// This is called for each of two actors, on one server.
+fn set_up_users(name: Str) -> Customer {
+  ((actor, _), (signed_out, _), admin) = (invited(name), invited("old-{name}"), signed_in("admin"))
+  expect signed_out.post("/_calls/sign_out", "").status() == 204
+  ((writer, _), (leaver, leaver_id)) =
+    (invited("writer-{name}", :writer), invited("left-{name}", :writer))
+  Customer {
+    people: [actor],
+    staff: [copy admin, copy writer],
+    staff_only: ["/_calls/people/*", "/_calls/secrets/*"],
+    refused: [(signed_out, "/_calls/account/me"), (writer, only_for_showrunners)],
+    leavers: [(leaver, admin.new_call(Server.people.set_disabled(leaver_id, true)))],
+  }
+}
