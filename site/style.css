@@ -13,6 +13,8 @@
 
 h1 { font-size: 2rem }
 .me { display: flex; align-items: center; gap: .5rem; color: inherit; text-decoration: none }
+.person { display: inline-flex; align-items: center; gap: .5rem }
+.row-actions { display: flex; justify-content: end; gap: .25rem }
 .narrow-form { max-width: 28rem }
 .redaction { display: block; height: .9em; border-radius: 2px; background: currentColor }
 .redaction + .redaction { width: 62%; margin-top: .4em }

@@ -9,3 +9,30 @@ pub fn State.all_secrets(self, _writer: Staff) -> List<(Text, Secret)> { @secret
 pub fn State.put_secret(edit self, _writer: Staff, id: Str, take secret: Secret) {
   @secrets.put(id, secret)
 }
+
+// ## Characters
+
+pub fn State.all_characters(self, _writer: Staff) -> List<(Text, Character)> {
+  @characters.all().to_list()
+}
+
+pub fn State.character(self, _writer: Staff, id: Str) -> Character {
+  @characters.get(id) else fail calls.not_found("That character has been deleted.")
+}
+
+pub fn State.put_character(edit self, _writer: Staff, id: Str, take character: Character) {
+  namesake = @characters.find(it => it.name, unicode.name_key(character.name))
+  if namesake is some((other_id, _)) and other_id != id {
+    fail calls.invalid("There's already a character with that name.", field: "name")
+  }
+
+  @characters.put(id, character)
+}
+
+pub fn State.remove_character(edit self, _writer: Staff, id: Str) { @characters.remove(id) }
+
+pub fn State.take_parts_from(edit self, _writer: Staff, actor_id: Str) {
+  for id in @characters.all_with_key(it => it.actor, actor_id).keys() {
+    _ = @characters.update(id, character => { character.actor_id = none })
+  }
+}

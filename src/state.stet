@@ -3,10 +3,13 @@
 part access
 part rules
 
+import calls
+import unicode
 import server/backend { Staff }
 import server/members
 import server/saved_state
 import server/store
+import ../share/parts { CharacterName }
 import ./roles { Role }
 
 // A form shows the message that follows each `where`.
@@ -20,11 +23,23 @@ pub type SecretNotes = Text where it.char_count() <= 1_000, "Keep the notes to 1
 
 pub data Secret { title: SecretTitle, notes: SecretNotes = "" }
 
+pub data Character { name: CharacterName, actor_id: Text? }
+
+pub data CharacterIndexes { name: store.Index<Text>, actor: store.Index<Text> }
+
+pub CharacterIndexes is store.Indexes<Text, Character> {
+  fn add_keys(edit self, _id: Text, character: Character) {
+    @name.add_unique(unicode.name_key(character.name))
+    if character.actor_id is some(actor_id) { @actor.add(actor_id) }
+  }
+}
+
 // Every table but `names` is private to this module, so a query can only get its rows by asking
 // access.stet.
 pub type State {
   pub names: store.Table<Text, UserName> = store.Table(),  // by account id
   secrets: store.Table<Text, Secret> = store.Table(),
+  characters: store.Table<Text, Character, store.InMemory, CharacterIndexes> = store.Table(),
 }
 
 pub State is store.Tables

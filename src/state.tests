@@ -20,7 +20,9 @@ test "only a writer sets someone else's name" {
 }
 
 test "only writers change the story" {
-  role = each(0, writer)
+  (role, is_writer) = each((0, false), (writer, true))
   expect is_allowed("bo", role, db => db.secrets.put("new", Secret { title: "A twin" }))
-    == (role == writer)
+    == is_writer
+  ada = Character { name: "Ada", actor_id: "bo" }
+  expect is_allowed("bo", role, db => db.characters.put("ada", ada)) == is_writer
 }

@@ -63,6 +63,9 @@ view WritersNav() {
     <a href="/secrets" aria-current={if @section == "secrets" { "page" }}>
       <Icon name={icons.key_round}/>"Secrets"
     </a>
+    <a href="/cast" aria-current={if @section == "cast" { "page" }}>
+      <Icon name={icons.drama}/>"Cast"
+    </a>
     <a href="/people" aria-current={if @section == "people" { "page" }}>
       <Icon name={icons.users}/>"People"
     </a>

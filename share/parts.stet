@@ -1,0 +1,9 @@
+// Characters, with the actors who play them today.
+
+pub type CharacterName = Text
+  where not it.is_blank() and it.char_count() <= 40, "Enter a name of up to 40 characters."
+
+pub data Player { id: Text, name: Text }
+
+// `player` is none until the part is cast.
+pub data Part { key id: Text, name: CharacterName, player: Player? }

@@ -1,0 +1,88 @@
+import test_tabs { BrowserTab, css }
+import server/scenarios { TestClient }
+import ./account { signed_in }
+import ./main { play }
+import ./people { invited }
+
+with scenarios
+
+pub fn part_named(writer: TestClient, name: Str) -> Part {
+  parts = writer.send(Server.casting.list())
+  copy (parts.first_where(part => part.name == name) else panic("there's no such character"))
+}
+
+pub fn give_part(writer: TestClient, name: Str, actor_id: Text?) {
+  writer.send(Server.casting.recast(Seen.of(part_named(writer, name)), actor_id))
+}
+
+fn characters(tab: BrowserTab) -> List<Text> { tab.texts(css("td strong")) }
+
+test "a writer adds, casts, renames and deletes characters" with test_tabs {
+  play(() => {
+    (bisi_id, tab) = (invited("bisi").1, signed_in("admin").open_tab("/cast"))
+    for name in ["Mama", "Ada"] {
+      tab.click("New character")
+      tab.type("Character's name", name)
+      tab.click("Add character")
+    }
+
+    expect characters(tab) == ["Ada", "Mama"] and tab.count(css(".badge", text: "Not cast")) == 2
+
+    tab.click("Cast Ada")
+    tab.type("Actor", bisi_id)
+    tab.click("Save casting")
+    expect tab.texts(css("td .person > :last-child")) == ["bisi"]
+
+    tab.click("More for Ada")
+    tab.click("Rename")
+    tab.type("Character's name", "mama")
+    tab.click("Save name")
+    expect tab.is_visible("There's already a character with that name.")
+    tab.type("Character's name", "Nneka")
+    tab.click("Save name")
+    expect characters(tab) == ["Mama", "Nneka"]
+
+    tab.click("More for Mama")
+    tab.click("Delete")
+    tab.click("Delete")
+    expect characters(tab) == ["Nneka"]
+  })
+}
+
+test "a recasting from a screen that's behind doesn't undo another writer's" {
+  play(() => {
+    (writer, bisi_id, uche_id) = (signed_in("admin"), invited("bisi").1, invited("uche").1)
+    _ = writer.send(Server.casting.add("Ada", none))
+    seen = Seen.of(part_named(writer, "Ada"))
+    give_part(writer, "Ada", bisi_id)
+    expect writer.send(Server.casting.recast(seen, uche_id)) fails e
+      and e.code == "changed_elsewhere"
+    expect part_named(writer, "Ada").player?.name == "bisi"
+  })
+}
+
+test "an actor who is disabled or made a writer loses their parts, and can't be given one" {
+  play(() => {
+    (writer, bisi_id, uche_id) = (signed_in("admin"), invited("bisi").1, invited("uche").1)
+    _ = writer.send(Server.casting.add("Ada", bisi_id))
+    _ = writer.send(Server.casting.add("Mama", uche_id))
+    writer.send(
+      each(Server.people.set_disabled(bisi_id, true), Server.people.set_role(bisi_id, :writer))
+    )
+    expect writer.send(Server.casting.list()).map(part => part.player?.name else "") == ["", "uche"]
+    expect give_part(writer, "Ada", bisi_id) fails e
+      and e.message.contains("isn't one of the show's actors")
+  })
+}
+
+test "an invitee can be cast before they accept, until the invitation is withdrawn" {
+  play(() => {
+    writer = signed_in("admin")
+    writer.send(Server.people.invite("Bisi", "bisi@example.com", :actor))
+    bisi = copy writer.send(Server.people.list()).filter(person => person.is_invited)[0]
+    _ = writer.send(Server.casting.add("Ada", bisi.id))
+    expect part_named(writer, "Ada").player?.name == "Bisi"
+    writer.send(Server.people.withdraw(bisi.id))
+    expect part_named(writer, "Ada").player is none
+  })
+}
