@@ -1,0 +1,33 @@
+// When a scene's cast can open it.
+import time
+
+pub const days_before = 3
+
+// A night shoot runs into the next day.
+pub const days_after = 1
+
+pub type Stage = draft | locked | open | closed
+
+// Lagos is an hour ahead of UTC all year.
+pub fn today(now: Moment) -> time.Date { time.date(now + 1h) }
+
+pub fn stage(is_draft: Bool, shoots_on: time.Date, day: time.Date) -> Stage {
+  claim (result is :open) == (not is_draft and -1 <= shoots_on.day_number() - day.day_number() <= 3)
+
+  days_to_go = shoots_on.day_number() - day.day_number()
+  if is_draft { return :draft }
+  if days_to_go > days_before { return :locked }
+  if days_to_go < -days_after { :closed } else { :open }
+}
+
+// Whether its cast can open it now, or will be able to.
+pub fn Stage.is_coming_up(self) -> Bool { self is :locked | :open }
+
+// The calendar's first days have none before them, and its last has none after.
+pub fn opens_on(shoots_on: time.Date) -> time.Date {
+  shoots_on.plus_days(-days_before) else shoots_on
+}
+
+pub fn last_open_day(shoots_on: time.Date) -> time.Date {
+  shoots_on.plus_days(days_after) else shoots_on
+}

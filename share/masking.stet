@@ -1,0 +1,80 @@
+// Which of a scene's lines an actor gets. In the trade, an actor's copy of a scene is their
+// "sides". Throughout, `parts` has the ids of the characters that they play.
+import ./script { Line }
+
+// Why an actor gets a line: it's theirs, it's just before one of theirs, or it's no secret.
+pub type Reason = own | cue | harmless
+
+pub data ShownLine { id: Int, speaker: Text?, text: Text, reason: Reason, is_secret: Bool }
+
+// A mask holds nothing, so it can't give anything away.
+pub type SideLine = masked | shown(ShownLine)
+
+// Returns none if the line is masked.
+pub fn reason_to_show(lines: [Line], at: Size, parts: [Text]) -> Reason? {
+  require at < lines.size
+
+  if is_spoken_by(lines[at], parts) { return :own }
+  if at + 1 < lines.size and is_spoken_by(lines[at + 1], parts) { return :cue }
+  if lines[at].secrets.is_empty() { :harmless } else { none }
+}
+
+fn is_spoken_by(line: Line, parts: [Text]) -> Bool {
+  line.speaker is some(speaker) and parts.has(speaker)
+}
+
+pub fn sides(lines: [Line], parts: [Text]) -> List<SideLine> {
+  claim result.size == lines.size
+
+  // Actors always get their own lines, and the line just before each.
+  claim every at in 0..lines.size {
+    if speaks_at(lines, at, parts) or speaks_at(lines, at + 1, parts) {
+      shows(result[at], lines[at])
+    }
+  }
+
+  // Every other line is masked if it's secret, and shown if it isn't.
+  claim every at in 0..lines.size {
+    if not speaks_at(lines, at, parts) and not speaks_at(lines, at + 1, parts) {
+      if lines[at].secrets.size > 0 { result[at] is :masked } else { shows(result[at], lines[at]) }
+    }
+  }
+
+  List.filled_by(lines.size, at => side_line(lines, at, parts))
+}
+
+fn side_line(lines: [Line], at: Size, parts: [Text]) -> SideLine {
+  require at < lines.size
+
+  reason = reason_to_show(lines, at, parts) else return :masked
+  Line { id, speaker, text, secrets } = lines[at]
+  :shown(ShownLine { id, speaker, text, reason, is_secret: not secrets.is_empty() })
+}
+
+// Whether these sides had this line, in the words that it has now.
+pub fn has_line(copy_given: [SideLine], id: Int, text: Str) -> Bool {
+  copy_given.any(given => given is :shown(line) and line.id == id and line.text == text)
+}
+
+// ## For the claims, which share no code with what they judge
+
+spec fn speaks_at(lines: [Line], at: Int, parts: [Text]) -> Bool {
+  0 <= at < lines.size and any part in parts { lines[at].speaker == some(part) }
+}
+
+spec fn shows(given: SideLine, line: Line) -> Bool {
+  given is :shown(shown)
+    and shown.id == line.id
+    and shown.speaker == line.speaker
+    and shown.text == line.text
+}
+
+// The harm to rule out is an actor's working out a masked line from their sides. Put any other
+// secret line in its place, from anyone else and of any length, and they get exactly the same.
+pub proof fn a_mask_tells_nothing(lines: [Line], other_lines: [Line], parts: [Text], at: Size) {
+  require at < lines.size and other_lines.size == lines.size
+  require every i in 0..lines.size { i == at or other_lines[i] == lines[i] }
+  require sides(lines, parts)[at] is :masked
+  require other_lines[at].secrets.size > 0 and not speaks_at(other_lines, at, parts)
+  claim every i in 0..lines.size { sides(other_lines, parts)[i] == sides(lines, parts)[i] }
+}

@@ -1,0 +1,50 @@
+// A scene as the writers see it, with nothing masked.
+import time
+
+pub const max_lines = 200
+
+pub type Number = Int where 1 <= it <= 9_999, "Enter a number from 1 to 9,999."
+
+pub type Heading = Text
+  where not it.is_blank() and it.char_count() <= 100, "Enter a heading of up to 100 characters."
+
+pub type Words = Text
+  where not it.is_blank() and it.char_count() <= 1_000, "Write the line, in up to 1,000 characters."
+
+// `speaker` is a character's id, or none for a stage direction. `secrets` has the ids of those that
+// the line gives away. A line keeps its `id` when it's moved or reworded.
+pub data Line { key id: Int, speaker: Text?, text: Words, secrets: List<Text> = [] }
+
+// `silent` has the ids of the characters who are there without any lines.
+pub data Script {
+  episode: Number,
+  number: Number,
+  heading: Heading,
+  shoots_on: time.Date,
+  is_draft: Bool = false,
+  silent: List<Text> = [],
+  lines: List<Line> = [],
+}
+
+pub fn label(episode: Int, number: Int) -> Text { "Ep {episode} · Sc {number}" }
+
+pub fn Script.label(self) -> Text { label(@episode, @number) }
+
+// The ids of the characters in a scene, in the order that they first speak.
+pub fn cast_of(lines: [Line], silent: [Text]) -> List<Text> {
+  distinct(lines.filter_map(line => line.speaker) + silent)
+}
+
+pub fn Script.cast(self) -> List<Text> { cast_of(@lines, @silent) }
+
+// The ids of the secrets that any of its lines gives away.
+pub fn Script.secrets(self) -> List<Text> { distinct(@lines.flat_map(line => line.secrets)) }
+
+pub fn distinct(ids: [Text]) -> List<Text> {
+  var found = List<Text>()
+  for id in ids {
+    if not found.has(id) { found.push(id) }
+  }
+
+  found
+}
