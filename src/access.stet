@@ -29,10 +29,47 @@ pub fn State.put_character(edit self, _writer: Staff, id: Str, take character: C
   @characters.put(id, character)
 }
 
-pub fn State.remove_character(edit self, _writer: Staff, id: Str) { @characters.remove(id) }
+pub fn State.remove_character(edit self, _writer: Staff, id: Str) {
+  count = @scenes.count_by(it => it.character, id)
+  if count > 0 {
+    fail calls.invalid(
+      "That character is in {count.with_noun("scene", "scenes")}. Write them out first."
+    )
+  }
+
+  @characters.remove(id)
+}
 
 pub fn State.take_parts_from(edit self, _writer: Staff, actor_id: Str) {
   for id in @characters.all_with_key(it => it.actor, actor_id).keys() {
     _ = @characters.update(id, character => { character.actor_id = none })
   }
 }
+
+// ## Scenes
+
+pub fn State.scene(self, _writer: Staff, id: Str) -> Scene {
+  @scenes.get(id) else fail calls.not_found("That scene has been deleted.")
+}
+
+pub fn State.put_scene(edit self, _writer: Staff, id: Str, take scene: Scene) {
+  @check_fits(id, scene.script)
+  @scenes.put(id, scene)
+}
+
+fn State.check_fits(self, scene_id: Str, written: Script) {
+  in_its_place = @scenes.find(it => it.slot, (written.episode, written.number))
+  if in_its_place is some((other_id, _)) and other_id != scene_id {
+    fail calls.invalid("{written.label()} already exists. Choose another number.")
+  }
+
+  if not written.cast().all(id => @characters.has(id)) {
+    fail calls.invalid("One of this scene's characters has been deleted. Choose another.")
+  }
+
+  if not written.secrets().all(id => @secrets.has(id)) {
+    fail calls.invalid("One of this scene's secrets has been deleted. Remove its tag.")
+  }
+}
+
+pub fn State.remove_scene(edit self, _writer: Staff, id: Str) { @scenes.remove(id) }

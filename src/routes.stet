@@ -6,6 +6,7 @@ import ./account_mail
 import ./casting
 import ./people
 import ./reset
+import ./scenes
 import ./secrets
 import ./state { database }
 
@@ -22,6 +23,7 @@ pub fn add(edit router: backend.Router) {
   casting.add_routes(edit router)
   people.add_routes(edit router)
   reset.add_routes(edit router)
+  scenes.add_routes(edit router)
   secrets.add_routes(edit router)
   backend.add_sign_out(edit router, database)
   router.background(() => account_mail.send_links(database))

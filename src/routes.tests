@@ -1,9 +1,13 @@
 import server/access_test { Customer }
 import server/scenarios { anonymous }
 import server/two_worlds
+import ../share/script { Script }
 import ./account { signed_in }
+import ./casting { give_part }
 import ./main { play }
 import ./people { invited }
+import ./secrets { Details }
+import ./show { line, march }
 
 // This fails if an actor can see or change what's another's, or use what's only for writers. It
 // finds each export by itself, so one that's added later is tested too.
@@ -35,14 +39,26 @@ const only_for_showrunners = """
 
 // This is called for each of two actors, on one server.
 fn set_up_users(name: Str) -> Customer {
-  ((actor, _), (signed_out, _), admin) = (invited(name), invited("old-{name}"), signed_in("admin"))
+  ((actor, actor_id), (signed_out, _), admin) =
+    (invited(name), invited("old-{name}"), signed_in("admin"))
   expect signed_out.post("/_calls/sign_out", "").status() == 204
   ((writer, _), (leaver, leaver_id)) =
     (invited("writer-{name}", :writer), invited("left-{name}", :writer))
+  part = admin.send(Server.casting.add("Part of {name}", actor_id))
+  give_part(admin, "Part of {name}", actor_id)
+  secret = admin.send(Server.secrets.add(Details { title: "Secret of {name}", notes: "" }))
+  _ = admin.send(Server.scenes.add(Script {
+    episode: 1,
+    number: if name == access_test.names[0] { 1 } else { 2 },
+    heading: "Room of {name}",
+    shoots_on: march(2),
+    lines: [line(1, part, "Words of {name}", secret)],
+  }))
+
   Customer {
     people: [actor],
     staff: [copy admin, copy writer],
-    staff_only: ["/_calls/casting/*", "/_calls/people/*", "/_calls/secrets/*"],
+    staff_only: ["/_calls/casting/*", "/_calls/people/*", "/_calls/scenes/*", "/_calls/secrets/*"],
     refused: [(signed_out, "/_calls/account/me"), (writer, only_for_showrunners)],
     leavers: [(leaver, admin.new_call(Server.people.set_disabled(leaver_id, true)))],
   }

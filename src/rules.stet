@@ -8,7 +8,7 @@ pub State is saved_state.Stored {
   staff_role = Role.writer.rank()  // The lowest rank for an export that takes `Staff`.
 
   fn rules(before: State, after: State, edit tx: saved_state.Tx) {
-    State { names, secrets, characters } = after
+    State { names, secrets, characters, scenes } = after
     is_writer = tx.role >= Role.writer.rank()
 
     only_own_name = names.all_changes(before.names, (id, _, _) => id == tx.user_id)
@@ -16,7 +16,33 @@ pub State is saved_state.Stored {
 
     story_is_untouched = secrets.all_changes(before.secrets, (_, _, _) => false)
       and characters.all_changes(before.characters, (_, _, _) => false)
+      and scenes.all_changes(before.scenes, (_, _, _) => false)
     kept_story = tx.keeps_rule("only writers change the story", is_writer or story_is_untouched)
     proved require kept_story
+  }
+
+  // These are also tested on all the rows when a new release starts.
+  fn invariants(before: State, after: State, edit checks: saved_state.Checks) {
+    State { secrets, characters, scenes, .. } = after
+
+    names_exist = scenes.all_new_values(
+      before.scenes,
+      scene => scene.script,
+      written => written.cast().all(id => characters.has(id))
+        and written.secrets().all(id => secrets.has(id)),
+    )
+    checks.guard_rule("a scene's characters and secrets exist", names_exist)
+
+    characters_stay = characters.all_changes(before.characters, (id, _, character) => {
+      character is not none or scenes.count_by(it => it.character, id) == 0
+    })
+
+    checks.guard_rule("a character who is in a scene isn't deleted", characters_stay)
+
+    secrets_stay = secrets.all_changes(before.secrets, (id, _, secret) => {
+      secret is not none or scenes.count_by(it => it.secret, id) == 0
+    })
+
+    checks.guard_rule("a secret that's in use isn't deleted", secrets_stay)
   }
 }

@@ -10,6 +10,7 @@ import server/members
 import server/saved_state
 import server/store
 import ../share/parts { CharacterName }
+import ../share/script { Script }
 import ./roles { Role }
 
 // A form shows the message that follows each `where`.
@@ -34,12 +35,29 @@ pub CharacterIndexes is store.Indexes<Text, Character> {
   }
 }
 
+pub data Scene { script: Script, edited_by: Text, edited_at: Moment }
+
+pub data SceneIndexes {
+  slot: store.Index<(Int, Int)>,  // The episode and the number.
+  character: store.Index<Text>,
+  secret: store.Index<Text>,
+}
+
+pub SceneIndexes is store.Indexes<Text, Scene> {
+  fn add_keys(edit self, _id: Text, scene: Scene) {
+    @slot.add_unique((scene.script.episode, scene.script.number))
+    for id in scene.script.cast() { @character.add(id) }
+    for id in scene.script.secrets() { @secret.add(id) }
+  }
+}
+
 // Every table but `names` is private to this module, so a query can only get its rows by asking
 // access.stet.
 pub type State {
   pub names: store.Table<Text, UserName> = store.Table(),  // by account id
   secrets: store.Table<Text, Secret> = store.Table(),
   characters: store.Table<Text, Character, store.InMemory, CharacterIndexes> = store.Table(),
+  scenes: store.Table<Text, Scene, store.InMemory, SceneIndexes> = store.Table(),
 }
 
 pub State is store.Tables

@@ -1,28 +1,80 @@
 // These tests break each rule on purpose. The mutations never do, so nothing else would notice if
 // one were weakened or removed.
+import ../share/script { Line }
+import ./show { line, march }
 
 const writer = Role.writer.rank()
 
-// Returns whether the rules let `user_id` make this edit.
-fn is_allowed(user_id: Str, role: Int = 0, make_edit: fn(edit State)) -> Bool {
-  var before = State {}
-  before.secrets.insert("alive", Secret { title: "Chief is alive" })
-  var after = copy before, tx = saved_state.fake_tx(user_id, Moment.epoch(), role)
+// Bisi plays Ada, whose cue gives away that Chief is alive. The line after hers is masked.
+fn sample_state() -> State {
+  var db = State {}
+  db.secrets.insert("alive", Secret { title: "Chief is alive" })
+  db.secrets.insert("will", Secret { title: "The will is forged" })
+  db.characters.insert("ada", Character { name: "Ada", actor_id: "bisi" })
+  lines: List<Line> = [
+    line(1, none, "Chief walks in.", "alive"),
+    line(2, "ada", "Papa?"),
+    line(3, none, "He burns the will.", "will"),
+  ]
+  written = Script { episode: 1, number: 1, heading: "Parlour", shoots_on: march(3), lines }
+  db.scenes.insert("parlour", Scene { script: written, edited_by: "", edited_at: Moment.epoch() })
+  db
+}
+
+// Returns the name of the rule that refuses this edit, or "" if none does.
+fn broken_rule(
+  before: State,
+  user_id: Str,
+  role: Int,
+  day: Int = 1,
+  make_edit: fn(edit State),
+) -> Text {
+  var after = copy before, tx = saved_state.fake_tx(user_id, march(day).start_of_day(), role)
   make_edit(edit after)
   saved_state.run_rules(before, after, edit tx)
-  tx.broken_rule is none
+  if tx.broken_rule is some(rule) { "{rule.text()}" } else { "" }
+}
+
+fn as_actor(make_edit: fn(edit State)) -> Text { broken_rule(sample_state(), "bisi", 0, make_edit) }
+
+fn as_writer(make_edit: fn(edit State)) -> Text {
+  broken_rule(sample_state(), "ngozi", writer, make_edit)
+}
+
+fn rewrite(edit db: State, change: fn(edit Script)) {
+  _ = db.scenes.update("parlour", scene => change(edit scene.script))
 }
 
 test "only a writer sets someone else's name" {
-  expect is_allowed("ann", db => db.names.put("ann", "Ann"))
-  expect not is_allowed("bo", db => db.names.put("ann", "Ann"))
-  expect is_allowed("bo", writer, db => db.names.put("ann", "Ann"))
+  expect as_actor(db => db.names.put("bisi", "Bisi")) == ""
+  expect as_actor(db => db.names.put("uche", "Uche")) == "only a writer sets someone else's name"
+  expect as_writer(db => db.names.put("uche", "Uche")) == ""
+}
+
+type StoryEdit = add_secret | add_character | move_scene | delete_scene
+
+fn apply(story_edit: StoryEdit, edit db: State) {
+  match story_edit {
+    :add_secret => db.secrets.put("twin", Secret { title: "A twin" })
+    :add_character => db.characters.put("mama", Character { name: "Mama", actor_id: "bisi" })
+    :move_scene => rewrite(edit db, written => { written.shoots_on = march(2) })
+    :delete_scene => db.scenes.remove("parlour")
+  }
 }
 
 test "only writers change the story" {
-  (role, is_writer) = each((0, false), (writer, true))
-  expect is_allowed("bo", role, db => db.secrets.put("new", Secret { title: "A twin" }))
-    == is_writer
-  ada = Character { name: "Ada", actor_id: "bo" }
-  expect is_allowed("bo", role, db => db.characters.put("ada", ada)) == is_writer
+  for story_edit in StoryEdit.all {
+    expect as_writer(db => apply(story_edit, edit db)) == ""
+    expect as_actor(db => apply(story_edit, edit db)) == "only writers change the story"
+  }
+}
+
+test "a scene never names a character or a secret that doesn't exist" {
+  rule = "a scene's characters and secrets exist"
+  expect as_writer(db => rewrite(edit db, written => written.silent.push("nobody"))) == rule
+  expect as_writer(db => rewrite(edit db, written => written.lines[1].secrets.push("nothing")))
+    == rule
+  expect as_writer(db => db.characters.remove("ada"))
+    == "a character who is in a scene isn't deleted"
+  expect as_writer(db => db.secrets.remove("will")) == "a secret that's in use isn't deleted"
 }

@@ -1,0 +1,62 @@
+// Writing scenes, and reading them with nothing masked.
+import calls { Edit, Seen }
+import server/backend { Staff, Tx }
+import ../share/script { Script }
+import ./account
+import ./state { Scene, State }
+
+pub data WrittenScene { id: Text, script: Script, edited_by: Text, edited_at: Moment }
+
+export query one(writer: Staff, db: State, id: Text) -> WrittenScene {
+  Scene { script: written, edited_by, edited_at } = db.scene(writer, id)
+  WrittenScene { id, script: written, edited_by: account.name_of(db, edited_by), edited_at }
+}
+
+export mutation add(writer: Staff, edit db: State, edit tx: Tx, written: Script) -> Text {
+  id = tx.new_id()
+  save(writer, edit db, tx, id, written)
+  id
+}
+
+export mutation rewrite(
+  writer: Staff,
+  edit db: State,
+  edit tx: Tx,
+  id: Text,
+  change: Edit<Script>,
+) -> Script {
+  saved = db.scene(writer, id).script
+  rewritten = change.over(saved)
+  if rewritten != saved { save(writer, edit db, tx, id, rewritten) }
+  rewritten
+}
+
+export mutation remove(writer: Staff, edit db: State, id: Text, seen: Seen<Script>) {
+  seen.check_unchanged(db.scene(writer, id).script)
+  db.remove_scene(writer, id)
+}
+
+fn save(writer: Staff, edit db: State, tx: Tx, id: Str, written: Script) {
+  check_lines(written)
+  db.put_scene(writer, id, Scene { script: written, edited_by: tx.user_id, edited_at: tx.now })
+}
+
+fn check_lines(written: Script) {
+  if written.lines.is_empty() and not written.is_draft {
+    fail calls.invalid("Write at least one line, or keep the scene as a draft.")
+  }
+
+  if written.lines.size > script.max_lines {
+    fail calls.invalid("A scene can have up to {script.max_lines} lines. Split this one in two.")
+  }
+
+  if Set.of(written.lines.map(line => line.id)).size < written.lines.size {
+    fail calls.invalid("Two lines have the same id. Delete the newer one, and write it again.")
+  }
+
+  if has_repeats(written.silent) or written.lines.any(line => has_repeats(line.secrets)) {
+    fail calls.invalid("A character or a secret is listed twice. Remove one of them.")
+  }
+}
+
+fn has_repeats(ids: [Text]) -> Bool { Set.of(ids).size < ids.size }

@@ -1,0 +1,73 @@
+// The show that most tests start from. A test begins on Monday 2027-03-01, just after 10:00 in
+// Lagos.
+import calls { Edit }
+import time
+import server/scenarios { TestClient }
+import ../share/script { Line, Script, Words }
+import ./account { signed_in }
+import ./people { invited }
+import ./secrets { Details }
+import ./casting
+import ./scenes
+
+// Bisi plays Ada, Uche plays Mama and Femi plays Tunde. The texts are ids.
+pub data Show {
+  writer: TestClient,
+  bisi: TestClient,
+  uche: TestClient,
+  femi: TestClient,
+  bisi_id: Text,
+  uche_id: Text,
+  femi_id: Text,
+  ada: Text,
+  mama: Text,
+  tunde: Text,
+  alive: Text,
+  will: Text,
+}
+
+pub fn new_show() -> Show {
+  writer = signed_in("admin")
+  ((bisi, bisi_id), (uche, uche_id), (femi, femi_id)) =
+    (invited("Bisi"), invited("Uche"), invited("Femi"))
+  ada = writer.send(Server.casting.add("Ada", bisi_id))
+  mama = writer.send(Server.casting.add("Mama", uche_id))
+  tunde = writer.send(Server.casting.add("Tunde", femi_id))
+  alive = writer.send(Server.secrets.add(Details { title: "Chief is alive", notes: "" }))
+  will = writer.send(Server.secrets.add(Details { title: "The will is forged", notes: "" }))
+  Show { writer, bisi, uche, femi, bisi_id, uche_id, femi_id, ada, mama, tunde, alive, will }
+}
+
+pub fn march(day: Int) -> time.Date { time.Date.of(2027, 3, day) else panic("March has 31 days") }
+
+pub fn line(id: Int, speaker: Text?, text: Words, secret: Text? = none) -> Line {
+  Line { id, speaker, text, secrets: if secret is some(tag) { [tag] } else { [] } }
+}
+
+// Mama says both secrets. Ada has one of them as a cue, and Tunde has neither.
+pub fn Show.parlour(self, number: script.Number = 1, day: Int = 3) -> Script {
+  Script {
+    episode: 12,
+    number,
+    heading: "INT. PARLOUR - NIGHT",
+    shoots_on: march(day),
+    lines: [
+      line(1, none, "Rain on the zinc roof."),
+      line(2, @tunde, "I will wait outside."),
+      line(3, @mama, "I signed that will myself.", @will),
+      line(4, @mama, "Your father is not dead.", @alive),
+      line(5, @ada, "Then who did we bury?"),
+    ],
+  }
+}
+
+pub fn Show.write(self, written: Script) -> Text { @writer.send(Server.scenes.add(written)) }
+
+pub fn Show.script_of(self, id: Str) -> Script { copy @writer.send(Server.scenes.one(id)).script }
+
+pub fn Show.rewrite(self, id: Str, change: fn(edit Script)) {
+  saved = @script_of(id)
+  var rewritten = copy saved
+  change(edit rewritten)
+  _ = @writer.send(Server.scenes.rewrite(id, Edit.of(saved, rewritten)))
+}
