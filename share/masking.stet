@@ -51,9 +51,13 @@ fn side_line(lines: [Line], at: Size, parts: [Text]) -> SideLine {
   :shown(ShownLine { id, speaker, text, reason, is_secret: not secrets.is_empty() })
 }
 
+pub fn shown_lines(given: [SideLine]) -> List<ShownLine> {
+  given.filter_map(side => if side is :shown(line) { some(copy line) } else { none })
+}
+
 // Whether these sides had this line, in the words that it has now.
-pub fn has_line(copy_given: [SideLine], id: Int, text: Str) -> Bool {
-  copy_given.any(given => given is :shown(line) and line.id == id and line.text == text)
+pub fn has_line(given: [SideLine], id: Int, text: Str) -> Bool {
+  given.any(side => side is :shown(line) and line.id == id and line.text == text)
 }
 
 // ## For the claims, which share no code with what they judge

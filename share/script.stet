@@ -1,5 +1,6 @@
 // A scene as the writers see it, with nothing masked.
 import time
+import ./calendar { Stage }
 
 pub const max_lines = 200
 
@@ -29,6 +30,10 @@ pub data Script {
 pub fn label(episode: Int, number: Int) -> Text { "Ep {episode} · Sc {number}" }
 
 pub fn Script.label(self) -> Text { label(@episode, @number) }
+
+pub fn Script.stage(self, now: Moment) -> Stage {
+  calendar.stage(@is_draft, @shoots_on, calendar.today(now))
+}
 
 // The ids of the characters in a scene, in the order that they first speak.
 pub fn cast_of(lines: [Line], silent: [Text]) -> List<Text> {

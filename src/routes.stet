@@ -8,6 +8,7 @@ import ./people
 import ./reset
 import ./scenes
 import ./secrets
+import ./sides
 import ./state { database }
 
 // To keep one user from filling the server, add `calls_per_tenant` (`stet doc OVERLOAD`).
@@ -25,6 +26,7 @@ pub fn add(edit router: backend.Router) {
   reset.add_routes(edit router)
   scenes.add_routes(edit router)
   secrets.add_routes(edit router)
+  sides.add_routes(edit router)
   backend.add_sign_out(edit router, database)
   router.background(() => account_mail.send_links(database))
 }

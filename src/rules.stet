@@ -8,7 +8,7 @@ pub State is saved_state.Stored {
   staff_role = Role.writer.rank()  // The lowest rank for an export that takes `Staff`.
 
   fn rules(before: State, after: State, edit tx: saved_state.Tx) {
-    State { names, secrets, characters, scenes } = after
+    State { names, secrets, characters, scenes, openings } = after
     is_writer = tx.role >= Role.writer.rank()
 
     only_own_name = names.all_changes(before.names, (id, _, _) => id == tx.user_id)
@@ -19,6 +19,20 @@ pub State is saved_state.Stored {
       and scenes.all_changes(before.scenes, (_, _, _) => false)
     kept_story = tx.keeps_rule("only writers change the story", is_writer or story_is_untouched)
     proved require kept_story
+
+    only_what_is_due = openings.all_changes(before.openings, (key, earlier, opening) => {
+      (scene_id, actor_id, _) = key
+      earlier is none
+        and opening is some(added)
+        and actor_id == tx.user_id
+        and before.sides_due(actor_id, scene_id, tx.now) == some(added.sides)
+    })
+
+    kept_openings = tx.keeps_rule(
+      "an actor only opens what's due to them, and that record stays",
+      only_what_is_due,
+    )
+    proved require kept_openings
   }
 
   // These are also tested on all the rows when a new release starts.

@@ -1,14 +1,18 @@
 // What the server saves. Rows are held in memory, and each change is synced to a log on disk before
 // the reply is sent.
 part access
+part actor_access
 part rules
 
 import calls
+import time
 import unicode
-import server/backend { Staff }
+import server/backend { Staff, User }
 import server/members
 import server/saved_state
 import server/store
+import ../share/calendar { Stage }
+import ../share/masking { SideLine }
 import ../share/parts { CharacterName }
 import ../share/script { Script }
 import ./roles { Role }
@@ -51,13 +55,18 @@ pub SceneIndexes is store.Indexes<Text, Scene> {
   }
 }
 
+// What an actor was given when they opened a scene. They have one for each version that they
+// opened.
+pub data Opening { at: Moment, sides: List<SideLine> }
+
 // Every table but `names` is private to this module, so a query can only get its rows by asking
-// access.stet.
+// access.stet for a writer, or actor_access.stet for an actor.
 pub type State {
   pub names: store.Table<Text, UserName> = store.Table(),  // by account id
   secrets: store.Table<Text, Secret> = store.Table(),
   characters: store.Table<Text, Character, store.InMemory, CharacterIndexes> = store.Table(),
   scenes: store.Table<Text, Scene, store.InMemory, SceneIndexes> = store.Table(),
+  openings: store.Table<(Text, Text, Text), Opening> = store.Table(),  // by scene, actor and id
 }
 
 pub State is store.Tables

@@ -78,3 +78,25 @@ test "a scene never names a character or a secret that doesn't exist" {
     == "a character who is in a scene isn't deleted"
   expect as_writer(db => db.secrets.remove("will")) == "a secret that's in use isn't deleted"
 }
+
+// Records an opening without any of open_scene's checks.
+fn force_opening(edit db: State, actor_id: Str, parts: [Text] = ["ada"]) {
+  scene = db.scenes.get("parlour") else panic("the sample has it")
+  sides = masking.sides(scene.script.lines, parts)
+  db.openings.put(("parlour", actor_id, "1"), Opening { at: Moment.epoch(), sides })
+}
+
+test "an actor only opens what's due to them, and that record stays" {
+  rule = "an actor only opens what's due to them, and that record stays"
+  expect as_actor(db => force_opening(edit db, "bisi")) == ""
+  expect as_actor(db => force_opening(edit db, "bisi", parts: [])) == rule
+  expect as_writer(db => force_opening(edit db, "bisi")) == rule
+  expect broken_rule(sample_state(), "uche", 0, db => force_opening(edit db, "uche", parts: []))
+    == rule
+  expect broken_rule(sample_state(), "bisi", 0, day: 5, db => force_opening(edit db, "bisi"))
+    == rule
+
+  var opened = sample_state()
+  force_opening(edit opened, "bisi")
+  expect broken_rule(opened, "bisi", 0, db => db.openings.remove(("parlour", "bisi", "1"))) == rule
+}

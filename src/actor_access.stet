@@ -1,0 +1,144 @@
+// What an actor may see and do. Nothing else lets an export reach the story without a `Staff`.
+part of state
+
+// `revised` means that what they'd get now isn't what they last opened.
+pub type Progress = unopened | opened | revised
+
+// What an actor is told about a scene without opening it. It has no heading until it's open.
+pub data Booking {
+  key id: Text,
+  episode: Int,
+  number: Int,
+  heading: Text?,
+  shoots_on: time.Date,
+  stage: Stage,
+  characters: List<Text>,  // The names of those that they play in it.
+  progress: Progress,
+}
+
+pub data Pages {
+  lines: List<SideLine>,
+  speakers: Map<Text, Text>,  // The names of those who have a line that isn't masked, by id.
+  new_lines: List<Int>,       // The ids of the lines that a revision has brought.
+}
+
+pub fn State.bookings(self, user: User, now: Moment) -> List<Booking> {
+  my_characters = @characters.all_with_key(it => it.actor, user.id).keys()
+  scene_ids = my_characters.flat_map(id => @scenes.all_with_key(it => it.character, id).keys())
+  script.distinct(scene_ids)
+    .filter_map(id => @find_booking(user.id, id, now))
+    .filter(booking => booking.stage.is_coming_up())
+}
+
+// A draft, someone else's scene and one that doesn't exist all get the same refusal.
+pub fn State.booking(self, user: User, scene_id: Str, now: Moment) -> Booking {
+  @find_booking(user.id, scene_id, now) else fail calls.not_found(not_theirs)
+}
+
+const not_theirs = "This scene isn't one of yours. It may have been rewritten or recast."
+
+fn State.find_booking(self, actor_id: Str, scene_id: Str, now: Moment) -> Booking? {
+  written = (try @scenes.get(scene_id)).script
+  (parts, stage) = (@parts_in(written, actor_id), written.stage(now))
+  if parts.is_empty() or stage is :draft { return none }
+
+  is_open = stage is :open
+  Booking {
+    id: scene_id,
+    episode: written.episode,
+    number: written.number,
+    heading: if is_open { written.heading } else { none },
+    shoots_on: written.shoots_on,
+    stage,
+    characters: parts.map(id => @character_name(id)),
+    progress: if is_open { @progress(actor_id, scene_id, written) } else { :unopened },
+  }
+}
+
+// Returns none unless the actor may open the scene now, and already has, just as it stands. So a
+// rewrite can't put a line on a screen that's been left open without its being recorded.
+pub fn State.pages(self, user: User, scene_id: Str, now: Moment) -> Pages? {
+  claim if result is some(pages) { @sides_due(user.id, scene_id, now) == some(pages.lines) }
+
+  lines = try @sides_due(user.id, scene_id, now)
+  newest_first = @openings_by(user.id, scene_id)
+  if (try newest_first.first()).sides != lines { return none }
+
+  shown = masking.shown_lines(lines)
+  speaker_ids = shown.filter_map(line => line.speaker)
+  new_lines = match newest_first.get(1) {
+    some(earlier) => shown.filter(line => not masking.has_line(earlier.sides, line.id, line.text))
+    none => []
+  }
+
+  Pages {
+    lines,
+    speakers: Map.of(speaker_ids, id => (copy id, @character_name(id))),
+    new_lines: new_lines.map(line => line.id),
+  }
+}
+
+pub fn State.open_scene(edit self, edit tx: saved_state.Tx, scene_id: Str) {
+  actor_id = Text(tx.user_id)
+  sides = @sides_due(actor_id, scene_id, tx.now) else fail @why_shut(actor_id, scene_id, tx.now)
+  if @openings_by(actor_id, scene_id).first()?.sides == sides { return }
+  @openings.insert((scene_id, actor_id, tx.new_id()), Opening { at: tx.now, sides })
+}
+
+fn State.why_shut(self, actor_id: Str, scene_id: Str, now: Moment) -> calls.CallError {
+  match @find_booking(actor_id, scene_id, now)?.stage {
+    some(:locked) =>
+      calls.forbidden("This scene doesn't open until {calendar.days_before} days before it's shot.")
+    some(_) => calls.forbidden("This scene's shooting date has passed, so it's closed.")
+    none => calls.not_found(not_theirs)
+  }
+}
+
+// What the actor would get by opening the scene now, or none if they can't.
+fn State.sides_due(self, actor_id: Str, scene_id: Str, now: Moment) -> List<SideLine>? {
+  // The rules call this too, so only these claims would notice a mistake in it.
+  claim (result is not none)
+    == (@scenes.row(scene_id) is some(scene)
+      and scene.script.stage(now) is :open
+      and @parts_in(scene.script, actor_id).size > 0)
+  claim if result is some(sides) and @scenes.row(scene_id) is some(scene) {
+    sides == masking.sides(scene.script.lines, @parts_in(scene.script, actor_id))
+  }
+
+  written = (try @scenes.get(scene_id)).script
+  parts = @parts_in(written, actor_id)
+  if parts.is_empty() or written.stage(now) is not :open { return none }
+  masking.sides(written.lines, parts)
+}
+
+// The ids of the characters that the actor plays in this scene.
+fn State.parts_in(self, written: Script, actor_id: Str) -> List<Text> {
+  claim every id in result { written.cast().has(id) and @plays(actor_id, id) }
+  claim every id in written.cast() {
+    if @plays(actor_id, id) { result.has(id) }
+  }
+
+  written.cast().filter(id => @characters.get(id)?.actor_id == actor_id)
+}
+
+spec fn State.plays(self, actor_id: Str, character_id: Str) -> Bool {
+  @characters.row(character_id) is some(character)
+    and character.actor_id is some(id)
+    and id == actor_id
+}
+
+fn State.progress(self, actor_id: Str, scene_id: Str, written: Script) -> Progress {
+  openings = @openings_by(actor_id, scene_id)
+  latest = openings.first() else return :unopened
+  sides = masking.sides(written.lines, @parts_in(written, actor_id))
+  if latest.sides == sides { :opened } else { :revised }
+}
+
+// The newest comes first.
+fn State.openings_by(self, actor_id: Str, scene_id: Str) -> List<Opening> {
+  @openings.all().under((scene_id, actor_id)).reversed().values()
+}
+
+fn State.character_name(self, id: Str) -> Text {
+  @characters.get(id)?.name else panic("a scene's characters exist")
+}

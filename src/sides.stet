@@ -1,0 +1,18 @@
+// An actor's own scenes. These are the only exports that give an actor anything of the story.
+import server/backend { Now, Tx, User }
+import ./state { Booking, Pages, State }
+
+// `pages` is none until the actor has opened the scene as it now stands.
+pub data MyScene { booking: Booking, pages: Pages? }
+
+// The scenes that the actor can open now or later, soonest first.
+export query mine(user: User, db: State, now: Now) -> List<Booking> {
+  db.bookings(user, now).sorted_by(booking => (booking.shoots_on, booking.episode, booking.number))
+}
+
+export query one(user: User, db: State, now: Now, id: Text) -> MyScene {
+  MyScene { booking: db.booking(user, id, now), pages: db.pages(user, id, now) }
+}
+
+// A query can't record anything, so `one` only shows what this has recorded.
+export mutation open(edit db: State, edit tx: Tx, id: Text) { db.open_scene(edit tx, id) }
