@@ -6,8 +6,32 @@ part of state
 
 pub fn State.all_secrets(self, _writer: Staff) -> List<(Text, Secret)> { @secrets.all().to_list() }
 
+pub fn State.secret(self, _writer: Staff, id: Str) -> Secret {
+  @secrets.get(id) else fail calls.not_found("That secret has been deleted.")
+}
+
+// A secret's list, with each person's id.
+pub fn State.knowers_of(self, _writer: Staff, secret_id: Str) -> List<(Text, Knower)> {
+  @knowers.all().under(secret_id).map(row => (row.key().1, row.value()))
+}
+
 pub fn State.put_secret(edit self, _writer: Staff, id: Str, take secret: Secret) {
   @secrets.put(id, secret)
+}
+
+pub fn State.remove_secret(edit self, _writer: Staff, id: Str) {
+  if @knowers.count_under(id) > 0 {
+    fail calls.invalid("Someone already knows this secret, so its list has to stay.")
+  }
+
+  count = @scenes.count_by(it => it.secret, id)
+  if count > 0 {
+    fail calls.invalid(
+      "This secret is tagged in {count.with_noun("scene", "scenes")}. Remove those tags first."
+    )
+  }
+
+  @secrets.remove(id)
 }
 
 // ## Characters
@@ -55,6 +79,7 @@ pub fn State.scene(self, _writer: Staff, id: Str) -> Scene {
 pub fn State.put_scene(edit self, _writer: Staff, id: Str, take scene: Scene) {
   @check_fits(id, scene.script)
   @scenes.put(id, scene)
+  @list_readers(id)
 }
 
 fn State.check_fits(self, scene_id: Str, written: Script) {

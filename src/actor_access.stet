@@ -60,9 +60,26 @@ fn State.find_booking(self, actor_id: Str, scene_id: Str, now: Moment) -> Bookin
 pub fn State.pages(self, user: User, scene_id: Str, now: Moment) -> Pages? {
   claim if result is some(pages) { @sides_due(user.id, scene_id, now) == some(pages.lines) }
 
+  // No line reaches an actor until they're on the list of every secret that it gives away.
+  claim if @has_complete_lists()
+      and result is some(pages)
+      and @scenes.row(scene_id) is some(scene) {
+    every at in 0..scene.script.lines.size {
+      pages.lines[at] is :masked
+        or every id in scene.script.lines[at].secrets { @knowers.has((id, user.id)) }
+    }
+  }
+
   lines = try @sides_due(user.id, scene_id, now)
   newest_first = @openings_by(user.id, scene_id)
   if (try newest_first.first()).sides != lines { return none }
+
+  prove if @scenes.row(scene_id) is some(scene) {
+    every at in 0..scene.script.lines.size {
+      lines[at] is :masked
+        or masking.has_line(lines, scene.script.lines[at].id, scene.script.lines[at].text)
+    }
+  }
 
   shown = masking.shown_lines(lines)
   speaker_ids = shown.filter_map(line => line.speaker)
@@ -83,6 +100,7 @@ pub fn State.open_scene(edit self, edit tx: saved_state.Tx, scene_id: Str) {
   sides = @sides_due(actor_id, scene_id, tx.now) else fail @why_shut(actor_id, scene_id, tx.now)
   if @openings_by(actor_id, scene_id).first()?.sides == sides { return }
   @openings.insert((scene_id, actor_id, tx.new_id()), Opening { at: tx.now, sides })
+  @list_readers(scene_id)
 }
 
 fn State.why_shut(self, actor_id: Str, scene_id: Str, now: Moment) -> calls.CallError {
@@ -136,7 +154,11 @@ fn State.progress(self, actor_id: Str, scene_id: Str, written: Script) -> Progre
 
 // The newest comes first.
 fn State.openings_by(self, actor_id: Str, scene_id: Str) -> List<Opening> {
-  @openings.all().under((scene_id, actor_id)).reversed().values()
+  claim if @has_complete_lists() {
+    every opening in result { @is_reader_listed(scene_id, actor_id, opening) }
+  }
+
+  @openings.all().under((scene_id, actor_id)).reversed().to_list().map(((_, opening)) => opening)
 }
 
 fn State.character_name(self, id: Str) -> Text {

@@ -8,7 +8,7 @@ pub State is saved_state.Stored {
   staff_role = Role.writer.rank()  // The lowest rank for an export that takes `Staff`.
 
   fn rules(before: State, after: State, edit tx: saved_state.Tx) {
-    State { names, secrets, characters, scenes, openings } = after
+    State { names, secrets, characters, scenes, openings, knowers } = after
     is_writer = tx.role >= Role.writer.rank()
 
     only_own_name = names.all_changes(before.names, (id, _, _) => id == tx.user_id)
@@ -33,11 +33,32 @@ pub State is saved_state.Stored {
       only_what_is_due,
     )
     proved require kept_openings
+
+    lists_only_grow = knowers.all_old_rows(before.knowers, _ => false)
+    kept_lists = tx.keeps_rule("nobody ever comes off a secret's list", lists_only_grow)
+    proved require kept_lists
+
+    with_cause = knowers.all_changes(before.knowers, (key, _, knower) => match knower?.source {
+      some(:line(evidence)) => after.has_read(key.1, key.0, evidence.scene_id)
+      some(:writers_room) => tx.role >= Role.showrunner.rank()
+      none => true
+    })
+
+    tx.guard_rule("nobody is listed for a secret that they weren't given", with_cause)
   }
 
   // These are also tested on all the rows when a new release starts.
   fn invariants(before: State, after: State, edit checks: saved_state.Checks) {
-    State { secrets, characters, scenes, .. } = after
+    State { secrets, characters, scenes, openings, knowers, .. } = after
+
+    // This could be broken from either side: by opening a line, or by tagging one that was opened.
+    readers_are_listed = openings.all_changes(before.openings, (key, _, opening) => {
+      if opening is some(added) { after.is_reader_listed(key.0, key.1, added) } else { true }
+    }) and scenes.all_changes(before.scenes, (id, _, _) => after.are_readers_listed(id))
+
+    kept_readers =
+      checks.keeps_rule("whoever has opened a revealing line is on its list", readers_are_listed)
+    proved require kept_readers
 
     names_exist = scenes.all_new_values(
       before.scenes,
@@ -54,9 +75,14 @@ pub State is saved_state.Stored {
     checks.guard_rule("a character who is in a scene isn't deleted", characters_stay)
 
     secrets_stay = secrets.all_changes(before.secrets, (id, _, secret) => {
-      secret is not none or scenes.count_by(it => it.secret, id) == 0
+      secret is not none
+        or (scenes.count_by(it => it.secret, id) == 0 and knowers.count_under(id) == 0)
     })
 
     checks.guard_rule("a secret that's in use isn't deleted", secrets_stay)
+
+    proved require if before.has_complete_lists() and checks.have_passed() {
+      after.has_complete_lists()
+    }
   }
 }

@@ -71,3 +71,9 @@ pub fn Show.rewrite(self, id: Str, change: fn(edit Script)) {
   change(edit rewritten)
   _ = @writer.send(Server.scenes.rewrite(id, Edit.of(saved, rewritten)))
 }
+
+// The names on a secret's list, in the order that they found out.
+pub fn Show.who_knows(self, secret_id: Str) -> List<Text> {
+  listed = @writer.send(Server.secrets.list()).filter(secret => secret.id == secret_id)
+  listed[0].known_by.map(insider => insider.person.name)
+}

@@ -2,6 +2,7 @@
 // the reply is sent.
 part access
 part actor_access
+part ledger
 part rules
 
 import calls
@@ -12,9 +13,9 @@ import server/members
 import server/saved_state
 import server/store
 import ../share/calendar { Stage }
-import ../share/masking { SideLine }
+import ../share/masking { Reason, SideLine }
 import ../share/parts { CharacterName }
-import ../share/script { Script }
+import ../share/script { Line, Script }
 import ./roles { Role }
 
 // A form shows the message that follows each `where`.
@@ -59,6 +60,16 @@ pub SceneIndexes is store.Indexes<Text, Scene> {
 // opened.
 pub data Opening { at: Moment, sides: List<SideLine> }
 
+// The line that told someone, as it was then, so that the entry outlives a rewrite or a deletion.
+pub data Evidence { scene_id: Text, label: Text, text: Text, reason: Reason }
+
+pub type Source = line(Evidence) | writers_room
+
+// One entry on a secret's list.
+pub data Knower { since: Moment, source: Source }
+
+type Knowers = store.Table<(Text, Text), Knower>
+
 // Every table but `names` is private to this module, so a query can only get its rows by asking
 // access.stet for a writer, or actor_access.stet for an actor.
 pub type State {
@@ -67,6 +78,7 @@ pub type State {
   characters: store.Table<Text, Character, store.InMemory, CharacterIndexes> = store.Table(),
   scenes: store.Table<Text, Scene, store.InMemory, SceneIndexes> = store.Table(),
   openings: store.Table<(Text, Text, Text), Opening> = store.Table(),  // by scene, actor and id
+  knowers: Knowers = store.Table(),                                    // by secret and person
 }
 
 pub State is store.Tables

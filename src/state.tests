@@ -1,6 +1,5 @@
 // These tests break each rule on purpose. The mutations never do, so nothing else would notice if
 // one were weakened or removed.
-import ../share/script { Line }
 import ./show { line, march }
 
 const writer = Role.writer.rank()
@@ -84,6 +83,7 @@ fn force_opening(edit db: State, actor_id: Str, parts: [Text] = ["ada"]) {
   scene = db.scenes.get("parlour") else panic("the sample has it")
   sides = masking.sides(scene.script.lines, parts)
   db.openings.put(("parlour", actor_id, "1"), Opening { at: Moment.epoch(), sides })
+  db.list_readers("parlour")
 }
 
 test "an actor only opens what's due to them, and that record stays" {
@@ -96,7 +96,46 @@ test "an actor only opens what's due to them, and that record stays" {
   expect broken_rule(sample_state(), "bisi", 0, day: 5, db => force_opening(edit db, "bisi"))
     == rule
 
-  var opened = sample_state()
-  force_opening(edit opened, "bisi")
-  expect broken_rule(opened, "bisi", 0, db => db.openings.remove(("parlour", "bisi", "1"))) == rule
+  expect as_showrunner(db => db.openings.remove(("parlour", "bisi", "1"))) == rule
+}
+
+fn after_bisi_opens() -> State {
+  var db = sample_state()
+  force_opening(edit db, "bisi")
+  db
+}
+
+fn as_showrunner(make_edit: fn(edit State)) -> Text {
+  broken_rule(after_bisi_opens(), "amaka", Role.showrunner.rank(), make_edit)
+}
+
+test "whoever has opened a revealing line is on its list" {
+  rule = "whoever has opened a revealing line is on its list"
+  expect as_actor(db => {
+    force_opening(edit db, "bisi")
+    db.knowers.remove(("alive", "bisi"))
+  }) == rule
+
+  expect as_showrunner(db => rewrite(edit db, written => written.lines[1].secrets.push("will")))
+    == rule
+}
+
+test "nobody ever comes off a secret's list" {
+  rule = "nobody ever comes off a secret's list"
+  expect as_showrunner(db => db.knowers.remove(("alive", "bisi"))) == rule
+  replacement = Knower { since: Moment.epoch(), source: :writers_room }
+  expect as_showrunner(db => db.knowers.put(("alive", "bisi"), replacement)) == rule
+  expect as_showrunner(db => {
+    db.scenes.remove("parlour")
+    db.secrets.remove("alive")
+  }) == "a secret that's in use isn't deleted"
+}
+
+test "nobody is listed for a secret that they weren't given" {
+  rule = "nobody is listed for a secret that they weren't given"
+  bisis_entry = after_bisi_opens().knowers.get(("alive", "bisi")) else panic("it was her cue")
+  expect as_showrunner(db => db.knowers.put(("will", "bisi"), bisis_entry)) == rule
+  expect as_showrunner(db => db.knowers.put(("alive", "uche"), bisis_entry)) == rule
+  as_former_writer = Knower { since: Moment.epoch(), source: :writers_room }
+  expect as_actor(db => db.knowers.put(("will", "bisi"), as_former_writer)) == rule
 }

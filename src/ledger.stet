@@ -1,0 +1,113 @@
+// Putting people on the secrets' lists. Nothing here, or anywhere else, takes them off.
+part of state
+
+// Lists everyone who has been given a line that this scene now tags. That's needed when an actor
+// opens it, and also when a writer saves it, since a line may be tagged after it has been read.
+fn State.list_readers(edit self, scene_id: Str) {
+  claim identical(self, State { ..old self, knowers: @knowers })
+  claim has_only_grown(@knowers, old @knowers)
+  claim @are_readers_listed(scene_id)
+  claim every key: (Text, Text, Text) {
+    if key.0 == scene_id
+        and @openings.row(key) is some(opening)
+        and @scenes.row(scene_id) is some(scene) {
+      is_listed(@knowers, key.1, opening, scene.script.lines)
+    }
+  }
+
+  written = (@scenes.get(scene_id) else return).script
+  openings = @openings.all().under(scene_id).to_list()
+  for done, (key, opening) in openings {
+    invariant has_only_grown(@knowers, old @knowers)
+    invariant every i in 0..done {
+      is_listed(@knowers, openings[i].0.1, openings[i].1, written.lines)
+    }
+
+    list_reader(edit @knowers, key.1, opening, scene_id, written)
+  }
+}
+
+fn list_reader(
+  edit knowers: Knowers,
+  actor_id: Str,
+  opening: Opening,
+  scene_id: Str,
+  written: Script,
+) {
+  claim has_only_grown(knowers, old knowers)
+  claim is_listed(knowers, actor_id, opening, written.lines)
+
+  for done, line in written.lines {
+    invariant has_only_grown(knowers, old knowers)
+    invariant every i in 0..done { is_listed_for(knowers, actor_id, opening, written.lines[i]) }
+
+    given = masking.find_line(opening.sides, line.id, line.text) else continue
+    evidence = Evidence { scene_id, label: written.label(), text: line.text, reason: given.reason }
+    add_to_lists(edit knowers, line.secrets, actor_id, Knower {
+      since: opening.at,
+      source: :line(evidence),
+    })
+  }
+}
+
+// A writer has had the run of every script, and doesn't forget that on becoming an actor.
+pub fn State.list_former_writer(edit self, _showrunner: Staff, person_id: Str, now: Moment) {
+  knower = Knower { since: now, source: :writers_room }
+  add_to_lists(edit @knowers, @secrets.all().keys(), person_id, knower)
+}
+
+// Someone who is already on a list keeps the entry that they have.
+fn add_to_lists(edit knowers: Knowers, secret_ids: [Text], person_id: Str, knower: Knower) {
+  claim has_only_grown(knowers, old knowers)
+  claim every secret_id in secret_ids { knowers.has((secret_id, person_id)) }
+
+  for secret_id in secret_ids {
+    if not knowers.has((secret_id, person_id)) { knowers.insert((secret_id, person_id), knower) }
+  }
+}
+
+// ## What the rules ask
+
+spec fn has_only_grown(knowers: Knowers, earlier: Knowers) -> Bool {
+  identical(knowers.origin(), earlier.origin()) and every key: (Text, Text) {
+    if earlier.row(key) is not none { identical(knowers.row(key), earlier.row(key)) }
+  }
+}
+
+// The invariants keep this true of the whole store, and `pages` relies on it.
+spec fn State.has_complete_lists(self) -> Bool {
+  every key: (Text, Text, Text) {
+    if @openings.row(key) is some(opening) { @is_reader_listed(key.0, key.1, opening) }
+  }
+}
+
+pub proof fn a_new_store_has_complete_lists() { claim State {}.has_complete_lists() }
+
+// Whether the actor is on the list of each secret that this opening gave away.
+fn is_listed(knowers: Knowers, actor_id: Str, opening: Opening, lines: [Line]) -> Bool {
+  lines.all(line => is_listed_for(knowers, actor_id, opening, line))
+}
+
+fn is_listed_for(knowers: Knowers, actor_id: Str, opening: Opening, line: Line) -> Bool {
+  not masking.has_line(opening.sides, line.id, line.text)
+    or line.secrets.all(secret_id => knowers.has((secret_id, actor_id)))
+}
+
+fn State.is_reader_listed(self, scene_id: Str, actor_id: Str, opening: Opening) -> Bool {
+  scene = @scenes.get(scene_id) else return true
+  is_listed(@knowers, actor_id, opening, scene.script.lines)
+}
+
+fn State.are_readers_listed(self, scene_id: Str) -> Bool {
+  openings = @openings.all().under(scene_id).to_list()
+  openings.all(((key, opening)) => @is_reader_listed(scene_id, key.1, opening))
+}
+
+// Whether the actor has opened a line of this scene that gives the secret away.
+fn State.has_read(self, actor_id: Str, secret_id: Str, scene_id: Str) -> Bool {
+  scene = @scenes.get(scene_id) else return false
+  revealing = scene.script.lines.filter(line => line.secrets.has(secret_id))
+  @openings_by(actor_id, scene_id).any(opening => {
+    revealing.any(line => masking.has_line(opening.sides, line.id, line.text))
+  })
+}
