@@ -9,7 +9,9 @@ pub const days_after = 1
 pub type Stage = draft | locked | open | closed
 
 // Lagos is an hour ahead of UTC all year.
-pub fn today(now: Moment) -> time.Date { time.date(now + 1h) }
+pub const lagos_offset = 1h
+
+pub fn today(now: Moment) -> time.Date { time.date(now + lagos_offset) }
 
 pub fn stage(is_draft: Bool, shoots_on: time.Date, day: time.Date) -> Stage {
   claim (result is :open) == (not is_draft and -1 <= shoots_on.day_number() - day.day_number() <= 3)

@@ -1,4 +1,5 @@
 @import "stet/look";
+@import "./paper.css";
 
 /* The indigo of adire cloth, on warm paper. Red is kept for secrets, and yellow for an actor's lines. */
 @palette { color: #3b3a9e; gray: warm }
@@ -6,9 +7,14 @@
 :root {
   --font-heading: "Iowan Old Style", "Palatino Linotype", Georgia, "Liberation Serif", serif;
   --font-script: "Courier Prime", "Courier New", "Liberation Mono", monospace;
-  --secret: light-dark(#a8231b, #ff9c8f);
-  --highlighter: light-dark(#fff1a8, #4a4013);
+  --secret: #a8231b;
+  --highlighter: #fff1a8;
+  --paper: #fffdf7;
   --adire: #1e1d52;
+}
+
+@media screen and (prefers-color-scheme: dark) {
+  :root { --secret: #ff9c8f; --highlighter: #4a4013; --paper: #1d1b19; --adire: #2c2b73 }
 }
 
 h1 { font-size: 2rem }
@@ -18,6 +24,33 @@ h1 { font-size: 2rem }
 .narrow-form { max-width: 28rem }
 .redaction { display: block; height: .9em; border-radius: 2px; background: currentColor }
 .redaction + .redaction { width: 62%; margin-top: .4em }
+
+.back { display: inline-flex; align-items: center; gap: .35rem; width: fit-content; text-decoration: none }
+.note { display: inline-flex; align-items: center; gap: .3rem; font-size: .82rem; color: var(--muted-foreground) }
+.note.secret { color: var(--secret) }
+
+/* An actor's screens */
+.reading-column { width: 100%; max-width: 48rem; margin-inline: auto }
+.reading-column > h2 { margin-top: .75rem }
+.bookings { display: grid; gap: .75rem; margin: 0; padding: 0; list-style: none }
+.bookings li { display: grid; grid-template-columns: auto 1fr auto; align-items: center; gap: .75rem 1rem; padding: 1rem }
+.bookings h3 { margin: 0 0 .15rem; font: 700 1.05rem var(--font-script); text-transform: uppercase; overflow-wrap: anywhere }
+.bookings p { margin: 0; color: var(--muted-foreground) }
+.bookings .locked { border-style: dashed; background: none; box-shadow: none }
+.date-leaf { display: grid; justify-items: center; width: 3.5rem; padding: .4rem 0; border-radius: var(--radius); line-height: 1.15; color: #fff; background: var(--adire) }
+.date-leaf b { font: 700 1.5rem/1.1 var(--font-heading) }
+.date-leaf small { font-size: .7rem; letter-spacing: .06em; text-transform: uppercase; color: inherit }
+.locked .date-leaf { color: var(--muted-foreground); background: var(--muted) }
+.envelope { display: grid; justify-items: center; gap: .75rem; padding: 3rem 1.5rem; text-align: center }
+.envelope > svg { width: 2.5rem; height: 2.5rem; color: var(--primary-text) }
+.envelope > * { margin: 0 }
+@media (max-width: 36rem) {
+  .bookings li { grid-template-columns: auto 1fr }
+  .bookings li > :last-child { grid-column: 1 / -1 }
+  .bookings .locked { row-gap: 0 }
+  .bookings .locked .date-leaf { grid-row: span 2 }
+  .bookings .locked > :last-child { grid-column: 2 }
+}
 
 /* Signing in */
 .welcome { display: grid; grid-template-columns: 1.15fr 1fr; align-items: center; min-height: 100dvh }

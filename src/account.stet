@@ -1,5 +1,7 @@
 // Signing in, and a user's own account.
-import server/backend { Password, Session, User }
+import time
+import server/backend { Now, Password, Session, User }
+import ../share/calendar
 import ./roles { Role }
 import ./state { database, State }
 
@@ -7,10 +9,10 @@ pub type UserName = state.UserName
 
 pub fn name_of(db: State, user_id: Str) -> Text { db.names.get(user_id) else "" }
 
-pub data Me { name: Text, role: Role }
+pub data Me { name: Text, role: Role, today: time.Date }
 
-export query me(user: User, db: State) -> Me {
-  Me { name: name_of(db, user.id), role: roles.with_rank(user.role) }
+export query me(user: User, db: State, now: Now) -> Me {
+  Me { name: name_of(db, user.id), role: roles.with_rank(user.role), today: calendar.today(now) }
 }
 
 export mutation sign_in(edit session: Session, email: Text, password: Password) by anyone {

@@ -1,18 +1,25 @@
 // The page. Each screen is a view with an address, in one of the files that's imported here.
 import calls { CallError }
 import site
+import ../../src/account
 import ./layout { Layout, Shell }
 import ./account_screen
 import ./cast_screen
+import ./my_scenes { MyScenes }
 import ./people_screen
 import ./reset_screens
 import ./secrets_screen
+import ./sides_screen
 import ./sign_in { SignInScreen }
 
 // Computers are shared on set, so a writer's unsaved scene mustn't outlast their session.
 const config = site.Config { erase_unsent_at_sign_out: true }
 
-view Home() at "/" in Shell { <h1>"Scenes"</h1> }
+view Home() at "/" in Shell {
+  live me = await Server.account.me()
+
+  <MyScenes today={@me.today}/>
+}
 
 // This takes a screen's place if there's no such address, or if a query that the screen awaits is
 // refused.

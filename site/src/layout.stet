@@ -30,6 +30,14 @@ pub view Shell(children: view()) in Layout {
 
   task follow { await Server.follow_changes() }
 
+  // Scenes open and close at midnight, when nothing is saved for the task above to notice.
+  task follow_the_date {
+    loop {
+      await sleep(5m)
+      Server.refresh()
+    }
+  }
+
   <div class="shell">
     <header>
       <a class="brand" href="/">
@@ -70,6 +78,10 @@ view WritersNav() {
       <Icon name={icons.users}/>"People"
     </a>
   </nav>
+}
+
+pub view BackLink(children: view(), ...a) {
+  <a class="back" ...><Icon name={icons.arrow_left}/>children()</a>
 }
 
 // An input and its label. If what's typed is refused, Stet puts the reason after the label, inside

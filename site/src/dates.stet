@@ -1,0 +1,27 @@
+// Dates as a call sheet has them. They're always Lagos's, wherever the reader is.
+import locale
+import time
+import zone
+import ../../share/calendar
+
+pub fn day(date: time.Date) -> Text { zone.format("%a %-d %b", date.start_of_day()) }
+
+pub fn long_day(date: time.Date) -> Text { zone.format("%A %-d %B %Y", date.start_of_day()) }
+
+pub fn moment(at: Moment) -> Text { zone.format("%-d %b %Y, %H:%M", at + calendar.lagos_offset) }
+
+// As in "Wed 3 Mar, in 2 days".
+pub fn day_and_distance(date: time.Date, today: time.Date) -> Text {
+  "{day(date)}, {locale.relative_date(date, today)}"
+}
+
+// A leaf from a desk calendar.
+pub view DateLeaf(date: time.Date) {
+  live start = date.start_of_day()
+
+  <span class="date-leaf" aria-hidden="true">
+    <small>{zone.format("%a", @start)}</small>
+    <b>{date.day}</b>
+    <small>{zone.format("%b", @start)}</small>
+  </span>
+}

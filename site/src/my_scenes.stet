@@ -1,0 +1,79 @@
+// An actor's first screen: the scenes that they can open now, and those still to come.
+import icons { Icon }
+import locale
+import router
+import time
+import ../../share/calendar
+import ../../share/script
+import ../../src/sides
+import ../../src/state { Booking }
+import ./dates { DateLeaf }
+
+pub view MyScenes(today: time.Date) {
+  live bookings = Server.sides.mine()
+
+  <title>"Your scenes"</title>
+  <div class="reading-column stack">
+    <hgroup><h1>"Your scenes"</h1><p>{dates.long_day(today)}</p></hgroup>
+    if @bookings is some(all) {
+      (open, locked) = (all.filter(it => it.stage is :open), all.filter(it => it.stage is :locked))
+      <h2>"Open now"</h2>
+      if open.is_empty() {
+        <p class="empty">
+          "Nothing to learn today. Each scene opens {calendar.days_before} days before it's shot."
+        </p>
+      }
+      <ul class="bookings" aria-label="Open now">
+        for booking in open { <OpenBooking booking={booking} today={today}/> }
+      </ul>
+      if not locked.is_empty() {
+        <h2>"Coming up"</h2>
+        <ul class="bookings" aria-label="Coming up">
+          for booking in locked { <LockedBooking booking={booking}/> }
+        </ul>
+      }
+    } else {
+      <div class="skeleton" style.height="6rem"></div>
+    }
+  </div>
+}
+
+view OpenBooking(booking: Booking, today: time.Date) {
+  live label = script.label(booking.episode, booking.number)
+
+  <li class="card">
+    <DateLeaf date={booking.shoots_on}/>
+    <div>
+      <h3>{booking.heading else ""}</h3>
+      <p>"{@label} · as {locale.list(booking.characters)}"</p>
+      <p>"Shoots {dates.day_and_distance(booking.shoots_on, today)}"</p>
+    </div>
+    if booking.progress is :opened {
+      <a class="button" href="/sides/{booking.id}" aria-label="Read {@label}">"Read again"</a>
+    } else {
+      <button
+        class="primary"
+        aria-label="Open {@label}"
+        on.click={
+          await Server.sides.open(booking.id)
+          router.push("/sides/{booking.id}")
+        }
+      >
+        if booking.progress is :revised { "Open new pages" } else { "Open scene" }
+      </button>
+    }
+  </li>
+}
+
+view LockedBooking(booking: Booking) {
+  <li class="card locked">
+    <DateLeaf date={booking.shoots_on}/>
+    <div>
+      <h3>{script.label(booking.episode, booking.number)}</h3>
+      <p>"As {locale.list(booking.characters)} · shoots {dates.day(booking.shoots_on)}"</p>
+    </div>
+    <span class="note">
+      <Icon name={icons.lock}/>"Opens {dates.day(calendar.opens_on(booking.shoots_on))}"
+    </span>
+  </li>
+}
