@@ -4,7 +4,7 @@ part of state
 
 // ## Secrets
 
-pub fn State.all_secrets(self, _writer: Staff) -> List<(Text, Secret)> { @secrets.all().to_list() }
+pub fn State.secret_ids(self, _writer: Staff) -> List<Text> { @secrets.all().keys() }
 
 pub fn State.secret(self, _writer: Staff, id: Str) -> Secret {
   @secrets.get(id) else fail calls.not_found("That secret has been deleted.")
@@ -74,6 +74,10 @@ pub fn State.take_parts_from(edit self, _writer: Staff, actor_id: Str) {
 
 pub fn State.scene(self, _writer: Staff, id: Str) -> Scene {
   @scenes.get(id) else fail calls.not_found("That scene has been deleted.")
+}
+
+pub fn State.scenes_that_reveal(self, _writer: Staff, secret_id: Str) -> List<(Text, Script)> {
+  @scenes.all_with_key(it => it.secret, secret_id).map(row => (row.key(), row.value().script))
 }
 
 pub fn State.put_scene(edit self, _writer: Staff, id: Str, take scene: Scene) {

@@ -1,36 +1,77 @@
 // The plot's secrets, and who knows each. Even their names are spoilers, so this is all for
 // writers.
 import calls { Edit, Seen }
-import server/backend { Staff, Tx }
-import ../share/parts { Player }
+import server/backend { Now, Staff, Tx }
+import ../share/exposure
+import ../share/parts { Part, Player }
+import ../share/script { Script }
 import ./account
+import ./casting
+import ./forecast { Prospect, SceneLink }
 import ./state { Secret, SecretNotes, SecretTitle, Source, State }
 
 pub data Details { title: SecretTitle, notes: SecretNotes }
 
-pub data Insider { person: Player, since: Moment, source: Source }
+// `is_cut_off` means that a rewrite or a recasting has since taken the secret out of their scene.
+pub data Insider { person: Player, since: Moment, source: Source, is_cut_off: Bool }
 
-// `known_by` is in the order that they found out.
-pub data Listed { key id: Text, details: Details, known_by: List<Insider> }
+// Both lists are in the order of finding out.
+pub data Tracked {
+  key id: Text,
+  details: Details,
+  known_by: List<Insider>,
+  will_learn: List<Prospect>,
+  scene_count: Int,
+}
 
-export query list(writer: Staff, db: State) -> List<Listed> {
-  db.all_secrets(writer).map(((id, secret)) => Listed {
-    id,
-    details: details_of(secret),
-    known_by: insiders(db, writer, id),
+export query list(writer: Staff, db: State, now: Now) -> List<Tracked> {
+  parts = casting.all_parts(db, writer)
+  db.secret_ids(writer).map(id => track(db, writer, id, parts, now))
+}
+
+export query one(writer: Staff, db: State, now: Now, id: Text) -> Tracked {
+  track(db, writer, id, casting.all_parts(db, writer), now)
+}
+
+fn track(db: State, writer: Staff, id: Str, parts: [Part], now: Moment) -> Tracked {
+  scenes = db.scenes_that_reveal(writer, id)
+  known_by = db.knowers_of(writer, id).map(((person_id, knower)) => Insider {
+    person: Player { id: person_id, name: account.name_of(db, person_id) },
+    since: knower.since,
+    source: knower.source,
+    is_cut_off: knower.source is :line(evidence) and not scenes.any(((scene_id, written)) => {
+      scene_id == evidence.scene_id and tells(written, person_id, id, parts)
+    }),
   })
+
+  Tracked {
+    id,
+    details: details_of(db.secret(writer, id)),
+    known_by: known_by.sorted_by(insider => insider.since),
+    will_learn: forecast.prospects(id, scenes, parts, known_by.map(it => it.person.id), now),
+    scene_count: scenes.size,
+  }
+}
+
+fn tells(written: Script, person_id: Str, secret_id: Str, parts: [Part]) -> Bool {
+  theirs = parts.filter(part => part.player?.id == person_id).map(part => part.id)
+  exposure.first_giveaway(written.lines, theirs, secret_id) is not none
 }
 
 fn details_of(secret: Secret) -> Details { Details { title: secret.title, notes: secret.notes } }
 
-fn insiders(db: State, writer: Staff, secret_id: Str) -> List<Insider> {
-  found = db.knowers_of(writer, secret_id).map(((id, knower)) => Insider {
-    person: Player { id, name: account.name_of(db, id) },
-    since: knower.since,
-    source: knower.source,
-  })
+// `speaker` is a character's name, or none for a stage direction.
+pub data TaggedLine { scene: SceneLink, speaker: Text?, text: Text }
 
-  found.sorted_by(insider => insider.since)
+// Every line that gives the secret away, in shooting order.
+export query lines(writer: Staff, db: State, now: Now, id: Text) -> List<TaggedLine> {
+  forecast.in_shooting_order(db.scenes_that_reveal(writer, id)).flat_map(((scene_id, written)) => {
+    written.lines.filter(line => line.secrets.has(id)).map(line => TaggedLine {
+      scene: forecast.link_to(scene_id, written, now),
+      speaker: line.speaker.map(speaker_id => Text(db.character(writer, speaker_id).name)),
+      text: line.text,
+    })
+  })
 }
 
 export mutation add(writer: Staff, edit db: State, edit tx: Tx, details: Details) -> Text {

@@ -1,0 +1,52 @@
+import server/scenarios { wait }
+import ./casting { give_part }
+import ./main { play }
+import ./show { Show, new_show }
+import ./sides { read_scene }
+import ./secrets
+
+with scenarios
+
+fn will_learn(show: Show, secret_id: Str) -> List<Text> {
+  prospects = copy show.writer.send(Server.secrets.one(secret_id)).will_learn
+  prospects.map(it => "{it.reader.name}, {it.scene.label}, {it.giveaway.reason.name}")
+}
+
+test "the forecast has each person's first chance, and leaves out drafts and closed scenes" {
+  play(() => {
+    show = new_show()
+    _ = show.write(Script { ..show.parlour(number: 1, day: 5), is_draft: true })
+    _ = show.write(show.parlour(number: 2, day: 20))
+    _ = show.write(show.parlour(number: 3, day: 10))
+    _ = show.write(show.parlour(number: 4, day: 1))
+    expect will_learn(show, show.will) == ["Uche, Ep 12 · Sc 4, own"]
+    wait(48h)
+    expect will_learn(show, show.alive) == ["Uche, Ep 12 · Sc 3, own", "Bisi, Ep 12 · Sc 3, cue"]
+  })
+}
+
+test "those who were going to learn a secret are just those who know it once everyone has read" {
+  play(() => {
+    show = new_show()
+    id = show.write(show.parlour())
+    _ = read_scene(show.uche, id)
+    expect will_learn(show, show.alive) == ["Bisi, Ep 12 · Sc 1, cue"]
+    _ = (read_scene(show.bisi, id), read_scene(show.femi, id))
+    expect will_learn(show, show.alive).is_empty()
+      and show.who_knows(show.alive) == ["Uche", "Bisi"]
+  })
+}
+
+test "the forecast follows a recasting, and the old actor is marked as cut off" {
+  play(() => {
+    show = new_show()
+    id = show.write(show.parlour())
+    _ = (read_scene(show.uche, id), read_scene(show.bisi, id))
+    give_part(show.writer, "Ada", none)
+    expect will_learn(show, show.alive) == ["Whoever plays Ada, Ep 12 · Sc 1, cue"]
+    give_part(show.writer, "Ada", show.femi_id)
+    expect will_learn(show, show.alive) == ["Femi, Ep 12 · Sc 1, cue"]
+    expect show.writer.send(Server.secrets.one(show.alive)).known_by.map(it => it.is_cut_off)
+      == [false, true]
+  })
+}
