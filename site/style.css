@@ -1,5 +1,6 @@
 @import "stet/look";
 @import "./paper.css";
+@import "./writers.css";
 
 /* The indigo of adire cloth, on warm paper. Red is kept for secrets, and yellow for an actor's lines. */
 @palette { color: #3b3a9e; gray: warm }
@@ -19,8 +20,6 @@
 
 h1 { font-size: 2rem }
 .me { display: flex; align-items: center; gap: .5rem; color: inherit; text-decoration: none }
-.person { display: inline-flex; align-items: center; gap: .5rem }
-.row-actions { display: flex; justify-content: end; gap: .25rem }
 .narrow-form { max-width: 28rem }
 .redaction { display: block; height: .9em; border-radius: 2px; background: currentColor }
 .redaction + .redaction { width: 62%; margin-top: .4em }

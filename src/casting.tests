@@ -31,7 +31,7 @@ test "a writer adds, casts, renames and deletes characters" with test_tabs {
     tab.click("Cast Ada")
     tab.type("Actor", bisi_id)
     tab.click("Save casting")
-    expect tab.texts(css("td .person > :last-child")) == ["bisi"]
+    expect tab.texts(css("td .name")) == ["bisi"]
 
     tab.click("More for Ada")
     tab.click("Rename")

@@ -8,6 +8,7 @@ import ./cast_screen
 import ./my_scenes { MyScenes }
 import ./people_screen
 import ./reset_screens
+import ./secret_screen
 import ./secrets_screen
 import ./sides_screen
 import ./sign_in { SignInScreen }

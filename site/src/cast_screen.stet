@@ -1,5 +1,4 @@
 // The characters, and the dialogs that add, rename and recast them.
-import avatar { Avatar }
 import calls
 import editing { Draft }
 import fields
@@ -11,6 +10,7 @@ import ../../share/parts { Part }
 import ../../src/casting
 import ../../src/people
 import ./layout { Field, Shell }
+import ./marks { Person }
 
 data Row { character: Text, actor: Text, part: Part }
 
@@ -49,9 +49,7 @@ view CastScreen() at "/cast" in Shell {
         "actor" => if row.part.player is none {
           <span class="badge warning">"Not cast"</span>
         } else {
-          <span class="person">
-            <Avatar name={row.actor} aria-hidden="true"/><span>{row.actor}</span>
-          </span>
+          <Person name={row.actor}/>
         }
         else => <PartActions part={row.part}/>
       }

@@ -1,51 +1,82 @@
-// Every secret in the plot.
+// Every secret in the plot, with who knows it and who is about to.
 import icons { Icon }
-import widgets/dialog
-import ../../src/secrets
-import ./layout { Field, Shell }
+import widgets/tabs
+import ../../src/secrets { Tracked }
+import ./knowledge_grid { KnowledgeGrid }
+import ./layout { Shell }
+import ./marks { Person, ReaderName }
+import ./secret_dialogs { NewSecretDialog }
 
-view SecretsScreen() at "/secrets" in Shell {
-  live listed = await Server.secrets.list()
+table Grouping | label: Str {
+  secret       | "By secret"
+  actor        | "By actor"
+}
+
+view SecretsScreen(edit by: Grouping = :secret) at "/secrets" in Shell {
+  live tracked = await Server.secrets.list()
   var is_adding = false
 
   <title>"Secrets"</title>
   <header>
-    <hgroup><h1>"Secrets"</h1><p>"Actors never see these names or notes."</p></hgroup>
+    <hgroup>
+      <h1>"Secrets"</h1><p>"Who outside the writers' room knows, and who is next."</p>
+    </hgroup>
     <button class="primary" on.click={@is_adding = true}>
       <Icon name={icons.plus}/>"New secret"
     </button>
   </header>
-  if @listed.is_empty() {
+  if @tracked.is_empty() {
     <p class="empty">"Name a twist here, and then tag the lines that give it away."</p>
+  } else {
+    <tabs.Tabs
+      id="grouping"
+      aria-label="Grouping"
+      items={Grouping.all}
+      selected={@by}
+      on.select={@by = value}
+    >
+      view label(grouping) { {grouping.label} }
+    </tabs.Tabs>
+    <tabs.Panel id="grouping">
+      match @by {
+        :secret => <div class="secret-cards">
+          for secret in @tracked { <SecretCard secret={secret}/> }
+        </div>
+        :actor => <KnowledgeGrid tracked={@tracked}/>
+      }
+    </tabs.Panel>
   }
-  <ul class="list">
-    for secret in @listed { <li>{secret.details.title}</li> }
-  </ul>
   if @is_adding { <NewSecretDialog on.close={@is_adding = false}/> }
 }
 
-pub view NewSecretDialog(on.close) {
-  <dialog.Dialog aria-label="New secret" on.close={on.close()}>
-    <h2>"New secret"</h2>
-    <form
-      on.submit={
-        _ = await Server.secrets.add(form)
-        await on.close()
+view SecretCard(secret: Tracked) {
+  <article class="card secret-card" aria-label={secret.details.title}>
+    <hgroup>
+      <h2><a href="/secrets/{secret.id}">{secret.details.title}</a></h2>
+      <p>"Tagged in {secret.scene_count.with_noun("scene", "scenes")}"</p>
+    </hgroup>
+    <div class="knows">
+      <h3>"Already know · {secret.known_by.size}"</h3>
+      if secret.known_by.is_empty() { <p class="muted">"Only the writers."</p> }
+      <ul>
+        for insider in secret.known_by key insider.person.id {
+          <li><Person name={insider.person.name}/></li>
+        }
+      </ul>
+    </div>
+    <div class="will-learn">
+      <h3>"Will learn · {secret.will_learn.size}"</h3>
+      if secret.will_learn.is_empty() {
+        <p class="muted">"Nobody new, in the scenes coming up."</p>
       }
-    >
-      <Field
-        label="The secret"
-        name="title"
-        placeholder="Chief is alive"
-        required
-        autofocus
-        autocomplete="off"
-      />
-      <div><label>"Notes for the writers" <textarea name="notes"></textarea></label></div>
-      <footer>
-        <button class="primary">"Add secret"</button>
-        <button type="button" on.click={on.close()}>"Cancel"</button>
-      </footer>
-    </form>
-  </dialog.Dialog>
+      <ul>
+        for prospect in secret.will_learn key prospect.reader.id {
+          <li>
+            <ReaderName reader={prospect.reader}/>
+            <small>{marks.from_when(prospect.scene.stage, prospect.scene.shoots_on)}</small>
+          </li>
+        }
+      </ul>
+    </div>
+  </article>
 }

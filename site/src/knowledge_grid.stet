@@ -1,0 +1,66 @@
+// A table with a row for each person who knows or will learn anything, and a column for each
+// secret.
+import fields
+import icons { Icon }
+import extra/data_table
+import ../../src/secrets { Tracked }
+import ./marks
+
+data Row { id: Text, name: Text }
+
+Row is fields.Fields
+
+fn people_in(tracked: [Tracked]) -> List<Row> {
+  var rows = Map<Text, Row>()
+  for secret in tracked {
+    for insider in secret.known_by {
+      rows[insider.person.id] = Row { id: insider.person.id, name: insider.person.name }
+    }
+
+    for prospect in secret.will_learn {
+      rows[prospect.reader.id] = Row { id: prospect.reader.id, name: prospect.reader.name }
+    }
+  }
+
+  rows.values()
+}
+
+pub view KnowledgeGrid(tracked: [Tracked]) {
+  live columns = [data_table.column("name", "Actor")]
+    + tracked.map(secret => data_table.column(secret.id, secret.details.title, has_data: false))
+  live table = data_table.table(
+    people_in(tracked),
+    row => row.id,
+    @columns,
+    default_sort: "name",
+    is_paged: false,
+  )
+
+  <data_table.Table
+    table={@table}
+    label="Who knows what"
+    class="pin-first knowledge-grid"
+    cards={false}
+    empty="No actor knows a secret, or is about to."
+  >
+    view cell(row, field) {
+      if tracked.first_where(it => it.id == field) is some(secret) {
+        <Standing secret={secret} person_id={row.id}/>
+      } else {
+        <strong>{row.name}</strong>
+      }
+    }
+  </data_table.Table>
+}
+
+view Standing(secret: Tracked, person_id: Str) {
+  if secret.known_by.any(insider => insider.person.id == person_id) {
+    <span class="badge danger"><Icon name={icons.eye}/>"Knows"</span>
+  } else if secret.will_learn.first_where(it => it.reader.id == person_id) is some(prospect) {
+    <span class="badge warning">
+      {marks.from_when(prospect.scene.stage, prospect.scene.shoots_on)}
+    </span>
+  } else {
+    <span class="muted">"No"</span>
+  }
+}

@@ -1,0 +1,49 @@
+// Small things that several of the writers' screens show.
+import avatar { Avatar }
+import icons { Icon }
+import time
+import ../../share/calendar { Stage }
+import ../../share/exposure { Reader }
+import ../../share/masking { Reason }
+import ./dates
+
+pub view Person(name: Str) {
+  <span class="person">
+    <Avatar name={name} aria-hidden="true"/><span class="name">{name}</span>
+  </span>
+}
+
+pub view ReaderName(reader: Reader) {
+  if reader.is_cast {
+    <Person name={reader.name}/>
+  } else {
+    <span class="person">
+      <span class="vacant"><Icon name={icons.user}/></span><span class="name">{reader.name}</span>
+    </span>
+  }
+}
+
+pub view SecretTag(id: Str, title: Str) {
+  <a class="secret-tag" href="/secrets/{id}"><Icon name={icons.key_round}/>{title}</a>
+}
+
+pub view StageBadge(stage: Stage, shoots_on: time.Date) {
+  match stage {
+    :draft => <span class="badge warning">"Draft"</span>
+    :locked => <span class="badge">"Opens {dates.day(calendar.opens_on(shoots_on))}"</span>
+    :open => <span class="badge success">"Open to cast"</span>
+    :closed => <span class="badge">"Closed"</span>
+  }
+}
+
+// When a scene's cast can read it, for one that's coming up.
+pub fn from_when(stage: Stage, shoots_on: time.Date) -> Text {
+  if stage is :open { "Any time now" } else { "From {dates.day(calendar.opens_on(shoots_on))}" }
+}
+
+// How a secret line reaches someone. It's only harmless if it had no tag when they read it.
+pub table how(reason: Reason) -> Str {
+  :own      => "their own line"
+  :cue      => "their cue"
+  :harmless => "a line that was tagged later"
+}

@@ -1,0 +1,28 @@
+/* The writers' screens. */
+.person { display: inline-flex; align-items: center; gap: .5rem; font-weight: 500 }
+.vacant { display: grid; place-items: center; flex: none; width: 2rem; height: 2rem; border: 1px dashed; border-radius: 50%; color: var(--muted-foreground) }
+.row-actions { display: flex; justify-content: end; gap: .25rem }
+.as-typed { white-space: pre-wrap }
+.secret-tag { display: inline-flex; align-items: baseline; gap: .3rem; font-size: .85rem; font-weight: 500; color: var(--secret); text-decoration: none }
+.secret-tag:hover { text-decoration: underline }
+.secret-tag svg { flex: none; translate: 0 .15em }
+
+/* Secrets */
+.secret-cards { display: grid; grid-template-columns: repeat(auto-fill, minmax(min(100%, 21rem), 1fr)); gap: 1rem }
+.secret-card { display: grid; grid-template-rows: subgrid; grid-row: span 3; gap: 1rem; border-top: 3px solid var(--secret) }
+.secret-card h2 { font-size: 1.3rem; overflow-wrap: anywhere }
+.secret-card h2 a { color: inherit; text-decoration-color: var(--border) }
+.secret-card h3 { margin: 0 0 .5rem; font: 600 .75rem var(--font-sans); letter-spacing: .06em; text-transform: uppercase; color: var(--muted-foreground) }
+.secret-card ul { display: flex; flex-wrap: wrap; gap: .4rem 1rem; margin: 0; padding: 0; list-style: none }
+.secret-card .will-learn li { display: flex; align-items: center; justify-content: space-between; gap: .5rem; width: 100% }
+.secret-card small { flex: none; color: var(--muted-foreground) }
+.knowledge-grid th { white-space: normal }
+
+.trail { display: grid; align-content: start; gap: 1rem }
+.trail ol { display: grid; gap: 1.25rem; margin: 0; padding: 0; list-style: none }
+.trail ol:empty { display: none }
+.trail small, .how { color: var(--muted-foreground) }
+.how { margin: 0 0 .35rem 2.5rem; font-size: .9rem }
+.trail blockquote { margin: 0 0 0 2.5rem; padding: 0 0 0 .75rem; border-inline-start: 3px solid var(--secret); color: inherit }
+.trail blockquote, .quoted { font-family: var(--font-script); overflow-wrap: anywhere }
+.quoted b { text-transform: uppercase }
