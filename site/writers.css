@@ -7,6 +7,18 @@
 .secret-tag:hover { text-decoration: underline }
 .secret-tag svg { flex: none; translate: 0 .15em }
 
+/* The schedule */
+.shelves { justify-content: space-between }
+.schedule td { padding-block: .7rem }
+.two-lines { display: grid; justify-items: start; gap: .2rem }
+.two-lines > a:not(.secret-tag) { font-weight: 600 }
+.slug { font-family: var(--font-script); text-transform: uppercase }
+.cast-chips { display: flex; flex-wrap: wrap; gap: .3rem; margin: 0; padding: 0; list-style: none }
+.cast-chips li { position: relative; display: inline-flex; align-items: center; gap: .25rem; padding: .1rem .55rem; border: 1px solid var(--border); border-radius: 1rem; font-size: .85rem }
+.cast-chips .opened { border-color: transparent; background: color-mix(in srgb, var(--success) 16%, transparent) }
+.cast-chips .revised { border-color: transparent; background: var(--highlighter) }
+.cast-chips .uncast { border: 1px dashed; color: var(--muted-foreground) }
+
 /* Secrets */
 .secret-cards { display: grid; grid-template-columns: repeat(auto-fill, minmax(min(100%, 21rem), 1fr)); gap: 1rem }
 .secret-card { display: grid; grid-template-rows: subgrid; grid-row: span 3; gap: 1rem; border-top: 3px solid var(--secret) }

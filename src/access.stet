@@ -80,6 +80,30 @@ pub fn State.scenes_that_reveal(self, _writer: Staff, secret_id: Str) -> List<(T
   @scenes.all_with_key(it => it.secret, secret_id).map(row => (row.key(), row.value().script))
 }
 
+pub fn State.scenes_where(
+  self,
+  _writer: Staff,
+  is_wanted: fn(Script) -> Bool,
+) -> List<(Text, Script)> {
+  var found = List<(Text, Script)>()
+  for row in @scenes.all() {
+    written = row.value().script
+    if is_wanted(written) { found.push((row.key(), written)) }
+  }
+
+  found
+}
+
+pub fn State.progress_of(
+  self,
+  _writer: Staff,
+  actor_id: Str,
+  scene_id: Str,
+  written: Script,
+) -> Progress {
+  @progress(actor_id, scene_id, written)
+}
+
 pub fn State.put_scene(edit self, _writer: Staff, id: Str, take scene: Scene) {
   @check_fits(id, scene.script)
   @scenes.put(id, scene)

@@ -7,6 +7,7 @@ import ./casting
 import ./people
 import ./reset
 import ./scenes
+import ./schedule
 import ./secrets
 import ./sides
 import ./state { database }
@@ -25,6 +26,7 @@ pub fn add(edit router: backend.Router) {
   people.add_routes(edit router)
   reset.add_routes(edit router)
   scenes.add_routes(edit router)
+  schedule.add_routes(edit router)
   secrets.add_routes(edit router)
   sides.add_routes(edit router)
   backend.add_sign_out(edit router, database)

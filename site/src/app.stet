@@ -2,12 +2,14 @@
 import calls { CallError }
 import site
 import ../../src/account
+import ../../src/schedule { Shelf }
 import ./layout { Layout, Shell }
 import ./account_screen
 import ./cast_screen
 import ./my_scenes { MyScenes }
 import ./people_screen
 import ./reset_screens
+import ./shooting_schedule { Schedule }
 import ./secret_screen
 import ./secrets_screen
 import ./sides_screen
@@ -16,10 +18,14 @@ import ./sign_in { SignInScreen }
 // Computers are shared on set, so a writer's unsaved scene mustn't outlast their session.
 const config = site.Config { erase_unsent_at_sign_out: true }
 
-view Home() at "/" in Shell {
+view Home(edit shelf: Shelf = :coming_up) at "/" in Shell {
   live me = await Server.account.me()
 
-  <MyScenes today={@me.today}/>
+  if @me.role is :actor {
+    <MyScenes today={@me.today}/>
+  } else {
+    <Schedule today={@me.today} shelf={edit @shelf}/>
+  }
 }
 
 // This takes a screen's place if there's no such address, or if a query that the screen awaits is

@@ -4,6 +4,7 @@ import icons { Icon }
 import router
 import widgets/dialog
 import widgets/toasts
+import widgets/tooltips
 import ../../src/account
 import ./sign_in { SignInAgain }
 
@@ -16,6 +17,7 @@ pub view Layout(children: view()) {
   <div class.signed-out={Server.session_ended}>children()</div>
   <dialog.ConfirmDialog/>
   <toasts.ToastList/>
+  <tooltips.Tooltips/>
 
   // The last title wins, and the screen's may be a spoiler.
   if Server.session_ended { <title>"Sign in again"</title> }
@@ -53,7 +55,7 @@ pub view Shell(children: view()) in Layout {
         <button
           class="ghost icon"
           aria-label="Sign out"
-          title="Sign out"
+          data-tip="Sign out"
           on.click={Server.sign_out("/")}
         >
           <Icon name={icons.log_out}/>
@@ -68,6 +70,9 @@ view WritersNav() {
   live section = router.segments().first() else "scenes"
 
   <nav>
+    <a href="/" aria-current={if @section is "scenes" | "write" { "page" }}>
+      <Icon name={icons.scroll_text}/>"Scenes"
+    </a>
     <a href="/secrets" aria-current={if @section == "secrets" { "page" }}>
       <Icon name={icons.key_round}/>"Secrets"
     </a>

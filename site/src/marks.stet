@@ -5,6 +5,7 @@ import time
 import ../../share/calendar { Stage }
 import ../../share/exposure { Reader }
 import ../../share/masking { Reason }
+import ../../src/state { Progress }
 import ./dates
 
 pub view Person(name: Str) {
@@ -46,4 +47,10 @@ pub table how(reason: Reason) -> Str {
   :own      => "their own line"
   :cue      => "their cue"
   :harmless => "a line that was tagged later"
+}
+
+pub table progress_words(progress: Progress) -> Str {
+  :unopened => "not opened yet"
+  :opened   => "opened"
+  :revised  => "hasn't opened the changes"
 }
