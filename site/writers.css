@@ -19,6 +19,19 @@
 .cast-chips .revised { border-color: transparent; background: var(--highlighter) }
 .cast-chips .uncast { border: 1px dashed; color: var(--muted-foreground) }
 
+/* A scene, with a panel beside it */
+.desk { display: grid; grid-template-columns: minmax(0, 1fr) 21rem; align-items: start; gap: 1.5rem }
+.panel { position: sticky; top: 5rem; display: grid; gap: 1rem; max-height: calc(100dvh - 6rem); overflow-y: auto }
+.panel > *, .reader .how { margin-block: 0 }
+.read-as { flex-wrap: wrap; width: fit-content }
+.lessons { display: grid; gap: .2rem; margin: .3rem 0 0 2.5rem; padding: 0 }
+.lessons li { align-items: start; font-size: .88rem }
+.lessons svg { flex: none; margin-top: .2em }
+@media (max-width: 60rem) {
+  .desk { grid-template-columns: minmax(0, 1fr) }
+  .panel { position: static; max-height: none }
+}
+
 /* Secrets */
 .secret-cards { display: grid; grid-template-columns: repeat(auto-fill, minmax(min(100%, 21rem), 1fr)); gap: 1rem }
 .secret-card { display: grid; grid-template-rows: subgrid; grid-row: span 3; gap: 1rem; border-top: 3px solid var(--secret) }

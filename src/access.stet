@@ -94,6 +94,11 @@ pub fn State.scenes_where(
   found
 }
 
+// Each comes with its actor's id.
+pub fn State.openings_of(self, _writer: Staff, scene_id: Str) -> List<(Text, Opening)> {
+  @openings.all().under(scene_id).map(row => (row.key().1, row.value()))
+}
+
 pub fn State.progress_of(
   self,
   _writer: Staff,

@@ -1,6 +1,8 @@
 // Writing scenes, and reading them with nothing masked.
 import calls { Edit, Seen }
 import server/backend { Staff, Tx }
+import ../share/masking { SideLine }
+import ../share/parts { Player }
 import ../share/script { Script }
 import ./account
 import ./state { Scene, State }
@@ -10,6 +12,17 @@ pub data WrittenScene { id: Text, script: Script, edited_by: Text, edited_at: Mo
 export query one(writer: Staff, db: State, id: Text) -> WrittenScene {
   Scene { script: written, edited_by, edited_at } = db.scene(writer, id)
   WrittenScene { id, script: written, edited_by: account.name_of(db, edited_by), edited_at }
+}
+
+pub data PastOpening { person: Player, at: Moment, sides: List<SideLine> }
+
+// Each version of the scene that anyone has opened. Each person's are together, oldest first.
+export query openings(writer: Staff, db: State, id: Text) -> List<PastOpening> {
+  db.openings_of(writer, id).map(((actor_id, opening)) => PastOpening {
+    person: Player { id: actor_id, name: account.name_of(db, actor_id) },
+    at: opening.at,
+    sides: opening.sides,
+  })
 }
 
 export mutation add(writer: Staff, edit db: State, edit tx: Tx, written: Script) -> Text {

@@ -1,7 +1,9 @@
+import test_tabs { css }
 import server/scenarios { kill, start }
-import ./casting { part_named }
+import ./casting { give_part, part_named }
 import ./main { play }
 import ./show { line, new_show }
+import ./sides { read_scene }
 
 with scenarios
 
@@ -63,5 +65,56 @@ test "a character can't be deleted until they're in no scene" {
       and e.message == "That character is in 1 scene. Write them out first."
     show.writer.send(Server.scenes.remove(id, Seen.of(show.parlour())))
     show.writer.send(deleting)
+  })
+}
+
+// ## Through the page
+
+test "a scene's screen has its tags, who gets what, and who has opened it" with test_tabs {
+  play(() => {
+    show = new_show()
+    id = show.write(show.parlour())
+    _ = (read_scene(show.uche, id), read_scene(show.femi, id))
+    give_part(show.writer, "Tunde", none)
+    tab = show.writer.open_tab("/scenes/{id}")
+    expect tab.texts(css(".tagged .speech p"))
+      == ["I signed that will myself.", "Your father is not dead."]
+    expect tab.texts(css(".tagged .secret-tag")) == ["The will is forged", "Chief is alive"]
+    expect tab.texts(css(".reader .name")) == ["Whoever plays Tunde", "Uche", "Bisi"]
+    expect tab.texts(css(".reader .how"))
+      == ["Tunde", "Mama · opened 1 Mar 2027, 10:00", "Ada · not opened yet"]
+    expect tab.texts(css(".lessons li")) == [
+      "Gets no secrets",
+      "Already knows “Chief is alive”",
+      "Already knows “The will is forged”",
+      "Learns “Chief is alive” from their cue",
+    ]
+    expect tab.is_visible("No longer in this scene, but opened it: Femi.")
+  })
+}
+
+test "a writer's preview is what the actor gets, and puts nobody on a list" with test_tabs {
+  play(() => {
+    show = new_show()
+    id = show.write(show.parlour())
+    (preview, real) = (show.writer.open_tab("/scenes/{id}"), show.bisi.open_tab("/sides/{id}"))
+    preview.click("As Ada")
+    expect preview.count(css(".masked")) == 1 and show.who_knows(show.alive).is_empty()
+    real.click("Open the pages")
+    expect preview.texts(css(".paper li")) == real.texts(css(".paper li"))
+  })
+}
+
+test "a writer deletes a scene, and its secret's list still says what was read" with test_tabs {
+  play(() => {
+    show = new_show()
+    id = show.write(show.parlour())
+    _ = read_scene(show.bisi, id)
+    tab = show.writer.open_tab("/scenes/{id}")
+    tab.click("Delete scene")
+    tab.click("Delete")
+    expect tab.address() == "/" and show.bisi.send(Server.sides.mine()).is_empty()
+    tab.visit("/secrets/{show.alive}")
+    expect tab.texts(css(".knows blockquote")) == ["Your father is not dead."]
   })
 }

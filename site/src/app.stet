@@ -9,9 +9,10 @@ import ./cast_screen
 import ./my_scenes { MyScenes }
 import ./people_screen
 import ./reset_screens
-import ./shooting_schedule { Schedule }
+import ./scene_screen
 import ./secret_screen
 import ./secrets_screen
+import ./shooting_schedule { Schedule }
 import ./sides_screen
 import ./sign_in { SignInScreen }
 

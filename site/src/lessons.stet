@@ -1,0 +1,30 @@
+// What a scene teaches one reader. The scene's screen and its editor both show this.
+import icons { Icon }
+import ../../share/exposure { Reader }
+import ../../share/script { Line }
+import ../../src/secrets { Tracked }
+import ./marks
+
+pub view Lessons(reader: Reader, lines: [Line], tracked: [Tracked]) {
+  live told = tracked.filter(
+    secret => exposure.first_giveaway(lines, reader.part_ids(), secret.id) is not none
+  )
+
+  <ul class="lessons">
+    for secret in @told {
+      if secret.known_by.any(insider => insider.person.id == reader.id) {
+        <li class="note">
+          <Icon name={icons.eye}/><span>"Already knows “{secret.details.title}”"</span>
+        </li>
+      } else if exposure.first_giveaway(lines, reader.part_ids(), secret.id) is some(giveaway) {
+        <li class="note secret">
+          <Icon name={icons.key_round}/>
+          <span>"Learns “{secret.details.title}” from {marks.how(giveaway.reason)}"</span>
+        </li>
+      }
+    }
+    if @told.is_empty() {
+      <li class="note"><Icon name={icons.eye_off}/><span>"Gets no secrets"</span></li>
+    }
+  </ul>
+}
