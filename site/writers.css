@@ -32,6 +32,26 @@
   .panel { position: static; max-height: none }
 }
 
+/* The editor */
+#editor { max-width: none }
+.slate { display: grid; grid-template-columns: 1fr 1fr minmax(9.5rem, 1.6fr); gap: 1rem }
+.slate .whole-row { grid-column: 1 / -1 }
+.lines { display: grid; gap: .75rem }
+.lines li { padding-inline: 0; border-color: transparent }
+.line-fields { flex: 1; display: grid; grid-template-columns: 8.5rem minmax(0, 1fr) auto; align-items: start; gap: .4rem .5rem; min-width: 0 }
+.line-fields select { width: 100% }
+.line-fields .words { display: flex; flex-wrap: wrap; gap: .25rem 1rem }
+.line-fields textarea { width: 100%; min-height: 0; font-family: var(--font-script); font-size: 1rem; resize: none }
+.line-fields .alert { grid-column: 1 / -1; margin: 0; font-size: .88rem }
+.has-tag textarea { border-color: var(--secret); background: color-mix(in srgb, var(--secret) 6%, transparent) }
+.silent-cast { display: grid; gap: .4rem }
+.save-bar { position: sticky; bottom: 0; padding-block: .75rem; border-top: 1px solid var(--border); background: var(--background) }
+@media (max-width: 40rem) {
+  .line-fields { grid-template-columns: minmax(0, 1fr) auto }
+  .line-fields .words { grid-area: 2 / 1 / auto / -1 }
+  .save-bar { position: static }
+}
+
 /* Secrets */
 .secret-cards { display: grid; grid-template-columns: repeat(auto-fill, minmax(min(100%, 21rem), 1fr)); gap: 1rem }
 .secret-card { display: grid; grid-template-rows: subgrid; grid-row: span 3; gap: 1rem; border-top: 3px solid var(--secret) }

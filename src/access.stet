@@ -76,6 +76,10 @@ pub fn State.scene(self, _writer: Staff, id: Str) -> Scene {
   @scenes.get(id) else fail calls.not_found("That scene has been deleted.")
 }
 
+pub fn State.last_scene(self, _writer: Staff) -> Script? {
+  @scenes.all_by(it => it.slot).reversed().limit(1).values().pop()?.script
+}
+
 pub fn State.scenes_that_reveal(self, _writer: Staff, secret_id: Str) -> List<(Text, Script)> {
   @scenes.all_with_key(it => it.secret, secret_id).map(row => (row.key(), row.value().script))
 }

@@ -25,6 +25,14 @@ export query openings(writer: Staff, db: State, id: Text) -> List<PastOpening> {
   })
 }
 
+pub data SceneNumber { episode: script.Number, number: script.Number }
+
+// A guess for the next scene, which follows the last one of the last episode.
+export query next_number(writer: Staff, db: State) -> SceneNumber {
+  last = db.last_scene(writer) else return SceneNumber { episode: 1, number: 1 }
+  SceneNumber { episode: last.episode, number: script.Number.of(last.number + 1) else 1 }
+}
+
 export mutation add(writer: Staff, edit db: State, edit tx: Tx, written: Script) -> Text {
   id = tx.new_id()
   save(writer, edit db, tx, id, written)

@@ -6,6 +6,7 @@ import ../../src/schedule { Shelf }
 import ./layout { Layout, Shell }
 import ./account_screen
 import ./cast_screen
+import ./editor_screens
 import ./my_scenes { MyScenes }
 import ./people_screen
 import ./reset_screens

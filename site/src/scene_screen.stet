@@ -95,8 +95,8 @@ view SceneScreen(id: Text, edit read_as: Text = "") at "/scenes/{id}" in Shell {
 
 fn reading_note(member: CastMember, openings: [PastOpening]) -> Text {
   if not member.reader.is_cast { return "" }
-  latest = openings.last_where(opening => opening.person.id == member.reader.id)
-  if member.progress is :opened and latest is some(opening) {
+  if member.progress is :opened
+      and openings.last_where(it => it.person.id == member.reader.id) is some(opening) {
     return " · opened {dates.moment(opening.at)}"
   }
 

@@ -52,7 +52,7 @@ view SecretFields(edit details: Draft<Details>) {
   <Field
     label="The secret"
     value={edit @details.title}
-    placeholder="Chief is alive"
+    placeholder="The twist, in a few words"
     required
     autofocus
     autocomplete="off"

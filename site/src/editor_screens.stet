@@ -1,0 +1,120 @@
+// Writing a scene, and rewriting one.
+import drafts
+import editing { Draft }
+import form_state
+import router
+import widgets/dialog
+import ../../share/script { Script }
+import ../../src/account
+import ../../src/casting
+import ../../src/scenes
+import ../../src/secrets
+import ./layout { Shell }
+import ./scene_fields { Adding, AddingDialog, SceneFields }
+
+view NewSceneScreen() at "/write" in Shell {
+  live me = await Server.account.me()
+  live parts = await Server.casting.list()
+  live tracked = await Server.secrets.list()
+  live next = await Server.scenes.next_number()
+  var adding: Adding? = none
+  var draft = Draft<Script>.blank().preset((edit new) => {
+    new.episode.set(@next.episode)
+    new.number.set(@next.number)
+  })
+
+  <title>"New scene"</title>
+  <h1>"New scene"</h1>
+  <form
+    id="editor"
+    edits={edit @draft}
+    key={1}
+    on.submit={
+      id = await Server.scenes.add(form)
+      form.reset()
+      router.push("/scenes/{id}")
+    }
+  >
+    <drafts.Autosave name="new scene"/>
+    <SceneFields
+      draft={edit @draft}
+      parts={@parts}
+      tracked={@tracked}
+      openings={[]}
+      today={@me.today}
+      on.add={@adding = value}
+    />
+    <footer class="save-bar">
+      <button class="primary">"Save scene"</button>
+      <button
+        type="button"
+        on.click={
+          if await may_discard() {
+            form.reset()
+            router.push("/")
+          }
+        }
+      >
+        "Discard"
+      </button>
+    </footer>
+  </form>
+  <AddingDialog adding={edit @adding}/>
+}
+
+view EditSceneScreen(id: Text) at "/scenes/{id}/edit" in Shell {
+  live me = await Server.account.me()
+  live parts = await Server.casting.list()
+  live tracked = await Server.secrets.list()
+  live scene = await Server.scenes.one(id)
+  live openings = await Server.scenes.openings(id)
+  var adding: Adding? = none
+  var draft = Draft.of(@scene.script)
+
+  <title>"Edit {@scene.script.label()}"</title>
+  <h1>"Edit {@scene.script.label()}"</h1>
+  <form
+    id="editor"
+    edits={edit @draft}
+    key={id}
+    on.submit={
+      await Server.scenes.rewrite(id, form)
+      router.push("/scenes/{id}")
+    }
+  >
+    <drafts.Autosave name="scene"/>
+    <SceneFields
+      draft={edit @draft}
+      parts={@parts}
+      tracked={@tracked}
+      openings={@openings}
+      today={@me.today}
+      on.add={@adding = value}
+    />
+    <footer class="save-bar">
+      <button class="primary">"Save scene"</button>
+      <button
+        type="button"
+        on.click={
+          if await may_discard() {
+            form.reset()
+            router.push("/scenes/{id}")
+          }
+        }
+      >
+        "Discard changes"
+      </button>
+    </footer>
+  </form>
+  <AddingDialog adding={edit @adding}/>
+}
+
+fn may_discard() -> Bool {
+  if not form_state.is_dirty("editor") { return true }
+  await dialog.confirm(
+    "Throw away what you've written?",
+    accept: "Throw it away",
+    decline: "Keep writing",
+    is_destructive: true,
+  )
+}

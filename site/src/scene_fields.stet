@@ -1,0 +1,127 @@
+// The inside of the form for a scene, with a panel that follows who would learn what.
+import editing { Draft }
+import icons { Icon }
+import text_search
+import time
+import widgets/combobox
+import ../../share/calendar
+import ../../share/exposure
+import ../../share/parts { Part }
+import ../../share/script { Script }
+import ../../src/scenes { PastOpening }
+import ../../src/secrets { Tracked }
+import ./cast_screen { NewCharacterDialog }
+import ./dates
+import ./layout { Field }
+import ./lessons { Lessons }
+import ./line_editor { LineEditor }
+import ./marks { ReaderName }
+import ./secret_dialogs { NewSecretDialog }
+
+// What a writer can add without leaving the scene.
+pub type Adding = character | secret
+
+// Each dialog has a form of its own, so this is drawn outside the scene's.
+pub view AddingDialog(edit adding: Adding?) {
+  match @adding {
+    some(:character) => <NewCharacterDialog on.close={@adding = none}/>
+    some(:secret) => <NewSecretDialog on.close={@adding = none}/>
+    none => {}
+  }
+}
+
+pub view SceneFields(
+  edit draft: Draft<Script>,
+  parts: [Part],
+  tracked: [Tracked],
+  openings: [PastOpening],
+  today: time.Date,
+  on.add: Adding,
+) {
+  live lines = @draft.lines.map(line_editor.as_typed)
+  live readers = exposure.readers(script.cast_of(@lines, @draft.silent.value() else []), parts)
+
+  <div class="desk">
+    <div class="stack">
+      // Enter in a field would save the scene, and could give it to its cast before it's tagged.
+      <div class="card slate" on.keydown.enter={event.prevent_default()}>
+        <Field label="Episode" inputmode="numeric" value={edit @draft.episode} required/>
+        <Field label="Scene" inputmode="numeric" value={edit @draft.number} required/>
+        <Field label="Shooting date" type="date" value={edit @draft.shoots_on} required/>
+        <div class="whole-row">
+          <label>
+            "Heading"
+            <input
+              class="slug"
+              aria-label="Heading"
+              placeholder="INT. CHIEF'S PARLOUR - NIGHT"
+              value={edit @draft.heading}
+              required
+              autocomplete="off"
+            />
+            <small>"The whole cast sees this, so keep secrets out of it."</small>
+          </label>
+        </div>
+        <label class="whole-row">
+          <input type="checkbox" checked={edit @draft.is_draft}/>"Keep as a draft"
+        </label>
+      </div>
+      <LineEditor draft={edit @draft} parts={parts} tracked={tracked} openings={openings}/>
+      <SilentCast draft={edit @draft} parts={parts}/>
+    </div>
+    <aside class="card panel">
+      <h2>"Who gets what"</h2>
+      <p class="alert" role="status">
+        {when_it_opens(@draft.is_draft.value() else false, @draft.shoots_on.value(), today)}
+      </p>
+      if @readers.is_empty() {
+        <p class="muted">"Give someone a line, and they'll be listed here."</p>
+      }
+      for reader in @readers {
+        <div class="reader">
+          <ReaderName reader={reader}/>
+          <p class="how">{reader.characters()}</p>
+          <Lessons reader={reader} lines={@lines} tracked={tracked}/>
+        </div>
+      }
+      <div class="row">
+        <button type="button" class="small" on.click={on.add(:character)}>
+          <Icon name={icons.plus}/>"New character"
+        </button>
+        <button type="button" class="small" on.click={on.add(:secret)}>
+          <Icon name={icons.plus}/>"New secret"
+        </button>
+      </div>
+    </aside>
+  </div>
+}
+
+fn when_it_opens(is_draft: Bool, shoots_on: time.Date?, today: time.Date) -> Text {
+  date = shoots_on else return "Its cast can open it {calendar.days_before} days before it's shot."
+  match calendar.stage(is_draft, date, today) {
+    :draft => "No actor can see it while it's a draft."
+    :locked => "Its cast can open it from {dates.day(calendar.opens_on(date))}."
+    :open => "Its cast can open it as soon as you save."
+    :closed => "That date has passed, so its cast can't open it."
+  }
+}
+
+view SilentCast(edit draft: Draft<Script>, parts: [Part]) {
+  var search = ""
+  live ids = @draft.silent.value() else []
+  live options = parts.map(part => combobox.Option { value: part.id, label: part.name })
+
+  <div class="silent-cast" on.keydown.enter={event.prevent_default()}>
+    <label for="silent">"Also in the scene, without lines"</label>
+    <combobox.MultiSelect
+      id="silent"
+      chosen={@ids.map(id => combobox.Option {
+        value: id,
+        label: parts.first_where(it => it.id == id)?.name else "Deleted",
+      })}
+      options={@options.filter(option => text_search.contains(option.label, @search))}
+      on.search={@search = value}
+      on.change={@draft.silent.set(value.map(option => option.value))}
+    />
+  </div>
+}

@@ -1,0 +1,167 @@
+// The scene editor.
+import test_tabs { BrowserTab, css, role }
+import server/scenarios { becomes_true, wait }
+import ./main { play }
+import ./people { invited }
+import ./show { new_show }
+import ./sides { read_scene }
+
+with scenarios
+
+fn write_line(tab: BrowserTab, number: Int, speaker: Str, words: Str) {
+  tab.click("Add line")
+  tab.type("Speaker of line {number}", speaker)
+  tab.type("Line {number}", words)
+}
+
+fn tag(tab: BrowserTab, number: Int, title: Str) {
+  tab.click("Tag line {number}")
+  tab.click(role(:menuitemcheckbox, title))
+}
+
+fn start_scene(tab: BrowserTab, date: Str) {
+  tab.type("Heading", "EXT. YARD - DAY")
+  tab.type("Shooting date", date)
+}
+
+test "a writer writes and tags a scene, and sees who'll learn what before saving" with test_tabs {
+  play(() => {
+    show = new_show()
+    _ = show.write(show.parlour(number: 7, day: 20))
+    tab = show.writer.open_tab("/write")
+    expect tab.value("Episode") == "12" and tab.value("Scene") == "8"
+    start_scene(tab, "2027-03-02")
+    write_line(tab, 1, show.mama, "He lives.")
+    write_line(tab, 2, show.ada, "Who?")
+    tag(tab, 1, "Chief is alive")
+    tab.type("Also in the scene, without lines", "tun")
+    tab.click(css("[role=option]", text: "Tunde"))
+    expect tab.texts(css(".lessons li")) == [
+      "Learns “Chief is alive” from their own line",
+      "Learns “Chief is alive” from their cue",
+      "Gets no secrets",
+    ]
+    expect tab.is_visible("Its cast can open it as soon as you save.")
+
+    tab.press_in("Line 2", "enter")
+    expect tab.is_focused("Line 3") and tab.value("Speaker of line 3") == show.mama
+    tab.type("Line 3", "Hush.")
+    tab.click("Save scene")
+    expect tab.texts(css("h1")) == ["Ep 12 · Sc 8"]
+    expect read_scene(show.femi, tab.address().replace("/scenes/", "")) == ["#", "Who?", "Hush."]
+  })
+}
+
+test "the editor says when the cast can open a scene" with test_tabs {
+  play(() => {
+    tab = new_show().writer.open_tab("/write")
+    tab.type("Shooting date", "2027-02-20")
+    expect tab.is_visible("That date has passed, so its cast can't open it.")
+    tab.type("Shooting date", "2027-03-20")
+    expect tab.is_visible("Its cast can open it from Wed 17 Mar.")
+    tab.click("Keep as a draft")
+    expect tab.is_visible("No actor can see it while it's a draft.")
+  })
+}
+
+test "a mistake is explained, and the scene survives that and a reload" with test_tabs {
+  play(() => {
+    show = new_show()
+    _ = show.write(show.parlour())
+    tab = show.writer.open_tab("/write")
+    start_scene(tab, "2027-03-09")
+    write_line(tab, 1, show.mama, "He lives.")
+    tag(tab, 1, "Chief is alive")
+    tab.type("Scene", "1")
+    tab.click("Save scene")
+    expect tab.is_visible("Ep 12 · Sc 1 already exists. Choose another number.")
+    wait(2s)
+    tab.reload()
+    expect tab.value("Line 1") == "He lives." and tab.count(css(".has-tag")) == 1
+  })
+}
+
+test "Enter doesn't give out a half-written scene, and Discard asks first" with test_tabs {
+  play(() => {
+    show = new_show()
+    tab = show.writer.open_tab("/write")
+    start_scene(tab, "2027-03-02")
+    write_line(tab, 1, show.ada, "He lives.")
+    tab.press_in("Heading", "enter")
+    expect show.bisi.send(Server.sides.mine()).is_empty()
+    tab.click("Discard")
+    tab.click("Keep writing")
+    expect tab.value("Line 1") == "He lives."
+    tab.click("Discard")
+    tab.click("Throw it away")
+    tab.click("New scene")
+    expect tab.count(css("textarea")) == 0
+  })
+}
+
+test "moving or deleting a line changes whose cue it is" with test_tabs {
+  play(() => {
+    show = new_show()
+    id = show.write(show.parlour())
+    tab = show.writer.open_tab("/scenes/{id}/edit")
+    tab.press_in(css(".lines li:nth-child(3) > button"), "space")
+    tab.press("arrowdown")
+    tab.press("space")
+    expect tab.texts(css(".reader:nth-of-type(3) li"))
+      == ["Learns “The will is forged” from their cue"]
+    tab.click("Delete line 1")
+    tab.click("Save scene")
+    expect read_scene(show.bisi, id)
+      == ["I will wait outside.", "#", "I signed that will myself.", "Then who did we bury?"]
+  })
+}
+
+test "a writer who tags a line is told who has already read it" with test_tabs {
+  play(() => {
+    show = new_show()
+    id = show.write(show.parlour())
+    _ = (read_scene(show.femi, id), read_scene(show.uche, id))
+    tab = show.writer.open_tab("/scenes/{id}/edit")
+    expect tab.count(css(".lines .alert")) == 0
+    tag(tab, 5, "Chief is alive")
+    tab.type("Line 5", "Papa is alive?")
+    expect tab.has_text(css(".lines .alert"), "Read in other words by Femi,")
+    tab.type("Line 5", "Then who did we bury?")
+    expect tab.texts(css(".lines .alert"))
+      == ["Already read by Femi. Saving puts them on the list for good."]
+    tab.click("Save scene")
+    expect show.who_knows(show.alive).sorted() == ["Femi", "Uche"]
+  })
+}
+
+test "one writer's save doesn't undo the tag that another has just added" with test_tabs {
+  play(() => {
+    (show, (ngozi, _)) = (new_show(), invited("Ngozi", :writer))
+    id = show.write(show.parlour())
+    tab = ngozi.open_tab("/scenes/{id}/edit")
+    tab.type("Line 2", "I will wait in the car.")
+    show.rewrite(id, written => { written.lines[4].secrets = [show.alive] })
+    expect becomes_true(10s, () => tab.count(css(".has-tag")) == 3)
+    tab.click("Save scene")
+    expect tab.address() == "/scenes/{id}/edit"  // The first press is stopped, to show the change.
+    tab.click("Save scene")
+    saved = show.script_of(id)
+    expect saved.lines[1].text == "I will wait in the car."
+      and saved.lines[4].secrets == [show.alive]
+  })
+}
+
+test "a character and a secret can be added without leaving the scene" with test_tabs {
+  play(() => {
+    tab = new_show().writer.open_tab("/write")
+    write_line(tab, 1, "", "Thunder.")
+    tab.click("New character")
+    tab.type("Character's name", "Pastor")
+    tab.click("Add character")
+    tab.click("New secret")
+    tab.type("The secret", "Ada has a twin")
+    tab.click("Add secret")
+    tag(tab, 1, "Ada has a twin")
+    expect tab.value("Line 1") == "Thunder." and tab.texts(css(".lines option")).has("Pastor")
+  })
+}
