@@ -44,6 +44,8 @@
 .line-fields textarea { width: 100%; min-height: 0; font-family: var(--font-script); font-size: 1rem; resize: none }
 .line-fields .alert { grid-column: 1 / -1; margin: 0; font-size: .88rem }
 .has-tag textarea { border-color: var(--secret); background: color-mix(in srgb, var(--secret) 6%, transparent) }
+.paste { width: 42rem }
+.paste textarea { min-height: 14rem; max-height: 50dvh; font-family: var(--font-script) }
 .silent-cast { display: grid; gap: .4rem }
 .save-bar { position: sticky; bottom: 0; padding-block: .75rem; border-top: 1px solid var(--border); background: var(--background) }
 @media (max-width: 40rem) {

@@ -165,3 +165,18 @@ test "a character and a secret can be added without leaving the scene" with test
     expect tab.value("Line 1") == "Thunder." and tab.texts(css(".lines option")).has("Pastor")
   })
 }
+
+test "pasted text becomes lines with their speakers" with test_tabs {
+  play(() => {
+    show = new_show()
+    tab = show.writer.open_tab("/write")
+    start_scene(tab, "2027-03-02")
+    tab.click("Paste lines")
+    tab.type("Pasted text", "Thunder.\nMAMA: He lives.\nADA\nWho?")
+    expect tab.is_visible("2 speeches and 1 direction")
+    tab.click("Add to the scene")
+    tab.click("Save scene")
+    expect tab.texts(css(".speech b")) == ["Mama", "Ada"]
+    expect tab.texts(css(".speech p")) == ["Thunder.", "He lives.", "Who?"]
+  })
+}

@@ -4,10 +4,12 @@ import icons { Icon }
 import extra/sortable { Sortable }
 import widgets/menus
 import ../../share/parts { Part }
+import ../../share/pasting { Pasted }
 import ../../share/script { Line, Script }
 import ../../src/scenes { PastOpening }
 import ../../src/secrets { Tracked }
 import ./earlier_readers { EarlierReaders }
+import ./paste_dialog { PasteDialog }
 
 // A line that has no words yet still has a speaker, and so decides whose cue the one before it is.
 pub fn as_typed(line: Draft<Line>) -> Line {
@@ -21,7 +23,13 @@ pub fn as_typed(line: Draft<Line>) -> Line {
 }
 
 // Two writers may add lines to one scene at once, so ids are random.
-fn new_line_id() -> Int { Random.below(1 << 50) }
+fn new_line(speaker: Text?, text: Str) -> Draft<Line> {
+  var line = Draft<Line>.blank()
+  line.id.set(Random.below(1 << 50))
+  line.speaker.set(speaker)
+  editing.enter(edit line.text, text)
+  line
+}
 
 pub view LineEditor(
   edit draft: Draft<Script>,
@@ -29,16 +37,19 @@ pub view LineEditor(
   tracked: [Tracked],
   openings: [PastOpening],
 ) {
+  var is_pasting = false
   live ids = @draft.lines.map(line => line.id.value() else 0)
 
   // Dialogue mostly goes back and forth, so a new line starts as the last speaker's but one.
   fn add_line(at: Size) {
-    id = new_line_id()
-    var line = Draft<Line>.blank()
-    line.id.set(id)
-    if at >= 2 { line.speaker.set(as_typed(@draft.lines[at - 2]).speaker) }
+    line = new_line(if at >= 2 { as_typed(@draft.lines[at - 2]).speaker } else { none }, "")
     @draft.lines.insert(at, line)
-    Window.focus("line-{id}")
+    Window.focus("line-{as_typed(line).id}")
+  }
+
+  fn add_pasted(pasted: [Pasted]) {
+    for line in pasted { @draft.lines.push(new_line(line.speaker, line.text)) }
+    @is_pasting = false
   }
 
   fn move_line(move: sortable.Move<Int>) {
@@ -75,7 +86,13 @@ pub view LineEditor(
       <button type="button" on.click={add_line(@draft.lines.size)}>
         <Icon name={icons.plus}/>"Add line"
       </button>
+      <button type="button" class="ghost" on.click={@is_pasting = true}>
+        <Icon name={icons.clipboard_paste}/>"Paste lines"
+      </button>
     </div>
+    if @is_pasting {
+      <PasteDialog parts={parts} on.paste={add_pasted(value)} on.close={@is_pasting = false}/>
+    }
   </div>
 }
 

@@ -1,0 +1,23 @@
+fn read_back(pasted: Str) -> List<Text> {
+  parts = [
+    Part { id: "ada", name: "Ada", player: none },
+    Part { id: "ola", name: "Mama Ọlá", player: none },
+  ]
+  read_lines(pasted, parts).map(line => "{line.speaker else ""}|{line.text}")
+}
+
+expect read_back(" \n\n").is_empty()
+
+test "a name and a colon begin a speech, whatever the name's case" {
+  expect read_back("Rain.\r\nADA: At 10:30?\r\n\r\nMAMA ỌLÁ : Yes.\nShe leaves.")
+    == ["|Rain.", "ada|At 10:30?", "ola|Yes.", "|She leaves."]
+}
+
+test "in a screenplay, a speech runs to the next blank line or name" {
+  pasted = "    ADA\n  Who did\n  we bury?\n\nThunder.\nADA (CONT'D)\nTell me.\nMama Ọlá:\nNobody."
+  expect read_back(pasted) == ["ada|Who did we bury?", "|Thunder.", "ada|Tell me.", "ola|Nobody."]
+}
+
+test "a name that isn't a character's stays in the text" {
+  expect read_back("PASTOR: Amen.\nAda sits.") == ["|PASTOR: Amen.", "|Ada sits."]
+}
