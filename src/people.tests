@@ -1,4 +1,4 @@
-import test_tabs { open_tab }
+import test_tabs { css }
 import server/scenarios { TestClient, anonymous, checkpoint }
 import ./account { mailed_code, signed_in }
 import ./main { play }
@@ -24,6 +24,7 @@ test "the showrunner invites a writer, demotes them, and disables them" with sce
   play(() => {
     (office, since) = (signed_in("admin").open_tab("/account"), checkpoint())
     office.click("People")
+    office.click("Invite someone")
     office.type("Their name", "ann")
     office.type("Their email", "ann@example.com")
     office.type("Their role", "writer")
@@ -32,9 +33,14 @@ test "the showrunner invites a writer, demotes them, and disables them" with sce
 
     ann = signed_in("ann")
     expect ann.send(Server.people.list()).size == 2
-    office.click("Make ann@example.com actor")
+    office.click("Manage ann@example.com")
+    office.click("Make actor")
+    office.click("Change role")
     expect ann.send(Server.people.list()) fails e and e.kind is :forbidden
-    office.click("Disable ann@example.com")
+    office.click("Manage ann@example.com")
+    office.click("Disable account")
+    office.click("Disable")
+    expect office.texts(css("td .badge")) == ["Disabled"]
     expect ann.send(Server.people.list()) fails e and e.kind is :signed_out
   })
 }
@@ -56,5 +62,38 @@ test "a showrunner can disable another, even the first, but not themselves" with
     ann.send(Server.people.set_disabled(id_of(ann, "admin"), true))
     expect first.send(Server.people.list()) fails e and e.kind is :signed_out
     expect ann.send(Server.people.set_disabled(ann_id, true)) fails e and e.kind is :forbidden
+  })
+}
+
+test "a writer can only invite actors, and can send a new link or withdraw it"
+    with scenarios, test_tabs {
+  play(() => {
+    tab = invited("ngozi", :writer).0.open_tab("/people")
+    tab.click("Invite someone")
+    expect tab.texts(css("dialog option")) == ["Actor"]
+    tab.type("Their name", "Bisi")
+    tab.type("Their email", "bisi@example.com")
+    tab.click("Invite")
+    expect tab.texts(css("td .name")) == ["Bisi", "ngozi", "Showrunner"]
+      and tab.count(css("td button")) == 1
+
+    since = checkpoint()
+    tab.click("Manage bisi@example.com")
+    tab.click("Send a new link")
+    code = mailed_code("bisi", since)
+    tab.click("Manage bisi@example.com")
+    tab.click("Withdraw invitation")
+    expect tab.texts(css("td .name")) == ["ngozi", "Showrunner"]
+    expect anonymous().send(Server.reset.set_password(code, "a-password")) fails _
+  })
+}
+
+// That would make them an actor without putting them on the lists.
+test "a writer who has accepted can't be invited again as an actor" with scenarios {
+  play(() => {
+    (ngozi, _) = invited("ngozi", :writer)
+    expect signed_in("admin")
+      .send(Server.people.invite("ngozi", "ngozi@example.com", :actor)) fails _
+    expect ngozi.send(Server.account.me()).role is :writer
   })
 }

@@ -1,77 +1,160 @@
-// The staff's list of accounts. For anyone else the query is refused, and they get the error page.
+// The writers' list of accounts. For an actor the query is refused, and they get the error page.
+import fields
+import icons { Icon }
+import extra/data_table
+import widgets/dialog
+import widgets/menus
+import widgets/toasts
 import ../../src/account
 import ../../src/people { Person }
 import ../../src/roles { Role }
 import ./layout { Field, Shell }
+import ./marks
+
+data Row { name: Text, email: Text, role: Text, person: Person }
+
+Row is fields.Fields
+
+const columns = [
+  data_table.column("name", "Name"),
+  data_table.column("email", "Email"),
+  data_table.column("role", "Role"),
+  data_table.actions_column("Actions"),
+]
+
+table title_of(role: Role) -> Str {
+  :actor      => "Actor"
+  :writer     => "Writer"
+  :showrunner => "Showrunner"
+}
+
+table on_becoming(role: Role) -> Str {
+  :actor      => "They'll go on every secret's list, since they could have read them all."
+  :writer     => "They'll be able to read every secret, and will lose any parts that they play."
+  :showrunner => "They'll be able to read every secret, and to demote or disable anyone, including you."
+}
 
 view PeopleScreen() at "/people" in Shell {
   live everyone = await Server.people.list()
   live me = await Server.account.me()
-  live is_admin = @me.role is :showrunner
+  live gives_roles = @me.role is :showrunner
+  live rows = @everyone.map(person => Row {
+    name: person.name,
+    email: person.email,
+    role: title_of(person.role),
+    person,
+  })
+
+  live table =
+    data_table.table(@rows, row => row.person.id, columns, default_sort: "name", is_paged: false)
+  var is_inviting = false
 
   <title>"People"</title>
-  <h1>"People"</h1>
-  <ul class="list">
-    for person in @everyone { <PersonRow person={person} is_admin={@is_admin}/> }
-  </ul>
-  <h2>"Invite someone"</h2>
-  <form
-    class="card"
-    on.submit={
-      await Server.people.invite(form)
-      form.reset()
-    }
-  >
-    <Field label="Their name" name="name" required autocomplete="off"/>
-    <Field label="Their email" name="email" type="email" required autocomplete="off"/>
-    <label>
-      "Their role"
-      <select name="role">
-        for role in Role.all.filter(it => @is_admin or it is :actor) key role {
-          <option value={role}>{role.name}</option>
+  <header>
+    <hgroup><h1>"People"</h1><p>"Nobody gets in without an invitation."</p></hgroup>
+    <button class="primary" on.click={@is_inviting = true}>
+      <Icon name={icons.user_plus}/>"Invite someone"
+    </button>
+  </header>
+  <data_table.Table table={@table} label="People">
+    view cell(row, field) {
+      match field {
+        "name" => <marks.Person name={row.name}/>
+        "email" => "{row.email}"
+        "role" => <span class="row">
+          {row.role}
+          if row.person.is_invited { <span class="badge warning">"Invited"</span> }
+          if row.person.is_disabled { <span class="badge">"Disabled"</span> }
+        </span>
+        else => if row.person.may_change {
+          <PersonMenu person={row.person} gives_roles={@gives_roles}/>
         }
-      </select>
-    </label>
-    if @is_admin {
-      <p class="muted">"An admin can demote or disable any other admin, including you."</p>
+      }
     }
-    <button class="primary">"Invite"</button>
-  </form>
+  </data_table.Table>
+  if @is_inviting {
+    <InviteDialog gives_roles={@gives_roles} on.close={@is_inviting = false}/>
+  }
 }
 
-view PersonRow(person: Person, is_admin: Bool) {
-  <li tabindex="-1">
-    <div>
-      "{person.name} ({person.email})"
-      <small>
-        {person.role.name}
-        if person.is_invited { ", invited" }
-      </small>
-    </div>
-    if person.may_change {
-      for role in Role.all.filter(it => is_admin and it != person.role) key role {
-        <button
-          aria-label="Make {person.email} {role.name}"
-          on.click={await Server.people.set_role(person.id, role)}
-        >
-          "Make {role.name}"
-        </button>
-      }
-      verb = if person.is_disabled { "Enable" } else { "Disable" }
-      <button
-        aria-label="{verb} {person.email}"
-        on.click={await Server.people.set_disabled(person.id, not person.is_disabled)}
-      >
-        {verb}
-      </button>
-      if person.is_invited {
-        <button
-          aria-label="Delete {person.email}"
-          on.click={await Server.people.withdraw(person.id)}
-        >
-          "Delete"
-        </button>
-      }
+view PersonMenu(person: Person, gives_roles: Bool) {
+  action give_role(role: Role) {
+    skip if running
+
+    question = "Change {person.name}'s role to {role.name}?"
+    if await dialog.confirm(question, detail: on_becoming(role), accept: "Change role") {
+      await Server.people.set_role(person.id, role)
     }
-  </li>
+  }
+
+  action disable() {
+    skip if running
+
+    detail = "They won't be able to sign in, and will lose any parts that they play. They stay on the lists of the secrets that they know."
+    if await dialog.confirm(
+      "Disable {person.name}?",
+      detail: detail,
+      accept: "Disable",
+      is_destructive: true,
+    ) {
+      await Server.people.set_disabled(person.id, true)
+    }
+  }
+
+  action invite_again() {
+    skip if running
+
+    await Server.people.invite(person.name, person.email, person.role)
+    toasts.show("A new link is on its way to {person.email}.", kind: :success)
+  }
+
+  <menus.Menu class="ghost icon small" aria-label="Manage {person.email}">
+    view label() { <Icon name={icons.ellipsis}/> }
+    for role in Role.all if gives_roles and role != person.role {
+      <menus.MenuItem on.click={give_role(role)}>"Make {role.name}"</menus.MenuItem>
+    }
+    if person.is_disabled {
+      <menus.MenuItem on.click={await Server.people.set_disabled(person.id, false)}>
+        "Enable"
+      </menus.MenuItem>
+    } else if person.is_invited {
+      <menus.MenuItem on.click={invite_again()}>"Send a new link"</menus.MenuItem>
+      <menus.MenuItem on.click={await Server.people.withdraw(person.id)}>
+        "Withdraw invitation"
+      </menus.MenuItem>
+    } else {
+      <menus.MenuItem on.click={disable()}>"Disable account"</menus.MenuItem>
+    }
+  </menus.Menu>
+}
+
+view InviteDialog(gives_roles: Bool, on.close) {
+  <dialog.Dialog aria-label="Invitation" on.close={on.close()}>
+    <h2>"Invite someone"</h2>
+    <form
+      on.submit={
+        await Server.people.invite(form)
+        toasts.show("They'll get an email with a link to choose a password.", kind: :success)
+        await on.close()
+      }
+    >
+      <Field label="Their name" name="name" required autofocus autocomplete="off"/>
+      <Field label="Their email" name="email" type="email" required autocomplete="off"/>
+      <label>
+        "Their role"
+        <select name="role">
+          for role in Role.all if gives_roles or role is :actor {
+            <option value={role}>{title_of(role)}</option>
+          }
+        </select>
+      </label>
+      <p class="muted">
+        "An actor sees only their own scenes. Writers and showrunners see every secret."
+      </p>
+      <footer>
+        <button class="primary">"Invite"</button>
+        <button type="button" on.click={on.close()}>"Cancel"</button>
+      </footer>
+    </form>
+  </dialog.Dialog>
 }
