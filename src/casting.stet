@@ -1,6 +1,7 @@
 // The serial's characters, and who plays each.
 import calls { Edit, Seen }
-import server/backend { Staff, Tx }
+import server/backend { Now, Staff, Tx }
+import ../share/exposure
 import ../share/parts { CharacterName, Part, Player }
 import ./account
 import ./roles { Role }
@@ -18,6 +19,19 @@ fn as_part(db: State, id: Str, character: Character) -> Part {
   player =
     character.actor_id.map(actor_id => Player { id: actor_id, name: account.name_of(db, actor_id) })
   Part { id, name: character.name, player }
+}
+
+// The names of the secrets that this part's lines and cues give away, in the scenes coming up.
+export query secrets_ahead(writer: Staff, db: State, now: Now, id: Text) -> List<Text> {
+  scenes =
+    db.scenes_where(writer, written => written.stage(now).is_coming_up() and written.cast().has(id))
+  db.secret_ids(writer)
+    .filter(
+      secret_id => scenes.any(
+        ((_, written)) => exposure.first_giveaway(written.lines, [id], secret_id) is not none
+      )
+    )
+    .map(secret_id => Text(db.secret(writer, secret_id).title))
 }
 
 export mutation add(

@@ -1,8 +1,10 @@
 import test_tabs { BrowserTab, css }
 import server/scenarios { TestClient }
+import ../share/script { Script }
 import ./account { signed_in }
 import ./main { play }
 import ./people { invited }
+import ./show { line, new_show }
 
 with scenarios
 
@@ -84,5 +86,26 @@ test "an invitee can be cast before they accept, until the invitation is withdra
     expect part_named(writer, "Ada").player?.name == "Bisi"
     writer.send(Server.people.withdraw(bisi.id))
     expect part_named(writer, "Ada").player is none
+  })
+}
+
+test "before a recasting, a writer is told which secrets come with the part" with test_tabs {
+  play(() => {
+    show = new_show()
+    _ = show.write(show.parlour())
+    _ = show.write(Script {
+      ..show.parlour(2),
+      is_draft: true,
+      lines: [line(1, show.ada, "Forged!", show.will)],
+    })
+
+    tab = show.writer.open_tab("/cast")
+    tab.click("Recast Ada")
+    expect tab.texts(css("dialog .alert"))
+      == ["Whoever plays Ada will learn “Chief is alive” from the scenes coming up."]
+    expect tab.value("Actor") == show.bisi_id
+    tab.click("Cancel")
+    tab.click("Recast Tunde")
+    expect tab.count(css("dialog .alert")) == 0
   })
 }

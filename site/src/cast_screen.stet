@@ -3,6 +3,7 @@ import calls
 import editing { Draft }
 import fields
 import icons { Icon }
+import locale
 import extra/data_table
 import widgets/dialog
 import widgets/menus
@@ -95,6 +96,7 @@ view PartActions(part: Part) {
         }
       >
         <ActorSelect chosen={part.player?.id else ""}/>
+        <SecretsAhead part={part}/>
         if part.player is some(player) {
           <p class="muted">
             "{player.name} loses this part's scenes at once, but stays on the list of every secret that they've learned."
@@ -106,6 +108,16 @@ view PartActions(part: Part) {
         </footer>
       </form>
     </dialog.Dialog>
+  }
+}
+
+view SecretsAhead(part: Part) {
+  live titles = Server.casting.secrets_ahead(part.id)
+
+  if @titles is some(titles) and not titles.is_empty() {
+    <p class="alert warning">
+      "Whoever plays {part.name} will learn {locale.list(titles.map(title => "“{title}”"))} from the scenes coming up."
+    </p>
   }
 }
 
