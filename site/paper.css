@@ -20,7 +20,7 @@
 .masked .speech { padding-block: .8rem; opacity: .85; print-color-adjust: exact }
 
 .notes { display: flex; flex-wrap: wrap; align-items: center; gap: .2rem .75rem; padding-inline: .75rem }
-.cue-note { color: var(--primary-text) }
+.note.cue-note { color: var(--primary-text) }
 
 @container (width > 33rem) {
   .paper li { grid-template-columns: 1fr 10rem }

@@ -53,7 +53,7 @@ h1 { font-size: 2rem }
 
 /* Signing in */
 .welcome { display: grid; grid-template-columns: 1.15fr 1fr; align-items: center; min-height: 100dvh }
-.welcome > .stack {
+.poster {
   --gap: 2rem;
   align-self: stretch; align-content: center; justify-content: center; padding: clamp(1.5rem, 6vw, 6rem);
   color: #fff;

@@ -2,6 +2,8 @@
 .person { display: inline-flex; align-items: center; gap: .5rem; font-weight: 500 }
 .vacant { display: grid; place-items: center; flex: none; width: 2rem; height: 2rem; border: 1px dashed; border-radius: 50%; color: var(--muted-foreground) }
 .row-actions { display: flex; justify-content: end; gap: .25rem }
+td dialog { text-align: start; white-space: normal }
+.roomy td { padding-block: .5rem }
 .as-typed { white-space: pre-wrap }
 .secret-tag { display: inline-flex; align-items: baseline; gap: .3rem; font-size: .85rem; font-weight: 500; color: var(--secret); text-decoration: none }
 .secret-tag:hover { text-decoration: underline }
@@ -9,7 +11,8 @@
 
 /* The schedule */
 .shelves { justify-content: space-between }
-.schedule td { padding-block: .7rem }
+.schedule td.cast-cell { flex: 1 1 60% }
+.schedule td.secrets-cell { flex: 1 1 100% }
 .two-lines { display: grid; justify-items: start; gap: .2rem }
 .two-lines > a:not(.secret-tag) { font-weight: 600 }
 .slug { font-family: var(--font-script); text-transform: uppercase }
@@ -37,7 +40,7 @@
 .slate { display: grid; grid-template-columns: 1fr 1fr minmax(9.5rem, 1.6fr); gap: 1rem }
 .slate .whole-row { grid-column: 1 / -1 }
 .lines { display: grid; gap: .75rem }
-.lines li { padding-inline: 0; border-color: transparent }
+.lines li { align-items: start; padding-inline: 0; border-color: transparent }
 .line-fields { flex: 1; display: grid; grid-template-columns: 8.5rem minmax(0, 1fr) auto; align-items: start; gap: .4rem .5rem; min-width: 0 }
 .line-fields select { width: 100% }
 .line-fields .words { display: flex; flex-wrap: wrap; gap: .25rem 1rem }
@@ -63,7 +66,9 @@
 .secret-card ul { display: flex; flex-wrap: wrap; gap: .4rem 1rem; margin: 0; padding: 0; list-style: none }
 .secret-card .will-learn li { display: flex; align-items: center; justify-content: space-between; gap: .5rem; width: 100% }
 .secret-card small { flex: none; color: var(--muted-foreground) }
+.knowledge-grid { margin-bottom: .75rem }
 .knowledge-grid th { white-space: normal }
+.under-name { display: block; margin: -.4rem 0 0 2.5rem; color: var(--muted-foreground) }
 
 .trail { display: grid; align-content: start; gap: 1rem }
 .trail ol { display: grid; gap: 1.25rem; margin: 0; padding: 0; list-style: none }

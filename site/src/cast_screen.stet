@@ -42,6 +42,7 @@ view CastScreen() at "/cast" in Shell {
   <data_table.Table
     table={@table}
     label="Characters"
+    class="roomy"
     empty="Add the characters here, and choose who plays each."
   >
     view cell(row, field) {

@@ -26,8 +26,9 @@ fn people_in(tracked: [Tracked]) -> List<Row> {
 }
 
 pub view KnowledgeGrid(tracked: [Tracked]) {
-  live columns = [data_table.column("name", "Actor")]
-    + tracked.map(secret => data_table.column(secret.id, secret.details.title, has_data: false))
+  live columns = [data_table.column("name", "Actor", width: 150, cell_class: "wrap")] + tracked.map(
+    secret => data_table.column(secret.id, secret.details.title, width: 160, has_data: false)
+  )
   live table = data_table.table(
     people_in(tracked),
     row => row.id,
@@ -39,7 +40,7 @@ pub view KnowledgeGrid(tracked: [Tracked]) {
   <data_table.Table
     table={@table}
     label="Who knows what"
-    class="pin-first knowledge-grid"
+    class="pin-first knowledge-grid roomy"
     cards={false}
     empty="No actor knows a secret, or is about to."
   >
@@ -51,6 +52,7 @@ pub view KnowledgeGrid(tracked: [Tracked]) {
       }
     }
   </data_table.Table>
+  <p class="note">"Yellow marks when someone can first open a line that gives the secret away."</p>
 }
 
 view Standing(secret: Tracked, person_id: Str) {

@@ -11,14 +11,13 @@ import ../../src/roles { Role }
 import ./layout { Field, Shell }
 import ./marks
 
-data Row { name: Text, email: Text, role: Text, person: Person }
+data Row { name: Text, role: Text, person: Person }
 
 Row is fields.Fields
 
 const columns = [
   data_table.column("name", "Name"),
-  data_table.column("email", "Email"),
-  data_table.column("role", "Role"),
+  data_table.column("role", "Role", cell_class: "card-top"),
   data_table.actions_column("Actions"),
 ]
 
@@ -38,12 +37,8 @@ view PeopleScreen() at "/people" in Shell {
   live everyone = await Server.people.list()
   live me = await Server.account.me()
   live gives_roles = @me.role is :showrunner
-  live rows = @everyone.map(person => Row {
-    name: person.name,
-    email: person.email,
-    role: title_of(person.role),
-    person,
-  })
+  live rows =
+    @everyone.map(person => Row { name: person.name, role: title_of(person.role), person })
 
   live table =
     data_table.table(@rows, row => row.person.id, columns, default_sort: "name", is_paged: false)
@@ -56,11 +51,12 @@ view PeopleScreen() at "/people" in Shell {
       <Icon name={icons.user_plus}/>"Invite someone"
     </button>
   </header>
-  <data_table.Table table={@table} label="People">
+  <data_table.Table table={@table} label="People" class="roomy">
     view cell(row, field) {
       match field {
-        "name" => <marks.Person name={row.name}/>
-        "email" => "{row.email}"
+        "name" => <div>
+          <marks.Person name={row.name}/><small class="under-name">{row.person.email}</small>
+        </div>
         "role" => <span class="row">
           {row.role}
           if row.person.is_invited { <span class="badge warning">"Invited"</span> }

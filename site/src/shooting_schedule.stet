@@ -39,8 +39,8 @@ fn as_row(slot: Slot) -> Row {
 const columns = [
   data_table.column("scene", "Scene", sortable: false, cell_class: "wrap"),
   data_table.column("shoots_on", "Shoots"),
-  data_table.column("cast", "Cast", sortable: false, cell_class: "wrap"),
-  data_table.column("secrets", "Secrets", sortable: false, cell_class: "wrap"),
+  data_table.column("cast", "Cast", sortable: false, cell_class: "wrap cast-cell"),
+  data_table.column("secrets", "Secrets", sortable: false, cell_class: "wrap secrets-cell"),
 ]
 
 pub view Schedule(today: time.Date, edit shelf: Shelf) {
@@ -67,9 +67,15 @@ pub view Schedule(today: time.Date, edit shelf: Shelf) {
     <data_table.Search table={@table} label="Search scenes"/>
   </div>
   <tabs.Panel id="shelves" class="stack">
-    <data_table.Table table={@table} label="Scenes" empty={when_empty(@shelf)} class="schedule">
+    <data_table.Table
+      table={@table}
+      label="Scenes"
+      empty={when_empty(@shelf)}
+      class="schedule roomy"
+    >
       view cell(row, field) { <Cell slot={row.slot} field={field}/> }
     </data_table.Table>
+    if @table.total != 0 { <Legend/> }
     if @table.page_count > 1 { <data_table.Footer table={@table}/> }
   </tabs.Panel>
 }
@@ -85,7 +91,7 @@ view Figures(coming_up: List<Slot>?) {
 
   <dl class="stats" aria-busy={coming_up is none}>
     <div><dt>"Scenes open to cast"</dt><dd>{@open.size}</dd></div>
-    <div><dt>"Copies waiting to be opened"</dt><dd>{@unread}</dd></div>
+    <div><dt>"Unopened copies"</dt><dd>{@unread}</dd></div>
     <div><dt>"Scenes still sealed"</dt><dd>{@all.size - @open.size}</dd></div>
     <div><dt>"Parts to cast"</dt><dd>{@uncast.size}</dd></div>
   </dl>
@@ -127,4 +133,12 @@ view CastChip(member: CastMember) {
     <span class="name">{member.reader.characters()}</span>
     <span class="sr-only">{@tip}</span>
   </li>
+}
+
+view Legend() {
+  <div class="row" aria-hidden="true">
+    <span class="note"><Icon name={icons.check}/>"Has opened it"</span>
+    <span class="note"><Icon name={icons.refresh_cw}/>"Hasn't opened the changes"</span>
+    <span class="note"><Icon name={icons.circle_dashed}/>"Not cast yet"</span>
+  </div>
 }

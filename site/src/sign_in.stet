@@ -5,7 +5,7 @@ import ./layout { Field }
 
 pub view SignInScreen() {
   <main class="welcome">
-    <div class="stack">
+    <div class="stack poster">
       <p class="brand"><Icon name={icons.clapperboard}/>"Scripts Without Spoilers"</p>
       <h1>"Learn your lines. Keep the twist."</h1>
       <div class="teaser" aria-hidden="true">
