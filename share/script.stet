@@ -32,11 +32,21 @@ pub fn label(episode: Int, number: Int) -> Text { "Ep {episode} · Sc {number}" 
 pub fn Script.label(self) -> Text { label(@episode, @number) }
 
 pub fn Script.stage(self, now: Moment) -> Stage {
+  claim (result is :open)
+    == (not @is_draft and -1 <= @shoots_on.day_number() - calendar.today(now).day_number() <= 3)
+
   calendar.stage(@is_draft, @shoots_on, calendar.today(now))
 }
 
 // The ids of the characters in a scene, in the order that they first speak.
 pub fn cast_of(lines: [Line], silent: [Text]) -> List<Text> {
+  claim every line in lines {
+    if line.speaker is some(id) { result.has(id) }
+  }
+
+  claim every id in silent { result.has(id) }
+  claim every id in result { silent.has(id) or lines.any(line => line.speaker == id) }
+
   distinct(lines.filter_map(line => line.speaker) + silent)
 }
 
@@ -46,6 +56,9 @@ pub fn Script.cast(self) -> List<Text> { cast_of(@lines, @silent) }
 pub fn Script.secrets(self) -> List<Text> { distinct(@lines.flat_map(line => line.secrets)) }
 
 pub fn distinct(ids: [Text]) -> List<Text> {
+  claim every id in ids { result.has(id) }
+  claim every id in result { ids.has(id) }
+
   var found = List<Text>()
   for id in ids {
     if not found.has(id) { found.push(id) }

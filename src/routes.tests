@@ -1,19 +1,39 @@
+import calls { Edit, Seen }
 import server/access_test { Customer }
+import server/request_search
 import server/scenarios { anonymous }
 import server/two_worlds
 import ../share/script { Script }
 import ./account { signed_in }
-import ./casting { give_part }
+import ./casting { give_part, part_named }
 import ./main { play }
 import ./people { invited }
 import ./secrets { Details }
-import ./show { line, march }
+import ./show { line, march, new_show }
 
 // This fails if an actor can see or change what's another's, or use what's only for writers. It
 // finds each export by itself, so one that's added later is tested too.
 test "each route keeps actors apart, and out of the writers' room" with scenarios {
   set_time_limit(5m)
   access_test.run(play, set_up_users, [:shared("/_calls/reset/*")])
+}
+
+// The test above can't repeat a call that only works once, so these are tried by hand.
+test "an actor can't add a scene, give themselves a part or delete a character" with scenarios {
+  play(() => {
+    show = new_show()
+    mama = Seen.of(part_named(show.writer, "Mama"))
+    expect show.bisi.send(Server.scenes.add(show.parlour())) fails e and e.kind is :forbidden
+    expect show.bisi.send(Server.casting.recast(mama, show.bisi_id)) fails e
+      and e.kind is :forbidden
+    expect show.bisi.send(Server.casting.remove(mama)) fails e and e.kind is :forbidden
+  })
+}
+
+// This sends thousands of generated requests, and fails if any breaks a rule or gets a 500.
+test "no request breaks a rule" (seed: request_search.Seed) with scenarios {
+  set_time_limit(5m)
+  request_search.run(play, seed, set_up_users)
 }
 
 // This plays a scene twice, changing only a secret, and fails if any route then sends an outsider
@@ -47,13 +67,28 @@ fn set_up_users(name: Str) -> Customer {
   part = admin.send(Server.casting.add("Part of {name}", actor_id))
   give_part(admin, "Part of {name}", actor_id)
   secret = admin.send(Server.secrets.add(Details { title: "Secret of {name}", notes: "" }))
-  _ = admin.send(Server.scenes.add(Script {
+  scene = admin.send(Server.scenes.add(Script {
     episode: 1,
     number: if name == access_test.names[0] { 1 } else { 2 },
     heading: "Room of {name}",
     shoots_on: march(2),
     lines: [line(1, part, "Words of {name}", secret)],
   }))
+
+  actor.send(Server.sides.open(scene))
+
+  // These give the search for a broken rule a working request of each kind to start from.
+  unused = Details { title: "Unused by {name}", notes: "" }
+  admin.send(Server.secrets.remove(admin.send(Server.secrets.add(unused)), Seen.of(unused)))
+  extra = admin.send(Server.casting.add("Extra of {name}", none))
+  _ = admin.send(Server.casting.rename(extra, Edit.of("Extra of {name}", "Guard of {name}")))
+  saved = copy admin.send(Server.scenes.one(scene)).script
+  _ = admin.send(Server.scenes.rewrite(scene, Edit.of(saved, Script {
+    ..saved,
+    silent: [copy part],
+  })))
+
+  admin.send(Server.people.set_role(invited("demoted-{name}", :writer).1, :actor))
 
   Customer {
     people: [actor],
