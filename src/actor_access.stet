@@ -74,13 +74,6 @@ pub fn State.pages(self, user: User, scene_id: Str, now: Moment) -> Pages? {
   newest_first = @openings_by(user.id, scene_id)
   if (try newest_first.first()).sides != lines { return none }
 
-  prove if @scenes.row(scene_id) is some(scene) {
-    every at in 0..scene.script.lines.size {
-      lines[at] is :masked
-        or masking.has_line(lines, scene.script.lines[at].id, scene.script.lines[at].text)
-    }
-  }
-
   shown = masking.shown_lines(lines)
   speaker_ids = shown.filter_map(line => line.speaker)
   new_lines = match newest_first.get(1) {

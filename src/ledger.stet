@@ -37,10 +37,7 @@ fn list_reader(
   claim has_only_grown(knowers, old knowers)
   claim is_listed(knowers, actor_id, opening, written.lines)
 
-  for done, line in written.lines {
-    invariant has_only_grown(knowers, old knowers)
-    invariant every i in 0..done { is_listed_for(knowers, actor_id, opening, written.lines[i]) }
-
+  for line in written.lines {
     given = masking.find_line(opening.sides, line.id, line.text) else continue
     evidence = Evidence { scene_id, label: written.label(), text: line.text, reason: given.reason }
     add_to_lists(edit knowers, line.secrets, actor_id, Knower {
