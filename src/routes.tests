@@ -19,11 +19,15 @@ test "each route keeps actors apart, and out of the writers' room" with scenario
 }
 
 // The test above can't repeat a call that only works once, so these are tried by hand.
-test "an actor can't add a scene, give themselves a part or delete a character" with scenarios {
+test "an actor can't write a scene, take a part or delete a character" with scenarios {
   play(() => {
     show = new_show()
     mama = Seen.of(part_named(show.writer, "Mama"))
     expect show.bisi.send(Server.scenes.add(show.parlour())) fails e and e.kind is :forbidden
+    untagged =
+      Edit.of(show.parlour(), Script { ..show.parlour(), lines: [line(1, show.ada, "Me.")] })
+    rewriting = Server.scenes.rewrite(show.write(show.parlour()), untagged)
+    expect show.bisi.send(rewriting) fails e and e.kind is :forbidden
     expect show.bisi.send(Server.casting.recast(mama, show.bisi_id)) fails e
       and e.kind is :forbidden
     expect show.bisi.send(Server.casting.remove(mama)) fails e and e.kind is :forbidden
