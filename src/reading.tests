@@ -56,6 +56,7 @@ test "an actor rehearses with their lines hidden" with test_tabs {
     show = new_show()
     tab = show.uche.open_tab("/sides/{show.write(show.parlour())}")
     tab.click("Open the pages")
+    expect tab.is_visible("2 lines to learn · 0 masked")
     tab.click("Hide my lines")
     expect words(tab, ".own") == ["Say it, then check", "Say it, then check"]
     expect words(tab, ".cue") == ["I will wait outside."]

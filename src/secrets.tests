@@ -60,6 +60,11 @@ test "each secret's card has who knows and who will learn, and keeps up" with te
     _ = read_scene(show.bisi, id)
     expect becomes_true(10s, () => tab.texts(css(".knows .name")) == ["Uche", "Bisi", "Uche"])
     expect tab.texts(css(".will-learn .name")) == ["Femi"]
+
+    tab.visit("/secrets/{show.alive}")
+    expect tab.texts(css(".trail h2")) == ["Already know · 2", "Will learn · 1"]
+    expect tab.texts(css(".will-learn .how"))
+      == ["From their own line in Ep 12 · Sc 2, which shoots Fri 12 Mar"]
   })
 }
 
