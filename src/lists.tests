@@ -117,11 +117,11 @@ test "a secret can only be deleted while it tags no line and nobody knows it" {
 
 test "if an actor opens a scene as it's rewritten, they're listed just if they got the line" {
   play(() => {
+    show = new_show()
+    id = show.write(show.parlour())
+    var rewritten = show.parlour()
+    rewritten.lines[0] = line(1, none, "Chief walks in.", show.alive)
     simulate(only: [], () => {
-      show = new_show()
-      id = show.write(show.parlour())
-      var rewritten = show.parlour()
-      rewritten.lines[0] = line(1, none, "Chief walks in.", show.alive)
       _ = tasks.map_index(2, i => if i == 0 {
         show.femi.post_call(Server.sides.open(id))
       } else {
