@@ -1,31 +1,42 @@
-// Takes random steps on the real server and on a plain model of the brief, and compares what each
-// actor reads, who knows and who will learn. The model uses none of the app's code.
-import server/scenarios { wait }
+// Takes random steps on the real server and on a plain model of the brief, and compares each
+// actor's scenes and what they read, who knows, and who will learn from which scene. The model uses
+// none of the app's code.
+import calls { Seen }
+import server/scenarios { TestClient, wait }
 import ../share/script { Line, Script }
 import ./casting { give_part }
 import ./main { play }
 import ./show { Show, march, new_show }
 import ./sides { read_scene }
+import ./scenes
 import ./secrets
 
 with scenarios
 
-// Actors, characters, secrets and lines are known by their positions.
+// Actors, characters, secrets, scenes and lines are known by their positions. A step's scene or
+// line counts round, so it always finds one if there are any.
 type OneOfThree = Int where 0 <= it <= 2
 type OneOfTwo = Int where 0 <= it <= 1
 type Position = Int where 0 <= it <= 4
 type Day = Int where 1 <= it <= 7
 
-type Step =
+type LineStep = give_to(OneOfThree?) | toggle_tag(OneOfTwo) | reword | move_to_top | delete
+
+type SceneStep =
   | open(OneOfThree)
   | everyone_opens
-  | give_line(Position, OneOfThree?)
-  | toggle_tag(Position, OneOfTwo)
-  | reword(Position)
-  | move_to_top(Position)
-  | recast(OneOfThree, OneOfThree?)
+  | add_line(Position, OneOfThree?, OneOfTwo?)
+  | change_line(Position, LineStep)
+  | toggle_silent(OneOfThree)
   | reschedule(Day)
+  | change_episode
   | toggle_draft
+  | delete
+
+type Step =
+  | in_scene(Position, SceneStep)
+  | add_scene(Day, OneOfThree, OneOfTwo)
+  | recast(OneOfThree, OneOfThree?)
   | next_day
 
 const actor_names: List<Text> = ["Bisi", "Uche", "Femi"]
@@ -34,39 +45,73 @@ const character_names: List<Text> = ["Ada", "Mama", "Tunde"]
 // No two lines ever have the same `words`.
 data PlainLine { id: Int, speaker: Int?, words: Int, tags: List<Int> }
 
+// No two scenes ever have the same `number`.
+data PlainScene {
+  number: Int,
+  shoots_on: Int,
+  lines: List<PlainLine>,
+  episode: Int = 1,
+  silent: List<Int> = [],
+  is_draft: Bool = false,
+}
+
+fn said(id: Int, speaker: Int?, tags: [Int] = []) -> PlainLine {
+  PlainLine { id, speaker, words: id, tags }
+}
+
+// The first scenes aren't in shooting order, two are on one day, and each secret is in several.
 type Model {
-  lines: List<PlainLine> = [
-    PlainLine { id: 1, speaker: none, words: 1, tags: [] },
-    PlainLine { id: 2, speaker: 2, words: 2, tags: [] },
-    PlainLine { id: 3, speaker: 1, words: 3, tags: [1] },
-    PlainLine { id: 4, speaker: 1, words: 4, tags: [0] },
-    PlainLine { id: 5, speaker: 0, words: 5, tags: [] },
+  scenes: List<PlainScene> = [
+    PlainScene {
+      number: 1,
+      shoots_on: 3,
+      lines: [said(1, none), said(2, 2), said(3, 1, [1]), said(4, 1, [0]), said(5, 0)],
+    },
+    PlainScene { number: 2, shoots_on: 2, lines: [said(6, 1, [0]), said(7, 1)], silent: [2] },
+    PlainScene { number: 3, shoots_on: 3, lines: [said(8, 0, [0, 1]), said(9, 2)] },
   ],
   players: List<Int?> = [0, 1, 2],
   today: Int = 1,
-  shoots_on: Int = 3,
-  is_draft: Bool = false,
-  last_words: Int = 5,
+  last_number: Int = 9,
   has_read: Set<(Int, Int)> = Set(),  // An actor, and a line's words.
   knows: Set<(Int, Int)> = Set(),     // An actor, and a secret.
 }
 
-fn Model.speaks(self, actor: Int, at: Int) -> Bool {
-  @lines.get(at)?.speaker is some(character) and @players[character] == actor
+fn Model.new_number(edit self) -> Int {
+  @last_number += 1
+  @last_number
 }
 
-fn Model.gets(self, actor: Int, at: Int) -> Bool {
-  @lines[at].tags.is_empty() or @speaks(actor, at) or @speaks(actor, at + 1)
+fn Model.parts_of(self, actor: Int) -> List<Int> { [0, 1, 2].filter(it => @players[it] == actor) }
+
+fn PlainScene.speaks(self, parts: [Int], at: Int) -> Bool {
+  @lines.get(at)?.speaker is some(character) and parts.has(character)
+}
+
+fn PlainScene.gets(self, parts: [Int], at: Int) -> Bool {
+  @lines[at].tags.is_empty() or @speaks(parts, at) or @speaks(parts, at + 1)
+}
+
+fn PlainScene.needs(self, parts: [Int]) -> Bool {
+  parts.any(part => @silent.has(part) or @lines.any(line => line.speaker == part))
+}
+
+// Those that aren't drafts and haven't closed, soonest first.
+fn Model.coming_up(self) -> List<PlainScene> {
+  @scenes
+    .filter(scene => not scene.is_draft and @today <= scene.shoots_on + 1)
+    .sorted_by(scene => scene.shoots_on * 10_000 + scene.episode * 1_000 + scene.number)
 }
 
 // Returns none if the actor can't open the scene.
-fn Model.open(edit self, actor: Int) -> List<Text>? {
-  is_cast = [0, 1, 2, 3, 4].any(at => @speaks(actor, at))
-  if @is_draft or not is_cast or @today < @shoots_on - 3 or @today > @shoots_on + 1 { return none }
+fn Model.open(edit self, actor: Int, scene: PlainScene) -> List<Text>? {
+  parts = @parts_of(actor)
+  is_near = scene.shoots_on - 3 <= @today <= scene.shoots_on + 1
+  if scene.is_draft or not scene.needs(parts) or not is_near { return none }
   var page = List<Text>()
-  for at in 0..5 {
-    if @gets(actor, at) { _ = @has_read.add((actor, @lines[at].words)) }
-    page.push(if @gets(actor, at) { "Words {@lines[at].words}" } else { "#" })
+  for at, line in scene.lines {
+    if scene.gets(parts, at) { _ = @has_read.add((actor, line.words)) }
+    page.push(if scene.gets(parts, at) { "Words {line.words}" } else { "#" })
   }
 
   page
@@ -74,93 +119,207 @@ fn Model.open(edit self, actor: Int) -> List<Text>? {
 
 fn Model.learn(edit self) {
   for (actor, words) in @has_read {
-    for line in @lines {
+    for line in @scenes.flat_map(scene => scene.lines) {
       if line.words != words { continue }
       for tag in line.tags { _ = @knows.add((actor, tag)) }
     }
   }
 }
 
-fn Model.will_learn(self, actor: Int, secret: Int) -> Bool {
-  not @is_draft
-    and @today <= @shoots_on + 1
-    and not @knows.has((actor, secret))
-    and [0, 1, 2, 3, 4].any(at => @lines[at].tags.has(secret) and @gets(actor, at))
+fn Model.first_chance(self, name: Str, parts: [Int], secret: Int) -> Text? {
+  for scene in @coming_up() {
+    for at, line in scene.lines {
+      if not line.tags.has(secret) or not scene.gets(parts, at) { continue }
+      reason = if scene.speaks(parts, at) { "own" } else { "cue" }
+      return "{name}, Ep {scene.episode} · Sc {scene.number}, {reason}, Words {line.words}"
+    }
+  }
+
+  none
 }
 
-fn Model.as_script(self, show: Show) -> Script {
-  (characters, secrets) =
-    ([copy show.ada, copy show.mama, copy show.tunde], [copy show.alive, copy show.will])
-  lines = @lines.map(line => Line {
-    id: line.id,
-    speaker: line.speaker.map(at => copy characters[at]),
-    text: script.Words.of("Words {line.words}") else panic("that's short enough"),
-    secrets: line.tags.map(at => copy secrets[at]),
-  })
-
-  Script { ..show.parlour(), shoots_on: march(@shoots_on), is_draft: @is_draft, lines }
+fn Model.will_learn(self, secret: Int) -> List<Text> {
+  actors = [0, 1, 2]
+    .filter(actor => not @knows.has((actor, secret)))
+    .filter_map(actor => @first_chance(actor_names[actor], @parts_of(actor), secret))
+  uncast = [0, 1, 2]
+    .filter(part => @players[part] is none)
+    .filter_map(part => @first_chance("Whoever plays {character_names[part]}", [part], secret))
+  (actors + uncast).sorted()
 }
 
-fn open_both(edit model: Model, show: Show, id: Str, actor: Int) {
-  client = copy [copy show.bisi, copy show.uche, copy show.femi][actor]
-  match model.open(actor) {
+fn PlainScene.change_line(edit self, at: Size, step: LineStep, new_words: Int) {
+  match step {
+    :give_to(character) => @lines[at].speaker = character.map(it => Int(it))
+    :toggle_tag(secret) => toggle(edit @lines[at].tags, secret)
+    :reword => @lines[at].words = new_words
+    :move_to_top => {
+      line = @lines.remove(at)
+      @lines.insert(0, line)
+    }
+    :delete => _ = @lines.remove(at)
+  }
+
+  if @lines.is_empty() { @is_draft = true }
+}
+
+fn toggle(edit items: List<Int>, item: Int) {
+  if items.has(item) { items.retain(other => other != item) } else { items.push(item) }
+}
+
+// ## The model and the server, side by side
+
+type Run { show: Show, model: Model = Model {}, ids: Map<Int, Text> = Map() }  // Ids are by number.
+
+fn Run.actors(self) -> List<TestClient> { [copy @show.bisi, copy @show.uche, copy @show.femi] }
+
+fn Run.as_script(self, scene: PlainScene) -> Script {
+  characters = [copy @show.ada, copy @show.mama, copy @show.tunde]
+  secret_ids = [copy @show.alive, copy @show.will]
+  Script {
+    episode: scene.episode,
+    number: scene.number,
+    heading: "INT. PARLOUR - NIGHT",
+    shoots_on: march(scene.shoots_on),
+    is_draft: scene.is_draft,
+    silent: scene.silent.map(at => copy characters[at]),
+    lines: scene.lines.map(line => Line {
+      id: line.id,
+      speaker: line.speaker.map(at => copy characters[at]),
+      text: script.Words.of("Words {line.words}") else panic("that's short enough"),
+      secrets: line.tags.map(at => copy secret_ids[at]),
+    }),
+  }
+}
+
+fn Run.save(edit self, scene: PlainScene) {
+  written = @as_script(scene)
+  match @ids.get(scene.number) {
+    some(id) => @show.rewrite(id, saved => { saved = copy written })
+    none => @ids[scene.number] = @show.write(written)
+  }
+}
+
+fn Run.open(edit self, actor: Int, scene: PlainScene) {
+  (client, id) = (copy @actors()[actor], copy @ids[scene.number])
+  match @model.open(actor, scene) {
     some(page) => expect read_scene(client, id) == page
     none => expect client.send(Server.sides.open(id)) fails e and e.kind is :forbidden | :not_found
   }
 }
 
-fn take_step(edit model: Model, show: Show, id: Str, step: Step) {
+fn Run.take_scene_step(edit self, position: Size, step: SceneStep) {
+  var scene = copy @model.scenes[position]
   match step {
-    :open(actor) => open_both(edit model, show, id, actor)
-    :everyone_opens => for actor in 0..3 { open_both(edit model, show, id, actor) }
-    :give_line(at, character) => model.lines[at].speaker = character.map(it => Int(it))
-    :toggle_tag(at, secret) => {
-      edit tags = model.lines[at].tags
-      if tags.has(secret) { tags.retain(tag => tag != secret) } else { tags.push(secret) }
+    :open(actor) => @open(actor, scene)
+    :everyone_opens => for actor in 0..3 { @open(actor, scene) }
+    :add_line(at, speaker, tag) => {
+      tags: List<Int> = if tag is some(secret) { [secret] } else { [] }
+      line = said(@model.new_number(), speaker.map(it => Int(it)), tags)
+      scene.lines.insert(at % (scene.lines.size + 1), line)
     }
-    :reword(at) => {
-      model.last_words += 1
-      model.lines[at].words = model.last_words
+    :change_line(at, change) => if not scene.lines.is_empty() {
+      scene.change_line(at % scene.lines.size, change, @model.new_number())
     }
-    :move_to_top(at) => {
-      line = model.lines.remove(at)
-      model.lines.insert(0, line)
+    :toggle_silent(character) => toggle(edit scene.silent, character)
+    :reschedule(day) => scene.shoots_on = day
+    :change_episode => scene.episode = 3 - scene.episode
+    :toggle_draft => scene.is_draft = not scene.is_draft or scene.lines.is_empty()
+    :delete => {
+      @show.writer.send(Server.scenes.remove(@ids[scene.number], Seen.of(@as_script(scene))))
+      _ = @model.scenes.remove(position)
+      return
+    }
+  }
+
+  @save(scene)
+  @model.scenes[position] = scene
+}
+
+fn Run.take_step(edit self, step: Step) {
+  match step {
+    :in_scene(position, scene_step) => if not @model.scenes.is_empty() {
+      @take_scene_step(position % @model.scenes.size, scene_step)
+    }
+    :add_scene(day, speaker, secret) => {
+      lines: List<PlainLine> = [
+        said(@model.new_number(), none, [secret]),
+        said(@model.new_number(), speaker),
+      ]
+      scene = PlainScene { number: @model.new_number(), shoots_on: day, lines }
+      @save(scene)
+      @model.scenes.push(scene)
     }
     :recast(character, actor) => {
-      model.players[character] = actor.map(it => Int(it))
-      ids = [copy show.bisi_id, copy show.uche_id, copy show.femi_id]
-      give_part(show.writer, character_names[character], actor.map(at => copy ids[at]))
+      @model.players[character] = actor.map(it => Int(it))
+      ids = [copy @show.bisi_id, copy @show.uche_id, copy @show.femi_id]
+      give_part(@show.writer, character_names[character], actor.map(at => copy ids[at]))
     }
-    :reschedule(day) => model.shoots_on = day
-    :toggle_draft => model.is_draft = not model.is_draft
     :next_day => {
-      model.today += 1
+      @model.today += 1
       wait(24h)
     }
   }
 
-  model.learn()
-  show.rewrite(id, written => { written = model.as_script(show) })
+  @model.learn()
 }
 
-fn names_where(is_listed: fn(Int) -> Bool) -> List<Text> {
-  [0, 1, 2].filter(actor => is_listed(actor)).map(actor => copy actor_names[actor]).sorted()
+fn Run.compare(self) {
+  for secret, tracked in @show.writer.send(Server.secrets.list()) {
+    knowers = [0, 1, 2].filter(actor => @model.knows.has((actor, secret)))
+    expect tracked.known_by.map(it => it.person.name).sorted()
+      == knowers.map(actor => copy actor_names[actor]).sorted()
+
+    chances = tracked.will_learn.map(it => {
+      "{it.reader.name}, {it.scene.label}, {it.giveaway.reason.name}, {it.giveaway.text}"
+    })
+
+    expect chances.sorted() == @model.will_learn(secret)
+    dates = tracked.will_learn.map(it => it.scene.shoots_on)
+    expect dates == dates.sorted()
+  }
+
+  for actor, client in @actors() {
+    theirs = @model.coming_up().filter(scene => scene.needs(@model.parts_of(actor)))
+    expect client.send(Server.sides.mine()).map(it => it.number) == theirs.map(it => it.number)
+  }
 }
 
-test "the server agrees with a plain model of the brief" (steps: [Step; 14]) {
-  set_time_limit(2m)
+fn check_agreement(steps: [Step]) {
   play(() => {
-    show = new_show()
-    var model = Model {}
-    id = show.write(model.as_script(show))
+    var run = Run { show: new_show() }
+    for scene in copy run.model.scenes { run.save(scene) }
+    run.compare()
     for step in steps {
-      take_step(edit model, show, id, step)
-      for secret, tracked in show.writer.send(Server.secrets.list()) {
-        knowers = tracked.known_by.map(it => it.person.name)
-        learners = tracked.will_learn.filter(it => it.reader.is_cast).map(it => it.reader.name)
-        expect knowers.sorted() == names_where(actor => model.knows.has((actor, secret)))
-        expect learners.sorted() == names_where(actor => model.will_learn(actor, secret))
-      }
+      run.take_step(step)
+      run.compare()
     }
   })
+}
+
+// Most steps are in a scene, which a plain list of generated steps wouldn't favor.
+data Round { first: (Position, SceneStep), second: (Position, SceneStep), third: Step }
+
+test "the server agrees with a plain model of the brief" (rounds: [Round; 10]) {
+  set_time_limit(5m)
+  check_agreement(rounds.flat_map(round => [
+    Step.in_scene(round.first.0, round.first.1),
+    :in_scene(round.second.0, round.second.1),
+    round.third,
+  ]))
+}
+
+test "the forecast moves on to the next scene as each first chance is taken away" {
+  check_agreement([
+    :in_scene(1, :change_line(0, :delete)),
+    :in_scene(0, :change_episode),
+    :in_scene(1, :add_line(0, none, 0)),
+    :recast(1, none),
+    :in_scene(1, :toggle_silent(0)),
+    :in_scene(1, :everyone_opens),
+    :in_scene(2, :delete),
+    :add_scene(1, 2, 1),
+    :next_day,
+    :next_day,
+  ])
 }
