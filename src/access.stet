@@ -115,8 +115,10 @@ pub fn State.progress_of(
 
 pub fn State.put_scene(edit self, _writer: Staff, id: Str, take scene: Scene) {
   @check_fits(id, scene.script)
+  touched = @words_in(id) + scene.script.lines.map(line => Text(line.text))
   @scenes.put(id, scene)
   @list_readers(id)
+  @list_cut_readers(touched)
 }
 
 fn State.check_fits(self, scene_id: Str, written: Script) {
@@ -134,4 +136,8 @@ fn State.check_fits(self, scene_id: Str, written: Script) {
   }
 }
 
-pub fn State.remove_scene(edit self, _writer: Staff, id: Str) { @scenes.remove(id) }
+pub fn State.remove_scene(edit self, _writer: Staff, id: Str) {
+  cut = @words_in(id)
+  @scenes.remove(id)
+  @list_cut_readers(cut)
+}

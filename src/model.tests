@@ -20,12 +20,21 @@ type OneOfTwo = Int where 0 <= it <= 1
 type Position = Int where 0 <= it <= 4
 type Day = Int where 1 <= it <= 7
 
-type LineStep = give_to(OneOfThree?) | toggle_tag(OneOfTwo) | reword | move_to_top | delete
+// The words of one of the lines that the show starts with.
+type OldWords = Int where 1 <= it <= 9
+
+type LineStep =
+  | give_to(OneOfThree?)
+  | toggle_tag(OneOfTwo)
+  | reword(OldWords?)
+  | retype
+  | move_to_top
+  | delete
 
 type SceneStep =
   | open(OneOfThree)
   | everyone_opens
-  | add_line(Position, OneOfThree?, OneOfTwo?)
+  | add_line(Position, OneOfThree?, OneOfTwo?, OldWords?)
   | change_line(Position, LineStep)
   | toggle_silent(OneOfThree)
   | reschedule(Day)
@@ -42,7 +51,7 @@ type Step =
 const actor_names: List<Text> = ["Bisi", "Uche", "Femi"]
 const character_names: List<Text> = ["Ada", "Mama", "Tunde"]
 
-// No two lines ever have the same `words`.
+// No two lines ever have the same `id`.
 data PlainLine { id: Int, speaker: Int?, words: Int, tags: List<Int> }
 
 // No two scenes ever have the same `number`.
@@ -73,8 +82,8 @@ type Model {
   players: List<Int?> = [0, 1, 2],
   today: Int = 1,
   last_number: Int = 9,
-  has_read: Set<(Int, Int)> = Set(),  // An actor, and a line's words.
-  knows: Set<(Int, Int)> = Set(),     // An actor, and a secret.
+  has_read: List<(Int, PlainLine)> = [],  // An actor, and a line as it was then.
+  knows: Set<(Int, Int)> = Set(),         // An actor, and a secret.
 }
 
 fn Model.new_number(edit self) -> Int {
@@ -110,17 +119,19 @@ fn Model.open(edit self, actor: Int, scene: PlainScene) -> List<Text>? {
   if scene.is_draft or not scene.needs(parts) or not is_near { return none }
   var page = List<Text>()
   for at, line in scene.lines {
-    if scene.gets(parts, at) { _ = @has_read.add((actor, line.words)) }
+    if scene.gets(parts, at) { @has_read.push((actor, line)) }
     page.push(if scene.gets(parts, at) { "Words {line.words}" } else { "#" })
   }
 
   page
 }
 
+// A line that's still there speaks for itself. Once it has gone, any line with its words does.
 fn Model.learn(edit self) {
-  for (actor, words) in @has_read {
-    for line in @scenes.flat_map(scene => scene.lines) {
-      if line.words != words { continue }
+  for (actor, seen) in @has_read {
+    alike = @scenes.flat_map(scene => scene.lines).filter(line => line.words == seen.words)
+    itself = alike.filter(line => line.id == seen.id)
+    for line in if itself.is_empty() { alike } else { itself } {
       for tag in line.tags { _ = @knows.add((actor, tag)) }
     }
   }
@@ -148,11 +159,12 @@ fn Model.will_learn(self, secret: Int) -> List<Text> {
   (actors + uncast).sorted()
 }
 
-fn PlainScene.change_line(edit self, at: Size, step: LineStep, new_words: Int) {
+fn PlainScene.change_line(edit self, at: Size, step: LineStep, new_number: Int) {
   match step {
     :give_to(character) => @lines[at].speaker = character.map(it => Int(it))
     :toggle_tag(secret) => toggle(edit @lines[at].tags, secret)
-    :reword => @lines[at].words = new_words
+    :reword(words) => @lines[at].words = words else new_number
+    :retype => @lines[at].id = new_number
     :move_to_top => {
       line = @lines.remove(at)
       @lines.insert(0, line)
@@ -213,10 +225,13 @@ fn Run.take_scene_step(edit self, position: Size, step: SceneStep) {
   match step {
     :open(actor) => @open(actor, scene)
     :everyone_opens => for actor in 0..3 { @open(actor, scene) }
-    :add_line(at, speaker, tag) => {
+    :add_line(at, speaker, tag, words) => {
       tags: List<Int> = if tag is some(secret) { [secret] } else { [] }
       line = said(@model.new_number(), speaker.map(it => Int(it)), tags)
-      scene.lines.insert(at % (scene.lines.size + 1), line)
+      scene.lines.insert(at % (scene.lines.size + 1), PlainLine {
+        ..line,
+        words: words else line.words,
+      })
     }
     :change_line(at, change) => if not scene.lines.is_empty() {
       scene.change_line(at % scene.lines.size, change, @model.new_number())
@@ -313,7 +328,7 @@ test "the forecast moves on to the next scene as each first chance is taken away
   check_agreement([
     :in_scene(1, :change_line(0, :delete)),
     :in_scene(0, :change_episode),
-    :in_scene(1, :add_line(0, none, 0)),
+    :in_scene(1, :add_line(0, none, 0, none)),
     :recast(1, none),
     :in_scene(1, :toggle_silent(0)),
     :in_scene(1, :everyone_opens),

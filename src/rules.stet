@@ -38,8 +38,20 @@ pub State is saved_state.Stored {
     kept_lists = tx.keeps_rule("nobody ever comes off a secret's list", lists_only_grow)
     proved require kept_lists
 
+    // This could be broken from either side: by cutting a line, or by tagging its words elsewhere.
+    // It isn't an invariant, since an earlier release's rows only keep it after `catch_up`.
+    cut_readers_are_listed = scenes.all_changes(before.scenes, (id, _, _) => {
+      (before.words_in(id) + after.words_in(id)).all(words => after.are_cut_readers_listed(words))
+    })
+
+    tx.guard_rule(
+      "whoever opened a cut line is listed if its words are tagged",
+      cut_readers_are_listed,
+    )
+
     with_cause = knowers.all_changes(before.knowers, (key, _, knower) => match knower?.source {
       some(:line(evidence)) => after.has_read(key.1, key.0, evidence.scene_id)
+        or after.has_read_cut_line(key.1, key.0, evidence)
       some(:writers_room) => tx.role >= Role.showrunner.rank()
       none => true
     })

@@ -2,6 +2,7 @@
 // the reply is sent.
 part access
 part actor_access
+part cut_lines
 part ledger
 part rules
 
@@ -13,7 +14,7 @@ import server/members
 import server/saved_state
 import server/store
 import ../share/calendar { Stage }
-import ../share/masking { Reason, SideLine }
+import ../share/masking { Reason, ShownLine, SideLine }
 import ../share/parts { CharacterName }
 import ../share/script { Line, Script }
 import ./roles { Role }
@@ -46,6 +47,7 @@ pub data SceneIndexes {
   slot: store.Index<(Int, Int)>,  // The episode and the number.
   character: store.Index<Text>,
   secret: store.Index<Text>,
+  tagged_words: store.Index<Text>,
 }
 
 pub SceneIndexes is store.Indexes<Text, Scene> {
@@ -53,12 +55,25 @@ pub SceneIndexes is store.Indexes<Text, Scene> {
     @slot.add_unique((scene.script.episode, scene.script.number))
     for id in scene.script.cast() { @character.add(id) }
     for id in scene.script.secrets() { @secret.add(id) }
+    for line in scene.script.lines {
+      if not line.secrets.is_empty() { @tagged_words.add(line.text) }
+    }
   }
 }
 
 // What an actor was given when they opened a scene. They have one for each version that they
 // opened.
 pub data Opening { at: Moment, sides: List<SideLine> }
+
+pub data OpeningIndexes { words: store.Index<Text> }
+
+pub OpeningIndexes is store.Indexes<(Text, Text, Text), Opening> {
+  fn add_keys(edit self, _key: (Text, Text, Text), opening: Opening) {
+    for side in opening.sides {
+      if side is :shown(line) { @words.add(line.text) }
+    }
+  }
+}
 
 // The line that told someone, as it was then, so that the entry outlives a rewrite or a deletion.
 pub data Evidence { scene_id: Text, label: Text, text: Text, reason: Reason }
@@ -68,6 +83,7 @@ pub type Source = line(Evidence) | writers_room
 // One entry on a secret's list.
 pub data Knower { since: Moment, source: Source }
 
+type Openings = store.Table<(Text, Text, Text), Opening, store.InMemory, OpeningIndexes>
 type Knowers = store.Table<(Text, Text), Knower>
 
 // Every table but `names` is private to this module, so a query can only get its rows by asking
@@ -77,8 +93,8 @@ pub type State {
   secrets: store.Table<Text, Secret> = store.Table(),
   characters: store.Table<Text, Character, store.InMemory, CharacterIndexes> = store.Table(),
   scenes: store.Table<Text, Scene, store.InMemory, SceneIndexes> = store.Table(),
-  openings: store.Table<(Text, Text, Text), Opening> = store.Table(),  // by scene, actor and id
-  knowers: Knowers = store.Table(),                                    // by secret and person
+  openings: Openings = store.Table(),  // by scene, actor and id
+  knowers: Knowers = store.Table(),    // by secret and person
 }
 
 pub State is store.Tables

@@ -120,6 +120,30 @@ test "whoever has opened a revealing line is on its list" {
     == rule
 }
 
+// Replaces Ada's line, which Bisi has read, with one that has its words and a tag.
+fn retype_and_tag(edit db: State) {
+  rewrite(edit db, written => { written.lines[1] = line(9, "ada", "Papa?", "will") })
+}
+
+test "whoever opened a cut line is listed if its words are tagged" {
+  rule = "whoever opened a cut line is listed if its words are tagged"
+  expect as_showrunner(db => retype_and_tag(edit db)) == rule
+
+  var copied = after_bisi_opens()
+  var yard = copied.scenes.get("parlour") else panic("the sample has it")
+  yard.script = Script { ..yard.script, number: 2, lines: [line(1, none, "Papa?", "will")] }
+  copied.scenes.insert("yard", yard)
+  expect broken_rule(copied, "ngozi", writer, db => db.scenes.remove("parlour")) == rule
+}
+
+test "a start lists the readers of cut lines that an earlier release missed" {
+  var db = after_bisi_opens()
+  retype_and_tag(edit db)
+  expect broken_rule(db, "", 0, started => started.catch_up()) == ""
+  db.catch_up()
+  expect db.knowers.has(("will", "bisi"))
+}
+
 test "nobody ever comes off a secret's list" {
   rule = "nobody ever comes off a secret's list"
   expect as_showrunner(db => db.knowers.remove(("alive", "bisi"))) == rule

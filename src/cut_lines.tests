@@ -1,0 +1,118 @@
+// Who is listed when a line that they've read is cut, and its words are entered again.
+import calls { Seen }
+import server/scenarios { kill, start, wait }
+import ./main { play }
+import ./scenes
+import ./secrets
+import ./show { Show, line, new_show }
+import ./sides { read_scene }
+
+with scenarios
+
+const twist = "Your father lives."
+
+// Bisi opens a scene that has the twist in a line that nobody has tagged. Returns the scene's id.
+fn read_untagged(show: Show) -> Text {
+  lines: List<Line> = [line(1, show.mama, twist), line(2, show.ada, "Where?")]
+  id = show.write(Script { ..show.parlour(), lines })
+  _ = read_scene(show.bisi, id)
+  wait(24h)
+  id
+}
+
+fn write_tagged_elsewhere(show: Show) {
+  lines: List<Line> = [line(7, show.tunde, twist, show.alive)]
+  _ = show.write(Script { ..show.parlour(number: 2, day: 20), lines })
+}
+
+fn entries(show: Show) -> List<Text> {
+  show.writer.send(Server.secrets.one(show.alive)).known_by.map(insider => {
+    :line(evidence) = insider.source else panic("no writer was made an actor")
+    "{insider.person.name}, {time.date(insider.since)}, {evidence.label}, {evidence.text}"
+  })
+}
+
+test "a line that's deleted, entered again and tagged lists whoever read it" {
+  play(() => {
+    show = new_show()
+    id = read_untagged(show)
+    if each(true, false) {
+      show.rewrite(id, written => { _ = written.lines.remove(0) })
+    }
+
+    show.rewrite(id, written => {
+      written.lines = [line(2, show.ada, "Where?"), line(3, show.mama, twist, show.alive)]
+    })
+
+    expect entries(show) == ["Bisi, 2027-03-01, Ep 12 · Sc 1, Your father lives."]
+  })
+}
+
+type Cut = delete_line | reword_line | delete_scene
+
+test "a line that's moved to another scene lists whoever read it, whichever is saved first" {
+  play(() => {
+    show = new_show()
+    id = read_untagged(show)
+    (cut, is_cut_first) = (Cut.all[each(0..3)], each(true, false))
+    if not is_cut_first { write_tagged_elsewhere(show) }
+    match cut {
+      :delete_line => show.rewrite(id, written => { _ = written.lines.remove(0) })
+      :reword_line => show.rewrite(id, written => { written.lines[0].text = "Sit down." })
+      :delete_scene => show.writer.send(Server.scenes.remove(id, Seen.of(show.script_of(id))))
+    }
+
+    if is_cut_first {
+      kill()
+      start([])
+      write_tagged_elsewhere(show)
+    }
+
+    label = if cut is :delete_scene { "a deleted scene" } else { "Ep 12 · Sc 1" }
+    expect entries(show) == ["Bisi, 2027-03-01, {label}, Your father lives."]
+    expect show.who_knows(show.will).is_empty()
+  })
+}
+
+test "a line that's still there keeps to its own tags, whatever else has its words" {
+  play(() => {
+    show = new_show()
+    id = read_untagged(show)
+    write_tagged_elsewhere(show)
+    show.rewrite(id, written => written.lines.push(line(3, show.mama, twist, show.alive)))
+    expect read_scene(show.bisi, id) == [twist, "Where?", "#"]
+    expect entries(show).is_empty()
+  })
+}
+
+test "a cut line doesn't list someone who only had its mask" {
+  play(() => {
+    show = new_show()
+    id = show.write(show.parlour())
+    _ = (read_scene(show.femi, id), read_scene(show.bisi, id))
+    show.rewrite(id, written => {
+      written.lines[3] = line(9, show.mama, "Your father is not dead.", show.will)
+    })
+
+    expect show.who_knows(show.will) == ["Bisi"]
+  })
+}
+
+// Words are an index's keys, which have a limit.
+test "the longest scene, in the widest letters, can be opened and entered again" {
+  play(() => {
+    show = new_show()
+    lines = List.filled_by(script.max_lines, at => {
+      words = script.Words.of("🎬".repeat(997) + at.zero_pad(3)) else panic("that's the limit")
+      line(at, show.ada, words)
+    })
+
+    id = show.write(Script { ..show.parlour(), lines })
+    _ = read_scene(show.bisi, id)
+    show.rewrite(id, written => {
+      written.lines = lines.map(it => line(it.id + 1_000, show.mama, it.text, show.alive))
+    })
+
+    expect show.who_knows(show.alive) == ["Bisi"]
+  })
+}
