@@ -103,6 +103,10 @@ pub fn State.openings_of(self, _writer: Staff, scene_id: Str) -> List<(Text, Ope
   @openings.all().under(scene_id).map(row => (row.key().1, row.value()))
 }
 
+pub fn State.cut_readings_of(self, _writer: Staff, words: Str) -> List<Reading> {
+  @cut_readings(words)
+}
+
 pub fn State.progress_of(
   self,
   _writer: Staff,

@@ -114,5 +114,7 @@ test "the longest scene, in the widest letters, can be opened and entered again"
     })
 
     expect show.who_knows(show.alive) == ["Bisi"]
+    warnings = show.writer.send(Server.scenes.cut_readers(lines.map(it => Text(it.text))))
+    expect warnings.count(it => it.people.map(person => person.name) == ["Bisi"]) == lines.size
   })
 }

@@ -25,6 +25,17 @@ export query openings(writer: Staff, db: State, id: Text) -> List<PastOpening> {
   })
 }
 
+// `people` has those who read the words in a line that's since been cut, from any scene.
+pub data CutReaders { words: Text, people: List<Player> }
+
+// Whom a tag on each of these words would list, apart from the readers of the line itself.
+export query cut_readers(writer: Staff, db: State, tagged: List<Text>) -> List<CutReaders> {
+  script.distinct(tagged).map(words => {
+    ids = script.distinct(db.cut_readings_of(writer, words).map(reading => reading.actor_id))
+    CutReaders { words, people: ids.map(id => Player { id, name: account.name_of(db, id) }) }
+  })
+}
+
 pub data SceneNumber { episode: script.Number, number: script.Number }
 
 // A guess for the next scene, which follows the last one of the last episode.

@@ -1,17 +1,19 @@
 // Warns a writer who tags a line that someone has already read, since a list can't be undone.
 import locale
-import ../../share/masking
+import ../../share/masking { ShownLine }
+import ../../share/parts { Player }
 import ../../share/script { Line }
-import ../../src/scenes { PastOpening }
+import ../../src/scenes { CutReaders, PastOpening }
 import ../../src/secrets { Tracked }
 
-pub view EarlierReaders(line: Line, tracked: [Tracked], openings: [PastOpening]) {
+// What the editor knows of who has read what. `openings` are this scene's, and `lines` is the scene
+// as it's typed now.
+pub data ReadSoFar { openings: List<PastOpening>, cut_readers: List<CutReaders>, lines: List<Line> }
+
+pub view EarlierReaders(line: Line, tracked: [Tracked], so_far: ReadSoFar) {
   live tags = tracked.filter(secret => line.secrets.has(secret.id))
-  live unlisted =
-    openings.filter(opening => @tags.any(secret => not is_known_by(secret, opening.person.id)))
-  live same_words =
-    names(@unlisted.filter(opening => masking.has_line(opening.sides, line.id, line.text)))
-  live other_words = names(@unlisted.filter(opening => had_any_wording(opening, line.id)))
+  live same_words = unlisted_names(so_far.readers_of(line), @tags)
+  live other_words = unlisted_names(so_far.readers_of_any_wording(line.id), @tags)
     .filter(name => not @same_words.has(name))
 
   if not @same_words.is_empty() {
@@ -30,10 +32,26 @@ fn is_known_by(secret: Tracked, person_id: Str) -> Bool {
   secret.known_by.any(insider => insider.person.id == person_id)
 }
 
-fn had_any_wording(opening: PastOpening, line_id: Int) -> Bool {
-  masking.shown_lines(opening.sides).any(line => line.id == line_id)
+fn unlisted_names(people: [Player], tags: [Tracked]) -> List<Text> {
+  unlisted = people.filter(person => tags.any(secret => not is_known_by(secret, person.id)))
+  script.distinct(unlisted.map(person => person.name))
 }
 
-fn names(openings: [PastOpening]) -> List<Text> {
-  script.distinct(openings.map(it => it.person.name))
+// Those who read this line, or read its words in one that's been cut or that this save would cut.
+fn ReadSoFar.readers_of(self, line: Line) -> List<Player> {
+  here = @readers_where(given => {
+    given.text == line.text
+      and (given.id == line.id or not @lines.any(it => it.id == given.id and it.text == given.text))
+  })
+
+  here + @cut_readers.filter(it => it.words == line.text).flat_map(it => it.people)
+}
+
+fn ReadSoFar.readers_of_any_wording(self, line_id: Int) -> List<Player> {
+  @readers_where(given => given.id == line_id)
+}
+
+fn ReadSoFar.readers_where(self, is_wanted: fn(ShownLine) -> Bool) -> List<Player> {
+  @openings.filter(opening => masking.shown_lines(opening.sides).any(given => is_wanted(given)))
+    .map(opening => opening.person)
 }

@@ -8,7 +8,7 @@ import ../../share/pasting { Pasted }
 import ../../share/script { Line, Script }
 import ../../src/scenes { PastOpening }
 import ../../src/secrets { Tracked }
-import ./earlier_readers { EarlierReaders }
+import ./earlier_readers { EarlierReaders, ReadSoFar }
 import ./paste_dialog { PasteDialog }
 
 // A line that has no words yet still has a speaker, and so decides whose cue the one before it is.
@@ -39,6 +39,10 @@ pub view LineEditor(
 ) {
   var is_pasting = false
   live ids = @draft.lines.map(line => line.id.value() else 0)
+  live lines = @draft.lines.map(as_typed)
+  live tagged_words = @lines.filter(line => not line.secrets.is_empty()).map(line => Text(line.text))
+  live cut_readers = Server.scenes.cut_readers(@tagged_words)
+  live so_far = ReadSoFar { openings, cut_readers: @cut_readers else [], lines: @lines }
 
   // Dialogue mostly goes back and forth, so a new line starts as the last speaker's but one.
   fn add_line(at: Size) {
@@ -76,7 +80,7 @@ pub view LineEditor(
           number={at + 1}
           parts={parts}
           tracked={tracked}
-          openings={openings}
+          so_far={@so_far}
           on.next={add_line(at + 1)}
           on.remove={@draft.lines.retain(line => line.id.value() != id)}
         />
@@ -101,7 +105,7 @@ view LineFields(
   number: Int,
   parts: [Part],
   tracked: [Tracked],
-  openings: [PastOpening],
+  so_far: ReadSoFar,
   on.next,
   on.remove,
 ) {
@@ -178,6 +182,8 @@ view LineFields(
         <Icon name={icons.trash_2}/>
       </button>
     </div>
-    <EarlierReaders line={@typed} tracked={tracked} openings={openings}/>
+    if not @typed.secrets.is_empty() {
+      <EarlierReaders line={@typed} tracked={tracked} so_far={so_far}/>
+    }
   </div>
 }
