@@ -47,9 +47,14 @@ fn list_reader(
   }
 }
 
-// A writer has had the run of every script, and doesn't forget that on becoming an actor.
-pub fn State.list_former_writer(edit self, _showrunner: Staff, person_id: Str, now: Moment) {
-  knower = Knower { since: now, source: :writers_room }
+// A writer has had the run of every script, and doesn't forget that on becoming an actor. Call this
+// just before their role is changed.
+pub fn State.list_former_writer(edit self, _showrunner: Staff, tx: saved_state.Tx, person_id: Str) {
+  proved require tx.members.get(person_id) is some(member)
+    and member.role >= Role.writer.rank()
+    and not member.invited
+
+  knower = Knower { since: tx.now, source: :writers_room }
   add_to_lists(edit @knowers, @secrets.all().keys(), person_id, knower)
 }
 

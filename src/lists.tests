@@ -99,6 +99,16 @@ test "a writer who is made an actor goes on every list" {
   })
 }
 
+test "someone who never accepted their invitation to write goes on no list" {
+  play(() => {
+    show = new_show()
+    show.writer.send(Server.people.invite("Ngozi", "ngozi@example.com", :writer))
+    invitees = show.writer.send(Server.people.list()).filter(person => person.is_invited)
+    show.writer.send(Server.people.set_role(invitees[0].id, :actor))
+    expect show.who_knows(show.alive).is_empty()
+  })
+}
+
 test "a secret can only be deleted while it tags no line and nobody knows it" {
   play(() => {
     show = new_show()

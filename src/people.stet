@@ -80,8 +80,8 @@ export mutation set_role(staff: Staff, edit db: State, edit tx: Tx, id: Text, ro
   roles.check_is_showrunner(staff.role)
   was_writing =
     tx.members.get(id) is some(member) and member.role >= Role.writer.rank() and not member.invited
+  if role is :actor and was_writing { db.list_former_writer(staff, tx, id) }
   members.set_role(edit tx, id, role.rank(), members.as_staff(staff), database)
-  if role is :actor and was_writing { db.list_former_writer(staff, id, tx.now) }
   if role is not :actor { db.take_parts_from(staff, id) }
 }
 

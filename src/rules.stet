@@ -52,7 +52,7 @@ pub State is saved_state.Stored {
     with_cause = knowers.all_changes(before.knowers, (key, _, knower) => match knower?.source {
       some(:line(evidence)) => after.has_read(key.1, key.0, evidence.scene_id)
         or after.has_read_cut_line(key.1, key.0, evidence)
-      some(:writers_room) => tx.role >= Role.showrunner.rank()
+      some(:writers_room) => tx.role >= Role.showrunner.rank() and has_made_an_actor(tx, key.1)
       none => true
     })
 
@@ -97,4 +97,9 @@ pub State is saved_state.Stored {
       after.has_complete_lists()
     }
   }
+}
+
+// A rule can't see the role that someone had before, so `list_former_writer` requires that part.
+fn has_made_an_actor(tx: saved_state.Tx, person_id: Str) -> Bool {
+  tx.members.new_roles().any(given => given.id == person_id and given.role == Role.actor.rank())
 }

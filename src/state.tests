@@ -162,4 +162,41 @@ test "nobody is listed for a secret that they weren't given" {
   expect as_showrunner(db => db.knowers.put(("alive", "uche"), bisis_entry)) == rule
   as_former_writer = Knower { since: Moment.epoch(), source: :writers_room }
   expect as_actor(db => db.knowers.put(("will", "bisi"), as_former_writer)) == rule
+  expect as_showrunner(db => db.knowers.put(("will", "bisi"), as_former_writer)) == rule
+
+  // Bisi has read these words, but her line is still there and has no tag.
+  evidence = Evidence { scene_id: "parlour", label: "Ep 1 · Sc 1", text: "Papa?", reason: :own }
+  from_her_line = Knower { since: Moment.epoch(), source: :line(evidence) }
+  expect as_showrunner(db => {
+    rewrite(edit db, written => written.lines.push(line(9, none, "Papa?", "will")))
+    db.knowers.put(("will", "bisi"), from_her_line)
+  }) == rule
+
+  // Her line has been cut now, but its words give away a different secret, and Uche never read it.
+  for (secret_id, actor_id) in [("twin", "bisi"), ("will", "uche")] {
+    expect as_showrunner(db => {
+      retype_and_tag(edit db)
+      db.catch_up()
+      db.knowers.put((secret_id, actor_id), from_her_line)
+    }) == rule
+  }
+}
+
+// Gives Ngozi a role, and lists her or Bisi as a former writer.
+fn broken_by_new_role(by: Role, role: Role, lists_ngozi: Bool) -> Text {
+  var after = sample_state(), tx = saved_state.fake_tx("amaka", Moment.epoch(), by.rank())
+  ngozi = members.add_account(edit tx, "ngozi", members.no_password(), database).to_member()
+  members.set_role(edit tx, ngozi.id, role.rank(), members.allowed_by_app(), database)
+  entry = Knower { since: Moment.epoch(), source: :writers_room }
+  after.knowers.put(("will", if lists_ngozi { ngozi.id } else { "bisi" }), entry)
+  saved_state.run_rules(sample_state(), after, edit tx)
+  if tx.broken_rule is some(rule) { "{rule.text()}" } else { "" }
+}
+
+test "a former writer's entry is only for the person whom the showrunner has just made an actor" {
+  rule = "nobody is listed for a secret that they weren't given"
+  expect broken_by_new_role(:showrunner, :actor, lists_ngozi: true) == ""
+  expect broken_by_new_role(:showrunner, :actor, lists_ngozi: false) == rule
+  expect broken_by_new_role(:showrunner, :writer, lists_ngozi: true) == rule
+  expect broken_by_new_role(:writer, :actor, lists_ngozi: true) == rule
 }
