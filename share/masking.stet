@@ -52,6 +52,8 @@ fn side_line(lines: [Line], at: Size, parts: [Text]) -> SideLine {
 }
 
 pub fn shown_lines(given: [SideLine]) -> List<ShownLine> {
+  claim every line: ShownLine { result.has(line) == given.has(:shown(line)) }
+
   given.filter_map(side => if side is :shown(line) { some(copy line) } else { none })
 }
 

@@ -55,6 +55,17 @@ pub fn Script.cast(self) -> List<Text> { cast_of(@lines, @silent) }
 // The ids of the secrets that any of its lines gives away.
 pub fn Script.secrets(self) -> List<Text> { distinct(@lines.flat_map(line => line.secrets)) }
 
+// The words of each line that gives a secret away.
+pub fn tagged_words(lines: [Line]) -> List<Text> {
+  claim every line in lines {
+    if line.secrets.size > 0 { result.has(line.text) }
+  }
+
+  lines.filter(line => not line.secrets.is_empty()).map(line => Text(line.text))
+}
+
+pub fn Script.tagged_words(self) -> List<Text> { tagged_words(@lines) }
+
 pub fn distinct(ids: [Text]) -> List<Text> {
   claim every id in ids { result.has(id) }
   claim every id in result { ids.has(id) }

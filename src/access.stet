@@ -104,7 +104,7 @@ pub fn State.openings_of(self, _writer: Staff, scene_id: Str) -> List<(Text, Ope
 }
 
 pub fn State.cut_readings_of(self, _writer: Staff, words: Str) -> List<Reading> {
-  @cut_readings(words)
+  cut_readings(@scenes, @openings, words)
 }
 
 pub fn State.progress_of(
@@ -119,10 +119,7 @@ pub fn State.progress_of(
 
 pub fn State.put_scene(edit self, _writer: Staff, id: Str, take scene: Scene) {
   @check_fits(id, scene.script)
-  touched = @words_in(id) + scene.script.lines.map(line => Text(line.text))
-  @scenes.put(id, scene)
-  @list_readers(id)
-  @list_cut_readers(touched)
+  @set_scene(id, scene)
 }
 
 fn State.check_fits(self, scene_id: Str, written: Script) {
@@ -140,8 +137,4 @@ fn State.check_fits(self, scene_id: Str, written: Script) {
   }
 }
 
-pub fn State.remove_scene(edit self, _writer: Staff, id: Str) {
-  cut = @words_in(id)
-  @scenes.remove(id)
-  @list_cut_readers(cut)
-}
+pub fn State.remove_scene(edit self, _writer: Staff, id: Str) { @set_scene(id, none) }

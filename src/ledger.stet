@@ -1,6 +1,37 @@
 // Putting people on the secrets' lists. Nothing here, or anywhere else, takes them off.
 part of state
 
+// Saves a scene or deletes it, and lists whoever has read a line that now gives a secret away.
+fn State.set_scene(edit self, id: Str, take scene: Scene?) {
+  claim identical(self, State { ..old self, scenes: @scenes, knowers: @knowers })
+  claim @scenes.differs_only_at(old @scenes, id) and identical(@scenes.row(id), old scene)
+  claim has_only_grown(@knowers, old @knowers)
+  claim @are_readers_listed(id)
+  claim if (old self).has_complete_lists() { @has_complete_lists() }
+  claim every words: Text {
+    if has_words(old @scenes, id, words)
+        or has_words(@scenes, id, words)
+        or lists_cut_readers(old @knowers, old @scenes, @openings, words) {
+      lists_cut_readers(@knowers, @scenes, @openings, words)
+    }
+  } by {
+    other_words_stay_listed(old @knowers, old @scenes, @scenes, @openings, id, words)
+  }
+
+  earlier_words = @words_in(id)
+  match take scene {
+    some(written) => @scenes.put(id, written)
+    none => @scenes.remove(id)
+  }
+
+  spec unchanged = @knowers
+  @list_cut_readers(earlier_words + @words_in(id))
+  spec halfway = @knowers
+  @list_readers(id)
+  proof cut_readers_stay_listed(unchanged, @knowers, @scenes, @openings)
+  proof cut_readers_stay_listed(halfway, @knowers, @scenes, @openings)
+}
+
 // Lists everyone who has been given a line that this scene now tags. That's needed when an actor
 // opens it, and also when a writer saves it, since a line may be tagged after it has been read.
 fn State.list_readers(edit self, scene_id: Str) {

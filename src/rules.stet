@@ -44,10 +44,15 @@ pub State is saved_state.Stored {
       (before.words_in(id) + after.words_in(id)).all(words => after.are_cut_readers_listed(words))
     })
 
-    tx.guard_rule(
+    kept_cut_readers = tx.keeps_rule(
       "whoever opened a cut line is listed if its words are tagged",
       cut_readers_are_listed,
     )
+    proved require kept_cut_readers
+
+    if not tx.skips_proof {
+      proved require if before.lists_all_cut_readers() { after.lists_all_cut_readers() }
+    }
 
     with_cause = knowers.all_changes(before.knowers, (key, _, knower) => match knower?.source {
       some(:line(evidence)) => after.has_read(key.1, key.0, evidence.scene_id)

@@ -52,12 +52,14 @@ pub data SceneIndexes {
 
 pub SceneIndexes is store.Indexes<Text, Scene> {
   fn add_keys(edit self, _id: Text, scene: Scene) {
+    claim every line in scene.script.lines {
+      if line.secrets.size > 0 { @tagged_words.has(line.text) }
+    }
+
     @slot.add_unique((scene.script.episode, scene.script.number))
     for id in scene.script.cast() { @character.add(id) }
     for id in scene.script.secrets() { @secret.add(id) }
-    for line in scene.script.lines {
-      if not line.secrets.is_empty() { @tagged_words.add(line.text) }
-    }
+    for words in scene.script.tagged_words() { @tagged_words.add(words) }
   }
 }
 
@@ -69,6 +71,10 @@ pub data OpeningIndexes { words: store.Index<Text> }
 
 pub OpeningIndexes is store.Indexes<(Text, Text, Text), Opening> {
   fn add_keys(edit self, _key: (Text, Text, Text), opening: Opening) {
+    claim every side in opening.sides {
+      if side is :shown(line) { @words.has(line.text) }
+    }
+
     for side in opening.sides {
       if side is :shown(line) { @words.add(line.text) }
     }
@@ -83,6 +89,7 @@ pub type Source = line(Evidence) | writers_room
 // One entry on a secret's list.
 pub data Knower { since: Moment, source: Source }
 
+type Scenes = store.Table<Text, Scene, store.InMemory, SceneIndexes>
 type Openings = store.Table<(Text, Text, Text), Opening, store.InMemory, OpeningIndexes>
 type Knowers = store.Table<(Text, Text), Knower>
 
@@ -92,7 +99,7 @@ pub type State {
   pub names: store.Table<Text, UserName> = store.Table(),  // by account id
   secrets: store.Table<Text, Secret> = store.Table(),
   characters: store.Table<Text, Character, store.InMemory, CharacterIndexes> = store.Table(),
-  scenes: store.Table<Text, Scene, store.InMemory, SceneIndexes> = store.Table(),
+  scenes: Scenes = store.Table(),
   openings: Openings = store.Table(),  // by scene, actor and id
   knowers: Knowers = store.Table(),    // by secret and person
 }

@@ -52,6 +52,7 @@ fn ReadSoFar.readers_of_any_wording(self, line_id: Int) -> List<Player> {
 }
 
 fn ReadSoFar.readers_where(self, is_wanted: fn(ShownLine) -> Bool) -> List<Player> {
-  @openings.filter(opening => masking.shown_lines(opening.sides).any(given => is_wanted(given)))
+  @openings
+    .filter(opening => masking.shown_lines(opening.sides).any(given => is_wanted(given)))
     .map(opening => opening.person)
 }

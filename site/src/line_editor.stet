@@ -40,8 +40,7 @@ pub view LineEditor(
   var is_pasting = false
   live ids = @draft.lines.map(line => line.id.value() else 0)
   live lines = @draft.lines.map(as_typed)
-  live tagged_words = @lines.filter(line => not line.secrets.is_empty()).map(line => Text(line.text))
-  live cut_readers = Server.scenes.cut_readers(@tagged_words)
+  live cut_readers = Server.scenes.cut_readers(script.tagged_words(@lines))
   live so_far = ReadSoFar { openings, cut_readers: @cut_readers else [], lines: @lines }
 
   // Dialogue mostly goes back and forth, so a new line starts as the last speaker's but one.
