@@ -147,6 +147,18 @@ fn State.progress(self, actor_id: Str, scene_id: Str, written: Script) -> Progre
 
 // The newest comes first.
 fn State.openings_by(self, actor_id: Str, scene_id: Str) -> List<Opening> {
+  claim every opening in result {
+    any key: (Text, Text, Text) {
+      key.0 == scene_id and key.1 == actor_id and identical(@openings.row(key), some(opening))
+    }
+  }
+
+  claim every key: (Text, Text, Text) {
+    if key.0 == scene_id and key.1 == actor_id and @openings.row(key) is some(opening) {
+      result.has(opening)
+    }
+  }
+
   claim if @has_complete_lists() {
     every opening in result { @is_reader_listed(scene_id, actor_id, opening) }
   }

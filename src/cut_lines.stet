@@ -10,10 +10,12 @@ pub data Reading { scene_id: Text, actor_id: Text, at: Moment, line: ShownLine }
 fn State.list_cut_readers(edit self, touched: [Text]) {
   claim identical(self, State { ..old self, knowers: @knowers })
   claim has_only_grown(@knowers, old @knowers)
+  claim has_cause_for_each(@knowers, old @knowers, @scenes, @openings)
   claim every words in touched { lists_cut_readers(@knowers, @scenes, @openings, words) }
 
   for done, words in touched {
     invariant has_only_grown(@knowers, old @knowers)
+    invariant has_cause_for_each(@knowers, old @knowers, @scenes, @openings)
     invariant every i in 0..done { lists_cut_readers(@knowers, @scenes, @openings, touched[i]) }
 
     list_cut_readers_of(edit @knowers, @scenes, @openings, words)
@@ -22,6 +24,7 @@ fn State.list_cut_readers(edit self, touched: [Text]) {
 
 fn list_cut_readers_of(edit knowers: Knowers, scenes: Scenes, openings: Openings, words: Str) {
   claim has_only_grown(knowers, old knowers)
+  claim has_cause_for_each(knowers, old knowers, scenes, openings)
   claim lists_cut_readers(knowers, scenes, openings, words)
 
   secret_ids = secrets_told_by(scenes, words)
@@ -29,6 +32,7 @@ fn list_cut_readers_of(edit knowers: Knowers, scenes: Scenes, openings: Openings
   readings = cut_readings(scenes, openings, words)
   for done, reading in readings {
     invariant has_only_grown(knowers, old knowers)
+    invariant has_cause_for_each(knowers, old knowers, scenes, openings)
     invariant every i in 0..done {
       every secret_id in secret_ids { knowers.has((secret_id, readings[i].actor_id)) }
     }
@@ -182,17 +186,6 @@ fn State.are_cut_readers_listed(self, words: Str) -> Bool {
   secret_ids.is_empty() or cut_readings(@scenes, @openings, words).all(reading => {
     secret_ids.all(secret_id => @knowers.has((secret_id, reading.actor_id)))
   })
-}
-
-// Whether the actor has opened this line, which has since been cut, and its words give the secret
-// away.
-fn State.has_read_cut_line(self, actor_id: Str, secret_id: Str, evidence: Evidence) -> Bool {
-  secrets_told_by(@scenes, evidence.text).has(secret_id)
-    and @openings_by(actor_id, evidence.scene_id).any(opening => opening.sides.any(side => {
-      side is :shown(line)
-        and line.text == evidence.text
-        and is_cut(@scenes, evidence.scene_id, line)
-    }))
 }
 
 // ## For the claims, which use no index and share no code with what they judge

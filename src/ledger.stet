@@ -6,6 +6,7 @@ fn State.set_scene(edit self, id: Str, take scene: Scene?) {
   claim identical(self, State { ..old self, scenes: @scenes, knowers: @knowers })
   claim @scenes.differs_only_at(old @scenes, id) and identical(@scenes.row(id), old scene)
   claim has_only_grown(@knowers, old @knowers)
+  claim has_cause_for_each(@knowers, old @knowers, @scenes, @openings)
   claim @are_readers_listed(id)
   claim if (old self).has_complete_lists() { @has_complete_lists() }
   claim every words: Text {
@@ -37,6 +38,7 @@ fn State.set_scene(edit self, id: Str, take scene: Scene?) {
 fn State.list_readers(edit self, scene_id: Str) {
   claim identical(self, State { ..old self, knowers: @knowers })
   claim has_only_grown(@knowers, old @knowers)
+  claim has_cause_for_each(@knowers, old @knowers, @scenes, @openings)
   claim @are_readers_listed(scene_id)
   claim every key: (Text, Text, Text) {
     if key.0 == scene_id
@@ -50,6 +52,7 @@ fn State.list_readers(edit self, scene_id: Str) {
   openings = @openings.all().under(scene_id).to_list()
   for done, (key, opening) in openings {
     invariant has_only_grown(@knowers, old @knowers)
+    invariant has_cause_for_each(@knowers, old @knowers, @scenes, @openings)
     invariant every i in 0..done {
       is_listed(@knowers, openings[i].0.1, openings[i].1, written.lines)
     }
@@ -67,6 +70,18 @@ fn list_reader(
 ) {
   claim has_only_grown(knowers, old knowers)
   claim is_listed(knowers, actor_id, opening, written.lines)
+  claim every key: (Text, Text) {
+    if (old knowers).row(key) is none and knowers.row(key) is some(entry) {
+      key.1 == actor_id
+        and entry.source is :line(evidence)
+        and evidence.scene_id == scene_id
+        and any line in written.lines {
+          line.text == evidence.text
+            and line.secrets.has(key.0)
+            and masking.has_line(opening.sides, line.id, line.text)
+        }
+    }
+  }
 
   for line in written.lines {
     given = masking.find_line(opening.sides, line.id, line.text) else continue
@@ -93,6 +108,11 @@ pub fn State.list_former_writer(edit self, _showrunner: Staff, tx: saved_state.T
 fn add_to_lists(edit knowers: Knowers, secret_ids: [Text], person_id: Str, knower: Knower) {
   claim has_only_grown(knowers, old knowers)
   claim every secret_id in secret_ids { knowers.has((secret_id, person_id)) }
+  claim every key: (Text, Text) {
+    if (old knowers).row(key) is none and knowers.row(key) is some(entry) {
+      secret_ids.has(key.0) and key.1 == person_id and identical(entry, knower)
+    }
+  }
 
   for secret_id in secret_ids {
     if not knowers.has((secret_id, person_id)) { knowers.insert((secret_id, person_id), knower) }
@@ -136,11 +156,58 @@ fn State.are_readers_listed(self, scene_id: Str) -> Bool {
   openings.all(((key, opening)) => @is_reader_listed(scene_id, key.1, opening))
 }
 
-// Whether the actor has opened a line of this scene that gives the secret away.
-fn State.has_read(self, actor_id: Str, secret_id: Str, scene_id: Str) -> Bool {
-  scene = @scenes.get(scene_id) else return false
-  revealing = scene.script.lines.filter(line => line.secrets.has(secret_id))
-  @openings_by(actor_id, scene_id).any(opening => {
-    revealing.any(line => masking.has_line(opening.sides, line.id, line.text))
+// Whether the actor has opened the line that the evidence names, and it gives the secret away.
+fn State.has_read(self, actor_id: Str, secret_id: Str, evidence: Evidence) -> Bool {
+  claim result == was_told(@scenes, @openings, actor_id, secret_id, evidence)
+
+  @openings_by(actor_id, evidence.scene_id).any(opening => {
+    masking.shown_lines(opening.sides).any(given => {
+      given.text == evidence.text and is_revealing(@scenes, evidence.scene_id, given, secret_id)
+    })
   })
+}
+
+fn is_revealing(scenes: Scenes, scene_id: Str, given: ShownLine, secret_id: Str) -> Bool {
+  claim result == gives_away(scenes, scene_id, given, secret_id)
+
+  if is_cut(scenes, scene_id, given) { return secrets_told_by(scenes, given.text).has(secret_id) }
+  scenes.get(scene_id) is some(scene) and scene.script.lines.any(line => {
+    line.id == given.id and line.text == given.text and line.secrets.has(secret_id)
+  })
+}
+
+// Each entry that's been added names a line that its actor has opened, and that tells its secret.
+spec fn has_cause_for_each(
+  knowers: Knowers,
+  earlier: Knowers,
+  scenes: Scenes,
+  openings: Openings,
+) -> Bool {
+  every key: (Text, Text) {
+    if earlier.row(key) is none and knowers.row(key) is some(entry) {
+      entry.source is :line(evidence) and was_told(scenes, openings, key.1, key.0, evidence)
+    }
+  }
+}
+
+spec fn was_told(
+  scenes: Scenes,
+  openings: Openings,
+  actor_id: Str,
+  secret_id: Str,
+  evidence: Evidence,
+) -> Bool {
+  any given: ShownLine {
+    was_given(openings, evidence.scene_id, actor_id, given)
+      and given.text == evidence.text
+      and gives_away(scenes, evidence.scene_id, given, secret_id)
+  }
+}
+
+// A line that's still there speaks for itself. Once it's been cut, any line with its words does.
+spec fn gives_away(scenes: Scenes, scene_id: Str, given: ShownLine, secret_id: Str) -> Bool {
+  if not is_still_in(scenes, scene_id, given) { return is_tagged(scenes, given.text, secret_id) }
+  scenes.row(scene_id) is some(scene) and any line in scene.script.lines {
+    line.id == given.id and line.text == given.text and line.secrets.has(secret_id)
+  }
 }

@@ -55,13 +55,13 @@ pub State is saved_state.Stored {
     }
 
     with_cause = knowers.all_changes(before.knowers, (key, _, knower) => match knower?.source {
-      some(:line(evidence)) => after.has_read(key.1, key.0, evidence.scene_id)
-        or after.has_read_cut_line(key.1, key.0, evidence)
+      some(:line(evidence)) => after.has_read(key.1, key.0, evidence)
       some(:writers_room) => tx.role >= Role.showrunner.rank() and has_made_an_actor(tx, key.1)
       none => true
     })
 
-    tx.guard_rule("nobody is listed for a secret that they weren't given", with_cause)
+    kept_cause = tx.keeps_rule("nobody is listed for a secret that they weren't given", with_cause)
+    proved require kept_cause
   }
 
   // These are also tested on all the rows when a new release starts.
