@@ -59,6 +59,10 @@ fn State.find_booking(self, actor_id: Str, scene_id: Str, now: Moment) -> Bookin
 // rewrite can't put a line on a screen that's been left open without its being recorded.
 pub fn State.pages(self, user: User, scene_id: Str, now: Moment) -> Pages? {
   claim if result is some(pages) { @sides_due(user.id, scene_id, now) == some(pages.lines) }
+  claim if @sides_due(user.id, scene_id, now) is some(sides)
+      and @last_opened(user.id, scene_id, sides) {
+    result is not none
+  }
 
   // No line reaches an actor until they're on the list of every secret that it gives away.
   claim if @has_complete_lists()
@@ -89,10 +93,20 @@ pub fn State.pages(self, user: User, scene_id: Str, now: Moment) -> Pages? {
 }
 
 pub fn State.open_scene(edit self, edit tx: saved_state.Tx, scene_id: Str) {
+  claim succeeds == (old self).may_open(old tx.user_id, scene_id, old tx.now)
+  claim identical(self, State { ..old self, openings: @openings, knowers: @knowers })
+  claim if succeeds {
+    (old self).sides_due(old tx.user_id, scene_id, old tx.now) is some(sides)
+      and @last_opened(old tx.user_id, scene_id, sides)
+  }
+
   actor_id = Text(tx.user_id)
   sides = @sides_due(actor_id, scene_id, tx.now) else fail @why_shut(actor_id, scene_id, tx.now)
-  if @openings_by(actor_id, scene_id).first()?.sides == sides { return }
-  @openings.insert((scene_id, actor_id, tx.new_id()), Opening { at: tx.now, sides })
+  latest_id = @opening_ids(actor_id, scene_id).pop()
+  if latest_id is some(id) and @opening((scene_id, actor_id, id)).sides == sides { return }
+  new_id = tx.new_id()
+  if latest_id is some(id) and new_id <= id { panic("a new id sorts after earlier ones") }
+  @openings.insert((scene_id, actor_id, new_id), Opening { at: tx.now, sides })
   @list_readers(scene_id)
 }
 
@@ -112,6 +126,7 @@ fn State.sides_due(self, actor_id: Str, scene_id: Str, now: Moment) -> List<Side
     == (@scenes.row(scene_id) is some(scene)
       and scene.script.stage(now) is :open
       and @parts_in(scene.script, actor_id).size > 0)
+  claim (result is not none) == @may_open(actor_id, scene_id, now)
   claim if result is some(sides) and @scenes.row(scene_id) is some(scene) {
     sides == masking.sides(scene.script.lines, @parts_in(scene.script, actor_id))
   }
@@ -125,6 +140,7 @@ fn State.sides_due(self, actor_id: Str, scene_id: Str, now: Moment) -> List<Side
 // The ids of the characters that the actor plays in this scene.
 fn State.parts_in(self, written: Script, actor_id: Str) -> List<Text> {
   claim every id in result { written.cast().has(id) and @plays(actor_id, id) }
+  claim (result.size > 0) == @is_cast_in(written, actor_id)
   claim every id in written.cast() {
     if @plays(actor_id, id) { result.has(id) }
   }
@@ -138,6 +154,37 @@ spec fn State.plays(self, actor_id: Str, character_id: Str) -> Bool {
     and id == actor_id
 }
 
+// Rule 2, in terms of nothing but the saved rows.
+pub spec fn State.may_open(self, actor_id: Str, scene_id: Str, now: Moment) -> Bool {
+  @scenes.row(scene_id) is some(scene)
+    and not scene.script.is_draft
+    and -1 <= scene.script.shoots_on.day_number() - calendar.today(now).day_number() <= 3
+    and @is_cast_in(scene.script, actor_id)
+}
+
+spec fn State.is_cast_in(self, written: Script, actor_id: Str) -> Bool {
+  (any at in 0..written.lines.size { @speaks_at(written.lines, at, actor_id) })
+    or any id in written.silent { @plays(actor_id, id) }
+}
+
+spec fn State.speaks_at(self, lines: [Line], at: Int, actor_id: Str) -> Bool {
+  0 <= at < lines.size and lines[at].speaker is some(id) and @plays(actor_id, id)
+}
+
+spec fn State.last_opened(self, actor_id: Str, scene_id: Str, sides: [SideLine]) -> Bool {
+  any id: Text {
+    @is_latest(actor_id, scene_id, id)
+      and @openings.row((scene_id, actor_id, id)) is some(opening)
+      and opening.sides == sides
+  }
+}
+
+spec fn State.is_latest(self, actor_id: Str, scene_id: Str, id: Str) -> Bool {
+  @openings.row((scene_id, actor_id, id)) is not none and every other: Text {
+    if @openings.row((scene_id, actor_id, other)) is not none { other <= id }
+  }
+}
+
 fn State.progress(self, actor_id: Str, scene_id: Str, written: Script) -> Progress {
   openings = @openings_by(actor_id, scene_id)
   latest = openings.first() else return :unopened
@@ -147,6 +194,12 @@ fn State.progress(self, actor_id: Str, scene_id: Str, written: Script) -> Progre
 
 // The newest comes first.
 fn State.openings_by(self, actor_id: Str, scene_id: Str) -> List<Opening> {
+  claim every id: Text {
+    if @is_latest(actor_id, scene_id, id) {
+      result.size > 0 and identical(@openings.row((scene_id, actor_id, id)), some(result[0]))
+    }
+  }
+
   claim every opening in result {
     any key: (Text, Text, Text) {
       key.0 == scene_id and key.1 == actor_id and identical(@openings.row(key), some(opening))
@@ -163,7 +216,21 @@ fn State.openings_by(self, actor_id: Str, scene_id: Str) -> List<Opening> {
     every opening in result { @is_reader_listed(scene_id, actor_id, opening) }
   }
 
-  @openings.all().under((scene_id, actor_id)).reversed().to_list().map(((_, opening)) => opening)
+  @opening_ids(actor_id, scene_id).reversed().map(id => @opening((scene_id, actor_id, id)))
+}
+
+fn State.opening_ids(self, actor_id: Str, scene_id: Str) -> List<Text> {
+  claim every id: Text {
+    result.has(id) == (@openings.row((scene_id, actor_id, id)) is not none)
+  }
+
+  claim ids.is_in_order(result)
+
+  ids.in_order(@openings.all().under((scene_id, actor_id)).keys().map(key => key.2))
+}
+
+fn State.opening(self, key: (Text, Text, Text)) -> Opening {
+  @openings.get(key) else panic("that key was just found")
 }
 
 fn State.character_name(self, id: Str) -> Text {

@@ -3,6 +3,7 @@
 part access
 part actor_access
 part cut_lines
+part delivery
 part ledger
 part rules
 
@@ -17,6 +18,7 @@ import ../share/calendar { Stage }
 import ../share/masking { Reason, ShownLine, SideLine }
 import ../share/parts { CharacterName }
 import ../share/script { Line, Script }
+import ./ids
 import ./roles { Role }
 
 // A form shows the message that follows each `where`.
