@@ -15,6 +15,8 @@ pub fn today(now: Moment) -> time.Date { time.date(now + lagos_offset) }
 
 pub fn stage(is_draft: Bool, shoots_on: time.Date, day: time.Date) -> Stage {
   claim (result is :open) == (not is_draft and -1 <= shoots_on.day_number() - day.day_number() <= 3)
+  claim (result is :locked) == (not is_draft and shoots_on.day_number() - day.day_number() > 3)
+  claim (result is :draft) == is_draft
 
   days_to_go = shoots_on.day_number() - day.day_number()
   if is_draft { return :draft }

@@ -23,11 +23,63 @@ pub data Pages {
 }
 
 pub fn State.bookings(self, user: User, now: Moment) -> List<Booking> {
-  my_characters = @characters.all_with_key(it => it.actor, user.id).keys()
-  scene_ids = my_characters.flat_map(id => @scenes.all_with_key(it => it.character, id).keys())
-  script.distinct(scene_ids)
-    .filter_map(id => @find_booking(user.id, id, now))
-    .filter(booking => booking.stage.is_coming_up())
+  claim every id: Text {
+    (any booking in result { booking.id == id }) == @is_booked(user.id, id, now)
+  }
+
+  @booked_ids(user.id, now).map(id => @find_booking(user.id, id, now) else panic("it's booked"))
+}
+
+// The ids of the scenes that the actor can open now, or will be able to.
+fn State.booked_ids(self, actor_id: Str, now: Moment) -> List<Text> {
+  claim every id: Text { result.has(id) == @is_booked(actor_id, id, now) }
+  claim ids.is_in_order(result)
+
+  ids.in_order(@scenes_for(actor_id).filter(id => @is_coming_up(id, now)))
+}
+
+fn State.scenes_for(self, actor_id: Str) -> List<Text> {
+  claim every id: Text {
+    result.has(id) == (@scenes.row(id) is some(scene) and @is_cast_in(scene.script, actor_id))
+  }
+
+  my_characters = @characters.all_with_key(it => it.actor, actor_id).keys()
+  prove every id: Text { my_characters.has(id) == @plays(actor_id, id) }
+  found = my_characters.flat_map(id => @scenes_with(id))
+  prove every character_id in my_characters {
+    every id in @scenes_with(character_id) { found.has(id) }
+  }
+
+  found
+}
+
+fn State.scenes_with(self, character_id: Str) -> List<Text> {
+  claim every id: Text {
+    result.has(id) == (@scenes.row(id) is some(scene) and is_in_cast(scene.script, character_id))
+  }
+
+  @scenes.all_with_key(it => it.character, character_id).keys()
+}
+
+fn State.is_coming_up(self, scene_id: Str, now: Moment) -> Bool {
+  claim result == (@scenes.row(scene_id) is some(scene) and is_yet_to_close(scene.script, now))
+
+  @scenes.get(scene_id) is some(scene) and scene.script.stage(now).is_coming_up()
+}
+
+spec fn State.is_booked(self, actor_id: Str, scene_id: Str, now: Moment) -> Bool {
+  @scenes.row(scene_id) is some(scene)
+    and is_yet_to_close(scene.script, now)
+    and @is_cast_in(scene.script, actor_id)
+}
+
+spec fn is_yet_to_close(written: Script, now: Moment) -> Bool {
+  not written.is_draft and written.shoots_on.day_number() - calendar.today(now).day_number() >= -1
+}
+
+spec fn is_in_cast(written: Script, character_id: Str) -> Bool {
+  written.silent.has(character_id)
+    or any line in written.lines { line.speaker is some(id) and id == character_id }
 }
 
 // A draft, someone else's scene and one that doesn't exist all get the same refusal.
@@ -137,15 +189,21 @@ fn State.sides_due(self, actor_id: Str, scene_id: Str, now: Moment) -> List<Side
   masking.sides(written.lines, parts)
 }
 
-// The ids of the characters that the actor plays in this scene.
+// The ids of the characters that the actor plays in this scene. They aren't in the order that they
+// speak, which would tell the actor something of a sealed scene.
 fn State.parts_in(self, written: Script, actor_id: Str) -> List<Text> {
   claim every id in result { written.cast().has(id) and @plays(actor_id, id) }
   claim (result.size > 0) == @is_cast_in(written, actor_id)
+  claim every id: Text {
+    result.has(id) == (is_in_cast(written, id) and @plays(actor_id, id))
+  }
+
+  claim ids.is_in_order(result)
   claim every id in written.cast() {
     if @plays(actor_id, id) { result.has(id) }
   }
 
-  written.cast().filter(id => @characters.get(id)?.actor_id == actor_id)
+  ids.in_order(written.cast().filter(id => @characters.get(id)?.actor_id == actor_id))
 }
 
 spec fn State.plays(self, actor_id: Str, character_id: Str) -> Bool {
@@ -163,8 +221,7 @@ pub spec fn State.may_open(self, actor_id: Str, scene_id: Str, now: Moment) -> B
 }
 
 spec fn State.is_cast_in(self, written: Script, actor_id: Str) -> Bool {
-  (any at in 0..written.lines.size { @speaks_at(written.lines, at, actor_id) })
-    or any id in written.silent { @plays(actor_id, id) }
+  any id: Text { is_in_cast(written, id) and @plays(actor_id, id) }
 }
 
 spec fn State.speaks_at(self, lines: [Line], at: Int, actor_id: Str) -> Bool {

@@ -3,7 +3,7 @@
 import calls { Edit }
 import server/scenarios { anonymous }
 import server/two_worlds
-import ../share/script { Script }
+import ../share/script { Line, Script }
 import ./main { play }
 import ./scenes
 import ./secrets { Details }
@@ -51,6 +51,18 @@ test "an actor can't tell what's in a scene that's still sealed" {
       () => show.writer.post_call(Server.scenes.add(sealed)),
       () => show.writer.post_call(Server.scenes.add(other)),
     )
+  })
+}
+
+test "an actor with two parts can't tell which of them speaks first in a sealed scene" {
+  play(() => {
+    show = new_show()
+    guard = show.writer.send(Server.casting.add("Gateman", show.femi_id))
+    lines: List<Line> = [line(1, show.tunde, "Open up."), line(2, guard, "No.")]
+    _ = show.write(Script { ..show.parlour(number: 1, day: 20), lines })
+    _ = show.write(Script { ..show.parlour(number: 2, day: 20), lines: lines.reversed() })
+    expect show.femi.send(Server.sides.mine()).map(booking => booking.characters.join("+"))
+      == ["Tunde+Gateman", "Tunde+Gateman"]
   })
 }
 

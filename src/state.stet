@@ -54,6 +54,10 @@ pub data SceneIndexes {
 
 pub SceneIndexes is store.Indexes<Text, Scene> {
   fn add_keys(edit self, _id: Text, scene: Scene) {
+    claim every id: Text {
+      @character.has(id) == ((old @character).has(id) or is_in_cast(scene.script, id))
+    }
+
     claim every line in scene.script.lines {
       if line.secrets.size > 0 { @tagged_words.has(line.text) }
     }
