@@ -130,8 +130,25 @@ pub fn State.pages(self, user: User, scene_id: Str, now: Moment) -> Pages? {
   newest_first = @openings_by(user.id, scene_id)
   if (try newest_first.first()).sides != lines { return none }
 
+  lay_out(lines, @speakers_in(lines), newest_first)
+}
+
+// Each with their id. Someone who only has masked lines isn't among them.
+fn State.speakers_in(self, lines: [SideLine]) -> List<(Text, Text)> {
+  speaker_ids(lines).map(id => (copy id, @character_name(id)))
+}
+
+fn speaker_ids(lines: [SideLine]) -> List<Text> {
+  claim every id in result {
+    any side in lines { side is :shown(line) and line.speaker == id }
+  }
+
+  masking.shown_lines(lines).filter_map(line => line.speaker)
+}
+
+// This isn't given the State, so it can only tell the actor what they've been shown.
+fn lay_out(lines: [SideLine], speakers: [(Text, Text)], newest_first: [Opening]) -> Pages {
   shown = masking.shown_lines(lines)
-  speaker_ids = shown.filter_map(line => line.speaker)
   new_lines = match newest_first.get(1) {
     some(earlier) => shown.filter(line => not masking.has_line(earlier.sides, line.id, line.text))
     none => []
@@ -139,7 +156,7 @@ pub fn State.pages(self, user: User, scene_id: Str, now: Moment) -> Pages? {
 
   Pages {
     lines,
-    speakers: Map.of(speaker_ids, id => (copy id, @character_name(id))),
+    speakers: Map.of(speakers, speaker => copy speaker),
     new_lines: new_lines.map(line => line.id),
   }
 }

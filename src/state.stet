@@ -5,6 +5,7 @@ part actor_access
 part cut_lines
 part delivery
 part ledger
+part privacy
 part rules
 
 import calls

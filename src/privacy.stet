@@ -1,0 +1,263 @@
+// Proves that nothing an actor is sent depends on what's hidden from them. Nothing calls this.
+//
+// It takes any two stores that agree on what the actor may know, and compares each export's reply
+// or refusal. Add each new export that actors can call to `replies_agree`.
+part of state
+
+import server/backend { Now }
+import ./account
+import ./sides
+
+pub fn replies_agree(db: State, other: State, user: User, now: Now, id: Text) -> ProofOnly<Bool>
+    fails nothing {
+  proved require db.looks_like(other, user.id, now)
+  claim result
+
+  proof db.lists_alike(other, user, now)
+  proof db.scene_alike(other, user, id, now)
+  (me, other_me) =
+    (outcome(() => account.me(user, db, now)), outcome(() => account.me(user, other, now)))
+  (list, other_list) =
+    (outcome(() => sides.mine(user, db, now)), outcome(() => sides.mine(user, other, now)))
+  (scene, other_scene) =
+    (outcome(() => sides.one(user, db, now, id)), outcome(() => sides.one(user, other, now, id)))
+  proof_only(
+    identical(me, other_me) and identical(list, other_list) and identical(scene, other_scene)
+  )
+}
+
+// Opening a scene works in both stores, or gets the same refusal.
+pub fn openings_agree(
+  edit db: State,
+  edit other: State,
+  edit tx: saved_state.Tx,
+  edit other_tx: saved_state.Tx,
+  id: Text,
+) -> ProofOnly<Bool> fails nothing {
+  proved require db.looks_like(other, tx.user_id, tx.now)
+  proved require tx.user_id == other_tx.user_id and tx.now == other_tx.now
+  claim result
+
+  first = outcome(() => sides.open(edit db, edit tx, id))
+  second = outcome(() => sides.open(edit other, edit other_tx, id))
+  proof_only(identical(first, second))
+}
+
+// So that `looks_like` can't ask too much: it holds across a save that puts any other secret line,
+// from anyone else, in place of one that's masked.
+pub fn rewriting_a_masked_line_is_hidden(
+  edit db: State,
+  actor_id: Text,
+  now: Moment,
+  id: Text,
+  at: Size,
+  line: Line,
+) -> ProofOnly<Bool> fails nothing {
+  claim result
+
+  var scene = db.scenes.get(id) else return proof_only(true)
+  if at >= scene.script.lines.size { return proof_only(true) }
+  spec before = db
+  spec was_masked = db.is_masked_for(scene.script.lines, at, actor_id)
+  scene.script.lines[at] = line
+  spec is_masked = db.is_masked_for(scene.script.lines, at, actor_id)
+  db.set_scene(id, scene)
+  proof_only(if was_masked and is_masked { before.looks_like(db, actor_id, now) })
+}
+
+type Outcome<T, E> = replied(T) | refused(E)
+
+fn outcome<T, E>(call: fn() -> T fails E) -> Outcome<T, E> {
+  :replied(call() catch failure { return :refused(failure) })
+}
+
+// ## What an actor may know
+
+// Anything that isn't named here may differ: the secrets and their lists, other people, what they
+// play and have opened, drafts, other people's scenes, a sealed scene's heading and lines, and a
+// masked line's id, words, speaker and tags.
+spec fn State.looks_like(self, other: State, actor_id: Str, now: Moment) -> Bool {
+  @names.row(actor_id) == other.names.row(actor_id)
+    and @has_same_parts(other, actor_id)
+    and @has_same_record(other, actor_id)
+    and every id: Text { @scene_looks_like(other, actor_id, id, now) }
+}
+
+spec fn State.has_same_parts(self, other: State, actor_id: Str) -> Bool {
+  every id: Text {
+    @plays(actor_id, id) == other.plays(actor_id, id)
+      and if @plays(actor_id, id) { @has_same_name(other, id) }
+  }
+}
+
+spec fn State.has_same_name(self, other: State, character_id: Str) -> Bool {
+  @characters.row(character_id)?.name == other.characters.row(character_id)?.name
+}
+
+spec fn State.has_same_record(self, other: State, actor_id: Str) -> Bool {
+  every scene_id: Text, id: Text {
+    identical(@openings.row((scene_id, actor_id, id)), other.openings.row((scene_id, actor_id, id)))
+  }
+}
+
+spec fn State.scene_looks_like(self, other: State, actor_id: Str, id: Str, now: Moment) -> Bool {
+  match (@their_script(actor_id, id), other.their_script(actor_id, id)) {
+    (none, none) => true
+    (some(ours), some(theirs)) => @call_looks_like(ours, theirs, actor_id)
+      and if @may_open(actor_id, id, now) {
+        ours.heading == theirs.heading
+          and @lines_look_like(other, ours.lines, theirs.lines, actor_id)
+      }
+    else => false
+  }
+}
+
+// None if the scene is a draft, isn't theirs or doesn't exist.
+spec fn State.their_script(self, actor_id: Str, id: Str) -> Script? {
+  scene = try @scenes.row(id)
+  if not scene.script.is_draft and @is_cast_in(scene.script, actor_id) {
+    scene.script
+  } else {
+    none
+  }
+}
+
+// Which scene it is, when it's shot, and which of their characters are in it.
+spec fn State.call_looks_like(self, ours: Script, theirs: Script, actor_id: Str) -> Bool {
+  ours.episode == theirs.episode
+    and ours.number == theirs.number
+    and ours.shoots_on == theirs.shoots_on
+    and every id: Text {
+      if @plays(actor_id, id) { is_in_cast(ours, id) == is_in_cast(theirs, id) }
+    }
+}
+
+spec fn State.lines_look_like(
+  self,
+  other: State,
+  ours: [Line],
+  theirs: [Line],
+  actor_id: Str,
+) -> Bool {
+  ours.size == theirs.size and every at in 0..ours.size {
+    @is_masked_for(ours, at, actor_id) == other.is_masked_for(theirs, at, actor_id)
+      and (@is_masked_for(ours, at, actor_id) or @line_looks_like(other, ours[at], theirs[at]))
+  }
+}
+
+// They're told that a line of theirs is secret, but not which secret it gives away.
+spec fn State.line_looks_like(self, other: State, ours: Line, theirs: Line) -> Bool {
+  ours.id == theirs.id
+    and ours.speaker == theirs.speaker
+    and ours.text == theirs.text
+    and (ours.secrets.size > 0) == (theirs.secrets.size > 0)
+    and if ours.speaker is some(id) { @has_same_name(other, id) }
+}
+
+// ## Lemmas
+
+proof fn State.lists_alike(self, other: State, user: User, now: Moment) {
+  require @looks_like(other, user.id, now)
+  claim identical(@bookings(user, now), other.bookings(user, now))
+
+  ids.have_one_order(@booked_ids(user.id, now), other.booked_ids(user.id, now))
+  prove every id: Text {
+    identical(@find_booking(user.id, id, now), other.find_booking(user.id, id, now))
+  } by {
+    @bookings_alike(other, user.id, id, now)
+  }
+}
+
+proof fn State.scene_alike(self, other: State, user: User, id: Str, now: Moment) {
+  require @looks_like(other, user.id, now)
+  claim identical(@find_booking(user.id, id, now), other.find_booking(user.id, id, now))
+  claim if @pages(user, id, now) returns ours and other.pages(user, id, now) returns theirs {
+    identical(ours, theirs)
+  }
+
+  @bookings_alike(other, user.id, id, now)
+  @sides_alike(other, user.id, id, now)
+  @openings_alike(other, user.id, id)
+  if @sides_due(user.id, id, now) is some(lines) { @speakers_alike(other, lines) }
+}
+
+proof fn State.speakers_alike(self, other: State, lines: [SideLine]) {
+  require every side in lines {
+    if side is :shown(line) and line.speaker is some(id) { @has_same_name(other, id) }
+  }
+
+  claim if @speakers_in(lines) returns ours and other.speakers_in(lines) returns theirs {
+    identical(ours, theirs)
+  }
+}
+
+proof fn State.bookings_alike(self, other: State, actor_id: Str, id: Str, now: Moment) {
+  require @looks_like(other, actor_id, now)
+  claim identical(@find_booking(actor_id, id, now), other.find_booking(actor_id, id, now))
+
+  prove @scene_looks_like(other, actor_id, id, now)
+
+  @sides_alike(other, actor_id, id, now)
+  @openings_alike(other, actor_id, id)
+  if @their_script(actor_id, id) is some(ours)
+      and other.their_script(actor_id, id) is some(theirs) {
+    ids.have_one_order(@parts_in(ours, actor_id), other.parts_in(theirs, actor_id))
+  }
+}
+
+proof fn State.sides_alike(self, other: State, actor_id: Str, id: Str, now: Moment) {
+  require @looks_like(other, actor_id, now)
+  claim identical(@sides_due(actor_id, id, now), other.sides_due(actor_id, id, now))
+  claim if @sides_due(actor_id, id, now) is some(given) {
+    every side in given {
+      if side is :shown(line) and line.speaker is some(speaker_id) {
+        @has_same_name(other, speaker_id)
+      }
+    }
+  }
+
+  prove @scene_looks_like(other, actor_id, id, now)
+  prove @may_open(actor_id, id, now) == other.may_open(actor_id, id, now)
+
+  if @may_open(actor_id, id, now)
+      and @their_script(actor_id, id) is some(ours)
+      and other.their_script(actor_id, id) is some(theirs) {
+    parts = @parts_in(ours, actor_id)
+    ids.have_one_order(parts, other.parts_in(theirs, actor_id))
+    @masks_alike(other, ours.lines, theirs.lines, parts, actor_id)
+  }
+}
+
+proof fn State.masks_alike(
+  self,
+  other: State,
+  ours: [Line],
+  theirs: [Line],
+  parts: [Text],
+  actor_id: Str,
+) {
+  require @lines_look_like(other, ours, theirs, actor_id)
+  require every line in ours {
+    if line.speaker is some(id) { parts.has(id) == @plays(actor_id, id) }
+  }
+
+  require every line in theirs {
+    if line.speaker is some(id) { parts.has(id) == other.plays(actor_id, id) }
+  }
+
+  claim identical(masking.sides(ours, parts), masking.sides(theirs, parts))
+  claim every side in masking.sides(ours, parts) {
+    if side is :shown(line) and line.speaker is some(id) { @has_same_name(other, id) }
+  }
+
+  prove every at in 0..ours.size {
+    masking.sides(ours, parts)[at] == masking.sides(theirs, parts)[at]
+  }
+}
+
+proof fn State.openings_alike(self, other: State, actor_id: Str, id: Str) {
+  require @has_same_record(other, actor_id)
+  claim identical(@openings_by(actor_id, id), other.openings_by(actor_id, id))
+
+  ids.have_one_order(@opening_ids(actor_id, id), other.opening_ids(actor_id, id))
+}
