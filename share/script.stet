@@ -50,10 +50,27 @@ pub fn cast_of(lines: [Line], silent: [Text]) -> List<Text> {
   distinct(lines.filter_map(line => line.speaker) + silent)
 }
 
-pub fn Script.cast(self) -> List<Text> { cast_of(@lines, @silent) }
+pub fn Script.cast(self) -> List<Text> {
+  claim every id: Text { result.has(id) == @casts(id) }
+
+  cast_of(@lines, @silent)
+}
+
+pub spec fn Script.casts(self, character_id: Str) -> Bool {
+  @silent.has(character_id)
+    or any line in @lines { line.speaker is some(id) and id == character_id }
+}
 
 // The ids of the secrets that any of its lines gives away.
-pub fn Script.secrets(self) -> List<Text> { distinct(@lines.flat_map(line => line.secrets)) }
+pub fn Script.secrets(self) -> List<Text> {
+  claim every id: Text { result.has(id) == @tags(id) }
+
+  distinct(@lines.flat_map(line => line.secrets))
+}
+
+pub spec fn Script.tags(self, secret_id: Str) -> Bool {
+  any line in @lines { line.secrets.has(secret_id) }
+}
 
 // The words of each line that gives a secret away.
 pub fn tagged_words(lines: [Line]) -> List<Text> {

@@ -123,6 +123,8 @@ pub fn State.put_scene(edit self, _writer: Staff, id: Str, take scene: Scene) {
 }
 
 fn State.check_fits(self, scene_id: Str, written: Script) {
+  claim if succeeds { @has_every_name_in(written) }
+
   in_its_place = @scenes.find(it => it.slot, (written.episode, written.number))
   if in_its_place is some((other_id, _)) and other_id != scene_id {
     fail calls.invalid("{written.label()} already exists. Choose another number.")

@@ -55,7 +55,7 @@ fn State.scenes_for(self, actor_id: Str) -> List<Text> {
 
 fn State.scenes_with(self, character_id: Str) -> List<Text> {
   claim every id: Text {
-    result.has(id) == (@scenes.row(id) is some(scene) and is_in_cast(scene.script, character_id))
+    result.has(id) == (@scenes.row(id) is some(scene) and scene.script.casts(character_id))
   }
 
   @scenes.all_with_key(it => it.character, character_id).keys()
@@ -75,11 +75,6 @@ spec fn State.is_booked(self, actor_id: Str, scene_id: Str, now: Moment) -> Bool
 
 spec fn is_yet_to_close(written: Script, now: Moment) -> Bool {
   not written.is_draft and written.shoots_on.day_number() - calendar.today(now).day_number() >= -1
-}
-
-spec fn is_in_cast(written: Script, character_id: Str) -> Bool {
-  written.silent.has(character_id)
-    or any line in written.lines { line.speaker is some(id) and id == character_id }
 }
 
 // A draft, someone else's scene and one that doesn't exist all get the same refusal.
@@ -212,7 +207,7 @@ fn State.parts_in(self, written: Script, actor_id: Str) -> List<Text> {
   claim every id in result { written.cast().has(id) and @plays(actor_id, id) }
   claim (result.size > 0) == @is_cast_in(written, actor_id)
   claim every id: Text {
-    result.has(id) == (is_in_cast(written, id) and @plays(actor_id, id))
+    result.has(id) == (written.casts(id) and @plays(actor_id, id))
   }
 
   claim ids.is_in_order(result)
@@ -238,7 +233,7 @@ pub spec fn State.may_open(self, actor_id: Str, scene_id: Str, now: Moment) -> B
 }
 
 spec fn State.is_cast_in(self, written: Script, actor_id: Str) -> Bool {
-  any id: Text { is_in_cast(written, id) and @plays(actor_id, id) }
+  any id: Text { written.casts(id) and @plays(actor_id, id) }
 }
 
 spec fn State.speaks_at(self, lines: [Line], at: Int, actor_id: Str) -> Bool {

@@ -99,6 +99,7 @@ pub fn State.list_former_writer(edit self, _showrunner: Staff, tx: saved_state.T
   proved require tx.members.get(person_id) is some(member)
     and member.role >= Role.writer.rank()
     and not member.invited
+  claim @is_on_every_list(person_id)
 
   knower = Knower { since: tx.now, source: :writers_room }
   add_to_lists(edit @knowers, @secrets.all().keys(), person_id, knower)
@@ -131,6 +132,12 @@ spec fn has_only_grown(knowers: Knowers, earlier: Knowers) -> Bool {
 spec fn State.has_complete_lists(self) -> Bool {
   every key: (Text, Text, Text) {
     if @openings.row(key) is some(opening) { @is_reader_listed(key.0, key.1, opening) }
+  }
+}
+
+pub spec fn State.is_on_every_list(self, person_id: Str) -> Bool {
+  every id: Text {
+    if @secrets.row(id) is not none { @knowers.has((id, person_id)) }
   }
 }
 

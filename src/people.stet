@@ -77,6 +77,10 @@ export mutation withdraw(staff: Staff, edit db: State, edit tx: Tx, id: Text) {
 }
 
 export mutation set_role(staff: Staff, edit db: State, edit tx: Tx, id: Text, role: Role) {
+  claim if succeeds and role is :actor and (old tx).members.get(id) is some(member) {
+    member.role < Role.writer.rank() or member.invited or db.is_on_every_list(id)
+  }
+
   roles.check_is_showrunner(staff.role)
   was_writing =
     tx.members.get(id) is some(member) and member.role >= Role.writer.rank() and not member.invited

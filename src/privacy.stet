@@ -128,7 +128,7 @@ spec fn State.call_looks_like(self, ours: Script, theirs: Script, actor_id: Str)
     and ours.number == theirs.number
     and ours.shoots_on == theirs.shoots_on
     and every id: Text {
-      if @plays(actor_id, id) { is_in_cast(ours, id) == is_in_cast(theirs, id) }
+      if @plays(actor_id, id) { ours.casts(id) == theirs.casts(id) }
     }
 }
 

@@ -50,10 +50,6 @@ pub State is saved_state.Stored {
     )
     proved require kept_cut_readers
 
-    if not tx.skips_proof {
-      proved require if before.lists_all_cut_readers() { after.lists_all_cut_readers() }
-    }
-
     with_cause = knowers.all_changes(before.knowers, (key, _, knower) => match knower?.source {
       some(:line(evidence)) => after.has_read(key.1, key.0, evidence)
       some(:writers_room) => tx.role >= Role.showrunner.rank() and has_made_an_actor(tx, key.1)
@@ -62,6 +58,12 @@ pub State is saved_state.Stored {
 
     kept_cause = tx.keeps_rule("nobody is listed for a secret that they weren't given", with_cause)
     proved require kept_cause
+
+    // The checks only look at the rows that changed. These say that that's enough.
+    if not tx.skips_proof {
+      proved require if before.lists_all_cut_readers() { after.lists_all_cut_readers() }
+      proved require if before.has_every_name() { after.has_every_name() }
+    }
   }
 
   // These are also tested on all the rows when a new release starts.
@@ -77,26 +79,28 @@ pub State is saved_state.Stored {
       checks.keeps_rule("whoever has opened a revealing line is on its list", readers_are_listed)
     proved require kept_readers
 
-    names_exist = scenes.all_new_values(
-      before.scenes,
-      scene => scene.script,
-      written => written.cast().all(id => characters.has(id))
-        and written.secrets().all(id => secrets.has(id)),
-    )
-    checks.guard_rule("a scene's characters and secrets exist", names_exist)
+    names_exist = scenes.all_changes(before.scenes, (_, _, scene) => {
+      if scene is some(saved) { after.has_names_in(saved.script) } else { true }
+    })
+
+    kept_names = checks.keeps_rule("a scene's characters and secrets exist", names_exist)
+    proved require kept_names
 
     characters_stay = characters.all_changes(before.characters, (id, _, character) => {
       character is not none or scenes.count_by(it => it.character, id) == 0
     })
 
-    checks.guard_rule("a character who is in a scene isn't deleted", characters_stay)
+    kept_characters =
+      checks.keeps_rule("a character who is in a scene isn't deleted", characters_stay)
+    proved require kept_characters
 
     secrets_stay = secrets.all_changes(before.secrets, (id, _, secret) => {
       secret is not none
         or (scenes.count_by(it => it.secret, id) == 0 and knowers.count_under(id) == 0)
     })
 
-    checks.guard_rule("a secret that's in use isn't deleted", secrets_stay)
+    kept_secrets = checks.keeps_rule("a secret that's in use isn't deleted", secrets_stay)
+    proved require kept_secrets
 
     proved require if before.has_complete_lists() and checks.have_passed() {
       after.has_complete_lists()
@@ -108,3 +112,25 @@ pub State is saved_state.Stored {
 fn has_made_an_actor(tx: saved_state.Tx, person_id: Str) -> Bool {
   tx.members.new_roles().any(given => given.id == person_id and given.role == Role.actor.rank())
 }
+
+fn State.has_names_in(self, written: Script) -> Bool {
+  claim result == @has_every_name_in(written)
+
+  written.cast().all(id => @characters.has(id)) and written.secrets().all(id => @secrets.has(id))
+}
+
+// Rule 9, without the indexes that its checks use.
+spec fn State.has_every_name(self) -> Bool {
+  every id: Text {
+    if @scenes.row(id) is some(scene) { @has_every_name_in(scene.script) }
+  }
+}
+
+spec fn State.has_every_name_in(self, written: Script) -> Bool {
+  every id: Text {
+    (not written.casts(id) or @characters.row(id) is not none)
+      and (not written.tags(id) or @secrets.row(id) is not none)
+  }
+}
+
+pub proof fn a_new_store_has_every_name() { claim State {}.has_every_name() }

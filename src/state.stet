@@ -56,7 +56,11 @@ pub data SceneIndexes {
 pub SceneIndexes is store.Indexes<Text, Scene> {
   fn add_keys(edit self, _id: Text, scene: Scene) {
     claim every id: Text {
-      @character.has(id) == ((old @character).has(id) or is_in_cast(scene.script, id))
+      @character.has(id) == ((old @character).has(id) or scene.script.casts(id))
+    }
+
+    claim every id: Text {
+      @secret.has(id) == ((old @secret).has(id) or scene.script.tags(id))
     }
 
     claim every line in scene.script.lines {
@@ -64,10 +68,16 @@ pub SceneIndexes is store.Indexes<Text, Scene> {
     }
 
     @slot.add_unique((scene.script.episode, scene.script.number))
-    for id in scene.script.cast() { @character.add(id) }
-    for id in scene.script.secrets() { @secret.add(id) }
-    for words in scene.script.tagged_words() { @tagged_words.add(words) }
+    add_each(edit @character, scene.script.cast())
+    add_each(edit @secret, scene.script.secrets())
+    add_each(edit @tagged_words, scene.script.tagged_words())
   }
+}
+
+fn add_each(edit index: store.Index<Text>, keys: [Text]) {
+  claim every key: Text { index.has(key) == ((old index).has(key) or keys.has(key)) }
+
+  for key in keys { index.add(key) }
 }
 
 // What an actor was given when they opened a scene. They have one for each version that they
