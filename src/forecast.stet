@@ -16,6 +16,11 @@ pub fn link_to(id: Str, written: Script, now: Moment) -> SceneLink {
 pub data Prospect { reader: Reader, scene: SceneLink, giveaway: Giveaway }
 
 pub fn in_shooting_order(scenes: [(Text, Script)]) -> List<(Text, Script)> {
+  claim is_permutation(result, scenes)
+  claim every j in 0..result.size {
+    every i in 0..j { result[i].1.shoots_on <= result[j].1.shoots_on }
+  }
+
   scenes.sorted_by(((_, written)) => (written.shoots_on, written.episode, written.number))
 }
 
@@ -28,18 +33,96 @@ pub fn prospects(
   known_by: [Text],
   now: Moment,
 ) -> List<Prospect> {
-  var found = List<Prospect>()
-  for (id, written) in in_shooting_order(scenes) {
-    if not written.stage(now).is_coming_up() { continue }
-    for reader in exposure.readers(written.cast(), parts) {
-      if known_by.has(reader.id) or found.any(earlier => earlier.reader.id == reader.id) {
-        continue
-      }
-
-      giveaway = exposure.first_giveaway(written.lines, reader.part_ids(), secret_id) else continue
-      found.push(Prospect { reader, scene: link_to(id, written, now), giveaway })
+  // Everyone who is named doesn't know yet, and will be told by the scene that's named.
+  claim every prospect in result {
+    not known_by.has(prospect.reader.id) and any (id, written) in scenes {
+      prospect.scene.id == id
+        and prospect.scene.shoots_on == written.shoots_on
+        and will_tell(written, prospect.reader, parts, secret_id, now)
     }
   }
 
+  // The harm is that writers are caught out. Whoever a scene will tell is named, and no later.
+  claim every (_, written) in scenes {
+    every reader: Reader {
+      if will_tell(written, reader, parts, secret_id, now) and not known_by.has(reader.id) {
+        is_named_by(result, reader.id, written.shoots_on)
+      }
+    }
+  }
+
+  ordered = in_shooting_order(scenes)
+  var found = List<Prospect>()
+  for done, (id, written) in ordered {
+    invariant every prospect in found {
+      not known_by.has(prospect.reader.id) and any i in 0..done {
+        prospect.scene.id == ordered[i].0
+          and prospect.scene.shoots_on == ordered[i].1.shoots_on
+          and will_tell(ordered[i].1, prospect.reader, parts, secret_id, now)
+      }
+    }
+
+    invariant every i in 0..done {
+      every reader: Reader {
+        if will_tell(ordered[i].1, reader, parts, secret_id, now) and not known_by.has(reader.id) {
+          is_named_by(found, reader.id, ordered[i].1.shoots_on)
+        }
+      }
+    }
+
+    add_prospects(edit found, secret_id, id, written, parts, known_by, now)
+  }
+
   found
+}
+
+// Adds those whom this scene will tell, unless they know already or have been found before.
+fn add_prospects(
+  edit found: List<Prospect>,
+  secret_id: Str,
+  scene_id: Str,
+  written: Script,
+  parts: [Part],
+  known_by: [Text],
+  now: Moment,
+) {
+  claim every prospect in old found { found.has(prospect) }
+  claim every prospect in found {
+    (old found).has(prospect)
+      or (prospect.scene.id == scene_id
+        and prospect.scene.shoots_on == written.shoots_on
+        and not known_by.has(prospect.reader.id)
+        and will_tell(written, prospect.reader, parts, secret_id, now))
+  }
+
+  claim every reader: Reader {
+    if will_tell(written, reader, parts, secret_id, now) and not known_by.has(reader.id) {
+      any prospect in found { prospect.reader.id == reader.id }
+    }
+  }
+
+  if not written.stage(now).is_coming_up() { return }
+  for reader in exposure.readers(written.cast(), parts) {
+    if known_by.has(reader.id) or found.any(earlier => earlier.reader.id == reader.id) { continue }
+    giveaway = exposure.first_giveaway(written.lines, reader.part_ids(), secret_id) else continue
+    found.push(Prospect { reader, scene: link_to(scene_id, written, now), giveaway })
+  }
+}
+
+spec fn will_tell(
+  written: Script,
+  reader: Reader,
+  parts: [Part],
+  secret_id: Str,
+  now: Moment,
+) -> Bool {
+  written.stage(now) is :locked | :open
+    and exposure.readers(written.cast(), parts).has(reader)
+    and exposure.first_giveaway(written.lines, reader.part_ids(), secret_id) is not none
+}
+
+spec fn is_named_by(found: [Prospect], reader_id: Str, day: time.Date) -> Bool {
+  any prospect in found {
+    prospect.reader.id == reader_id and prospect.scene.shoots_on <= day
+  }
 }
