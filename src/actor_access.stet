@@ -38,6 +38,7 @@ fn State.booked_ids(self, actor_id: Str, now: Moment) -> List<Text> {
   ids.in_order(@scenes_for(actor_id).filter(id => @is_coming_up(id, now)))
 }
 
+// The ids of every scene that the actor is cast in. One may come twice.
 fn State.scenes_for(self, actor_id: Str) -> List<Text> {
   claim every id: Text {
     result.has(id) == (@scenes.row(id) is some(scene) and @is_cast_in(scene.script, actor_id))
@@ -65,16 +66,6 @@ fn State.is_coming_up(self, scene_id: Str, now: Moment) -> Bool {
   claim result == (@scenes.row(scene_id) is some(scene) and is_yet_to_close(scene.script, now))
 
   @scenes.get(scene_id) is some(scene) and scene.script.stage(now).is_coming_up()
-}
-
-spec fn State.is_booked(self, actor_id: Str, scene_id: Str, now: Moment) -> Bool {
-  @scenes.row(scene_id) is some(scene)
-    and is_yet_to_close(scene.script, now)
-    and @is_cast_in(scene.script, actor_id)
-}
-
-spec fn is_yet_to_close(written: Script, now: Moment) -> Bool {
-  not written.is_draft and written.shoots_on.day_number() - calendar.today(now).day_number() >= -1
 }
 
 // A draft, someone else's scene and one that doesn't exist all get the same refusal.
@@ -168,6 +159,8 @@ pub fn State.open_scene(edit self, edit tx: saved_state.Tx, scene_id: Str) {
   sides = @sides_due(actor_id, scene_id, tx.now) else fail @why_shut(actor_id, scene_id, tx.now)
   latest_id = @opening_ids(actor_id, scene_id).pop()
   if latest_id is some(id) and @opening((scene_id, actor_id, id)).sides == sides { return }
+
+  // The store promises that later ids sort last, but a proof doesn't know it.
   new_id = tx.new_id()
   if latest_id is some(id) and new_id <= id { panic("a new id sorts after earlier ones") }
   @openings.insert((scene_id, actor_id, new_id), Opening { at: tx.now, sides })
@@ -186,10 +179,6 @@ fn State.why_shut(self, actor_id: Str, scene_id: Str, now: Moment) -> calls.Call
 // What the actor would get by opening the scene now, or none if they can't.
 fn State.sides_due(self, actor_id: Str, scene_id: Str, now: Moment) -> List<SideLine>? {
   // The rules call this too, so only these claims would notice a mistake in it.
-  claim (result is not none)
-    == (@scenes.row(scene_id) is some(scene)
-      and scene.script.stage(now) is :open
-      and @parts_in(scene.script, actor_id).size > 0)
   claim (result is not none) == @may_open(actor_id, scene_id, now)
   claim if result is some(sides) and @scenes.row(scene_id) is some(scene) {
     sides == masking.sides(scene.script.lines, @parts_in(scene.script, actor_id))
@@ -204,54 +193,14 @@ fn State.sides_due(self, actor_id: Str, scene_id: Str, now: Moment) -> List<Side
 // The ids of the characters that the actor plays in this scene. They aren't in the order that they
 // speak, which would tell the actor something of a sealed scene.
 fn State.parts_in(self, written: Script, actor_id: Str) -> List<Text> {
-  claim every id in result { written.cast().has(id) and @plays(actor_id, id) }
-  claim (result.size > 0) == @is_cast_in(written, actor_id)
   claim every id: Text {
     result.has(id) == (written.casts(id) and @plays(actor_id, id))
   }
 
+  claim (result.size > 0) == @is_cast_in(written, actor_id)
   claim ids.is_in_order(result)
-  claim every id in written.cast() {
-    if @plays(actor_id, id) { result.has(id) }
-  }
 
   ids.in_order(written.cast().filter(id => @characters.get(id)?.actor_id == actor_id))
-}
-
-spec fn State.plays(self, actor_id: Str, character_id: Str) -> Bool {
-  @characters.row(character_id) is some(character)
-    and character.actor_id is some(id)
-    and id == actor_id
-}
-
-// Rule 2, in terms of nothing but the saved rows.
-pub spec fn State.may_open(self, actor_id: Str, scene_id: Str, now: Moment) -> Bool {
-  @scenes.row(scene_id) is some(scene)
-    and not scene.script.is_draft
-    and -1 <= scene.script.shoots_on.day_number() - calendar.today(now).day_number() <= 3
-    and @is_cast_in(scene.script, actor_id)
-}
-
-spec fn State.is_cast_in(self, written: Script, actor_id: Str) -> Bool {
-  any id: Text { written.casts(id) and @plays(actor_id, id) }
-}
-
-spec fn State.speaks_at(self, lines: [Line], at: Int, actor_id: Str) -> Bool {
-  0 <= at < lines.size and lines[at].speaker is some(id) and @plays(actor_id, id)
-}
-
-spec fn State.last_opened(self, actor_id: Str, scene_id: Str, sides: [SideLine]) -> Bool {
-  any id: Text {
-    @is_latest(actor_id, scene_id, id)
-      and @openings.row((scene_id, actor_id, id)) is some(opening)
-      and opening.sides == sides
-  }
-}
-
-spec fn State.is_latest(self, actor_id: Str, scene_id: Str, id: Str) -> Bool {
-  @openings.row((scene_id, actor_id, id)) is not none and every other: Text {
-    if @openings.row((scene_id, actor_id, other)) is not none { other <= id }
-  }
 }
 
 fn State.progress(self, actor_id: Str, scene_id: Str, written: Script) -> Progress {
@@ -288,6 +237,7 @@ fn State.openings_by(self, actor_id: Str, scene_id: Str) -> List<Opening> {
   @opening_ids(actor_id, scene_id).reversed().map(id => @opening((scene_id, actor_id, id)))
 }
 
+// The oldest comes first. The store has them in that order too, but a proof doesn't know it.
 fn State.opening_ids(self, actor_id: Str, scene_id: Str) -> List<Text> {
   claim every id: Text {
     result.has(id) == (@openings.row((scene_id, actor_id, id)) is not none)
@@ -304,4 +254,52 @@ fn State.opening(self, key: (Text, Text, Text)) -> Opening {
 
 fn State.character_name(self, id: Str) -> Text {
   @characters.get(id)?.name else panic("a scene's characters exist")
+}
+
+// ## For the claims
+
+// Rule 2, in terms of nothing but the saved rows.
+spec fn State.may_open(self, actor_id: Str, scene_id: Str, now: Moment) -> Bool {
+  @scenes.row(scene_id) is some(scene)
+    and not scene.script.is_draft
+    and -1 <= scene.script.shoots_on.day_number() - calendar.today(now).day_number() <= 3
+    and @is_cast_in(scene.script, actor_id)
+}
+
+spec fn State.is_booked(self, actor_id: Str, scene_id: Str, now: Moment) -> Bool {
+  @scenes.row(scene_id) is some(scene)
+    and is_yet_to_close(scene.script, now)
+    and @is_cast_in(scene.script, actor_id)
+}
+
+spec fn is_yet_to_close(written: Script, now: Moment) -> Bool {
+  not written.is_draft and written.shoots_on.day_number() - calendar.today(now).day_number() >= -1
+}
+
+spec fn State.is_cast_in(self, written: Script, actor_id: Str) -> Bool {
+  any id: Text { written.casts(id) and @plays(actor_id, id) }
+}
+
+spec fn State.speaks_at(self, lines: [Line], at: Int, actor_id: Str) -> Bool {
+  0 <= at < lines.size and lines[at].speaker is some(id) and @plays(actor_id, id)
+}
+
+spec fn State.plays(self, actor_id: Str, character_id: Str) -> Bool {
+  @characters.row(character_id) is some(character)
+    and character.actor_id is some(id)
+    and id == actor_id
+}
+
+spec fn State.last_opened(self, actor_id: Str, scene_id: Str, sides: [SideLine]) -> Bool {
+  any id: Text {
+    @is_latest(actor_id, scene_id, id)
+      and @openings.row((scene_id, actor_id, id)) is some(opening)
+      and opening.sides == sides
+  }
+}
+
+spec fn State.is_latest(self, actor_id: Str, scene_id: Str, id: Str) -> Bool {
+  @openings.row((scene_id, actor_id, id)) is not none and every other: Text {
+    if @openings.row((scene_id, actor_id, other)) is not none { other <= id }
+  }
 }

@@ -119,6 +119,7 @@ fn cut_readings(scenes: Scenes, openings: Openings, words: Str) -> List<Reading>
     .sorted_by(reading => reading.at)
 }
 
+// Each time that these words were given to an actor, in any scene.
 fn readings_of(openings: Openings, words: Str) -> List<Reading> {
   claim every reading in result {
     was_given(openings, reading.scene_id, reading.actor_id, reading.line)

@@ -1,7 +1,6 @@
 // Proves that an actor who may open a scene then gets its pages. Nothing calls this.
 part of state
 
-import server/backend { Now }
 import ./sides
 
 // This makes the two calls that the page does, on any saved rows. Unless the scene is shut to the

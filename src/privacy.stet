@@ -8,6 +8,7 @@ import server/backend { Now }
 import ./account
 import ./sides
 
+// Each query that an actor can call gives the same reply from both stores, or the same refusal.
 pub fn replies_agree(db: State, other: State, user: User, now: Now, id: Text) -> ProofOnly<Bool>
     fails nothing {
   proved require db.looks_like(other, user.id, now)
