@@ -17,6 +17,9 @@ import ./routes
 import ./state { database }
 
 fn main() {
+  // The proof about cut lines begins from the rows that this leaves.
+  claim before routes.add(_) { state.State.catch_up called }
+
   system.private_file_modes()  // so that this machine's other users can't read what it saves
   host = settings.host("HOST") else "127.0.0.1"
   port = settings.port("PORT") else 8080
