@@ -20,7 +20,7 @@ The brief leaves these open. Each has the answer that the app gives today.
 2. An actor can only open a scene that they're cast in, that isn't a draft, and whose date is near.
 3. An actor always gets their own lines, and the line just before each.
 4. Every other secret line is masked, even if they already know its secret. A mask gives away nothing about the line: not its words, its length, its speaker or its secret.
-5. Whoever has opened a line that gives away a secret is on that secret's list.
+5. Whoever has opened a line that gives away a secret is on that secret's list, even if it was cut and its words were entered again.
 6. Nobody ever comes off a list, whatever is rewritten, recast or deleted.
 7. No actor is put on a list unless they've opened a line that gives that secret away.
 8. The record of what an actor opened is made only by that actor, and is never changed.
@@ -29,10 +29,11 @@ The brief leaves these open. Each has the answer that the app gives today.
 ## Other rules that you'd notice
 - A scene's cast is everyone who speaks in it, and anyone who is added as being there without lines.
 - A scene's heading can't be masked. Its whole cast sees it once the scene is open.
-- An actor may play several characters, and gets the lines and cues of them all.
+- An actor may play several characters, and gets the lines and cues of them all. They're named in the order that the characters were added.
 - Opening a scene takes a press of a button. Following a link to it records nothing, and shows no lines.
 - If a rewrite or a recasting changes what an actor would read, they have to open the scene again, and what's new to them is marked. A change to a masked line's words goes unnoticed.
 - "Will learn" counts the scenes that aren't drafts and haven't closed, as they're cast today. It gives each person's first chance, and includes parts that nobody plays yet.
+- An entry on a list names the scene that the actor read, or "a deleted scene" if that had gone by the time they were listed.
 - Writers know every secret, so they're named once and not on each list. A writer who is made an actor goes on the list of every secret that there is by then.
 - An actor who is disabled, made a writer or uninvited loses their parts.
 - No two scenes have the same episode and number, and no two characters have the same name.
