@@ -86,6 +86,8 @@ fn set_up_users(name: Str) -> Customer {
   admin.send(Server.secrets.remove(admin.send(Server.secrets.add(unused)), Seen.of(unused)))
   extra = admin.send(Server.casting.add("Extra of {name}", none))
   _ = admin.send(Server.casting.rename(extra, Edit.of("Extra of {name}", "Guard of {name}")))
+  _ = admin.send(Server.casting.add("Cameo of {name}", none))
+  admin.send(Server.casting.remove(Seen.of(part_named(admin, "Cameo of {name}"))))
   saved = copy admin.send(Server.scenes.one(scene)).script
   _ = admin.send(Server.scenes.rewrite(scene, Edit.of(saved, Script {
     ..saved,
