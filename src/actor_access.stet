@@ -51,6 +51,16 @@ fn State.scenes_for(self, actor_id: Str) -> List<Text> {
     every id in @scenes_with(character_id) { found.has(id) }
   }
 
+  prove every id: Text, character_id: Text {
+    if @scenes.row(id) is some(scene)
+        and scene.script.casts(character_id)
+        and @plays(actor_id, character_id) {
+      found.has(id)
+    }
+  } by {
+    prove my_characters.has(character_id) and @scenes_with(character_id).has(id)
+  }
+
   found
 }
 

@@ -75,18 +75,27 @@ fn State.words_in(self, scene_id: Str) -> List<Text> {
 fn secrets_told_by(scenes: Scenes, words: Str) -> List<Text> {
   claim every secret_id: Text { result.has(secret_id) == is_tagged(scenes, words, secret_id) }
 
-  scene_ids = scenes.all_with_key(it => it.tagged_words, words).keys()
-  prove every scene_id: Text, secret_id: Text {
-    if is_tagged_in(scenes, scene_id, words, secret_id) {
-      scenes.rows_with(it => it.tagged_words, words).get(scene_id) is not none
-    }
+  scene_ids = scenes_that_tag(scenes, words)
+  found = scene_ids.flat_map(id => tags_on(scenes, id, words))
+  prove every scene_id in scene_ids {
+    every secret_id in tags_on(scenes, scene_id, words) { found.has(secret_id) }
   }
 
   prove every scene_id: Text, secret_id: Text {
-    if is_tagged_in(scenes, scene_id, words, secret_id) { scene_ids.has(scene_id) }
+    if is_tagged_in(scenes, scene_id, words, secret_id) { found.has(secret_id) }
+  } by {
+    prove scene_ids.has(scene_id) and tags_on(scenes, scene_id, words).has(secret_id)
   }
 
-  scene_ids.flat_map(id => tags_on(scenes, id, words))
+  found
+}
+
+fn scenes_that_tag(scenes: Scenes, words: Str) -> List<Text> {
+  claim every scene_id: Text, secret_id: Text {
+    if is_tagged_in(scenes, scene_id, words, secret_id) { result.has(scene_id) }
+  }
+
+  scenes.all_with_key(it => it.tagged_words, words).keys()
 }
 
 fn tags_on(scenes: Scenes, scene_id: Str, words: Str) -> List<Text> {
