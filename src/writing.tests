@@ -88,6 +88,7 @@ test "Enter doesn't give out a half-written scene, and Discard asks first" with 
     start_scene(tab, "2027-03-02")
     write_line(tab, 1, show.ada, "He lives.")
     tab.press_in("Heading", "enter")
+    tab.press_in("Heading", "shift+enter")  // as after typing it in capitals
     expect show.bisi.send(Server.sides.mine()).is_empty()
     tab.click("Discard")
     tab.click("Keep writing")
