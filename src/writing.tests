@@ -100,6 +100,29 @@ test "Enter doesn't give out a half-written scene, and Discard asks first" with 
   })
 }
 
+// This goes through the form with Tab, so it also tries any field that's added later.
+test "Enter saves the scene from no field, whichever key is held" with test_tabs {
+  play(() => {
+    show = new_show()
+    tab = show.writer.open_tab("/write")
+    start_scene(tab, "2027-03-02")
+    write_line(tab, 1, show.ada, "He lives.")
+    tab.focus("Episode")
+    var tried = Set<Text>()
+    while not tab.is_focused("Save scene") {
+      if tab.count(css("input:focus, select:focus")) > 0 {
+        _ = tried.add(tab.name_of(css(":focus")))
+        for held in ["", "shift+", "ctrl+", "alt+", "meta+"] { tab.press("{held}enter") }
+        expect show.bisi.send(Server.sides.mine()).is_empty()
+      }
+
+      tab.press("tab")
+    }
+
+    expect tried.size == tab.count(css("#editor input, #editor select"))
+  })
+}
+
 test "moving or deleting a line changes whose cue it is" with test_tabs {
   play(() => {
     show = new_show()
