@@ -22,6 +22,12 @@ pub fn as_typed(line: Draft<Line>) -> Line {
   }
 }
 
+// Enter in a field would save the scene, and could give it to its cast before it's tagged. This is
+// for `on.keydown`, since `on.keydown.enter` isn't run while Shift is held.
+pub fn ignore_enter(event: KeyEvent) {
+  if event.key == "Enter" { event.prevent_default() }
+}
+
 // Two writers may add lines to one scene at once, so ids are random.
 fn new_line(speaker: Text?, text: Str) -> Draft<Line> {
   var line = Draft<Line>.blank()
@@ -117,7 +123,11 @@ view LineFields(
 
   <div class="line-fields" class.has-tag={not @typed.secrets.is_empty()}>
     <div>
-      <select aria-label="Speaker of line {number}" value={edit @line.speaker}>
+      <select
+        aria-label="Speaker of line {number}"
+        value={edit @line.speaker}
+        on.keydown={ignore_enter(event)}
+      >
         <option value="">"Direction"</option>
         for part in parts { <option value={part.id}>{part.name}</option> }
       </select>

@@ -43,8 +43,7 @@ pub view SceneFields(
 
   <div class="desk">
     <div class="stack">
-      // Enter in a field would save the scene, and could give it to its cast before it's tagged.
-      <div class="card slate" on.keydown.enter={event.prevent_default()}>
+      <div class="card slate" on.keydown={line_editor.ignore_enter(event)}>
         <Field label="Episode" inputmode="numeric" value={edit @draft.episode} required/>
         <Field label="Scene" inputmode="numeric" value={edit @draft.number} required/>
         <Field label="Shooting date" type="date" value={edit @draft.shoots_on} required/>
@@ -111,7 +110,7 @@ view SilentCast(edit draft: Draft<Script>, parts: [Part]) {
   live ids = @draft.silent.value() else []
   live options = parts.map(part => combobox.Option { value: part.id, label: part.name })
 
-  <div class="silent-cast" on.keydown.enter={event.prevent_default()}>
+  <div class="silent-cast" on.keydown={line_editor.ignore_enter(event)}>
     <label for="silent">"Also in the scene, without lines"</label>
     <combobox.MultiSelect
       id="silent"
