@@ -118,3 +118,22 @@ test "the longest scene, in the widest letters, can be opened and entered again"
     expect warnings.count(it => it.people.map(person => person.name) == ["Bisi"]) == lines.size
   })
 }
+
+// A save holds up every other change, including each actor's opening a scene.
+test "a chant of one line that has been read can be tagged without stalling the server" {
+  play(() => {
+    show = new_show()
+    lines = List.filled_by(script.max_lines, at => line(at, show.ada, "He lives!"))
+    id = show.write(Script { ..show.parlour(), lines, silent: [copy show.mama, copy show.tunde] })
+    for _ in 0..10 {
+      show.rewrite(id, written => written.lines.reverse())
+      _ = (read_scene(show.bisi, id), read_scene(show.uche, id), read_scene(show.femi, id))
+    }
+
+    show.rewrite(id, written => {
+      for edit chanted in written.lines { chanted.secrets = [show.alive] }
+    })
+
+    expect show.who_knows(show.alive) == ["Bisi", "Uche", "Femi"]
+  })
+}

@@ -42,6 +42,14 @@ test "a scene that can't be saved is refused with the reason" {
   })
 }
 
+test "the longest cast that fits in a request is refused without stalling the server" {
+  play(() => {
+    show = new_show()
+    crowded = Script { ..show.parlour(), silent: List.filled_by(150_000, at => "{at}") }
+    expect show.writer.send(Server.scenes.add(crowded)) fails e and e.kind is :invalid
+  })
+}
+
 test "a screen that's behind can't overwrite or delete a rewritten scene" {
   play(() => {
     show = new_show()
