@@ -86,6 +86,7 @@ pub fn Script.tagged_words(self) -> List<Text> { tagged_words(@lines) }
 pub fn distinct(ids: [Text]) -> List<Text> {
   claim every id in ids { result.has(id) }
   claim every id in result { ids.has(id) }
+  claim has_no_repeats(result)
 
   var found = List<Text>()
   for id in ids {
@@ -93,4 +94,10 @@ pub fn distinct(ids: [Text]) -> List<Text> {
   }
 
   found
+}
+
+pub spec fn has_no_repeats(texts: [Text]) -> Bool {
+  every j in 0..texts.size {
+    every i in 0..j { texts[i] != texts[j] }
+  }
 }

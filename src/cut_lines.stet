@@ -8,6 +8,7 @@ pub data Reading { scene_id: Text, actor_id: Text, at: Moment, line: ShownLine }
 
 // Lists whoever read any of these words in a line that's been cut, for each secret that they tag.
 fn State.list_cut_readers(edit self, touched: [Text]) {
+  proved require script.has_no_repeats(touched)  // Each may have been read thousands of times.
   claim identical(self, State { ..old self, knowers: @knowers })
   claim has_only_grown(@knowers, old @knowers)
   claim has_cause_for_each(@knowers, old @knowers, @scenes, @openings)
@@ -71,8 +72,9 @@ fn State.words_in(self, scene_id: Str) -> List<Text> {
   scene.script.lines.map(line => Text(line.text))
 }
 
-// The ids of the secrets that are tagged on any line with these words. One may come twice.
+// The ids of the secrets that are tagged on any line with these words.
 fn secrets_told_by(scenes: Scenes, words: Str) -> List<Text> {
+  claim script.has_no_repeats(result)
   claim every secret_id: Text { result.has(secret_id) == is_tagged(scenes, words, secret_id) }
 
   scene_ids = scenes_that_tag(scenes, words)
@@ -189,7 +191,15 @@ fn is_cut(scenes: Scenes, scene_id: Str, given: ShownLine) -> Bool {
 
 // ## What the rules ask
 
-fn State.are_cut_readers_listed(self, words: Str) -> Bool {
+fn State.are_cut_readers_listed(self, touched: [Text]) -> Bool {
+  proved require script.has_no_repeats(touched)
+  claim result
+    == (every words in touched { lists_cut_readers(@knowers, @scenes, @openings, words) })
+
+  touched.all(words => @are_cut_readers_of_listed(words))
+}
+
+fn State.are_cut_readers_of_listed(self, words: Str) -> Bool {
   claim result == lists_cut_readers(@knowers, @scenes, @openings, words)
 
   secret_ids = secrets_told_by(@scenes, words)
