@@ -88,9 +88,11 @@ pub fn distinct(ids: [Text]) -> List<Text> {
   claim every id in result { ids.has(id) }
   claim has_no_repeats(result)
 
-  var found = List<Text>()
+  var found = List<Text>(), seen = Set<Text>()
   for id in ids {
-    if not found.has(id) { found.push(id) }
+    invariant every other: Text { seen.has(other) == found.has(other) }
+
+    if seen.add(id) { found.push(id) }
   }
 
   found

@@ -46,7 +46,7 @@ fn list_cut_readers_of(edit knowers: Knowers, scenes: Scenes, openings: Openings
 pub fn State.catch_up(edit self) {
   claim @lists_all_cut_readers()
 
-  @list_cut_readers(all_tagged_words(@scenes))
+  @list_cut_readers(script.distinct(all_tagged_words(@scenes)))
 }
 
 fn all_tagged_words(scenes: Scenes) -> List<Text> {
@@ -89,7 +89,7 @@ fn secrets_told_by(scenes: Scenes, words: Str) -> List<Text> {
     prove scene_ids.has(scene_id) and tags_on(scenes, scene_id, words).has(secret_id)
   }
 
-  found
+  script.distinct(found)
 }
 
 fn scenes_that_tag(scenes: Scenes, words: Str) -> List<Text> {

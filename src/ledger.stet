@@ -26,7 +26,7 @@ fn State.set_scene(edit self, id: Str, take scene: Scene?) {
   }
 
   spec unchanged = @knowers
-  @list_cut_readers(earlier_words + @words_in(id))
+  @list_cut_readers(script.distinct(earlier_words + @words_in(id)))
   spec halfway = @knowers
   @list_readers(id)
   proof cut_readers_stay_listed(unchanged, @knowers, @scenes, @openings)

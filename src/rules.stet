@@ -41,7 +41,7 @@ pub State is saved_state.Stored {
     // This could be broken from either side: by cutting a line, or by tagging its words elsewhere.
     // It isn't an invariant, since an earlier release's rows only keep it after `catch_up`.
     cut_readers_are_listed = scenes.all_changes(before.scenes, (id, _, _) => {
-      after.are_cut_readers_listed(before.words_in(id) + after.words_in(id))
+      after.are_cut_readers_listed(script.distinct(before.words_in(id) + after.words_in(id)))
     })
 
     kept_cut_readers = tx.keeps_rule(
