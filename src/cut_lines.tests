@@ -85,6 +85,21 @@ test "a line that's still there keeps to its own tags, whatever else has its wor
   })
 }
 
+test "a save that tags two lines lists their reader from the one that was read first" {
+  play(() => {
+    show = new_show()
+    id = read_untagged(show)
+    show.rewrite(id, written => written.lines.push(line(3, show.mama, "In Accra.")))
+    _ = read_scene(show.bisi, id)
+    show.rewrite(id, written => {
+      written.lines[0].secrets = [show.alive]
+      written.lines[2] = line(4, show.mama, "In Accra.", show.alive)
+    })
+
+    expect entries(show) == ["Bisi, 2027-03-01, Ep 12 · Sc 1, Your father lives."]
+  })
+}
+
 test "a cut line doesn't list someone who only had its mask" {
   play(() => {
     show = new_show()
