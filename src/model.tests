@@ -1,7 +1,8 @@
 // Takes random steps on the real server and on a plain model of the brief, and compares each
-// actor's scenes and what they read, who knows, and who will learn from which scene. The model uses
-// none of the app's code.
+// actor's scenes and what they read, who knows since when, and who will learn from which scene. The
+// model uses none of the app's code.
 import calls { Seen }
+import time
 import server/scenarios { TestClient, wait }
 import ../share/script { Line, Script }
 import ./casting { give_part }
@@ -31,11 +32,15 @@ type LineStep =
   | move_to_top
   | delete
 
+// What one save makes of one of a scene's first lines. With so few words, they often meet.
+data Redraft { is_retyped: Bool, words: OneOfThree, tag: OneOfTwo? }
+
 type SceneStep =
   | open(OneOfThree)
   | everyone_opens
   | add_line(Position, OneOfThree?, OneOfTwo?, OldWords?)
   | change_line(Position, LineStep)
+  | redraft(List<Redraft>)
   | toggle_silent(OneOfThree)
   | reschedule(Day)
   | change_episode
@@ -82,8 +87,8 @@ type Model {
   players: List<Int?> = [0, 1, 2],
   today: Int = 1,
   last_number: Int = 9,
-  has_read: List<(Int, PlainLine)> = [],  // An actor, and a line as it was then.
-  knows: Set<(Int, Int)> = Set(),         // An actor, and a secret.
+  has_read: List<(Int, PlainLine, Int)> = [],  // An actor, a line as it was then, and the day.
+  knows: Map<(Int, Int), Int> = Map(),         // By actor and secret, the day that they read it.
 }
 
 fn Model.new_number(edit self) -> Int {
@@ -119,7 +124,7 @@ fn Model.open(edit self, actor: Int, scene: PlainScene) -> List<Text>? {
   if scene.is_draft or not scene.needs(parts) or not is_near { return none }
   var page = List<Text>()
   for at, line in scene.lines {
-    if scene.gets(parts, at) { @has_read.push((actor, line)) }
+    if scene.gets(parts, at) { @has_read.push((actor, line, @today)) }
     page.push(if scene.gets(parts, at) { "Words {line.words}" } else { "#" })
   }
 
@@ -128,11 +133,11 @@ fn Model.open(edit self, actor: Int, scene: PlainScene) -> List<Text>? {
 
 // A line that's still there speaks for itself. Once it has gone, any line with its words does.
 fn Model.learn(edit self) {
-  for (actor, seen) in @has_read {
+  for (actor, seen, day) in @has_read {
     alike = @scenes.flat_map(scene => scene.lines).filter(line => line.words == seen.words)
     itself = alike.filter(line => line.id == seen.id)
     for line in if itself.is_empty() { alike } else { itself } {
-      for tag in line.tags { _ = @knows.add((actor, tag)) }
+      for tag in line.tags { _ = @knows.get_or_insert((actor, tag), day) }
     }
   }
 }
@@ -236,6 +241,12 @@ fn Run.take_scene_step(edit self, position: Size, step: SceneStep) {
     :change_line(at, change) => if not scene.lines.is_empty() {
       scene.change_line(at % scene.lines.size, change, @model.new_number())
     }
+    :redraft(redrafts) => for at in 0..min(redrafts.size, scene.lines.size) {
+      Redraft { is_retyped, words, tag } = redrafts[at]
+      if is_retyped { scene.lines[at].id = @model.new_number() }
+      scene.lines[at].words = words + 1
+      scene.lines[at].tags = if tag is some(secret) { [secret] } else { [] }
+    }
     :toggle_silent(character) => toggle(edit scene.silent, character)
     :reschedule(day) => scene.shoots_on = day
     :change_episode => scene.episode = 3 - scene.episode
@@ -281,9 +292,12 @@ fn Run.take_step(edit self, step: Step) {
 
 fn Run.compare(self) {
   for secret, tracked in @show.writer.send(Server.secrets.list()) {
-    knowers = [0, 1, 2].filter(actor => @model.knows.has((actor, secret)))
-    expect tracked.known_by.map(it => it.person.name).sorted()
-      == knowers.map(actor => copy actor_names[actor]).sorted()
+    knowers = [0, 1, 2].filter_map(actor => {
+      @model.knows.get((actor, secret)).map(day => "{actor_names[actor]}, {march(day)}")
+    })
+
+    expect tracked.known_by.map(it => "{it.person.name}, {time.date(it.since)}").sorted()
+      == knowers.sorted()
 
     chances = tracked.will_learn.map(it => {
       "{it.reader.name}, {it.scene.label}, {it.giveaway.reason.name}, {it.giveaway.text}"
@@ -322,6 +336,20 @@ test "the server agrees with a plain model of the brief" (rounds: [Round; 10]) {
     :in_scene(round.second.0, round.second.1),
     round.third,
   ]))
+}
+
+test "the lists agree with the model when a scene is read, redrafted and only then tagged" (
+  untagged: [[Redraft; 3]; 2],
+  tagged: [Redraft; 3],
+) {
+  set_time_limit(5m)
+  days = untagged.flat_map(redrafts => [
+    Step.in_scene(0, :redraft(redrafts.map(it => Redraft { ..it, tag: none }))),
+    :in_scene(0, :everyone_opens),
+    :next_day,
+  ])
+
+  check_agreement(days + [Step.in_scene(0, :redraft(copy tagged[..]))])
 }
 
 test "the forecast moves on to the next scene as each first chance is taken away" {
