@@ -104,7 +104,7 @@ pub fn State.openings_of(self, _writer: Staff, scene_id: Str) -> List<(Text, Ope
 }
 
 pub fn State.cut_readings_of(self, _writer: Staff, words: Str) -> List<Reading> {
-  cut_readings(@scenes, @openings, words)
+  readings_of(@openings, words).filter(it => own_tags(@scenes, it.scene_id, it.line) is none)
 }
 
 pub fn State.progress_of(

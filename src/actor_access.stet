@@ -160,6 +160,7 @@ fn lay_out(lines: [SideLine], speakers: [(Text, Text)], newest_first: [Opening])
 pub fn State.open_scene(edit self, edit tx: saved_state.Tx, scene_id: Str) {
   claim succeeds == (old self).may_open(old tx.user_id, scene_id, old tx.now)
   claim identical(self, State { ..old self, openings: @openings, knowers: @knowers })
+  claim has_cause_for_each(@knowers, old @knowers, @scenes, @openings)
   claim if succeeds {
     (old self).sides_due(old tx.user_id, scene_id, old tx.now) is some(sides)
       and @last_opened(old tx.user_id, scene_id, sides)
@@ -173,8 +174,10 @@ pub fn State.open_scene(edit self, edit tx: saved_state.Tx, scene_id: Str) {
   // The store promises that later ids sort last, but a proof doesn't know it.
   new_id = tx.new_id()
   if latest_id is some(id) and new_id <= id { panic("a new id sorts after earlier ones") }
-  @openings.insert((scene_id, actor_id, new_id), Opening { at: tx.now, sides })
-  @list_readers(scene_id)
+  opening = Opening { at: tx.now, sides }
+  @openings.insert((scene_id, actor_id, new_id), opening)
+  scene = @scenes.get(scene_id) else panic("its sides are due")
+  list_reader(edit @knowers, actor_id, opening, scene_id, scene.script)
 }
 
 fn State.why_shut(self, actor_id: Str, scene_id: Str, now: Moment) -> calls.CallError {

@@ -1,52 +1,59 @@
-// Listing those who read a line that has since been cut: deleted, reworded, or gone with its scene.
-// Nobody can tag such a line any more, so every line that has its words is taken to be it. A line
-// that's still there keeps to its own tags, or one tagged "Yes." would list the whole cast.
+// What a line that someone has read gives away, now that the scenes may have changed. One that's
+// still there keeps to its own tags, or one tagged "Yes." would list the whole cast. Nobody can tag
+// one that's been cut (deleted, reworded, or gone with its scene), so every line that has its words
+// is taken to be it.
 part of state
 
 // An actor's being given one line.
 pub data Reading { scene_id: Text, actor_id: Text, at: Moment, line: ShownLine }
 
-// Lists whoever read any of these words in a line that's been cut, for each secret that they tag.
-fn State.list_cut_readers(edit self, touched: [Text]) {
+// A reading, with the ids of the secrets that it gives away.
+data Disclosure { reading: Reading, secret_ids: List<Text> }
+
+// Oldest first, so that whoever has read several of these lines is listed from the earliest.
+fn disclosures(scenes: Scenes, openings: Openings, touched: [Text]) -> List<Disclosure> {
   proved require script.has_no_repeats(touched)  // Each may have been read thousands of times.
-  claim identical(self, State { ..old self, knowers: @knowers })
-  claim has_only_grown(@knowers, old @knowers)
-  claim has_cause_for_each(@knowers, old @knowers, @scenes, @openings)
-  claim every words in touched { lists_cut_readers(@knowers, @scenes, @openings, words) }
-
-  for done, words in touched {
-    invariant has_only_grown(@knowers, old @knowers)
-    invariant has_cause_for_each(@knowers, old @knowers, @scenes, @openings)
-    invariant every i in 0..done { lists_cut_readers(@knowers, @scenes, @openings, touched[i]) }
-
-    list_cut_readers_of(edit @knowers, @scenes, @openings, words)
+  claim every found in result {
+    is_sound(scenes, openings, found) and touched.has(found.reading.line.text)
   }
+
+  claim every words in touched { has_each_disclosure(result, scenes, openings, words) }
+
+  found = touched.flat_map(words => disclosures_of(scenes, openings, words))
+  prove every words in touched {
+    every disclosure in disclosures_of(scenes, openings, words) { found.has(disclosure) }
+  }
+
+  found.sorted_by(disclosure => disclosure.reading.at)
 }
 
-fn list_cut_readers_of(edit knowers: Knowers, scenes: Scenes, openings: Openings, words: Str) {
-  claim has_only_grown(knowers, old knowers)
-  claim has_cause_for_each(knowers, old knowers, scenes, openings)
-  claim lists_cut_readers(knowers, scenes, openings, words)
+fn disclosures_of(scenes: Scenes, openings: Openings, words: Str) -> List<Disclosure> {
+  claim every found in result {
+    is_sound(scenes, openings, found) and found.reading.line.text == words
+  }
 
-  secret_ids = secrets_told_by(scenes, words)
-  if secret_ids.is_empty() { return }
-  readings = cut_readings(scenes, openings, words)
-  for done, reading in readings {
-    invariant has_only_grown(knowers, old knowers)
-    invariant has_cause_for_each(knowers, old knowers, scenes, openings)
-    invariant every i in 0..done {
-      every secret_id in secret_ids { knowers.has((secret_id, readings[i].actor_id)) }
+  claim has_each_disclosure(result, scenes, openings, words)
+
+  anywhere = secrets_told_by(scenes, words)
+  if anywhere.is_empty() { return [] }
+  readings_of(openings, words).map(reading => Disclosure {
+    reading,
+    secret_ids: own_tags(scenes, reading.scene_id, reading.line) else anywhere,
+  })
+}
+
+// The tags that a line has now, or none if it's been cut.
+fn own_tags(scenes: Scenes, scene_id: Str, given: ShownLine) -> List<Text>? {
+  claim (result is not none) == is_still_in(scenes, scene_id, given)
+  claim if result is some(tags) {
+    every secret_id: Text {
+      tags.has(secret_id) == gives_away(scenes, scene_id, given, secret_id)
     }
-
-    add_to_lists(edit knowers, secret_ids, reading.actor_id, entry_for(scenes, reading))
   }
-}
 
-// Earlier releases didn't follow a cut line's words, so each start lists anyone whom they missed.
-pub fn State.catch_up(edit self) {
-  claim @lists_all_cut_readers()
-
-  @list_cut_readers(script.distinct(all_tagged_words(@scenes)))
+  scene = try scenes.get(scene_id)
+  itself = scene.script.lines.filter(line => line.id == given.id and line.text == given.text)
+  if itself.is_empty() { none } else { itself.flat_map(line => line.secrets) }
 }
 
 fn all_tagged_words(scenes: Scenes) -> List<Text> {
@@ -55,13 +62,6 @@ fn all_tagged_words(scenes: Scenes) -> List<Text> {
   }
 
   scenes.all().values().flat_map(scene => scene.script.tagged_words())
-}
-
-fn entry_for(scenes: Scenes, reading: Reading) -> Knower {
-  Reading { scene_id, at, line, .. } = reading
-  label = scenes.get(scene_id)?.script.label() else "a deleted scene"
-  evidence = Evidence { scene_id, label, text: line.text, reason: line.reason }
-  Knower { since: at, source: :line(evidence) }
 }
 
 // The words of each of a scene's lines, if there's such a scene.
@@ -107,27 +107,6 @@ fn tags_on(scenes: Scenes, scene_id: Str, words: Str) -> List<Text> {
 
   scene = scenes.get(scene_id) else return []
   scene.script.lines.filter(line => line.text == words).flat_map(line => line.secrets)
-}
-
-// Each time that these words were given to an actor in a line that's since been cut, oldest first.
-fn cut_readings(scenes: Scenes, openings: Openings, words: Str) -> List<Reading> {
-  claim every reading in result {
-    was_given(openings, reading.scene_id, reading.actor_id, reading.line)
-      and reading.line.text == words
-      and not is_still_in(scenes, reading.scene_id, reading.line)
-  }
-
-  claim every scene_id: Text, actor_id: Text, line: ShownLine {
-    if was_given(openings, scene_id, actor_id, line)
-        and line.text == words
-        and not is_still_in(scenes, scene_id, line) {
-      any reading in result { reading.actor_id == actor_id }
-    }
-  }
-
-  readings_of(openings, words)
-    .filter(reading => is_cut(scenes, reading.scene_id, reading.line))
-    .sorted_by(reading => reading.at)
 }
 
 // Each time that these words were given to an actor, in any scene.
@@ -182,41 +161,32 @@ fn readings_in(openings: Openings, key: (Text, Text, Text), words: Str) -> List<
     .map(line => Reading { scene_id: key.0, actor_id: key.1, at: opening.at, line })
 }
 
-fn is_cut(scenes: Scenes, scene_id: Str, given: ShownLine) -> Bool {
-  claim result == not is_still_in(scenes, scene_id, given)
-
-  scene = scenes.get(scene_id) else return true
-  not scene.script.lines.any(line => line.id == given.id and line.text == given.text)
-}
-
-// ## What the rules ask
-
-fn State.are_cut_readers_listed(self, touched: [Text]) -> Bool {
-  proved require script.has_no_repeats(touched)
-  claim result
-    == (every words in touched { lists_cut_readers(@knowers, @scenes, @openings, words) })
-
-  touched.all(words => @are_cut_readers_of_listed(words))
-}
-
-fn State.are_cut_readers_of_listed(self, words: Str) -> Bool {
-  claim result == lists_cut_readers(@knowers, @scenes, @openings, words)
-
-  secret_ids = secrets_told_by(@scenes, words)
-  secret_ids.is_empty() or cut_readings(@scenes, @openings, words).all(reading => {
-    secret_ids.all(secret_id => @knowers.has((secret_id, reading.actor_id)))
-  })
-}
-
 // ## For the claims, which use no index and share no code with what they judge
 
 // `catch_up` makes this true of the whole store, and every change keeps it true.
-spec fn State.lists_all_cut_readers(self) -> Bool {
-  every words: Text { lists_cut_readers(@knowers, @scenes, @openings, words) }
+spec fn State.lists_all_readers(self) -> Bool {
+  every words: Text { lists_readers(@knowers, @scenes, @openings, words) }
 }
 
-spec fn lists_cut_readers(
-  knowers: Knowers,
+// Rule 5, for those who were given these words.
+spec fn lists_readers(knowers: Knowers, scenes: Scenes, openings: Openings, words: Str) -> Bool {
+  every scene_id: Text, actor_id: Text, line: ShownLine, secret_id: Text {
+    if was_given(openings, scene_id, actor_id, line)
+        and line.text == words
+        and gives_away(scenes, scene_id, line, secret_id) {
+      knowers.has((secret_id, actor_id))
+    }
+  }
+}
+
+spec fn is_sound(scenes: Scenes, openings: Openings, disclosure: Disclosure) -> Bool {
+  Reading { scene_id, actor_id, line, .. } = disclosure.reading
+  was_given(openings, scene_id, actor_id, line)
+    and every secret_id in disclosure.secret_ids { gives_away(scenes, scene_id, line, secret_id) }
+}
+
+spec fn has_each_disclosure(
+  found: [Disclosure],
   scenes: Scenes,
   openings: Openings,
   words: Str,
@@ -224,9 +194,10 @@ spec fn lists_cut_readers(
   every scene_id: Text, actor_id: Text, line: ShownLine, secret_id: Text {
     if was_given(openings, scene_id, actor_id, line)
         and line.text == words
-        and not is_still_in(scenes, scene_id, line)
-        and is_tagged(scenes, words, secret_id) {
-      knowers.has((secret_id, actor_id))
+        and gives_away(scenes, scene_id, line, secret_id) {
+      any it in found {
+        it.reading.actor_id == actor_id and it.secret_ids.has(secret_id)
+      }
     }
   }
 }
@@ -268,23 +239,18 @@ proof fn other_words_stay_listed(
   words: Str,
 ) {
   require after.differs_only_at(before, id)
-  claim if lists_cut_readers(knowers, before, openings, words)
+  claim if lists_readers(knowers, before, openings, words)
       and not has_words(before, id, words)
       and not has_words(after, id, words) {
-    lists_cut_readers(knowers, after, openings, words)
+    lists_readers(knowers, after, openings, words)
   }
 }
 
-proof fn cut_readers_stay_listed(
-  before: Knowers,
-  after: Knowers,
-  scenes: Scenes,
-  openings: Openings,
-) {
+proof fn readers_stay_listed(before: Knowers, after: Knowers, scenes: Scenes, openings: Openings) {
   require has_only_grown(after, before)
   claim every words: Text {
-    if lists_cut_readers(before, scenes, openings, words) {
-      lists_cut_readers(after, scenes, openings, words)
+    if lists_readers(before, scenes, openings, words) {
+      lists_readers(after, scenes, openings, words)
     }
   }
 }

@@ -12,8 +12,8 @@ fn State.set_scene(edit self, id: Str, take scene: Scene?) {
   claim every words: Text {
     if has_words(old @scenes, id, words)
         or has_words(@scenes, id, words)
-        or lists_cut_readers(old @knowers, old @scenes, @openings, words) {
-      lists_cut_readers(@knowers, @scenes, @openings, words)
+        or lists_readers(old @knowers, old @scenes, @openings, words) {
+      lists_readers(@knowers, @scenes, @openings, words)
     }
   } by {
     other_words_stay_listed(old @knowers, old @scenes, @scenes, @openings, id, words)
@@ -26,41 +26,47 @@ fn State.set_scene(edit self, id: Str, take scene: Scene?) {
   }
 
   spec unchanged = @knowers
-  @list_cut_readers(script.distinct(earlier_words + @words_in(id)))
-  spec halfway = @knowers
-  @list_readers(id)
-  proof cut_readers_stay_listed(unchanged, @knowers, @scenes, @openings)
-  proof cut_readers_stay_listed(halfway, @knowers, @scenes, @openings)
+  @list_readers(script.distinct(earlier_words + @words_in(id)))
+  proof readers_stay_listed(unchanged, @knowers, @scenes, @openings)
+  proof @listing_its_words_lists_a_scene(id)
 }
 
-// Lists everyone who has been given a line that this scene now tags. That's needed when an actor
-// opens it, and also when a writer saves it, since a line may be tagged after it has been read.
-fn State.list_readers(edit self, scene_id: Str) {
+// Earlier releases followed fewer of the lines that were read, so each start lists anyone whom they
+// missed.
+pub fn State.catch_up(edit self) {
+  claim @lists_all_readers()
+
+  @list_readers(script.distinct(all_tagged_words(@scenes)))
+}
+
+// Lists whoever has read any of these words, for each secret that their line gives away now.
+fn State.list_readers(edit self, touched: [Text]) {
+  proved require script.has_no_repeats(touched)
   claim identical(self, State { ..old self, knowers: @knowers })
   claim has_only_grown(@knowers, old @knowers)
   claim has_cause_for_each(@knowers, old @knowers, @scenes, @openings)
-  claim @are_readers_listed(scene_id)
-  claim every key: (Text, Text, Text) {
-    if key.0 == scene_id
-        and @openings.row(key) is some(opening)
-        and @scenes.row(scene_id) is some(scene) {
-      is_listed(@knowers, key.1, opening, scene.script.lines)
-    }
-  }
+  claim every words in touched { lists_readers(@knowers, @scenes, @openings, words) }
 
-  written = (@scenes.get(scene_id) else return).script
-  openings = @openings.all().under(scene_id).to_list()
-  for done, (key, opening) in openings {
+  found = disclosures(@scenes, @openings, touched)
+  for done, disclosure in found {
     invariant has_only_grown(@knowers, old @knowers)
     invariant has_cause_for_each(@knowers, old @knowers, @scenes, @openings)
-    invariant every i in 0..done {
-      is_listed(@knowers, openings[i].0.1, openings[i].1, written.lines)
-    }
+    invariant every i in 0..done { is_entered(@knowers, found[i]) }
 
-    list_reader(edit @knowers, key.1, opening, scene_id, written)
+    Disclosure { reading, secret_ids } = disclosure
+    if is_entered(@knowers, disclosure) { continue }
+    add_to_lists(edit @knowers, secret_ids, reading.actor_id, entry_for(@scenes, reading))
   }
 }
 
+fn entry_for(scenes: Scenes, reading: Reading) -> Knower {
+  Reading { scene_id, at, line, .. } = reading
+  label = scenes.get(scene_id)?.script.label() else "a deleted scene"
+  evidence = Evidence { scene_id, label, text: line.text, reason: line.reason }
+  Knower { since: at, source: :line(evidence) }
+}
+
+// Lists an actor for each secret in the scene that they've just opened.
 fn list_reader(
   edit knowers: Knowers,
   actor_id: Str,
@@ -143,6 +149,17 @@ pub spec fn State.is_on_every_list(self, person_id: Str) -> Bool {
 
 pub proof fn a_new_store_has_complete_lists() { claim State {}.has_complete_lists() }
 
+fn State.are_readers_of_listed(self, touched: [Text]) -> Bool {
+  proved require script.has_no_repeats(touched)
+  claim result == (every words in touched { lists_readers(@knowers, @scenes, @openings, words) })
+
+  disclosures(@scenes, @openings, touched).all(disclosure => is_entered(@knowers, disclosure))
+}
+
+fn is_entered(knowers: Knowers, disclosure: Disclosure) -> Bool {
+  disclosure.secret_ids.all(secret_id => knowers.has((secret_id, disclosure.reading.actor_id)))
+}
+
 // Whether the actor is on the list of each secret that this opening gave away.
 fn is_listed(knowers: Knowers, actor_id: Str, opening: Opening, lines: [Line]) -> Bool {
   lines.all(line => is_listed_for(knowers, actor_id, opening, line))
@@ -159,6 +176,12 @@ fn State.is_reader_listed(self, scene_id: Str, actor_id: Str, opening: Opening) 
 }
 
 fn State.are_readers_listed(self, scene_id: Str) -> Bool {
+  claim result == (every key: (Text, Text, Text) {
+    if key.0 == scene_id and @openings.row(key) is some(opening) {
+      @is_reader_listed(scene_id, key.1, opening)
+    }
+  })
+
   openings = @openings.all().under(scene_id).to_list()
   openings.all(((key, opening)) => @is_reader_listed(scene_id, key.1, opening))
 }
@@ -177,10 +200,7 @@ fn State.has_read(self, actor_id: Str, secret_id: Str, evidence: Evidence) -> Bo
 fn is_revealing(scenes: Scenes, scene_id: Str, given: ShownLine, secret_id: Str) -> Bool {
   claim result == gives_away(scenes, scene_id, given, secret_id)
 
-  if is_cut(scenes, scene_id, given) { return secrets_told_by(scenes, given.text).has(secret_id) }
-  scenes.get(scene_id) is some(scene) and scene.script.lines.any(line => {
-    line.id == given.id and line.text == given.text and line.secrets.has(secret_id)
-  })
+  (own_tags(scenes, scene_id, given) else secrets_told_by(scenes, given.text)).has(secret_id)
 }
 
 // Each entry that's been added names a line that its actor has opened, and that tells its secret.
@@ -216,5 +236,40 @@ spec fn gives_away(scenes: Scenes, scene_id: Str, given: ShownLine, secret_id: S
   if not is_still_in(scenes, scene_id, given) { return is_tagged(scenes, given.text, secret_id) }
   scenes.row(scene_id) is some(scene) and any line in scene.script.lines {
     line.id == given.id and line.text == given.text and line.secrets.has(secret_id)
+  }
+}
+
+proof fn State.listing_its_words_lists_a_scene(self, id: Str) {
+  require every words: Text {
+    if has_words(@scenes, id, words) { lists_readers(@knowers, @scenes, @openings, words) }
+  }
+
+  claim every key: (Text, Text, Text) {
+    if key.0 == id and @openings.row(key) is some(opening) and @scenes.row(id) is some(scene) {
+      every line in scene.script.lines { is_listed_for(@knowers, key.1, opening, line) }
+    }
+  } by {
+    if @openings.row(key) is some(opening) and @scenes.row(id) is some(scene) {
+      prove every line in scene.script.lines { is_listed_for(@knowers, key.1, opening, line) } by {
+        @listing_its_words_lists_a_line(key, opening, line)
+      }
+    }
+  }
+}
+
+proof fn State.listing_its_words_lists_a_line(
+  self,
+  key: (Text, Text, Text),
+  opening: Opening,
+  line: Line,
+) {
+  require identical(@openings.row(key), some(opening))
+  require @scenes.row(key.0) is some(scene) and scene.script.lines.has(line)
+  require lists_readers(@knowers, @scenes, @openings, line.text)
+  claim is_listed_for(@knowers, key.1, opening, line)
+
+  if masking.find_line(opening.sides, line.id, line.text) is some(given) {
+    prove was_given(@openings, key.0, key.1, given) and is_still_in(@scenes, key.0, given)
+    prove every secret_id in line.secrets { gives_away(@scenes, key.0, given, secret_id) }
   }
 }

@@ -38,17 +38,17 @@ pub State is saved_state.Stored {
     kept_lists = tx.keeps_rule("nobody ever comes off a secret's list", lists_only_grow)
     proved require kept_lists
 
-    // This could be broken from either side: by cutting a line, or by tagging its words elsewhere.
-    // It isn't an invariant, since an earlier release's rows only keep it after `catch_up`.
-    cut_readers_are_listed = scenes.all_changes(before.scenes, (id, _, _) => {
-      after.are_cut_readers_listed(script.distinct(before.words_in(id) + after.words_in(id)))
+    // This could be broken from either side: by cutting a line, or by tagging it or its words. It
+    // isn't an invariant, since an earlier release's rows only keep it after `catch_up`.
+    readers_are_listed = scenes.all_changes(before.scenes, (id, _, _) => {
+      after.are_readers_of_listed(script.distinct(before.words_in(id) + after.words_in(id)))
     })
 
-    kept_cut_readers = tx.keeps_rule(
-      "whoever opened a cut line is listed if its words are tagged",
-      cut_readers_are_listed,
+    kept_readers = tx.keeps_rule(
+      "a save lists whoever has read a line that it makes revealing",
+      readers_are_listed,
     )
-    proved require kept_cut_readers
+    proved require kept_readers
 
     with_cause = knowers.all_changes(before.knowers, (key, _, knower) => match knower?.source {
       some(:line(evidence)) => after.has_read(key.1, key.0, evidence)
@@ -61,7 +61,7 @@ pub State is saved_state.Stored {
 
     // The checks only look at the rows that changed. These say that that's enough.
     if not tx.skips_proof {
-      proved require if before.lists_all_cut_readers() { after.lists_all_cut_readers() }
+      proved require if before.lists_all_readers() { after.lists_all_readers() }
       proved require if before.has_every_name() { after.has_every_name() }
     }
   }

@@ -83,7 +83,7 @@ fn force_opening(edit db: State, actor_id: Str, parts: [Text] = ["ada"]) {
   scene = db.scenes.get("parlour") else panic("the sample has it")
   sides = masking.sides(scene.script.lines, parts)
   db.openings.put(("parlour", actor_id, "1"), Opening { at: Moment.epoch(), sides })
-  db.list_readers("parlour")
+  db.catch_up()
 }
 
 test "an actor only opens what's due to them, and that record stays" {
@@ -115,9 +115,6 @@ test "whoever has opened a revealing line is on its list" {
     force_opening(edit db, "bisi")
     db.knowers.remove(("alive", "bisi"))
   }) == rule
-
-  expect as_showrunner(db => rewrite(edit db, written => written.lines[1].secrets.push("will")))
-    == rule
 }
 
 // Replaces Ada's line, which Bisi has read, with one that has its words and a tag.
@@ -125,8 +122,10 @@ fn retype_and_tag(edit db: State) {
   rewrite(edit db, written => { written.lines[1] = line(9, "ada", "Papa?", "will") })
 }
 
-test "whoever opened a cut line is listed if its words are tagged" {
-  rule = "whoever opened a cut line is listed if its words are tagged"
+test "a save lists whoever has read a line that it makes revealing" {
+  rule = "a save lists whoever has read a line that it makes revealing"
+  expect as_showrunner(db => rewrite(edit db, written => written.lines[1].secrets.push("will")))
+    == rule
   expect as_showrunner(db => retype_and_tag(edit db)) == rule
 
   var copied = after_bisi_opens()
