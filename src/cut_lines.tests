@@ -48,6 +48,29 @@ test "a line that's deleted, entered again and tagged lists whoever read it" {
   })
 }
 
+test "a line that's tidied or retyped as it's tagged lists whoever read the same words" {
+  play(() => {
+    show = new_show()
+    id = read_untagged(show)
+    retyped: script.Words = each("Your father lives. ", "your father lives", "Your father… LIVES!")
+    show.rewrite(id, written => {
+      written.lines[0] = line(each(1, 3), show.mama, retyped, show.alive)
+    })
+
+    expect entries(show) == ["Bisi, 2027-03-01, Ep 12 · Sc 1, Your father lives."]
+  })
+}
+
+test "tidying a harmless line doesn't cut it" {
+  play(() => {
+    show = new_show()
+    id = read_untagged(show)
+    write_tagged_elsewhere(show)
+    show.rewrite(id, written => { written.lines[0].text = "Your father lives. " })
+    expect entries(show).is_empty()
+  })
+}
+
 type Cut = delete_line | reword_line | delete_scene
 
 test "a line that's moved to another scene lists whoever read it, whichever is saved first" {
