@@ -3,6 +3,7 @@
 // model uses none of the app's code.
 import calls { Seen }
 import time
+import unicode
 import server/scenarios { TestClient, wait }
 import ../share/script { Line, Script }
 import ./casting { give_part }
@@ -24,16 +25,46 @@ type Day = Int where 1 <= it <= 7
 // The words of one of the lines that the show starts with.
 type OldWords = Int where 1 <= it <= 9
 
+// How a line's words are typed, which makes no difference to who knows what.
+data Typing {
+  capitals: Capitals = :as_written,
+  gap: Gap = :space,
+  ending: Ending = :none_at_all,
+  has_curly_quotes: Bool = false,
+  has_separate_accents: Bool = false,
+}
+
+type Capitals = as_written | upper | lower
+
+table Gap    | text: Str {
+  space      | " "
+  two_spaces | "  "
+  no_break   | "\u{a0}"
+  new_line   | "\n"
+  comma      | ", "
+  dash       | "—"
+}
+
+table Ending  | text: Str {
+  none_at_all | ""
+  space       | " "
+  full_stop   | "."
+  outburst    | "?!"
+  ellipsis    | "…"
+  invisible   | "\u{200b}"
+}
+
 type LineStep =
   | give_to(OneOfThree?)
   | toggle_tag(OneOfTwo)
   | reword(OldWords?)
+  | tidy(Typing)
   | retype
   | move_to_top
   | delete
 
 // What one save makes of one of a scene's first lines. With so few words, they often meet.
-data Redraft { is_retyped: Bool, words: OneOfThree, tag: OneOfTwo? }
+data Redraft { is_retyped: Bool, words: OneOfThree, typing: Typing, tag: OneOfTwo? }
 
 type SceneStep =
   | open(OneOfThree)
@@ -57,7 +88,19 @@ const actor_names: List<Text> = ["Bisi", "Uche", "Femi"]
 const character_names: List<Text> = ["Ada", "Mama", "Tunde"]
 
 // No two lines ever have the same `id`.
-data PlainLine { id: Int, speaker: Int?, words: Int, tags: List<Int> }
+data PlainLine { id: Int, speaker: Int?, words: Int, tags: List<Int>, typing: Typing = Typing {} }
+
+fn PlainLine.text(self) -> Text {
+  Typing { capitals, gap, ending, has_curly_quotes, has_separate_accents } = @typing
+  written = "Ọlá{if has_curly_quotes { "’" } else { "'" }}s words{gap.text}{@words}{ending.text}"
+  typed = match capitals {
+    :as_written => written
+    :upper => unicode.upper(written)
+    :lower => unicode.lower(written)
+  }
+
+  if has_separate_accents { unicode.nfd(typed) } else { typed }
+}
 
 // No two scenes ever have the same `number`.
 data PlainScene {
@@ -125,7 +168,7 @@ fn Model.open(edit self, actor: Int, scene: PlainScene) -> List<Text>? {
   var page = List<Text>()
   for at, line in scene.lines {
     if scene.gets(parts, at) { @has_read.push((actor, line, @today)) }
-    page.push(if scene.gets(parts, at) { "Words {line.words}" } else { "#" })
+    page.push(if scene.gets(parts, at) { line.text() } else { "#" })
   }
 
   page
@@ -147,7 +190,7 @@ fn Model.first_chance(self, name: Str, parts: [Int], secret: Int) -> Text? {
     for at, line in scene.lines {
       if not line.tags.has(secret) or not scene.gets(parts, at) { continue }
       reason = if scene.speaks(parts, at) { "own" } else { "cue" }
-      return "{name}, Ep {scene.episode} · Sc {scene.number}, {reason}, Words {line.words}"
+      return "{name}, Ep {scene.episode} · Sc {scene.number}, {reason}, {line.text()}"
     }
   }
 
@@ -169,6 +212,7 @@ fn PlainScene.change_line(edit self, at: Size, step: LineStep, new_number: Int) 
     :give_to(character) => @lines[at].speaker = character.map(it => Int(it))
     :toggle_tag(secret) => toggle(edit @lines[at].tags, secret)
     :reword(words) => @lines[at].words = words else new_number
+    :tidy(typing) => @lines[at].typing = typing
     :retype => @lines[at].id = new_number
     :move_to_top => {
       line = @lines.remove(at)
@@ -203,7 +247,7 @@ fn Run.as_script(self, scene: PlainScene) -> Script {
     lines: scene.lines.map(line => Line {
       id: line.id,
       speaker: line.speaker.map(at => copy characters[at]),
-      text: script.Words.of("Words {line.words}") else panic("that's short enough"),
+      text: script.Words.of(line.text()) else panic("that's short enough"),
       secrets: line.tags.map(at => copy secret_ids[at]),
     }),
   }
@@ -242,9 +286,10 @@ fn Run.take_scene_step(edit self, position: Size, step: SceneStep) {
       scene.change_line(at % scene.lines.size, change, @model.new_number())
     }
     :redraft(redrafts) => for at in 0..min(redrafts.size, scene.lines.size) {
-      Redraft { is_retyped, words, tag } = redrafts[at]
+      Redraft { is_retyped, words, typing, tag } = redrafts[at]
       if is_retyped { scene.lines[at].id = @model.new_number() }
       scene.lines[at].words = words + 1
+      scene.lines[at].typing = typing
       scene.lines[at].tags = if tag is some(secret) { [secret] } else { [] }
     }
     :toggle_silent(character) => toggle(edit scene.silent, character)
