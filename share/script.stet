@@ -1,6 +1,7 @@
 // A scene as the writers see it, with nothing masked.
 import time
 import ./calendar { Stage }
+import ./wording
 
 pub const max_lines = 200
 
@@ -72,13 +73,13 @@ pub spec fn Script.tags(self, secret_id: Str) -> Bool {
   any line in @lines { line.secrets.has(secret_id) }
 }
 
-// The words of each line that gives a secret away.
+// The words of each line that gives a secret away, in their standard form.
 pub fn tagged_words(lines: [Line]) -> List<Text> {
   claim every line in lines {
-    if line.secrets.size > 0 { result.has(line.text) }
+    if line.secrets.size > 0 { result.has(wording.of_any(line.text)) }
   }
 
-  lines.filter(line => not line.secrets.is_empty()).map(line => Text(line.text))
+  lines.filter(line => not line.secrets.is_empty()).map(line => wording.of(line.text))
 }
 
 pub fn Script.tagged_words(self) -> List<Text> { tagged_words(@lines) }
@@ -86,7 +87,9 @@ pub fn Script.tagged_words(self) -> List<Text> { tagged_words(@lines) }
 pub fn distinct(ids: [Text]) -> List<Text> {
   claim every id in ids { result.has(id) }
   claim every id in result { ids.has(id) }
-  claim has_no_repeats(result)
+  claim every j in 0..result.size {
+    every i in 0..j { result[i] != result[j] }
+  }
 
   var found = List<Text>(), seen = Set<Text>()
   for id in ids {
@@ -96,10 +99,4 @@ pub fn distinct(ids: [Text]) -> List<Text> {
   }
 
   found
-}
-
-pub spec fn has_no_repeats(texts: [Text]) -> Bool {
-  every j in 0..texts.size {
-    every i in 0..j { texts[i] != texts[j] }
-  }
 }

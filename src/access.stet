@@ -103,8 +103,8 @@ pub fn State.openings_of(self, _writer: Staff, scene_id: Str) -> List<(Text, Ope
   @openings.all().under(scene_id).map(row => (row.key().1, row.value()))
 }
 
-pub fn State.cut_readings_of(self, _writer: Staff, words: Str) -> List<Reading> {
-  readings_of(@openings, words).filter(it => own_tags(@scenes, it.scene_id, it.line) is none)
+pub fn State.cut_readings_of(self, _writer: Staff, touched: Set<Text>) -> List<Reading> {
+  readings_of(@openings, touched).filter(it => own_tags(@scenes, it.scene_id, it.line) is none)
 }
 
 pub fn State.progress_of(

@@ -9,16 +9,13 @@ fn State.set_scene(edit self, id: Str, take scene: Scene?) {
   claim has_cause_for_each(@knowers, old @knowers, @scenes, @openings)
   claim @are_readers_listed(id)
   claim if (old self).has_complete_lists() { @has_complete_lists() }
-  claim every words: Text {
-    if has_words(old @scenes, id, words)
-        or has_words(@scenes, id, words)
-        or lists_readers(old @knowers, old @scenes, @openings, words) {
-      lists_readers(@knowers, @scenes, @openings, words)
-    }
-  } by {
-    other_words_stay_listed(old @knowers, old @scenes, @scenes, @openings, id, words)
+  claim every words in (old self).words_in(id) + @words_in(id) {
+    lists_readers(@knowers, @scenes, @openings, words)
   }
 
+  claim if (old self).lists_all_readers() { @lists_all_readers() }
+
+  spec before = self
   earlier_words = @words_in(id)
   match take scene {
     some(written) => @scenes.put(id, written)
@@ -26,8 +23,16 @@ fn State.set_scene(edit self, id: Str, take scene: Scene?) {
   }
 
   spec unchanged = @knowers
-  @list_readers(script.distinct(earlier_words + @words_in(id)))
+  @list_readers(Set.of(earlier_words + @words_in(id)))
   proof readers_stay_listed(unchanged, @knowers, @scenes, @openings)
+  prove every words: Text {
+    if lists_readers(unchanged, before.scenes, @openings, words) {
+      lists_readers(@knowers, @scenes, @openings, words)
+    }
+  } by {
+    other_words_stay_listed(unchanged, before.scenes, @scenes, @openings, id, words)
+  }
+
   proof @listing_its_words_lists_a_scene(id)
 }
 
@@ -36,12 +41,11 @@ fn State.set_scene(edit self, id: Str, take scene: Scene?) {
 pub fn State.catch_up(edit self) {
   claim @lists_all_readers()
 
-  @list_readers(script.distinct(all_tagged_words(@scenes)))
+  @list_readers(Set.of(all_tagged_words(@scenes)))
 }
 
 // Lists whoever has read any of these words, for each secret that their line gives away now.
-fn State.list_readers(edit self, touched: [Text]) {
-  proved require script.has_no_repeats(touched)
+fn State.list_readers(edit self, touched: Set<Text>) {
   claim identical(self, State { ..old self, knowers: @knowers })
   claim has_only_grown(@knowers, old @knowers)
   claim has_cause_for_each(@knowers, old @knowers, @scenes, @openings)
@@ -76,26 +80,48 @@ fn list_reader(
 ) {
   claim has_only_grown(knowers, old knowers)
   claim is_listed(knowers, actor_id, opening, written.lines)
+  claim every given in masking.shown_lines(opening.sides) {
+    is_listed_for_each_tag(knowers, actor_id, given, written.lines)
+  }
+
   claim every key: (Text, Text) {
     if (old knowers).row(key) is none and knowers.row(key) is some(entry) {
       key.1 == actor_id
         and entry.source is :line(evidence)
         and evidence.scene_id == scene_id
-        and any line in written.lines {
-          line.text == evidence.text
-            and line.secrets.has(key.0)
-            and masking.has_line(opening.sides, line.id, line.text)
+        and any given in masking.shown_lines(opening.sides) {
+          given.text == evidence.text
+            and any line in written.lines { is_same_line(line, given) and line.secrets.has(key.0) }
         }
     }
   }
 
-  for line in written.lines {
-    given = masking.find_line(opening.sides, line.id, line.text) else continue
-    evidence = Evidence { scene_id, label: written.label(), text: line.text, reason: given.reason }
-    add_to_lists(edit knowers, line.secrets, actor_id, Knower {
+  shown = masking.shown_lines(opening.sides)
+  for done, given in shown {
+    invariant has_only_grown(knowers, old knowers)
+    invariant every i in 0..done {
+      is_listed_for_each_tag(knowers, actor_id, shown[i], written.lines)
+    }
+
+    tags = tags_among(written.lines, given) else panic("the opening is of these lines")
+    evidence = Evidence { scene_id, label: written.label(), text: given.text, reason: given.reason }
+    add_to_lists(edit knowers, tags, actor_id, Knower {
       since: opening.at,
       source: :line(evidence),
     })
+  }
+}
+
+spec fn is_listed_for_each_tag(
+  knowers: Knowers,
+  actor_id: Str,
+  given: ShownLine,
+  lines: [Line],
+) -> Bool {
+  every line in lines {
+    if is_same_line(line, given) {
+      every id in line.secrets { knowers.has((id, actor_id)) }
+    }
   }
 }
 
@@ -149,8 +175,7 @@ pub spec fn State.is_on_every_list(self, person_id: Str) -> Bool {
 
 pub proof fn a_new_store_has_complete_lists() { claim State {}.has_complete_lists() }
 
-fn State.are_readers_of_listed(self, touched: [Text]) -> Bool {
-  proved require script.has_no_repeats(touched)
+fn State.are_readers_of_listed(self, touched: Set<Text>) -> Bool {
   claim result == (every words in touched { lists_readers(@knowers, @scenes, @openings, words) })
 
   disclosures(@scenes, @openings, touched).all(disclosure => is_entered(@knowers, disclosure))
@@ -190,17 +215,35 @@ fn State.are_readers_listed(self, scene_id: Str) -> Bool {
 fn State.has_read(self, actor_id: Str, secret_id: Str, evidence: Evidence) -> Bool {
   claim result == was_told(@scenes, @openings, actor_id, secret_id, evidence)
 
-  @openings_by(actor_id, evidence.scene_id).any(opening => {
-    masking.shown_lines(opening.sides).any(given => {
-      given.text == evidence.text and is_revealing(@scenes, evidence.scene_id, given, secret_id)
-    })
-  })
+  lines = @lines_given(actor_id, evidence.scene_id)
+  for done, given in lines {
+    invariant every i in 0..done {
+      lines[i].text != evidence.text
+        or not gives_away(@scenes, evidence.scene_id, lines[i], secret_id)
+    }
+
+    if given.text == evidence.text and is_revealing(@scenes, evidence.scene_id, given, secret_id) {
+      return true
+    }
+  }
+
+  false
+}
+
+fn State.lines_given(self, actor_id: Str, scene_id: Str) -> List<ShownLine> {
+  claim every line: ShownLine {
+    result.has(line) == was_given(@openings, scene_id, actor_id, line)
+  }
+
+  @openings_by(actor_id, scene_id).flat_map(opening => masking.shown_lines(opening.sides))
 }
 
 fn is_revealing(scenes: Scenes, scene_id: Str, given: ShownLine, secret_id: Str) -> Bool {
   claim result == gives_away(scenes, scene_id, given, secret_id)
 
-  (own_tags(scenes, scene_id, given) else secrets_told_by(scenes, given.text)).has(secret_id)
+  if own_tags(scenes, scene_id, given) is some(tags) { return tags.has(secret_id) }
+  words = wording.of(given.text)
+  secrets_told_by(scenes, Set.of([copy words])).get(words) is some(tags) and tags.has(secret_id)
 }
 
 // Each entry that's been added names a line that its actor has opened, and that tells its secret.
@@ -233,10 +276,12 @@ spec fn was_told(
 
 // A line that's still there speaks for itself. Once it's been cut, any line with its words does.
 spec fn gives_away(scenes: Scenes, scene_id: Str, given: ShownLine, secret_id: Str) -> Bool {
-  if not is_still_in(scenes, scene_id, given) { return is_tagged(scenes, given.text, secret_id) }
-  scenes.row(scene_id) is some(scene) and any line in scene.script.lines {
-    line.id == given.id and line.text == given.text and line.secrets.has(secret_id)
+  if not is_still_in(scenes, scene_id, given) {
+    return is_tagged(scenes, wording.of_any(given.text), secret_id)
   }
+
+  scenes.row(scene_id) is some(scene)
+    and any line in scene.script.lines { is_same_line(line, given) and line.secrets.has(secret_id) }
 }
 
 proof fn State.listing_its_words_lists_a_scene(self, id: Str) {
@@ -265,7 +310,7 @@ proof fn State.listing_its_words_lists_a_line(
 ) {
   require identical(@openings.row(key), some(opening))
   require @scenes.row(key.0) is some(scene) and scene.script.lines.has(line)
-  require lists_readers(@knowers, @scenes, @openings, line.text)
+  require lists_readers(@knowers, @scenes, @openings, wording.of_any(line.text))
   claim is_listed_for(@knowers, key.1, opening, line)
 
   if masking.find_line(opening.sides, line.id, line.text) is some(given) {

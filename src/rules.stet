@@ -41,7 +41,7 @@ pub State is saved_state.Stored {
     // This could be broken from either side: by cutting a line, or by tagging it or its words. It
     // isn't an invariant, since an earlier release's rows only keep it after `catch_up`.
     readers_are_listed = scenes.all_changes(before.scenes, (id, _, _) => {
-      after.are_readers_of_listed(script.distinct(before.words_in(id) + after.words_in(id)))
+      after.are_readers_of_listed(Set.of(before.words_in(id) + after.words_in(id)))
     })
 
     kept_readers = tx.keeps_rule(
@@ -62,6 +62,7 @@ pub State is saved_state.Stored {
     // The checks only look at the rows that changed. These say that that's enough.
     if not tx.skips_proof {
       proved require if before.lists_all_readers() { after.lists_all_readers() }
+
       proved require if before.has_every_name() { after.has_every_name() }
     }
   }

@@ -4,6 +4,7 @@ import server/backend { Staff, Tx }
 import ../share/masking { SideLine }
 import ../share/parts { Player }
 import ../share/script { Script }
+import ../share/wording
 import ./account
 import ./state { Scene, State }
 
@@ -28,11 +29,17 @@ export query openings(writer: Staff, db: State, id: Text) -> List<PastOpening> {
 // `people` has those who read the words in a line that's since been cut, from any scene.
 pub data CutReaders { words: Text, people: List<Player> }
 
-// Whom a tag on each of these words would list, apart from the readers of the line itself.
+// Whom a tag on each of these words would list, apart from the readers of the line itself. The
+// words are in the form that `wording.of` gives.
 export query cut_readers(writer: Staff, db: State, tagged: List<Text>) -> List<CutReaders> {
-  script.distinct(tagged).map(words => {
-    ids = script.distinct(db.cut_readings_of(writer, words).map(reading => reading.actor_id))
-    CutReaders { words, people: ids.map(id => Player { id, name: account.name_of(db, id) }) }
+  var readers = Map<Text, List<Text>>()
+  for reading in db.cut_readings_of(writer, Set.of(tagged)) {
+    readers.get_or_insert(wording.of(reading.line.text), []).push(reading.actor_id)
+  }
+
+  readers.map((words, ids) => CutReaders {
+    words,
+    people: script.distinct(ids).map(id => Player { id, name: account.name_of(db, id) }),
   })
 }
 

@@ -19,6 +19,7 @@ import ../share/calendar { Stage }
 import ../share/masking { Reason, ShownLine, SideLine }
 import ../share/parts { CharacterName }
 import ../share/script { Line, Script }
+import ../share/wording
 import ./ids
 import ./roles { Role }
 
@@ -64,7 +65,7 @@ pub SceneIndexes is store.Indexes<Text, Scene> {
     }
 
     claim every line in scene.script.lines {
-      if line.secrets.size > 0 { @tagged_words.has(line.text) }
+      if line.secrets.size > 0 { @tagged_words.has(wording.of_any(line.text)) }
     }
 
     @slot.add_unique((scene.script.episode, scene.script.number))
@@ -89,11 +90,11 @@ pub data OpeningIndexes { words: store.Index<Text> }
 pub OpeningIndexes is store.Indexes<(Text, Text, Text), Opening> {
   fn add_keys(edit self, _key: (Text, Text, Text), opening: Opening) {
     claim every side in opening.sides {
-      if side is :shown(line) { @words.has(line.text) }
+      if side is :shown(line) { @words.has(wording.of_any(line.text)) }
     }
 
     for side in opening.sides {
-      if side is :shown(line) { @words.add(line.text) }
+      if side is :shown(line) { @words.add(wording.of(line.text)) }
     }
   }
 }

@@ -150,7 +150,7 @@ test "a writer who tags a line is told who has already read it" with test_tabs {
     tag(tab, 5, "Chief is alive")
     tab.type("Line 5", "Papa is alive?")
     expect tab.has_text(css(".lines .alert"), "Read in other words by Femi,")
-    tab.type("Line 5", "Then who did we bury?")
+    tab.type("Line 5", "Then WHO did we bury? ")
     expect tab.texts(css(".lines .alert"))
       == ["Already read by Femi. Saving puts them on the list for good."]
     tab.click("Save scene")
@@ -174,7 +174,7 @@ test "a writer who enters a cut line again is told who read it" with test_tabs {
     expect show.who_knows(show.alive) == ["Femi"]
 
     tab.visit("/write")
-    write_line(tab, 1, show.mama, "Then who did we bury?")
+    write_line(tab, 1, show.mama, "Then… who did we bury?")
     tag(tab, 1, "Chief is alive")
     expect tab.count(css(".lines .alert")) == 0  // He's on that list already.
     tag(tab, 1, "The will is forged")

@@ -1,14 +1,25 @@
 // Warns a writer who tags a line that someone has already read, since a list can't be undone.
 import locale
-import ../../share/masking { ShownLine }
+import ../../share/masking
 import ../../share/parts { Player }
 import ../../share/script { Line }
+import ../../share/wording
 import ../../src/scenes { CutReaders, PastOpening }
 import ../../src/secrets { Tracked }
 
-// What the editor knows of who has read what. `openings` are this scene's, and `lines` is the scene
-// as it's typed now.
-pub data ReadSoFar { openings: List<PastOpening>, cut_readers: List<CutReaders>, lines: List<Line> }
+// Someone's being given one of this scene's lines. Its words are in their standard form.
+pub data Reading { person: Player, line_id: Int, words: Text }
+
+pub fn readings_in(openings: [PastOpening]) -> List<Reading> {
+  openings.flat_map(opening => masking.shown_lines(opening.sides).map(line => Reading {
+    person: opening.person,
+    line_id: line.id,
+    words: wording.of(line.text),
+  }))
+}
+
+// What the editor knows of who has read what. `typed` has each line's words as they are now, by id.
+pub data ReadSoFar { readings: List<Reading>, cut_readers: List<CutReaders>, typed: Map<Int, Text> }
 
 pub view EarlierReaders(line: Line, tracked: [Tracked], so_far: ReadSoFar) {
   live tags = tracked.filter(secret => line.secrets.has(secret.id))
@@ -39,20 +50,13 @@ fn unlisted_names(people: [Player], tags: [Tracked]) -> List<Text> {
 
 // Those who read this line, or read its words in one that's been cut or that this save would cut.
 fn ReadSoFar.readers_of(self, line: Line) -> List<Player> {
-  here = @readers_where(given => {
-    given.text == line.text
-      and (given.id == line.id or not @lines.any(it => it.id == given.id and it.text == given.text))
-  })
-
-  here + @cut_readers.filter(it => it.words == line.text).flat_map(it => it.people)
+  words = wording.of(line.text)
+  here = @readings.filter(it => it.words == words and (it.line_id == line.id or @is_cut(it)))
+  here.map(it => it.person) + @cut_readers.filter(it => it.words == words).flat_map(it => it.people)
 }
+
+fn ReadSoFar.is_cut(self, reading: Reading) -> Bool { @typed.get(reading.line_id) != reading.words }
 
 fn ReadSoFar.readers_of_any_wording(self, line_id: Int) -> List<Player> {
-  @readers_where(given => given.id == line_id)
-}
-
-fn ReadSoFar.readers_where(self, is_wanted: fn(ShownLine) -> Bool) -> List<Player> {
-  @openings
-    .filter(opening => masking.shown_lines(opening.sides).any(given => is_wanted(given)))
-    .map(opening => opening.person)
+  @readings.filter(it => it.line_id == line_id).map(it => it.person)
 }

@@ -6,6 +6,7 @@ import widgets/menus
 import ../../share/parts { Part }
 import ../../share/pasting { Pasted }
 import ../../share/script { Line, Script }
+import ../../share/wording
 import ../../src/scenes { PastOpening }
 import ../../src/secrets { Tracked }
 import ./earlier_readers { EarlierReaders, ReadSoFar }
@@ -47,7 +48,9 @@ pub view LineEditor(
   live ids = @draft.lines.map(line => line.id.value() else 0)
   live lines = @draft.lines.map(as_typed)
   live cut_readers = Server.scenes.cut_readers(script.tagged_words(@lines))
-  live so_far = ReadSoFar { openings, cut_readers: @cut_readers else [], lines: @lines }
+  live readings = earlier_readers.readings_in(openings)
+  live typed = Map.of(@lines, line => (line.id, wording.of(line.text)))
+  live so_far = ReadSoFar { readings: @readings, cut_readers: @cut_readers else [], typed: @typed }
 
   // Dialogue mostly goes back and forth, so a new line starts as the last speaker's but one.
   fn add_line(at: Size) {
