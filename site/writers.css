@@ -51,6 +51,7 @@ td dialog { text-align: start; white-space: normal }
 .paste textarea { min-height: 14rem; max-height: 50dvh; font-family: var(--font-script) }
 .silent-cast { display: grid; gap: .4rem }
 .save-bar { position: sticky; bottom: 0; padding-block: .75rem; border-top: 1px solid var(--border); background: var(--background) }
+.save-bar .alert { flex-basis: 100%; max-width: none; margin: 0 }
 @media (max-width: 40rem) {
   .line-fields { grid-template-columns: minmax(0, 1fr) auto }
   .line-fields .words { grid-area: 2 / 1 / auto / -1 }

@@ -107,6 +107,22 @@ pub fn State.cut_readings_of(self, _writer: Staff, touched: Set<Text>) -> List<R
   readings_of(@openings, touched).filter(it => own_tags(@scenes, it.scene_id, it.line) is none)
 }
 
+// The readings that cutting this scene's lines would put on a list, each with that secret's id.
+// They're all of this scene, since every other reading has been listed already.
+pub fn State.listed_by_cutting(self, _writer: Staff, scene_id: Str) -> List<(Reading, Text)> {
+  disclosures(without(copy @scenes, scene_id), @openings, Set.of(@words_in(scene_id)))
+    .flat_map(found => {
+      found.secret_ids
+        .filter(id => not @knowers.has((id, found.reading.actor_id)))
+        .map(id => (found.reading, copy id))
+    })
+}
+
+fn without(take scenes: Scenes, scene_id: Str) -> Scenes {
+  scenes.remove(scene_id)
+  scenes
+}
+
 pub fn State.progress_of(
   self,
   _writer: Staff,

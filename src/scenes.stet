@@ -6,7 +6,7 @@ import ../share/parts { Player }
 import ../share/script { Script }
 import ../share/wording
 import ./account
-import ./state { Scene, State }
+import ./state { Reading, Scene, State }
 
 pub data WrittenScene { id: Text, script: Script, edited_by: Text, edited_at: Moment }
 
@@ -41,6 +41,28 @@ export query cut_readers(writer: Staff, db: State, tagged: List<Text>) -> List<C
     words,
     people: script.distinct(ids).map(id => Player { id, name: account.name_of(db, id) }),
   })
+}
+
+// A line that was read without a secret's tag, though its words have that tag in another scene.
+// `people` has those whom cutting it would put on the secret's list.
+pub data CutRisk { line_id: Int, text: Text, secret_title: Text, people: List<Player> }
+
+export query cut_risks(writer: Staff, db: State, id: Text) -> List<CutRisk> {
+  var found = Map<(Int, Text), CutRisk>()
+  for (reading, secret_id) in db.listed_by_cutting(writer, id) {
+    Reading { actor_id, line, .. } = reading
+    edit risk = found.get_or_insert((line.id, secret_id), CutRisk {
+      line_id: line.id,
+      text: line.text,
+      secret_title: db.secret(writer, secret_id).title,
+      people: [],
+    })
+
+    person = Player { id: actor_id, name: account.name_of(db, actor_id) }
+    if not risk.people.has(person) { risk.people.push(person) }
+  }
+
+  found.values()
 }
 
 pub data SceneNumber { episode: script.Number, number: script.Number }

@@ -1,10 +1,11 @@
-// Warns a writer who tags a line that someone has already read, since a list can't be undone.
+// Warns a writer who tags or cuts a line that someone has already read, since a list can't be
+// undone.
 import locale
 import ../../share/masking
 import ../../share/parts { Player }
 import ../../share/script { Line }
 import ../../share/wording
-import ../../src/scenes { CutReaders, PastOpening }
+import ../../src/scenes { CutReaders, CutRisk, PastOpening }
 import ../../src/secrets { Tracked }
 
 // Someone's being given one of this scene's lines. Its words are in their standard form.
@@ -37,6 +38,22 @@ pub view EarlierReaders(line: Line, tracked: [Tracked], so_far: ReadSoFar) {
       "Read in other words by {locale.list(@other_words)}, which won't put them on the list. If those words gave it away too, save the tag before you reword the line."
     </p>
   }
+}
+
+// `lines` is the scene as it's typed now.
+pub view CutWarnings(risks: [CutRisk], lines: [Line]) {
+  live taken = risks.filter(risk => {
+    not lines.any(
+      line => line.id == risk.line_id and wording.of(line.text) == wording.of(risk.text)
+    )
+  })
+
+  for at, risk in @taken key at { <p class="alert warning">{cut_warning(risk)}</p> }
+}
+
+pub fn cut_warning(risk: CutRisk) -> Text {
+  names = locale.list(risk.people.map(person => person.name))
+  "“{risk.text}” is tagged in another scene, so cutting it here puts {names} on the list of “{risk.secret_title}” for good."
 }
 
 fn is_known_by(secret: Tracked, person_id: Str) -> Bool {

@@ -9,7 +9,9 @@ import ../../src/account
 import ../../src/casting
 import ../../src/scenes
 import ../../src/secrets
+import ./earlier_readers { CutWarnings }
 import ./layout { Shell }
+import ./line_editor
 import ./scene_fields { Adding, AddingDialog, SceneFields }
 
 view NewSceneScreen() at "/write" in Shell {
@@ -68,6 +70,7 @@ view EditSceneScreen(id: Text) at "/scenes/{id}/edit" in Shell {
   live tracked = await Server.secrets.list()
   live scene = await Server.scenes.one(id)
   live openings = await Server.scenes.openings(id)
+  live risks = await Server.scenes.cut_risks(id)
   var adding: Adding? = none
   var draft = Draft.of(@scene.script)
 
@@ -92,6 +95,7 @@ view EditSceneScreen(id: Text) at "/scenes/{id}/edit" in Shell {
       on.add={@adding = value}
     />
     <footer class="save-bar">
+      <CutWarnings risks={@risks} lines={@draft.lines.map(line_editor.as_typed)}/>
       <button class="primary">"Save scene"</button>
       <button
         type="button"

@@ -12,6 +12,7 @@ import ../../src/scenes { PastOpening }
 import ../../src/schedule { CastMember, Tag }
 import ../../src/secrets
 import ./dates
+import ./earlier_readers
 import ./layout { BackLink, Shell }
 import ./lessons { Lessons }
 import ./marks { ReaderName, SecretTag, StageBadge }
@@ -31,7 +32,9 @@ view SceneScreen(id: Text, edit read_as: Text = "") at "/scenes/{id}" in Shell {
   action remove() {
     skip if running
 
-    detail = "Anyone who has learned a secret from it stays on that secret's list."
+    risks = await Server.scenes.cut_risks(id)
+    stays = "Anyone who has learned a secret from it stays on that secret's list."
+    detail = ([Text(stays)] + risks.map(earlier_readers.cut_warning)).join(" ")
     if await dialog.confirm(
       "Delete {@written.label()}?",
       detail: detail,
