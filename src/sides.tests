@@ -101,6 +101,22 @@ test "a rewrite has to be opened, unless it's behind a mask" {
   })
 }
 
+test "a line that has become an actor's own is marked as new to them" {
+  play(() => {
+    show = new_show()
+    id = show.write(show.parlour())
+    _ = read_scene(show.bisi, id)
+    if each(true, false) {
+      show.rewrite(id, written => { written.lines[1].speaker = show.ada })
+    } else {
+      give_part(show.writer, "Tunde", show.bisi_id)
+    }
+
+    _ = read_scene(show.bisi, id)
+    expect show.bisi.send(Server.sides.one(id)).pages?.new_lines == some([2])
+  })
+}
+
 test "an actor with two parts has the scene once, and one without lines gets no secret" {
   play(() => {
     show = new_show()
