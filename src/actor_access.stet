@@ -144,6 +144,13 @@ fn speaker_ids(lines: [SideLine]) -> List<Text> {
 
 // This isn't given the State, so it can only tell the actor what they've been shown.
 fn lay_out(lines: [SideLine], speakers: [(Text, Text)], newest_first: [Opening]) -> Pages {
+  claim every id: Int {
+    result.new_lines.has(id)
+      == (newest_first.size > 1 and any line in masking.shown_lines(lines) {
+        line.id == id and not has_had(newest_first[1].sides, line)
+      })
+  }
+
   shown = masking.shown_lines(lines)
   new_lines = match newest_first.get(1) {
     some(earlier) => shown.filter(line => not masking.has_line(earlier.sides, line.id, line.text))
@@ -316,5 +323,14 @@ spec fn State.last_opened(self, actor_id: Str, scene_id: Str, sides: [SideLine])
 spec fn State.is_latest(self, actor_id: Str, scene_id: Str, id: Str) -> Bool {
   @openings.row((scene_id, actor_id, id)) is not none and every other: Text {
     if @openings.row((scene_id, actor_id, other)) is not none { other <= id }
+  }
+}
+
+// Whether they've had this text from this speaker, and had it as their own if it's theirs now.
+spec fn has_had(earlier: [SideLine], line: ShownLine) -> Bool {
+  any side in earlier {
+    side is :shown(had)
+      and (had.id, had.speaker, had.text) == (line.id, line.speaker, line.text)
+      and if line.reason is :own { had.reason is :own }
   }
 }
