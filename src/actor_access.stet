@@ -153,7 +153,7 @@ fn lay_out(lines: [SideLine], speakers: [(Text, Text)], newest_first: [Opening])
 
   shown = masking.shown_lines(lines)
   new_lines = match newest_first.get(1) {
-    some(earlier) => shown.filter(line => not masking.has_line(earlier.sides, line.id, line.text))
+    some(earlier) => shown.filter(line => not earlier.sides.any(side => is_no_news(side, line)))
     none => []
   }
 
@@ -162,6 +162,15 @@ fn lay_out(lines: [SideLine], speakers: [(Text, Text)], newest_first: [Opening])
     speakers: Map.of(speakers, speaker => copy speaker),
     new_lines: new_lines.map(line => line.id),
   }
+}
+
+fn is_no_news(earlier: SideLine, line: ShownLine) -> Bool {
+  :shown(had) = earlier else return false
+  has_become_theirs = line.reason is :own and had.reason is not :own
+  had.id == line.id
+    and had.speaker == line.speaker
+    and had.text == line.text
+    and not has_become_theirs
 }
 
 pub fn State.open_scene(edit self, edit tx: saved_state.Tx, scene_id: Str) {
