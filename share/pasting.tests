@@ -21,3 +21,9 @@ test "in a screenplay, a speech runs to the next blank line or name" {
 test "a name that isn't a character's stays in the text" {
   expect read_back("PASTOR: Amen.\nAda sits.") == ["|PASTOR: Amen.", "|Ada sits."]
 }
+
+test "a note after a name doesn't give the speech to someone else" {
+  expect read_back("ADA\nWho?\nMAMA ỌLÁ (V.O.)\nHe lives.") == ["ada|Who?", "ola|(V.O.) He lives."]
+  expect read_back("MAMA ỌLÁ (whispering): He lives.\nADA (cont'd): Who?")
+    == ["ola|(whispering) He lives.", "ada|Who?"]
+}
