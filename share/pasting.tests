@@ -2,6 +2,7 @@ fn read_back(pasted: Str) -> List<Text> {
   parts = [
     Part { id: "ada", name: "Ada", player: none },
     Part { id: "ola", name: "Mama Ọlá", player: none },
+    Part { id: "young_ada", name: "Ada (young)", player: none },
   ]
   read_lines(pasted, parts).map(line => "{line.speaker else ""}|{line.text}")
 }
@@ -26,4 +27,43 @@ test "a note after a name doesn't give the speech to someone else" {
   expect read_back("ADA\nWho?\nMAMA ỌLÁ (V.O.)\nHe lives.") == ["ada|Who?", "ola|(V.O.) He lives."]
   expect read_back("MAMA ỌLÁ (whispering): He lives.\nADA (cont'd): Who?")
     == ["ola|(whispering) He lives.", "ada|Who?"]
+}
+
+data Speech { speaker: Speaker, note: Note, layout: Layout, has_gap_after: Bool }
+
+table Speaker | name_as_typed: Str {
+  ada         | "ADA"
+  ola         | "Mama Ọlá"
+  young_ada   | "ADA (YOUNG)"
+}
+
+// `kept` is what the note adds to the speech's text.
+table Note   | typed: Str         | kept: Str {
+  no_note    | ""                 | ""
+  voice_over | " (V.O.)"          | "(V.O.) "
+  manner     | "(into the phone)" | "(into the phone) "
+  continued  | " (Cont’d)"        | ""
+  both       | " (O.S.) (CONT'D)" | "(O.S.) "
+}
+
+table Layout    | after_name: Str {
+  on_one_line   | ": "
+  below         | "\n   "
+  below_a_colon | ":\r\n"
+}
+
+test "each speech comes back with its own speaker and words, however it's laid out" (
+  speeches: List<Speech>,
+) {
+  var pasted = "", expected = List<Text>()
+  for at, speech in speeches {
+    Speech { speaker, note, layout, has_gap_after } = speech
+    pasted.add(
+      "{speaker.name_as_typed}{note.typed}{layout.after_name}Ada (poor child) left at {at}:30.\n"
+    )
+    if has_gap_after { pasted.add("\n") }
+    expected.push("{speaker.name}|{note.kept}Ada (poor child) left at {at}:30.")
+  }
+
+  expect read_back(pasted) == expected
 }
