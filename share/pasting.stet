@@ -1,6 +1,7 @@
 // Reads a scene that was written somewhere else.
 import unicode
 import ./parts { Part }
+import ./wording
 
 // `speaker` is a character's id, or none for a stage direction.
 pub data Pasted { speaker: Text?, text: Text }
@@ -14,14 +15,14 @@ pub fn read_lines(pasted: Str, parts: [Part]) -> List<Pasted> {
     row = unicode.trim(raw_line)
     opening = read_opening(row, parts)
     if opening is none and not row.is_empty() and edit speech is some(going_on) {
-      going_on.text = if going_on.text.is_empty() { row } else { "{going_on.text} {row}" }
+      going_on.text = joined(going_on.text, row)
       continue
     }
 
     if speech.take() is some(finished) { found.push(finished) }
     match opening {
-      some(begun) if begun.text.is_empty() => speech = copy begun
-      some(whole) => found.push(whole)
+      some((begun, "")) => speech = copy begun
+      some((begun, words)) => found.push(Pasted { ..begun, text: joined(begun.text, words) })
       none => if not row.is_empty() { found.push(Pasted { speaker: none, text: row }) }
     }
   }
@@ -30,11 +31,21 @@ pub fn read_lines(pasted: Str, parts: [Part]) -> List<Pasted> {
   found
 }
 
-// Returns none unless the row is a character's name, or begins with one and a colon.
-fn read_opening(row: Str, parts: [Part]) -> Pasted? {
+// Returns none unless the row is a character's name, or begins with one and a colon. The speech
+// starts with any notes that follow the name, such as "(V.O.)", and comes with the rest of the row.
+fn read_opening(row: Str, parts: [Part]) -> (Pasted, Text)? {
   (before, words) = row.cut(':')
-  name = before.strip_suffix("(CONT'D)") else before.strip_suffix("(CONT’D)") else before
-  key = unicode.name_key(unicode.trim(name))
-  part = try parts.first_where(it => unicode.name_key(it.name) == key)
-  Pasted { speaker: part.id, text: unicode.trim(words else "") }
+  var name = unicode.trim(before), notes = ""
+  loop {
+    key = unicode.name_key(name)
+    if parts.first_where(it => unicode.name_key(it.name) == key) is some(part) {
+      return (Pasted { speaker: part.id, text: notes }, unicode.trim(words else ""))
+    }
+
+    (rest, some(note)) = (try name.strip_suffix(")")).cut_last('(') else return none
+    if wording.of(note) != wording.of("cont'd") { notes = joined("({note})", notes) }
+    name = unicode.trim(rest)
+  }
 }
+
+fn joined(first: Str, second: Str) -> Text { unicode.trim("{first} {second}") }
