@@ -40,6 +40,16 @@ pub fn sides(lines: [Line], parts: [Text]) -> List<SideLine> {
     }
   }
 
+  // The page goes by these to show an actor what to learn, and what to keep quiet about.
+  claim every at in 0..lines.size {
+    if result[at] is :shown(line) {
+      (line.reason is :own) == speaks_at(lines, at, parts)
+        and (line.reason is :harmless)
+          == not (speaks_at(lines, at, parts) or speaks_at(lines, at + 1, parts))
+        and line.is_secret == (lines[at].secrets.size > 0)
+    }
+  }
+
   List.filled_by(lines.size, at => side_line(lines, at, parts))
 }
 

@@ -12,7 +12,11 @@ pub fn State.secret(self, _writer: Staff, id: Str) -> Secret {
 
 // A secret's list, with each person's id.
 pub fn State.knowers_of(self, _writer: Staff, secret_id: Str) -> List<(Text, Knower)> {
-  @knowers.all().under(secret_id).map(row => (row.key().1, row.value()))
+  claim every person_id: Text {
+    (any entry in result { entry.0 == person_id }) == @is_on_list(secret_id, person_id)
+  }
+
+  @knowers.all().under(secret_id).to_list().map(((key, knower)) => (copy key.1, copy knower))
 }
 
 pub fn State.put_secret(edit self, _writer: Staff, id: Str, take secret: Secret) {

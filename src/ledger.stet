@@ -167,6 +167,10 @@ spec fn State.has_complete_lists(self) -> Bool {
   }
 }
 
+pub spec fn State.is_on_list(self, secret_id: Str, person_id: Str) -> Bool {
+  @knowers.row((secret_id, person_id)) is not none
+}
+
 pub spec fn State.is_on_every_list(self, person_id: Str) -> Bool {
   every id: Text {
     if @secrets.row(id) is not none { @knowers.has((id, person_id)) }

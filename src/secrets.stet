@@ -34,6 +34,15 @@ export query one(writer: Staff, db: State, now: Now, id: Text) -> Tracked {
 }
 
 fn track(db: State, writer: Staff, id: Str, parts: [Part], now: Moment) -> Tracked {
+  // The rules only keep the saved list, so this is what stops someone dropping off the one that's
+  // shown.
+  claim if succeeds {
+    every person_id: Text {
+      (any insider in result.known_by { insider.person.id == person_id })
+        == db.is_on_list(id, person_id)
+    }
+  }
+
   scenes = db.scenes_that_reveal(writer, id)
   known_by = db.knowers_of(writer, id).map(((person_id, knower)) => Insider {
     person: Player { id: person_id, name: account.name_of(db, person_id) },
