@@ -5,7 +5,7 @@ The brief leaves these open. Each has the answer that the app gives today.
 
 - **How long is "a few days", and does a scene ever close?** A scene opens three days before its shooting date, and closes at the end of the day after it, which covers a night shoot. So someone who takes over a part isn't handed its past scenes. Days are Lagos days.
 - **Is a stage direction a line?** Yes. It can be tagged, and if it comes just before an actor's line, it's their cue and the speech before it isn't. A direction is nobody's own line, so a writer has to brief an actor whose part in a secret is only in a direction.
-- **What if a line is tagged after someone has read it?** They go on the secret's list, from the day that they read it, if the line still has the words that they read. If it's reworded and tagged in one save they don't, since the app can't tell a corrected typo from a new twist. The editor says so.
+- **What if a line is tagged after someone has read it?** They go on the secret's list, from the day that they read it, if the line still has the words that they read. If it's been reworded they don't, even by one letter, since the app can't tell a corrected typo from a new twist. The editor says so, and quotes the old words to tag. It says nothing if the words were split off into a new line.
 - **What if the same words are entered again?** While the line that someone read is still there, its own tags decide, so a tagged "Yes." doesn't list everyone who has read another. Once that line is *cut* (deleted, reworded, or gone with its scene), any line with the same words counts as it, in any scene and from any speaker. So its readers are listed whether the words are tagged before the cut or after. The app can't tell a moved line from a coincidence, so cutting a harmless "Yes." lists its readers too, if another is tagged. The writer is warned first, at the tag or at the cut, but can't say that it's a coincidence.
 - **Can a writer act?** Not on one account. Only an actor's account can be given a part.
 

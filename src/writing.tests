@@ -158,6 +158,23 @@ test "a writer who tags a line is told who has already read it" with test_tabs {
   })
 }
 
+test "a writer who tags a line that was reworded earlier is shown the words to put back"
+    with test_tabs {
+  play(() => {
+    show = new_show()
+    id = show.write(show.parlour())
+    _ = read_scene(show.femi, id)
+    show.rewrite(id, written => { written.lines[4].text = "Then whom did we bury?" })
+    tab = show.writer.open_tab("/scenes/{id}/edit")
+    tag(tab, 5, "Chief is alive")
+    (_, quoted) = tab.texts(css(".lines .alert"))[0].cut_text("They were: ")
+    expect quoted == "“Then who did we bury?”"
+    tab.type("Line 5", quoted else "")
+    tab.click("Save scene")
+    expect show.who_knows(show.alive) == ["Femi"]
+  })
+}
+
 test "a writer who enters a cut line again is told who read it" with test_tabs {
   play(() => {
     show = new_show()

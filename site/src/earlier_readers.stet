@@ -8,13 +8,14 @@ import ../../share/wording
 import ../../src/scenes { CutReaders, CutRisk, PastOpening }
 import ../../src/secrets { Tracked }
 
-// Someone's being given one of this scene's lines. Its words are in their standard form.
-pub data Reading { person: Player, line_id: Int, words: Text }
+// Someone's being given one of this scene's lines. `words` is its text in the standard form.
+pub data Reading { person: Player, line_id: Int, text: Text, words: Text }
 
 pub fn readings_in(openings: [PastOpening]) -> List<Reading> {
   openings.flat_map(opening => masking.shown_lines(opening.sides).map(line => Reading {
     person: opening.person,
     line_id: line.id,
+    text: line.text,
     words: wording.of(line.text),
   }))
 }
@@ -25,8 +26,12 @@ pub data ReadSoFar { readings: List<Reading>, cut_readers: List<CutReaders>, typ
 pub view EarlierReaders(line: Line, tracked: [Tracked], so_far: ReadSoFar) {
   live tags = tracked.filter(secret => line.secrets.has(secret.id))
   live same_words = unlisted_names(so_far.readers_of(line), @tags)
-  live other_words = unlisted_names(so_far.readers_of_any_wording(line.id), @tags)
-    .filter(name => not @same_words.has(name))
+  live missed = so_far.readings.filter(it => {
+    it.line_id == line.id and is_unlisted(it.person, @tags) and not @same_words.has(it.person.name)
+  })
+
+  live other_words = script.distinct(@missed.map(it => it.person.name))
+  live quotes = script.distinct(@missed.map(it => "“{it.text}”")).join(", ")
 
   if not @same_words.is_empty() {
     <p class="alert warning">
@@ -35,7 +40,7 @@ pub view EarlierReaders(line: Line, tracked: [Tracked], so_far: ReadSoFar) {
   }
   if not @other_words.is_empty() {
     <p class="alert">
-      "Read in other words by {locale.list(@other_words)}, which won't put them on the list. If those words gave it away too, save the tag before you reword the line."
+      "Read in other words by {locale.list(@other_words)}, which won't put them on the list. If those words gave it away too, put them back and save the tag before you reword the line. They were: {@quotes}"
     </p>
   }
 }
@@ -60,9 +65,12 @@ fn is_known_by(secret: Tracked, person_id: Str) -> Bool {
   secret.known_by.any(insider => insider.person.id == person_id)
 }
 
+fn is_unlisted(person: Player, tags: [Tracked]) -> Bool {
+  tags.any(secret => not is_known_by(secret, person.id))
+}
+
 fn unlisted_names(people: [Player], tags: [Tracked]) -> List<Text> {
-  unlisted = people.filter(person => tags.any(secret => not is_known_by(secret, person.id)))
-  script.distinct(unlisted.map(person => person.name))
+  script.distinct(people.filter(person => is_unlisted(person, tags)).map(person => person.name))
 }
 
 // Those who read this line, or read its words in one that's been cut or that this save would cut.
@@ -73,7 +81,3 @@ fn ReadSoFar.readers_of(self, line: Line) -> List<Player> {
 }
 
 fn ReadSoFar.is_cut(self, reading: Reading) -> Bool { @typed.get(reading.line_id) != reading.words }
-
-fn ReadSoFar.readers_of_any_wording(self, line_id: Int) -> List<Player> {
-  @readings.filter(it => it.line_id == line_id).map(it => it.person)
-}
