@@ -7,6 +7,8 @@ The brief leaves these open. Each has the answer that the app gives today.
 - **Is a stage direction a line?** Yes. It can be tagged, and if it comes just before an actor's line, it's their cue and the speech before it isn't. A direction is nobody's own line, so a writer has to brief an actor whose part in a secret is only in a direction.
 - **What if a line is tagged after someone has read it?** They go on the secret's list, from the day that they read it, if the line still has the words that they read. If it's been reworded they don't, even by one letter, since the app can't tell a corrected typo from a new twist. The editor says so, and quotes the old words to tag. It says nothing if the words were split off into a new line.
 - **What if the same words are entered again?** While the line that someone read is still there, its own tags decide, so a tagged "Yes." doesn't list everyone who has read another. Once that line is *cut* (deleted, reworded, or gone with its scene), any line with the same words counts as it, in any scene and from any speaker. So its readers are listed whether the words are tagged before the cut or after. The app can't tell a moved line from a coincidence, so cutting a harmless "Yes." lists its readers too, if another is tagged. The writer is warned first, at the tag or at the cut, but can't say that it's a coincidence.
+- **Should an untagged copy of a tagged line be masked?** It isn't, since the same words may be harmless there. So a flashback that repeats a twist without its tag is shown to its whole cast, lists nobody, and brings no warning.
+- **Should a writer be able to list someone by hand?** They can't. So nobody is listed who read a twist in other words, who was a writer but became an actor before the secret was named, or who played a scene without opening it. Once that scene closes, they're in neither "Already know" nor "Will learn".
 - **Can a writer act?** Not on one account. Only an actor's account can be given a part.
 
 ## Who may do what
@@ -22,7 +24,7 @@ The brief leaves these open. Each has the answer that the app gives today.
 4. Every other secret line is masked, even if they already know its secret. A mask gives away nothing about the line: not its words, its length, its speaker or its secret.
 5. Whoever has opened a line that gives away a secret is on that secret's list, even if it was cut and its words were entered again.
 6. Nobody ever comes off a list, whatever is rewritten, recast or deleted.
-7. No actor is put on a list unless they've opened a line that gives that secret away.
+7. No actor is put on a list unless they've opened a line that gives that secret away, or a cut line whose words do, or were a writer.
 8. The record of what an actor opened is made only by that actor, and is never changed.
 9. A scene never names a character or a secret that doesn't exist, and a secret that anyone knows is never deleted.
 
