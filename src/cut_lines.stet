@@ -118,6 +118,10 @@ fn tags_on(scenes: Scenes, touched: Set<Text>) -> Set<(Text, Text)> {
     prove scene_ids.has(scene_id) and tags_in(scenes, scene_id).has((words, secret_id))
   }
 
+  prove every words: Text, secret_id: Text {
+    if found.has((words, secret_id)) { is_tagged(scenes, words, secret_id) }
+  }
+
   Set.of(found.filter(tag => touched.has(tag.0)))
 }
 
