@@ -3,32 +3,33 @@
 ## Open questions
 The brief leaves these open. Each has the answer that the app gives today.
 
-- **How long is "a few days", and does a scene ever close?** A scene opens three days before its shooting date, and closes at the end of the day after it, which covers a night shoot. So someone who takes over a part isn't handed its past scenes. Days are Lagos days.
-- **Is a stage direction a line?** Yes. It can be tagged, and if it comes just before an actor's line, it's their cue and the speech before it isn't. A direction is nobody's own line, so a writer has to brief an actor whose part in a secret is only in a direction.
-- **What if a line is tagged after someone has read it?** They go on the secret's list, from the day that they read it, if the line still has the words that they read. If it's been reworded they don't, even by one letter, since the app can't tell a corrected typo from a new twist. The editor says so, and quotes the old words to tag. It says nothing if the words were split off into a new line.
 - **What if the same words are entered again?** While the line that someone read is still there, its own tags decide, so a tagged "Yes." doesn't list everyone who has read another. Once that line is *cut* (deleted, reworded, or gone with its scene), any line with the same words counts as it, in any scene and from any speaker. So its readers are listed whether the words are tagged before the cut or after. The app can't tell a moved line from a coincidence, so cutting a harmless "Yes." lists its readers too, if another is tagged. The writer is warned first, at the tag or at the cut, but can't say that it's a coincidence.
-- **Should an untagged copy of a tagged line be masked?** It isn't, since the same words may be harmless there. So a flashback that repeats a twist without its tag is shown to its whole cast, lists nobody, and brings no warning.
-- **Should a writer be able to list someone by hand?** They can't. So nobody is listed who read a twist in other words, who was a writer but became an actor before the secret was named, or who played a scene without opening it. Once that scene closes, they're in neither "Already know" nor "Will learn".
-- **Can a writer act?** Not on one account. Only an actor's account can be given a part.
 
 ## Who may do what
 - **A visitor** can only sign in. Nobody joins without an invitation.
 - **An actor** sees their own parts and the dates of their own scenes, and opens those scenes while they're open. They never see a secret's name or its list, a draft, or who else has opened what.
-- **A writer** reads and changes every scene, secret and character, casts the parts, and sees every list. They invite and disable actors.
+- **A writer** reads and changes every scene, secret and character, casts the parts, sees every list, and lists actors by hand. They invite and disable actors.
 - **The showrunner** is a writer who also invites writers and gives out roles.
 
 ## Rules that always hold
-1. Only writers change scenes, secrets and the casting.
+1. Only writers change scenes, secrets and the casting, or list someone by hand.
 2. An actor can only open a scene that they're cast in, that isn't a draft, and whose date is near.
 3. An actor always gets their own lines, and the line just before each.
-4. Every other secret line is masked, even if they already know its secret. A mask gives away nothing about the line: not its words, its length, its speaker or its secret.
+4. Every other secret line is masked, even if they already know its secret. A mask gives away nothing about the line: not its words, its length, its speaker or its secret. Nothing that an actor is sent depends on a list.
 5. Whoever has opened a line that gives away a secret is on that secret's list, even if it was cut and its words were entered again.
 6. Nobody ever comes off a list, whatever is rewritten, recast or deleted.
-7. No actor is put on a list unless they've opened a line that gives that secret away, or a cut line whose words do, or were a writer.
+7. No actor is put on a list unless they've opened a line that gives that secret away, or a cut line whose words do, or were a writer, or a writer lists them by hand.
 8. The record of what an actor opened is made only by that actor, and is never changed.
 9. A scene never names a character or a secret that doesn't exist, and a secret that anyone knows is never deleted.
 
 ## Other rules that you'd notice
+- A scene opens three days before its shooting date, and closes at the end of the day after it. So someone who takes over a part isn't handed its past scenes. Days are Lagos days.
+- A stage direction is a line, though nobody's own. It can be tagged, and if it comes just before an actor's line, it's their cue and the speech before it isn't.
+- Only an actor's account can be given a part.
+- Tagging a line lists those who have read it with the words that it has now, from the day that they did. A line that's reworded and then tagged lists nobody by itself, even if one letter changed. The editor says so, and quotes the old words.
+- On a secret's page, a writer can list any actor by hand, even one who is disabled or only invited. They give the day that the actor found out, which is today or earlier, and a note of 1 to 200 characters on how, and then confirm. Someone who is already listed can't be added again.
+- An entry that's made by hand shows its day, its note and who added it, and comes before that day's readings. A later reading doesn't change it, and it keeps its name if the actor's invitation is withdrawn.
+- An untagged copy of a tagged line isn't masked, stops no save and lists nobody. The editor names the secret beside it, and the secret's page lists the copies in the scenes that haven't closed, drafts included.
 - Two lines have the same words if they differ only in capitals, spacing, punctuation or how an accent was typed. So tidying a line neither cuts it nor keeps its readers off a list.
 - A scene's cast is everyone who speaks in it, and anyone who is added as being there without lines.
 - A scene's heading can't be masked. Its whole cast sees it once the scene is open.
