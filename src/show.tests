@@ -61,6 +61,19 @@ pub fn Show.parlour(self, number: script.Number = 1, day: Int = 3) -> Script {
   }
 }
 
+// Tunde's "Yes." is harmless here.
+pub fn Show.tea(self) -> Script {
+  Script { ..@parlour(), lines: [line(1, @mama, "Tea?"), line(2, @tunde, "Yes.")] }
+}
+
+// Here the same word gives away that Chief is alive.
+pub fn Show.confession(self) -> Script {
+  Script {
+    ..@parlour(number: 2, day: 20),
+    lines: [line(1, @mama, "Is he alive?"), line(2, @tunde, "Yes!", @alive)],
+  }
+}
+
 pub fn Show.write(self, written: Script) -> Text { @writer.send(Server.scenes.add(written)) }
 
 pub fn Show.script_of(self, id: Str) -> Script { copy @writer.send(Server.scenes.one(id)).script }
