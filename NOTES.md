@@ -37,6 +37,7 @@ The brief leaves these open. Each has the answer that the app gives today.
 - Opening a scene takes a press of a button. Following a link to it records nothing, and shows no lines.
 - If a rewrite or a recasting changes what an actor would read, they have to open the scene again, and each line is marked that's new to them, has new text or a new speaker, or has become theirs. A change to a masked line's words goes unnoticed.
 - "Will learn" counts the scenes that aren't drafts and haven't closed, as they're cast today. It gives each person's first chance, and includes parts that nobody plays yet.
+- A closed scene, and its editor, say "Never opened the line that gives away…" of anyone in its cast who would have got a secret from it and isn't on that list.
 - An entry is dated from the earliest opening that gave the secret away when the entry was made. Tagging a line that was read before that doesn't move it.
 - An entry on a list names the scene that the actor read, or "a deleted scene" if that had gone by the time they were listed.
 - Writers know every secret, so they're named once and not on each list. A writer who is made an actor goes on the list of every secret that there is by then.

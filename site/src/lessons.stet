@@ -5,7 +5,7 @@ import ../../share/script { Line }
 import ../../src/secrets { Tracked }
 import ./marks
 
-pub view Lessons(reader: Reader, lines: [Line], tracked: [Tracked]) {
+pub view Lessons(reader: Reader, lines: [Line], tracked: [Tracked], is_closed: Bool) {
   live told = tracked.filter(
     secret => exposure.first_giveaway(lines, reader.part_ids(), secret.id) is not none
   )
@@ -15,6 +15,11 @@ pub view Lessons(reader: Reader, lines: [Line], tracked: [Tracked]) {
       if secret.known_by.any(insider => insider.person.id == reader.id) {
         <li class="note">
           <Icon name={icons.eye}/><span>"Already knows “{secret.details.title}”"</span>
+        </li>
+      } else if is_closed {
+        <li class="note">
+          <Icon name={icons.eye_off}/>
+          <span>"Never opened the line that gives away “{secret.details.title}”"</span>
         </li>
       } else if exposure.first_giveaway(lines, reader.part_ids(), secret.id) is some(giveaway) {
         <li class="note secret">

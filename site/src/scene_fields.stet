@@ -40,6 +40,8 @@ pub view SceneFields(
 ) {
   live lines = @draft.lines.map(line_editor.as_typed)
   live readers = exposure.readers(script.cast_of(@lines, @draft.silent.value() else []), parts)
+  live is_draft = @draft.is_draft.value() else false
+  live is_closed = @draft.shoots_on.value() is some(date) and calendar.stage(@is_draft, date, today) is :closed
 
   <div class="desk">
     <div class="stack">
@@ -71,7 +73,7 @@ pub view SceneFields(
     <aside class="card panel">
       <h2>"Who gets what"</h2>
       <p class="alert" role="status">
-        {when_it_opens(@draft.is_draft.value() else false, @draft.shoots_on.value(), today)}
+        {when_it_opens(@is_draft, @draft.shoots_on.value(), today)}
       </p>
       if @readers.is_empty() {
         <p class="muted">"Give someone a line, and they'll be listed here."</p>
@@ -80,7 +82,7 @@ pub view SceneFields(
         <div class="reader">
           <ReaderName reader={reader}/>
           <p class="how">{reader.characters()}</p>
-          <Lessons reader={reader} lines={@lines} tracked={tracked}/>
+          <Lessons reader={reader} lines={@lines} tracked={tracked} is_closed={@is_closed}/>
         </div>
       }
       <div class="row">

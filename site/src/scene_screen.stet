@@ -88,7 +88,7 @@ view SceneScreen(id: Text, edit read_as: Text = "") at "/scenes/{id}" in Shell {
         <div class="reader">
           <ReaderName reader={member.reader}/>
           <p class="how">"{member.reader.characters()}{reading_note(member, @openings)}"</p>
-          <Lessons reader={member.reader} lines={@written.lines} tracked={@tracked}/>
+          <Lessons reader={member.reader} lines={@written.lines} tracked={@tracked} is_closed={@slot.stage is :closed}/>
         </div>
       }
       <FormerReaders openings={@openings} cast={@slot.cast}/>
