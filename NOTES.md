@@ -42,6 +42,7 @@ The brief leaves these open. Each has the answer that the app gives today.
 - An entry on a list names the scene that the actor read, or "a deleted scene" if that had gone by the time they were listed.
 - Writers know every secret, so they're named once and not on each list. A writer who is made an actor goes on the list of every secret that there is by then.
 - An actor who is disabled, made a writer or uninvited loses their parts.
+- A date that's outside the current Lagos year is always shown with its year.
 - In pasted text, a note in brackets after a name, such as "(V.O.)", becomes the start of that speech. "(CONT'D)" is dropped.
 - No two scenes have the same episode and number, and no two characters have the same name.
 - A scene has up to 200 lines of up to 1,000 characters each.

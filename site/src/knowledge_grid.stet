@@ -2,6 +2,7 @@
 // secret.
 import fields
 import icons { Icon }
+import time
 import extra/data_table
 import ../../src/secrets { Tracked }
 import ./marks
@@ -25,7 +26,7 @@ fn people_in(tracked: [Tracked]) -> List<Row> {
   rows.values()
 }
 
-pub view KnowledgeGrid(tracked: [Tracked]) {
+pub view KnowledgeGrid(tracked: [Tracked], today: time.Date) {
   live columns = [data_table.column("name", "Actor", width: 150, cell_class: "wrap")] + tracked.map(
     secret => data_table.column(secret.id, secret.details.title, width: 160, has_data: false)
   )
@@ -46,7 +47,7 @@ pub view KnowledgeGrid(tracked: [Tracked]) {
   >
     view cell(row, field) {
       if tracked.first_where(it => it.id == field) is some(secret) {
-        <Standing secret={secret} person_id={row.id}/>
+        <Standing secret={secret} person_id={row.id} today={today}/>
       } else {
         <strong>{row.name}</strong>
       }
@@ -55,12 +56,12 @@ pub view KnowledgeGrid(tracked: [Tracked]) {
   <p class="note">"Yellow marks when someone can first open a line that gives the secret away."</p>
 }
 
-view Standing(secret: Tracked, person_id: Str) {
+view Standing(secret: Tracked, person_id: Str, today: time.Date) {
   if secret.known_by.any(insider => insider.person.id == person_id) {
     <span class="badge danger"><Icon name={icons.eye}/>"Knows"</span>
   } else if secret.will_learn.first_where(it => it.reader.id == person_id) is some(prospect) {
     <span class="badge warning">
-      {marks.from_when(prospect.scene.stage, prospect.scene.shoots_on)}
+      {marks.from_when(prospect.scene.stage, prospect.scene.shoots_on, today)}
     </span>
   } else {
     <span class="muted">"No"</span>

@@ -28,18 +28,18 @@ pub view SecretTag(id: Str, title: Str) {
   <a class="secret-tag" href="/secrets/{id}"><Icon name={icons.key_round}/>{title}</a>
 }
 
-pub view StageBadge(stage: Stage, shoots_on: time.Date) {
+pub view StageBadge(stage: Stage, shoots_on: time.Date, today: time.Date) {
   match stage {
     :draft => <span class="badge warning">"Draft"</span>
-    :locked => <span class="badge">"Opens {dates.day(calendar.opens_on(shoots_on))}"</span>
+    :locked => <span class="badge">"Opens {dates.day(calendar.opens_on(shoots_on), today)}"</span>
     :open => <span class="badge success">"Open to cast"</span>
     :closed => <span class="badge">"Closed"</span>
   }
 }
 
 // When a scene's cast can read it, for one that's coming up.
-pub fn from_when(stage: Stage, shoots_on: time.Date) -> Text {
-  if stage is :open { "Any time now" } else { "From {dates.day(calendar.opens_on(shoots_on))}" }
+pub fn from_when(stage: Stage, shoots_on: time.Date, today: time.Date) -> Text {
+  if stage is :open { "Any time now" } else { "From {dates.day(calendar.opens_on(shoots_on), today)}" }
 }
 
 // How a secret line reaches someone. It's only harmless if it had no tag when they read it.

@@ -29,7 +29,7 @@ pub view MyScenes(today: time.Date) {
       if not locked.is_empty() {
         <h2>"Coming up"</h2>
         <ul class="bookings" aria-label="Coming up">
-          for booking in locked { <LockedBooking booking={booking}/> }
+          for booking in locked { <LockedBooking booking={booking} today={today}/> }
         </ul>
       }
     } else {
@@ -42,7 +42,7 @@ view OpenBooking(booking: Booking, today: time.Date) {
   live label = script.label(booking.episode, booking.number)
 
   <li class="card">
-    <DateLeaf date={booking.shoots_on}/>
+    <DateLeaf date={booking.shoots_on} today={today}/>
     <div>
       <h3>{booking.heading else ""}</h3>
       <p>"{@label} · as {locale.list(booking.characters)}"</p>
@@ -65,15 +65,15 @@ view OpenBooking(booking: Booking, today: time.Date) {
   </li>
 }
 
-view LockedBooking(booking: Booking) {
+view LockedBooking(booking: Booking, today: time.Date) {
   <li class="card locked">
-    <DateLeaf date={booking.shoots_on}/>
+    <DateLeaf date={booking.shoots_on} today={today}/>
     <div>
       <h3>{script.label(booking.episode, booking.number)}</h3>
-      <p>"As {locale.list(booking.characters)} · shoots {dates.day(booking.shoots_on)}"</p>
+      <p>"As {locale.list(booking.characters)} · shoots {dates.day(booking.shoots_on, today)}"</p>
     </div>
     <span class="note">
-      <Icon name={icons.lock}/>"Opens {dates.day(calendar.opens_on(booking.shoots_on))}"
+      <Icon name={icons.lock}/>"Opens {dates.day(calendar.opens_on(booking.shoots_on), today)}"
     </span>
   </li>
 }

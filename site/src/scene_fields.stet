@@ -101,7 +101,7 @@ fn when_it_opens(is_draft: Bool, shoots_on: time.Date?, today: time.Date) -> Tex
   date = shoots_on else return "Its cast can open it {calendar.days_before} days before it's shot."
   match calendar.stage(is_draft, date, today) {
     :draft => "No actor can see it while it's a draft."
-    :locked => "Its cast can open it from {dates.day(calendar.opens_on(date))}."
+    :locked => "Its cast can open it from {dates.day(calendar.opens_on(date), today)}."
     :open => "Its cast can open it as soon as you save."
     :closed => "That date has passed, so its cast can't open it."
   }

@@ -7,6 +7,7 @@ import widgets/dialog
 import ../../share/exposure { Reader }
 import ../../share/masking
 import ../../share/script { Script }
+import ../../src/account
 import ../../src/casting
 import ../../src/scenes { PastOpening }
 import ../../src/schedule { CastMember, Tag }
@@ -19,6 +20,7 @@ import ./marks { ReaderName, SecretTag, StageBadge }
 import ./paper { Paper, PaperLine, Sides }
 
 view SceneScreen(id: Text, edit read_as: Text = "") at "/scenes/{id}" in Shell {
+  live me = await Server.account.me()
   live scene = await Server.scenes.one(id)
   live slot = await Server.schedule.one(id)
   live openings = await Server.scenes.openings(id)
@@ -53,7 +55,7 @@ view SceneScreen(id: Text, edit read_as: Text = "") at "/scenes/{id}" in Shell {
       <h1>{@written.label()}</h1>
       <p>
         "Shoots {dates.long_day(@written.shoots_on)} "
-        <StageBadge stage={@slot.stage} shoots_on={@slot.shoots_on}/>
+        <StageBadge stage={@slot.stage} shoots_on={@slot.shoots_on} today={@me.today}/>
       </p>
     </hgroup>
     <button class="ghost" on.click={remove()}><Icon name={icons.trash_2}/>"Delete scene"</button>

@@ -3,7 +3,9 @@ import calls
 import icons { Icon }
 import locale
 import router
+import time
 import widgets/dialog
+import ../../src/account
 import ../../src/forecast { Prospect }
 import ../../src/people
 import ../../src/secrets { Insider, TaggedLine }
@@ -13,6 +15,7 @@ import ./marks { Person, ReaderName, StageBadge }
 import ./secret_dialogs { EditSecretDialog }
 
 view SecretScreen(id: Text) at "/secrets/{id}" in Shell {
+  live me = await Server.account.me()
   live secret = await Server.secrets.one(id)
   live lines = await Server.secrets.lines(id)
   live everyone = await Server.people.list()
@@ -57,7 +60,7 @@ view SecretScreen(id: Text) at "/secrets/{id}" in Shell {
       }
       <ol>
         for prospect in @secret.will_learn key prospect.reader.id {
-          <ProspectEntry prospect={prospect}/>
+          <ProspectEntry prospect={prospect} today={@me.today}/>
         }
       </ol>
     </div>
@@ -68,7 +71,7 @@ view SecretScreen(id: Text) at "/secrets/{id}" in Shell {
       <p class="empty">"None yet. Tag them as you write a scene."</p>
     }
     <ul class="list tagged-lines">
-      for at, line in @lines key at { <TaggedLineRow line={line}/> }
+      for at, line in @lines key at { <TaggedLineRow line={line} today={@me.today}/> }
     </ul>
   </section>
   if @is_editing {
@@ -100,24 +103,24 @@ view InsiderEntry(insider: Insider) {
   </li>
 }
 
-view ProspectEntry(prospect: Prospect) {
+view ProspectEntry(prospect: Prospect, today: time.Date) {
   live scene = prospect.scene
 
   <li>
     <div class="row">
       <ReaderName reader={prospect.reader}/>
-      <small class="end">{marks.from_when(@scene.stage, @scene.shoots_on)}</small>
+      <small class="end">{marks.from_when(@scene.stage, @scene.shoots_on, today)}</small>
     </div>
     <p class="how">
       "From {marks.how(prospect.giveaway.reason)} in "
       <a href="/scenes/{@scene.id}">{@scene.label}</a>
-      ", which shoots {dates.day(@scene.shoots_on)}"
+      ", which shoots {dates.day(@scene.shoots_on, today)}"
     </p>
     <blockquote>{prospect.giveaway.text}</blockquote>
   </li>
 }
 
-view TaggedLineRow(line: TaggedLine) {
+view TaggedLineRow(line: TaggedLine, today: time.Date) {
   <li>
     <div>
       <p class="quoted">
@@ -125,9 +128,9 @@ view TaggedLineRow(line: TaggedLine) {
       </p>
       <small>
         <a href="/scenes/{line.scene.id}">{line.scene.label}</a>
-        " · {dates.day(line.scene.shoots_on)}"
+        " · {dates.day(line.scene.shoots_on, today)}"
       </small>
     </div>
-    <StageBadge stage={line.scene.stage} shoots_on={line.scene.shoots_on}/>
+    <StageBadge stage={line.scene.stage} shoots_on={line.scene.shoots_on} today={today}/>
   </li>
 }

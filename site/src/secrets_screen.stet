@@ -1,6 +1,8 @@
 // Every secret in the plot, with who knows it and who is about to.
 import icons { Icon }
+import time
 import widgets/tabs
+import ../../src/account
 import ../../src/secrets { Tracked }
 import ./knowledge_grid { KnowledgeGrid }
 import ./layout { Shell }
@@ -13,6 +15,7 @@ table Grouping | label: Str {
 }
 
 view SecretsScreen(edit by: Grouping = :secret) at "/secrets" in Shell {
+  live me = await Server.account.me()
   live tracked = await Server.secrets.list()
   var is_adding = false
 
@@ -40,16 +43,16 @@ view SecretsScreen(edit by: Grouping = :secret) at "/secrets" in Shell {
     <tabs.Panel id="grouping">
       match @by {
         :secret => <div class="secret-cards">
-          for secret in @tracked { <SecretCard secret={secret}/> }
+          for secret in @tracked { <SecretCard secret={secret} today={@me.today}/> }
         </div>
-        :actor => <KnowledgeGrid tracked={@tracked}/>
+        :actor => <KnowledgeGrid tracked={@tracked} today={@me.today}/>
       }
     </tabs.Panel>
   }
   if @is_adding { <NewSecretDialog on.close={@is_adding = false}/> }
 }
 
-view SecretCard(secret: Tracked) {
+view SecretCard(secret: Tracked, today: time.Date) {
   <article class="card secret-card" aria-label={secret.details.title}>
     <hgroup>
       <h2><a href="/secrets/{secret.id}">{secret.details.title}</a></h2>
@@ -73,7 +76,7 @@ view SecretCard(secret: Tracked) {
         for prospect in secret.will_learn key prospect.reader.id {
           <li>
             <ReaderName reader={prospect.reader}/>
-            <small>{marks.from_when(prospect.scene.stage, prospect.scene.shoots_on)}</small>
+            <small>{marks.from_when(prospect.scene.stage, prospect.scene.shoots_on, today)}</small>
           </li>
         }
       </ul>

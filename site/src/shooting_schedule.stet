@@ -73,7 +73,7 @@ pub view Schedule(today: time.Date, edit shelf: Shelf) {
       empty={when_empty(@shelf)}
       class="schedule roomy"
     >
-      view cell(row, field) { <Cell slot={row.slot} field={field}/> }
+      view cell(row, field) { <Cell slot={row.slot} field={field} today={today}/> }
     </data_table.Table>
     if @table.total != 0 { <Legend/> }
     if @table.page_count > 1 { <data_table.Footer table={@table}/> }
@@ -97,15 +97,15 @@ view Figures(coming_up: List<Slot>?) {
   </dl>
 }
 
-view Cell(slot: Slot, field: Str) {
+view Cell(slot: Slot, field: Str, today: time.Date) {
   match field {
     "scene" => <div class="two-lines">
       <a href="/scenes/{slot.id}">{script.label(slot.episode, slot.number)}</a>
       <span class="slug">{slot.heading}</span>
     </div>
     "shoots_on" => <div class="two-lines">
-      <span class="day">{dates.day(slot.shoots_on)}</span>
-      <StageBadge stage={slot.stage} shoots_on={slot.shoots_on}/>
+      <span class="day">{dates.day(slot.shoots_on, today)}</span>
+      <StageBadge stage={slot.stage} shoots_on={slot.shoots_on} today={today}/>
     </div>
     "cast" => <ul class="cast-chips">
       for member in slot.cast key member.reader.id { <CastChip member={member}/> }

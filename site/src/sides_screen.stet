@@ -1,6 +1,7 @@
 // Where an actor reads one scene.
 import icons { Icon }
 import locale
+import time
 import ../../share/calendar
 import ../../share/script
 import ../../src/account
@@ -26,14 +27,14 @@ view SidesScreen(id: Text) at "/sides/{id}" in Shell {
       </p>
     </hgroup>
     if @scene.pages is some(pages) {
-      <Reader booking={@booking} pages={pages} name={@me.name}/>
+      <Reader booking={@booking} pages={pages} name={@me.name} today={@me.today}/>
     } else {
-      <Envelope booking={@booking}/>
+      <Envelope booking={@booking} today={@me.today}/>
     }
   </div>
 }
 
-view Reader(booking: Booking, pages: Pages, name: Str) {
+view Reader(booking: Booking, pages: Pages, name: Str, today: time.Date) {
   var is_rehearsing = false
   live own_count = pages.lines.count(side => side is :shown(line) and line.reason is :own)
   live masked_count = pages.lines.count(side => side is :masked)
@@ -55,12 +56,12 @@ view Reader(booking: Booking, pages: Pages, name: Str) {
     />
   </Paper>
   <p class="muted">
-    "These pages are yours until the end of {dates.day(calendar.last_open_day(booking.shoots_on))}."
+    "These pages are yours until the end of {dates.day(calendar.last_open_day(booking.shoots_on), today)}."
   </p>
 }
 
 // Takes the place of pages that the actor can't read, or hasn't opened as they now stand.
-view Envelope(booking: Booking) {
+view Envelope(booking: Booking, today: time.Date) {
   <div class="card envelope">
     match booking.stage {
       :open => {
@@ -79,7 +80,7 @@ view Envelope(booking: Booking) {
       }
       :locked | :draft => {
         <Icon name={icons.lock}/>
-        <h2>"Sealed until {dates.day(calendar.opens_on(booking.shoots_on))}"</h2>
+        <h2>"Sealed until {dates.day(calendar.opens_on(booking.shoots_on), today)}"</h2>
         <p>"Each scene opens {calendar.days_before} days before it's shot."</p>
       }
       :closed => {
