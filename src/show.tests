@@ -90,3 +90,9 @@ pub fn Show.who_knows(self, secret_id: Str) -> List<Text> {
   listed = @writer.send(Server.secrets.list()).filter(secret => secret.id == secret_id)
   listed[0].known_by.map(insider => insider.person.name)
 }
+
+// Each name comes with the scene that will tell them.
+pub fn Show.who_will_learn(self, secret_id: Str) -> List<Text> {
+  secret = @writer.send(Server.secrets.one(secret_id))
+  secret.will_learn.map(prospect => "{prospect.reader.name}, {prospect.scene.label}")
+}
