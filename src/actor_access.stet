@@ -176,7 +176,7 @@ fn is_no_news(earlier: SideLine, line: ShownLine) -> Bool {
 pub fn State.open_scene(edit self, edit tx: saved_state.Tx, scene_id: Str) {
   claim succeeds == (old self).may_open(old tx.user_id, scene_id, old tx.now)
   claim identical(self, State { ..old self, openings: @openings, knowers: @knowers })
-  claim has_cause_for_each(@knowers, old @knowers, @scenes, @openings)
+  claim has_cause_for_each(@knowers, old @knowers, @scenes, @openings, @verdicts)
   claim if (old self).lists_all_readers() { @lists_all_readers() }
   claim if (old self).has_complete_lists() { @has_complete_lists() }
   claim if succeeds {

@@ -39,7 +39,7 @@ fn own_tags(scenes: Scenes, scene_id: Str, given: ShownLine) -> List<Text>? {
   claim (result is not none) == is_still_in(scenes, scene_id, given)
   claim if result is some(tags) {
     every secret_id: Text {
-      tags.has(secret_id) == gives_away(scenes, scene_id, given, secret_id)
+      tags.has(secret_id) == may_give_away(scenes, scene_id, given, secret_id)
     }
   }
 
@@ -236,7 +236,7 @@ spec fn lists_readers(knowers: Knowers, scenes: Scenes, openings: Openings, word
   every scene_id: Text, actor_id: Text, line: ShownLine, secret_id: Text {
     if was_given(openings, scene_id, actor_id, line)
         and wording.of_any(line.text) == words
-        and gives_away(scenes, scene_id, line, secret_id) {
+        and may_give_away(scenes, scene_id, line, secret_id) {
       knowers.has((secret_id, actor_id))
     }
   }
@@ -244,14 +244,16 @@ spec fn lists_readers(knowers: Knowers, scenes: Scenes, openings: Openings, word
 
 spec fn is_disclosure_of(scenes: Scenes, reading: Reading, found: Disclosure) -> Bool {
   identical(found.reading, reading) and every secret_id: Text {
-    found.secret_ids.has(secret_id) == gives_away(scenes, reading.scene_id, reading.line, secret_id)
+    found.secret_ids.has(secret_id)
+      == may_give_away(scenes, reading.scene_id, reading.line, secret_id)
   }
 }
 
 spec fn is_sound(scenes: Scenes, openings: Openings, disclosure: Disclosure) -> Bool {
   Reading { scene_id, actor_id, line, .. } = disclosure.reading
-  was_given(openings, scene_id, actor_id, line)
-    and every secret_id in disclosure.secret_ids { gives_away(scenes, scene_id, line, secret_id) }
+  was_given(openings, scene_id, actor_id, line) and every secret_id in disclosure.secret_ids {
+    may_give_away(scenes, scene_id, line, secret_id)
+  }
 }
 
 spec fn has_each_disclosure(
@@ -263,7 +265,7 @@ spec fn has_each_disclosure(
   every scene_id: Text, actor_id: Text, line: ShownLine, secret_id: Text {
     if was_given(openings, scene_id, actor_id, line)
         and wording.of_any(line.text) == words
-        and gives_away(scenes, scene_id, line, secret_id) {
+        and may_give_away(scenes, scene_id, line, secret_id) {
       any it in found {
         it.reading.actor_id == actor_id and it.secret_ids.has(secret_id)
       }

@@ -6,7 +6,7 @@ fn State.set_scene(edit self, id: Str, take scene: Scene?) {
   claim identical(self, State { ..old self, scenes: @scenes, knowers: @knowers })
   claim @scenes.differs_only_at(old @scenes, id) and identical(@scenes.row(id), old scene)
   claim has_only_grown(@knowers, old @knowers)
-  claim has_cause_for_each(@knowers, old @knowers, @scenes, @openings)
+  claim has_cause_for_each(@knowers, old @knowers, @scenes, @openings, @verdicts)
   claim @are_readers_listed(id)
   claim if (old self).has_complete_lists() { @has_complete_lists() }
   claim every words in (old self).words_in(id) + @words_in(id) {
@@ -48,13 +48,13 @@ pub fn State.catch_up(edit self) {
 fn State.list_readers(edit self, touched: Set<Text>) {
   claim identical(self, State { ..old self, knowers: @knowers })
   claim has_only_grown(@knowers, old @knowers)
-  claim has_cause_for_each(@knowers, old @knowers, @scenes, @openings)
+  claim has_cause_for_each(@knowers, old @knowers, @scenes, @openings, @verdicts)
   claim every words in touched { lists_readers(@knowers, @scenes, @openings, words) }
 
   found = disclosures(@scenes, @openings, touched)
   for done, disclosure in found {
     invariant has_only_grown(@knowers, old @knowers)
-    invariant has_cause_for_each(@knowers, old @knowers, @scenes, @openings)
+    invariant has_cause_for_each(@knowers, old @knowers, @scenes, @openings, @verdicts)
     invariant every i in 0..done { is_entered(@knowers, found[i]) }
 
     Disclosure { reading, secret_ids } = disclosure
@@ -217,16 +217,17 @@ fn State.are_readers_listed(self, scene_id: Str) -> Bool {
 
 // Whether the actor has opened the line that the evidence names, and it gives the secret away.
 fn State.has_read(self, actor_id: Str, secret_id: Str, evidence: Evidence) -> Bool {
-  claim result == was_told(@scenes, @openings, actor_id, secret_id, evidence)
+  claim result == was_told(@scenes, @openings, @verdicts, actor_id, secret_id, evidence)
 
   lines = @lines_given(actor_id, evidence.scene_id)
   for done, given in lines {
     invariant every i in 0..done {
       lines[i].text != evidence.text
-        or not gives_away(@scenes, evidence.scene_id, lines[i], secret_id)
+        or not gives_away(@scenes, @verdicts, evidence.scene_id, lines[i], secret_id)
     }
 
-    if given.text == evidence.text and is_revealing(@scenes, evidence.scene_id, given, secret_id) {
+    if given.text == evidence.text
+        and is_revealing(@scenes, @verdicts, evidence.scene_id, given, secret_id) {
       return true
     }
   }
@@ -242,12 +243,20 @@ fn State.lines_given(self, actor_id: Str, scene_id: Str) -> List<ShownLine> {
   @openings_by(actor_id, scene_id).flat_map(opening => masking.shown_lines(opening.sides))
 }
 
-fn is_revealing(scenes: Scenes, scene_id: Str, given: ShownLine, secret_id: Str) -> Bool {
-  claim result == gives_away(scenes, scene_id, given, secret_id)
+fn is_revealing(
+  scenes: Scenes,
+  verdicts: Verdicts,
+  scene_id: Str,
+  given: ShownLine,
+  secret_id: Str,
+) -> Bool {
+  claim result == gives_away(scenes, verdicts, scene_id, given, secret_id)
 
   if own_tags(scenes, scene_id, given) is some(tags) { return tags.has(secret_id) }
   words = wording.of(given.text)
-  secrets_told_by(scenes, Set.of([copy words])).get(words) is some(tags) and tags.has(secret_id)
+  verdicts.get((scene_id, given.id, words, secret_id)) is some(:same_line)
+    and secrets_told_by(scenes, Set.of([copy words])).get(words) is some(tags)
+    and tags.has(secret_id)
 }
 
 // Each entry that's been added names a line that its actor has opened, and that tells its secret.
@@ -256,10 +265,12 @@ spec fn has_cause_for_each(
   earlier: Knowers,
   scenes: Scenes,
   openings: Openings,
+  verdicts: Verdicts,
 ) -> Bool {
   every key: (Text, Text) {
     if earlier.row(key) is none and knowers.row(key) is some(entry) {
-      entry.source is :line(evidence) and was_told(scenes, openings, key.1, key.0, evidence)
+      entry.source is :line(evidence)
+        and was_told(scenes, openings, verdicts, key.1, key.0, evidence)
     }
   }
 }
@@ -267,6 +278,7 @@ spec fn has_cause_for_each(
 spec fn was_told(
   scenes: Scenes,
   openings: Openings,
+  verdicts: Verdicts,
   actor_id: Str,
   secret_id: Str,
   evidence: Evidence,
@@ -274,12 +286,35 @@ spec fn was_told(
   any given: ShownLine {
     was_given(openings, evidence.scene_id, actor_id, given)
       and given.text == evidence.text
-      and gives_away(scenes, evidence.scene_id, given, secret_id)
+      and gives_away(scenes, verdicts, evidence.scene_id, given, secret_id)
   }
 }
 
-// A line that's still there speaks for itself. Once it's been cut, any line with its words does.
-spec fn gives_away(scenes: Scenes, scene_id: Str, given: ShownLine, secret_id: Str) -> Bool {
+// A cut line only gives a secret away if a writer has said that it's the one with the tag.
+spec fn gives_away(
+  scenes: Scenes,
+  verdicts: Verdicts,
+  scene_id: Str,
+  given: ShownLine,
+  secret_id: Str,
+) -> Bool {
+  may_give_away(scenes, scene_id, given, secret_id)
+    and (is_still_in(scenes, scene_id, given)
+      or verdict_on(verdicts, scene_id, given, secret_id) is some(:same_line))
+}
+
+spec fn verdict_on(
+  verdicts: Verdicts,
+  scene_id: Str,
+  given: ShownLine,
+  secret_id: Str,
+) -> Verdict? {
+  verdicts.row((scene_id, given.id, wording.of_any(given.text), secret_id))
+}
+
+// A line that's still there speaks for itself. Once it's been cut, any line with its words may be
+// it.
+spec fn may_give_away(scenes: Scenes, scene_id: Str, given: ShownLine, secret_id: Str) -> Bool {
   if not is_still_in(scenes, scene_id, given) {
     return is_tagged(scenes, wording.of_any(given.text), secret_id)
   }
@@ -319,6 +354,6 @@ proof fn State.listing_its_words_lists_a_line(
 
   if masking.find_line(opening.sides, line.id, line.text) is some(given) {
     prove was_given(@openings, key.0, key.1, given) and is_still_in(@scenes, key.0, given)
-    prove every secret_id in line.secrets { gives_away(@scenes, key.0, given, secret_id) }
+    prove every secret_id in line.secrets { may_give_away(@scenes, key.0, given, secret_id) }
   }
 }

@@ -8,7 +8,7 @@ pub State is saved_state.Stored {
   staff_role = Role.writer.rank()  // The lowest rank for an export that takes `Staff`.
 
   fn rules(before: State, after: State, edit tx: saved_state.Tx) {
-    State { names, secrets, characters, scenes, openings, knowers } = after
+    State { names, secrets, characters, scenes, openings, knowers, verdicts } = after
     is_writer = tx.role >= Role.writer.rank()
 
     only_own_name = names.all_changes(before.names, (id, _, _) => id == tx.user_id)
@@ -19,6 +19,10 @@ pub State is saved_state.Stored {
       and scenes.all_changes(before.scenes, (_, _, _) => false)
     kept_story = tx.keeps_rule("only writers change the story", is_writer or story_is_untouched)
     proved require kept_story
+
+    only_writers_answer = is_writer or verdicts.all_changes(before.verdicts, (_, _, _) => false)
+    kept_answers = tx.keeps_rule("only writers answer for a cut line", only_writers_answer)
+    proved require kept_answers
 
     only_what_is_due = openings.all_changes(before.openings, (key, earlier, opening) => {
       (scene_id, actor_id, _) = key

@@ -107,9 +107,16 @@ pub type Source = line(Evidence) | writers_room
 // One entry on a secret's list.
 pub data Knower { since: Moment, source: Source }
 
+// What a writer says of a cut line whose words are tagged on another.
+pub type Verdict = same_line | coincidence
+
+// What a verdict is about: a cut line's scene, its id and its words, and then a secret.
+type Subject = (Text, Int, Text, Text)
+
 type Scenes = store.Table<Text, Scene, store.InMemory, SceneIndexes>
 type Openings = store.Table<(Text, Text, Text), Opening, store.InMemory, OpeningIndexes>
 type Knowers = store.Table<(Text, Text), Knower>
+type Verdicts = store.Table<Subject, Verdict>
 
 // Every table but `names` is private to this module, so a query can only get its rows by asking
 // access.stet for a writer, or actor_access.stet for an actor.
@@ -120,6 +127,7 @@ pub type State {
   scenes: Scenes = store.Table(),
   openings: Openings = store.Table(),  // by scene, actor and id
   knowers: Knowers = store.Table(),    // by secret and person
+  verdicts: Verdicts = store.Table(),
 }
 
 pub State is store.Tables

@@ -68,6 +68,16 @@ test "only writers change the story" {
   }
 }
 
+// Ada's line, and the secret that `retype_and_tag` gives its words.
+const papa: Subject = ("parlour", 2, "papa", "will")
+
+test "only writers answer for a cut line" {
+  for verdict in Verdict.all {
+    expect as_writer(db => db.verdicts.put(papa, verdict)) == ""
+    expect as_actor(db => db.verdicts.put(papa, verdict)) == "only writers answer for a cut line"
+  }
+}
+
 test "a scene never names a character or a secret that doesn't exist" {
   rule = "a scene's characters and secrets exist"
   expect as_writer(db => rewrite(edit db, written => written.silent.push("nobody"))) == rule
@@ -171,10 +181,20 @@ test "nobody is listed for a secret that they weren't given" {
     db.knowers.put(("will", "bisi"), from_her_line)
   }) == rule
 
-  // Her line has been cut now, but its words give away a different secret, and Uche never read it.
+  // Her line has been cut now, which is only a cause if a writer says that it's the same line.
+  for verdict in [none, some(Verdict.coincidence), some(Verdict.same_line)] {
+    expect as_showrunner(db => {
+      retype_and_tag(edit db)
+      if verdict is some(given) { db.verdicts.put(papa, given) }
+      db.knowers.put(("will", "bisi"), from_her_line)
+    }) == if verdict is some(:same_line) { "" } else { rule }
+  }
+
+  // A writer has said so, but its words give away a different secret, and Uche never read it.
   for (secret_id, actor_id) in [("twin", "bisi"), ("will", "uche")] {
     expect as_showrunner(db => {
       retype_and_tag(edit db)
+      db.verdicts.put(papa, :same_line)
       db.catch_up()
       db.knowers.put((secret_id, actor_id), from_her_line)
     }) == rule
