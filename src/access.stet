@@ -127,6 +127,35 @@ fn without(take scenes: Scenes, scene_id: Str) -> Scenes {
   scenes
 }
 
+// `labels` has those of the doubts' scenes, by id, and `tagging` the scenes that tag their words.
+pub data Preview { doubts: List<Doubt>, labels: Map<Text, Text>, tagging: List<Script> }
+
+// What would be in doubt if this scene were saved, or with none, if it were deleted.
+pub fn State.preview(self, _writer: Staff, id: Str, written: Script?) -> Preview {
+  if written is some(new) { @check_fits(id, new) }
+  var after = copy self
+  // allow(lost-edit): this is a dry run.
+  found = after.replace_scene(id, written.map(new => Scene {
+    script: new,
+    edited_by: "",
+    edited_at: Moment.epoch(),
+  }))
+
+  doubts = doubts_in(found, @knowers, @verdicts)
+  doubted = Set.of(doubts.map(doubt => wording.of(doubt.reading.line.text)))
+
+  // A scene that's about to be deleted still goes by its label.
+  labeled = if written is none { @scenes } else { after.scenes }
+  Preview {
+    labels: Map.of(
+      script.distinct(doubts.map(it => it.reading.scene_id)),
+      it => (copy it, label_of(labeled, it)),
+    ),
+    tagging: scenes_that_tag(after.scenes, doubted).filter_map(it => after.scenes.get(it)?.script),
+    doubts,
+  }
+}
+
 pub fn State.progress_of(
   self,
   _writer: Staff,
@@ -137,9 +166,9 @@ pub fn State.progress_of(
   @progress(actor_id, scene_id, written)
 }
 
-pub fn State.put_scene(edit self, _writer: Staff, id: Str, take scene: Scene) {
+pub fn State.put_scene(edit self, _writer: Staff, id: Str, take scene: Scene, answers: Answers) {
   @check_fits(id, scene.script)
-  @set_scene(id, scene)
+  @set_scene(id, scene, answers)
 }
 
 fn State.check_fits(self, scene_id: Str, written: Script) {
@@ -159,4 +188,6 @@ fn State.check_fits(self, scene_id: Str, written: Script) {
   }
 }
 
-pub fn State.remove_scene(edit self, _writer: Staff, id: Str) { @set_scene(id, none) }
+pub fn State.remove_scene(edit self, _writer: Staff, id: Str, answers: Answers) {
+  @set_scene(id, none, answers)
+}

@@ -1,14 +1,14 @@
 // What a line that someone has read gives away, now that the scenes may have changed. One that's
 // still there keeps to its own tags, or one tagged "Yes." would list the whole cast. Nobody can tag
-// one that's been cut (deleted, reworded, or gone with its scene), so every line that has its words
-// is taken to be it. Throughout, `words` and `touched` are in the form that `wording.of` gives.
+// one that's been cut (deleted, reworded, or gone with its scene), so any line that has its words
+// may be it. Throughout, `words` and `touched` are in the form that `wording.of` gives.
 part of state
 
 // An actor's being given one line.
 pub data Reading { scene_id: Text, actor_id: Text, at: Moment, line: ShownLine }
 
-// A reading, with the ids of the secrets that it gives away.
-data Disclosure { reading: Reading, secret_ids: List<Text> }
+// A reading, with the ids of the secrets that it gives away, or if its line is cut, that it may.
+data Disclosure { reading: Reading, secret_ids: List<Text>, is_cut: Bool }
 
 // Oldest first, so that whoever has read several of these lines is listed from the earliest.
 fn disclosures(scenes: Scenes, openings: Openings, touched: Set<Text>) -> List<Disclosure> {
@@ -25,9 +25,9 @@ fn disclosures(scenes: Scenes, openings: Openings, touched: Set<Text>) -> List<D
     invariant found.size == done
     invariant every i in 0..done { is_disclosure_of(scenes, readings[i], found[i]) }
 
-    secret_ids =
-      own_tags(scenes, reading.scene_id, reading.line) else told[wording.of(reading.line.text)]
-    found.push(Disclosure { reading, secret_ids })
+    tags = own_tags(scenes, reading.scene_id, reading.line)
+    secret_ids = tags else told[wording.of(reading.line.text)]
+    found.push(Disclosure { reading, secret_ids, is_cut: tags is none })
   }
 
   prove every words in touched { has_each_disclosure(found, scenes, openings, words) }

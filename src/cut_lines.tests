@@ -1,11 +1,11 @@
 // Who is listed when a line that they've read is cut, and its words are entered again.
-import calls { Seen }
 import server/scenarios { kill, start, wait }
 import ./main { play }
 import ./scenes
 import ./secrets
 import ./show { Show, line, new_show }
 import ./sides { read_scene }
+import ./state { Verdict }
 
 with scenarios
 
@@ -20,9 +20,9 @@ fn read_untagged(show: Show) -> Text {
   id
 }
 
-fn write_tagged_elsewhere(show: Show) {
+fn write_tagged_elsewhere(show: Show, saying: Verdict? = none) {
   lines: List<Line> = [line(7, show.tunde, twist, show.alive)]
-  _ = show.write(Script { ..show.parlour(number: 2, day: 20), lines })
+  _ = show.write(Script { ..show.parlour(number: 2, day: 20), lines }, saying)
 }
 
 fn entries(show: Show) -> List<Text> {
@@ -40,7 +40,7 @@ test "a line that's deleted, entered again and tagged lists whoever read it" {
       show.rewrite(id, written => { _ = written.lines.remove(0) })
     }
 
-    show.rewrite(id, written => {
+    show.rewrite(id, saying: :same_line, written => {
       written.lines = [line(2, show.ada, "Where?"), line(3, show.mama, twist, show.alive)]
     })
 
@@ -53,8 +53,9 @@ test "a line that's tidied or retyped as it's tagged lists whoever read the same
     show = new_show()
     id = read_untagged(show)
     retyped: script.Words = each("Your father lives. ", "your father lives", "Your father… LIVES!")
-    show.rewrite(id, written => {
-      written.lines[0] = line(each(1, 3), show.mama, retyped, show.alive)
+    (line_id, verdict) = each((1, none), (3, some(Verdict.same_line)))
+    show.rewrite(id, saying: verdict, written => {
+      written.lines[0] = line(line_id, show.mama, retyped, show.alive)
     })
 
     expect entries(show) == ["Bisi, 2027-03-01, Ep 12 · Sc 1, Your father lives."]
@@ -80,15 +81,17 @@ test "a line that's moved to another scene lists whoever read it, whichever is s
     (cut, is_cut_first) = (Cut.all[each(0..3)], each(true, false))
     if not is_cut_first { write_tagged_elsewhere(show) }
     match cut {
-      :delete_line => show.rewrite(id, written => { _ = written.lines.remove(0) })
-      :reword_line => show.rewrite(id, written => { written.lines[0].text = "Sit down." })
-      :delete_scene => show.writer.send(Server.scenes.remove(id, Seen.of(show.script_of(id))))
+      :delete_line =>
+        show.rewrite(id, saying: :same_line, written => { _ = written.lines.remove(0) })
+      :reword_line =>
+        show.rewrite(id, saying: :same_line, written => { written.lines[0].text = "Sit down." })
+      :delete_scene => show.delete(id, saying: :same_line)
     }
 
     if is_cut_first {
       kill()
       start([])
-      write_tagged_elsewhere(show)
+      write_tagged_elsewhere(show, saying: :same_line)
     }
 
     label = if cut is :delete_scene { "a deleted scene" } else { "Ep 12 · Sc 1" }
@@ -114,8 +117,8 @@ test "a save that tags two lines lists their reader from the one that was read f
     id = read_untagged(show)
     show.rewrite(id, written => written.lines.push(line(3, show.mama, "In Accra.")))
     _ = read_scene(show.bisi, id)
-    show.rewrite(id, written => {
-      written.lines[0].secrets = [show.alive]
+    show.rewrite(id, saying: :same_line, written => {
+      written.lines[0] = line(each(1, 5), show.mama, twist, show.alive)
       written.lines[2] = line(4, show.mama, "In Accra.", show.alive)
     })
 
@@ -128,7 +131,7 @@ test "a cut line doesn't list someone who only had its mask" {
     show = new_show()
     id = show.write(show.parlour())
     _ = (read_scene(show.femi, id), read_scene(show.bisi, id))
-    show.rewrite(id, written => {
+    show.rewrite(id, saying: :same_line, written => {
       written.lines[3] = line(9, show.mama, "Your father is not dead.", show.will)
     })
 
@@ -147,7 +150,7 @@ test "the longest scene, in the widest letters, can be opened and entered again"
 
     id = show.write(Script { ..show.parlour(), lines })
     _ = read_scene(show.bisi, id)
-    show.rewrite(id, written => {
+    show.rewrite(id, saying: :same_line, written => {
       written.lines = lines.map(it => line(it.id + 1_000, show.mama, it.text, show.alive))
     })
 

@@ -1,10 +1,11 @@
 // Each of these plays twice, changing only something that's hidden. Then the actors try every
 // route, including any that's added later, and the test fails if they're sent anything different.
-import calls { Edit }
+import calls { Edit, Seen }
 import server/scenarios { anonymous }
 import server/two_worlds
 import ../share/script { Line, Script }
 import ./main { play }
+import ./questions { read_harmless_yes }
 import ./scenes
 import ./secrets { Details }
 import ./show { line, new_show }
@@ -100,5 +101,21 @@ test "an actor who has read a secret can't tell its name, or who else has" {
       show.uche.send(Server.sides.open(id))
       show.writer.post_call(Server.secrets.update(show.alive, renaming))
     })
+  })
+}
+
+test "an actor can't tell what a writer answered about them" {
+  set_time_limit(5m)
+  two_worlds.run(play, worlds => {
+    show = new_show()
+    (tea, _) = read_harmless_yes(show)
+    (asking, seen) = (Server.questions.before_deleting(tea), Seen.of(show.tea()))
+    (same, unrelated) = (show.answers(asking, :same_line), show.answers(asking, :coincidence))
+    _ = worlds.secretly_either(
+      owner: show.writer,
+      outsiders: [show.femi, show.uche],
+      () => show.writer.post_call(Server.scenes.remove(tea, seen, same)),
+      () => show.writer.post_call(Server.scenes.remove(tea, seen, unrelated)),
+    )
   })
 }

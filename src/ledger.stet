@@ -1,8 +1,9 @@
 // Putting people on the secrets' lists. Nothing here, or anywhere else, takes them off.
 part of state
 
-// Saves a scene or deletes it, and lists whoever has read a line that now gives a secret away.
-fn State.set_scene(edit self, id: Str, take scene: Scene?) {
+// Saves a scene or deletes it, and lists whoever has read a line that now gives a secret away. It
+// fails if a cut line raises a question that has no answer, and nothing is saved then.
+fn State.set_scene(edit self, id: Str, take scene: Scene?, answers: Answers) {
   claim identical(self, State { ..old self, scenes: @scenes, knowers: @knowers })
   claim @scenes.differs_only_at(old @scenes, id) and identical(@scenes.row(id), old scene)
   claim has_only_grown(@knowers, old @knowers)
@@ -16,14 +17,10 @@ fn State.set_scene(edit self, id: Str, take scene: Scene?) {
   claim if (old self).lists_all_readers() { @lists_all_readers() }
 
   spec before = self
-  earlier_words = @words_in(id)
-  match take scene {
-    some(written) => @scenes.put(id, written)
-    none => @scenes.remove(id)
-  }
-
   spec unchanged = @knowers
-  @list_readers(Set.of(earlier_words + @words_in(id)))
+  found = @replace_scene(id, scene)
+  record_answers(edit @verdicts, doubts_in(found, @knowers, @verdicts), answers)
+  @list_readers(found)
   proof readers_stay_listed(unchanged, @knowers, @scenes, @openings)
   prove every words: Text {
     if lists_readers(unchanged, before.scenes, @openings, words) {
@@ -36,38 +33,53 @@ fn State.set_scene(edit self, id: Str, take scene: Scene?) {
   proof @listing_its_words_lists_a_scene(id)
 }
 
+// The first half of `set_scene`. Returns the readings that the change may bear on.
+fn State.replace_scene(edit self, id: Str, take scene: Scene?) -> List<Disclosure> {
+  earlier_words = @words_in(id)
+  match take scene {
+    some(written) => @scenes.put(id, written)
+    none => @scenes.remove(id)
+  }
+
+  disclosures(@scenes, @openings, Set.of(earlier_words + @words_in(id)))
+}
+
 // Earlier releases followed fewer of the lines that were read, so each start lists anyone whom they
-// missed.
+// missed. A cut line's readers wait for the next save of its words, when there's a writer to ask.
 pub fn State.catch_up(edit self) {
   claim @lists_all_readers()
 
-  @list_readers(Set.of(all_tagged_words(@scenes)))
+  @list_readers(disclosures(@scenes, @openings, Set.of(all_tagged_words(@scenes))))
 }
 
-// Lists whoever has read any of these words, for each secret that their line gives away now.
-fn State.list_readers(edit self, touched: Set<Text>) {
+// Lists each of these readers, for each secret that their line gives away now.
+fn State.list_readers(edit self, found: [Disclosure]) {
   claim identical(self, State { ..old self, knowers: @knowers })
   claim has_only_grown(@knowers, old @knowers)
   claim has_cause_for_each(@knowers, old @knowers, @scenes, @openings, @verdicts)
-  claim every words in touched { lists_readers(@knowers, @scenes, @openings, words) }
+  claim every disclosure in found { is_entered(@knowers, @verdicts, disclosure) }
 
-  found = disclosures(@scenes, @openings, touched)
   for done, disclosure in found {
     invariant has_only_grown(@knowers, old @knowers)
     invariant has_cause_for_each(@knowers, old @knowers, @scenes, @openings, @verdicts)
-    invariant every i in 0..done { is_entered(@knowers, found[i]) }
+    invariant every i in 0..done { is_entered(@knowers, @verdicts, found[i]) }
 
-    Disclosure { reading, secret_ids } = disclosure
-    if is_entered(@knowers, disclosure) { continue }
+    reading = disclosure.reading
+    secret_ids = disclosure.given_away(@verdicts)
+    if secret_ids.all(id => @knowers.has((id, reading.actor_id))) { continue }
     add_to_lists(edit @knowers, secret_ids, reading.actor_id, entry_for(@scenes, reading))
   }
 }
 
 fn entry_for(scenes: Scenes, reading: Reading) -> Knower {
   Reading { scene_id, at, line, .. } = reading
-  label = scenes.get(scene_id)?.script.label() else "a deleted scene"
+  label = label_of(scenes, scene_id)
   evidence = Evidence { scene_id, label, text: line.text, reason: line.reason }
   Knower { since: at, source: :line(evidence) }
+}
+
+fn label_of(scenes: Scenes, id: Str) -> Text {
+  scenes.get(id)?.script.label() else "a deleted scene"
 }
 
 // Lists an actor for each secret in the scene that they've just opened.
@@ -182,11 +194,16 @@ pub proof fn a_new_store_has_complete_lists() { claim State {}.has_complete_list
 fn State.are_readers_of_listed(self, touched: Set<Text>) -> Bool {
   claim result == (every words in touched { lists_readers(@knowers, @scenes, @openings, words) })
 
-  disclosures(@scenes, @openings, touched).all(disclosure => is_entered(@knowers, disclosure))
+  disclosures(@scenes, @openings, touched).all(it => it.is_settled(@knowers, @verdicts))
 }
 
-fn is_entered(knowers: Knowers, disclosure: Disclosure) -> Bool {
-  disclosure.secret_ids.all(secret_id => knowers.has((secret_id, disclosure.reading.actor_id)))
+spec fn is_entered(knowers: Knowers, verdicts: Verdicts, disclosure: Disclosure) -> Bool {
+  Reading { scene_id, actor_id, line, .. } = disclosure.reading
+  every id in disclosure.secret_ids {
+    if not disclosure.is_cut or verdict_on(verdicts, scene_id, line, id) is some(:same_line) {
+      knowers.has((id, actor_id))
+    }
+  }
 }
 
 // Whether the actor is on the list of each secret that this opening gave away.

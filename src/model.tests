@@ -1,7 +1,7 @@
 // Takes random steps on the real server and on a plain model of the brief, and compares each
-// actor's scenes and what they read, who knows since when, and who will learn from which scene. The
-// model uses none of the app's code.
-import calls { Seen }
+// actor's scenes and what they read, what writers are asked, who knows since when, and who will
+// learn from which scene. The model uses none of the app's code.
+import calls { Edit, Seen }
 import time
 import unicode
 import server/scenarios { TestClient, wait }
@@ -12,6 +12,8 @@ import ./show { Show, march, new_show }
 import ./sides { read_scene }
 import ./scenes
 import ./secrets
+import ./questions { Topic }
+import ./state { Answer, Answers, Verdict }
 
 with scenarios
 
@@ -132,6 +134,8 @@ type Model {
   last_number: Int = 9,
   has_read: List<(Int, PlainLine, Int)> = [],  // An actor, a line as it was then, and the day.
   knows: Map<(Int, Int), Int> = Map(),         // By actor and secret, the day that they read it.
+  says: [Verdict; 3],
+  answered: Map<(Int, Int, Int), Verdict> = Map(),  // By a cut line's id and words, and a secret.
 }
 
 fn Model.new_number(edit self) -> Int {
@@ -174,13 +178,48 @@ fn Model.open(edit self, actor: Int, scene: PlainScene) -> List<Text>? {
   page
 }
 
-// A line that's still there speaks for itself. Once it has gone, any line with its words does.
+// The secrets that a line which was read may give away, and whether it has been cut. A line that's
+// still there speaks for itself. Once it has gone, any line with its words may be it.
+fn Model.tags_for(self, seen: PlainLine) -> (List<Int>, Bool) {
+  alike = @scenes.flat_map(scene => scene.lines).filter(line => line.words == seen.words)
+  match alike.first_where(line => line.id == seen.id) {
+    some(itself) => (copy itself.tags, false)
+    none => (alike.flat_map(line => line.tags), true)
+  }
+}
+
+fn Model.has_read_a_tagged_line(self, actor: Int, secret: Int) -> Bool {
+  @has_read.any(((reader, seen, _)) => {
+    (tags, is_cut) = @tags_for(seen)
+    reader == actor and tags.has(secret) and not is_cut
+  })
+}
+
+// The writer's answer varies with the question and the day.
+fn Model.answer(self, words: Int, secret: Int) -> Verdict { @says[(words + secret + @today) % 3] }
+
+// Returns what the writer is asked, with an item for each cut line, secret and actor.
+fn Model.ask(edit self) -> List<Text> {
+  var asked = Set<(Int, Int, Int, Int)>()
+  for (actor, seen, _) in @has_read {
+    for secret in @tags_for(seen).0 {
+      if @knows.has((actor, secret)) or @has_read_a_tagged_line(actor, secret) { continue }
+      if @answered.get((seen.id, seen.words, secret)) is some(:coincidence) { continue }
+      _ = asked.add((seen.id, seen.words, secret, actor))
+    }
+  }
+
+  for (id, words, secret, _) in asked { @answered[(id, words, secret)] = @answer(words, secret) }
+  asked.keys().map(((_, words, secret, actor)) => "{words}, {secret}, {actor_names[actor]}")
+}
+
 fn Model.learn(edit self) {
   for (actor, seen, day) in @has_read {
-    alike = @scenes.flat_map(scene => scene.lines).filter(line => line.words == seen.words)
-    itself = alike.filter(line => line.id == seen.id)
-    for line in if itself.is_empty() { alike } else { itself } {
-      for tag in line.tags { _ = @knows.get_or_insert((actor, tag), day) }
+    (tags, is_cut) = @tags_for(seen)
+    for secret in tags {
+      if not is_cut or @answered.get((seen.id, seen.words, secret)) is some(:same_line) {
+        _ = @knows.get_or_insert((actor, secret), day)
+      }
     }
   }
 }
@@ -230,7 +269,12 @@ fn toggle(edit items: List<Int>, item: Int) {
 
 // ## The model and the server, side by side
 
-type Run { show: Show, model: Model = Model {}, ids: Map<Int, Text> = Map() }  // Ids are by number.
+type Run {
+  show: Show,
+  model: Model,
+  ids: Map<Int, Text> = Map(),  // By number.
+  asked: List<Text> = [],       // What the server has asked in this step, as `Model.ask` has it.
+}
 
 fn Run.actors(self) -> List<TestClient> { [copy @show.bisi, copy @show.uche, copy @show.femi] }
 
@@ -255,10 +299,30 @@ fn Run.as_script(self, scene: PlainScene) -> Script {
 
 fn Run.save(edit self, scene: PlainScene) {
   written = @as_script(scene)
+  answers = @answer(Server.questions.before_saving(@ids.get(scene.number), written))
   match @ids.get(scene.number) {
-    some(id) => @show.rewrite(id, saved => { saved = copy written })
-    none => @ids[scene.number] = @show.write(written)
+    some(id) => {
+      change = Edit.of(@show.script_of(id), written)
+      _ = @show.writer.send(Server.scenes.rewrite(id, change, answers))
+    }
+    none => @ids[scene.number] = @show.writer.send(Server.scenes.add(written, answers))
   }
+}
+
+fn Run.answer(edit self, asking: calls.ExportCall<List<Topic>>) -> Answers {
+  var answers = Answers()
+  for topic in @show.writer.send(asking) {
+    secret = if topic.secret_title == "Chief is alive" { 0 } else { 1 }
+    for question in topic.questions {
+      digits = question.cut.text.bytes.filter(it => it.is_digit())
+      words = digits.utf8_lossy().to_int() else panic("each line has its number")
+      @asked.extend(question.people.map(person => "{words}, {secret}, {person.name}"))
+      actor_ids = question.people.map(person => person.id)
+      answers[question.id] = Answer { verdict: @model.answer(words, secret), actor_ids }
+    }
+  }
+
+  answers
 }
 
 fn Run.open(edit self, actor: Int, scene: PlainScene) {
@@ -297,7 +361,9 @@ fn Run.take_scene_step(edit self, position: Size, step: SceneStep) {
     :change_episode => scene.episode = 3 - scene.episode
     :toggle_draft => scene.is_draft = not scene.is_draft or scene.lines.is_empty()
     :delete => {
-      @show.writer.send(Server.scenes.remove(@ids[scene.number], Seen.of(@as_script(scene))))
+      id = copy @ids[scene.number]
+      answers = @answer(Server.questions.before_deleting(id))
+      @show.writer.send(Server.scenes.remove(id, Seen.of(@as_script(scene)), answers))
       _ = @model.scenes.remove(position)
       return
     }
@@ -332,6 +398,8 @@ fn Run.take_step(edit self, step: Step) {
     }
   }
 
+  expect @asked.sorted() == @model.ask().sorted()
+  @asked.clear()
   @model.learn()
 }
 
@@ -359,9 +427,9 @@ fn Run.compare(self) {
   }
 }
 
-fn check_agreement(steps: [Step]) {
+fn check_agreement(says: [Verdict; 3], steps: [Step]) {
   play(() => {
-    var run = Run { show: new_show() }
+    var run = Run { show: new_show(), model: Model { says } }
     for scene in copy run.model.scenes { run.save(scene) }
     run.compare()
     for step in steps {
@@ -374,9 +442,9 @@ fn check_agreement(steps: [Step]) {
 // Most steps are in a scene, which a plain list of generated steps wouldn't favor.
 data Round { first: (Position, SceneStep), second: (Position, SceneStep), third: Step }
 
-test "the server agrees with a plain model of the brief" (rounds: [Round; 10]) {
+test "the server agrees with a plain model of the brief" (rounds: [Round; 10], says: [Verdict; 3]) {
   set_time_limit(5m)
-  check_agreement(rounds.flat_map(round => [
+  check_agreement(says, rounds.flat_map(round => [
     Step.in_scene(round.first.0, round.first.1),
     :in_scene(round.second.0, round.second.1),
     round.third,
@@ -386,6 +454,7 @@ test "the server agrees with a plain model of the brief" (rounds: [Round; 10]) {
 test "the lists agree with the model when a scene is read, redrafted and only then tagged" (
   untagged: [[Redraft; 3]; 2],
   tagged: [Redraft; 3],
+  says: [Verdict; 3],
 ) {
   set_time_limit(5m)
   days = untagged.flat_map(redrafts => [
@@ -394,11 +463,11 @@ test "the lists agree with the model when a scene is read, redrafted and only th
     :next_day,
   ])
 
-  check_agreement(days + [Step.in_scene(0, :redraft(copy tagged[..]))])
+  check_agreement(says, days + [Step.in_scene(0, :redraft(copy tagged[..]))])
 }
 
 test "the forecast moves on to the next scene as each first chance is taken away" {
-  check_agreement([
+  check_agreement([Verdict.same_line; 3], [
     :in_scene(1, :change_line(0, :delete)),
     :in_scene(0, :change_episode),
     :in_scene(1, :add_line(0, none, 0, none)),

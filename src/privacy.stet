@@ -53,6 +53,7 @@ pub fn rewriting_a_masked_line_is_hidden(
   id: Text,
   at: Size,
   line: Line,
+  answers: Answers,
 ) -> ProofOnly<Bool> fails nothing {
   claim result
 
@@ -62,7 +63,7 @@ pub fn rewriting_a_masked_line_is_hidden(
   spec was_masked = db.is_masked_for(scene.script.lines, at, actor_id)
   scene.script.lines[at] = line
   spec is_masked = db.is_masked_for(scene.script.lines, at, actor_id)
-  db.set_scene(id, scene)
+  db.set_scene(id, scene, answers) catch _ { return proof_only(true) }
   proof_only(if was_masked and is_masked { before.looks_like(db, actor_id, now) })
 }
 

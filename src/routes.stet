@@ -5,6 +5,7 @@ import ./account
 import ./account_mail
 import ./casting
 import ./people
+import ./questions
 import ./reset
 import ./scenes
 import ./schedule
@@ -24,6 +25,7 @@ pub fn add(edit router: backend.Router) {
   account.add_routes(edit router)
   casting.add_routes(edit router)
   people.add_routes(edit router)
+  questions.add_routes(edit router)
   reset.add_routes(edit router)
   scenes.add_routes(edit router)
   schedule.add_routes(edit router)

@@ -24,6 +24,10 @@ pub State is saved_state.Stored {
     kept_answers = tx.keeps_rule("only writers answer for a cut line", only_writers_answer)
     proved require kept_answers
 
+    coincidences_stay = verdicts.all_old_rows(before.verdicts, it => it is not :coincidence)
+    kept_coincidences = tx.keeps_rule("a coincidence is never forgotten", coincidences_stay)
+    proved require kept_coincidences
+
     only_what_is_due = openings.all_changes(before.openings, (key, earlier, opening) => {
       (scene_id, actor_id, _) = key
       earlier is none

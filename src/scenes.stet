@@ -6,7 +6,7 @@ import ../share/parts { Player }
 import ../share/script { Script }
 import ../share/wording
 import ./account
-import ./state { Reading, Scene, State }
+import ./state { Answers, Reading, Scene, State }
 
 pub data WrittenScene { id: Text, script: Script, edited_by: Text, edited_at: Moment }
 
@@ -73,9 +73,9 @@ export query next_number(writer: Staff, db: State) -> SceneNumber {
   SceneNumber { episode: last.episode, number: script.Number.of(last.number + 1) else 1 }
 }
 
-export mutation add(writer: Staff, edit db: State, edit tx: Tx, written: Script) -> Text {
+export mutation add(writer: Staff, edit db: State, edit tx: Tx, written: Script, answers: Answers = Map()) -> Text {
   id = tx.new_id()
-  save(writer, edit db, tx, id, written)
+  save(writer, edit db, tx, id, written, answers)
   id
 }
 
@@ -85,21 +85,23 @@ export mutation rewrite(
   edit tx: Tx,
   id: Text,
   change: Edit<Script>,
+  answers: Answers = Map(),
 ) -> Script {
   saved = db.scene(writer, id).script
   rewritten = change.over(saved)
-  if rewritten != saved { save(writer, edit db, tx, id, rewritten) }
+  if rewritten != saved { save(writer, edit db, tx, id, rewritten, answers) }
   rewritten
 }
 
-export mutation remove(writer: Staff, edit db: State, id: Text, seen: Seen<Script>) {
+export mutation remove(writer: Staff, edit db: State, id: Text, seen: Seen<Script>, answers: Answers = Map()) {
   seen.check_unchanged(db.scene(writer, id).script)
-  db.remove_scene(writer, id)
+  db.remove_scene(writer, id, answers)
 }
 
-fn save(writer: Staff, edit db: State, tx: Tx, id: Str, written: Script) {
+fn save(writer: Staff, edit db: State, tx: Tx, id: Str, written: Script, answers: Answers) {
   check_lines(written)
-  db.put_scene(writer, id, Scene { script: written, edited_by: tx.user_id, edited_at: tx.now })
+  scene = Scene { script: written, edited_by: tx.user_id, edited_at: tx.now }
+  db.put_scene(writer, id, scene, answers)
 }
 
 fn check_lines(written: Script) {

@@ -1,11 +1,13 @@
 // The show that most tests start from. A test begins on Monday 2027-03-01, just after 10:00 in
 // Lagos.
-import calls { Edit }
+import calls { Edit, Seen }
 import time
 import server/scenarios { TestClient }
 import ../share/script { Line, Script, Words }
 import ./account { signed_in }
 import ./people { invited }
+import ./questions { Topic }
+import ./state { Answer, Answers, Verdict }
 import ./secrets { Details }
 import ./casting
 import ./scenes
@@ -74,15 +76,32 @@ pub fn Show.confession(self) -> Script {
   }
 }
 
-pub fn Show.write(self, written: Script) -> Text { @writer.send(Server.scenes.add(written)) }
+// Here and below, `saying` is the writer's answer to every question.
+pub fn Show.write(self, written: Script, saying: Verdict? = none) -> Text {
+  answers = @answers(Server.questions.before_saving(none, written), saying)
+  @writer.send(Server.scenes.add(written, answers))
+}
 
 pub fn Show.script_of(self, id: Str) -> Script { copy @writer.send(Server.scenes.one(id)).script }
 
-pub fn Show.rewrite(self, id: Str, change: fn(edit Script)) {
+pub fn Show.rewrite(self, id: Str, saying: Verdict? = none, change: fn(edit Script)) {
   saved = @script_of(id)
   var rewritten = copy saved
   change(edit rewritten)
-  _ = @writer.send(Server.scenes.rewrite(id, Edit.of(saved, rewritten)))
+  answers = @answers(Server.questions.before_saving(id, rewritten), saying)
+  _ = @writer.send(Server.scenes.rewrite(id, Edit.of(saved, rewritten), answers))
+}
+
+pub fn Show.delete(self, id: Str, saying: Verdict? = none) {
+  answers = @answers(Server.questions.before_deleting(id), saying)
+  @writer.send(Server.scenes.remove(id, Seen.of(@script_of(id)), answers))
+}
+
+pub fn Show.answers(self, asking: calls.ExportCall<List<Topic>>, saying: Verdict?) -> Answers {
+  verdict = saying else return Map()
+  Map.of(@writer.send(asking).flat_map(topic => topic.questions), question => {
+    (copy question.id, Answer { verdict, actor_ids: question.people.map(person => person.id) })
+  })
 }
 
 // The names on a secret's list, in the order that they found out.

@@ -7,8 +7,11 @@ part delivery
 part ledger
 part privacy
 part rules
+part verdicts
 
 import calls
+import codec
+import sha256
 import time
 import unicode
 import server/backend { Staff, User }

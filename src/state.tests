@@ -145,12 +145,34 @@ test "a save lists whoever has read a line that it makes revealing" {
   expect broken_rule(copied, "ngozi", writer, db => db.scenes.remove("parlour")) == rule
 }
 
-test "a start lists the readers of cut lines that an earlier release missed" {
+test "a start lists the readers of a tagged line that an earlier release missed" {
   var db = after_bisi_opens()
-  retype_and_tag(edit db)
+  rewrite(edit db, written => { written.lines[1] = line(2, "ada", "PAPA!", "will") })
   expect broken_rule(db, "", 0, started => started.catch_up()) == ""
   db.catch_up()
   expect db.knowers.has(("will", "bisi"))
+}
+
+test "a start lists no reader of a cut line, and leaves the next save to ask" {
+  var db = after_bisi_opens()
+  retype_and_tag(edit db)
+  db.catch_up()
+  expect not db.knowers.has(("will", "bisi"))
+  expect db.set_scene("parlour", db.scenes.get("parlour"), Map()) fails e and e.code == "unanswered"
+}
+
+test "a coincidence lets a save list nobody, and is never forgotten" {
+  var db = after_bisi_opens()
+  db.verdicts.put(papa, :coincidence)
+  expect broken_rule(db, "ngozi", writer, after => retype_and_tag(edit after)) == ""
+  rule = "a coincidence is never forgotten"
+  expect broken_rule(db, "ngozi", writer, after => after.verdicts.remove(papa)) == rule
+  expect broken_rule(db, "ngozi", writer, after => after.verdicts.put(papa, :same_line)) == rule
+
+  // It doesn't excuse a tag on the very line.
+  expect broken_rule(db, "ngozi", writer, after => {
+    rewrite(edit after, written => written.lines[1].secrets.push("will"))
+  }) == "a save lists whoever has read a line that it makes revealing"
 }
 
 test "nobody ever comes off a secret's list" {

@@ -32,7 +32,7 @@ view NewSceneScreen() at "/write" in Shell {
     edits={edit @draft}
     key={1}
     on.submit={
-      id = await Server.scenes.add(form)
+      id = await Server.scenes.add(form, answers: Map())
       form.reset()
       router.push("/scenes/{id}")
     }
@@ -81,7 +81,7 @@ view EditSceneScreen(id: Text) at "/scenes/{id}/edit" in Shell {
     edits={edit @draft}
     key={id}
     on.submit={
-      await Server.scenes.rewrite(id, form)
+      await Server.scenes.rewrite(id, form, answers: Map())
       router.push("/scenes/{id}")
     }
   >
