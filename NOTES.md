@@ -1,9 +1,7 @@
 # Notes
 
 ## Open questions
-The brief leaves these open. Each has the answer that the app gives today.
-
-- **What if the same words are entered again?** While the line that someone read is still there, its own tags decide, so a tagged "Yes." doesn't list everyone who has read another. Once that line is *cut* (deleted, reworded, or gone with its scene), any line with the same words counts as it, in any scene and from any speaker. So its readers are listed whether the words are tagged before the cut or after. The app can't tell a moved line from a coincidence, so cutting a harmless "Yes." lists its readers too, if another is tagged. The writer is warned first, at the tag or at the cut, but can't say that it's a coincidence.
+None.
 
 ## Who may do what
 - **A visitor** can only sign in. Nobody joins without an invitation.
@@ -12,13 +10,13 @@ The brief leaves these open. Each has the answer that the app gives today.
 - **The showrunner** is a writer who also invites writers and gives out roles.
 
 ## Rules that always hold
-1. Only writers change scenes, secrets and the casting, or list someone by hand.
+1. Only writers change scenes, secrets and the casting, answer for a cut line, or list someone by hand.
 2. An actor can only open a scene that they're cast in, that isn't a draft, and whose date is near.
 3. An actor always gets their own lines, and the line just before each.
-4. Every other secret line is masked, even if they already know its secret. A mask gives away nothing about the line: not its words, its length, its speaker or its secret. Nothing that an actor is sent depends on a list.
-5. Whoever has opened a line that gives away a secret is on that secret's list, even if it was cut and its words were entered again.
+4. Every other secret line is masked, even if they already know its secret. A mask gives away nothing about the line: not its words, its length, its speaker or its secret. Nothing that an actor is sent depends on a list, or on a writer's answer.
+5. Whoever has opened a tagged line, with the words that it has now, is on that secret's list, whatever a writer has answered.
 6. Nobody ever comes off a list, whatever is rewritten, recast or deleted.
-7. No actor is put on a list unless they've opened a line that gives that secret away, or a cut line whose words do, or were a writer, or a writer lists them by hand.
+7. Nobody goes on a list unless they opened the line that has its tag, or were a writer, or a writer said so, by "Same line" or by hand.
 8. The record of what an actor opened is made only by that actor, and is never changed.
 9. A scene never names a character or a secret that doesn't exist, and a secret that anyone knows is never deleted.
 
@@ -27,6 +25,9 @@ The brief leaves these open. Each has the answer that the app gives today.
 - A stage direction is a line, though nobody's own. It can be tagged, and if it comes just before an actor's line, it's their cue and the speech before it isn't.
 - Only an actor's account can be given a part.
 - Tagging a line lists those who have read it with the words that it has now, from the day that they did. A line that's reworded and then tagged lists nobody by itself, even if one letter changed. The editor says so, and quotes the old words.
+- While a line that someone read is still there, only its own tags count. It's *cut* once it's deleted, reworded or gone with its scene. If a save or a deletion would list someone only because a cut line has the same words as a tagged one, whether the tag or the cut came first, the writer is asked. They're shown both lines, their scenes, the secret and the people, and answer for each cut line and secret, or for several at a press. Until they have, nothing is saved or deleted, and their typing is kept.
+- "Same line" lists those people, from the day that they read it. If anyone else reads that line, before the answer arrives or after the line is put back, the writer is asked again.
+- "Coincidence" lists nobody, and is never asked again for that cut line and secret, whoever reads it later and wherever else its words are tagged. To mend a wrong one, list its readers by hand.
 - On a secret's page, a writer can list any actor by hand, even one who is disabled or only invited. They give the day that the actor found out, which is today or earlier, and a note of 1 to 200 characters on how, and then confirm. Someone who is already listed can't be added again.
 - An entry that's made by hand shows its day, its note and who added it, and comes before that day's readings. A later reading doesn't change it, and it keeps its name if the actor's invitation is withdrawn.
 - An untagged copy of a tagged line isn't masked, stops no save and lists nobody. The editor names the secret beside it, and the secret's page lists the copies in the scenes that haven't closed, drafts included.

@@ -51,12 +51,20 @@ td dialog { text-align: start; white-space: normal }
 .paste textarea { min-height: 14rem; max-height: 50dvh; font-family: var(--font-script) }
 .silent-cast { display: grid; gap: .4rem }
 .save-bar { position: sticky; bottom: 0; padding-block: .75rem; border-top: 1px solid var(--border); background: var(--background) }
-.save-bar .alert { flex-basis: 100%; max-width: none; margin: 0 }
 @media (max-width: 40rem) {
   .line-fields { grid-template-columns: minmax(0, 1fr) auto }
   .line-fields .words { grid-area: 2 / 1 / auto / -1 }
   .save-bar { position: static }
 }
+
+/* The questions about cut lines */
+.questions { width: 40rem }
+.questions :is(h2, h3, p) { margin: 0; outline: 0 }
+.topic, .topic .stack { --gap: .6rem }
+.topic h3 { color: var(--secret); overflow-wrap: anywhere }
+.tagged-quotes { max-height: 12rem; overflow-y: auto }
+.question { padding-top: .6rem; border-top: 1px solid var(--border) }
+.choice [aria-pressed="true"] { border-color: transparent; color: #fff; background: var(--adire) }
 
 /* Secrets */
 .secret-cards { display: grid; grid-template-columns: repeat(auto-fill, minmax(min(100%, 21rem), 1fr)); gap: 1rem }

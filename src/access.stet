@@ -107,26 +107,6 @@ pub fn State.openings_of(self, _writer: Staff, scene_id: Str) -> List<(Text, Ope
   @openings.all().under(scene_id).map(row => (row.key().1, row.value()))
 }
 
-pub fn State.cut_readings_of(self, _writer: Staff, touched: Set<Text>) -> List<Reading> {
-  readings_of(@openings, touched).filter(it => own_tags(@scenes, it.scene_id, it.line) is none)
-}
-
-// The readings that cutting this scene's lines would put on a list, each with that secret's id.
-// They're all of this scene, since every other reading has been listed already.
-pub fn State.listed_by_cutting(self, _writer: Staff, scene_id: Str) -> List<(Reading, Text)> {
-  disclosures(without(copy @scenes, scene_id), @openings, Set.of(@words_in(scene_id)))
-    .flat_map(found => {
-      found.secret_ids
-        .filter(id => not @knowers.has((id, found.reading.actor_id)))
-        .map(id => (found.reading, copy id))
-    })
-}
-
-fn without(take scenes: Scenes, scene_id: Str) -> Scenes {
-  scenes.remove(scene_id)
-  scenes
-}
-
 // `labels` has those of the doubts' scenes, by id, and `tagging` the scenes that tag their words.
 pub data Preview { doubts: List<Doubt>, labels: Map<Text, Text>, tagging: List<Script> }
 
@@ -134,6 +114,7 @@ pub data Preview { doubts: List<Doubt>, labels: Map<Text, Text>, tagging: List<S
 pub fn State.preview(self, _writer: Staff, id: Str, written: Script?) -> Preview {
   if written is some(new) { @check_fits(id, new) }
   var after = copy self
+
   // allow(lost-edit): this is a dry run.
   found = after.replace_scene(id, written.map(new => Scene {
     script: new,

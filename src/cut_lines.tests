@@ -6,6 +6,7 @@ import ./secrets
 import ./show { Show, line, new_show }
 import ./sides { read_scene }
 import ./state { Verdict }
+import ./questions
 
 with scenarios
 
@@ -150,13 +151,13 @@ test "the longest scene, in the widest letters, can be opened and entered again"
 
     id = show.write(Script { ..show.parlour(), lines })
     _ = read_scene(show.bisi, id)
-    show.rewrite(id, saying: :same_line, written => {
-      written.lines = lines.map(it => line(it.id + 1_000, show.mama, it.text, show.alive))
-    })
+    retyped = lines.map(it => line(it.id + 1_000, show.mama, it.text, show.alive))
+    asking = Server.questions.before_saving(id, Script { ..show.parlour(), lines: retyped })
+    asked = show.writer.send(asking).flat_map(topic => topic.questions)
+    expect asked.count(it => it.people.map(person => person.name) == ["Bisi"]) == lines.size
 
+    show.rewrite(id, saying: :same_line, written => { written.lines = copy retyped })
     expect show.who_knows(show.alive) == ["Bisi"]
-    warnings = show.writer.send(Server.scenes.cut_readers(lines.map(it => Text(it.text))))
-    expect warnings.count(it => it.people.map(person => person.name) == ["Bisi"]) == lines.size
   })
 }
 

@@ -4,9 +4,8 @@ import server/backend { Staff, Tx }
 import ../share/masking { SideLine }
 import ../share/parts { Player }
 import ../share/script { Script }
-import ../share/wording
 import ./account
-import ./state { Answers, Reading, Scene, State }
+import ./state { Answers, Scene, State }
 
 pub data WrittenScene { id: Text, script: Script, edited_by: Text, edited_at: Moment }
 
@@ -24,45 +23,6 @@ export query openings(writer: Staff, db: State, id: Text) -> List<PastOpening> {
     at: opening.at,
     sides: opening.sides,
   })
-}
-
-// `people` has those who read the words in a line that's since been cut, from any scene.
-pub data CutReaders { words: Text, people: List<Player> }
-
-// Whom a tag on each of these words would list, apart from the readers of the line itself. The
-// words are in the form that `wording.of` gives.
-export query cut_readers(writer: Staff, db: State, tagged: List<Text>) -> List<CutReaders> {
-  var readers = Map<Text, List<Text>>()
-  for reading in db.cut_readings_of(writer, Set.of(tagged)) {
-    readers.get_or_insert(wording.of(reading.line.text), []).push(reading.actor_id)
-  }
-
-  readers.map((words, ids) => CutReaders {
-    words,
-    people: script.distinct(ids).map(id => Player { id, name: account.name_of(db, id) }),
-  })
-}
-
-// A line that was read without a secret's tag, though its words have that tag in another scene.
-// `people` has those whom cutting it would put on the secret's list.
-pub data CutRisk { line_id: Int, text: Text, secret_title: Text, people: List<Player> }
-
-export query cut_risks(writer: Staff, db: State, id: Text) -> List<CutRisk> {
-  var found = Map<(Int, Text), CutRisk>()
-  for (reading, secret_id) in db.listed_by_cutting(writer, id) {
-    Reading { actor_id, line, .. } = reading
-    edit risk = found.get_or_insert((line.id, secret_id), CutRisk {
-      line_id: line.id,
-      text: line.text,
-      secret_title: db.secret(writer, secret_id).title,
-      people: [],
-    })
-
-    person = Player { id: actor_id, name: account.name_of(db, actor_id) }
-    if not risk.people.has(person) { risk.people.push(person) }
-  }
-
-  found.values()
 }
 
 pub data SceneNumber { episode: script.Number, number: script.Number }

@@ -1,40 +1,99 @@
-// A list can't be undone, so a writer is told before they put anyone on one.
-import calls { Seen }
+// A list can't be undone, so a writer is told or asked before they put anyone on one.
 import test_tabs { BrowserTab, css, role }
-import server/scenarios
+import server/scenarios { wait }
 import ../share/script { Line, Script }
 import ./main { play }
-import ./scenes
+import ./questions { listed, read_harmless_yes }
 import ./show { Show, line, new_show }
 import ./sides { read_scene }
 
 with scenarios
 
-test "a writer who cuts a line that's tagged in another scene is told whom that lists"
+test "a writer who rewords a harmless line is shown both lines, and has to answer" with test_tabs {
+  play(() => {
+    show = new_show()
+    (tea, _) = read_harmless_yes(show)
+    tab = show.writer.open_tab("/scenes/{tea}/edit")
+    tab.type("Line 2", "Yes, please.")
+    tab.click("Save scene")
+    expect tab.texts(css(".topic :is(h3, p, small)")) == [
+      "Tagged as “Chief is alive”",
+      "Tunde: Yes!",
+      "In Ep 12 · Sc 2",
+      "Tunde: Yes.",
+      "Cut from Ep 12 · Sc 1",
+      "Read by Femi",
+    ]
+
+    tab.click("Same line")
+    tab.click("Cancel")
+    expect show.script_of(tea) == show.tea() and tab.value("Line 2") == "Yes, please."
+    tab.click("Save scene")
+    expect chosen(tab).is_empty() and tab.is_disabled("Answer and save")
+    tab.click("Coincidence")
+    tab.set_network(each(:ok, :lost_reply(1)))
+    tab.click("Answer and save")
+    wait(10s)
+    expect tab.texts(css(".speech p")) == ["Tea?", "Yes, please."] and listed(show).is_empty()
+    expect show.who_will_learn(show.alive) == ["Femi, Ep 12 · Sc 2"]
+  })
+}
+
+fn chosen(tab: BrowserTab) -> List<Text> { tab.texts(css(".question [aria-pressed=true]")) }
+
+test "deleting a scene asks too, and the same line lists its reader" with test_tabs {
+  play(() => {
+    show = new_show()
+    (tea, _) = read_harmless_yes(show)
+    wait(24h)
+    tab = show.writer.open_tab("/scenes/{tea}")
+    tab.click("Delete scene")
+    tab.click("Delete")
+    expect tab.is_visible("Cut from Ep 12 · Sc 1") and show.script_of(tea) == show.tea()
+    tab.click("Same line")
+    tab.click("Answer and delete")
+    expect tab.address() == "/" and listed(show) == ["Femi, 2027-03-01"]
+    expect show.who_will_learn(show.alive).is_empty()
+  })
+}
+
+test "a writer is asked about whoever opens the scene as they type, or as they answer"
     with test_tabs {
   play(() => {
     show = new_show()
-    id = show.write(Script {
-      ..show.parlour(),
-      lines: [line(1, show.mama, "Tea?"), line(2, show.tunde, "Yes.")],
-    })
-
-    _ = read_scene(show.femi, id)
-    _ = show.write(Script {
-      ..show.parlour(number: 2, day: 20),
-      lines: [line(1, show.mama, "Yes!", show.alive)],
-    })
-
-    warning = "“Yes.” is tagged in another scene, so cutting it here puts Femi on the list of “Chief is alive” for good."
-    tab = show.writer.open_tab("/scenes/{id}/edit")
-    tab.type("Line 2", "Yes…")
-    expect tab.count(css(".alert.warning")) == 0
+    (tea, _) = (show.write(show.tea()), show.write(show.confession()))
+    tab = show.writer.open_tab("/scenes/{tea}/edit")
     tab.type("Line 2", "Yes, please.")
-    expect tab.texts(css(".alert.warning")) == [warning]
+    _ = read_scene(show.femi, tea)
+    tab.click("Save scene")
+    expect tab.is_visible("Read by Femi") and tab.value("Line 2") == "Yes, please."
+    expect show.script_of(tea) == show.tea() and listed(show).is_empty()
 
-    tab.visit("/scenes/{id}")
+    tab.click("Same line")
+    _ = read_scene(show.uche, tea)
+    tab.click("Answer and save")
+    expect tab.is_visible("Read by Femi and Uche") and chosen(tab).is_empty()
+    expect show.script_of(tea) == show.tea() and listed(show).is_empty()
+  })
+}
+
+test "one press answers all the questions, or all about the same words" with test_tabs {
+  play(() => {
+    show = new_show()
+    (tea, confession) = read_harmless_yes(show)
+    show.rewrite(confession, written => written.lines.push(line(3, none, "Tea!", show.will)))
+    show.rewrite(tea, written => written.lines.push(line(3, show.tunde, "Yes…")))
+    _ = read_scene(show.femi, tea)
+    tab = show.writer.open_tab("/scenes/{tea}")
     tab.click("Delete scene")
-    expect tab.has_text(css("dialog"), warning)
+    tab.click("Delete")
+    tab.click("Same line for these 2")
+    expect tab.is_visible("1 question left") and tab.is_disabled("Answer and delete")
+    tab.click("Same line for all 3")
+    tab.click("Coincidence for these 2")
+    expect chosen(tab) == ["Same line", "Coincidence", "Coincidence"]
+    tab.click("Answer and delete")
+    expect show.who_knows(show.will) == ["Femi"] and show.who_knows(show.alive).is_empty()
   })
 }
 
@@ -61,7 +120,7 @@ fn write_drawn(show: Show, number: script.Number, drawn: [Drawn], part: Text) ->
 
 // Femi has read this scene, and Bisi another, which may since have been deleted. With no revisions,
 // this one is deleted.
-test "a writer is warned of just those whom their change then lists" (
+test "a writer is warned of or asked about just those whom their change then lists" (
   here: [Drawn; 3],
   elsewhere: [Drawn; 2],
   is_other_deleted: Bool,
@@ -73,9 +132,7 @@ test "a writer is warned of just those whom their change then lists" (
     (id, other_id) =
       (write_drawn(show, 1, here, show.tunde), write_drawn(show, 2, elsewhere, show.ada))
     _ = (read_scene(show.femi, id), read_scene(show.bisi, other_id))
-    if is_other_deleted {
-      show.writer.send(Server.scenes.remove(other_id, Seen.of(show.script_of(other_id))))
-    }
+    if is_other_deleted { show.delete(other_id, saying: :same_line) }
 
     knew = show.who_knows(show.alive)
     tab = show.writer.open_tab("/scenes/{id}")
@@ -84,8 +141,16 @@ test "a writer is warned of just those whom their change then lists" (
       for at, revision in reverse each_line { revise(tab, at + 1, revision) }
     }
 
-    warnings = tab.texts(css(".alert.warning, dialog")).join(" ")
+    var warnings = tab.texts(css(".alert.warning, dialog")).join(" ")
     tab.click(if revisions is none { "Delete" } else { "Save scene" })
+    if tab.count(css(".question")) > 0 {
+      warnings += tab.texts(css(".question")).join(" ")
+      count = tab.count(css(".question"))
+      scope = if tab.count(css(".topic")) > 1 { "all" } else { "these" }
+      tab.click(if count > 1 { "Same line for {scope} {count}" } else { "Same line" })
+      tab.click(css(".questions .primary"))
+    }
+
     for name in ["Bisi", "Femi"] {
       expect warnings.contains(name)
         == (show.who_knows(show.alive).has(name) and not knew.has(name))

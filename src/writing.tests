@@ -175,29 +175,31 @@ test "a writer who tags a line that was reworded earlier is shown the words to p
   })
 }
 
-test "a writer who enters a cut line again is told who read it" with test_tabs {
+test "a writer who enters a cut line again is asked about those who read it" with test_tabs {
   play(() => {
     show = new_show()
     id = show.write(show.parlour())
     _ = read_scene(show.femi, id)
-    warning = "Already read by Femi. Saving puts them on the list for good."
     tab = show.writer.open_tab("/scenes/{id}/edit")
     write_line(tab, 6, show.mama, "Then who did we bury?")
     tag(tab, 6, "Chief is alive")
-    expect tab.count(css(".lines .alert")) == 0  // The line that he read is still there.
     tab.click("Delete line 5")
-    expect tab.texts(css(".lines .alert")) == [warning]
     tab.click("Save scene")
+    expect tab.is_visible("Read by Femi")
+    tab.click("Same line")
+    tab.click("Answer and save")
     expect show.who_knows(show.alive) == ["Femi"]
 
     tab.visit("/write")
+    start_scene(tab, "2027-03-20")
     write_line(tab, 1, show.mama, "Then… who did we bury?")
-    tag(tab, 1, "Chief is alive")
-    expect tab.count(css(".lines .alert")) == 0  // He's on that list already.
+    tag(tab, 1, "Chief is alive")  // He's on that list already.
     tag(tab, 1, "The will is forged")
-    expect tab.texts(css(".lines .alert")) == [warning]
-    tab.type("Line 1", "Who signed it?")
-    expect tab.count(css(".lines .alert")) == 0
+    tab.click("Save scene")
+    expect tab.texts(css(".topic h3")) == ["Tagged as “The will is forged”"]
+    tab.click("Same line")
+    tab.click("Answer and save")
+    expect tab.texts(css("h1")) == ["Ep 12 · Sc 2"] and show.who_knows(show.will) == ["Femi"]
   })
 }
 

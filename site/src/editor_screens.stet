@@ -7,11 +7,11 @@ import widgets/dialog
 import ../../share/script { Script }
 import ../../src/account
 import ../../src/casting
+import ../../src/questions
 import ../../src/scenes
 import ../../src/secrets
-import ./earlier_readers { CutWarnings }
 import ./layout { Shell }
-import ./line_editor
+import ./questions_dialog { Asking, QuestionsDialog, is_unanswered }
 import ./scene_fields { Adding, AddingDialog, SceneFields }
 
 view NewSceneScreen() at "/write" in Shell {
@@ -20,6 +20,7 @@ view NewSceneScreen() at "/write" in Shell {
   live tracked = await Server.secrets.list()
   live next = await Server.scenes.next_number()
   var adding: Adding? = none
+  var asking = Asking {}
   var draft = Draft<Script>.blank().preset((edit new) => {
     new.episode.set(@next.episode)
     new.number.set(@next.number)
@@ -32,7 +33,13 @@ view NewSceneScreen() at "/write" in Shell {
     edits={edit @draft}
     key={1}
     on.submit={
-      id = await Server.scenes.add(form, answers: Map())
+      id = await Server.scenes.add(form, answers: @asking.answers) catch refusal {
+        if not is_unanswered(refusal) { fail refusal }
+        written = @draft.value() else fail refusal
+        @asking.topics = await Server.questions.before_saving(none, written)
+        return
+      }
+
       form.reset()
       router.push("/scenes/{id}")
     }
@@ -60,6 +67,7 @@ view NewSceneScreen() at "/write" in Shell {
         "Discard"
       </button>
     </footer>
+    <QuestionsDialog asking={edit @asking} accept="Answer and save" on.click={form.submit()}/>
   </form>
   <AddingDialog adding={edit @adding}/>
 }
@@ -70,8 +78,8 @@ view EditSceneScreen(id: Text) at "/scenes/{id}/edit" in Shell {
   live tracked = await Server.secrets.list()
   live scene = await Server.scenes.one(id)
   live openings = await Server.scenes.openings(id)
-  live risks = await Server.scenes.cut_risks(id)
   var adding: Adding? = none
+  var asking = Asking {}
   var draft = Draft.of(@scene.script)
 
   <title>"Edit {@scene.script.label()}"</title>
@@ -81,7 +89,13 @@ view EditSceneScreen(id: Text) at "/scenes/{id}/edit" in Shell {
     edits={edit @draft}
     key={id}
     on.submit={
-      await Server.scenes.rewrite(id, form, answers: Map())
+      await Server.scenes.rewrite(id, form, answers: @asking.answers) catch refusal {
+        if not is_unanswered(refusal) { fail refusal }
+        written = @draft.value() else fail refusal
+        @asking.topics = await Server.questions.before_saving(id, written)
+        return
+      }
+
       router.push("/scenes/{id}")
     }
   >
@@ -95,7 +109,6 @@ view EditSceneScreen(id: Text) at "/scenes/{id}/edit" in Shell {
       on.add={@adding = value}
     />
     <footer class="save-bar">
-      <CutWarnings risks={@risks} lines={@draft.lines.map(line_editor.as_typed)}/>
       <button class="primary">"Save scene"</button>
       <button
         type="button"
@@ -109,6 +122,7 @@ view EditSceneScreen(id: Text) at "/scenes/{id}/edit" in Shell {
         "Discard changes"
       </button>
     </footer>
+    <QuestionsDialog asking={edit @asking} accept="Answer and save" on.click={form.submit()}/>
   </form>
   <AddingDialog adding={edit @adding}/>
 }

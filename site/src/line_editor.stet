@@ -9,7 +9,7 @@ import ../../share/script { Line, Script }
 import ../../share/wording
 import ../../src/scenes { PastOpening }
 import ../../src/secrets { Tracked }
-import ./earlier_readers { EarlierReaders, ReadSoFar }
+import ./earlier_readers { EarlierReaders, Reading }
 import ./paste_dialog { PasteDialog }
 
 // A line that has no words yet still has a speaker, and so decides whose cue the one before it is.
@@ -47,10 +47,7 @@ pub view LineEditor(
   var is_pasting = false
   live ids = @draft.lines.map(line => line.id.value() else 0)
   live lines = @draft.lines.map(as_typed)
-  live cut_readers = Server.scenes.cut_readers(script.tagged_words(@lines))
   live readings = earlier_readers.readings_in(openings)
-  live typed = Map.of(@lines, line => (line.id, wording.of(line.text)))
-  live so_far = ReadSoFar { readings: @readings, cut_readers: @cut_readers else [], typed: @typed }
 
   // Dialogue mostly goes back and forth, so a new line starts as the last speaker's but one.
   fn add_line(at: Size) {
@@ -88,7 +85,7 @@ pub view LineEditor(
           number={at + 1}
           parts={parts}
           tracked={tracked}
-          so_far={@so_far}
+          readings={@readings}
           on.next={add_line(at + 1)}
           on.remove={@draft.lines.retain(line => line.id.value() != id)}
         />
@@ -113,7 +110,7 @@ view LineFields(
   number: Int,
   parts: [Part],
   tracked: [Tracked],
-  so_far: ReadSoFar,
+  readings: [Reading],
   on.next,
   on.remove,
 ) {
@@ -195,7 +192,7 @@ view LineFields(
       </button>
     </div>
     if not @typed.secrets.is_empty() {
-      <EarlierReaders line={@typed} tracked={tracked} so_far={so_far}/>
+      <EarlierReaders line={@typed} tracked={tracked} readings={readings}/>
     }
   </div>
 }

@@ -9,15 +9,16 @@ import ../../share/masking
 import ../../share/script { Script }
 import ../../src/account
 import ../../src/casting
+import ../../src/questions
 import ../../src/scenes { PastOpening }
 import ../../src/schedule { CastMember, Tag }
 import ../../src/secrets
 import ./dates
-import ./earlier_readers
 import ./layout { BackLink, Shell }
 import ./lessons { Lessons }
 import ./marks { ReaderName, SecretTag, StageBadge }
 import ./paper { Paper, PaperLine, Sides }
+import ./questions_dialog { Asking, QuestionsDialog, is_unanswered }
 
 view SceneScreen(id: Text, edit read_as: Text = "") at "/scenes/{id}" in Shell {
   live me = await Server.account.me()
@@ -30,22 +31,29 @@ view SceneScreen(id: Text, edit read_as: Text = "") at "/scenes/{id}" in Shell {
   live names =
     Map.of(@slot.cast.flat_map(it => it.reader.parts), part => (copy part.id, Text(part.name)))
   live previewed = @slot.cast.map(it => it.reader).first_where(reader => reader.id == @read_as)
+  var asking = Asking {}
 
   action remove() {
     skip if running
 
-    risks = await Server.scenes.cut_risks(id)
-    stays = "Anyone who has learned a secret from it stays on that secret's list."
-    detail = ([Text(stays)] + risks.map(earlier_readers.cut_warning)).join(" ")
     if await dialog.confirm(
       "Delete {@written.label()}?",
-      detail: detail,
+      detail: "Anyone who has learned a secret from it stays on that secret's list.",
       accept: "Delete",
       is_destructive: true,
     ) {
-      await Server.scenes.remove(id, @decision.seen)
-      router.replace("/")
+      await delete_or_ask()
     }
+  }
+
+  fn delete_or_ask() {
+    await Server.scenes.remove(id, @decision.seen, @asking.answers) catch refusal {
+      if not is_unanswered(refusal) { fail refusal }
+      @asking.topics = await Server.questions.before_deleting(id)
+      return
+    }
+
+    router.replace("/")
   }
 
   <title>{@written.label()}</title>
@@ -96,6 +104,7 @@ view SceneScreen(id: Text, edit read_as: Text = "") at "/scenes/{id}" in Shell {
       <FormerReaders openings={@openings} cast={@slot.cast}/>
     </aside>
   </div>
+  <QuestionsDialog asking={edit @asking} accept="Answer and delete" on.click={await delete_or_ask()}/>
 }
 
 fn reading_note(member: CastMember, openings: [PastOpening]) -> Text {
