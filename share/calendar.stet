@@ -13,6 +13,8 @@ pub const lagos_offset = 1h
 
 pub fn today(now: Moment) -> time.Date { time.date(now + lagos_offset) }
 
+pub fn start_of(day: time.Date) -> Moment { day.start_of_day() - lagos_offset }
+
 pub fn stage(is_draft: Bool, shoots_on: time.Date, day: time.Date) -> Stage {
   claim (result is :open) == (not is_draft and -1 <= shoots_on.day_number() - day.day_number() <= 3)
   claim (result is :locked) == (not is_draft and shoots_on.day_number() - day.day_number() > 3)

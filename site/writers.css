@@ -83,7 +83,7 @@ td dialog { text-align: start; white-space: normal }
 .trail ol { display: grid; gap: 1.25rem; margin: 0; padding: 0; list-style: none }
 .trail ol:empty { display: none }
 .trail small, .how { color: var(--muted-foreground) }
-.how { margin: 0 0 .35rem 2.5rem; font-size: .9rem }
+.how { margin: 0 0 .35rem 2.5rem; font-size: .9rem; overflow-wrap: anywhere }
 .trail blockquote { margin: 0 0 0 2.5rem; padding: 0 0 0 .75rem; border-inline-start: 3px solid var(--secret); color: inherit }
 .trail blockquote, .quoted { font-family: var(--font-script); overflow-wrap: anywhere }
 .quoted b { text-transform: uppercase }

@@ -19,6 +19,11 @@ pub fn State.knowers_of(self, _writer: Staff, secret_id: Str) -> List<(Text, Kno
   @knowers.all().under(secret_id).to_list().map(((key, knower)) => (copy key.1, copy knower))
 }
 
+// A list still needs the name of someone whose account has gone.
+pub fn State.forget_name(edit self, _writer: Staff, person_id: Str) {
+  if not @is_on_any_list(person_id) { @names.remove(person_id) }
+}
+
 pub fn State.put_secret(edit self, _writer: Staff, id: Str, take secret: Secret) {
   @secrets.put(id, secret)
 }

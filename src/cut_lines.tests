@@ -1,7 +1,6 @@
 // Who is listed when a line that they've read is cut, and its words are entered again.
 import server/scenarios { kill, start, wait }
 import ./main { play }
-import ./scenes
 import ./secrets
 import ./show { Show, line, new_show }
 import ./sides { read_scene }

@@ -8,7 +8,7 @@ import ./main { play }
 import ./questions { read_harmless_yes }
 import ./scenes
 import ./secrets { Details }
-import ./show { line, new_show }
+import ./show { line, march, new_show }
 import ./sides { read_scene }
 import ./casting
 
@@ -117,5 +117,20 @@ test "an actor can't tell what a writer answered about them" {
       () => show.writer.post_call(Server.scenes.remove(tea, seen, same)),
       () => show.writer.post_call(Server.scenes.remove(tea, seen, unrelated)),
     )
+  })
+}
+
+test "an actor can't tell that they've been listed by hand" {
+  set_time_limit(5m)
+  two_worlds.run(play, worlds => {
+    show = new_show()
+    id = show.write(show.parlour())
+    listing = Server.secrets.list_by_hand(show.alive, show.femi_id, march(1), "Overheard it")
+    _ = worlds.secretly(
+      owner: show.writer,
+      outsiders: [show.femi, show.bisi],
+      () => show.writer.post_call(listing),
+    )
+    _ = read_scene(show.femi, id)
   })
 }

@@ -149,6 +149,41 @@ pub fn State.list_former_writer(edit self, _showrunner: Staff, tx: saved_state.T
   add_to_lists(edit @knowers, @secrets.all().keys(), person_id, knower)
 }
 
+pub fn State.list_by_hand(
+  edit self,
+  writer: Staff,
+  tx: saved_state.Tx,
+  secret_id: Str,
+  actor_id: Str,
+  day: time.Date,
+  note: HowNote,
+) {
+  claim succeeds
+    == (@secrets.row(secret_id) is not none
+      and tx.members.get(actor_id)?.role == Role.actor.rank()
+      and day <= calendar.today(tx.now)
+      and not (old self).is_on_list(secret_id, actor_id))
+  claim if succeeds { @is_on_list(secret_id, actor_id) }
+  claim @knowers.differs_only_at(old @knowers, (secret_id, actor_id))
+  claim identical(self, State { ..old self, knowers: @knowers })
+
+  _ = @secret(writer, secret_id)
+  if tx.members.get(actor_id)?.role != Role.actor.rank() {
+    fail calls.invalid("That person isn't one of the show's actors any more.", field: "actor_id")
+  }
+
+  if @knowers.has((secret_id, actor_id)) {
+    fail calls.invalid("They're already on this list.", field: "actor_id")
+  }
+
+  if day > calendar.today(tx.now) {
+    fail calls.invalid("Choose today or an earlier day.", field: "day")
+  }
+
+  source = Source.by_hand(Report { writer_id: tx.user_id, note })
+  @knowers.insert((secret_id, actor_id), Knower { since: calendar.start_of(day), source })
+}
+
 // Someone who is already on a list keeps the entry that they have.
 fn add_to_lists(edit knowers: Knowers, secret_ids: [Text], person_id: Str, knower: Knower) {
   claim has_only_grown(knowers, old knowers)
@@ -181,6 +216,12 @@ spec fn State.has_complete_lists(self) -> Bool {
 
 pub spec fn State.is_on_list(self, secret_id: Str, person_id: Str) -> Bool {
   @knowers.row((secret_id, person_id)) is not none
+}
+
+fn State.is_on_any_list(self, person_id: Str) -> Bool {
+  claim result == (any id: Text { @secrets.row(id) is not none and @is_on_list(id, person_id) })
+
+  @secrets.all().keys().any(id => @knowers.has((id, person_id)))
 }
 
 pub spec fn State.is_on_every_list(self, person_id: Str) -> Bool {

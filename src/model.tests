@@ -84,6 +84,7 @@ type Step =
   | in_scene(Position, SceneStep)
   | add_scene(Day, OneOfThree, OneOfTwo)
   | recast(OneOfThree, OneOfThree?)
+  | list_by_hand(OneOfThree, OneOfTwo, Day)
   | next_day
 
 const actor_names: List<Text> = ["Bisi", "Uche", "Femi"]
@@ -278,9 +279,14 @@ type Run {
 
 fn Run.actors(self) -> List<TestClient> { [copy @show.bisi, copy @show.uche, copy @show.femi] }
 
+fn Run.actor_ids(self) -> List<Text> {
+  [copy @show.bisi_id, copy @show.uche_id, copy @show.femi_id]
+}
+
+fn Run.secret_ids(self) -> List<Text> { [copy @show.alive, copy @show.will] }
+
 fn Run.as_script(self, scene: PlainScene) -> Script {
   characters = [copy @show.ada, copy @show.mama, copy @show.tunde]
-  secret_ids = [copy @show.alive, copy @show.will]
   Script {
     episode: scene.episode,
     number: scene.number,
@@ -292,7 +298,7 @@ fn Run.as_script(self, scene: PlainScene) -> Script {
       id: line.id,
       speaker: line.speaker.map(at => copy characters[at]),
       text: script.Words.of(line.text()) else panic("that's short enough"),
-      secrets: line.tags.map(at => copy secret_ids[at]),
+      secrets: line.tags.map(at => copy @secret_ids()[at]),
     }),
   }
 }
@@ -389,8 +395,17 @@ fn Run.take_step(edit self, step: Step) {
     }
     :recast(character, actor) => {
       @model.players[character] = actor.map(it => Int(it))
-      ids = [copy @show.bisi_id, copy @show.uche_id, copy @show.femi_id]
-      give_part(@show.writer, character_names[character], actor.map(at => copy ids[at]))
+      give_part(@show.writer, character_names[character], actor.map(at => copy @actor_ids()[at]))
+    }
+    :list_by_hand(actor, secret, day) => {
+      (secret_id, actor_id) = (copy @secret_ids()[secret], copy @actor_ids()[actor])
+      listing = Server.secrets.list_by_hand(secret_id, actor_id, march(day), "Overheard it")
+      if day > @model.today or @model.knows.has((actor, secret)) {
+        expect @show.writer.send(listing) fails e and e.kind is :invalid
+      } else {
+        @show.writer.send(listing)
+        @model.knows[(actor, secret)] = day
+      }
     }
     :next_day => {
       @model.today += 1
@@ -409,7 +424,7 @@ fn Run.compare(self) {
       @model.knows.get((actor, secret)).map(day => "{actor_names[actor]}, {march(day)}")
     })
 
-    expect tracked.known_by.map(it => "{it.person.name}, {time.date(it.since)}").sorted()
+    expect tracked.known_by.map(it => "{it.person.name}, {time.date(it.since + 1h)}").sorted()
       == knowers.sorted()
 
     chances = tracked.will_learn.map(it => {

@@ -94,14 +94,17 @@ fn set_up_users(name: Str) -> Customer {
     silent: [copy part],
   })))
 
+  admin.send(
+    Server.secrets.list_by_hand(secret, invited("told-{name}").1, march(1), "Overheard it")
+  )
   admin.send(Server.people.set_role(invited("demoted-{name}", :writer).1, :actor))
 
   Customer {
     people: [actor],
     staff: [copy admin, copy writer],
     staff_only: [
-      "/_calls/casting/*", "/_calls/people/*", "/_calls/questions/*", "/_calls/scenes/*", "/_calls/schedule/*",
-      "/_calls/secrets/*",
+      "/_calls/casting/*", "/_calls/people/*", "/_calls/questions/*", "/_calls/scenes/*",
+      "/_calls/schedule/*", "/_calls/secrets/*",
     ],
     refused: [(signed_out, "/_calls/account/me"), (writer, only_for_showrunners)],
     leavers: [(leaver, admin.new_call(Server.people.set_disabled(leaver_id, true)))],

@@ -46,6 +46,13 @@ pub State is saved_state.Stored {
     kept_lists = tx.keeps_rule("nobody ever comes off a secret's list", lists_only_grow)
     proved require kept_lists
 
+    names_stay = names.all_changes(
+      before.names,
+      (id, _, name) => name is not none or not after.is_on_any_list(id),
+    )
+    kept_names = tx.keeps_rule("whoever is on a list still has a name", names_stay)
+    proved require kept_names
+
     // This could be broken from either side: by cutting a line, or by tagging it or its words. It
     // isn't an invariant, since an earlier release's rows only keep it after `catch_up`.
     readers_are_listed = scenes.all_changes(before.scenes, (id, _, _) => {
@@ -61,6 +68,7 @@ pub State is saved_state.Stored {
     with_cause = knowers.all_changes(before.knowers, (key, _, knower) => match knower?.source {
       some(:line(evidence)) => after.has_read(key.1, key.0, evidence)
       some(:writers_room) => tx.role >= Role.showrunner.rank() and has_made_an_actor(tx, key.1)
+      some(:by_hand(report)) => is_writer and report.writer_id == tx.user_id
       none => true
     })
 

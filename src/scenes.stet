@@ -33,7 +33,13 @@ export query next_number(writer: Staff, db: State) -> SceneNumber {
   SceneNumber { episode: last.episode, number: script.Number.of(last.number + 1) else 1 }
 }
 
-export mutation add(writer: Staff, edit db: State, edit tx: Tx, written: Script, answers: Answers = Map()) -> Text {
+export mutation add(
+  writer: Staff,
+  edit db: State,
+  edit tx: Tx,
+  written: Script,
+  answers: Answers = Map(),
+) -> Text {
   id = tx.new_id()
   save(writer, edit db, tx, id, written, answers)
   id
@@ -53,7 +59,13 @@ export mutation rewrite(
   rewritten
 }
 
-export mutation remove(writer: Staff, edit db: State, id: Text, seen: Seen<Script>, answers: Answers = Map()) {
+export mutation remove(
+  writer: Staff,
+  edit db: State,
+  id: Text,
+  seen: Seen<Script>,
+  answers: Answers = Map(),
+) {
   seen.check_unchanged(db.scene(writer, id).script)
   db.remove_scene(writer, id, answers)
 }

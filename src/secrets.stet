@@ -1,6 +1,7 @@
 // The plot's secrets, and who knows each. Even their names are spoilers, so this is all for
 // writers.
 import calls { Edit, Seen }
+import time
 import server/backend { Now, Staff, Tx }
 import ../share/exposure
 import ../share/parts { Part, Player }
@@ -8,12 +9,19 @@ import ../share/script { Script }
 import ./account
 import ./casting
 import ./forecast { Prospect, SceneLink }
-import ./state { Secret, SecretNotes, SecretTitle, Source, State }
+import ./state { Secret, HowNote, SecretNotes, SecretTitle, Source, State }
 
 pub data Details { title: SecretTitle, notes: SecretNotes }
 
 // `is_cut_off` means that a rewrite or a recasting has since taken the secret out of their scene.
-pub data Insider { person: Player, since: Moment, source: Source, is_cut_off: Bool }
+// `listed_by` is the name of the writer who added them by hand, if one did.
+pub data Insider {
+  person: Player,
+  since: Moment,
+  source: Source,
+  is_cut_off: Bool,
+  listed_by: Text?,
+}
 
 // Both lists are in the order of finding out.
 pub data Tracked {
@@ -51,6 +59,11 @@ fn track(db: State, writer: Staff, id: Str, parts: [Part], now: Moment) -> Track
     is_cut_off: knower.source is :line(evidence) and not scenes.any(((scene_id, written)) => {
       scene_id == evidence.scene_id and tells(written, person_id, id, parts)
     }),
+    listed_by: if knower.source is :by_hand(report) {
+      account.name_of(db, report.writer_id)
+    } else {
+      none
+    },
   })
 
   Tracked {
@@ -93,6 +106,18 @@ export mutation update(writer: Staff, edit db: State, id: Text, change: Edit<Det
   details = change.over(details_of(db.secret(writer, id)))
   db.put_secret(writer, id, Secret { title: details.title, notes: details.notes })
   details
+}
+
+export mutation list_by_hand(
+  writer: Staff,
+  edit db: State,
+  edit tx: Tx,
+  id: Text,
+  actor_id: Text,
+  day: time.Date,
+  note: HowNote,
+) {
+  db.list_by_hand(writer, tx, id, actor_id, day, note)
 }
 
 export mutation remove(writer: Staff, edit db: State, id: Text, seen: Seen<Details>) {

@@ -40,6 +40,8 @@ pub fn new_show() -> Show {
   Show { writer, bisi, uche, femi, bisi_id, uche_id, femi_id, ada, mama, tunde, alive, will }
 }
 
+pub fn date(text: Str) -> time.Date { time.Date.parse(text) else panic("that isn't a date") }
+
 pub fn march(day: Int) -> time.Date { time.Date.of(2027, 3, day) else panic("March has 31 days") }
 
 pub fn line(id: Int, speaker: Text?, text: Words, secret: Text? = none) -> Line {

@@ -35,6 +35,9 @@ pub type SecretTitle = Text
 
 pub type SecretNotes = Text where it.char_count() <= 1_000, "Keep the notes to 1,000 characters."
 
+pub type HowNote = Text
+  where not it.is_blank() and it.char_count() <= 200, "Say how, in up to 200 characters."
+
 pub data Secret { title: SecretTitle, notes: SecretNotes = "" }
 
 pub data Character { name: CharacterName, actor_id: Text? }
@@ -105,7 +108,10 @@ pub OpeningIndexes is store.Indexes<(Text, Text, Text), Opening> {
 // The line that told someone, as it was then, so that the entry outlives a rewrite or a deletion.
 pub data Evidence { scene_id: Text, label: Text, text: Text, reason: Reason }
 
-pub type Source = line(Evidence) | writers_room
+// A writer's word for it that someone knows.
+pub data Report { writer_id: Text, note: HowNote }
+
+pub type Source = line(Evidence) | writers_room | by_hand(Report)
 
 // One entry on a secret's list.
 pub data Knower { since: Moment, source: Source }

@@ -241,3 +241,24 @@ test "a former writer's entry is only for the person whom the showrunner has jus
   expect broken_by_new_role(:showrunner, :writer, lists_ngozi: true) == rule
   expect broken_by_new_role(:writer, :actor, lists_ngozi: true) == rule
 }
+
+test "an entry by hand is only made by the writer whom it names" {
+  rule = "nobody is listed for a secret that they weren't given"
+  expect as_writer(db => report_uche(edit db, "ngozi")) == ""
+  expect as_writer(db => report_uche(edit db, "amaka")) == rule
+  expect as_actor(db => report_uche(edit db, "bisi")) == rule
+}
+
+fn report_uche(edit db: State, writer_id: Str) {
+  source = Source.by_hand(Report { writer_id, note: "Overheard it" })
+  db.knowers.put(("will", "uche"), Knower { since: Moment.epoch(), source })
+}
+
+test "whoever is on a list still has a name" {
+  var db = after_bisi_opens()
+  db.names.put("bisi", "Bisi")
+  db.names.put("uche", "Uche")
+  expect broken_rule(db, "ngozi", writer, after => after.names.remove("uche")) == ""
+  expect broken_rule(db, "ngozi", writer, after => after.names.remove("bisi"))
+    == "whoever is on a list still has a name"
+}

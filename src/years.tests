@@ -4,12 +4,10 @@ import time
 import server/scenarios { TestClient, wait }
 import ../share/script { Script }
 import ./main { play }
-import ./show { Show, new_show }
+import ./show { Show, date, new_show }
 import ./sides
 
 with scenarios
-
-fn date(text: Str) -> time.Date { time.Date.parse(text) else panic("that isn't a date") }
 
 test "a scene that's dated next year shows its year, to writers and to its cast" with test_tabs {
   play(() => {

@@ -6,10 +6,15 @@ import ../../share/calendar
 
 // As in "Wed 3 Mar", or in another year, "Fri 3 Mar 2028".
 pub fn day(date: time.Date, today: time.Date) -> Text {
-  zone.format(if date.year == today.year { "%a %-d %b" } else { "%a %-d %b %Y" }, date.start_of_day())
+  zone.format(
+    if date.year == today.year { "%a %-d %b" } else { "%a %-d %b %Y" },
+    date.start_of_day(),
+  )
 }
 
 pub fn long_day(date: time.Date) -> Text { zone.format("%A %-d %B %Y", date.start_of_day()) }
+
+pub fn day_of(at: Moment) -> Text { zone.format("%-d %b %Y", at + calendar.lagos_offset) }
 
 pub fn moment(at: Moment) -> Text { zone.format("%-d %b %Y, %H:%M", at + calendar.lagos_offset) }
 

@@ -6,7 +6,6 @@ import widgets/menus
 import ../../share/parts { Part }
 import ../../share/pasting { Pasted }
 import ../../share/script { Line, Script }
-import ../../share/wording
 import ../../src/scenes { PastOpening }
 import ../../src/secrets { Tracked }
 import ./earlier_readers { EarlierReaders, Reading }

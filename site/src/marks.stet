@@ -39,7 +39,11 @@ pub view StageBadge(stage: Stage, shoots_on: time.Date, today: time.Date) {
 
 // When a scene's cast can read it, for one that's coming up.
 pub fn from_when(stage: Stage, shoots_on: time.Date, today: time.Date) -> Text {
-  if stage is :open { "Any time now" } else { "From {dates.day(calendar.opens_on(shoots_on), today)}" }
+  if stage is :open {
+    "Any time now"
+  } else {
+    "From {dates.day(calendar.opens_on(shoots_on), today)}"
+  }
 }
 
 // How a secret line reaches someone. It's only harmless if it had no tag when they read it.

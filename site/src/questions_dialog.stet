@@ -63,7 +63,11 @@ view TopicCard(topic: Topic, edit answers: Answers) {
       for at, quote in topic.tagged key at { <Quoted quote={quote} lead="In"/> }
     </div>
     if topic.questions.size > 1 {
-      <Choice asked={topic.questions} answers={edit @answers} scope=" for these {topic.questions.size}"/>
+      <Choice
+        asked={topic.questions}
+        answers={edit @answers}
+        scope=" for these {topic.questions.size}"
+      />
     }
     for question in topic.questions {
       <div class="stack question" role="group" aria-label="Line cut from {question.cut.scene}">

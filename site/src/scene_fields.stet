@@ -41,7 +41,8 @@ pub view SceneFields(
   live lines = @draft.lines.map(line_editor.as_typed)
   live readers = exposure.readers(script.cast_of(@lines, @draft.silent.value() else []), parts)
   live is_draft = @draft.is_draft.value() else false
-  live is_closed = @draft.shoots_on.value() is some(date) and calendar.stage(@is_draft, date, today) is :closed
+  live is_closed =
+    @draft.shoots_on.value() is some(date) and calendar.stage(@is_draft, date, today) is :closed
 
   <div class="desk">
     <div class="stack">
@@ -72,9 +73,7 @@ pub view SceneFields(
     </div>
     <aside class="card panel">
       <h2>"Who gets what"</h2>
-      <p class="alert" role="status">
-        {when_it_opens(@is_draft, @draft.shoots_on.value(), today)}
-      </p>
+      <p class="alert" role="status">{when_it_opens(@is_draft, @draft.shoots_on.value(), today)}</p>
       if @readers.is_empty() {
         <p class="muted">"Give someone a line, and they'll be listed here."</p>
       }

@@ -98,13 +98,22 @@ view SceneScreen(id: Text, edit read_as: Text = "") at "/scenes/{id}" in Shell {
         <div class="reader">
           <ReaderName reader={member.reader}/>
           <p class="how">"{member.reader.characters()}{reading_note(member, @openings)}"</p>
-          <Lessons reader={member.reader} lines={@written.lines} tracked={@tracked} is_closed={@slot.stage is :closed}/>
+          <Lessons
+            reader={member.reader}
+            lines={@written.lines}
+            tracked={@tracked}
+            is_closed={@slot.stage is :closed}
+          />
         </div>
       }
       <FormerReaders openings={@openings} cast={@slot.cast}/>
     </aside>
   </div>
-  <QuestionsDialog asking={edit @asking} accept="Answer and delete" on.click={await delete_or_ask()}/>
+  <QuestionsDialog
+    asking={edit @asking}
+    accept="Answer and delete"
+    on.click={await delete_or_ask()}
+  />
 }
 
 fn reading_note(member: CastMember, openings: [PastOpening]) -> Text {

@@ -9,6 +9,7 @@ import ../../src/account
 import ../../src/forecast { Prospect }
 import ../../src/people
 import ../../src/secrets { Insider, TaggedLine }
+import ./by_hand_dialog { ByHandDialog }
 import ./dates
 import ./layout { BackLink, Shell }
 import ./marks { Person, ReaderName, StageBadge }
@@ -23,6 +24,7 @@ view SecretScreen(id: Text) at "/secrets/{id}" in Shell {
     @everyone.filter(it => it.role is not :actor and not it.is_invited).map(it => it.name)
   live decision = calls.deciding_on(@secret.details)
   var is_editing = false
+  var is_listing = false
 
   action remove() {
     skip if running
@@ -52,6 +54,11 @@ view SecretScreen(id: Text) at "/secrets/{id}" in Shell {
         for insider in @secret.known_by key insider.person.id { <InsiderEntry insider={insider}/> }
       </ol>
       <p class="muted">"The writers' room knows too: {locale.list(@writers)}."</p>
+      <div>
+        <button on.click={@is_listing = true}>
+          <Icon name={icons.user_plus}/>"List someone by hand"
+        </button>
+      </div>
     </div>
     <div class="card trail will-learn">
       <h2>"Will learn · {@secret.will_learn.size}"</h2>
@@ -74,6 +81,14 @@ view SecretScreen(id: Text) at "/secrets/{id}" in Shell {
       for at, line in @lines key at { <TaggedLineRow line={line} today={@me.today}/> }
     </ul>
   </section>
+  if @is_listing {
+    <ByHandDialog
+      secret={@secret}
+      everyone={@everyone}
+      today={@me.today}
+      on.close={@is_listing = false}
+    />
+  }
   if @is_editing {
     <EditSecretDialog id={id} details={@secret.details} on.close={@is_editing = false}/>
   }
@@ -84,7 +99,15 @@ view InsiderEntry(insider: Insider) {
     <div class="row">
       <Person name={insider.person.name}/>
       if insider.is_cut_off { <span class="badge">"Since rewritten or recast"</span> }
-      <small class="end">{dates.moment(insider.since)}</small>
+      <small class="end">
+        {
+          if insider.source is :by_hand(_) {
+            dates.day_of(insider.since)
+          } else {
+            dates.moment(insider.since)
+          }
+        }
+      </small>
     </div>
     match insider.source {
       :line(evidence) => {
@@ -99,6 +122,9 @@ view InsiderEntry(insider: Insider) {
         <blockquote>{evidence.text}</blockquote>
       }
       :writers_room => <p class="how">"Was a writer until then"</p>
+      :by_hand(report) => if insider.listed_by is some(name) {
+        <p class="how">"Listed by {name}: {report.note}"</p>
+      }
     }
   </li>
 }
