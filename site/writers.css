@@ -47,6 +47,8 @@ td dialog { text-align: start; white-space: normal }
 .line-fields textarea { width: 100%; min-height: 0; font-family: var(--font-script); font-size: 1rem; resize: none }
 .line-fields .alert { grid-column: 1 / -1; margin: 0; font-size: .88rem }
 .has-tag textarea { border-color: var(--secret); background: color-mix(in srgb, var(--secret) 6%, transparent) }
+.note.missing-tags { padding: .15rem .5rem; border-radius: var(--radius); color: inherit; background: var(--highlighter) }
+.missing-tags svg { flex: none }
 .paste { width: 42rem }
 .paste textarea { min-height: 14rem; max-height: 50dvh; font-family: var(--font-script) }
 .silent-cast { display: grid; gap: .4rem }

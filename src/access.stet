@@ -112,6 +112,21 @@ pub fn State.openings_of(self, _writer: Staff, scene_id: Str) -> List<(Text, Ope
   @openings.all().under(scene_id).map(row => (row.key().1, row.value()))
 }
 
+// For each of these words that another scene tags, the ids of those secrets.
+pub fn State.tags_outside(
+  self,
+  _writer: Staff,
+  scene_id: Text?,
+  touched: Set<Text>,
+) -> Map<Text, List<Text>> {
+  secrets_told_by(without(copy @scenes, scene_id), touched)
+}
+
+fn without(take scenes: Scenes, scene_id: Text?) -> Scenes {
+  if scene_id is some(id) { scenes.remove(id) }
+  scenes
+}
+
 // `labels` has those of the doubts' scenes, by id, and `tagging` the scenes that tag their words.
 pub data Preview { doubts: List<Doubt>, labels: Map<Text, Text>, tagging: List<Script> }
 

@@ -247,6 +247,15 @@ fn Model.will_learn(self, secret: Int) -> List<Text> {
   (actors + uncast).sorted()
 }
 
+fn Model.untagged_copies(self, secret: Int) -> List<Text> {
+  tagged = @scenes.flat_map(scene => scene.lines).filter(line => line.tags.has(secret))
+  @scenes.filter(scene => scene.is_draft or @today <= scene.shoots_on + 1).flat_map(scene => {
+    scene.lines
+      .filter(line => not line.tags.has(secret) and tagged.any(it => it.words == line.words))
+      .map(line => "Ep {scene.episode} · Sc {scene.number}, {line.text()}")
+  })
+}
+
 fn PlainScene.change_line(edit self, at: Size, step: LineStep, new_number: Int) {
   match step {
     :give_to(character) => @lines[at].speaker = character.map(it => Int(it))
@@ -434,6 +443,10 @@ fn Run.compare(self) {
     expect chances.sorted() == @model.will_learn(secret)
     dates = tracked.will_learn.map(it => it.scene.shoots_on)
     expect dates == dates.sorted()
+
+    copies = @show.writer.send(Server.secrets.untagged_copies(tracked.id))
+    expect copies.map(it => "{it.scene.label}, {it.text}").sorted()
+      == @model.untagged_copies(secret).sorted()
   }
 
   for actor, client in @actors() {

@@ -25,6 +25,17 @@ export query openings(writer: Staff, db: State, id: Text) -> List<PastOpening> {
   })
 }
 
+// The ids of the secrets that other scenes tag these words with. The words are in the form that
+// `wording.of` gives, and `id` is none for a new scene.
+export query tags_elsewhere(
+  writer: Staff,
+  db: State,
+  id: Text?,
+  words: List<Text>,
+) -> Map<Text, List<Text>> {
+  db.tags_outside(writer, id, Set.of(words))
+}
+
 pub data SceneNumber { episode: script.Number, number: script.Number }
 
 // A guess for the next scene, which follows the last one of the last episode.

@@ -5,7 +5,8 @@ import time
 import server/backend { Now, Staff, Tx }
 import ../share/exposure
 import ../share/parts { Part, Player }
-import ../share/script { Script }
+import ../share/script { Line, Script }
+import ../share/wording
 import ./account
 import ./casting
 import ./forecast { Prospect, SceneLink }
@@ -83,12 +84,37 @@ fn tells(written: Script, person_id: Str, secret_id: Str, parts: [Part]) -> Bool
 fn details_of(secret: Secret) -> Details { Details { title: secret.title, notes: secret.notes } }
 
 // `speaker` is a character's name, or none for a stage direction.
-pub data TaggedLine { scene: SceneLink, speaker: Text?, text: Text }
+pub data FoundLine { scene: SceneLink, speaker: Text?, text: Text }
 
-// Every line that gives the secret away, in shooting order.
-export query lines(writer: Staff, db: State, now: Now, id: Text) -> List<TaggedLine> {
-  forecast.in_shooting_order(db.scenes_that_reveal(writer, id)).flat_map(((scene_id, written)) => {
-    written.lines.filter(line => line.secrets.has(id)).map(line => TaggedLine {
+// Every line that gives the secret away.
+export query lines(writer: Staff, db: State, now: Now, id: Text) -> List<FoundLine> {
+  lines_where(db, writer, db.scenes_that_reveal(writer, id), now, line => line.secrets.has(id))
+}
+
+// Every line that has the words of one of those but not its tag, in the scenes that haven't closed.
+export query untagged_copies(writer: Staff, db: State, now: Now, id: Text) -> List<FoundLine> {
+  tagged = Set.of(lines(writer, db, now, id).map(line => wording.of(line.text)))
+  scenes = db.scenes_where(writer, written => {
+    written.stage(now) is not :closed and written.lines.any(line => is_copy(line, id, tagged))
+  })
+
+  lines_where(db, writer, scenes, now, line => is_copy(line, id, tagged))
+}
+
+fn is_copy(line: Line, secret_id: Str, tagged: Set<Text>) -> Bool {
+  not line.secrets.has(secret_id) and tagged.has(wording.of(line.text))
+}
+
+// In shooting order.
+fn lines_where(
+  db: State,
+  writer: Staff,
+  scenes: [(Text, Script)],
+  now: Moment,
+  is_wanted: fn(Line) -> Bool,
+) -> List<FoundLine> {
+  forecast.in_shooting_order(scenes).flat_map(((scene_id, written)) => {
+    written.lines.filter(is_wanted).map(line => FoundLine {
       scene: forecast.link_to(scene_id, written, now),
       speaker: line.speaker.map(speaker_id => Text(db.character(writer, speaker_id).name)),
       text: line.text,

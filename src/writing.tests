@@ -8,18 +8,18 @@ import ./sides { read_scene }
 
 with scenarios
 
-fn write_line(tab: BrowserTab, number: Int, speaker: Str, words: Str) {
+pub fn write_line(tab: BrowserTab, number: Int, speaker: Str, words: Str) {
   tab.click("Add line")
   tab.type("Speaker of line {number}", speaker)
   tab.type("Line {number}", words)
 }
 
-fn tag(tab: BrowserTab, number: Int, title: Str) {
+pub fn tag(tab: BrowserTab, number: Int, title: Str) {
   tab.click("Tag line {number}")
   tab.click(role(:menuitemcheckbox, title))
 }
 
-fn start_scene(tab: BrowserTab, date: Str) {
+pub fn start_scene(tab: BrowserTab, date: Str) {
   tab.type("Heading", "EXT. YARD - DAY")
   tab.type("Shooting date", date)
 }

@@ -27,6 +27,7 @@ pub view ByHandDialog(secret: Tracked, everyone: [Person], today: time.Date, on.
 
   <dialog.Dialog aria-label="Listing by hand" on.close={on.close()}>
     <h2>"Who else knows?"</h2>
+    // allow(unchecked-edit): it only suggests today's date.
     <form on.submit={await confirm_and_list(form)}>
       <div>
         <label>

@@ -49,6 +49,7 @@ view NewSceneScreen() at "/write" in Shell {
       draft={edit @draft}
       parts={@parts}
       tracked={@tracked}
+      scene_id={none}
       openings={[]}
       today={@me.today}
       on.add={@adding = value}
@@ -104,6 +105,7 @@ view EditSceneScreen(id: Text) at "/scenes/{id}/edit" in Shell {
       draft={edit @draft}
       parts={@parts}
       tracked={@tracked}
+      scene_id={id}
       openings={@openings}
       today={@me.today}
       on.add={@adding = value}

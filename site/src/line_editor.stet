@@ -10,6 +10,7 @@ import ../../src/scenes { PastOpening }
 import ../../src/secrets { Tracked }
 import ./earlier_readers { EarlierReaders, Reading }
 import ./paste_dialog { PasteDialog }
+import ./untagged_copies { MissingTags, tags_anywhere }
 
 // A line that has no words yet still has a speaker, and so decides whose cue the one before it is.
 pub fn as_typed(line: Draft<Line>) -> Line {
@@ -41,12 +42,14 @@ pub view LineEditor(
   edit draft: Draft<Script>,
   parts: [Part],
   tracked: [Tracked],
+  scene_id: Text?,
   openings: [PastOpening],
 ) {
   var is_pasting = false
   live ids = @draft.lines.map(line => line.id.value() else 0)
   live lines = @draft.lines.map(as_typed)
   live readings = earlier_readers.readings_in(openings)
+  live all_tags = tags_anywhere(scene_id, @lines)
 
   // Dialogue mostly goes back and forth, so a new line starts as the last speaker's but one.
   fn add_line(at: Size) {
@@ -85,6 +88,7 @@ pub view LineEditor(
           parts={parts}
           tracked={tracked}
           readings={@readings}
+          tags_by_words={@all_tags.by_words}
           on.next={add_line(at + 1)}
           on.remove={@draft.lines.retain(line => line.id.value() != id)}
         />
@@ -110,6 +114,7 @@ view LineFields(
   parts: [Part],
   tracked: [Tracked],
   readings: [Reading],
+  tags_by_words: Map<Text, List<Text>>,
   on.next,
   on.remove,
 ) {
@@ -158,6 +163,7 @@ view LineFields(
           </button>
         </span>
       }
+      <MissingTags line={@typed} tags_by_words={tags_by_words} tracked={tracked}/>
     </div>
     <div class="row-actions">
       <menus.Menu

@@ -34,6 +34,7 @@ pub view SceneFields(
   edit draft: Draft<Script>,
   parts: [Part],
   tracked: [Tracked],
+  scene_id: Text?,
   openings: [PastOpening],
   today: time.Date,
   on.add: Adding,
@@ -68,7 +69,13 @@ pub view SceneFields(
           <input type="checkbox" checked={edit @draft.is_draft}/>"Keep as a draft"
         </label>
       </div>
-      <LineEditor draft={edit @draft} parts={parts} tracked={tracked} openings={openings}/>
+      <LineEditor
+        draft={edit @draft}
+        parts={parts}
+        tracked={tracked}
+        scene_id={scene_id}
+        openings={openings}
+      />
       <SilentCast draft={edit @draft} parts={parts}/>
     </div>
     <aside class="card panel">

@@ -8,7 +8,7 @@ import widgets/dialog
 import ../../src/account
 import ../../src/forecast { Prospect }
 import ../../src/people
-import ../../src/secrets { Insider, TaggedLine }
+import ../../src/secrets { Insider, FoundLine }
 import ./by_hand_dialog { ByHandDialog }
 import ./dates
 import ./layout { BackLink, Shell }
@@ -19,6 +19,7 @@ view SecretScreen(id: Text) at "/secrets/{id}" in Shell {
   live me = await Server.account.me()
   live secret = await Server.secrets.one(id)
   live lines = await Server.secrets.lines(id)
+  live copies = await Server.secrets.untagged_copies(id)
   live everyone = await Server.people.list()
   live writers =
     @everyone.filter(it => it.role is not :actor and not it.is_invited).map(it => it.name)
@@ -78,9 +79,20 @@ view SecretScreen(id: Text) at "/secrets/{id}" in Shell {
       <p class="empty">"None yet. Tag them as you write a scene."</p>
     }
     <ul class="list tagged-lines">
-      for at, line in @lines key at { <TaggedLineRow line={line} today={@me.today}/> }
+      for at, line in @lines key at { <LineRow line={line} today={@me.today}/> }
     </ul>
   </section>
+  if not @copies.is_empty() {
+    <section class="copies">
+      <h2>"Untagged copies"</h2>
+      <p class="muted">
+        "These have the same words without this tag, so they aren't masked for it and put nobody on its list."
+      </p>
+      <ul class="list">
+        for at, line in @copies key at { <LineRow line={line} today={@me.today}/> }
+      </ul>
+    </section>
+  }
   if @is_listing {
     <ByHandDialog
       secret={@secret}
@@ -146,7 +158,7 @@ view ProspectEntry(prospect: Prospect, today: time.Date) {
   </li>
 }
 
-view TaggedLineRow(line: TaggedLine, today: time.Date) {
+view LineRow(line: FoundLine, today: time.Date) {
   <li>
     <div>
       <p class="quoted">
