@@ -236,6 +236,7 @@ spec fn lists_readers(knowers: Knowers, scenes: Scenes, openings: Openings, word
   every scene_id: Text, actor_id: Text, line: ShownLine, secret_id: Text {
     if was_given(openings, scene_id, actor_id, line)
         and wording.of_any(line.text) == words
+        and is_still_in(scenes, scene_id, line)
         and may_give_away(scenes, scene_id, line, secret_id) {
       knowers.has((secret_id, actor_id))
     }
@@ -243,17 +244,21 @@ spec fn lists_readers(knowers: Knowers, scenes: Scenes, openings: Openings, word
 }
 
 spec fn is_disclosure_of(scenes: Scenes, reading: Reading, found: Disclosure) -> Bool {
-  identical(found.reading, reading) and every secret_id: Text {
-    found.secret_ids.has(secret_id)
-      == may_give_away(scenes, reading.scene_id, reading.line, secret_id)
-  }
+  identical(found.reading, reading)
+    and found.is_cut == not is_still_in(scenes, reading.scene_id, reading.line)
+    and every secret_id: Text {
+      found.secret_ids.has(secret_id)
+        == may_give_away(scenes, reading.scene_id, reading.line, secret_id)
+    }
 }
 
 spec fn is_sound(scenes: Scenes, openings: Openings, disclosure: Disclosure) -> Bool {
   Reading { scene_id, actor_id, line, .. } = disclosure.reading
-  was_given(openings, scene_id, actor_id, line) and every secret_id in disclosure.secret_ids {
-    may_give_away(scenes, scene_id, line, secret_id)
-  }
+  was_given(openings, scene_id, actor_id, line)
+    and disclosure.is_cut == not is_still_in(scenes, scene_id, line)
+    and every secret_id in disclosure.secret_ids {
+      may_give_away(scenes, scene_id, line, secret_id)
+    }
 }
 
 spec fn has_each_disclosure(
@@ -267,7 +272,10 @@ spec fn has_each_disclosure(
         and wording.of_any(line.text) == words
         and may_give_away(scenes, scene_id, line, secret_id) {
       any it in found {
-        it.reading.actor_id == actor_id and it.secret_ids.has(secret_id)
+        it.reading.scene_id == scene_id
+          and it.reading.actor_id == actor_id
+          and it.reading.line == line
+          and it.secret_ids.has(secret_id)
       }
     }
   }

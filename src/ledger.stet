@@ -4,30 +4,58 @@ part of state
 // Saves a scene or deletes it, and lists whoever has read a line that now gives a secret away. It
 // fails if a cut line raises a question that has no answer, and nothing is saved then.
 fn State.set_scene(edit self, id: Str, take scene: Scene?, answers: Answers) {
-  claim identical(self, State { ..old self, scenes: @scenes, knowers: @knowers })
+  claim identical(self, State {
+    ..old self,
+    scenes: @scenes,
+    knowers: @knowers,
+    verdicts: @verdicts,
+  })
+
   claim @scenes.differs_only_at(old @scenes, id) and identical(@scenes.row(id), old scene)
   claim has_only_grown(@knowers, old @knowers)
+  claim keeps_coincidences(@verdicts, old @verdicts)
   claim has_cause_for_each(@knowers, old @knowers, @scenes, @openings, @verdicts)
-  claim @are_readers_listed(id)
-  claim if (old self).has_complete_lists() { @has_complete_lists() }
-  claim every words in (old self).words_in(id) + @words_in(id) {
-    lists_readers(@knowers, @scenes, @openings, words)
+  claim if succeeds { @are_readers_listed(id) }
+  claim if succeeds and (old self).has_complete_lists() { @has_complete_lists() }
+  claim if succeeds and (old self).lists_all_readers() { @lists_all_readers() }
+  claim if succeeds {
+    every words in (old self).words_in(id) + @words_in(id) {
+      settles_readers(@knowers, @verdicts, @scenes, @openings, words)
+    }
   }
 
-  claim if (old self).lists_all_readers() { @lists_all_readers() }
+  // The harm is a wrong name. Whoever is added has read a tagged line, or is named in this very
+  // save's answer of "Same line".
+  claim every key: (Text, Text) {
+    if (old @knowers).row(key) is none and @knowers.row(key) is not none {
+      has_read_its_tag(@scenes, @openings, key.1, key.0) or says_same_line(answers, key.1, key.0)
+    }
+  }
+
+  claim if fails {
+    any doubt: Doubt {
+      is_real(doubt, old @knowers, old @verdicts, @scenes, @openings)
+        and not is_answered(doubt, answers)
+    }
+  }
 
   spec before = self
-  spec unchanged = @knowers
   found = @replace_scene(id, scene)
-  record_answers(edit @verdicts, doubts_in(found, @knowers, @verdicts), answers)
-  @list_readers(found)
-  proof readers_stay_listed(unchanged, @knowers, @scenes, @openings)
+  @settle(found, answers)
+  prove every words in before.words_in(id) + @words_in(id) {
+    settles_readers(@knowers, @verdicts, @scenes, @openings, words)
+      and lists_readers(@knowers, @scenes, @openings, words)
+  } by {
+    @disclosures_cover(found, words)
+  }
+
+  proof readers_stay_listed(before.knowers, @knowers, @scenes, @openings)
   prove every words: Text {
-    if lists_readers(unchanged, before.scenes, @openings, words) {
+    if lists_readers(before.knowers, before.scenes, @openings, words) {
       lists_readers(@knowers, @scenes, @openings, words)
     }
   } by {
-    other_words_stay_listed(unchanged, before.scenes, @scenes, @openings, id, words)
+    other_words_stay_listed(before.knowers, before.scenes, @scenes, @openings, id, words)
   }
 
   proof @listing_its_words_lists_a_scene(id)
@@ -35,6 +63,13 @@ fn State.set_scene(edit self, id: Str, take scene: Scene?, answers: Answers) {
 
 // The first half of `set_scene`. Returns the readings that the change may bear on.
 fn State.replace_scene(edit self, id: Str, take scene: Scene?) -> List<Disclosure> {
+  claim identical(self, State { ..old self, scenes: @scenes })
+  claim @scenes.differs_only_at(old @scenes, id) and identical(@scenes.row(id), old scene)
+  claim every disclosure in result { is_sound(@scenes, @openings, disclosure) }
+  claim every words in (old self).words_in(id) + @words_in(id) {
+    has_each_disclosure(result, @scenes, @openings, words)
+  }
+
   earlier_words = @words_in(id)
   match take scene {
     some(written) => @scenes.put(id, written)
@@ -44,20 +79,61 @@ fn State.replace_scene(edit self, id: Str, take scene: Scene?) -> List<Disclosur
   disclosures(@scenes, @openings, Set.of(earlier_words + @words_in(id)))
 }
 
+// The second half, which records the answers and then lists the readers.
+fn State.settle(edit self, found: [Disclosure], answers: Answers) {
+  proved require every disclosure in found { is_sound(@scenes, @openings, disclosure) }
+  claim identical(self, State { ..old self, knowers: @knowers, verdicts: @verdicts })
+  claim has_only_grown(@knowers, old @knowers)
+  claim keeps_coincidences(@verdicts, old @verdicts)
+  claim has_cause_for_each(@knowers, old @knowers, @scenes, @openings, @verdicts)
+  claim if succeeds {
+    every disclosure in found { is_settled(@knowers, @verdicts, disclosure) }
+  }
+
+  claim every key: (Text, Text) {
+    if (old @knowers).row(key) is none and @knowers.row(key) is not none {
+      is_certain(found, key.1, key.0) or says_same_line(answers, key.1, key.0)
+    }
+  }
+
+  claim if fails {
+    any doubt: Doubt {
+      is_real(doubt, old @knowers, old @verdicts, @scenes, @openings)
+        and not is_answered(doubt, answers)
+    }
+  }
+
+  record_answers(edit @verdicts, doubts_in(found, @knowers, @verdicts), answers)
+  @list_readers(found)
+}
+
 // Earlier releases followed fewer of the lines that were read, so each start lists anyone whom they
 // missed. A cut line's readers wait for the next save of its words, when there's a writer to ask.
 pub fn State.catch_up(edit self) {
   claim @lists_all_readers()
 
-  @list_readers(disclosures(@scenes, @openings, Set.of(all_tagged_words(@scenes))))
+  tagged = Set.of(all_tagged_words(@scenes))
+  found = disclosures(@scenes, @openings, tagged)
+  @list_readers(found)
+  prove every words in tagged { lists_readers(@knowers, @scenes, @openings, words) } by {
+    @disclosures_cover(found, words)
+  }
 }
 
 // Lists each of these readers, for each secret that their line gives away now.
 fn State.list_readers(edit self, found: [Disclosure]) {
+  proved require every disclosure in found { is_sound(@scenes, @openings, disclosure) }
   claim identical(self, State { ..old self, knowers: @knowers })
   claim has_only_grown(@knowers, old @knowers)
   claim has_cause_for_each(@knowers, old @knowers, @scenes, @openings, @verdicts)
   claim every disclosure in found { is_entered(@knowers, @verdicts, disclosure) }
+  claim every key: (Text, Text) {
+    if (old @knowers).row(key) is none and @knowers.row(key) is not none {
+      any it in found {
+        it.reading.actor_id == key.1 and it.counts_for(key.0, @verdicts)
+      }
+    }
+  }
 
   for done, disclosure in found {
     invariant has_only_grown(@knowers, old @knowers)
@@ -163,7 +239,12 @@ pub fn State.list_by_hand(
       and tx.members.get(actor_id)?.role == Role.actor.rank()
       and day <= calendar.today(tx.now)
       and not (old self).is_on_list(secret_id, actor_id))
-  claim if succeeds { @is_on_list(secret_id, actor_id) }
+  claim if succeeds {
+    @knowers.row((secret_id, actor_id)) is some(entry)
+      and entry.source is :by_hand(report)
+      and report.note == note
+  }
+
   claim @knowers.differs_only_at(old @knowers, (secret_id, actor_id))
   claim identical(self, State { ..old self, knowers: @knowers })
 
@@ -233,17 +314,16 @@ pub spec fn State.is_on_every_list(self, person_id: Str) -> Bool {
 pub proof fn a_new_store_has_complete_lists() { claim State {}.has_complete_lists() }
 
 fn State.are_readers_of_listed(self, touched: Set<Text>) -> Bool {
-  claim result == (every words in touched { lists_readers(@knowers, @scenes, @openings, words) })
+  claim result == (every words in touched {
+    settles_readers(@knowers, @verdicts, @scenes, @openings, words)
+  })
 
   disclosures(@scenes, @openings, touched).all(it => it.is_settled(@knowers, @verdicts))
 }
 
 spec fn is_entered(knowers: Knowers, verdicts: Verdicts, disclosure: Disclosure) -> Bool {
-  Reading { scene_id, actor_id, line, .. } = disclosure.reading
   every id in disclosure.secret_ids {
-    if not disclosure.is_cut or verdict_on(verdicts, scene_id, line, id) is some(:same_line) {
-      knowers.has((id, actor_id))
-    }
+    if disclosure.counts_for(id, verdicts) { knowers.has((id, disclosure.reading.actor_id)) }
   }
 }
 
@@ -358,16 +438,7 @@ spec fn gives_away(
 ) -> Bool {
   may_give_away(scenes, scene_id, given, secret_id)
     and (is_still_in(scenes, scene_id, given)
-      or verdict_on(verdicts, scene_id, given, secret_id) is some(:same_line))
-}
-
-spec fn verdict_on(
-  verdicts: Verdicts,
-  scene_id: Str,
-  given: ShownLine,
-  secret_id: Str,
-) -> Verdict? {
-  verdicts.row((scene_id, given.id, wording.of_any(given.text), secret_id))
+      or verdicts.row(subject(scene_id, given, secret_id)) is some(:same_line))
 }
 
 // A line that's still there speaks for itself. Once it's been cut, any line with its words may be

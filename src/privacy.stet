@@ -63,7 +63,7 @@ pub fn rewriting_a_masked_line_is_hidden(
   spec was_masked = db.is_masked_for(scene.script.lines, at, actor_id)
   scene.script.lines[at] = line
   spec is_masked = db.is_masked_for(scene.script.lines, at, actor_id)
-  db.set_scene(id, scene, answers) catch _ { return proof_only(true) }
+  _ = outcome(() => db.set_scene(id, scene, answers))
   proof_only(if was_masked and is_masked { before.looks_like(db, actor_id, now) })
 }
 

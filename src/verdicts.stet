@@ -16,37 +16,78 @@ pub type Answers = Map<Text, Answer>
 // leaves no room in a request to repeat its words.
 pub fn Doubt.question_id(self) -> Text { id_of(subject_of(@reading, @secret_id)) }
 
-fn id_of(subject: Subject) -> Text {
-  (scene_id, line_id, words, secret_id) = subject
+fn id_of(asked: Subject) -> Text {
+  (scene_id, line_id, words, secret_id) = asked
   codec.hex(sha256.sha256("{scene_id} {line_id} {secret_id} {words}"))
 }
 
 fn subject_of(reading: Reading, secret_id: Str) -> Subject {
+  claim result == subject(reading.scene_id, reading.line, secret_id)
+
   (reading.scene_id, reading.line.id, wording.of(reading.line.text), secret_id)
 }
 
 fn doubts_in(found: [Disclosure], knowers: Knowers, verdicts: Verdicts) -> List<Doubt> {
-  certain = Set.of(found.flat_map(certain_entries))
-  var doubts = List<Doubt>()
-  for Disclosure { reading, secret_ids, .. } in found {
-    for secret_id in secret_ids {
-      entry = (copy secret_id, copy reading.actor_id)
-      if knowers.has(entry) or certain.has(entry) { continue }
-      if verdicts.get(subject_of(reading, secret_id)) is some(:coincidence) { continue }
-      doubts.push(Doubt { reading, secret_id })
+  claim every doubt in result { is_open(doubt, found, knowers, verdicts) }
+  claim every doubt in result {
+    any it in found {
+      identical(it.reading, doubt.reading) and it.secret_ids.has(doubt.secret_id)
     }
   }
 
-  doubts
+  claim every it in found {
+    every secret_id in it.secret_ids {
+      if is_open(Doubt { reading: it.reading, secret_id }, found, knowers, verdicts) {
+        result.has(Doubt { reading: it.reading, secret_id })
+      }
+    }
+  }
+
+  certain = certain_entries(found)
+  found.flat_map(it => it.doubts(certain, knowers, verdicts))
 }
 
-// The secrets and the actor that a tag on the very line brings together.
-fn certain_entries(disclosure: Disclosure) -> List<(Text, Text)> {
-  if disclosure.is_cut { return [] }
-  disclosure.secret_ids.map(id => (copy id, copy disclosure.reading.actor_id))
+fn Disclosure.doubts(
+  self,
+  certain: Set<(Text, Text)>,
+  knowers: Knowers,
+  verdicts: Verdicts,
+) -> List<Doubt> {
+  claim every doubt: Doubt {
+    result.has(doubt)
+      == (doubt.reading == @reading
+        and @secret_ids.has(doubt.secret_id)
+        and not knowers.has((doubt.secret_id, @reading.actor_id))
+        and not certain.has((doubt.secret_id, @reading.actor_id))
+        and verdicts.row(doubt.subject()) is not some(:coincidence))
+  }
+
+  @secret_ids
+    .filter(
+      id => not knowers.has((id, @reading.actor_id)) and not certain.has((id, @reading.actor_id))
+    )
+    .filter(id => verdicts.get(subject_of(@reading, id)) is not some(:coincidence))
+    .map(secret_id => Doubt { reading: @reading, secret_id })
+}
+
+// The secrets and actors that a tag on the very line brings together.
+fn certain_entries(found: [Disclosure]) -> Set<(Text, Text)> {
+  claim every key: (Text, Text) { result.has(key) == is_certain(found, key.1, key.0) }
+
+  uncut = found.filter(it => not it.is_cut)
+  Set.of(uncut.flat_map(it => it.secret_ids.map(id => (copy id, copy it.reading.actor_id))))
 }
 
 fn record_answers(edit verdicts: Verdicts, doubts: [Doubt], answers: Answers) {
+  proved require every doubt in doubts { verdicts.row(doubt.subject()) is not some(:coincidence) }
+  claim keeps_coincidences(verdicts, old verdicts)
+  claim succeeds == (every doubt in doubts { is_answered(doubt, answers) })
+  claim if succeeds {
+    every doubt in doubts {
+      verdicts.row(doubt.subject()) == answers.get(id_of(doubt.subject()))?.verdict
+    }
+  }
+
   for doubt in doubts {
     verdict = verdict_for(doubt, answers)
       else fail calls.invalid("Say whether each cut line is the one that's tagged.")
@@ -63,6 +104,8 @@ fn verdict_for(doubt: Doubt, answers: Answers) -> Verdict? {
 
 // The ids of the secrets that the reading is known to have given away.
 fn Disclosure.given_away(self, verdicts: Verdicts) -> List<Text> {
+  claim every id: Text { result.has(id) == @counts_for(id, verdicts) }
+
   @secret_ids.filter(
     id => not @is_cut or verdicts.get(subject_of(@reading, id)) is some(:same_line)
   )
@@ -70,8 +113,126 @@ fn Disclosure.given_away(self, verdicts: Verdicts) -> List<Text> {
 
 // Whether the reader is on each secret's list, but for any that a writer has called a coincidence.
 fn Disclosure.is_settled(self, knowers: Knowers, verdicts: Verdicts) -> Bool {
+  claim result == is_settled(knowers, verdicts, self)
+
   @secret_ids.all(id => {
     knowers.has((id, @reading.actor_id))
       or (@is_cut and verdicts.get(subject_of(@reading, id)) is some(:coincidence))
   })
+}
+
+// ## For the claims
+
+spec fn subject(scene_id: Str, line: ShownLine, secret_id: Str) -> Subject {
+  (scene_id, line.id, wording.of_any(line.text), secret_id)
+}
+
+spec fn Doubt.subject(self) -> Subject { subject(@reading.scene_id, @reading.line, @secret_id) }
+
+// Each reader who may have been told by these words is listed, or a writer has ruled that out.
+spec fn settles_readers(
+  knowers: Knowers,
+  verdicts: Verdicts,
+  scenes: Scenes,
+  openings: Openings,
+  words: Str,
+) -> Bool {
+  every scene_id: Text, actor_id: Text, line: ShownLine, secret_id: Text {
+    if was_given(openings, scene_id, actor_id, line)
+        and wording.of_any(line.text) == words
+        and may_give_away(scenes, scene_id, line, secret_id) {
+      knowers.has((secret_id, actor_id))
+        or (not is_still_in(scenes, scene_id, line)
+          and verdicts.row(subject(scene_id, line, secret_id)) is some(:coincidence))
+    }
+  }
+}
+
+spec fn is_settled(knowers: Knowers, verdicts: Verdicts, disclosure: Disclosure) -> Bool {
+  Reading { scene_id, actor_id, line, .. } = disclosure.reading
+  every id in disclosure.secret_ids {
+    knowers.has((id, actor_id))
+      or (disclosure.is_cut and verdicts.row(subject(scene_id, line, id)) is some(:coincidence))
+  }
+}
+
+spec fn Disclosure.counts_for(self, secret_id: Str, verdicts: Verdicts) -> Bool {
+  @secret_ids.has(secret_id)
+    and (not @is_cut
+      or verdicts.row(subject(@reading.scene_id, @reading.line, secret_id)) is some(:same_line))
+}
+
+spec fn is_open(doubt: Doubt, found: [Disclosure], knowers: Knowers, verdicts: Verdicts) -> Bool {
+  not knowers.has((doubt.secret_id, doubt.reading.actor_id))
+    and not is_certain(found, doubt.reading.actor_id, doubt.secret_id)
+    and verdicts.row(doubt.subject()) is not some(:coincidence)
+}
+
+// Someone who isn't listed has read a cut line whose words are tagged, and that's no known
+// coincidence.
+spec fn is_real(
+  doubt: Doubt,
+  knowers: Knowers,
+  verdicts: Verdicts,
+  scenes: Scenes,
+  openings: Openings,
+) -> Bool {
+  Reading { scene_id, actor_id, line, .. } = doubt.reading
+  was_given(openings, scene_id, actor_id, line)
+    and not is_still_in(scenes, scene_id, line)
+    and may_give_away(scenes, scene_id, line, doubt.secret_id)
+    and not knowers.has((doubt.secret_id, actor_id))
+    and verdicts.row(doubt.subject()) is not some(:coincidence)
+}
+
+spec fn is_answered(doubt: Doubt, answers: Answers) -> Bool {
+  answers.get(id_of(doubt.subject())) is some(answer)
+    and answer.actor_ids.has(doubt.reading.actor_id)
+}
+
+spec fn is_certain(found: [Disclosure], actor_id: Str, secret_id: Str) -> Bool {
+  any it in found {
+    not it.is_cut and it.reading.actor_id == actor_id and it.secret_ids.has(secret_id)
+  }
+}
+
+spec fn has_read_its_tag(
+  scenes: Scenes,
+  openings: Openings,
+  actor_id: Str,
+  secret_id: Str,
+) -> Bool {
+  any scene_id: Text, line: ShownLine {
+    was_given(openings, scene_id, actor_id, line)
+      and is_still_in(scenes, scene_id, line)
+      and may_give_away(scenes, scene_id, line, secret_id)
+  }
+}
+
+spec fn says_same_line(answers: Answers, actor_id: Str, secret_id: Str) -> Bool {
+  any asked: Subject {
+    asked.3 == secret_id
+      and answers.get(id_of(asked)) is some(answer)
+      and answer.verdict is :same_line
+      and answer.actor_ids.has(actor_id)
+  }
+}
+
+spec fn keeps_coincidences(verdicts: Verdicts, earlier: Verdicts) -> Bool {
+  identical(verdicts.origin(), earlier.origin()) and every asked: Subject {
+    if earlier.row(asked) is some(:coincidence) { verdicts.row(asked) is some(:coincidence) }
+  }
+}
+
+// What's been done for each of these disclosures has been done for all who read the words.
+proof fn State.disclosures_cover(self, found: [Disclosure], words: Str) {
+  require every it in found { is_sound(@scenes, @openings, it) }
+  require has_each_disclosure(found, @scenes, @openings, words)
+  claim if every it in found { is_settled(@knowers, @verdicts, it) } {
+    settles_readers(@knowers, @verdicts, @scenes, @openings, words)
+  }
+
+  claim if every it in found { is_entered(@knowers, @verdicts, it) } {
+    lists_readers(@knowers, @scenes, @openings, words)
+  }
 }
