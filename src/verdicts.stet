@@ -90,7 +90,7 @@ fn record_answers(edit verdicts: Verdicts, doubts: [Doubt], answers: Answers) {
 
   for doubt in doubts {
     verdict = verdict_for(doubt, answers)
-      else fail calls.invalid("Say whether each cut line is the one that's tagged.")
+      else fail calls.invalid("Nothing was changed, since a cut line needed an answer. Try again.")
         .with_code("unanswered")
 
     verdicts.put(subject_of(doubt.reading, doubt.secret_id), verdict)

@@ -37,6 +37,7 @@ view NewSceneScreen() at "/write" in Shell {
         if not is_unanswered(refusal) { fail refusal }
         written = @draft.value() else fail refusal
         @asking.topics = await Server.questions.before_saving(none, written)
+        if @asking.topics.is_empty() { fail refusal }
         return
       }
 
@@ -94,6 +95,7 @@ view EditSceneScreen(id: Text) at "/scenes/{id}/edit" in Shell {
         if not is_unanswered(refusal) { fail refusal }
         written = @draft.value() else fail refusal
         @asking.topics = await Server.questions.before_saving(id, written)
+        if @asking.topics.is_empty() { fail refusal }
         return
       }
 

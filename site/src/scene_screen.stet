@@ -50,6 +50,7 @@ view SceneScreen(id: Text, edit read_as: Text = "") at "/scenes/{id}" in Shell {
     await Server.scenes.remove(id, @decision.seen, @asking.answers) catch refusal {
       if not is_unanswered(refusal) { fail refusal }
       @asking.topics = await Server.questions.before_deleting(id)
+      if @asking.topics.is_empty() { fail refusal }
       return
     }
 
