@@ -1,7 +1,10 @@
 # Notes
 
 ## Open questions
-None.
+Each has the answer that the app gives today.
+
+- **Should a coincidence be asked again if its words are later tagged on yet another line?** It isn't. So if the cut line really is entered again and tagged afterwards, its readers aren't listed and nobody is told.
+- **Is someone who is uninvited, and then invited again, the same person?** No, it's a new account. Their entries stay under the old name, but the new account is on no list, so it can appear under "Will learn" and be listed a second time.
 
 ## Who may do what
 - **A visitor** can only sign in. Nobody joins without an invitation.
@@ -27,7 +30,7 @@ None.
 - Tagging a line lists those who have read it with the words that it has now, from the day that they did. A line that's reworded and then tagged lists nobody by itself, even if one letter changed. The editor says so, and quotes the old words.
 - While a line that someone read is still there, only its own tags count. It's *cut* once it's deleted, reworded or gone with its scene. If a save or a deletion would list someone only because a cut line has the same words as a tagged one, whether the tag or the cut came first, the writer is asked. They're shown both lines, their scenes, the secret and the people, and answer for each cut line and secret, or for several at a press. Until they have, nothing is saved or deleted, and their typing is kept.
 - "Same line" lists those people, from the day that they read it. If anyone else reads that line, before the answer arrives or after the line is put back, the writer is asked again.
-- "Coincidence" lists nobody, and is never asked again for that cut line and secret, whoever reads it later and wherever else its words are tagged. To mend a wrong one, list its readers by hand.
+- "Coincidence" lists nobody, and is never asked again for that cut line and secret, whoever reads it later. To mend a wrong one, list its readers by hand.
 - On a secret's page, a writer can list any actor by hand, even one who is disabled or only invited. They give the day that the actor found out, which is today or earlier, and a note of 1 to 200 characters on how, and then confirm. Someone who is already listed can't be added again.
 - An entry that's made by hand shows its day, its note and who added it, and comes before that day's readings. A later reading doesn't change it, and it keeps its name if the actor's invitation is withdrawn.
 - An untagged copy of a tagged line isn't masked, stops no save and lists nobody. The editor names the secret beside it, and the secret's page lists the copies in the scenes that haven't closed, drafts included.
