@@ -77,6 +77,27 @@ test "a writer is asked about whoever opens the scene as they type, or as they a
   })
 }
 
+test "typing outlasts the questions and a reload, and an answer doesn't undo another's save"
+    with test_tabs {
+  play(() => {
+    show = new_show()
+    (tea, _) = read_harmless_yes(show)
+    tab = show.writer.open_tab("/scenes/{tea}/edit")
+    tab.type("Line 2", "Yes, please.")
+    tab.click("Save scene")
+    wait(2s)
+    tab.reload()
+    tab.click("Save scene")
+    tab.click("Coincidence")
+    show.rewrite(tea, written => { written.lines[0].text = "Coffee?" })
+    wait(5s)
+    tab.click("Answer and save")
+    expect tab.address() == "/scenes/{tea}/edit"  // The first press is stopped, to show the change.
+    tab.click("Save scene")
+    expect tab.texts(css(".speech p")) == ["Coffee?", "Yes, please."] and listed(show).is_empty()
+  })
+}
+
 test "one press answers all the questions, or all about the same words" with test_tabs {
   play(() => {
     show = new_show()
