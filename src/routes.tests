@@ -45,13 +45,17 @@ test "no request breaks a rule" (seed: request_search.Seed) with scenarios {
 test "only writers can tell what an actor's email address is" with scenarios {
   set_time_limit(5m)
   two_worlds.run(play, worlds => {
-    (admin, (bo, _)) = (signed_in("admin"), invited("bo"))
+    (admin, (bo, bo_id)) = (signed_in("admin"), invited("bo"))
     _ = worlds.secretly_either(
       owner: admin,
       outsiders: [bo, anonymous()],
       () => admin.post_call(Server.people.invite("Ann", "ann@example.com", :actor)),
       () => admin.post_call(Server.people.invite("Ann", "amy@example.com", :actor)),
     )
+
+    // It can't make up this call's arguments by itself.
+    listing = Server.secrets.list_by_hand("nothing", bo_id, march(1), "Overheard it")
+    _ = (bo.post_call(listing), anonymous().post_call(listing))
   })
 }
 
@@ -63,7 +67,7 @@ const only_for_showrunners = """
 
 // This is called for each of two actors, on one server.
 fn set_up_users(name: Str) -> Customer {
-  ((actor, actor_id), (signed_out, _), admin) =
+  ((actor, actor_id), (signed_out, signed_out_id), admin) =
     (invited(name), invited("old-{name}"), signed_in("admin"))
   expect signed_out.post("/_calls/sign_out", "").status() == 204
   ((writer, _), (leaver, leaver_id)) =
@@ -94,9 +98,7 @@ fn set_up_users(name: Str) -> Customer {
     silent: [copy part],
   })))
 
-  admin.send(
-    Server.secrets.list_by_hand(secret, invited("told-{name}").1, march(1), "Overheard it")
-  )
+  admin.send(Server.secrets.list_by_hand(secret, signed_out_id, march(1), "Overheard it"))
   admin.send(Server.people.set_role(invited("demoted-{name}", :writer).1, :actor))
 
   Customer {
