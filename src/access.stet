@@ -79,6 +79,15 @@ pub fn State.take_parts_from(edit self, _writer: Staff, actor_id: Str) {
   }
 }
 
+// ## Crew
+
+// Someone who is crew already keeps what they have.
+pub fn State.add_to_crew(edit self, _writer: Staff, person_id: Str) {
+  if not @crew.has(person_id) { @crew.insert(person_id, Post {}) }
+}
+
+pub fn State.remove_from_crew(edit self, _writer: Staff, person_id: Str) { @crew.remove(person_id) }
+
 // ## Scenes
 
 pub fn State.scene(self, _writer: Staff, id: Str) -> Scene {

@@ -4,7 +4,6 @@ import server/backend { Now, Staff, Tx }
 import ../share/exposure
 import ../share/parts { CharacterName, Part, Player }
 import ./account
-import ./roles { Role }
 import ./state { Character, State }
 
 export query list(writer: Staff, db: State) -> List<Part> { all_parts(db, writer) }
@@ -41,7 +40,7 @@ export mutation add(
   name: CharacterName,
   actor_id: Text?,
 ) -> Text {
-  check_can_act(tx, actor_id)
+  check_can_act(db, tx, actor_id)
   id = tx.new_id()
   db.put_character(writer, id, Character { name, actor_id })
   id
@@ -70,7 +69,7 @@ export mutation recast(
   id = seen.value.id
   character = db.character(writer, id)
   seen.check_unchanged(as_part(db, id, character))
-  check_can_act(tx, actor_id)
+  check_can_act(db, tx, actor_id)
   db.put_character(writer, id, Character { ..character, actor_id })
 }
 
@@ -80,10 +79,10 @@ export mutation remove(writer: Staff, edit db: State, seen: Seen<Part>) {
   db.remove_character(writer, id)
 }
 
-fn check_can_act(tx: Tx, actor_id: Text?) {
+fn check_can_act(db: State, tx: Tx, actor_id: Text?) {
   id = actor_id else return
   if tx.members.get(id) is some(member)
-      and member.role == Role.actor.rank()
+      and db.role_of(id, member.role) is :actor
       and not member.disabled {
     return
   }

@@ -213,8 +213,8 @@ spec fn is_listed_for_each_tag(
   }
 }
 
-// A writer has had the run of every script, and doesn't forget that on becoming an actor. Call this
-// just before their role is changed.
+// A writer has had the run of every script, and doesn't forget that on joining the cast or the
+// crew. Call this just before their role is changed.
 pub fn State.list_former_writer(edit self, _showrunner: Staff, tx: saved_state.Tx, person_id: Str) {
   proved require tx.members.get(person_id) is some(member)
     and member.role >= Role.writer.rank()
@@ -250,7 +250,7 @@ pub fn State.list_by_hand(
 
   _ = @secret(writer, secret_id)
   if tx.members.get(actor_id)?.role != Role.actor.rank() {
-    fail calls.invalid("That person isn't one of the show's actors any more.", field: "actor_id")
+    fail calls.invalid("That person isn't in the cast or the crew any more.", field: "actor_id")
   }
 
   if @knowers.has((secret_id, actor_id)) {

@@ -39,7 +39,7 @@ export query list(staff: Staff) -> List<Person> {
     id: member.id,
     name: database.state().names.get(member.id) else panic("every account has a name"),
     email: member.name,
-    role: roles.with_rank(member.role),
+    role: database.state().role_of(member.id, member.role),
     is_invited: member.invited,
     is_disabled: member.disabled,
     may_change: member.role < staff.role
@@ -61,12 +61,20 @@ data Invitation { name: UserName, email: Text, role: Role }
 
 Invitation is backend.Change {
   fn save(self, staff: Staff, edit db: State, edit tx: Tx) {
-    if @role is not :actor { roles.check_is_showrunner(staff.role) }
+    if @role.writes() { roles.check_is_showrunner(staff.role) }
     member = password_reset.invite(edit tx, @email, members.as_staff(staff), database)
+    changes_role = db.names.has(member.id) and db.role_of(member.id, member.role) != @role
+    if changes_role { roles.check_is_showrunner(staff.role) }
     members.set_role(edit tx, member.id, @role.rank(), members.as_staff(staff), database)
     db.names.put(member.id, @name)
-    if @role is not :actor { db.take_parts_from(staff, member.id) }
+    fit_to_role(staff, edit db, member.id, @role)
   }
+}
+
+// Only an actor has parts, and only crew have a post.
+fn fit_to_role(staff: Staff, edit db: State, id: Str, role: Role) {
+  if role is not :actor { db.take_parts_from(staff, id) }
+  if role is :crew { db.add_to_crew(staff, id) } else { db.remove_from_crew(staff, id) }
 }
 
 // Removes someone who hasn't accepted, which ends their link and frees their address.
@@ -74,19 +82,20 @@ export mutation withdraw(staff: Staff, edit db: State, edit tx: Tx, id: Text) {
   members.withdraw_invitation(edit tx, id, members.as_staff(staff), database)
   db.forget_name(staff, id)
   db.take_parts_from(staff, id)
+  db.remove_from_crew(staff, id)
 }
 
 export mutation set_role(staff: Staff, edit db: State, edit tx: Tx, id: Text, role: Role) {
-  claim if succeeds and role is :actor and (old tx).members.get(id) is some(member) {
+  claim if succeeds and role is :actor | :crew and (old tx).members.get(id) is some(member) {
     member.role < Role.writer.rank() or member.invited or db.is_on_every_list(id)
   }
 
   roles.check_is_showrunner(staff.role)
   was_writing =
     tx.members.get(id) is some(member) and member.role >= Role.writer.rank() and not member.invited
-  if role is :actor and was_writing { db.list_former_writer(staff, tx, id) }
+  if was_writing and not role.writes() { db.list_former_writer(staff, tx, id) }
   members.set_role(edit tx, id, role.rank(), members.as_staff(staff), database)
-  if role is not :actor { db.take_parts_from(staff, id) }
+  fit_to_role(staff, edit db, id, role)
 }
 
 // For someone who has left. They can't sign in, and they lose their parts.

@@ -15,7 +15,7 @@ pub fn invited(name: Str, role: Role = :actor) -> (TestClient, Text) {
   (signed_in(login), id_of(admin, login))
 }
 
-fn id_of(staff: TestClient, name: Str) -> Text {
+pub fn id_of(staff: TestClient, name: Str) -> Text {
   everyone = staff.send(Server.people.list())
   copy (everyone.first_where(it => it.email == "{name}@example.com") else panic("not listed")).id
 }
@@ -65,12 +65,12 @@ test "a showrunner can disable another, even the first, but not themselves" with
   })
 }
 
-test "a writer can only invite actors, and can send a new link or withdraw it"
+test "a writer can only invite actors and crew, and can send a new link or withdraw it"
     with scenarios, test_tabs {
   play(() => {
     tab = invited("ngozi", :writer).0.open_tab("/people")
     tab.click("Invite someone")
-    expect tab.texts(css("dialog option")) == ["Actor"]
+    expect tab.texts(css("dialog option")) == ["Actor", "Crew"]
     tab.type("Their name", "Bisi")
     tab.type("Their email", "bisi@example.com")
     tab.click("Invite")

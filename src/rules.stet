@@ -8,7 +8,7 @@ pub State is saved_state.Stored {
   staff_role = Role.writer.rank()  // The lowest rank for an export that takes `Staff`.
 
   fn rules(before: State, after: State, edit tx: saved_state.Tx) {
-    State { names, secrets, characters, scenes, openings, knowers, verdicts } = after
+    State { names, secrets, characters, scenes, openings, knowers, verdicts, crew } = after
     is_writer = tx.role >= Role.writer.rank()
 
     only_own_name = names.all_changes(before.names, (id, _, _) => id == tx.user_id)
@@ -19,6 +19,36 @@ pub State is saved_state.Stored {
       and scenes.all_changes(before.scenes, (_, _, _) => false)
     kept_story = tx.keeps_rule("only writers change the story", is_writer or story_is_untouched)
     proved require kept_story
+
+    crew_is_untouched = crew.all_changes(before.crew, (_, _, _) => false)
+    kept_crew = tx.keeps_rule("only writers change the crew", is_writer or crew_is_untouched)
+    proved require kept_crew
+
+    // A writer may still invite someone new, or withdraw an invitation.
+    roles_stay = crew.all_changes(before.crew, (id, earlier, post) => match (earlier, post) {
+      (none, some(_)) => not before.names.has(id)
+      (some(_), none) => tx.members.get(id) is none
+      else => true
+    })
+
+    kept_roles = tx.keeps_rule(
+      "only the showrunner moves an account into the crew or out of it",
+      roles_stay or tx.role >= Role.showrunner.rank(),
+    )
+    proved require kept_roles
+
+    // This could be broken from either side: by casting someone, or by making them crew.
+    crew_are_uncast = characters.all_new_values(
+      before.characters,
+      character => character.actor_id,
+      actor_id => not (actor_id is some(id) and crew.has(id)),
+    )
+      and crew.all_changes(before.crew, (id, earlier, _) => {
+        earlier is not none or characters.count_by(it => it.actor, id) == 0
+      })
+
+    kept_uncast = tx.keeps_rule("crew play no part", crew_are_uncast)
+    proved require kept_uncast
 
     only_writers_answer = is_writer or verdicts.all_changes(before.verdicts, (_, _, _) => false)
     kept_answers = tx.keeps_rule("only writers answer for a cut line", only_writers_answer)
@@ -67,7 +97,7 @@ pub State is saved_state.Stored {
 
     with_cause = knowers.all_changes(before.knowers, (key, _, knower) => match knower?.source {
       some(:line(evidence)) => after.has_read(key.1, key.0, evidence)
-      some(:writers_room) => tx.role >= Role.showrunner.rank() and has_made_an_actor(tx, key.1)
+      some(:writers_room) => tx.role >= Role.showrunner.rank() and has_demoted(tx, key.1)
       some(:by_hand(report)) => is_writer and report.writer_id == tx.user_id
       none => true
     })
@@ -125,8 +155,9 @@ pub State is saved_state.Stored {
   }
 }
 
-// A rule can't see the role that someone had before, so `list_former_writer` requires that part.
-fn has_made_an_actor(tx: saved_state.Tx, person_id: Str) -> Bool {
+// Whether this change gives them the rank that actors and crew share. A rule can't see the role
+// that someone had before, so `list_former_writer` requires that part.
+fn has_demoted(tx: saved_state.Tx, person_id: Str) -> Bool {
   tx.members.new_roles().any(given => given.id == person_id and given.role == Role.actor.rank())
 }
 

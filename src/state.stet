@@ -51,6 +51,9 @@ pub CharacterIndexes is store.Indexes<Text, Character> {
   }
 }
 
+// A crew member's place on the show. An account is crew just while it has one.
+pub data Post {}
+
 pub data Scene { script: Script, edited_by: Text, edited_at: Moment }
 
 pub data SceneIndexes {
@@ -137,9 +140,14 @@ pub type State {
   openings: Openings = store.Table(),  // by scene, actor and id
   knowers: Knowers = store.Table(),    // by secret and person
   verdicts: Verdicts = store.Table(),
+  crew: store.Table<Text, Post> = store.Table(),  // by account id
 }
 
 pub State is store.Tables
+
+pub fn State.role_of(self, account_id: Str, rank: Int) -> Role {
+  roles.with_rank(rank, @crew.has(account_id))
+}
 
 pub const database = saved_state.Database<State>.new()
 

@@ -254,6 +254,42 @@ fn report_uche(edit db: State, writer_id: Str) {
   db.knowers.put(("will", "uche"), Knower { since: Moment.epoch(), source })
 }
 
+fn with_kemi() -> State {
+  var db = sample_state()
+  db.names.put("kemi", "Kemi")
+  db.crew.put("kemi", Post {})
+  db
+}
+
+test "only writers change the crew" {
+  expect as_writer(db => db.crew.put("dayo", Post {})) == ""
+  expect as_actor(db => db.crew.put("dayo", Post {})) == "only writers change the crew"
+}
+
+test "only the showrunner moves an account into the crew or out of it" {
+  (by, is_crew) = (each(Role.writer, Role.showrunner), each(true, false))
+  var before = sample_state(), tx = saved_state.fake_tx("amaka", Moment.epoch(), by.rank())
+  id = copy members.add_account(edit tx, "dayo", members.no_password(), database).id
+  before.names.put(id, "Dayo")
+  if is_crew { before.crew.put(id, Post {}) }
+  var after = copy before
+  if is_crew { after.crew.remove(id) } else { after.crew.put(id, Post {}) }
+  saved_state.run_rules(before, after, edit tx)
+  expect tx.broken_rule.map(rule => "{rule.text()}")
+    == if by is :writer {
+      "only the showrunner moves an account into the crew or out of it"
+    } else {
+      none
+    }
+}
+
+test "crew play no part" {
+  rule = "crew play no part"
+  expect as_showrunner(db => db.crew.put("bisi", Post {})) == rule
+  nurse = Character { name: "Nurse", actor_id: "kemi" }
+  expect broken_rule(with_kemi(), "ngozi", writer, db => db.characters.put("nurse", nurse)) == rule
+}
+
 test "whoever is on a list still has a name" {
   var db = after_bisi_opens()
   db.names.put("bisi", "Bisi")

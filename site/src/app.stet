@@ -23,7 +23,7 @@ const config = site.Config { erase_unsent_at_sign_out: true }
 view Home(edit shelf: Shelf = :coming_up) at "/" in Shell {
   live me = await Server.account.me()
 
-  if @me.role is :actor {
+  if @me.role is :actor | :crew {
     <MyScenes today={@me.today}/>
   } else {
     <Schedule today={@me.today} shelf={edit @shelf}/>

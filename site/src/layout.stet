@@ -47,7 +47,7 @@ pub view Shell(children: view()) in Layout {
         <Icon name={icons.clapperboard}/>
         <span>"Scripts Without Spoilers"</span>
       </a>
-      if @me.role is not :actor { <WritersNav/> }
+      if @me.role is :writer | :showrunner { <WritersNav/> }
       <div class="row end">
         <a class="me" href="/account" aria-label="Your account">
           <Avatar name={@me.name}/>

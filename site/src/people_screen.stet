@@ -1,4 +1,4 @@
-// The writers' list of accounts. For an actor the query is refused, and they get the error page.
+// The writers' list of accounts. For anyone else the query is refused, and they get the error page.
 import fields
 import icons { Icon }
 import extra/data_table
@@ -23,14 +23,18 @@ const columns = [
 
 table title_of(role: Role) -> Str {
   :actor      => "Actor"
+  :crew       => "Crew"
   :writer     => "Writer"
   :showrunner => "Showrunner"
 }
 
-table on_becoming(role: Role) -> Str {
-  :actor      => "They'll go on every secret's list, since they could have read them all."
-  :writer     => "They'll be able to read every secret, and will lose any parts that they play."
-  :showrunner => "They'll be able to read every secret, and to demote or disable anyone, including you."
+table on_becoming(was: Role, role: Role) -> Str {
+  :actor | :crew           => "They'll lose any parts that they play, and go on no new list."
+  :crew  | :actor          => "They'll lose their episodes and clearances, and go on no new list."
+  _      | :actor or :crew => "They'll go on every secret's list, since they could have read them all."
+  :crew  | :writer         => "They'll be able to read every secret, and will lose their episodes and clearances."
+  _      | :writer         => "They'll be able to read every secret, and will lose any parts that they play."
+  _      | :showrunner     => "They'll be able to read every secret, and to demote or disable anyone, including you."
 }
 
 view PeopleScreen() at "/people" in Shell {
@@ -78,7 +82,7 @@ view PersonMenu(person: Person, gives_roles: Bool) {
     skip if running
 
     question = "Change {person.name}'s role to {role.name}?"
-    if await dialog.confirm(question, detail: on_becoming(role), accept: "Change role") {
+    if await dialog.confirm(question, detail: on_becoming(person.role, role), accept: "Change role") {
       await Server.people.set_role(person.id, role)
     }
   }
@@ -86,7 +90,8 @@ view PersonMenu(person: Person, gives_roles: Bool) {
   action disable() {
     skip if running
 
-    detail = "They won't be able to sign in, and will lose any parts that they play. They stay on the lists of the secrets that they know."
+    lost = if person.role is :crew { "their episodes and clearances" } else { "any parts that they play" }
+    detail = "They won't be able to sign in, and will lose {lost}. They stay on the lists of the secrets that they know."
     if await dialog.confirm(
       "Disable {person.name}?",
       detail: detail,
@@ -139,13 +144,13 @@ view InviteDialog(gives_roles: Bool, on.close) {
       <label>
         "Their role"
         <select name="role">
-          for role in Role.all if gives_roles or role is :actor {
+          for role in Role.all if gives_roles or role is :actor | :crew {
             <option value={role}>{title_of(role)}</option>
           }
         </select>
       </label>
       <p class="muted">
-        "An actor sees only their own scenes. Writers and showrunners see every secret."
+        "An actor sees only their own scenes, and crew only the episodes that they're given. Writers and showrunners see every secret."
       </p>
       <footer>
         <button class="primary">"Invite"</button>

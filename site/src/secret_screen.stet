@@ -22,7 +22,7 @@ view SecretScreen(id: Text) at "/secrets/{id}" in Shell {
   live copies = await Server.secrets.untagged_copies(id)
   live everyone = await Server.people.list()
   live writers =
-    @everyone.filter(it => it.role is not :actor and not it.is_invited).map(it => it.name)
+    @everyone.filter(it => it.role is :writer | :showrunner and not it.is_invited).map(it => it.name)
   live decision = calls.deciding_on(@secret.details)
   var is_editing = false
   var is_listing = false
