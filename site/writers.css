@@ -1,5 +1,6 @@
 /* The writers' screens. */
 .person { display: inline-flex; align-items: center; gap: .5rem; font-weight: 500 }
+.job { font-size: .85rem; font-weight: 400; color: var(--muted-foreground); overflow-wrap: anywhere }
 .vacant { display: grid; place-items: center; flex: none; width: 2rem; height: 2rem; border: 1px dashed; border-radius: 50%; color: var(--muted-foreground) }
 .row-actions { display: flex; justify-content: end; gap: .25rem }
 td dialog { text-align: start; white-space: normal }

@@ -81,6 +81,20 @@ pub fn State.take_parts_from(edit self, _writer: Staff, actor_id: Str) {
 
 // ## Crew
 
+// Returns none unless they're crew.
+pub fn State.post_of(self, _writer: Staff, person_id: Str) -> Post? { @crew.get(person_id) }
+
+pub fn State.put_post(edit self, _writer: Staff, person_id: Str, take post: Post) {
+  require @crew.has(person_id)
+
+  @crew.put(person_id, post)
+}
+
+// Leaves a crew member with only their job.
+pub fn State.take_access_from(edit self, _writer: Staff, person_id: Str) {
+  _ = @crew.update(person_id, post => { post = Post { job: post.job } })
+}
+
 // Someone who is crew already keeps what they have.
 pub fn State.add_to_crew(edit self, _writer: Staff, person_id: Str) {
   if not @crew.has(person_id) { @crew.insert(person_id, Post {}) }

@@ -7,6 +7,7 @@
 import server/backend { After, Staff, Tx }
 import server/members
 import server/password_reset
+import ../share/posts { Duties }
 import ./account { UserName }
 import ./account_mail
 import ./roles { Role }
@@ -29,6 +30,7 @@ pub data Person {
   name: UserName,
   email: Text,
   role: Role,
+  duties: Duties?,  // Only crew have these.
   is_invited: Bool,
   is_disabled: Bool,
   may_change: Bool,
@@ -40,6 +42,7 @@ export query list(staff: Staff) -> List<Person> {
     name: database.state().names.get(member.id) else panic("every account has a name"),
     email: member.name,
     role: database.state().role_of(member.id, member.role),
+    duties: database.state().post_of(staff, member.id).map(post => post.duties()),
     is_invited: member.invited,
     is_disabled: member.disabled,
     may_change: member.role < staff.role
@@ -98,7 +101,7 @@ export mutation set_role(staff: Staff, edit db: State, edit tx: Tx, id: Text, ro
   fit_to_role(staff, edit db, id, role)
 }
 
-// For someone who has left. They can't sign in, and they lose their parts.
+// For someone who has left. They can't sign in, and they lose their parts or their episodes.
 export mutation set_disabled(
   staff: Staff,
   edit db: State,
@@ -109,6 +112,7 @@ export mutation set_disabled(
   if is_disabled {
     members.disable(edit tx, id, members.as_staff(staff), database)
     db.take_parts_from(staff, id)
+    db.take_access_from(staff, id)
   } else {
     members.enable(edit tx, id, members.as_staff(staff), database)
   }

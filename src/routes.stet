@@ -4,6 +4,7 @@ import server/http
 import ./account
 import ./account_mail
 import ./casting
+import ./crew
 import ./people
 import ./questions
 import ./reset
@@ -24,6 +25,7 @@ pub fn config() -> http.Config {
 pub fn add(edit router: backend.Router) {
   account.add_routes(edit router)
   casting.add_routes(edit router)
+  crew.add_routes(edit router)
   people.add_routes(edit router)
   questions.add_routes(edit router)
   reset.add_routes(edit router)

@@ -19,8 +19,10 @@ import server/members
 import server/saved_state
 import server/store
 import ../share/calendar { Stage }
+import ../share/episodes { Span }
 import ../share/masking { Reason, ShownLine, SideLine }
 import ../share/parts { CharacterName }
+import ../share/posts { Duties, Job }
 import ../share/script { Line, Script }
 import ../share/wording
 import ./ids
@@ -52,7 +54,9 @@ pub CharacterIndexes is store.Indexes<Text, Character> {
 }
 
 // A crew member's place on the show. An account is crew just while it has one.
-pub data Post {}
+pub data Post { job: Job = "", episodes: List<Span> = [] }
+
+pub fn Post.duties(self) -> Duties { Duties { job: @job, episodes: episodes.as_typed(@episodes) } }
 
 pub data Scene { script: Script, edited_by: Text, edited_at: Moment }
 

@@ -263,7 +263,11 @@ fn with_kemi() -> State {
 
 test "only writers change the crew" {
   expect as_writer(db => db.crew.put("dayo", Post {})) == ""
-  expect as_actor(db => db.crew.put("dayo", Post {})) == "only writers change the crew"
+  rule = "only writers change the crew"
+  expect as_actor(db => db.crew.put("dayo", Post {})) == rule
+  given = Post { episodes: [Span { first: 1, last: 1 }] }
+  expect broken_rule(with_kemi(), "ngozi", writer, db => db.crew.put("kemi", given)) == ""
+  expect broken_rule(with_kemi(), "kemi", 0, db => db.crew.put("kemi", given)) == rule
 }
 
 test "only the showrunner moves an account into the crew or out of it" {

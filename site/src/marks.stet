@@ -8,9 +8,11 @@ import ../../share/masking { Reason }
 import ../../src/state { Progress }
 import ./dates
 
-pub view Person(name: Str) {
+// Only crew have a `job`.
+pub view Person(name: Str, job: Text? = none) {
   <span class="person">
     <Avatar name={name} aria-hidden="true"/><span class="name">{name}</span>
+    if job is some(title) { <span class="job">{title}</span> }
   </span>
 }
 

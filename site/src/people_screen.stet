@@ -5,9 +5,11 @@ import extra/data_table
 import widgets/dialog
 import widgets/menus
 import widgets/toasts
+import ../../share/posts
 import ../../src/account
 import ../../src/people { Person }
 import ../../src/roles { Role }
+import ./duties_dialog { DutiesDialog }
 import ./layout { Field, Shell }
 import ./marks
 
@@ -59,10 +61,16 @@ view PeopleScreen() at "/people" in Shell {
     view cell(row, field) {
       match field {
         "name" => <div>
-          <marks.Person name={row.name}/><small class="under-name">{row.person.email}</small>
+          <marks.Person name={row.name} job={row.person.duties.map(it => posts.title(it.job))}/>
+          <small class="under-name">{row.person.email}</small>
         </div>
         "role" => <span class="row">
           {row.role}
+          if row.person.duties is some(duties) {
+            <small class="muted episodes">
+              if duties.episodes.is_empty() { "No episodes" } else { "Ep {duties.episodes}" }
+            </small>
+          }
           if row.person.is_invited { <span class="badge warning">"Invited"</span> }
           if row.person.is_disabled { <span class="badge">"Disabled"</span> }
         </span>
@@ -78,6 +86,8 @@ view PeopleScreen() at "/people" in Shell {
 }
 
 view PersonMenu(person: Person, gives_roles: Bool) {
+  var is_assigning = false
+
   action give_role(role: Role) {
     skip if running
 
@@ -111,6 +121,9 @@ view PersonMenu(person: Person, gives_roles: Bool) {
 
   <menus.Menu class="ghost icon small" aria-label="Manage {person.email}">
     view label() { <Icon name={icons.ellipsis}/> }
+    if person.duties is not none {
+      <menus.MenuItem on.click={@is_assigning = true}>"Set job and episodes"</menus.MenuItem>
+    }
     for role in Role.all if gives_roles and role != person.role {
       <menus.MenuItem on.click={give_role(role)}>"Make {role.name}"</menus.MenuItem>
     }
@@ -127,6 +140,9 @@ view PersonMenu(person: Person, gives_roles: Bool) {
       <menus.MenuItem on.click={disable()}>"Disable account"</menus.MenuItem>
     }
   </menus.Menu>
+  if @is_assigning and person.duties is some(duties) {
+    <DutiesDialog id={person.id} name={person.name} duties={duties} on.close={@is_assigning = false}/>
+  }
 }
 
 view InviteDialog(gives_roles: Bool, on.close) {
