@@ -31,21 +31,21 @@ pub fn State.bookings(self, user: User, now: Moment) -> List<Booking> {
 }
 
 // The ids of the scenes that the actor can open now, or will be able to.
-fn State.booked_ids(self, actor_id: Str, now: Moment) -> List<Text> {
-  claim every id: Text { result.has(id) == @is_booked(actor_id, id, now) }
+fn State.booked_ids(self, user_id: Str, now: Moment) -> List<Text> {
+  claim every id: Text { result.has(id) == @is_booked(user_id, id, now) }
   claim ids.is_in_order(result)
 
-  ids.in_order(@scenes_for(actor_id).filter(id => @is_coming_up(id, now)))
+  ids.in_order(@scenes_for(user_id).filter(id => @is_coming_up(id, now)))
 }
 
 // The ids of every scene that the actor is cast in. One may come twice.
-fn State.scenes_for(self, actor_id: Str) -> List<Text> {
+fn State.scenes_for(self, user_id: Str) -> List<Text> {
   claim every id: Text {
-    result.has(id) == (@scenes.row(id) is some(scene) and @is_cast_in(scene.script, actor_id))
+    result.has(id) == (@scenes.row(id) is some(scene) and @is_cast_in(scene.script, user_id))
   }
 
-  my_characters = @characters.all_with_key(it => it.actor, actor_id).keys()
-  prove every id: Text { my_characters.has(id) == @plays(actor_id, id) }
+  my_characters = @characters.all_with_key(it => it.actor, user_id).keys()
+  prove every id: Text { my_characters.has(id) == @plays(user_id, id) }
   found = my_characters.flat_map(id => @scenes_with(id))
   prove every character_id in my_characters {
     every id in @scenes_with(character_id) { found.has(id) }
@@ -54,7 +54,7 @@ fn State.scenes_for(self, actor_id: Str) -> List<Text> {
   prove every id: Text, character_id: Text {
     if @scenes.row(id) is some(scene)
         and scene.script.casts(character_id)
-        and @plays(actor_id, character_id) {
+        and @plays(user_id, character_id) {
       found.has(id)
     }
   } by {
@@ -85,9 +85,9 @@ pub fn State.booking(self, user: User, scene_id: Str, now: Moment) -> Booking {
 
 const not_theirs = "This scene isn't one of yours. It may have been rewritten or recast."
 
-fn State.find_booking(self, actor_id: Str, scene_id: Str, now: Moment) -> Booking? {
+fn State.find_booking(self, user_id: Str, scene_id: Str, now: Moment) -> Booking? {
   written = (try @scenes.get(scene_id)).script
-  (parts, stage) = (@parts_in(written, actor_id), written.stage(now))
+  (parts, stage) = (@parts_in(written, user_id), written.stage(now))
   if parts.is_empty() or stage is :draft { return none }
 
   is_open = stage is :open
@@ -99,7 +99,7 @@ fn State.find_booking(self, actor_id: Str, scene_id: Str, now: Moment) -> Bookin
     shoots_on: written.shoots_on,
     stage,
     characters: parts.map(id => @character_name(id)),
-    progress: if is_open { @progress(actor_id, scene_id, written) } else { :unopened },
+    progress: if is_open { @progress(user_id, scene_id, written) } else { :unopened },
   }
 }
 
@@ -184,22 +184,22 @@ pub fn State.open_scene(edit self, edit tx: saved_state.Tx, scene_id: Str) {
       and @last_opened(old tx.user_id, scene_id, sides)
   }
 
-  actor_id = Text(tx.user_id)
-  sides = @sides_due(actor_id, scene_id, tx.now) else fail @why_shut(actor_id, scene_id, tx.now)
-  latest_id = @opening_ids(actor_id, scene_id).pop()
-  if latest_id is some(id) and @opening((scene_id, actor_id, id)).sides == sides { return }
+  user_id = Text(tx.user_id)
+  sides = @sides_due(user_id, scene_id, tx.now) else fail @why_shut(user_id, scene_id, tx.now)
+  latest_id = @opening_ids(user_id, scene_id).pop()
+  if latest_id is some(id) and @opening((scene_id, user_id, id)).sides == sides { return }
 
   // The store promises that later ids sort last, but a proof doesn't know it.
   new_id = tx.new_id()
   if latest_id is some(id) and new_id <= id { panic("a new id sorts after earlier ones") }
   opening = Opening { at: tx.now, sides }
-  @openings.insert((scene_id, actor_id, new_id), opening)
+  @openings.insert((scene_id, user_id, new_id), opening)
   scene = @scenes.get(scene_id) else panic("its sides are due")
-  list_reader(edit @knowers, actor_id, opening, scene_id, scene.script)
+  list_reader(edit @knowers, user_id, opening, scene_id, scene.script)
 }
 
-fn State.why_shut(self, actor_id: Str, scene_id: Str, now: Moment) -> calls.CallError {
-  match @find_booking(actor_id, scene_id, now)?.stage {
+fn State.why_shut(self, user_id: Str, scene_id: Str, now: Moment) -> calls.CallError {
+  match @find_booking(user_id, scene_id, now)?.stage {
     some(:locked) =>
       calls.forbidden("This scene doesn't open until {calendar.days_before} days before it's shot.")
     some(_) => calls.forbidden("This scene's shooting date has passed, so it's closed.")
@@ -208,75 +208,75 @@ fn State.why_shut(self, actor_id: Str, scene_id: Str, now: Moment) -> calls.Call
 }
 
 // What the actor would get by opening the scene now, or none if they can't.
-fn State.sides_due(self, actor_id: Str, scene_id: Str, now: Moment) -> List<SideLine>? {
+fn State.sides_due(self, user_id: Str, scene_id: Str, now: Moment) -> List<SideLine>? {
   // The rules call this too, so only these claims would notice a mistake in it.
-  claim (result is not none) == @may_open(actor_id, scene_id, now)
+  claim (result is not none) == @may_open(user_id, scene_id, now)
   claim if result is some(sides) and @scenes.row(scene_id) is some(scene) {
-    sides == masking.sides(scene.script.lines, @parts_in(scene.script, actor_id))
+    sides == masking.sides(scene.script.lines, @parts_in(scene.script, user_id))
   }
 
   written = (try @scenes.get(scene_id)).script
-  parts = @parts_in(written, actor_id)
+  parts = @parts_in(written, user_id)
   if parts.is_empty() or written.stage(now) is not :open { return none }
   masking.sides(written.lines, parts)
 }
 
 // The ids of the characters that the actor plays in this scene. They aren't in the order that they
 // speak, which would tell the actor something of a sealed scene.
-fn State.parts_in(self, written: Script, actor_id: Str) -> List<Text> {
+fn State.parts_in(self, written: Script, user_id: Str) -> List<Text> {
   claim every id: Text {
-    result.has(id) == (written.casts(id) and @plays(actor_id, id))
+    result.has(id) == (written.casts(id) and @plays(user_id, id))
   }
 
-  claim (result.size > 0) == @is_cast_in(written, actor_id)
+  claim (result.size > 0) == @is_cast_in(written, user_id)
   claim ids.is_in_order(result)
 
-  ids.in_order(written.cast().filter(id => @characters.get(id)?.actor_id == actor_id))
+  ids.in_order(written.cast().filter(id => @characters.get(id)?.actor_id == user_id))
 }
 
-fn State.progress(self, actor_id: Str, scene_id: Str, written: Script) -> Progress {
-  openings = @openings_by(actor_id, scene_id)
+fn State.progress(self, user_id: Str, scene_id: Str, written: Script) -> Progress {
+  openings = @openings_by(user_id, scene_id)
   latest = openings.first() else return :unopened
-  sides = masking.sides(written.lines, @parts_in(written, actor_id))
+  sides = masking.sides(written.lines, @parts_in(written, user_id))
   if latest.sides == sides { :opened } else { :revised }
 }
 
 // The newest comes first.
-fn State.openings_by(self, actor_id: Str, scene_id: Str) -> List<Opening> {
+fn State.openings_by(self, user_id: Str, scene_id: Str) -> List<Opening> {
   claim every id: Text {
-    if @is_latest(actor_id, scene_id, id) {
-      result.size > 0 and identical(@openings.row((scene_id, actor_id, id)), some(result[0]))
+    if @is_latest(user_id, scene_id, id) {
+      result.size > 0 and identical(@openings.row((scene_id, user_id, id)), some(result[0]))
     }
   }
 
   claim every opening in result {
     any key: (Text, Text, Text) {
-      key.0 == scene_id and key.1 == actor_id and identical(@openings.row(key), some(opening))
+      key.0 == scene_id and key.1 == user_id and identical(@openings.row(key), some(opening))
     }
   }
 
   claim every key: (Text, Text, Text) {
-    if key.0 == scene_id and key.1 == actor_id and @openings.row(key) is some(opening) {
+    if key.0 == scene_id and key.1 == user_id and @openings.row(key) is some(opening) {
       result.has(opening)
     }
   }
 
   claim if @has_complete_lists() {
-    every opening in result { @is_reader_listed(scene_id, actor_id, opening) }
+    every opening in result { @is_reader_listed(scene_id, user_id, opening) }
   }
 
-  @opening_ids(actor_id, scene_id).reversed().map(id => @opening((scene_id, actor_id, id)))
+  @opening_ids(user_id, scene_id).reversed().map(id => @opening((scene_id, user_id, id)))
 }
 
 // The oldest comes first. The store has them in that order too, but a proof doesn't know it.
-fn State.opening_ids(self, actor_id: Str, scene_id: Str) -> List<Text> {
+fn State.opening_ids(self, user_id: Str, scene_id: Str) -> List<Text> {
   claim every id: Text {
-    result.has(id) == (@openings.row((scene_id, actor_id, id)) is not none)
+    result.has(id) == (@openings.row((scene_id, user_id, id)) is not none)
   }
 
   claim ids.is_in_order(result)
 
-  ids.in_order(@openings.all().under((scene_id, actor_id)).keys().map(key => key.2))
+  ids.in_order(@openings.all().under((scene_id, user_id)).keys().map(key => key.2))
 }
 
 fn State.opening(self, key: (Text, Text, Text)) -> Opening {
@@ -290,48 +290,48 @@ fn State.character_name(self, id: Str) -> Text {
 // ## For the claims
 
 // Rule 2, in terms of nothing but the saved rows.
-spec fn State.may_open(self, actor_id: Str, scene_id: Str, now: Moment) -> Bool {
+spec fn State.may_open(self, user_id: Str, scene_id: Str, now: Moment) -> Bool {
   @scenes.row(scene_id) is some(scene)
     and not scene.script.is_draft
     and -1 <= scene.script.shoots_on.day_number() - calendar.today(now).day_number() <= 3
-    and @is_cast_in(scene.script, actor_id)
+    and @is_cast_in(scene.script, user_id)
 }
 
-spec fn State.is_booked(self, actor_id: Str, scene_id: Str, now: Moment) -> Bool {
+spec fn State.is_booked(self, user_id: Str, scene_id: Str, now: Moment) -> Bool {
   @scenes.row(scene_id) is some(scene)
     and is_yet_to_close(scene.script, now)
-    and @is_cast_in(scene.script, actor_id)
+    and @is_cast_in(scene.script, user_id)
 }
 
 spec fn is_yet_to_close(written: Script, now: Moment) -> Bool {
   not written.is_draft and written.shoots_on.day_number() - calendar.today(now).day_number() >= -1
 }
 
-spec fn State.is_cast_in(self, written: Script, actor_id: Str) -> Bool {
-  any id: Text { written.casts(id) and @plays(actor_id, id) }
+spec fn State.is_cast_in(self, written: Script, user_id: Str) -> Bool {
+  any id: Text { written.casts(id) and @plays(user_id, id) }
 }
 
-spec fn State.speaks_at(self, lines: [Line], at: Int, actor_id: Str) -> Bool {
-  0 <= at < lines.size and lines[at].speaker is some(id) and @plays(actor_id, id)
+spec fn State.speaks_at(self, lines: [Line], at: Int, user_id: Str) -> Bool {
+  0 <= at < lines.size and lines[at].speaker is some(id) and @plays(user_id, id)
 }
 
-spec fn State.plays(self, actor_id: Str, character_id: Str) -> Bool {
+spec fn State.plays(self, user_id: Str, character_id: Str) -> Bool {
   @characters.row(character_id) is some(character)
     and character.actor_id is some(id)
-    and id == actor_id
+    and id == user_id
 }
 
-spec fn State.last_opened(self, actor_id: Str, scene_id: Str, sides: [SideLine]) -> Bool {
+spec fn State.last_opened(self, user_id: Str, scene_id: Str, sides: [SideLine]) -> Bool {
   any id: Text {
-    @is_latest(actor_id, scene_id, id)
-      and @openings.row((scene_id, actor_id, id)) is some(opening)
+    @is_latest(user_id, scene_id, id)
+      and @openings.row((scene_id, user_id, id)) is some(opening)
       and opening.sides == sides
   }
 }
 
-spec fn State.is_latest(self, actor_id: Str, scene_id: Str, id: Str) -> Bool {
-  @openings.row((scene_id, actor_id, id)) is not none and every other: Text {
-    if @openings.row((scene_id, actor_id, other)) is not none { other <= id }
+spec fn State.is_latest(self, user_id: Str, scene_id: Str, id: Str) -> Bool {
+  @openings.row((scene_id, user_id, id)) is not none and every other: Text {
+    if @openings.row((scene_id, user_id, other)) is not none { other <= id }
   }
 }
 

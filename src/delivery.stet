@@ -22,9 +22,9 @@ pub fn opening_gives_the_pages(
   proof_only(may_open and db.is_their_copy(pages.lines, scene.script.lines, user.id))
 }
 
-spec fn State.is_their_copy(self, given: [SideLine], lines: [Line], actor_id: Str) -> Bool {
+spec fn State.is_their_copy(self, given: [SideLine], lines: [Line], user_id: Str) -> Bool {
   given.size == lines.size and every at in 0..lines.size {
-    if @is_masked_for(lines, at, actor_id) {
+    if @is_masked_for(lines, at, user_id) {
       given[at] is :masked
     } else {
       given[at] is :shown(line)
@@ -34,9 +34,9 @@ spec fn State.is_their_copy(self, given: [SideLine], lines: [Line], actor_id: St
   }
 }
 
-spec fn State.is_masked_for(self, lines: [Line], at: Int, actor_id: Str) -> Bool {
+spec fn State.is_masked_for(self, lines: [Line], at: Int, user_id: Str) -> Bool {
   0 <= at < lines.size
     and lines[at].secrets.size > 0
-    and not @speaks_at(lines, at, actor_id)
-    and not @speaks_at(lines, at + 1, actor_id)
+    and not @speaks_at(lines, at, user_id)
+    and not @speaks_at(lines, at + 1, user_id)
 }

@@ -48,7 +48,7 @@ pub fn openings_agree(
 // from anyone else, in place of one that's masked.
 pub fn rewriting_a_masked_line_is_hidden(
   edit db: State,
-  actor_id: Text,
+  user_id: Text,
   now: Moment,
   id: Text,
   at: Size,
@@ -60,11 +60,11 @@ pub fn rewriting_a_masked_line_is_hidden(
   var scene = db.scenes.get(id) else return proof_only(true)
   if at >= scene.script.lines.size { return proof_only(true) }
   spec before = db
-  spec was_masked = db.is_masked_for(scene.script.lines, at, actor_id)
+  spec was_masked = db.is_masked_for(scene.script.lines, at, user_id)
   scene.script.lines[at] = line
-  spec is_masked = db.is_masked_for(scene.script.lines, at, actor_id)
+  spec is_masked = db.is_masked_for(scene.script.lines, at, user_id)
   _ = outcome(() => db.set_scene(id, scene, answers))
-  proof_only(if was_masked and is_masked { before.looks_like(db, actor_id, now) })
+  proof_only(if was_masked and is_masked { before.looks_like(db, user_id, now) })
 }
 
 type Outcome<T, E> = replied(T) | refused(E)
@@ -78,17 +78,17 @@ fn outcome<T, E>(call: fn() -> T fails E) -> Outcome<T, E> {
 // Anything that isn't named here may differ: the secrets and their lists, other people, what they
 // play and have opened, drafts, other people's scenes, a sealed scene's heading and lines, and a
 // masked line's id, words, speaker and tags.
-spec fn State.looks_like(self, other: State, actor_id: Str, now: Moment) -> Bool {
-  @names.row(actor_id) == other.names.row(actor_id)
-    and @has_same_parts(other, actor_id)
-    and @has_same_record(other, actor_id)
-    and every id: Text { @scene_looks_like(other, actor_id, id, now) }
+spec fn State.looks_like(self, other: State, user_id: Str, now: Moment) -> Bool {
+  @names.row(user_id) == other.names.row(user_id)
+    and @has_same_parts(other, user_id)
+    and @has_same_record(other, user_id)
+    and every id: Text { @scene_looks_like(other, user_id, id, now) }
 }
 
-spec fn State.has_same_parts(self, other: State, actor_id: Str) -> Bool {
+spec fn State.has_same_parts(self, other: State, user_id: Str) -> Bool {
   every id: Text {
-    @plays(actor_id, id) == other.plays(actor_id, id)
-      and if @plays(actor_id, id) { @has_same_name(other, id) }
+    @plays(user_id, id) == other.plays(user_id, id)
+      and if @plays(user_id, id) { @has_same_name(other, id) }
   }
 }
 
@@ -96,28 +96,28 @@ spec fn State.has_same_name(self, other: State, character_id: Str) -> Bool {
   @characters.row(character_id)?.name == other.characters.row(character_id)?.name
 }
 
-spec fn State.has_same_record(self, other: State, actor_id: Str) -> Bool {
+spec fn State.has_same_record(self, other: State, user_id: Str) -> Bool {
   every scene_id: Text, id: Text {
-    identical(@openings.row((scene_id, actor_id, id)), other.openings.row((scene_id, actor_id, id)))
+    identical(@openings.row((scene_id, user_id, id)), other.openings.row((scene_id, user_id, id)))
   }
 }
 
-spec fn State.scene_looks_like(self, other: State, actor_id: Str, id: Str, now: Moment) -> Bool {
-  match (@their_script(actor_id, id), other.their_script(actor_id, id)) {
+spec fn State.scene_looks_like(self, other: State, user_id: Str, id: Str, now: Moment) -> Bool {
+  match (@their_script(user_id, id), other.their_script(user_id, id)) {
     (none, none) => true
-    (some(ours), some(theirs)) => @call_looks_like(ours, theirs, actor_id)
-      and if @may_open(actor_id, id, now) {
+    (some(ours), some(theirs)) => @call_looks_like(ours, theirs, user_id)
+      and if @may_open(user_id, id, now) {
         ours.heading == theirs.heading
-          and @lines_look_like(other, ours.lines, theirs.lines, actor_id)
+          and @lines_look_like(other, ours.lines, theirs.lines, user_id)
       }
     else => false
   }
 }
 
 // None if the scene is a draft, isn't theirs or doesn't exist.
-spec fn State.their_script(self, actor_id: Str, id: Str) -> Script? {
+spec fn State.their_script(self, user_id: Str, id: Str) -> Script? {
   scene = try @scenes.row(id)
-  if not scene.script.is_draft and @is_cast_in(scene.script, actor_id) {
+  if not scene.script.is_draft and @is_cast_in(scene.script, user_id) {
     scene.script
   } else {
     none
@@ -125,12 +125,12 @@ spec fn State.their_script(self, actor_id: Str, id: Str) -> Script? {
 }
 
 // Which scene it is, when it's shot, and which of their characters are in it.
-spec fn State.call_looks_like(self, ours: Script, theirs: Script, actor_id: Str) -> Bool {
+spec fn State.call_looks_like(self, ours: Script, theirs: Script, user_id: Str) -> Bool {
   ours.episode == theirs.episode
     and ours.number == theirs.number
     and ours.shoots_on == theirs.shoots_on
     and every id: Text {
-      if @plays(actor_id, id) { ours.casts(id) == theirs.casts(id) }
+      if @plays(user_id, id) { ours.casts(id) == theirs.casts(id) }
     }
 }
 
@@ -139,11 +139,11 @@ spec fn State.lines_look_like(
   other: State,
   ours: [Line],
   theirs: [Line],
-  actor_id: Str,
+  user_id: Str,
 ) -> Bool {
   ours.size == theirs.size and every at in 0..ours.size {
-    @is_masked_for(ours, at, actor_id) == other.is_masked_for(theirs, at, actor_id)
-      and (@is_masked_for(ours, at, actor_id) or @line_looks_like(other, ours[at], theirs[at]))
+    @is_masked_for(ours, at, user_id) == other.is_masked_for(theirs, at, user_id)
+      and (@is_masked_for(ours, at, user_id) or @line_looks_like(other, ours[at], theirs[at]))
   }
 }
 
@@ -193,24 +193,24 @@ proof fn State.speakers_alike(self, other: State, lines: [SideLine]) {
   }
 }
 
-proof fn State.bookings_alike(self, other: State, actor_id: Str, id: Str, now: Moment) {
-  require @looks_like(other, actor_id, now)
-  claim identical(@find_booking(actor_id, id, now), other.find_booking(actor_id, id, now))
+proof fn State.bookings_alike(self, other: State, user_id: Str, id: Str, now: Moment) {
+  require @looks_like(other, user_id, now)
+  claim identical(@find_booking(user_id, id, now), other.find_booking(user_id, id, now))
 
-  prove @scene_looks_like(other, actor_id, id, now)
+  prove @scene_looks_like(other, user_id, id, now)
 
-  @sides_alike(other, actor_id, id, now)
-  @openings_alike(other, actor_id, id)
-  if @their_script(actor_id, id) is some(ours)
-      and other.their_script(actor_id, id) is some(theirs) {
-    ids.have_one_order(@parts_in(ours, actor_id), other.parts_in(theirs, actor_id))
+  @sides_alike(other, user_id, id, now)
+  @openings_alike(other, user_id, id)
+  if @their_script(user_id, id) is some(ours)
+      and other.their_script(user_id, id) is some(theirs) {
+    ids.have_one_order(@parts_in(ours, user_id), other.parts_in(theirs, user_id))
   }
 }
 
-proof fn State.sides_alike(self, other: State, actor_id: Str, id: Str, now: Moment) {
-  require @looks_like(other, actor_id, now)
-  claim identical(@sides_due(actor_id, id, now), other.sides_due(actor_id, id, now))
-  claim if @sides_due(actor_id, id, now) is some(given) {
+proof fn State.sides_alike(self, other: State, user_id: Str, id: Str, now: Moment) {
+  require @looks_like(other, user_id, now)
+  claim identical(@sides_due(user_id, id, now), other.sides_due(user_id, id, now))
+  claim if @sides_due(user_id, id, now) is some(given) {
     every side in given {
       if side is :shown(line) and line.speaker is some(speaker_id) {
         @has_same_name(other, speaker_id)
@@ -218,15 +218,15 @@ proof fn State.sides_alike(self, other: State, actor_id: Str, id: Str, now: Mome
     }
   }
 
-  prove @scene_looks_like(other, actor_id, id, now)
-  prove @may_open(actor_id, id, now) == other.may_open(actor_id, id, now)
+  prove @scene_looks_like(other, user_id, id, now)
+  prove @may_open(user_id, id, now) == other.may_open(user_id, id, now)
 
-  if @may_open(actor_id, id, now)
-      and @their_script(actor_id, id) is some(ours)
-      and other.their_script(actor_id, id) is some(theirs) {
-    parts = @parts_in(ours, actor_id)
-    ids.have_one_order(parts, other.parts_in(theirs, actor_id))
-    @masks_alike(other, ours.lines, theirs.lines, parts, actor_id)
+  if @may_open(user_id, id, now)
+      and @their_script(user_id, id) is some(ours)
+      and other.their_script(user_id, id) is some(theirs) {
+    parts = @parts_in(ours, user_id)
+    ids.have_one_order(parts, other.parts_in(theirs, user_id))
+    @masks_alike(other, ours.lines, theirs.lines, parts, user_id)
   }
 }
 
@@ -236,15 +236,15 @@ proof fn State.masks_alike(
   ours: [Line],
   theirs: [Line],
   parts: [Text],
-  actor_id: Str,
+  user_id: Str,
 ) {
-  require @lines_look_like(other, ours, theirs, actor_id)
+  require @lines_look_like(other, ours, theirs, user_id)
   require every line in ours {
-    if line.speaker is some(id) { parts.has(id) == @plays(actor_id, id) }
+    if line.speaker is some(id) { parts.has(id) == @plays(user_id, id) }
   }
 
   require every line in theirs {
-    if line.speaker is some(id) { parts.has(id) == other.plays(actor_id, id) }
+    if line.speaker is some(id) { parts.has(id) == other.plays(user_id, id) }
   }
 
   claim identical(masking.sides(ours, parts), masking.sides(theirs, parts))
@@ -257,9 +257,9 @@ proof fn State.masks_alike(
   }
 }
 
-proof fn State.openings_alike(self, other: State, actor_id: Str, id: Str) {
-  require @has_same_record(other, actor_id)
-  claim identical(@openings_by(actor_id, id), other.openings_by(actor_id, id))
+proof fn State.openings_alike(self, other: State, user_id: Str, id: Str) {
+  require @has_same_record(other, user_id)
+  claim identical(@openings_by(user_id, id), other.openings_by(user_id, id))
 
-  ids.have_one_order(@opening_ids(actor_id, id), other.opening_ids(actor_id, id))
+  ids.have_one_order(@opening_ids(user_id, id), other.opening_ids(user_id, id))
 }
