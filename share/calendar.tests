@@ -21,3 +21,11 @@ test "a scene at either end of the calendar isn't open" {
 test "a draft is never open" (shoots_on: time.Date) {
   expect stage(true, shoots_on, shoots_on) is :draft
 }
+
+test "crew can open a scene from seven days before it's shot to the day after" {
+  for (day, expected) in [("12", Stage.locked), ("13", :open), ("21", :open), ("22", :closed)] {
+    expect stage(false, date("2027-03-20"), date("2027-03-{day}"), to: :crew) == expected
+  }
+
+  expect opens_on(date("2027-03-20"), to: :crew) == date("2027-03-13")
+}

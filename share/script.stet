@@ -1,6 +1,6 @@
 // A scene as the writers see it, with nothing masked.
 import time
-import ./calendar { Stage }
+import ./calendar { Audience, Stage }
 import ./wording
 
 pub const max_lines = 200
@@ -32,11 +32,13 @@ pub fn label(episode: Int, number: Int) -> Text { "Ep {episode} · Sc {number}" 
 
 pub fn Script.label(self) -> Text { label(@episode, @number) }
 
-pub fn Script.stage(self, now: Moment) -> Stage {
+pub fn Script.stage(self, now: Moment, to: Audience = :cast) -> Stage {
+  spec notice = if to is :crew { 7 } else { 3 }
   claim (result is :open)
-    == (not @is_draft and -1 <= @shoots_on.day_number() - calendar.today(now).day_number() <= 3)
+    == (not @is_draft
+      and -1 <= @shoots_on.day_number() - calendar.today(now).day_number() <= notice)
 
-  calendar.stage(@is_draft, @shoots_on, calendar.today(now))
+  calendar.stage(@is_draft, @shoots_on, calendar.today(now), to: to)
 }
 
 // The ids of the characters in a scene, in the order that they first speak.

@@ -12,7 +12,11 @@ pub fn name_of(db: State, user_id: Str) -> Text { db.names.get(user_id) else "" 
 pub data Me { name: Text, role: Role, today: time.Date }
 
 export query me(user: User, db: State, now: Now) -> Me {
-  Me { name: name_of(db, user.id), role: db.role_of(user.id, user.role), today: calendar.today(now) }
+  Me {
+    name: name_of(db, user.id),
+    role: db.role_of(user.id, user.role),
+    today: calendar.today(now),
+  }
 }
 
 export mutation sign_in(edit session: Session, email: Text, password: Password) by anyone {

@@ -1,10 +1,11 @@
-// What an actor may see and do. Nothing else lets an export reach the story without a `Staff`.
+// What actors and crew may see and do. Nothing else lets an export reach the story without a
+// `Staff`.
 part of state
 
 // `revised` means that what they'd get now isn't what they last opened.
 pub type Progress = unopened | opened | revised
 
-// What an actor is told about a scene without opening it. It has no heading until it's open.
+// What someone is told about a scene without opening it. It has no heading until it's open.
 pub data Booking {
   key id: Text,
   episode: Int,
@@ -30,7 +31,7 @@ pub fn State.bookings(self, user: User, now: Moment) -> List<Booking> {
   @booked_ids(user.id, now).map(id => @find_booking(user.id, id, now) else panic("it's booked"))
 }
 
-// The ids of the scenes that the actor can open now, or will be able to.
+// The ids of the scenes that they can open now, or will be able to.
 fn State.booked_ids(self, user_id: Str, now: Moment) -> List<Text> {
   claim every id: Text { result.has(id) == @is_booked(user_id, id, now) }
   claim ids.is_in_order(result)
@@ -38,8 +39,20 @@ fn State.booked_ids(self, user_id: Str, now: Moment) -> List<Text> {
   ids.in_order(@scenes_for(user_id).filter(id => @is_coming_up(id, now)))
 }
 
-// The ids of every scene that the actor is cast in. One may come twice.
+// The ids of every scene that's theirs, drafts included. One may come twice.
 fn State.scenes_for(self, user_id: Str) -> List<Text> {
+  claim every id: Text {
+    result.has(id) == (@scenes.row(id) is some(scene) and @is_theirs(scene.script, user_id))
+  }
+
+  post = @crew.get(user_id) else return @scenes_played_in(user_id)
+  @scenes.all().keys().filter(id => {
+    @scenes.get(id) is some(scene) and episodes.include(post.episodes, scene.script.episode)
+  })
+}
+
+fn State.scenes_played_in(self, user_id: Str) -> List<Text> {
+  proved require @crew.row(user_id) is none
   claim every id: Text {
     result.has(id) == (@scenes.row(id) is some(scene) and @is_cast_in(scene.script, user_id))
   }
@@ -87,8 +100,8 @@ const not_theirs = "This scene isn't one of yours. It may have been rewritten or
 
 fn State.find_booking(self, user_id: Str, scene_id: Str, now: Moment) -> Booking? {
   written = (try @scenes.get(scene_id)).script
-  (parts, stage) = (@parts_in(written, user_id), written.stage(now))
-  if parts.is_empty() or stage is :draft { return none }
+  stage = written.stage(now, to: @audience_of(user_id))
+  if not @needs(written, user_id) or stage is :draft { return none }
 
   is_open = stage is :open
   Booking {
@@ -98,12 +111,12 @@ fn State.find_booking(self, user_id: Str, scene_id: Str, now: Moment) -> Booking
     heading: if is_open { written.heading } else { none },
     shoots_on: written.shoots_on,
     stage,
-    characters: parts.map(id => @character_name(id)),
+    characters: @parts_in(written, user_id).map(id => @character_name(id)),
     progress: if is_open { @progress(user_id, scene_id, written) } else { :unopened },
   }
 }
 
-// Returns none unless the actor may open the scene now, and already has, just as it stands. So a
+// Returns none unless they may open the scene now, and already has, just as it stands. So a
 // rewrite can't put a line on a screen that's been left open without its being recorded.
 pub fn State.pages(self, user: User, scene_id: Str, now: Moment) -> Pages? {
   claim if result is some(pages) { @sides_due(user.id, scene_id, now) == some(pages.lines) }
@@ -112,7 +125,7 @@ pub fn State.pages(self, user: User, scene_id: Str, now: Moment) -> Pages? {
     result is not none
   }
 
-  // No line reaches an actor until they're on the list of every secret that it gives away.
+  // No line reaches anyone until they're on the list of every secret that it gives away.
   claim if @has_complete_lists()
       and result is some(pages)
       and @scenes.row(scene_id) is some(scene) {
@@ -142,7 +155,7 @@ fn speaker_ids(lines: [SideLine]) -> List<Text> {
   masking.shown_lines(lines).filter_map(line => line.speaker)
 }
 
-// This isn't given the State, so it can only tell the actor what they've been shown.
+// This isn't given the State, so it can only tell them what they've been shown.
 fn lay_out(lines: [SideLine], speakers: [(Text, Text)], newest_first: [Opening]) -> Pages {
   claim every id: Int {
     result.new_lines.has(id)
@@ -199,15 +212,15 @@ pub fn State.open_scene(edit self, edit tx: saved_state.Tx, scene_id: Str) {
 }
 
 fn State.why_shut(self, user_id: Str, scene_id: Str, now: Moment) -> calls.CallError {
+  days = @audience_of(user_id).days_before
   match @find_booking(user_id, scene_id, now)?.stage {
-    some(:locked) =>
-      calls.forbidden("This scene doesn't open until {calendar.days_before} days before it's shot.")
+    some(:locked) => calls.forbidden("This scene doesn't open until {days} days before it's shot.")
     some(_) => calls.forbidden("This scene's shooting date has passed, so it's closed.")
     none => calls.not_found(not_theirs)
   }
 }
 
-// What the actor would get by opening the scene now, or none if they can't.
+// What they would get by opening the scene now, or none if they can't.
 fn State.sides_due(self, user_id: Str, scene_id: Str, now: Moment) -> List<SideLine>? {
   // The rules call this too, so only these claims would notice a mistake in it.
   claim (result is not none) == @may_open(user_id, scene_id, now)
@@ -216,9 +229,23 @@ fn State.sides_due(self, user_id: Str, scene_id: Str, now: Moment) -> List<SideL
   }
 
   written = (try @scenes.get(scene_id)).script
-  parts = @parts_in(written, user_id)
-  if parts.is_empty() or written.stage(now) is not :open { return none }
-  masking.sides(written.lines, parts)
+  is_open = written.stage(now, to: @audience_of(user_id)) is :open
+  if not @needs(written, user_id) or not is_open { return none }
+  masking.sides(written.lines, @parts_in(written, user_id))
+}
+
+fn State.audience_of(self, user_id: Str) -> Audience {
+  if @crew.has(user_id) { :crew } else { :cast }
+}
+
+// Whether they're in its cast, or in the crew of its episode.
+fn State.needs(self, written: Script, user_id: Str) -> Bool {
+  claim result == @is_theirs(written, user_id)
+
+  match @crew.get(user_id) {
+    some(post) => episodes.include(post.episodes, written.episode)
+    none => not @parts_in(written, user_id).is_empty()
+  }
 }
 
 // The ids of the characters that the actor plays in this scene. They aren't in the order that they
@@ -231,6 +258,7 @@ fn State.parts_in(self, written: Script, user_id: Str) -> List<Text> {
   claim (result.size > 0) == @is_cast_in(written, user_id)
   claim ids.is_in_order(result)
 
+  if @crew.has(user_id) { return [] }
   ids.in_order(written.cast().filter(id => @characters.get(id)?.actor_id == user_id))
 }
 
@@ -289,22 +317,30 @@ fn State.character_name(self, id: Str) -> Text {
 
 // ## For the claims
 
-// Rule 2, in terms of nothing but the saved rows.
+// Rules 2 and 10, in terms of nothing but the saved rows.
 spec fn State.may_open(self, user_id: Str, scene_id: Str, now: Moment) -> Bool {
+  notice = if @crew.row(user_id) is none { 3 } else { 7 }
   @scenes.row(scene_id) is some(scene)
     and not scene.script.is_draft
-    and -1 <= scene.script.shoots_on.day_number() - calendar.today(now).day_number() <= 3
-    and @is_cast_in(scene.script, user_id)
+    and -1 <= scene.script.shoots_on.day_number() - calendar.today(now).day_number() <= notice
+    and @is_theirs(scene.script, user_id)
 }
 
 spec fn State.is_booked(self, user_id: Str, scene_id: Str, now: Moment) -> Bool {
   @scenes.row(scene_id) is some(scene)
     and is_yet_to_close(scene.script, now)
-    and @is_cast_in(scene.script, user_id)
+    and @is_theirs(scene.script, user_id)
 }
 
 spec fn is_yet_to_close(written: Script, now: Moment) -> Bool {
   not written.is_draft and written.shoots_on.day_number() - calendar.today(now).day_number() >= -1
+}
+
+spec fn State.is_theirs(self, written: Script, user_id: Str) -> Bool {
+  match @crew.row(user_id) {
+    some(post) => any span in post.episodes { span.first <= written.episode <= span.last }
+    none => @is_cast_in(written, user_id)
+  }
 }
 
 spec fn State.is_cast_in(self, written: Script, user_id: Str) -> Bool {
@@ -319,6 +355,7 @@ spec fn State.plays(self, user_id: Str, character_id: Str) -> Bool {
   @characters.row(character_id) is some(character)
     and character.actor_id is some(id)
     and id == user_id
+    and @crew.row(user_id) is none
 }
 
 spec fn State.last_opened(self, user_id: Str, scene_id: Str, sides: [SideLine]) -> Bool {

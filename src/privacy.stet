@@ -80,6 +80,7 @@ fn outcome<T, E>(call: fn() -> T fails E) -> Outcome<T, E> {
 // masked line's id, words, speaker and tags.
 spec fn State.looks_like(self, other: State, user_id: Str, now: Moment) -> Bool {
   @names.row(user_id) == other.names.row(user_id)
+    and (@crew.row(user_id) is none) == (other.crew.row(user_id) is none)
     and @has_same_parts(other, user_id)
     and @has_same_record(other, user_id)
     and every id: Text { @scene_looks_like(other, user_id, id, now) }
@@ -117,11 +118,7 @@ spec fn State.scene_looks_like(self, other: State, user_id: Str, id: Str, now: M
 // None if the scene is a draft, isn't theirs or doesn't exist.
 spec fn State.their_script(self, user_id: Str, id: Str) -> Script? {
   scene = try @scenes.row(id)
-  if not scene.script.is_draft and @is_cast_in(scene.script, user_id) {
-    scene.script
-  } else {
-    none
-  }
+  if not scene.script.is_draft and @is_theirs(scene.script, user_id) { scene.script } else { none }
 }
 
 // Which scene it is, when it's shot, and which of their characters are in it.
@@ -201,8 +198,7 @@ proof fn State.bookings_alike(self, other: State, user_id: Str, id: Str, now: Mo
 
   @sides_alike(other, user_id, id, now)
   @openings_alike(other, user_id, id)
-  if @their_script(user_id, id) is some(ours)
-      and other.their_script(user_id, id) is some(theirs) {
+  if @their_script(user_id, id) is some(ours) and other.their_script(user_id, id) is some(theirs) {
     ids.have_one_order(@parts_in(ours, user_id), other.parts_in(theirs, user_id))
   }
 }

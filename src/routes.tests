@@ -105,8 +105,8 @@ fn set_up_users(name: Str) -> Customer {
     people: [actor],
     staff: [copy admin, copy writer],
     staff_only: [
-      "/_calls/casting/*", "/_calls/crew/*", "/_calls/people/*", "/_calls/questions/*", "/_calls/scenes/*",
-      "/_calls/schedule/*", "/_calls/secrets/*",
+      "/_calls/casting/*", "/_calls/crew/*", "/_calls/people/*", "/_calls/questions/*",
+      "/_calls/scenes/*", "/_calls/schedule/*", "/_calls/secrets/*",
     ],
     refused: [(signed_out, "/_calls/account/me"), (writer, only_for_showrunners)],
     leavers: [(leaver, admin.new_call(Server.people.set_disabled(leaver_id, true)))],

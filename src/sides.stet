@@ -1,11 +1,11 @@
-// An actor's own scenes. These are the only exports that give an actor anything of the story.
+// An actor's or a crew member's own scenes. No other export gives them anything of the story.
 import server/backend { Now, Tx, User }
 import ./state { Booking, Pages, State }
 
-// `pages` is none until the actor has opened the scene as it now stands.
+// `pages` is none until they've opened the scene as it now stands.
 pub data MyScene { booking: Booking, pages: Pages? }
 
-// The scenes that the actor can open now or later, soonest first.
+// The scenes that they can open now or later, soonest first.
 export query mine(user: User, db: State, now: Now) -> List<Booking> {
   db.bookings(user, now).sorted_by(booking => (booking.shoots_on, booking.episode, booking.number))
 }

@@ -18,7 +18,7 @@ import server/backend { Staff, User }
 import server/members
 import server/saved_state
 import server/store
-import ../share/calendar { Stage }
+import ../share/calendar { Audience, Stage }
 import ../share/episodes { Span }
 import ../share/masking { Reason, ShownLine, SideLine }
 import ../share/parts { CharacterName }
@@ -94,8 +94,7 @@ fn add_each(edit index: store.Index<Text>, keys: [Text]) {
   for key in keys { index.add(key) }
 }
 
-// What an actor was given when they opened a scene. They have one for each version that they
-// opened.
+// What someone was given when they opened a scene. They have one for each version that they opened.
 pub data Opening { at: Moment, sides: List<SideLine> }
 
 pub data OpeningIndexes { words: store.Index<Text> }
@@ -135,7 +134,7 @@ type Knowers = store.Table<(Text, Text), Knower>
 type Verdicts = store.Table<Subject, Verdict>
 
 // Every table but `names` is private to this module, so a query can only get its rows by asking
-// access.stet for a writer, or actor_access.stet for an actor.
+// access.stet for a writer, or actor_access.stet for an actor or crew.
 pub type State {
   pub names: store.Table<Text, UserName> = store.Table(),  // by account id
   secrets: store.Table<Text, Secret> = store.Table(),

@@ -24,7 +24,7 @@ view Home(edit shelf: Shelf = :coming_up) at "/" in Shell {
   live me = await Server.account.me()
 
   if @me.role is :actor | :crew {
-    <MyScenes today={@me.today}/>
+    <MyScenes today={@me.today} audience={my_scenes.audience_of(@me.role)}/>
   } else {
     <Schedule today={@me.today} shelf={edit @shelf}/>
   }

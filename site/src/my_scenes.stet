@@ -1,15 +1,21 @@
-// An actor's first screen: the scenes that they can open now, and those still to come.
+// The first screen for actors and crew: the scenes that they can open now, and those still to come.
 import icons { Icon }
 import locale
 import router
 import time
-import ../../share/calendar
+import ../../share/calendar { Audience }
 import ../../share/script
+import ../../src/roles { Role }
 import ../../src/sides
 import ../../src/state { Booking }
 import ./dates { DateLeaf }
 
-pub view MyScenes(today: time.Date) {
+pub fn audience_of(role: Role) -> Audience {
+  if role is :crew { :crew } else { :cast }
+}
+
+pub view MyScenes(today: time.Date, audience: Audience) {
+  live work = if audience is :crew { "read" } else { "learn" }
   live bookings = Server.sides.mine()
 
   <title>"Your scenes"</title>
@@ -20,7 +26,7 @@ pub view MyScenes(today: time.Date) {
       <h2>"Open now"</h2>
       if open.is_empty() {
         <p class="empty">
-          "Nothing to learn today. Each scene opens {calendar.days_before} days before it's shot."
+          "Nothing to {@work} today. Each scene opens {audience.days_before} days before it's shot."
         </p>
       }
       <ul class="bookings" aria-label="Open now">
@@ -29,7 +35,9 @@ pub view MyScenes(today: time.Date) {
       if not locked.is_empty() {
         <h2>"Coming up"</h2>
         <ul class="bookings" aria-label="Coming up">
-          for booking in locked { <LockedBooking booking={booking} today={today}/> }
+          for booking in locked {
+            <LockedBooking booking={booking} today={today} audience={audience}/>
+          }
         </ul>
       }
     } else {
@@ -45,7 +53,10 @@ view OpenBooking(booking: Booking, today: time.Date) {
     <DateLeaf date={booking.shoots_on} today={today}/>
     <div>
       <h3>{booking.heading else ""}</h3>
-      <p>"{@label} · as {locale.list(booking.characters)}"</p>
+      <p>
+        {@label}
+        if not booking.characters.is_empty() { " · as {locale.list(booking.characters)}" }
+      </p>
       <p>"Shoots {dates.day_and_distance(booking.shoots_on, today)}"</p>
     </div>
     if booking.progress is :opened {
@@ -65,15 +76,23 @@ view OpenBooking(booking: Booking, today: time.Date) {
   </li>
 }
 
-view LockedBooking(booking: Booking, today: time.Date) {
+view LockedBooking(booking: Booking, today: time.Date, audience: Audience) {
   <li class="card locked">
     <DateLeaf date={booking.shoots_on} today={today}/>
     <div>
       <h3>{script.label(booking.episode, booking.number)}</h3>
-      <p>"As {locale.list(booking.characters)} · shoots {dates.day(booking.shoots_on, today)}"</p>
+      <p>
+        if booking.characters.is_empty() {
+          "Shoots "
+        } else {
+          "As {locale.list(booking.characters)} · shoots "
+        }
+        {dates.day(booking.shoots_on, today)}
+      </p>
     </div>
     <span class="note">
-      <Icon name={icons.lock}/>"Opens {dates.day(calendar.opens_on(booking.shoots_on), today)}"
+      <Icon name={icons.lock}/>
+      "Opens {dates.day(calendar.opens_on(booking.shoots_on, to: audience), today)}"
     </span>
   </li>
 }

@@ -92,7 +92,11 @@ view PersonMenu(person: Person, gives_roles: Bool) {
     skip if running
 
     question = "Change {person.name}'s role to {role.name}?"
-    if await dialog.confirm(question, detail: on_becoming(person.role, role), accept: "Change role") {
+    if await dialog.confirm(
+      question,
+      detail: on_becoming(person.role, role),
+      accept: "Change role",
+    ) {
       await Server.people.set_role(person.id, role)
     }
   }
@@ -100,7 +104,12 @@ view PersonMenu(person: Person, gives_roles: Bool) {
   action disable() {
     skip if running
 
-    lost = if person.role is :crew { "their episodes and clearances" } else { "any parts that they play" }
+    lost = if person.role is :crew {
+      "their episodes and clearances"
+    } else {
+      "any parts that they play"
+    }
+
     detail = "They won't be able to sign in, and will lose {lost}. They stay on the lists of the secrets that they know."
     if await dialog.confirm(
       "Disable {person.name}?",
@@ -141,7 +150,12 @@ view PersonMenu(person: Person, gives_roles: Bool) {
     }
   </menus.Menu>
   if @is_assigning and person.duties is some(duties) {
-    <DutiesDialog id={person.id} name={person.name} duties={duties} on.close={@is_assigning = false}/>
+    <DutiesDialog
+      id={person.id}
+      name={person.name}
+      duties={duties}
+      on.close={@is_assigning = false}
+    />
   }
 }
 

@@ -4,7 +4,7 @@ import icons { Icon }
 import text_search
 import time
 import widgets/combobox
-import ../../share/calendar
+import ../../share/calendar { Audience }
 import ../../share/exposure
 import ../../share/parts { Part }
 import ../../share/script { Script }
@@ -104,7 +104,8 @@ pub view SceneFields(
 }
 
 fn when_it_opens(is_draft: Bool, shoots_on: time.Date?, today: time.Date) -> Text {
-  date = shoots_on else return "Its cast can open it {calendar.days_before} days before it's shot."
+  date =
+    shoots_on else return "Its cast can open it {Audience.cast.days_before} days before it's shot."
   match calendar.stage(is_draft, date, today) {
     :draft => "No actor can see it while it's a draft."
     :locked => "Its cast can open it from {dates.day(calendar.opens_on(date), today)}."

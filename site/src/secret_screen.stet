@@ -21,8 +21,9 @@ view SecretScreen(id: Text) at "/secrets/{id}" in Shell {
   live lines = await Server.secrets.lines(id)
   live copies = await Server.secrets.untagged_copies(id)
   live everyone = await Server.people.list()
-  live writers =
-    @everyone.filter(it => it.role is :writer | :showrunner and not it.is_invited).map(it => it.name)
+  live writers = @everyone
+    .filter(it => it.role is :writer | :showrunner and not it.is_invited)
+    .map(it => it.name)
   live decision = calls.deciding_on(@secret.details)
   var is_editing = false
   var is_listing = false

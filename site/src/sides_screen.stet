@@ -1,20 +1,22 @@
-// Where an actor reads one scene.
+// Where an actor or a crew member reads one scene.
 import icons { Icon }
 import locale
 import time
-import ../../share/calendar
+import ../../share/calendar { Audience }
 import ../../share/script
 import ../../src/account
 import ../../src/sides
 import ../../src/state { Booking, Pages }
 import ./dates
 import ./layout { BackLink, Shell }
+import ./my_scenes
 import ./paper { Paper, Sides }
 
 view SidesScreen(id: Text) at "/sides/{id}" in Shell {
   live me = await Server.account.me()
   live scene = await Server.sides.one(id)
   live booking = @scene.booking
+  live audience = my_scenes.audience_of(@me.role)
   live label = script.label(@booking.episode, @booking.number)
 
   <title>{@label}</title>
@@ -23,24 +25,37 @@ view SidesScreen(id: Text) at "/sides/{id}" in Shell {
     <hgroup>
       <h1>{@label}</h1>
       <p>
-        "As {locale.list(@booking.characters)} · {dates.day_and_distance(@booking.shoots_on, @me.today)}"
+        if @audience is :crew { "Shoots " } else { "As {locale.list(@booking.characters)} · " }
+        {dates.day_and_distance(@booking.shoots_on, @me.today)}
       </p>
     </hgroup>
     if @scene.pages is some(pages) {
-      <Reader booking={@booking} pages={pages} name={@me.name} today={@me.today}/>
+      <Reader
+        booking={@booking}
+        pages={pages}
+        name={@me.name}
+        today={@me.today}
+        audience={@audience}
+      />
     } else {
-      <Envelope booking={@booking} today={@me.today}/>
+      <Envelope booking={@booking} today={@me.today} audience={@audience}/>
     }
   </div>
 }
 
-view Reader(booking: Booking, pages: Pages, name: Str, today: time.Date) {
+view Reader(booking: Booking, pages: Pages, name: Str, today: time.Date, audience: Audience) {
   var is_rehearsing = false
   live own_count = pages.lines.count(side => side is :shown(line) and line.reason is :own)
   live masked_count = pages.lines.count(side => side is :masked)
 
   <div class="row reader-bar">
-    <p class="muted">"{@own_count.with_noun("line", "lines")} to learn · {@masked_count} masked"</p>
+    <p class="muted">
+      match audience {
+        :cast => "{@own_count.with_noun("line", "lines")} to learn"
+        :crew => "{pages.lines.size.with_noun("line", "lines")}"
+      }
+      " · {@masked_count} masked"
+    </p>
     if @own_count > 0 {
       <label class="end">
         <input type="checkbox" role="switch" checked={edit @is_rehearsing}/>"Hide my lines"
@@ -60,8 +75,8 @@ view Reader(booking: Booking, pages: Pages, name: Str, today: time.Date) {
   </p>
 }
 
-// Takes the place of pages that the actor can't read, or hasn't opened as they now stand.
-view Envelope(booking: Booking, today: time.Date) {
+// Takes the place of pages that they can't read, or haven't opened as they now stand.
+view Envelope(booking: Booking, today: time.Date, audience: Audience) {
   <div class="card envelope">
     match booking.stage {
       :open => {
@@ -80,8 +95,10 @@ view Envelope(booking: Booking, today: time.Date) {
       }
       :locked | :draft => {
         <Icon name={icons.lock}/>
-        <h2>"Sealed until {dates.day(calendar.opens_on(booking.shoots_on), today)}"</h2>
-        <p>"Each scene opens {calendar.days_before} days before it's shot."</p>
+        <h2>
+          "Sealed until {dates.day(calendar.opens_on(booking.shoots_on, to: audience), today)}"
+        </h2>
+        <p>"Each scene opens {audience.days_before} days before it's shot."</p>
       }
       :closed => {
         <Icon name={icons.clapperboard}/>
