@@ -2,8 +2,8 @@ fn said(id: Int, speaker: Text?, is_secret: Bool = false) -> Line {
   Line { id, speaker, text: "Words", secrets: if is_secret { ["alive"] } else { [] } }
 }
 
-fn outline(lines: [Line], parts: [Text]) -> Text {
-  words = sides(lines, parts).map(given => match given {
+fn outline(lines: [Line], parts: [Text], cleared: [Text] = []) -> Text {
+  words = sides(lines, parts, cleared: cleared).map(given => match given {
     :masked => Text("masked")
     :shown(line) => Text(line.reason.name)
   })
@@ -25,6 +25,18 @@ test "an actor gets their lines and cues, but no other secret line" {
   expect outline(lines, ["mama"]) == "own own masked cue own masked"
   expect outline(lines, ["ada", "chief"]) == "masked cue own own harmless masked"
   expect outline(lines, ["guard"]) == "masked masked masked masked harmless masked"
+}
+
+test "crew get a tagged line only if they're cleared for all of its secrets" {
+  lines = [
+    said(1, none),
+    said(2, "mama", true),
+    Line { ..said(3, "ada"), secrets: ["alive", "will"] },
+  ]
+  expect outline(lines, []) == "harmless masked masked"
+  expect outline(lines, [], cleared: ["will"]) == "harmless masked masked"
+  expect outline(lines, [], cleared: ["alive"]) == "harmless cleared masked"
+  expect outline(lines, [], cleared: ["will", "twin", "alive"]) == "harmless cleared cleared"
 }
 
 test "a stage direction counts as the line before" {

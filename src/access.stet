@@ -41,6 +41,9 @@ pub fn State.remove_secret(edit self, _writer: Staff, id: Str) {
   }
 
   @secrets.remove(id)
+  for person_id in @crew.all().keys() {
+    _ = @crew.update(person_id, post => post.cleared.retain(other => other != id))
+  }
 }
 
 // ## Characters
@@ -80,6 +83,8 @@ pub fn State.take_parts_from(edit self, _writer: Staff, actor_id: Str) {
 }
 
 // ## Crew
+
+pub fn State.all_posts(self, _writer: Staff) -> List<(Text, Post)> { @crew.all().to_list() }
 
 // Returns none unless they're crew.
 pub fn State.post_of(self, _writer: Staff, person_id: Str) -> Post? { @crew.get(person_id) }

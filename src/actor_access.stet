@@ -225,13 +225,23 @@ fn State.sides_due(self, user_id: Str, scene_id: Str, now: Moment) -> List<SideL
   // The rules call this too, so only these claims would notice a mistake in it.
   claim (result is not none) == @may_open(user_id, scene_id, now)
   claim if result is some(sides) and @scenes.row(scene_id) is some(scene) {
-    sides == masking.sides(scene.script.lines, @parts_in(scene.script, user_id))
+    sides == @sides_of(scene.script, user_id)
   }
 
   written = (try @scenes.get(scene_id)).script
   is_open = written.stage(now, to: @audience_of(user_id)) is :open
   if not @needs(written, user_id) or not is_open { return none }
-  masking.sides(written.lines, @parts_in(written, user_id))
+  @sides_of(written, user_id)
+}
+
+fn State.sides_of(self, written: Script, user_id: Str) -> List<SideLine> {
+  masking.sides(written.lines, @parts_in(written, user_id), cleared: @clearances(user_id))
+}
+
+fn State.clearances(self, user_id: Str) -> List<Text> {
+  claim every id: Text { result.has(id) == @is_cleared(user_id, id) }
+
+  @crew.get(user_id)?.cleared else []
 }
 
 fn State.audience_of(self, user_id: Str) -> Audience {
@@ -265,8 +275,7 @@ fn State.parts_in(self, written: Script, user_id: Str) -> List<Text> {
 fn State.progress(self, user_id: Str, scene_id: Str, written: Script) -> Progress {
   openings = @openings_by(user_id, scene_id)
   latest = openings.first() else return :unopened
-  sides = masking.sides(written.lines, @parts_in(written, user_id))
-  if latest.sides == sides { :opened } else { :revised }
+  if latest.sides == @sides_of(written, user_id) { :opened } else { :revised }
 }
 
 // The newest comes first.
@@ -356,6 +365,10 @@ spec fn State.plays(self, user_id: Str, character_id: Str) -> Bool {
     and character.actor_id is some(id)
     and id == user_id
     and @crew.row(user_id) is none
+}
+
+pub spec fn State.is_cleared(self, user_id: Str, secret_id: Str) -> Bool {
+  @crew.row(user_id) is some(post) and post.cleared.has(secret_id)
 }
 
 spec fn State.last_opened(self, user_id: Str, scene_id: Str, sides: [SideLine]) -> Bool {

@@ -1,9 +1,24 @@
-// Giving crew their jobs and episodes.
+// Giving crew their jobs, episodes and clearances.
 import calls { Edit }
 import server/backend { Staff, Tx }
 import ../share/episodes
-import ../share/posts { Duties }
+import ../share/posts { CrewMember, Duties }
+import ./account
 import ./state { Post, State }
+
+export query list(writer: Staff, db: State) -> List<CrewMember> { all_crew(db, writer) }
+
+pub fn all_crew(db: State, writer: Staff) -> List<CrewMember> {
+  db.all_posts(writer)
+    .map(((id, post)) => CrewMember {
+      id,
+      name: account.name_of(db, id),
+      job: posts.title(post.job),
+      episodes: post.episodes,
+      cleared: post.cleared,
+    })
+    .sorted_by(member => member.name.lower_ascii())
+}
 
 export mutation assign(
   writer: Staff,
@@ -19,6 +34,26 @@ export mutation assign(
   if not post.episodes.is_empty() { check_is_enabled(tx, id) }
   db.put_post(writer, id, post)
   post.duties()
+}
+
+// This lists nobody. Opening the line does.
+export mutation set_clearance(
+  writer: Staff,
+  edit db: State,
+  edit tx: Tx,
+  id: Text,
+  secret_id: Text,
+  is_cleared: Bool,
+) {
+  _ = db.secret(writer, secret_id)
+  var post = post_of(db, writer, id)
+  post.cleared.retain(other => other != secret_id)
+  if is_cleared {
+    check_is_enabled(tx, id)
+    post.cleared.push(secret_id)
+  }
+
+  db.put_post(writer, id, post)
 }
 
 fn post_of(db: State, writer: Staff, id: Str) -> Post {

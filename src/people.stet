@@ -101,7 +101,8 @@ export mutation set_role(staff: Staff, edit db: State, edit tx: Tx, id: Text, ro
   fit_to_role(staff, edit db, id, role)
 }
 
-// For someone who has left. They can't sign in, and they lose their parts or their episodes.
+// For someone who has left. They can't sign in, and they lose their parts, or their episodes and
+// clearances.
 export mutation set_disabled(
   staff: Staff,
   edit db: State,

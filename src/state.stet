@@ -53,8 +53,9 @@ pub CharacterIndexes is store.Indexes<Text, Character> {
   }
 }
 
-// A crew member's place on the show. An account is crew just while it has one.
-pub data Post { job: Job = "", episodes: List<Span> = [] }
+// A crew member's place on the show. An account is crew just while it has one. `cleared` has the
+// ids of the secrets that they're cleared for.
+pub data Post { job: Job = "", episodes: List<Span> = [], cleared: List<Text> = [] }
 
 pub fn Post.duties(self) -> Duties { Duties { job: @job, episodes: episodes.as_typed(@episodes) } }
 

@@ -53,6 +53,7 @@ pub table how(reason: Reason) -> Str {
   :own      => "their own line"
   :cue      => "their cue"
   :harmless => "a line that was tagged later"
+  :cleared  => "a line cleared for them"
 }
 
 pub table progress_words(progress: Progress) -> Str {

@@ -26,7 +26,8 @@ pub view PaperLine(speaker: Text?, words: view(), children: view(), ...li) {
   </li>
 }
 
-// An actor's copy. While they rehearse, each of their own lines is hidden until they ask for it.
+// Someone's copy. While an actor rehearses, each of their own lines is hidden until they ask for
+// it.
 pub view Sides(
   lines: [SideLine],
   speakers: Map<Text, Text>,
@@ -70,7 +71,7 @@ view GivenLine(line: ShownLine, speaker: Text?, is_new: Bool, starts_hidden: Boo
     match line.reason {
       :own => <span class="sr-only">"Your line"</span>
       :cue => <span class="note cue-note"><Icon name={icons.corner_left_down}/>"Your cue"</span>
-      :harmless => {}
+      :harmless | :cleared => {}
     }
     if line.is_secret {
       <span class="note secret"><Icon name={icons.key_round}/>"Keep this secret"</span>

@@ -58,5 +58,5 @@ view SecretFields(edit details: Draft<Details>) {
     autocomplete="off"
   />
   <div><label>"Notes" <textarea value={edit @details.notes}></textarea></label></div>
-  <p class="muted">"Actors never see a secret's name or its notes."</p>
+  <p class="muted">"Actors and crew never see a secret's name or its notes."</p>
 }

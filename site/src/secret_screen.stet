@@ -6,10 +6,12 @@ import router
 import time
 import widgets/dialog
 import ../../src/account
+import ../../src/crew
 import ../../src/forecast { Prospect }
 import ../../src/people
 import ../../src/secrets { Insider, FoundLine }
 import ./by_hand_dialog { ByHandDialog }
+import ./clearances { Clearances }
 import ./dates
 import ./layout { BackLink, Shell }
 import ./marks { Person, ReaderName, StageBadge }
@@ -20,6 +22,7 @@ view SecretScreen(id: Text) at "/secrets/{id}" in Shell {
   live secret = await Server.secrets.one(id)
   live lines = await Server.secrets.lines(id)
   live copies = await Server.secrets.untagged_copies(id)
+  live members = await Server.crew.list()
   live everyone = await Server.people.list()
   live writers = @everyone
     .filter(it => it.role is :writer | :showrunner and not it.is_invited)
@@ -50,7 +53,7 @@ view SecretScreen(id: Text) at "/secrets/{id}" in Shell {
     <div class="card trail knows">
       <h2>"Already know · {@secret.known_by.size}"</h2>
       if @secret.known_by.is_empty() {
-        <p class="empty">"No actor has opened a line that gives this away."</p>
+        <p class="empty">"Nobody has opened a line that gives this away."</p>
       }
       <ol>
         for insider in @secret.known_by key insider.person.id { <InsiderEntry insider={insider}/> }
@@ -74,6 +77,7 @@ view SecretScreen(id: Text) at "/secrets/{id}" in Shell {
       </ol>
     </div>
   </div>
+  <Clearances secret_id={id} members={@members} everyone={@everyone}/>
   <section>
     <h2>"Lines that give it away"</h2>
     if @lines.is_empty() {
