@@ -32,7 +32,7 @@ test "a writer lists an actor by hand, and a later reading doesn't change the en
     id = show.write(show.confession())
     tab = amaka.open_tab("/secrets/{show.alive}")
     tab.click("List someone by hand")
-    tab.type("Actor", show.femi_id)
+    tab.type("Actor or crew member", show.femi_id)
     tab.type("When they found out", "2027-02-26")
     tab.type("How they found out", heard)
     tab.click("Add to the list")

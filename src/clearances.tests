@@ -33,6 +33,7 @@ test "a writer clears the director, who opens the scene again and is then listed
     office.click("Clear for this secret")
     expect office.texts(css(".clearances :is(h2, .name, .job)"))
       == ["Cleared crew · 1", "Kemi", "Director"]
+    expect office.texts(css(".will-learn .name")).has("Kemi")
     expect becomes_true(10s, () => phone.is_visible("Your pages have changed"))
     expect show.who_knows(show.alive).is_empty() and not phone.received_text().contains("father")
 
@@ -64,7 +65,11 @@ test "a line with two tags needs both clearances" {
     show.rewrite(id, written => written.lines[3].secrets.push(show.will))
     show.writer.send(clearing(kemi_id, show.alive))
     expect read_scene(kemi, id)[2..4] == ["#", "#"]
-    expect show.who_knows(show.alive).is_empty() and show.who_knows(show.will).is_empty()
+    for secret_id in [copy show.alive, copy show.will] {
+      expect show.who_knows(secret_id).is_empty()
+      expect show.who_will_learn(secret_id) == ["Uche, Ep 12 · Sc 1", "Bisi, Ep 12 · Sc 1"]
+    }
+
     show.writer.send(clearing(kemi_id, show.will))
     expect not read_scene(kemi, id).has("#")
     expect show.who_knows(show.alive) == ["Kemi"] and show.who_knows(show.will) == ["Kemi"]

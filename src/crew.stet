@@ -2,6 +2,7 @@
 import calls { Edit }
 import server/backend { Staff, Tx }
 import ../share/episodes
+import ../share/parts { Player }
 import ../share/posts { CrewMember, Duties }
 import ./account
 import ./state { Post, State }
@@ -18,6 +19,12 @@ pub fn all_crew(db: State, writer: Staff) -> List<CrewMember> {
       cleared: post.cleared,
     })
     .sorted_by(member => member.name.lower_ascii())
+}
+
+// Anyone's name, with their job if they're crew.
+pub fn person(db: State, writer: Staff, id: Str) -> Player {
+  job = db.post_of(writer, id).map(post => posts.title(post.job))
+  Player { id, name: account.name_of(db, id), job }
 }
 
 export mutation assign(

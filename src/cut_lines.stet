@@ -4,7 +4,8 @@
 // may be it. Throughout, `words` and `touched` are in the form that `wording.of` gives.
 part of state
 
-// An actor's being given one line.
+// Someone's being given one line. To the lists, crew are no different from actors, so here and in
+// ledger.stet and verdicts.stet, an `actor_id` may be a crew member's.
 pub data Reading { scene_id: Text, actor_id: Text, at: Moment, line: ShownLine }
 
 // A reading, with the ids of the secrets that it gives away, or if its line is cut, that it may.

@@ -3,8 +3,8 @@ import server/backend { Staff }
 import ../share/parts { Player }
 import ../share/script { Script }
 import ../share/wording
-import ./account
 import ./casting
+import ./crew
 import ./state { Preview, State }
 
 // `scene` is its label. `speaker` is a name, or none for a direction or a deleted character.
@@ -33,7 +33,7 @@ fn topics(db: State, writer: Staff, preview: Preview) -> List<Topic> {
     cut = quote(preview.labels[reading.scene_id], reading.line.speaker, reading.line.text, names)
     edit alike = questions.get_or_insert((wording.of(cut.text), doubt.secret_id), Map())
     edit question = alike.get_or_insert(id, Question { id, cut, people: [] })
-    person = Player { id: reading.actor_id, name: account.name_of(db, reading.actor_id) }
+    person = crew.person(db, writer, reading.actor_id)
     if not question.people.has(person) { question.people.push(person) }
   }
 

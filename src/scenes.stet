@@ -5,6 +5,7 @@ import ../share/masking { SideLine }
 import ../share/parts { Player }
 import ../share/script { Script }
 import ./account
+import ./crew
 import ./state { Answers, Scene, State }
 
 pub data WrittenScene { id: Text, script: Script, edited_by: Text, edited_at: Moment }
@@ -19,7 +20,7 @@ pub data PastOpening { person: Player, at: Moment, sides: List<SideLine> }
 // Each version of the scene that anyone has opened. Each person's are together, oldest first.
 export query openings(writer: Staff, db: State, id: Text) -> List<PastOpening> {
   db.openings_of(writer, id).map(((actor_id, opening)) => PastOpening {
-    person: Player { id: actor_id, name: account.name_of(db, actor_id) },
+    person: crew.person(db, writer, actor_id),
     at: opening.at,
     sides: opening.sides,
   })

@@ -5,16 +5,18 @@ import time
 import server/backend { Now, Staff, Tx }
 import ../share/exposure
 import ../share/parts { Part, Player }
+import ../share/posts { CrewMember }
 import ../share/script { Line, Script }
 import ../share/wording
 import ./account
 import ./casting
+import ./crew
 import ./forecast { Prospect, SceneLink }
 import ./state { Secret, HowNote, SecretNotes, SecretTitle, Source, State }
 
 pub data Details { title: SecretTitle, notes: SecretNotes }
 
-// `is_cut_off` means that a rewrite or a recasting has since taken the secret out of their scene.
+// `is_cut_off` means that the scene that told them wouldn't give them the secret now.
 // `listed_by` is the name of the writer who added them by hand, if one did.
 pub data Insider {
   person: Player,
@@ -34,15 +36,22 @@ pub data Tracked {
 }
 
 export query list(writer: Staff, db: State, now: Now) -> List<Tracked> {
-  parts = casting.all_parts(db, writer)
-  db.secret_ids(writer).map(id => track(db, writer, id, parts, now))
+  (parts, members) = (casting.all_parts(db, writer), crew.all_crew(db, writer))
+  db.secret_ids(writer).map(id => track(db, writer, id, parts, members, now))
 }
 
 export query one(writer: Staff, db: State, now: Now, id: Text) -> Tracked {
-  track(db, writer, id, casting.all_parts(db, writer), now)
+  track(db, writer, id, casting.all_parts(db, writer), crew.all_crew(db, writer), now)
 }
 
-fn track(db: State, writer: Staff, id: Str, parts: [Part], now: Moment) -> Tracked {
+fn track(
+  db: State,
+  writer: Staff,
+  id: Str,
+  parts: [Part],
+  members: [CrewMember],
+  now: Moment,
+) -> Tracked {
   // The rules only keep the saved list, so this is what stops someone dropping off the one that's
   // shown.
   claim if succeeds {
@@ -54,11 +63,11 @@ fn track(db: State, writer: Staff, id: Str, parts: [Part], now: Moment) -> Track
 
   scenes = db.scenes_that_reveal(writer, id)
   known_by = db.knowers_of(writer, id).map(((person_id, knower)) => Insider {
-    person: Player { id: person_id, name: account.name_of(db, person_id) },
+    person: crew.person(db, writer, person_id),
     since: knower.since,
     source: knower.source,
     is_cut_off: knower.source is :line(evidence) and not scenes.any(((scene_id, written)) => {
-      scene_id == evidence.scene_id and tells(written, person_id, id, parts)
+      scene_id == evidence.scene_id and tells(written, person_id, id, parts, members)
     }),
     listed_by: if knower.source is :by_hand(report) {
       account.name_of(db, report.writer_id)
@@ -71,12 +80,31 @@ fn track(db: State, writer: Staff, id: Str, parts: [Part], now: Moment) -> Track
     id,
     details: details_of(db.secret(writer, id)),
     known_by: known_by.sorted_by(insider => insider.since),
-    will_learn: forecast.prospects(id, scenes, parts, known_by.map(it => it.person.id), now),
+    will_learn: forecast.prospects(
+      id,
+      scenes,
+      parts,
+      members,
+      known_by.map(it => it.person.id),
+      now,
+    ),
     scene_count: scenes.size,
   }
 }
 
-fn tells(written: Script, person_id: Str, secret_id: Str, parts: [Part]) -> Bool {
+fn tells(
+  written: Script,
+  person_id: Str,
+  secret_id: Str,
+  parts: [Part],
+  members: [CrewMember],
+) -> Bool {
+  if members.first_where(it => it.id == person_id) is some(member) {
+    return not written.is_draft
+      and exposure.crew_of(written.episode, [member])
+        .any(reader => reader.first_giveaway(written.lines, secret_id) is not none)
+  }
+
   theirs = parts.filter(part => part.player?.id == person_id).map(part => part.id)
   exposure.first_giveaway(written.lines, theirs, secret_id) is not none
 }

@@ -71,7 +71,7 @@ test "each secret's card has who knows and who will learn, and keeps up" with te
 test "the grid has each actor's standing with each secret" with test_tabs {
   play(() => {
     tab = half_read_show().0.writer.open_tab("/secrets")
-    tab.click("By actor")
+    tab.click("By person")
     expect tab.texts(css("td strong")) == ["Bisi", "Femi", "Uche"]
     expect tab.texts(css("td :is(.badge, .muted)"))
       == ["Any time now", "No", "From Tue 9 Mar", "No", "Knows", "Knows"]

@@ -1,6 +1,7 @@
-// Listing an actor who found out a secret in some way that the app didn't see.
+// Listing an actor or a crew member who found out a secret in some way that the app didn't see.
 import time
 import widgets/dialog
+import ../../share/posts
 import ../../src/people { Person }
 import ../../src/secrets { Tracked }
 import ../../src/state { HowNote }
@@ -9,7 +10,9 @@ import ./layout { Field }
 
 pub view ByHandDialog(secret: Tracked, everyone: [Person], today: time.Date, on.close) {
   live unlisted = everyone
-    .filter(it => it.role is :actor and not secret.known_by.any(known => known.person.id == it.id))
+    .filter(
+      it => it.role is :actor | :crew and not secret.known_by.any(known => known.person.id == it.id)
+    )
     .sorted_by(it => it.name.lower_ascii())
 
   fn confirm_and_list(actor_id: Text, day: time.Date, note: HowNote) {
@@ -31,11 +34,12 @@ pub view ByHandDialog(secret: Tracked, everyone: [Person], today: time.Date, on.
     <form on.submit={await confirm_and_list(form)}>
       <div>
         <label>
-          "Actor"
+          "Actor or crew member"
           <select name="actor_id" required autofocus>
             <option value="">"Choose…"</option>
             for person in @unlisted {
-              <option value={person.id}>"{person.name} ({person.email})"</option>
+              job = person.duties.map(it => ", {posts.title(it.job)}") else ""
+              <option value={person.id}>"{person.name}{job} ({person.email})"</option>
             }
           </select>
         </label>

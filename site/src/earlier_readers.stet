@@ -25,10 +25,12 @@ pub view EarlierReaders(line: Line, tracked: [Tracked], readings: [Reading]) {
   live readers = readings.filter(it => it.line_id == line.id and it.words == @words)
   live same_words = unlisted_names(@readers.map(it => it.person), @tags)
   live missed = readings.filter(it => {
-    it.line_id == line.id and is_unlisted(it.person, @tags) and not @same_words.has(it.person.name)
+    it.line_id == line.id
+      and is_unlisted(it.person, @tags)
+      and not @same_words.has(it.person.label())
   })
 
-  live other_words = script.distinct(@missed.map(it => it.person.name))
+  live other_words = script.distinct(@missed.map(it => it.person.label()))
   live quotes = script.distinct(@missed.map(it => "“{it.text}”")).join(", ")
 
   if not @same_words.is_empty() {
@@ -52,5 +54,5 @@ fn is_unlisted(person: Player, tags: [Tracked]) -> Bool {
 }
 
 fn unlisted_names(people: [Player], tags: [Tracked]) -> List<Text> {
-  script.distinct(people.filter(person => is_unlisted(person, tags)).map(person => person.name))
+  script.distinct(people.filter(person => is_unlisted(person, tags)).map(person => person.label()))
 }

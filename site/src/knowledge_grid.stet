@@ -4,10 +4,12 @@ import fields
 import icons { Icon }
 import time
 import extra/data_table
+import ../../share/exposure { Reader }
+import ../../share/parts { Player }
 import ../../src/secrets { Tracked }
 import ./marks
 
-data Row { id: Text, name: Text }
+data Row { id: Text, name: Text, job: Text? }
 
 Row is fields.Fields
 
@@ -15,11 +17,13 @@ fn people_in(tracked: [Tracked]) -> List<Row> {
   var rows = Map<Text, Row>()
   for secret in tracked {
     for insider in secret.known_by {
-      rows[insider.person.id] = Row { id: insider.person.id, name: insider.person.name }
+      Player { id, name, job } = insider.person
+      rows[id] = Row { id, name, job }
     }
 
     for prospect in secret.will_learn {
-      rows[prospect.reader.id] = Row { id: prospect.reader.id, name: prospect.reader.name }
+      Reader { id, name, job, .. } = prospect.reader
+      rows[id] = Row { id, name, job }
     }
   }
 
@@ -27,9 +31,10 @@ fn people_in(tracked: [Tracked]) -> List<Row> {
 }
 
 pub view KnowledgeGrid(tracked: [Tracked], today: time.Date) {
-  live columns = [data_table.column("name", "Actor", width: 150, cell_class: "wrap")] + tracked.map(
-    secret => data_table.column(secret.id, secret.details.title, width: 160, has_data: false)
-  )
+  live columns = [data_table.column("name", "Person", width: 150, cell_class: "wrap")]
+    + tracked.map(
+      secret => data_table.column(secret.id, secret.details.title, width: 160, has_data: false)
+    )
   live table = data_table.table(
     people_in(tracked),
     row => row.id,
@@ -43,13 +48,16 @@ pub view KnowledgeGrid(tracked: [Tracked], today: time.Date) {
     label="Who knows what"
     class="pin-first knowledge-grid roomy"
     cards={false}
-    empty="No actor knows a secret, or is about to."
+    empty="Nobody but the writers knows a secret, or is about to."
   >
     view cell(row, field) {
       if tracked.first_where(it => it.id == field) is some(secret) {
         <Standing secret={secret} person_id={row.id} today={today}/>
       } else {
-        <strong>{row.name}</strong>
+        <div>
+          <strong>{row.name}</strong>
+          if row.job is some(job) { <div class="job">{job}</div> }
+        </div>
       }
     }
   </data_table.Table>
@@ -60,9 +68,7 @@ view Standing(secret: Tracked, person_id: Str, today: time.Date) {
   if secret.known_by.any(insider => insider.person.id == person_id) {
     <span class="badge danger"><Icon name={icons.eye}/>"Knows"</span>
   } else if secret.will_learn.first_where(it => it.reader.id == person_id) is some(prospect) {
-    <span class="badge warning">
-      {marks.from_when(prospect.scene.stage, prospect.scene.shoots_on, today)}
-    </span>
+    <span class="badge warning">{marks.from_when(prospect.opens_on, today)}</span>
   } else {
     <span class="muted">"No"</span>
   }

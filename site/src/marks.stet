@@ -17,8 +17,8 @@ pub view Person(name: Str, job: Text? = none) {
 }
 
 pub view ReaderName(reader: Reader) {
-  if reader.is_cast {
-    <Person name={reader.name}/>
+  if not reader.is_vacant() {
+    <Person name={reader.name} job={reader.job}/>
   } else {
     <span class="person">
       <span class="vacant"><Icon name={icons.user}/></span><span class="name">{reader.name}</span>
@@ -39,13 +39,9 @@ pub view StageBadge(stage: Stage, shoots_on: time.Date, today: time.Date) {
   }
 }
 
-// When a scene's cast can read it, for one that's coming up.
-pub fn from_when(stage: Stage, shoots_on: time.Date, today: time.Date) -> Text {
-  if stage is :open {
-    "Any time now"
-  } else {
-    "From {dates.day(calendar.opens_on(shoots_on), today)}"
-  }
+// When someone can read a scene that's coming up.
+pub fn from_when(opens_on: time.Date, today: time.Date) -> Text {
+  if opens_on <= today { "Any time now" } else { "From {dates.day(opens_on, today)}" }
 }
 
 // How a secret line reaches someone. It's only harmless if it had no tag when they read it.

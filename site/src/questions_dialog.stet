@@ -72,7 +72,7 @@ view TopicCard(topic: Topic, edit answers: Answers) {
     for question in topic.questions {
       <div class="stack question" role="group" aria-label="Line cut from {question.cut.scene}">
         <Quoted quote={question.cut} lead="Cut from"/>
-        <p>"Read by {locale.list(question.people.map(person => person.name).sorted())}"</p>
+        <p>"Read by {locale.list(question.people.map(person => person.label()).sorted())}"</p>
         <Choice asked={[question]} answers={edit @answers}/>
       </div>
     }

@@ -129,7 +129,7 @@ fn reading_note(member: CastMember, openings: [PastOpening]) -> Text {
 
 view FormerReaders(openings: [PastOpening], cast: [CastMember]) {
   live former = openings.filter(opening => not cast.any(it => it.reader.id == opening.person.id))
-  live names = script.distinct(@former.map(opening => opening.person.name))
+  live names = script.distinct(@former.map(opening => opening.person.label()))
 
   if not @names.is_empty() {
     <p class="muted former">"No longer in this scene, but opened it: {locale.list(@names)}."</p>

@@ -112,10 +112,18 @@ view SecretScreen(id: Text) at "/secrets/{id}" in Shell {
 }
 
 view InsiderEntry(insider: Insider) {
+  // They may have left the crew since they read it.
+  live is_of_crew = insider.person.job is not none
+    or (insider.source is :line(evidence) and evidence.reason is :cleared)
+
   <li>
     <div class="row">
-      <Person name={insider.person.name}/>
-      if insider.is_cut_off { <span class="badge">"Since rewritten or recast"</span> }
+      <Person name={insider.person.name} job={insider.person.job}/>
+      if insider.is_cut_off {
+        <span class="badge">
+          if @is_of_crew { "No longer gets it" } else { "Since rewritten or recast" }
+        </span>
+      }
       <small class="end">
         {
           if insider.source is :by_hand(_) {
@@ -152,7 +160,7 @@ view ProspectEntry(prospect: Prospect, today: time.Date) {
   <li>
     <div class="row">
       <ReaderName reader={prospect.reader}/>
-      <small class="end">{marks.from_when(@scene.stage, @scene.shoots_on, today)}</small>
+      <small class="end">{marks.from_when(prospect.opens_on, today)}</small>
     </div>
     <p class="how">
       "From {marks.how(prospect.giveaway.reason)} in "

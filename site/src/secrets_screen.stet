@@ -11,7 +11,7 @@ import ./secret_dialogs { NewSecretDialog }
 
 table Grouping | label: Str {
   secret       | "By secret"
-  actor        | "By actor"
+  actor        | "By person"
 }
 
 view SecretsScreen(edit by: Grouping = :secret) at "/secrets" in Shell {
@@ -63,7 +63,7 @@ view SecretCard(secret: Tracked, today: time.Date) {
       if secret.known_by.is_empty() { <p class="muted">"Only the writers."</p> }
       <ul>
         for insider in secret.known_by key insider.person.id {
-          <li><Person name={insider.person.name}/></li>
+          <li><Person name={insider.person.name} job={insider.person.job}/></li>
         }
       </ul>
     </div>
@@ -76,7 +76,7 @@ view SecretCard(secret: Tracked, today: time.Date) {
         for prospect in secret.will_learn key prospect.reader.id {
           <li>
             <ReaderName reader={prospect.reader}/>
-            <small>{marks.from_when(prospect.scene.stage, prospect.scene.shoots_on, today)}</small>
+            <small>{marks.from_when(prospect.opens_on, today)}</small>
           </li>
         }
       </ul>
