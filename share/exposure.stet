@@ -53,6 +53,11 @@ pub fn Reader.part_ids(self) -> List<Text> { @parts.map(part => part.id) }
 
 pub fn Reader.characters(self) -> Text { @parts.map(part => Text(part.name)).join(" and ") }
 
+// What they're in the scene as.
+pub fn Reader.capacity(self) -> Text {
+  if @job is none { @characters() } else { "Crew" }
+}
+
 // A line that gives a secret away to someone, and why they get it.
 pub data Giveaway { text: Text, reason: Reason }
 

@@ -6,6 +6,7 @@ import ../share/exposure { Reader }
 import ../share/parts { Part }
 import ../share/script { Script }
 import ./casting
+import ./crew
 import ./forecast
 import ./state { Progress, State }
 
@@ -17,7 +18,7 @@ table shelf_for(stage: Stage) -> Shelf {
   :closed          => :closed
 }
 
-pub data CastMember { reader: Reader, progress: Progress }
+pub data Recipient { reader: Reader, progress: Progress }
 pub data Tag { key id: Text, title: Text }
 
 pub data Slot {
@@ -27,7 +28,7 @@ pub data Slot {
   heading: Text,
   shoots_on: time.Date,
   stage: Stage,
-  cast: List<CastMember>,
+  cast: List<Recipient>,
   secrets: List<Tag>,
 }
 
@@ -44,6 +45,13 @@ export query one(writer: Staff, db: State, now: Now, id: Text) -> Slot {
   slot(db, writer, id, db.scene(writer, id).script, casting.all_parts(db, writer), now)
 }
 
+// The crew of a scene's episode. They aren't in its slot, since the schedule is about the cast.
+export query crew_of(writer: Staff, db: State, id: Text) -> List<Recipient> {
+  written = db.scene(writer, id).script
+  exposure.crew_of(written.episode, crew.all_crew(db, writer))
+    .map(reader => Recipient { reader, progress: db.progress_of(writer, reader.id, id, written) })
+}
+
 fn slot(db: State, writer: Staff, id: Str, written: Script, parts: [Part], now: Moment) -> Slot {
   Slot {
     id,
@@ -52,7 +60,7 @@ fn slot(db: State, writer: Staff, id: Str, written: Script, parts: [Part], now: 
     heading: written.heading,
     shoots_on: written.shoots_on,
     stage: written.stage(now),
-    cast: exposure.readers(written.cast(), parts).map(reader => CastMember {
+    cast: exposure.readers(written.cast(), parts).map(reader => Recipient {
       reader,
       progress: db.progress_of(writer, reader.id, id, written),
     }),

@@ -7,6 +7,7 @@ import widgets/dialog
 import ../../share/script { Script }
 import ../../src/account
 import ../../src/casting
+import ../../src/crew
 import ../../src/questions
 import ../../src/scenes
 import ../../src/secrets
@@ -17,6 +18,7 @@ import ./scene_fields { Adding, AddingDialog, SceneFields }
 view NewSceneScreen() at "/write" in Shell {
   live me = await Server.account.me()
   live parts = await Server.casting.list()
+  live members = await Server.crew.list()
   live tracked = await Server.secrets.list()
   live next = await Server.scenes.next_number()
   var adding: Adding? = none
@@ -49,6 +51,7 @@ view NewSceneScreen() at "/write" in Shell {
     <SceneFields
       draft={edit @draft}
       parts={@parts}
+      members={@members}
       tracked={@tracked}
       scene_id={none}
       openings={[]}
@@ -77,6 +80,7 @@ view NewSceneScreen() at "/write" in Shell {
 view EditSceneScreen(id: Text) at "/scenes/{id}/edit" in Shell {
   live me = await Server.account.me()
   live parts = await Server.casting.list()
+  live members = await Server.crew.list()
   live tracked = await Server.secrets.list()
   live scene = await Server.scenes.one(id)
   live openings = await Server.scenes.openings(id)
@@ -106,6 +110,7 @@ view EditSceneScreen(id: Text) at "/scenes/{id}/edit" in Shell {
     <SceneFields
       draft={edit @draft}
       parts={@parts}
+      members={@members}
       tracked={@tracked}
       scene_id={id}
       openings={@openings}

@@ -6,9 +6,7 @@ import ../../src/secrets { Tracked }
 import ./marks
 
 pub view Lessons(reader: Reader, lines: [Line], tracked: [Tracked], is_closed: Bool) {
-  live told = tracked.filter(
-    secret => exposure.first_giveaway(lines, reader.part_ids(), secret.id) is not none
-  )
+  live told = tracked.filter(secret => reader.first_giveaway(lines, secret.id) is not none)
 
   <ul class="lessons">
     for secret in @told {
@@ -21,7 +19,7 @@ pub view Lessons(reader: Reader, lines: [Line], tracked: [Tracked], is_closed: B
           <Icon name={icons.eye_off}/>
           <span>"Never opened the line that gives away “{secret.details.title}”"</span>
         </li>
-      } else if exposure.first_giveaway(lines, reader.part_ids(), secret.id) is some(giveaway) {
+      } else if reader.first_giveaway(lines, secret.id) is some(giveaway) {
         <li class="note secret">
           <Icon name={icons.key_round}/>
           <span>"Learns “{secret.details.title}” from {marks.how(giveaway.reason)}"</span>

@@ -7,6 +7,7 @@ import widgets/combobox
 import ../../share/calendar { Audience }
 import ../../share/exposure
 import ../../share/parts { Part }
+import ../../share/posts { CrewMember }
 import ../../share/script { Script }
 import ../../src/scenes { PastOpening }
 import ../../src/secrets { Tracked }
@@ -33,6 +34,7 @@ pub view AddingDialog(edit adding: Adding?) {
 pub view SceneFields(
   edit draft: Draft<Script>,
   parts: [Part],
+  members: [CrewMember],
   tracked: [Tracked],
   scene_id: Text?,
   openings: [PastOpening],
@@ -41,6 +43,7 @@ pub view SceneFields(
 ) {
   live lines = @draft.lines.map(line_editor.as_typed)
   live readers = exposure.readers(script.cast_of(@lines, @draft.silent.value() else []), parts)
+  live crew = @draft.episode.value().map(episode => exposure.crew_of(episode, members)) else []
   live is_draft = @draft.is_draft.value() else false
   live is_closed =
     @draft.shoots_on.value() is some(date) and calendar.stage(@is_draft, date, today) is :closed
@@ -62,7 +65,7 @@ pub view SceneFields(
               required
               autocomplete="off"
             />
-            <small>"The whole cast sees this, so keep secrets out of it."</small>
+            <small>"The whole cast and crew see this, so keep secrets out of it."</small>
           </label>
         </div>
         <label class="whole-row">
@@ -80,14 +83,16 @@ pub view SceneFields(
     </div>
     <aside class="card panel">
       <h2>"Who gets what"</h2>
-      <p class="alert" role="status">{when_it_opens(@is_draft, @draft.shoots_on.value(), today)}</p>
+      <p class="alert" role="status">
+        {when_it_opens(@is_draft, @draft.shoots_on.value(), today, has_crew: not @crew.is_empty())}
+      </p>
       if @readers.is_empty() {
         <p class="muted">"Give someone a line, and they'll be listed here."</p>
       }
-      for reader in @readers {
+      for reader in @readers + @crew {
         <div class="reader">
           <ReaderName reader={reader}/>
-          <p class="how">{reader.characters()}</p>
+          <p class="how">{reader.capacity()}</p>
           <Lessons reader={reader} lines={@lines} tracked={tracked} is_closed={@is_closed}/>
         </div>
       }
@@ -103,14 +108,17 @@ pub view SceneFields(
   </div>
 }
 
-fn when_it_opens(is_draft: Bool, shoots_on: time.Date?, today: time.Date) -> Text {
-  date =
-    shoots_on else return "Its cast can open it {Audience.cast.days_before} days before it's shot."
+fn when_it_opens(is_draft: Bool, shoots_on: time.Date?, today: time.Date, has_crew: Bool) -> Text {
+  who = if has_crew { "cast and crew" } else { "cast" }
+  date = shoots_on
+    else return "Its cast can open it {Audience.cast.days_before} days before it's shot, and crew {Audience.crew.days_before}."
   match calendar.stage(is_draft, date, today) {
+    :draft if has_crew => "Its cast and crew can't see it while it's a draft."
     :draft => "No actor can see it while it's a draft."
+    :locked if has_crew => marks.crew_first(date, today, if_open: "as soon as you save")
     :locked => "Its cast can open it from {dates.day(calendar.opens_on(date), today)}."
-    :open => "Its cast can open it as soon as you save."
-    :closed => "That date has passed, so its cast can't open it."
+    :open => "Its {who} can open it as soon as you save."
+    :closed => "That date has passed, so its {who} can't open it."
   }
 }
 

@@ -4,6 +4,7 @@ import icons { Icon }
 import locale
 import router
 import widgets/dialog
+import ../../share/calendar
 import ../../share/exposure { Reader }
 import ../../share/masking
 import ../../share/script { Script }
@@ -11,7 +12,7 @@ import ../../src/account
 import ../../src/casting
 import ../../src/questions
 import ../../src/scenes { PastOpening }
-import ../../src/schedule { CastMember, Tag }
+import ../../src/schedule { Recipient, Tag }
 import ../../src/secrets
 import ./dates
 import ./layout { BackLink, Shell }
@@ -24,9 +25,14 @@ view SceneScreen(id: Text, edit read_as: Text = "") at "/scenes/{id}" in Shell {
   live me = await Server.account.me()
   live scene = await Server.scenes.one(id)
   live slot = await Server.schedule.one(id)
+  live crew = await Server.schedule.crew_of(id)
   live openings = await Server.scenes.openings(id)
   live tracked = await Server.secrets.list()
   live written = @scene.script
+  live recipients = @slot.cast + @crew
+  live crew_go_first = not @crew.is_empty() and @slot.stage is :locked
+  live is_only_open_to_crew =
+    @crew_go_first and calendar.opens_on(@slot.shoots_on, to: :crew) <= @me.today
   live decision = calls.deciding_on(@written)
   live names =
     Map.of(@slot.cast.flat_map(it => it.reader.parts), part => (copy part.id, Text(part.name)))
@@ -64,7 +70,11 @@ view SceneScreen(id: Text, edit read_as: Text = "") at "/scenes/{id}" in Shell {
       <h1>{@written.label()}</h1>
       <p>
         "Shoots {dates.long_day(@written.shoots_on)} "
-        <StageBadge stage={@slot.stage} shoots_on={@slot.shoots_on} today={@me.today}/>
+        if @is_only_open_to_crew {
+          <span class="badge success">"Open to crew"</span>
+        } else {
+          <StageBadge stage={@slot.stage} shoots_on={@slot.shoots_on} today={@me.today}/>
+        }
       </p>
     </hgroup>
     <button class="ghost" on.click={remove()}><Icon name={icons.trash_2}/>"Delete scene"</button>
@@ -94,11 +104,14 @@ view SceneScreen(id: Text, edit read_as: Text = "") at "/scenes/{id}" in Shell {
     </div>
     <aside class="card panel">
       <h2>"Who gets what"</h2>
+      if @crew_go_first {
+        <p class="alert">{marks.crew_first(@slot.shoots_on, @me.today, if_open: "now")}</p>
+      }
       if @slot.cast.is_empty() { <p class="muted">"Nobody is in this scene yet."</p> }
-      for member in @slot.cast key member.reader.id {
+      for member in @recipients key member.reader.id {
         <div class="reader">
           <ReaderName reader={member.reader}/>
-          <p class="how">"{member.reader.characters()}{reading_note(member, @openings)}"</p>
+          <p class="how">"{member.reader.capacity()}{reading_note(member, @openings)}"</p>
           <Lessons
             reader={member.reader}
             lines={@written.lines}
@@ -107,7 +120,7 @@ view SceneScreen(id: Text, edit read_as: Text = "") at "/scenes/{id}" in Shell {
           />
         </div>
       }
-      <FormerReaders openings={@openings} cast={@slot.cast}/>
+      <FormerReaders openings={@openings} recipients={@recipients}/>
     </aside>
   </div>
   <QuestionsDialog
@@ -117,8 +130,8 @@ view SceneScreen(id: Text, edit read_as: Text = "") at "/scenes/{id}" in Shell {
   />
 }
 
-fn reading_note(member: CastMember, openings: [PastOpening]) -> Text {
-  if not member.reader.is_cast { return "" }
+fn reading_note(member: Recipient, openings: [PastOpening]) -> Text {
+  if member.reader.is_vacant() { return "" }
   if member.progress is :opened
       and openings.last_where(it => it.person.id == member.reader.id) is some(opening) {
     return " · opened {dates.moment(opening.at)}"
@@ -127,8 +140,9 @@ fn reading_note(member: CastMember, openings: [PastOpening]) -> Text {
   " · {marks.progress_words(member.progress)}"
 }
 
-view FormerReaders(openings: [PastOpening], cast: [CastMember]) {
-  live former = openings.filter(opening => not cast.any(it => it.reader.id == opening.person.id))
+view FormerReaders(openings: [PastOpening], recipients: [Recipient]) {
+  live former =
+    openings.filter(opening => not recipients.any(it => it.reader.id == opening.person.id))
   live names = script.distinct(@former.map(opening => opening.person.label()))
 
   if not @names.is_empty() {

@@ -5,7 +5,7 @@ import time
 import extra/data_table
 import widgets/tabs
 import ../../share/script
-import ../../src/schedule { CastMember, Shelf, Slot }
+import ../../src/schedule { Recipient, Shelf, Slot }
 import ./dates
 import ./marks { SecretTag, StageBadge }
 
@@ -17,7 +17,7 @@ table title_of(shelf: Shelf) -> Str {
 
 table when_empty(shelf: Shelf) -> Str {
   :coming_up => "No scenes are coming up. Write one, and give it a shooting date."
-  :drafts    => "No drafts. A scene that's kept as a draft is hidden from its cast."
+  :drafts    => "No drafts. A scene that's kept as a draft is hidden from its cast and crew."
   :closed    => "Scenes come here once they've been shot."
 }
 
@@ -117,7 +117,7 @@ view Cell(slot: Slot, field: Str, today: time.Date) {
   }
 }
 
-view CastChip(member: CastMember) {
+view CastChip(member: Recipient) {
   live tip = if member.reader.is_cast {
     "{member.reader.name}: {marks.progress_words(member.progress)}"
   } else {
