@@ -1,14 +1,18 @@
 // Takes random steps on the real server and on a plain model of the brief, and compares each
-// actor's scenes and what they read, what writers are asked, who knows since when, and who will
+// person's scenes and what they read, what writers are asked, who knows since when, and who will
 // learn from which scene. The model uses none of the app's code.
 import calls { Edit, Seen }
 import time
 import unicode
 import server/scenarios { TestClient, wait }
 import ../share/script { Line, Script }
+import ../share/episodes
 import ./casting { give_part }
+import ./clearances { clearing }
+import ./crew { assigning, show_with_director }
 import ./main { play }
-import ./show { Show, march, new_show }
+import ./people
+import ./show { Show, march }
 import ./sides { read_scene }
 import ./scenes
 import ./secrets
@@ -20,6 +24,7 @@ with scenarios
 // Actors, characters, secrets, scenes and lines are known by their positions. A step's scene or
 // line counts round, so it always finds one if there are any.
 type OneOfThree = Int where 0 <= it <= 2
+type OneOfFour = Int where 0 <= it <= 3
 type OneOfTwo = Int where 0 <= it <= 1
 type Position = Int where 0 <= it <= 4
 type Day = Int where 1 <= it <= 7
@@ -69,7 +74,7 @@ type LineStep =
 data Redraft { is_retyped: Bool, words: OneOfThree, typing: Typing, tag: OneOfTwo? }
 
 type SceneStep =
-  | open(OneOfThree)
+  | open(OneOfFour)
   | everyone_opens
   | add_line(Position, OneOfThree?, OneOfTwo?, OldWords?)
   | change_line(Position, LineStep)
@@ -84,10 +89,22 @@ type Step =
   | in_scene(Position, SceneStep)
   | add_scene(Day, OneOfThree, OneOfTwo)
   | recast(OneOfThree, OneOfThree?)
-  | list_by_hand(OneOfThree, OneOfTwo, Day)
+  | list_by_hand(OneOfFour, OneOfTwo, Day)
   | next_day
 
-const actor_names: List<Text> = ["Bisi", "Uche", "Femi"]
+// The position counts round the crew, if there are any. A postponed scene shoots a week after that
+// day, so that it may be sealed for the crew too.
+type CrewStep =
+  | toggle_clearance(Position, OneOfTwo)
+  | toggle_episode(Position, OneOfTwo)
+  | open(Position, Position)
+  | postpone(Position, Day)
+  | change_role(OneOfFour)
+
+type AnyStep = story(Step) | crew(CrewStep)
+
+// Kemi starts in the crew. Any of them may move between that and the cast.
+const actor_names: List<Text> = ["Bisi", "Uche", "Femi", "Kemi"]
 const character_names: List<Text> = ["Ada", "Mama", "Tunde"]
 
 // No two lines ever have the same `id`.
@@ -119,6 +136,8 @@ fn said(id: Int, speaker: Int?, tags: [Int] = []) -> PlainLine {
   PlainLine { id, speaker, words: id, tags }
 }
 
+data PlainPost { episodes: List<Int> = [], cleared: List<Int> = [] }
+
 // The first scenes aren't in shooting order, two are on one day, and each secret is in several.
 type Model {
   scenes: List<PlainScene> = [
@@ -131,6 +150,7 @@ type Model {
     PlainScene { number: 3, shoots_on: 3, lines: [said(8, 0, [0, 1]), said(9, 2)] },
   ],
   players: List<Int?> = [0, 1, 2],
+  crew: Map<Int, PlainPost> = Map(),
   today: Int = 1,
   last_number: Int = 9,
   has_read: List<(Int, PlainLine, Int)> = [],  // An actor, a line as it was then, and the day.
@@ -158,6 +178,16 @@ fn PlainScene.needs(self, parts: [Int]) -> Bool {
   parts.any(part => @silent.has(part) or @lines.any(line => line.speaker == part))
 }
 
+fn Model.has_scene(self, person: Int, scene: PlainScene) -> Bool {
+  post = @crew.get(person) else return scene.needs(@parts_of(person))
+  post.episodes.has(scene.episode)
+}
+
+fn Model.gets(self, person: Int, scene: PlainScene, at: Int) -> Bool {
+  post = @crew.get(person) else return scene.gets(@parts_of(person), at)
+  scene.lines[at].tags.all(secret => post.cleared.has(secret))
+}
+
 // Those that aren't drafts and haven't closed, soonest first.
 fn Model.coming_up(self) -> List<PlainScene> {
   @scenes
@@ -167,13 +197,13 @@ fn Model.coming_up(self) -> List<PlainScene> {
 
 // Returns none if the actor can't open the scene.
 fn Model.open(edit self, actor: Int, scene: PlainScene) -> List<Text>? {
-  parts = @parts_of(actor)
-  is_near = scene.shoots_on - 3 <= @today <= scene.shoots_on + 1
-  if scene.is_draft or not scene.needs(parts) or not is_near { return none }
+  notice = if @crew.has(actor) { 7 } else { 3 }
+  is_near = scene.shoots_on - notice <= @today <= scene.shoots_on + 1
+  if scene.is_draft or not @has_scene(actor, scene) or not is_near { return none }
   var page = List<Text>()
   for at, line in scene.lines {
-    if scene.gets(parts, at) { @has_read.push((actor, line, @today)) }
-    page.push(if scene.gets(parts, at) { line.text() } else { "#" })
+    if @gets(actor, scene, at) { @has_read.push((actor, line, @today)) }
+    page.push(if @gets(actor, scene, at) { line.text() } else { "#" })
   }
 
   page
@@ -230,7 +260,19 @@ fn Model.first_chance(self, name: Str, parts: [Int], secret: Int) -> Text? {
     for at, line in scene.lines {
       if not line.tags.has(secret) or not scene.gets(parts, at) { continue }
       reason = if scene.speaks(parts, at) { "own" } else { "cue" }
-      return "{name}, Ep {scene.episode} · Sc {scene.number}, {reason}, {line.text()}"
+      return "{name}, Ep {scene.episode} · Sc {scene.number}, {reason}, {line.text()}, {scene.shoots_on - 3}"
+    }
+  }
+
+  none
+}
+
+fn Model.first_chance_in_crew(self, person: Int, secret: Int) -> Text? {
+  for scene in @coming_up() {
+    for at, line in scene.lines {
+      if @has_scene(person, scene) and line.tags.has(secret) and @gets(person, scene, at) {
+        return "{actor_names[person]}, Ep {scene.episode} · Sc {scene.number}, cleared, {line.text()}, {scene.shoots_on - 7}"
+      }
     }
   }
 
@@ -244,7 +286,10 @@ fn Model.will_learn(self, secret: Int) -> List<Text> {
   uncast = [0, 1, 2]
     .filter(part => @players[part] is none)
     .filter_map(part => @first_chance("Whoever plays {character_names[part]}", [part], secret))
-  (actors + uncast).sorted()
+  in_crew = @crew.keys()
+    .filter(person => not @knows.has((person, secret)))
+    .filter_map(person => @first_chance_in_crew(person, secret))
+  (actors + uncast + in_crew).sorted()
 }
 
 fn Model.untagged_copies(self, secret: Int) -> List<Text> {
@@ -281,15 +326,19 @@ fn toggle(edit items: List<Int>, item: Int) {
 
 type Run {
   show: Show,
+  kemi: TestClient,
+  kemi_id: Text,
   model: Model,
   ids: Map<Int, Text> = Map(),  // By number.
   asked: List<Text> = [],       // What the server has asked in this step, as `Model.ask` has it.
 }
 
-fn Run.actors(self) -> List<TestClient> { [copy @show.bisi, copy @show.uche, copy @show.femi] }
+fn Run.actors(self) -> List<TestClient> {
+  [copy @show.bisi, copy @show.uche, copy @show.femi, copy @kemi]
+}
 
 fn Run.actor_ids(self) -> List<Text> {
-  [copy @show.bisi_id, copy @show.uche_id, copy @show.femi_id]
+  [copy @show.bisi_id, copy @show.uche_id, copy @show.femi_id, copy @kemi_id]
 }
 
 fn Run.secret_ids(self) -> List<Text> { [copy @show.alive, copy @show.will] }
@@ -352,7 +401,7 @@ fn Run.take_scene_step(edit self, position: Size, step: SceneStep) {
   var scene = copy @model.scenes[position]
   match step {
     :open(actor) => @open(actor, scene)
-    :everyone_opens => for actor in 0..3 { @open(actor, scene) }
+    :everyone_opens => for actor in 0..4 { @open(actor, scene) }
     :add_line(at, speaker, tag, words) => {
       tags: List<Int> = if tag is some(secret) { [secret] } else { [] }
       line = said(@model.new_number(), speaker.map(it => Int(it)), tags)
@@ -403,8 +452,13 @@ fn Run.take_step(edit self, step: Step) {
       @model.scenes.push(scene)
     }
     :recast(character, actor) => {
-      @model.players[character] = actor.map(it => Int(it))
-      give_part(@show.writer, character_names[character], actor.map(at => copy @actor_ids()[at]))
+      (name, actor_id) = (character_names[character], actor.map(at => copy @actor_ids()[at]))
+      if actor is some(person) and @model.crew.has(person) {
+        expect give_part(@show.writer, name, actor_id) fails e and e.kind is :invalid
+      } else {
+        @model.players[character] = actor.map(it => Int(it))
+        give_part(@show.writer, name, actor_id)
+      }
     }
     :list_by_hand(actor, secret, day) => {
       (secret_id, actor_id) = (copy @secret_ids()[secret], copy @actor_ids()[actor])
@@ -421,6 +475,53 @@ fn Run.take_step(edit self, step: Step) {
       wait(24h)
     }
   }
+}
+
+fn Run.take_crew_step(edit self, step: CrewStep) {
+  (in_crew, count) = (@model.crew.keys(), @model.scenes.size)
+  match step {
+    :toggle_clearance(position, secret) => if not in_crew.is_empty() {
+      person = in_crew[position % in_crew.size]
+      toggle(edit @model.crew[person].cleared, secret)
+      is_cleared = @model.crew[person].cleared.has(secret)
+      @show.writer.send(
+        clearing(@actor_ids()[person], @secret_ids()[secret], is_cleared: is_cleared)
+      )
+    }
+    :toggle_episode(position, episode) => if not in_crew.is_empty() {
+      person = in_crew[position % in_crew.size]
+      toggle(edit @model.crew[person].episodes, episode + 1)
+      @send_episodes(person)
+    }
+    :open(position, scene) => if not in_crew.is_empty() and count > 0 {
+      @open(in_crew[position % in_crew.size], copy @model.scenes[scene % count])
+    }
+    :postpone(position, day) => if count > 0 {
+      @model.scenes[position % count].shoots_on = day + 7
+      @save(copy @model.scenes[position % count])
+    }
+    :change_role(person) => if @model.crew.swap_remove(person) is none {
+      @model.players = @model.players.map(it => if it == Int(person) { none } else { it })
+      @model.crew[person] = PlainPost { episodes: [1] }
+      @show.writer.send(Server.people.set_role(@actor_ids()[person], :crew))
+      @send_episodes(person)
+    } else {
+      @show.writer.send(Server.people.set_role(@actor_ids()[person], :actor))
+    }
+  }
+}
+
+fn Run.send_episodes(self, person: Int) {
+  typed = @model.crew[person].episodes.map(it => "{it}").join(", ")
+  valid = episodes.Typed.of(typed) else panic("those are numbers")
+  _ = @show.writer.send(assigning(@show, @actor_ids()[person], valid))
+}
+
+fn Run.take_any_step(edit self, step: AnyStep) {
+  match step {
+    :story(story_step) => @take_step(story_step)
+    :crew(crew_step) => @take_crew_step(crew_step)
+  }
 
   expect @asked.sorted() == @model.ask().sorted()
   @asked.clear()
@@ -429,7 +530,7 @@ fn Run.take_step(edit self, step: Step) {
 
 fn Run.compare(self) {
   for secret, tracked in @show.writer.send(Server.secrets.list()) {
-    knowers = [0, 1, 2].filter_map(actor => {
+    knowers = [0, 1, 2, 3].filter_map(actor => {
       @model.knows.get((actor, secret)).map(day => "{actor_names[actor]}, {march(day)}")
     })
 
@@ -437,11 +538,12 @@ fn Run.compare(self) {
       == knowers.sorted()
 
     chances = tracked.will_learn.map(it => {
-      "{it.reader.name}, {it.scene.label}, {it.giveaway.reason.name}, {it.giveaway.text}"
+      day = it.opens_on.day_number() - march(1).day_number() + 1
+      "{it.reader.name}, {it.scene.label}, {it.giveaway.reason.name}, {it.giveaway.text}, {day}"
     })
 
     expect chances.sorted() == @model.will_learn(secret)
-    dates = tracked.will_learn.map(it => it.scene.shoots_on)
+    dates = tracked.will_learn.map(it => it.opens_on)
     expect dates == dates.sorted()
 
     copies = @show.writer.send(Server.secrets.untagged_copies(tracked.id))
@@ -450,18 +552,25 @@ fn Run.compare(self) {
   }
 
   for actor, client in @actors() {
-    theirs = @model.coming_up().filter(scene => scene.needs(@model.parts_of(actor)))
+    theirs = @model.coming_up().filter(scene => @model.has_scene(actor, scene))
     expect client.send(Server.sides.mine()).map(it => it.number) == theirs.map(it => it.number)
   }
 }
 
 fn check_agreement(says: [Verdict; 3], steps: [Step]) {
+  check_with_crew(says, steps.map(step => AnyStep.story(step)))
+}
+
+fn check_with_crew(says: [Verdict; 3], steps: [AnyStep]) {
   play(() => {
-    var run = Run { show: new_show(), model: Model { says } }
+    (show, kemi, kemi_id) = show_with_director()
+    var run = Run { show, kemi, kemi_id, model: Model { says } }
+    run.model.crew[3] = PlainPost { episodes: [1] }
+    run.send_episodes(3)
     for scene in copy run.model.scenes { run.save(scene) }
     run.compare()
     for step in steps {
-      run.take_step(step)
+      run.take_any_step(step)
       run.compare()
     }
   })
@@ -476,6 +585,21 @@ test "the server agrees with a plain model of the brief" (rounds: [Round; 10], s
     Step.in_scene(round.first.0, round.first.1),
     :in_scene(round.second.0, round.second.1),
     round.third,
+  ]))
+}
+
+data CrewRound { first: CrewStep, second: CrewStep, in_scene: (Position, SceneStep), last: Step }
+
+test "it agrees too as crew come, go, and are given episodes and clearances" (
+  rounds: [CrewRound; 7],
+  says: [Verdict; 3],
+) {
+  set_time_limit(5m)
+  check_with_crew(says, rounds.flat_map(round => [
+    AnyStep.crew(round.first),
+    :crew(round.second),
+    :story(:in_scene(round.in_scene.0, round.in_scene.1)),
+    :story(round.last),
   ]))
 }
 
