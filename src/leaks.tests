@@ -1,9 +1,13 @@
-// Each of these plays twice, changing only something that's hidden. Then the actors try every
-// route, including any that's added later, and the test fails if they're sent anything different.
+// Each of these plays twice, changing only something that's hidden. Then the actors or crew try
+// every route, including any that's added later, and the test fails if they're sent anything
+// different.
 import calls { Edit, Seen }
-import server/scenarios { anonymous }
+import server/scenarios { TestClient, anonymous }
 import server/two_worlds
+import ../share/posts { Duties }
 import ../share/script { Line, Script }
+import ./clearances { clearing }
+import ./crew { assigning, show_with_director }
 import ./main { play }
 import ./questions { read_harmless_yes }
 import ./scenes
@@ -13,6 +17,12 @@ import ./sides { read_scene }
 import ./casting
 
 with scenarios
+
+// The test can't make up this call's arguments by itself.
+pub fn ask_for_episodes(outsiders: [TestClient]) {
+  change = Edit.of(Duties { job: "", episodes: "" }, Duties { job: "", episodes: "12" })
+  for outsider in outsiders { _ = outsider.post_call(Server.crew.assign("nobody", change)) }
+}
 
 test "an actor can't tell a masked line's words, length, speaker or secret" {
   set_time_limit(5m)
@@ -32,6 +42,7 @@ test "an actor can't tell a masked line's words, length, speaker or secret" {
     )
 
     _ = (read_scene(show.bisi, id), read_scene(show.femi, id))
+    ask_for_episodes([show.bisi, show.femi, anonymous()])
   })
 }
 
@@ -52,6 +63,7 @@ test "an actor can't tell what's in a scene that's still sealed" {
       () => show.writer.post_call(Server.scenes.add(sealed)),
       () => show.writer.post_call(Server.scenes.add(other)),
     )
+    ask_for_episodes([show.bisi])
   })
 }
 
@@ -84,6 +96,7 @@ test "an actor can't tell that there's a draft, or a scene that they aren't in" 
       outsiders: [show.bisi],
       () => show.writer.post_call(Server.scenes.add(hidden)),
     )
+    ask_for_episodes([show.bisi])
   })
 }
 
@@ -101,6 +114,8 @@ test "an actor who has read a secret can't tell its name, or who else has" {
       show.uche.send(Server.sides.open(id))
       show.writer.post_call(Server.secrets.update(show.alive, renaming))
     })
+
+    ask_for_episodes([show.bisi])
   })
 }
 
@@ -117,6 +132,7 @@ test "an actor can't tell what a writer answered about them" {
       () => show.writer.post_call(Server.scenes.remove(tea, seen, same)),
       () => show.writer.post_call(Server.scenes.remove(tea, seen, unrelated)),
     )
+    ask_for_episodes([show.femi, show.uche])
   })
 }
 
@@ -131,6 +147,65 @@ test "an actor can't tell that they've been listed by hand" {
       outsiders: [show.femi, show.bisi],
       () => show.writer.post_call(listing),
     )
+    _ = read_scene(show.femi, id)
+    ask_for_episodes([show.femi, show.bisi])
+  })
+}
+
+test "crew can't tell a masked line's words or speaker, or that they're cleared for part of it" {
+  set_time_limit(5m)
+  two_worlds.run(play, worlds => {
+    (show, kemi, kemi_id) = show_with_director()
+    chief = show.writer.send(Server.casting.add("Chief", none))
+    id = show.write(show.parlour())
+    show.writer.send(clearing(kemi_id, show.alive))
+    _ = read_scene(kemi, id)
+    var first = show.parlour(), second = show.parlour()
+    first.lines[2] = line(3, show.mama, "No.", show.will)
+    second.lines[2] = line(77, chief, "I never left this compound, woman.", show.alive)
+    second.lines[2].secrets.push(show.will)
+    _ = worlds.secretly_either(
+      owner: show.writer,
+      outsiders: [kemi],
+      () => show.writer.post_call(Server.scenes.rewrite(id, Edit.of(show.parlour(), first))),
+      () => show.writer.post_call(Server.scenes.rewrite(id, Edit.of(show.parlour(), second))),
+    )
+
+    _ = read_scene(kemi, id)
+  })
+}
+
+test "crew can't tell a secret's name, or that there's a draft or a scene in another episode" {
+  set_time_limit(5m)
+  two_worlds.run(play, worlds => {
+    (show, kemi, kemi_id) = show_with_director()
+    show.writer.send(clearing(kemi_id, show.alive))
+    _ = read_scene(kemi, show.write(show.parlour()))
+    renaming = Edit.of(
+      Details { title: "Chief is alive", notes: "" },
+      Details { title: "Chief is in Accra", notes: "Episode 20" },
+    )
+    _ = worlds.secretly(owner: show.writer, outsiders: [kemi], () => {
+      _ = show.write(Script { ..show.parlour(number: 2), is_draft: true })
+      _ = show.write(Script { ..show.parlour(), episode: 13 })
+      show.writer.post_call(Server.secrets.update(show.alive, renaming))
+    })
+  })
+}
+
+test "an actor can't tell what the crew are given, or what they've opened" {
+  set_time_limit(5m)
+  two_worlds.run(play, worlds => {
+    (show, kemi, kemi_id) = show_with_director()
+    id = show.write(show.parlour())
+    _ = show.write(show.confession())
+    _ = read_scene(show.bisi, id)
+    _ = worlds.secretly(owner: show.writer, outsiders: [show.bisi, show.femi], () => {
+      show.writer.send(clearing(kemi_id, show.will))
+      kemi.send(Server.sides.open(id))
+      show.writer.post_call(assigning(show, kemi_id, "13-20"))
+    })
+
     _ = read_scene(show.femi, id)
   })
 }

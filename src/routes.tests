@@ -3,16 +3,19 @@ import server/access_test { Customer }
 import server/request_search
 import server/scenarios { anonymous }
 import server/two_worlds
+import ../share/posts { Duties }
 import ../share/script { Script }
 import ./account { signed_in }
 import ./casting { give_part, part_named }
+import ./crew
+import ./leaks { ask_for_episodes }
 import ./main { play }
 import ./people { invited }
 import ./secrets { Details }
 import ./show { line, march, new_show }
 
-// This fails if an actor can see or change what's another's, or use what's only for writers. It
-// finds each export by itself, so one that's added later is tested too.
+// This fails if an actor or a crew member can see or change what's another's, or use what's only
+// for writers. It finds each export by itself, so one that's added later is tested too.
 test "each route keeps actors apart, and out of the writers' room" with scenarios {
   set_time_limit(5m)
   access_test.run(play, set_up_users, [:shared("/_calls/reset/*")])
@@ -53,9 +56,11 @@ test "only writers can tell what an actor's email address is" with scenarios {
       () => admin.post_call(Server.people.invite("Ann", "amy@example.com", :actor)),
     )
 
-    // It can't make up this call's arguments by itself.
+    // It can't make up these calls' arguments by itself.
     listing = Server.secrets.list_by_hand("nothing", bo_id, march(1), "Overheard it")
-    _ = (bo.post_call(listing), anonymous().post_call(listing))
+    clearing = Server.crew.set_clearance(bo_id, "nothing", true)
+    for call in [listing, clearing] { _ = (bo.post_call(call), anonymous().post_call(call)) }
+    ask_for_episodes([bo, anonymous()])
   })
 }
 
@@ -65,7 +70,7 @@ const only_for_showrunners = """
   /_calls/people/set_disabled
   """
 
-// This is called for each of two actors, on one server.
+// This is called for each of two actors, on one server. Each has an episode, with its own crew.
 fn set_up_users(name: Str) -> Customer {
   ((actor, actor_id), (signed_out, signed_out_id), admin) =
     (invited(name), invited("old-{name}"), signed_in("admin"))
@@ -75,15 +80,22 @@ fn set_up_users(name: Str) -> Customer {
   part = admin.send(Server.casting.add("Part of {name}", actor_id))
   give_part(admin, "Part of {name}", actor_id)
   secret = admin.send(Server.secrets.add(Details { title: "Secret of {name}", notes: "" }))
+  is_first = name == access_test.names[0]
   scene = admin.send(Server.scenes.add(Script {
-    episode: 1,
-    number: if name == access_test.names[0] { 1 } else { 2 },
+    episode: if is_first { 1 } else { 2 },
+    number: 1,
     heading: "Room of {name}",
     shoots_on: march(2),
     lines: [line(1, part, "Words of {name}", secret)],
   }))
 
   actor.send(Server.sides.open(scene))
+
+  (director, director_id) = invited("director-{name}", :crew)
+  duties = Duties { job: "Director of {name}", episodes: if is_first { "1" } else { "2" } }
+  _ = admin.send(Server.crew.assign(director_id, Edit.of(Duties { job: "", episodes: "" }, duties)))
+  admin.send(Server.crew.set_clearance(director_id, secret, true))
+  director.send(Server.sides.open(scene))
 
   // These give the search for a broken rule a working request of each kind to start from.
   unused = Details { title: "Unused by {name}", notes: "" }
@@ -102,7 +114,7 @@ fn set_up_users(name: Str) -> Customer {
   admin.send(Server.people.set_role(invited("demoted-{name}", :writer).1, :actor))
 
   Customer {
-    people: [actor],
+    people: [actor, director],
     staff: [copy admin, copy writer],
     staff_only: [
       "/_calls/casting/*", "/_calls/crew/*", "/_calls/people/*", "/_calls/questions/*",
