@@ -35,8 +35,14 @@ fn parse_number(typed: Str) -> Number? { Number.of(try typed.trim().parse_digits
 fn joined(spans: [Span]) -> List<Span> {
   claim every episode: Int { include(result, episode) == include(spans, episode) }
 
+  ordered = spans.sorted_by(it => it.first)
   var found = List<Span>()
-  for span in spans.sorted_by(it => it.first) {
+  for done, span in ordered {
+    invariant every episode: Int { include(found, episode) == include(ordered[..done], episode) }
+    invariant if found.last() is some(latest) and done < ordered.size {
+      latest.first <= ordered[done].first
+    }
+
     if found.last() is some(latest) and span.first <= latest.last + 1 {
       found[found.size - 1] = Span { first: latest.first, last: max(latest.last, span.last) }
     } else {

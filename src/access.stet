@@ -77,6 +77,8 @@ pub fn State.remove_character(edit self, _writer: Staff, id: Str) {
 }
 
 pub fn State.take_parts_from(edit self, _writer: Staff, actor_id: Str) {
+  claim @characters.count_by(it => it.actor, actor_id) == 0
+
   for id in @characters.all_with_key(it => it.actor, actor_id).keys() {
     _ = @characters.update(id, character => { character.actor_id = none })
   }

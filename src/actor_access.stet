@@ -125,6 +125,14 @@ pub fn State.pages(self, user: User, scene_id: Str, now: Moment) -> Pages? {
     result is not none
   }
 
+  // Whatever they opened before, crew are only sent a tagged line while they're cleared for it.
+  claim if @is_crew(user.id) and result is some(pages) and @scenes.row(scene_id) is some(scene) {
+    @may_open(user.id, scene_id, now) and every at in 0..scene.script.lines.size {
+      (pages.lines[at] is :shown(_))
+        == (every id in scene.script.lines[at].secrets { @is_cleared(user.id, id) })
+    }
+  }
+
   // No line reaches anyone until they're on the list of every secret that it gives away.
   claim if @has_complete_lists()
       and result is some(pages)
@@ -365,6 +373,13 @@ spec fn State.plays(self, user_id: Str, character_id: Str) -> Bool {
     and character.actor_id is some(id)
     and id == user_id
     and @crew.row(user_id) is none
+}
+
+pub spec fn State.is_crew(self, user_id: Str) -> Bool { @crew.row(user_id) is not none }
+
+// Whether they have no episodes and no clearances.
+pub spec fn State.gives_nothing_to(self, user_id: Str) -> Bool {
+  if @crew.row(user_id) is some(post) { post.episodes.size == 0 and post.cleared.size == 0 }
 }
 
 pub spec fn State.is_cleared(self, user_id: Str, secret_id: Str) -> Bool {

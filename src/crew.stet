@@ -52,6 +52,21 @@ export mutation set_clearance(
   secret_id: Text,
   is_cleared: Bool,
 ) {
+  claim if succeeds {
+    every person_id: Text, other: Text {
+      db.is_cleared(person_id, other)
+        == if person_id == id and other == secret_id {
+          is_cleared
+        } else {
+          (old db).is_cleared(person_id, other)
+        }
+    }
+  }
+
+  claim every person_id: Text, other: Text {
+    db.is_on_list(other, person_id) == (old db).is_on_list(other, person_id)
+  }
+
   _ = db.secret(writer, secret_id)
   var post = post_of(db, writer, id)
   post.cleared.retain(other => other != secret_id)

@@ -82,6 +82,8 @@ fn fit_to_role(staff: Staff, edit db: State, id: Str, role: Role) {
 
 // Removes someone who hasn't accepted, which ends their link and frees their address.
 export mutation withdraw(staff: Staff, edit db: State, edit tx: Tx, id: Text) {
+  claim if succeeds { db.gives_nothing_to(id) }
+
   members.withdraw_invitation(edit tx, id, members.as_staff(staff), database)
   db.forget_name(staff, id)
   db.take_parts_from(staff, id)
@@ -92,6 +94,8 @@ export mutation set_role(staff: Staff, edit db: State, edit tx: Tx, id: Text, ro
   claim if succeeds and role is :actor | :crew and (old tx).members.get(id) is some(member) {
     member.role < Role.writer.rank() or member.invited or db.is_on_every_list(id)
   }
+
+  claim if succeeds and not (role is :crew and (old db).is_crew(id)) { db.gives_nothing_to(id) }
 
   roles.check_is_showrunner(staff.role)
   was_writing =
@@ -110,6 +114,8 @@ export mutation set_disabled(
   id: Text,
   is_disabled: Bool,
 ) {
+  claim if succeeds and (is_disabled or (old db).gives_nothing_to(id)) { db.gives_nothing_to(id) }
+
   if is_disabled {
     members.disable(edit tx, id, members.as_staff(staff), database)
     db.take_parts_from(staff, id)

@@ -1,14 +1,15 @@
-// Proves that nothing an actor is sent depends on what's hidden from them. Nothing calls this.
+// Proves that nothing an actor or a crew member is sent depends on what's hidden from them. Nothing
+// calls this.
 //
-// It takes any two stores that agree on what the actor may know, and compares each export's reply
-// or refusal. Add each new export that actors can call to `replies_agree`.
+// It takes any two stores that agree on what that person may know, and compares each export's reply
+// or refusal. Add each new export that they can call to `replies_agree`.
 part of state
 
 import server/backend { Now }
 import ./account
 import ./sides
 
-// Each query that an actor can call gives the same reply from both stores, or the same refusal.
+// Each query that they can call gives the same reply from both stores, or the same refusal.
 pub fn replies_agree(db: State, other: State, user: User, now: Now, id: Text) -> ProofOnly<Bool>
     fails nothing {
   proved require db.looks_like(other, user.id, now)
@@ -67,17 +68,35 @@ pub fn rewriting_a_masked_line_is_hidden(
   proof_only(if was_masked and is_masked { before.looks_like(db, user_id, now) })
 }
 
+// Rule 11. It holds too across any change to a crew member's job, episodes and clearances, for
+// everyone else.
+pub fn a_post_is_hidden(
+  edit db: State,
+  writer: Staff,
+  user_id: Text,
+  now: Moment,
+  crew_id: Text,
+  post: Post,
+) -> ProofOnly<Bool> fails nothing {
+  claim result
+
+  if user_id == crew_id or not db.crew.has(crew_id) { return proof_only(true) }
+  spec before = db
+  db.put_post(writer, crew_id, post)
+  proof_only(before.looks_like(db, user_id, now))
+}
+
 type Outcome<T, E> = replied(T) | refused(E)
 
 fn outcome<T, E>(call: fn() -> T fails E) -> Outcome<T, E> {
   :replied(call() catch failure { return :refused(failure) })
 }
 
-// ## What an actor may know
+// ## What they may know
 
 // Anything that isn't named here may differ: the secrets and their lists, other people, what they
-// play and have opened, drafts, other people's scenes, a sealed scene's heading and lines, and a
-// masked line's id, words, speaker and tags.
+// play, are given and have opened, drafts, other people's scenes, a sealed scene's heading and
+// lines, and a masked line's id, words, speaker and tags.
 spec fn State.looks_like(self, other: State, user_id: Str, now: Moment) -> Bool {
   @names.row(user_id) == other.names.row(user_id)
     and (@crew.row(user_id) is none) == (other.crew.row(user_id) is none)

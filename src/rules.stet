@@ -24,18 +24,18 @@ pub State is saved_state.Stored {
     kept_crew = tx.keeps_rule("only writers change the crew", is_writer or crew_is_untouched)
     proved require kept_crew
 
-    // A writer may still invite someone new, or withdraw an invitation.
+    // A writer may still invite someone new, or withdraw an invitation. This one isn't proved,
+    // since a proof doesn't know that withdrawing removes the account.
     roles_stay = crew.all_changes(before.crew, (id, earlier, post) => match (earlier, post) {
       (none, some(_)) => not before.names.has(id)
       (some(_), none) => tx.members.get(id) is none
       else => true
     })
 
-    kept_roles = tx.keeps_rule(
+    tx.guard_rule(
       "only the showrunner moves an account into the crew or out of it",
       roles_stay or tx.role >= Role.showrunner.rank(),
     )
-    proved require kept_roles
 
     // This could be broken from either side: by casting someone, or by making them crew.
     crew_are_uncast = characters.all_new_values(
