@@ -1,5 +1,6 @@
 /* The writers' screens. */
 .person { display: inline-flex; align-items: center; gap: .5rem; font-weight: 500 }
+.name-and-job { display: flex; flex-wrap: wrap; align-items: baseline; column-gap: .5rem; padding-block: .3rem }
 .job { font-size: .85rem; font-weight: 400; color: var(--muted-foreground); overflow-wrap: anywhere }
 .vacant { display: grid; place-items: center; flex: none; width: 2rem; height: 2rem; border: 1px dashed; border-radius: 50%; color: var(--muted-foreground) }
 .row-actions { display: flex; justify-content: end; gap: .25rem }
@@ -70,6 +71,7 @@ td dialog { text-align: start; white-space: normal }
 .choice [aria-pressed="true"] { border-color: transparent; color: #fff; background: var(--adire) }
 
 /* Secrets */
+.clearances select { max-width: 100% }
 .secret-cards { display: grid; grid-template-columns: repeat(auto-fill, minmax(min(100%, 21rem), 1fr)); gap: 1rem }
 .secret-card { display: grid; grid-template-rows: subgrid; grid-row: span 3; gap: 1rem; border-top: 3px solid var(--secret) }
 .secret-card h2 { font-size: 1.3rem; overflow-wrap: anywhere }

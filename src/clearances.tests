@@ -29,6 +29,7 @@ test "a writer clears the director, who opens the scene again and is then listed
     phone.click("Open the pages")
     office = show.writer.open_tab("/secrets/{show.alive}")
     expect office.is_visible("Nobody in the crew is cleared for this.")
+    expect office.texts(css(".clearances option"))[1..] == ["Kemi, Director (kemi@example.com)"]
     office.type("Crew member to clear", kemi_id)
     office.click("Clear for this secret")
     expect office.texts(css(".clearances :is(h2, .name, .job)"))

@@ -1,12 +1,12 @@
 // Listing an actor or a crew member who found out a secret in some way that the app didn't see.
 import time
 import widgets/dialog
-import ../../share/posts
 import ../../src/people { Person }
 import ../../src/secrets { Tracked }
 import ../../src/state { HowNote }
 import ./dates
 import ./layout { Field }
+import ./marks { PersonOption }
 
 pub view ByHandDialog(secret: Tracked, everyone: [Person], today: time.Date, on.close) {
   live unlisted = everyone
@@ -37,10 +37,7 @@ pub view ByHandDialog(secret: Tracked, everyone: [Person], today: time.Date, on.
           "Actor or crew member"
           <select name="actor_id" required autofocus>
             <option value="">"Choose…"</option>
-            for person in @unlisted {
-              job = person.duties.map(it => ", {posts.title(it.job)}") else ""
-              <option value={person.id}>"{person.name}{job} ({person.email})"</option>
-            }
+            for person in @unlisted { <PersonOption person={person}/> }
           </select>
         </label>
       </div>

@@ -3,12 +3,17 @@ import icons { Icon }
 import ../../share/posts { CrewMember }
 import ../../src/crew
 import ../../src/people
-import ./marks { Person }
+import ./marks { Person, PersonOption }
 
 pub view Clearances(secret_id: Str, members: [CrewMember], everyone: [people.Person]) {
   live cleared = members.filter(member => member.cleared.has(secret_id))
-  live disabled = everyone.filter(person => person.is_disabled).map(person => person.id)
-  live others = members.filter(it => not it.cleared.has(secret_id) and not @disabled.has(it.id))
+  live others = everyone
+    .filter(
+      it => it.role is :crew
+        and not it.is_disabled
+        and not @cleared.any(member => member.id == it.id)
+    )
+    .sorted_by(it => it.name.lower_ascii())
 
   fn clear(person_id: Text) { await Server.crew.set_clearance(person_id, secret_id, true) }
 
@@ -44,9 +49,7 @@ pub view Clearances(secret_id: Str, members: [CrewMember], everyone: [people.Per
       >
         <select name="person_id" aria-label="Crew member to clear" required>
           <option value="">"Choose a crew member…"</option>
-          for member in @others {
-            <option value={member.id}>"{member.name} ({member.job})"</option>
-          }
+          for person in @others { <PersonOption person={person}/> }
         </select>
         <button><Icon name={icons.shield_check}/>"Clear for this secret"</button>
       </form>

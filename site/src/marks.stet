@@ -5,15 +5,27 @@ import time
 import ../../share/calendar { Stage }
 import ../../share/exposure { Reader }
 import ../../share/masking { Reason }
+import ../../share/posts
+import ../../src/people
 import ../../src/state { Progress }
 import ./dates
 
 // Only crew have a `job`.
 pub view Person(name: Str, job: Text? = none) {
   <span class="person">
-    <Avatar name={name} aria-hidden="true"/><span class="name">{name}</span>
-    if job is some(title) { <span class="job">{title}</span> }
+    <Avatar name={name} aria-hidden="true"/>
+    <span class="name-and-job">
+      <span class="name">{name}</span>
+      if job is some(title) { <span class="job">{title}</span> }
+    </span>
   </span>
+}
+
+// The address tells apart two people who have the same name.
+pub view PersonOption(person: people.Person) {
+  live job = person.duties.map(it => ", {posts.title(it.job)}") else ""
+
+  <option value={person.id}>"{person.name}{@job} ({person.email})"</option>
 }
 
 pub view ReaderName(reader: Reader) {
