@@ -92,7 +92,7 @@ pub fn State.all_posts(self, _writer: Staff) -> List<(Text, Post)> { @crew.all()
 pub fn State.post_of(self, _writer: Staff, person_id: Str) -> Post? { @crew.get(person_id) }
 
 pub fn State.put_post(edit self, _writer: Staff, person_id: Str, take post: Post) {
-  require @crew.has(person_id)
+  proved require @crew.has(person_id)
 
   @crew.put(person_id, post)
 }
