@@ -14,7 +14,7 @@ None.
 1. Only writers change scenes, secrets and the casting, answer for a cut line, or list someone by hand.
 2. An actor can only open a scene that they're cast in, that isn't a draft, and whose date is near.
 3. An actor always gets their own lines, and the line just before each.
-4. Every other secret line is masked, even if they already know its secret. A mask gives away nothing about the line, to an actor or to crew: not its words, its length, its speaker or its secret. Nothing that they're sent depends on a list, or on a writer's answer.
+4. Every other secret line is masked for an actor, even if they already know its secret. A mask gives away nothing about the line, to an actor or to crew: not its words, its length, its speaker or its secret. Nothing that they're sent depends on a list, or on a writer's answer.
 5. Whoever has opened a tagged line, with the words that it has now, is on that secret's list, whatever a writer has answered.
 6. Nobody ever comes off a list, whatever is rewritten, recast or deleted.
 7. Nobody goes on a list unless they opened the line that has its tag, or were a writer, or a writer said so, by "Same line" or by hand.
