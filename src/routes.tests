@@ -105,10 +105,16 @@ fn set_up_users(name: Str) -> Customer {
   _ = admin.send(Server.casting.add("Cameo of {name}", none))
   admin.send(Server.casting.remove(Seen.of(part_named(admin, "Cameo of {name}"))))
   saved = copy admin.send(Server.scenes.one(scene)).script
-  _ = admin.send(Server.scenes.rewrite(scene, Edit.of(saved, Script {
-    ..saved,
-    silent: [copy part],
-  })))
+  spare = Script { ..saved, number: 2 }
+  admin.send(Server.scenes.remove(admin.send(Server.scenes.add(spare)), Seen.of(spare)))
+
+  // An edit only works on the value that it began from, so each is undone for the replays.
+  (rewritten, renamed) =
+    (Script { ..saved, silent: [copy part] }, Duties { ..duties, job: "Grip of {name}" })
+  _ = admin.send(Server.scenes.rewrite(scene, Edit.of(saved, rewritten)))
+  _ = admin.send(Server.scenes.rewrite(scene, Edit.of(rewritten, saved)))
+  _ = admin.send(Server.crew.assign(director_id, Edit.of(duties, renamed)))
+  _ = admin.send(Server.crew.assign(director_id, Edit.of(renamed, duties)))
 
   admin.send(Server.secrets.list_by_hand(secret, signed_out_id, march(1), "Overheard it"))
   admin.send(Server.people.set_role(invited("demoted-{name}", :writer).1, :actor))
