@@ -1,7 +1,8 @@
 # Notes
 
 ## Open questions
-None.
+- **Should "With…" name someone who only speaks in lines that are masked for the reader?** The ticket asks for every speaker, but rule 4 says that a mask doesn't give away its speaker, and "With Chief" beside one mask would. Rule 4 is kept, so wardrobe may still miss such a character. To have them named, clear wardrobe for the secret, or add the character under "Also in the scene, without lines", which names them to everyone who has the scene.
+- **Should a writer be able to keep a character out of "With…"?** Today they can't, if the character is there without lines or has a line that the reader gets, even a tagged cue. So where just being there is the twist, the reader can learn it without opening the scene, and goes on no list.
 
 ## Who may do what
 - **A visitor** can only sign in. Nobody joins without an invitation.
@@ -23,6 +24,8 @@ None.
 10. A crew member can only open a scene that's in one of their episodes, that isn't a draft, and whose date is near. They get every untagged line, and a tagged one just if they're cleared for all of its secrets.
 11. Only writers give episodes and clearances, and nothing that an actor is sent depends on them.
 12. Crew play no part, and only the showrunner moves an account into the crew or out of it.
+13. Everyone whom an actor or a crew member is told is in a scene is in it, as it now stands.
+14. Nobody is told who is in a scene that isn't open to them, apart from their own parts.
 
 ## Other rules that you'd notice
 - A scene opens to its cast three days before its shooting date, and to crew seven days before. For both, it closes at the end of the day after it. So someone who takes over a part isn't handed its past scenes. Days are Lagos days.
@@ -39,6 +42,9 @@ None.
 - Two lines have the same words if they differ only in capitals, spacing, punctuation or how an accent was typed. So tidying a line neither cuts it nor keeps its readers off a list.
 - A scene's cast is everyone who speaks in it, and anyone who is added as being there without lines.
 - A scene's heading can't be masked. Its whole cast and its crew see it once the scene is open to them.
+- While a scene is open to someone, its card and its page say who else is in it, as in "With Tunde and Mama". That names characters, played or not, each once, and leaves out the reader's own. With nobody to name, there's no line.
+- "With…" has the speakers in the order that they first speak, and then those who are there without lines, in the order that they were added. A line that's masked for the reader counts for nothing, in who is named or in their order (rule 4).
+- "With…" is there before the scene is opened, and seeing it records nothing. It follows rewrites, renaming, recasting and clearances at once, and a change to it alone makes nobody open the scene again.
 - An actor may play several characters, and gets the lines and cues of them all. They're named in the order that the characters were added.
 - Opening a scene takes a press of a button. Following a link to it records nothing, and shows no lines.
 - If a rewrite, a recasting or a change of clearance alters what someone would read, they have to open the scene again, and each line is marked that's new to them, has new text or a new speaker, or has become theirs. A change to a masked line's words goes unnoticed.
