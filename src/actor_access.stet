@@ -5,7 +5,8 @@ part of state
 // `revised` means that what they'd get now isn't what they last opened.
 pub type Progress = unopened | opened | revised
 
-// What someone is told about a scene without opening it. It has no heading until it's open.
+// What someone is told about a scene without opening it. It has no heading and no `others` unless
+// it's open.
 pub data Booking {
   key id: Text,
   episode: Int,
@@ -14,6 +15,7 @@ pub data Booking {
   shoots_on: time.Date,
   stage: Stage,
   characters: List<Text>,  // The names of those that they play in it.
+  others: List<Text>,      // The names of the other characters that they may know are in it.
   progress: Progress,
 }
 
@@ -112,8 +114,17 @@ fn State.find_booking(self, user_id: Str, scene_id: Str, now: Moment) -> Booking
     shoots_on: written.shoots_on,
     stage,
     characters: @parts_in(written, user_id).map(id => @character_name(id)),
+    others: if is_open { @others_in(written, user_id).map(id => @character_name(id)) } else { [] },
     progress: if is_open { @progress(user_id, scene_id, written) } else { :unopened },
   }
+}
+
+// The speakers come from their own copy, since the scene's cast would give away who speaks behind a
+// mask (rule 4). So someone who is listed as silent is named even if they have a masked line.
+fn State.others_in(self, written: Script, user_id: Str) -> List<Text> {
+  own = @parts_in(written, user_id)
+  speakers = speaker_ids(@sides_of(written, user_id))
+  script.distinct(speakers + written.silent).filter(id => not own.has(id))
 }
 
 // Returns none unless they may open the scene now, and already has, just as it stands. So a
