@@ -35,6 +35,7 @@ h1 { font-size: 2rem }
 .bookings li { display: grid; grid-template-columns: auto 1fr auto; align-items: center; gap: .75rem 1rem; padding: 1rem }
 .bookings h3 { margin: 0 0 .15rem; font: 700 1.05rem var(--font-script); text-transform: uppercase; overflow-wrap: anywhere }
 .bookings p { margin: 0; color: var(--muted-foreground) }
+.others { overflow-wrap: anywhere }
 .bookings .locked { border-style: dashed; background: none; box-shadow: none }
 .date-leaf { display: grid; justify-items: center; width: 3.5rem; padding: .4rem 0; border-radius: var(--radius); line-height: 1.15; color: #fff; background: var(--adire) }
 .date-leaf b { font: 700 1.5rem/1.1 var(--font-heading) }

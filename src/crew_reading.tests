@@ -19,8 +19,12 @@ test "crew open a scene with a press, and get every untagged line, with none as 
     (show, kemi, _) = show_with_director()
     id = show.write(show.parlour())
     tab = kemi.open_tab("/")
-    expect tab.texts(css("[aria-label='Open now'] :is(h3, p)"))
-      == ["INT. PARLOUR - NIGHT", "Ep 12 · Sc 1", "Shoots Wed 3 Mar, in 2 days"]
+    expect tab.texts(css("[aria-label='Open now'] :is(h3, p)")) == [
+      "INT. PARLOUR - NIGHT",
+      "Ep 12 · Sc 1",
+      "With Tunde and Ada",
+      "Shoots Wed 3 Mar, in 2 days",
+    ]
     expect kemi.send(Server.sides.one(id)).pages is none
     tab.click("Open Ep 12 · Sc 1")
     expect tab.texts(css(".harmless .speech p"))

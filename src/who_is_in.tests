@@ -1,6 +1,8 @@
 // Telling actors and crew who else is in a scene.
-import server/scenarios { TestClient, wait }
-import ../share/script { Script }
+import calls { Edit }
+import test_tabs { BrowserTab, css }
+import server/scenarios { TestClient, becomes_true, wait }
+import ../share/script { Line, Script }
 import ./casting { give_part }
 import ./clearances { clearing }
 import ./crew { show_with_director }
@@ -100,5 +102,128 @@ test "a masked line doesn't move its speaker up the order, or out of the silent"
     var written = Script { ..sitting_down(show), silent: [nurse, copy driver] }
     written.lines[0] = line(1, each(copy show.ada, copy driver), "He is alive.", show.alive)
     expect named(kemi, show.write(written)) == ["Tunde", "Mama", "Ada", "Nurse", "Driver"]
+  })
+}
+
+// ## On the page
+
+fn with_lines(tab: BrowserTab) -> List<Text> { tab.texts(css(".others")) }
+
+// Whether the line comes to say this without a reload.
+fn comes_to_say(tab: BrowserTab, text: Str) -> Bool {
+  becomes_true(10s, () => with_lines(tab) == [text])
+}
+
+test "the card and the page say who is in the scene, which isn't an opening" with test_tabs {
+  play(() => {
+    (show, kemi, _) = show_with_director()
+    id = show.write(sitting_down(show))
+    for before, (person, text) in [
+      (kemi, "With Tunde, Mama, and Ada"),
+      (copy show.bisi, "With Tunde and Mama"),
+      (copy show.femi, "With Mama and Ada"),
+    ] {
+      tab = person.open_tab("/")
+      expect with_lines(tab) == [text]
+      tab.visit("/sides/{id}")
+      expect tab.texts(css("hgroup .others")) == [text]
+      expect show.writer.send(Server.scenes.openings(id)).size == before
+      tab.click("Open the pages")
+      expect with_lines(tab) == [text]
+      expect show.writer.send(Server.scenes.openings(id)).size == before + 1
+    }
+  })
+}
+
+test "the card follows the order that a writer adds the silent, with nothing to open again"
+    with test_tabs {
+  play(() => {
+    (show, _, _) = show_with_director()
+    (driver, _) = (uncast(show, "Driver"), uncast(show, "Nurse"))
+    id = show.write(sitting_down(show))
+    _ = read_scene(show.bisi, id)
+    (tab, editor) = (show.bisi.open_tab("/"), show.writer.open_tab("/scenes/{id}/edit"))
+    for name in ["Nurse", "Driver"] {
+      editor.type("Also in the scene, without lines", name)
+      editor.click(css("[role=option]", text: name))
+    }
+
+    editor.click("Save scene")
+    expect comes_to_say(tab, "With Tunde, Mama, Nurse, and Driver") and tab.is_visible("Read again")
+    show.rewrite(id, written => written.lines.insert(0, line(6, driver, "The car is ready.")))
+    expect comes_to_say(tab, "With Driver, Tunde, Mama, and Nurse")
+  })
+}
+
+test "the line comes when the scene opens to the reader, and goes when it closes" with test_tabs {
+  play(() => {
+    (show, kemi, _) = show_with_director()
+    id = show.write(sitting_down(show, day: 7))
+    (hers, crews) = (show.bisi.open_tab("/"), kemi.open_tab("/"))
+    expect with_lines(crews) == ["With Tunde, Mama, and Ada"]
+    expect hers.texts(css("[aria-label='Coming up'] h3")) == ["Ep 12 · Sc 1"]
+    hers.visit("/sides/{id}")
+    expect not hers.received_text().contains("Tunde") and not hers.received_text().contains("Mama")
+    for tab in [hers, crews] { tab.close() }
+
+    wait(24h * 3)
+    on_the_fourth = show.bisi.open_tab("/")
+    expect with_lines(on_the_fourth) == ["With Tunde and Mama"]
+    on_the_fourth.close()
+
+    wait(24h * 5)
+    for person in [copy show.bisi, kemi] {
+      tab = person.open_tab("/sides/{id}")
+      expect tab.is_visible("That's a wrap") and with_lines(tab).is_empty()
+    }
+  })
+}
+
+test "the line follows a renaming and a recasting at once" with test_tabs {
+  play(() => {
+    (show, _, _) = show_with_director()
+    _ = read_scene(show.bisi, show.write(sitting_down(show)))
+    tab = show.bisi.open_tab("/")
+    _ = show.writer.send(Server.casting.rename(show.mama, Edit.of("Mama", "Mama Ngozi")))
+    expect comes_to_say(tab, "With Tunde and Mama Ngozi") and tab.is_visible("Read again")
+    give_part(show.writer, "Tunde", show.bisi_id)
+    expect comes_to_say(tab, "With Mama Ngozi") and show.femi.send(Server.sides.mine()).is_empty()
+  })
+}
+
+test "with nobody to name, there's no line" with test_tabs {
+  play(() => {
+    (show, kemi, _) = show_with_director()
+    rain = line(1, none, "Rain on the zinc roof.")
+    lines: List<Line> = [copy rain, line(2, show.ada, "Is anyone there?")]
+    alone = show.write(Script { ..show.parlour(number: 2), lines })
+    _ = show.write(Script { ..show.parlour(number: 3), lines: [rain] })
+    (hers, crews) = (show.bisi.open_tab("/"), kemi.open_tab("/"))
+    expect hers.count(css(".bookings li")) == 1 and hers.count(css(".others")) == 0
+    expect crews.count(css(".bookings li")) == 2 and crews.count(css(".others")) == 1
+    expect crews.texts(css("li:first-child .others")) == ["With Ada"]
+    for tab in [hers, crews] { tab.visit("/sides/{alone}") }
+    expect hers.is_visible("Your pages are ready") and hers.count(css(".others")) == 0
+    expect with_lines(crews) == ["With Ada"]
+  })
+}
+
+test "a long list of long names wraps, and leaves the button on the card" with test_tabs {
+  play(() => {
+    (show, kemi, _) = show_with_director()
+    (letters, width) = each((20, 360), (40, 360), (40, 600))
+    names = List.filled_by(12, at => "{"ABCDEFGHIJKL"[at..at + 1]}{"m".repeat(letters - 1)}")
+    silent = names.map(name => uncast(show, parts.CharacterName.of(name) else panic("it fits")))
+    _ = show.write(Script { ..sitting_down(show), silent })
+    tab = kemi.open_tab("/")
+    tab.resize(width, 800)
+    text = "With Tunde, Mama, Ada, {names[..11].join(", ")}, and {names[11]}"
+    (card, button) = (tab.bounding_box(css(".card")), tab.bounding_box("Open Ep 12 · Sc 1"))
+    expect with_lines(tab) == [text] and not tab.overflows_horizontally(css("html, .card, .others"))
+    expect card.x <= button.x and button.x + button.width <= card.x + card.width
+    expect button.y + button.height <= card.y + card.height
+    expect not button.overlaps(tab.bounding_box(css(".others")))
+    tab.click("Open Ep 12 · Sc 1")
+    expect with_lines(tab) == [text] and not tab.overflows_horizontally(css("html, .others"))
   })
 }

@@ -57,6 +57,7 @@ view OpenBooking(booking: Booking, today: time.Date) {
         {@label}
         if not booking.characters.is_empty() { " · as {locale.list(booking.characters)}" }
       </p>
+      <Others names={booking.others}/>
       <p>"Shoots {dates.day_and_distance(booking.shoots_on, today)}"</p>
     </div>
     if booking.progress is :opened {
@@ -74,6 +75,10 @@ view OpenBooking(booking: Booking, today: time.Date) {
       </button>
     }
   </li>
+}
+
+pub view Others(names: [Text]) {
+  if not names.is_empty() { <p class="others">"With {locale.list(names)}"</p> }
 }
 
 view LockedBooking(booking: Booking, today: time.Date, audience: Audience) {

@@ -9,7 +9,7 @@ import ../../src/sides
 import ../../src/state { Booking, Pages }
 import ./dates
 import ./layout { BackLink, Shell }
-import ./my_scenes
+import ./my_scenes { Others }
 import ./paper { Paper, Sides }
 
 view SidesScreen(id: Text) at "/sides/{id}" in Shell {
@@ -28,6 +28,7 @@ view SidesScreen(id: Text) at "/sides/{id}" in Shell {
         if @audience is :crew { "Shoots " } else { "As {locale.list(@booking.characters)} · " }
         {dates.day_and_distance(@booking.shoots_on, @me.today)}
       </p>
+      <Others names={@booking.others}/>
     </hgroup>
     if @scene.pages is some(pages) {
       <Reader
