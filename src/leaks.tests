@@ -12,7 +12,7 @@ import ./main { play }
 import ./questions { read_harmless_yes }
 import ./scenes
 import ./secrets { Details }
-import ./show { line, march, new_show }
+import ./show { date, line, march, new_show }
 import ./sides { read_scene }
 import ./casting
 
@@ -64,6 +64,42 @@ test "an actor can't tell what's in a scene that's still sealed" {
       () => show.writer.post_call(Server.scenes.add(other)),
     )
     ask_for_episodes([show.bisi])
+  })
+}
+
+test "who is named doesn't tell whether a mask hides someone silent, or who speaks later" {
+  set_time_limit(5m)
+  two_worlds.run(play, worlds => {
+    (show, kemi, _) = show_with_director()
+    chief = show.writer.send(Server.casting.add("Chief", none))
+    var first = Script { ..show.parlour(), silent: [copy chief] }
+    first.lines[0] = line(1, chief, "I never left.", show.alive)
+    var second = copy first
+    second.lines[0].speaker = show.ada
+    _ = worlds.secretly_either(
+      owner: show.writer,
+      outsiders: [copy kemi, copy show.uche],
+      () => show.writer.post_call(Server.scenes.add(first)),
+      () => show.writer.post_call(Server.scenes.add(second)),
+    )
+    ask_for_episodes([kemi, copy show.uche])
+  })
+}
+
+test "nobody can tell who else is in a scene that's sealed or closed" {
+  set_time_limit(5m)
+  shoots_on = each(date("2027-02-27"), march(9))
+  two_worlds.run(play, worlds => {
+    (show, kemi, _) = show_with_director()
+    shut = Script { ..show.parlour(), shoots_on }
+    other = Script { ..shut, silent: [show.mama], lines: [line(1, show.ada, "Who is there?")] }
+    _ = worlds.secretly_either(
+      owner: show.writer,
+      outsiders: [copy kemi, copy show.bisi],
+      () => show.writer.post_call(Server.scenes.add(shut)),
+      () => show.writer.post_call(Server.scenes.add(other)),
+    )
+    ask_for_episodes([kemi, copy show.bisi])
   })
 }
 

@@ -1,6 +1,6 @@
 // Takes random steps on the real server and on a plain model of the brief, and compares each
-// person's scenes and what they read, what writers are asked, who knows since when, and who will
-// learn from which scene. The model uses none of the app's code.
+// person's scenes, who they're told is in them and what they read, what writers are asked, who
+// knows since when, and who will learn from which scene. The model uses none of the app's code.
 import calls { Edit, Seen }
 import time
 import unicode
@@ -195,11 +195,31 @@ fn Model.coming_up(self) -> List<PlainScene> {
     .sorted_by(scene => scene.shoots_on * 10_000 + scene.episode * 1_000 + scene.number)
 }
 
+fn Model.is_open_to(self, person: Int, scene: PlainScene) -> Bool {
+  notice = if @crew.has(person) { 7 } else { 3 }
+  is_near = scene.shoots_on - notice <= @today <= scene.shoots_on + 1
+  not scene.is_draft and @has_scene(person, scene) and is_near
+}
+
+// Each character has the place of their first line that isn't masked, or else one after the lines.
+fn Model.who_else(self, person: Int, scene: PlainScene) -> List<Text> {
+  if not @is_open_to(person, scene) { return [] }
+  var places = List<(Int, Text)>()
+  for part in [0, 1, 2].filter(it => @players[it] != person) {
+    heard = List.filled_by(scene.lines.size, at => {
+      scene.speaks([part], at) and @gets(person, scene, at)
+    })
+
+    place: Int = heard.find(true) else scene.lines.size + (scene.silent.find(part) else continue)
+    places.push((place, character_names[part]))
+  }
+
+  places.sorted().map(((_, name)) => copy name)
+}
+
 // Returns none if the actor can't open the scene.
 fn Model.open(edit self, actor: Int, scene: PlainScene) -> List<Text>? {
-  notice = if @crew.has(actor) { 7 } else { 3 }
-  is_near = scene.shoots_on - notice <= @today <= scene.shoots_on + 1
-  if scene.is_draft or not @has_scene(actor, scene) or not is_near { return none }
+  if not @is_open_to(actor, scene) { return none }
   var page = List<Text>()
   for at, line in scene.lines {
     if @gets(actor, scene, at) { @has_read.push((actor, line, @today)) }
@@ -553,7 +573,9 @@ fn Run.compare(self) {
 
   for actor, client in @actors() {
     theirs = @model.coming_up().filter(scene => @model.has_scene(actor, scene))
-    expect client.send(Server.sides.mine()).map(it => it.number) == theirs.map(it => it.number)
+    bookings = client.send(Server.sides.mine())
+    expect bookings.map(it => it.number) == theirs.map(it => it.number)
+    expect bookings.map(it => copy it.others) == theirs.map(it => @model.who_else(actor, it))
   }
 }
 
