@@ -30,6 +30,8 @@ pub fn State.bookings(self, user: User, now: Moment) -> List<Booking> {
     (any booking in result { booking.id == id }) == @is_booked(user.id, id, now)
   }
 
+  claim every booking in result { @says_who_is_in(booking, user.id, now) }
+
   @booked_ids(user.id, now).map(id => @find_booking(user.id, id, now) else panic("it's booked"))
 }
 
@@ -101,11 +103,17 @@ pub fn State.booking(self, user: User, scene_id: Str, now: Moment) -> Booking {
 const not_theirs = "This scene isn't one of yours. It may have been rewritten or recast."
 
 fn State.find_booking(self, user_id: Str, scene_id: Str, now: Moment) -> Booking? {
+  claim if result is some(booking) {
+    booking.id == scene_id and @says_who_is_in(booking, user_id, now)
+  }
+
   written = (try @scenes.get(scene_id)).script
   stage = written.stage(now, to: @audience_of(user_id))
   if not @needs(written, user_id) or stage is :draft { return none }
 
   is_open = stage is :open
+  own = @parts_in(written, user_id)
+  others = if is_open { others_in(@sides_of(written, user_id), written.silent, own) } else { [] }
   Booking {
     id: scene_id,
     episode: written.episode,
@@ -113,18 +121,22 @@ fn State.find_booking(self, user_id: Str, scene_id: Str, now: Moment) -> Booking
     heading: if is_open { written.heading } else { none },
     shoots_on: written.shoots_on,
     stage,
-    characters: @parts_in(written, user_id).map(id => @character_name(id)),
-    others: if is_open { @others_in(written, user_id).map(id => @character_name(id)) } else { [] },
+    characters: @character_names(own),
+    others: @character_names(others),
     progress: if is_open { @progress(user_id, scene_id, written) } else { :unopened },
   }
 }
 
 // The speakers come from their own copy, since the scene's cast would give away who speaks behind a
 // mask (rule 4). So someone who is listed as silent is named even if they have a masked line.
-fn State.others_in(self, written: Script, user_id: Str) -> List<Text> {
-  own = @parts_in(written, user_id)
-  speakers = speaker_ids(@sides_of(written, user_id))
-  script.distinct(speakers + written.silent).filter(id => not own.has(id))
+fn others_in(given: [SideLine], silent: [Text], own: [Text]) -> List<Text> {
+  claim every id: Text {
+    result.has(id)
+      == (not own.has(id)
+        and (silent.has(id) or any side in given { side is :shown(line) and line.speaker == id }))
+  }
+
+  script.distinct(speaker_ids(given) + silent).filter(id => not own.has(id))
 }
 
 // Returns none unless they may open the scene now, and already has, just as it stands. So a
@@ -169,6 +181,10 @@ fn State.speakers_in(self, lines: [SideLine]) -> List<(Text, Text)> {
 fn speaker_ids(lines: [SideLine]) -> List<Text> {
   claim every id in result {
     any side in lines { side is :shown(line) and line.speaker == id }
+  }
+
+  claim every side in lines {
+    if side is :shown(line) and line.speaker is some(id) { result.has(id) }
   }
 
   masking.shown_lines(lines).filter_map(line => line.speaker)
@@ -339,6 +355,10 @@ fn State.opening(self, key: (Text, Text, Text)) -> Opening {
   @openings.get(key) else panic("that key was just found")
 }
 
+fn State.character_names(self, character_ids: [Text]) -> List<Text> {
+  character_ids.map(id => @character_name(id))
+}
+
 fn State.character_name(self, id: Str) -> Text {
   @characters.get(id)?.name else panic("a scene's characters exist")
 }
@@ -352,6 +372,39 @@ spec fn State.may_open(self, user_id: Str, scene_id: Str, now: Moment) -> Bool {
     and not scene.script.is_draft
     and -1 <= scene.script.shoots_on.day_number() - calendar.today(now).day_number() <= notice
     and @is_theirs(scene.script, user_id)
+}
+
+// Rules 13 and 14, and that nobody is missing whom they may be told of.
+pub spec fn State.says_who_is_in(self, booking: Booking, user_id: Str, now: Moment) -> Bool {
+  if @may_open(user_id, booking.id, now) and @scenes.row(booking.id) is some(scene) {
+    (every name in booking.others {
+      any id: Text {
+        @is_called(id, name)
+          and scene.script.casts(id)
+          and @may_be_told_of(scene.script, user_id, id)
+      }
+    })
+      and every id: Text {
+        if @may_be_told_of(scene.script, user_id, id) {
+          any name in booking.others { @is_called(id, name) }
+        }
+      }
+  } else {
+    booking.others.size == 0
+  }
+}
+
+spec fn State.may_be_told_of(self, written: Script, user_id: Str, character_id: Str) -> Bool {
+  not @plays(user_id, character_id)
+    and (written.silent.has(character_id) or any at in 0..written.lines.size {
+      written.lines[at].speaker is some(id)
+        and id == character_id
+        and not @is_masked_for(written.lines, at, user_id)
+    })
+}
+
+spec fn State.is_called(self, character_id: Str, name: Str) -> Bool {
+  @characters.row(character_id) is some(character) and character.name == name
 }
 
 spec fn State.is_booked(self, user_id: Str, scene_id: Str, now: Moment) -> Bool {

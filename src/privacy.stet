@@ -95,8 +95,8 @@ fn outcome<T, E>(call: fn() -> T fails E) -> Outcome<T, E> {
 // ## What they may know
 
 // Anything that isn't named here may differ: the secrets and their lists, other people, what they
-// play, are given and have opened, drafts, other people's scenes, a sealed scene's heading and
-// lines, and a masked line's id, words, speaker and tags.
+// play, are given and have opened, drafts, other people's scenes, a sealed or closed scene's
+// heading, lines and other characters, and a masked line's id, words, speaker and tags.
 spec fn State.looks_like(self, other: State, user_id: Str, now: Moment) -> Bool {
   @names.row(user_id) == other.names.row(user_id)
     and (@crew.row(user_id) is none) == (other.crew.row(user_id) is none)
@@ -129,6 +129,8 @@ spec fn State.scene_looks_like(self, other: State, user_id: Str, id: Str, now: M
       and if @may_open(user_id, id, now) {
         ours.heading == theirs.heading
           and @lines_look_like(other, ours.lines, theirs.lines, user_id)
+          and ours.silent == theirs.silent
+          and every character_id in ours.silent { @has_same_name(other, character_id) }
       }
     else => false
   }
@@ -174,21 +176,28 @@ spec fn State.line_looks_like(self, other: State, ours: Line, theirs: Line) -> B
 
 // ## Lemmas
 
+spec fn State.same_booking(self, other: State, user_id: Str, id: Str, now: Moment) -> Bool {
+  if @find_booking(user_id, id, now) returns ours
+      and other.find_booking(user_id, id, now) returns theirs {
+    identical(ours, theirs)
+  }
+}
+
 proof fn State.lists_alike(self, other: State, user: User, now: Moment) {
   require @looks_like(other, user.id, now)
-  claim identical(@bookings(user, now), other.bookings(user, now))
+  claim if @bookings(user, now) returns ours and other.bookings(user, now) returns theirs {
+    identical(ours, theirs)
+  }
 
   ids.have_one_order(@booked_ids(user.id, now), other.booked_ids(user.id, now))
-  prove every id: Text {
-    identical(@find_booking(user.id, id, now), other.find_booking(user.id, id, now))
-  } by {
+  prove every id: Text { @same_booking(other, user.id, id, now) } by {
     @bookings_alike(other, user.id, id, now)
   }
 }
 
 proof fn State.scene_alike(self, other: State, user: User, id: Str, now: Moment) {
   require @looks_like(other, user.id, now)
-  claim identical(@find_booking(user.id, id, now), other.find_booking(user.id, id, now))
+  claim @same_booking(other, user.id, id, now)
   claim if @pages(user, id, now) returns ours and other.pages(user, id, now) returns theirs {
     identical(ours, theirs)
   }
@@ -211,14 +220,33 @@ proof fn State.speakers_alike(self, other: State, lines: [SideLine]) {
 
 proof fn State.bookings_alike(self, other: State, user_id: Str, id: Str, now: Moment) {
   require @looks_like(other, user_id, now)
-  claim identical(@find_booking(user_id, id, now), other.find_booking(user_id, id, now))
+  claim @same_booking(other, user_id, id, now)
 
   prove @scene_looks_like(other, user_id, id, now)
+  prove @may_open(user_id, id, now) == other.may_open(user_id, id, now)
 
   @sides_alike(other, user_id, id, now)
   @openings_alike(other, user_id, id)
   if @their_script(user_id, id) is some(ours) and other.their_script(user_id, id) is some(theirs) {
     ids.have_one_order(@parts_in(ours, user_id), other.parts_in(theirs, user_id))
+    if @parts_in(ours, user_id) returns own {
+      @names_alike(other, own)
+      if @may_open(user_id, id, now)
+          and @sides_of(ours, user_id) returns given
+          and other.sides_of(theirs, user_id) returns other_given {
+        prove identical(given, other_given)
+        prove ours.silent == theirs.silent
+        if others_in(given, ours.silent, own) returns others { @names_alike(other, others) }
+      }
+    }
+  }
+}
+
+proof fn State.names_alike(self, other: State, character_ids: [Text]) {
+  require every id in character_ids { @has_same_name(other, id) }
+  claim if @character_names(character_ids) returns ours
+      and other.character_names(character_ids) returns theirs {
+    identical(ours, theirs)
   }
 }
 
