@@ -1,3 +1,5 @@
+import ./parts { CharacterName }
+
 fn read_back(pasted: Str) -> List<Text> {
   parts = [
     Part { id: "ada", name: "Ada", player: none },
@@ -66,4 +68,22 @@ test "each speech comes back with its own speaker and words, however it's laid o
   }
 
   expect read_back(pasted) == expected
+}
+
+// Reads it with characters who have these names, which serve as their ids too.
+fn read_among(names: [Text], pasted: Str) -> List<Text> {
+  parts = names.map(name => Part {
+    id: name,
+    name: CharacterName.of(name) else panic("it fits"),
+    player: none,
+  })
+
+  read_lines(pasted, parts).map(line => "{line.speaker else ""}|{line.text}")
+}
+
+test "a name is the same with a straight apostrophe or a curly one" {
+  (wife, typed) = each(("Chief's Wife", "CHIEF’S WIFE"), ("Chief’s Wife", "CHIEF'S WIFE"))
+  expect read_among(["Tunde", wife], "TUNDE\nWhere is he?\n{typed}\nHe is alive.")
+    == ["Tunde|Where is he?", "{wife}|He is alive."]
+  expect read_among(["Tunde", wife], "{typed} (V.O.): Go home.") == ["{wife}|(V.O.) Go home."]
 }

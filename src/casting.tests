@@ -109,3 +109,19 @@ test "before a recasting, a writer is told which secrets come with the part" wit
     expect tab.count(css("dialog .alert")) == 0
   })
 }
+
+test "a name is taken, whichever apostrophe it has" {
+  play(() => {
+    (writer, (first, second)) =
+      (signed_in("admin"), each(("Chief's Wife", "Chief’s Wife"), ("Chief’s Wife", "Chief's Wife")))
+    (name, twin) = (as_name(first), as_name(second))
+    _ = writer.send(Server.casting.add(name, none))
+    nurse = writer.send(Server.casting.add("Nurse", none))
+    taken = "There's already a character with that name."
+    expect writer.send(Server.casting.add(twin, none)) fails e and e.message == taken
+    expect writer.send(Server.casting.rename(nurse, Edit.of("Nurse", twin))) fails e
+      and e.message == taken
+  })
+}
+
+fn as_name(text: Str) -> CharacterName { CharacterName.of(text) else panic("it fits") }
