@@ -87,3 +87,30 @@ test "a name is the same with a straight apostrophe or a curly one" {
     == ["Tunde|Where is he?", "{wife}|He is alive."]
   expect read_among(["Tunde", wife], "{typed} (V.O.): Go home.") == ["{wife}|(V.O.) Go home."]
 }
+
+table Apostrophe | mark: Str {
+  straight       | "'"
+  closing        | "’"
+  opening        | "‘"
+}
+
+// A word processor curls these two apostrophes in opposite ways.
+pub data Spelling { first: Apostrophe, second: Apostrophe }
+
+pub fn Spelling.name(self) -> CharacterName {
+  CharacterName.of("{@first.mark}Tunde{@second.mark}s Wife") else panic("it fits")
+}
+
+test "a speech goes to its character whatever the apostrophes, and to the very spelling if there's one" (
+  first: Spelling,
+  others: List<Spelling>,
+  typed: Spelling,
+  note: Note,
+  layout: Layout,
+) {
+  wives = ([first] + others).map(it => Text(it.name()))
+  opening = "{unicode.upper(typed.name())}{note.typed}{layout.after_name}"
+  lines = read_among(["Tunde"] + wives, "TUNDE\nWhere?\n{opening}Here.")
+  allowed = if wives.has(typed.name()) { [Text(typed.name())] } else { wives }
+  expect allowed.any(wife => lines == ["Tunde|Where?", "{wife}|{note.kept}Here."])
+}

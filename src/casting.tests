@@ -1,5 +1,6 @@
 import test_tabs { BrowserTab, css }
 import server/scenarios { TestClient }
+import ../share/pasting { Spelling }
 import ../share/script { Script }
 import ./account { signed_in }
 import ./main { play }
@@ -125,3 +126,31 @@ test "a name is taken, whichever apostrophe it has" {
 }
 
 fn as_name(text: Str) -> CharacterName { CharacterName.of(text) else panic("it fits") }
+
+// Each step tries to give the name to a new character, or to one of two that are there already.
+test "only one character at a time has a name, however it's spelled" (
+  steps: [(Spelling, Bool?); 5],
+) {
+  play(() => {
+    writer = signed_in("admin")
+    ids = [
+      writer.send(Server.casting.add("Ada", none)),
+      writer.send(Server.casting.add("Mama", none)),
+    ]
+
+    var holder: Text? = none
+    for (spelling, which) in steps {
+      id = which.map(is_first => copy ids[if is_first { 0 } else { 1 }])
+      reply = match writer.send(Server.casting.list()).first_where(it => it.id == id) {
+        some(part) =>
+          writer.post_call(Server.casting.rename(part.id, Edit.of(part.name, spelling.name())))
+        none => writer.post_call(Server.casting.add(spelling.name(), none))
+      }
+
+      expect (reply.status() < 300) == (holder is none or holder == id)
+      wives = writer.send(Server.casting.list()).filter(it => it.name.ends_with("Wife"))
+      expect wives.size == 1
+      holder = wives[0].id
+    }
+  })
+}
