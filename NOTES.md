@@ -63,5 +63,6 @@
 - "Who gets what" has the crew of the scene's episode after its cast, even for a draft. It says when only crew can open the scene so far, if the episode has any. The schedule's counts and marks, and the dates beside a secret's lines, are about the cast.
 - A date that's outside the current Lagos year is always shown with its year.
 - In pasted text, a note in brackets after a name, such as "(V.O.)", becomes the start of that speech. "(CONT'D)" is dropped.
-- No two scenes have the same episode and number, and no two characters have the same name.
+- No two scenes have the same episode and number, and no two characters have the same name. Capitals make no difference to a name, and nor do straight and curly apostrophes, in pasting and searching too.
+- Two characters whose names differ only in their apostrophes, from before that was refused, both keep working. Pasting takes the one with the same apostrophe.
 - A scene has up to 200 lines of up to 1,000 characters each.

@@ -1,5 +1,6 @@
 // Reads a scene that was written somewhere else.
 import unicode
+import ./naming
 import ./parts { Part }
 import ./wording
 
@@ -37,15 +38,22 @@ fn read_opening(row: Str, parts: [Part]) -> (Pasted, Text)? {
   (before, words) = row.cut(':')
   var name = unicode.trim(before), notes = ""
   loop {
-    key = unicode.name_key(name)
-    if parts.first_where(it => unicode.name_key(it.name) == key) is some(part) {
-      return (Pasted { speaker: part.id, text: notes }, unicode.trim(words else ""))
+    if id_of(name, parts) is some(id) {
+      return (Pasted { speaker: id, text: notes }, unicode.trim(words else ""))
     }
 
     (rest, some(note)) = (try name.strip_suffix(")")).cut_last('(') else return none
     if wording.of(note) != wording.of("cont'd") { notes = joined("({note})", notes) }
     name = unicode.trim(rest)
   }
+}
+
+// An earlier release let two characters' names differ only in their apostrophes.
+fn id_of(name: Str, parts: [Part]) -> Text? {
+  key = naming.key(name)
+  alike = parts.filter(it => naming.key(it.name) == key)
+  alike.first_where(it => unicode.name_key(it.name) == unicode.name_key(name))?.id
+    else alike.first()?.id
 }
 
 fn joined(first: Str, second: Str) -> Text { unicode.trim("{first} {second}") }

@@ -57,12 +57,23 @@ pub fn State.character(self, _writer: Staff, id: Str) -> Character {
 }
 
 pub fn State.put_character(edit self, _writer: Staff, id: Str, take character: Character) {
-  namesake = @characters.find(it => it.name, unicode.name_key(character.name))
-  if namesake is some((other_id, _)) and other_id != id {
+  if @is_taken(character.name, id) {
     fail calls.invalid("There's already a character with that name.", field: "name")
   }
 
   @characters.put(id, character)
+}
+
+// Whether another character has this name. An earlier release let two differ only in their
+// apostrophes, and each of those may keep theirs.
+fn State.is_taken(self, name: Str, id: Str) -> Bool {
+  key = naming.key(name)
+  if @characters.get(id) is some(saved) and naming.key(saved.name) == key {
+    namesake = @characters.find(it => it.name, unicode.name_key(name))
+    return namesake is some((other_id, _)) and other_id != id
+  }
+
+  @characters.all().values().any(other => naming.key(other.name) == key)
 }
 
 pub fn State.remove_character(edit self, _writer: Staff, id: Str) {

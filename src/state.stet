@@ -21,6 +21,7 @@ import server/store
 import ../share/calendar { Audience, Stage }
 import ../share/episodes { Span }
 import ../share/masking { Reason, ShownLine, SideLine }
+import ../share/naming
 import ../share/parts { CharacterName }
 import ../share/posts { Duties, Job }
 import ../share/script { Line, Script }
@@ -44,6 +45,7 @@ pub data Secret { title: SecretTitle, notes: SecretNotes = "" }
 
 pub data Character { name: CharacterName, actor_id: Text? }
 
+// `name` tells apostrophes apart, or an earlier release's rows might not load.
 pub data CharacterIndexes { name: store.Index<Text>, actor: store.Index<Text> }
 
 pub CharacterIndexes is store.Indexes<Text, Character> {

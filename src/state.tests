@@ -302,3 +302,11 @@ test "whoever is on a list still has a name" {
   expect broken_rule(db, "ngozi", writer, after => after.names.remove("bisi"))
     == "whoever is on a list still has a name"
 }
+
+test "two characters whose names differ only in an apostrophe keep them, but no third can have one" {
+  var db = State {}
+  db.characters.insert("straight", Character { name: "Chief's Wife", actor_id: none })
+  db.characters.insert("curly", Character { name: "Chief’s Wife", actor_id: none })
+  expect not db.is_taken("Chief's Wife", "straight") and not db.is_taken("CHIEF’S WIFE", "curly")
+  expect db.is_taken("Chief's Wife", "curly") and db.is_taken("Chief‘s Wife", "new")
+}

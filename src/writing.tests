@@ -5,6 +5,7 @@ import ./main { play }
 import ./people { invited }
 import ./show { new_show }
 import ./sides { read_scene }
+import ./casting
 
 with scenarios
 
@@ -247,5 +248,20 @@ test "pasted text becomes lines with their speakers" with test_tabs {
     tab.click("Save scene")
     expect tab.texts(css(".speech b")) == ["Mama", "Ada"]
     expect tab.texts(css(".speech p")) == ["Thunder.", "He lives.", "Who?"]
+  })
+}
+
+test "a curly apostrophe finds a character, in pasted text and among those without lines"
+    with test_tabs {
+  play(() => {
+    show = new_show()
+    wife = show.writer.send(Server.casting.add("Chief's Wife", none))
+    tab = show.writer.open_tab("/write")
+    tab.click("Paste lines")
+    tab.type("Pasted text", "TUNDE\nWhere is he?\nCHIEF’S WIFE\nHe is alive.")
+    tab.click("Add to the scene")
+    expect tab.value("Line 1") == "Where is he?" and tab.value("Speaker of line 2") == wife
+    tab.type("Also in the scene, without lines", "chief’s")
+    expect tab.texts(css("[role=option]")) == ["Chief's Wife"]
   })
 }

@@ -6,6 +6,7 @@ import time
 import widgets/combobox
 import ../../share/calendar { Audience }
 import ../../share/exposure
+import ../../share/naming
 import ../../share/parts { Part }
 import ../../share/posts { CrewMember }
 import ../../share/script { Script }
@@ -135,7 +136,7 @@ view SilentCast(edit draft: Draft<Script>, parts: [Part]) {
         value: id,
         label: parts.first_where(it => it.id == id)?.name else "Deleted",
       })}
-      options={@options.filter(option => text_search.contains(option.label, @search))}
+      options={@options.filter(option => text_search.contains(naming.key(option.label), naming.key(@search)))}
       on.search={@search = value}
       on.change={@draft.silent.set(value.map(option => option.value))}
     />
