@@ -1,10 +1,13 @@
 import test_tabs { css }
-import server/scenarios { TestClient, anonymous, checkpoint }
+import server/scenarios { TestClient, anonymous, checkpoint, wait }
 import ./account { mailed_code, signed_in }
+import ./casting { part_named }
 import ./main { play }
 import ./people
 import ./reset
 import ./roles { Role }
+import ./secrets
+import ./show { march, new_show }
 
 // Returns someone whom the admin has invited, and their account's id.
 pub fn invited(name: Str, role: Role = :actor) -> (TestClient, Text) {
@@ -95,5 +98,54 @@ test "a writer who has accepted can't be invited again as an actor" with scenari
     expect signed_in("admin")
       .send(Server.people.invite("ngozi", "ngozi@example.com", :actor)) fails _
     expect ngozi.send(Server.account.me()).role is :writer
+  })
+}
+
+fn names_at(writer: TestClient, email: Str) -> List<Text> {
+  writer.send(Server.people.list()).filter(it => it.email == email).map(it => Text(it.name))
+}
+
+test "someone else can't be invited at a pending invitation's address, until it's withdrawn"
+    with scenarios, test_tabs {
+  play(() => {
+    (show, (tola, _), start) = (new_show(), invited("Tola", :writer), checkpoint())
+    tola.send(Server.people.invite("Dayo", "agent@example.com", :actor))
+    (dayo_id, code) = (id_of(tola, "agent"), mailed_code("agent", start))
+    _ = tola.send(Server.casting.add("Chief", dayo_id))
+    tola.send(Server.secrets.list_by_hand(show.alive, dayo_id, march(1), "Told at his audition"))
+
+    (tab, since) = (tola.open_tab("/people"), checkpoint())
+    tab.click("Invite someone")
+    tab.type("Their name", "Sade")
+    for email in ["agent@example.com", "AGENT@example.com"] {
+      tab.type("Their email", email)
+      tab.click("Invite")
+      expect tab.has_text(css("dialog"), "Dayo has been invited at that address")
+    }
+
+    tab.click("Cancel")
+    wait(1m)
+    expect since.outgoing_calls("MAIL").is_empty()
+    expect names_at(tola, "agent@example.com") == ["Dayo"]
+      and show.who_knows(show.alive) == ["Dayo"]
+    expect part_named(tola, "Chief").player?.name == "Dayo"
+
+    tab.click("Manage agent@example.com")
+    match each(0..3) {
+      0 => anonymous().send(Server.reset.set_password(code, "a-password"))
+      1 => {
+        tab.click("Send a new link")
+        anonymous().send(Server.reset.set_password(mailed_code("agent", since), "a-password"))
+      }
+      else => {
+        tab.click("Withdraw invitation")
+        tola.send(Server.people.invite("Sade", "agent@example.com", :actor))
+        expect names_at(tola, "agent@example.com") == ["Sade"]
+        expect part_named(tola, "Chief").player is none and show.who_knows(show.alive) == ["Dayo"]
+        return
+      }
+    }
+
+    expect signed_in("agent").send(Server.account.me()).name == "Dayo"
   })
 }
