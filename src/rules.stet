@@ -83,6 +83,15 @@ pub State is saved_state.Stored {
     kept_names = tx.keeps_rule("whoever is on a list still has a name", names_stay)
     proved require kept_names
 
+    // An entry has only an account's id, and so has a part.
+    people_stay = names.all_changes(before.names, (_, earlier, name) => match (earlier, name) {
+      (some(was), some(now)) => naming.key(was) == naming.key(now)
+      else => true
+    })
+
+    kept_people = tx.keeps_rule("an account never takes someone else's name", people_stay)
+    proved require kept_people
+
     // This could be broken from either side: by cutting a line, or by tagging it or its words. It
     // isn't an invariant, since an earlier release's rows only keep it after `catch_up`.
     readers_are_listed = scenes.all_changes(before.scenes, (id, _, _) => {

@@ -294,6 +294,12 @@ test "crew play no part" {
   expect broken_rule(with_kemi(), "ngozi", writer, db => db.characters.put("nurse", nurse)) == rule
 }
 
+test "an account never takes someone else's name" {
+  expect broken_rule(with_kemi(), "ngozi", writer, db => db.names.put("kemi", "KEMI")) == ""
+  expect broken_rule(with_kemi(), "ngozi", writer, db => db.names.put("kemi", "Sade"))
+    == "an account never takes someone else's name"
+}
+
 test "whoever is on a list still has a name" {
   var db = after_bisi_opens()
   db.names.put("bisi", "Bisi")

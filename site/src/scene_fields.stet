@@ -136,7 +136,9 @@ view SilentCast(edit draft: Draft<Script>, parts: [Part]) {
         value: id,
         label: parts.first_where(it => it.id == id)?.name else "Deleted",
       })}
-      options={@options.filter(option => text_search.contains(naming.key(option.label), naming.key(@search)))}
+      options={@options.filter(
+        option => text_search.contains(naming.key(option.label), naming.key(@search))
+      )}
       on.search={@search = value}
       on.change={@draft.silent.set(value.map(option => option.value))}
     />
