@@ -26,6 +26,7 @@
 12. Crew play no part, and only the showrunner moves an account into the crew or out of it.
 13. Everyone whom an actor or a crew member is told is in a scene is in it, as it now stands.
 14. Nobody is told who is in a scene that isn't open to them, apart from their own parts.
+15. An entry on a list always names the person that it was made for, since an account never takes someone else's name.
 
 ## Other rules that you'd notice
 - A scene opens to its cast three days before its shooting date, and to crew seven days before. For both, it closes at the end of the day after it. So someone who takes over a part isn't handed its past scenes. Days are Lagos days.
@@ -54,6 +55,7 @@
 - An entry on a list names the scene that the person read, or "a deleted scene" if that had gone by the time they were listed.
 - Writers know every secret, so they're named once and not on each list. A writer who is made an actor or crew goes on the list of every secret that there is by then. Moving between actor and crew lists nobody.
 - An actor who is disabled, uninvited or given another role loses their parts. A crew member loses their episodes and clearances, which don't come back by themselves, and can't be given any while they're disabled.
+- An invitation under another name is refused at an address whose invitation is pending, and the writer is told whose it is. A name that differs only in capitals or apostrophes is the same person's.
 - Inviting someone again before they've accepted keeps their job, episodes and clearances. To invite them in another role is to change their role, which only the showrunner can do.
 - A crew member's job has up to 40 characters, and reads "Crew" if it's blank. Writers see it beside the name, as it is today. It outlasts being disabled, but not leaving the crew.
 - Episodes are typed as "12, 15-18": numbers from 1 to 9,999 and forward ranges, with commas between them. Blank means none, and anything else is refused. They're shown back in order, with those that overlap or touch joined up.

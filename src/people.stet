@@ -4,9 +4,11 @@
 //
 // Nothing here sets a password or an address, since whoever can do that can sign in as anyone, and
 // read what's private to them. People choose their own passwords, by a link that's mailed to them.
+import calls
 import server/backend { After, Staff, Tx }
 import server/members
 import server/password_reset
+import ../share/naming
 import ../share/posts { Duties }
 import ./account { UserName }
 import ./account_mail
@@ -65,12 +67,31 @@ data Invitation { name: UserName, email: Text, role: Role }
 Invitation is backend.Change {
   fn save(self, staff: Staff, edit db: State, edit tx: Tx) {
     if @role.writes() { roles.check_is_showrunner(staff.role) }
+
+    // `invite` refuses to renew an invitation that outranks this writer, without saying whose it
+    // is.
+    if tx.members.by_name(@email) is some(holder) and holder.invited and holder.role >= staff.role {
+      check_is_called(db, holder.id, @name)
+    }
+
     member = password_reset.invite(edit tx, @email, members.as_staff(staff), database)
+    check_is_called(db, member.id, @name)
     changes_role = db.names.has(member.id) and db.role_of(member.id, member.role) != @role
     if changes_role { roles.check_is_showrunner(staff.role) }
     members.set_role(edit tx, member.id, @role.rank(), members.as_staff(staff), database)
     db.names.put(member.id, @name)
     fit_to_role(staff, edit db, member.id, @role)
+  }
+}
+
+// Two people may share an address, such as their agent's, but an account has to stay one person's.
+fn check_is_called(db: State, id: Str, name: Str) {
+  saved = db.names.get(id) else return
+  if naming.key(saved) != naming.key(name) {
+    fail calls.invalid(
+      "{saved} has been invited at that address. Use another, or withdraw that invitation first.",
+      field: "email",
+    )
   }
 }
 

@@ -149,3 +149,22 @@ test "someone else can't be invited at a pending invitation's address, until it'
     expect signed_in("agent").send(Server.account.me()).name == "Dayo"
   })
 }
+
+test "a pending invitation is renewed under its own name, and refused under any other"
+    with scenarios {
+  play(() => {
+    ((tola, _), admin) = (invited("Tola", :writer), signed_in("admin"))
+    admin.send(Server.people.invite("Dayo O'Neil", "agent@example.com", Role.all[each(0..4)]))
+    for writer in [tola, copy admin] {
+      expect writer.send(Server.people.invite("Sade", "Agent@Example.com", :actor)) fails e
+        and e.message.starts_with("Dayo O'Neil has been invited")
+    }
+
+    for email in [" agent@example.com ", "agent@example.com\n"] {
+      expect admin.send(Server.people.invite("Sade", email, :actor)) fails e and e.kind is :invalid
+    }
+
+    admin.send(Server.people.invite("DAYO O’NEIL", "agent@example.com", :actor))
+    expect names_at(admin, "agent@example.com") == ["DAYO O’NEIL"]
+  })
+}
