@@ -37,13 +37,20 @@ data Typing {
   capitals: Capitals = :as_written,
   gap: Gap = :space,
   ending: Ending = :none_at_all,
-  has_curly_quotes: Bool = false,
+  apostrophe: Apostrophe = :straight,
   has_separate_accents: Bool = false,
 }
 
 type Capitals = as_written | upper | lower
 
+table Apostrophe | text: Str {
+  straight       | "'"
+  curly          | "’"
+  left_out       | ""
+}
+
 table Gap    | text: Str {
+  closed_up  | ""
   space      | " "
   two_spaces | "  "
   no_break   | "\u{a0}"
@@ -111,8 +118,8 @@ const character_names: List<Text> = ["Ada", "Mama", "Tunde"]
 data PlainLine { id: Int, speaker: Int?, words: Int, tags: List<Int>, typing: Typing = Typing {} }
 
 fn PlainLine.text(self) -> Text {
-  Typing { capitals, gap, ending, has_curly_quotes, has_separate_accents } = @typing
-  written = "Ọlá{if has_curly_quotes { "’" } else { "'" }}s words{gap.text}{@words}{ending.text}"
+  Typing { capitals, gap, ending, apostrophe, has_separate_accents } = @typing
+  written = "Ọlá{apostrophe.text}s words{gap.text}{@words}{ending.text}"
   typed = match capitals {
     :as_written => written
     :upper => unicode.upper(written)
