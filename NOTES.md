@@ -27,6 +27,7 @@
 13. Everyone whom an actor or a crew member is told is in a scene is in it, as it now stands.
 14. Nobody is told who is in a scene that isn't open to them, apart from their own parts.
 15. An entry on a list always names the person that it was made for, since an account never takes someone else's name.
+16. Changing only a line's capitals, spacing or punctuation neither cuts it nor keeps its readers off a list, unless it has nothing but marks.
 
 ## Other rules that you'd notice
 - A scene opens to its cast three days before its shooting date, and to crew seven days before. For both, it closes at the end of the day after it. So someone who takes over a part isn't handed its past scenes. Days are Lagos days.
@@ -40,7 +41,8 @@
 - An entry that's made by hand shows its day, its note and who added it, and comes before that day's readings. A later reading doesn't change it, and it keeps its name if their invitation is withdrawn.
 - Someone who is uninvited and then invited again is a new account. Their entries stay under the old one, so they can appear under "Will learn" and be listed a second time.
 - An untagged copy of a tagged line isn't masked, stops no save and lists nobody. The editor names the secret beside it, and the secret's page lists the copies in the scenes that haven't closed, drafts included.
-- Two lines have the same words if they differ only in capitals, spacing, punctuation or how an accent was typed. So tidying a line neither cuts it nor keeps its readers off a list.
+- Two lines have the same words if they differ only in capitals, spacing, punctuation or how an accent was typed, even inside a word or a number. Accents count, and so do the marks of a line that has nothing else.
+- That goes for what an earlier release saved too, so starting the server lists the readers of a line that was tidied and tagged, from when they opened it. It lists nobody for a cut line, which waits for the next save of its words. Earlier answers stand, and if two are now about one cut line, "Coincidence" is the one that's kept to.
 - A scene's cast is everyone who speaks in it, and anyone who is added as being there without lines.
 - A scene's heading can't be masked. Its whole cast and its crew see it once the scene is open to them.
 - While a scene is open to someone, its card and its page say who else is in it, as in "With Tunde and Mama". That names characters, played or not, each once, and leaves out the reader's own. With nobody to name, there's no line.
@@ -64,7 +66,7 @@
 - A crew member's entry says "No longer gets it" once its scene wouldn't give them the secret: it's rewritten, deleted or a draft, or they've lost the episode or a clearance. Closing doesn't count.
 - "Who gets what" has the crew of the scene's episode after its cast, even for a draft. It says when only crew can open the scene so far, if the episode has any. The schedule's counts and marks, and the dates beside a secret's lines, are about the cast.
 - A date that's outside the current Lagos year is always shown with its year.
-- In pasted text, a note in brackets after a name, such as "(V.O.)", becomes the start of that speech. "(CONT'D)" is dropped.
+- In pasted text, a note in brackets after a name, such as "(V.O.)", becomes the start of that speech. "(CONT'D)" is dropped, however it's punctuated.
 - No two scenes have the same episode and number, and no two characters have the same name. Capitals make no difference to a name, and nor do straight and curly apostrophes, in pasting and searching too.
 - Two characters whose names differ only in their apostrophes, from before that was refused, both keep working. Pasting takes the one with the same apostrophe.
 - A scene has up to 200 lines of up to 1,000 characters each.

@@ -2,21 +2,15 @@
 import unicode
 
 // A line's words in one standard form, for comparing. Capitals, spacing and punctuation make no
-// difference, and nor does the way that a keyboard makes an accented letter. Accents themselves
-// count, since in Yoruba and Igbo they tell words apart.
+// difference, even inside a word, and nor does the way that a keyboard makes an accented letter.
+// Accents themselves count, since in Yoruba and Igbo they tell words apart.
 pub fn of(text: Str) -> Text {
   claim never panics
   claim terminates
 
-  var words = "", is_after_gap = false
+  var words = ""
   for letter in text.chars {
-    if is_gap(letter) {
-      is_after_gap = not words.is_empty()
-    } else if not unicode.is_default_ignorable(letter) {
-      if is_after_gap { words.push(' ') }
-      words.push_char(letter)
-      is_after_gap = false
-    }
+    if not is_gap(letter) and not unicode.is_default_ignorable(letter) { words.push_char(letter) }
   }
 
   // A line such as "…" has only its marks to go by.

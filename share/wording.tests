@@ -1,15 +1,18 @@
 test of {
-  " “Don’t,” she said—twice…\n" => "don t she said twice"
-  "O\u{323}LA\u{301} lives."    => "ọlá lives"
-  "He li\u{ad}ves\u{200b}."     => "he lives"
-  "₦5,000 🎬"                   => "₦5 000 🎬"
+  " “Don’t,” she said—twice…\n" => "dontshesaidtwice"
+  "O\u{323}LA\u{301} lives."    => "ọlálives"
+  "He li\u{ad}ves\u{200b}."     => "helives"
+  "₦5,000 🎬"                   => "₦5000🎬"
   " … "                         => "…"
+  "? !"                         => "? !"
 }
 
 test "other words are never the same" {
-  lines = ["He is now here.", "He is nowhere.", "We'll.", "Well.", "Ọkọ.", "Oko.", "Ọkọ̀.", "…", "?"]
+  lines = ["He is here.", "Here he is.", "Well.", "Will.", "Ọkọ.", "Oko.", "Ọkọ̀.", "…", "?"]
   expect Set.of(lines.map(line => of(line))).size == lines.size
 }
+
+expect of("We'll.") == of("Well.") and of("He is now here.") == of("He is nowhere.")
 
 expect of("\u{1d160}".repeat(1_000)).size <= 4_000
 

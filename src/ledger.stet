@@ -111,10 +111,15 @@ fn State.settle(edit self, found: [Disclosure], answers: Answers) {
 // missed. A cut line's readers wait for the next save of its words, when there's a writer to ask.
 pub fn State.catch_up(edit self) {
   claim @lists_all_readers()
+  claim every key: (Text, Text) {
+    if (old @knowers).row(key) is none and @knowers.row(key) is not none {
+      has_read_its_tag(@scenes, @openings, key.1, key.0)
+    }
+  }
 
   tagged = Set.of(all_tagged_words(@scenes))
   found = disclosures(@scenes, @openings, tagged)
-  @list_readers(found)
+  @list_readers(found.filter(it => not it.is_cut))
   prove every words in tagged { lists_readers(@knowers, @scenes, @openings, words) } by {
     @disclosures_cover(found, words)
   }

@@ -217,7 +217,7 @@ test "nobody is listed for a secret that they weren't given" {
     expect as_showrunner(db => {
       retype_and_tag(edit db)
       db.verdicts.put(papa, :same_line)
-      db.catch_up()
+      db.knowers.put(("will", "bisi"), from_her_line)
       db.knowers.put((secret_id, actor_id), from_her_line)
     }) == rule
   }
@@ -315,4 +315,58 @@ test "two characters whose names differ only in an apostrophe keep them, but no 
   db.characters.insert("curly", Character { name: "Chief’s Wife", actor_id: none })
   expect not db.is_taken("Chief's Wife", "straight") and not db.is_taken("CHIEF’S WIFE", "curly")
   expect db.is_taken("Chief's Wife", "curly") and db.is_taken("Chief‘s Wife", "new")
+}
+
+// ## Rows from when a space or a mark inside a line counted
+
+// Bisi opens the scene on this day, while Ada's line has this text.
+fn read_as(edit db: State, text: script.Words, day: Int = 1, actor_id: Str = "bisi") {
+  rewrite(edit db, written => { written.lines[1] = line(2, "ada", text) })
+  scene = db.scenes.get("parlour") else panic("the sample has it")
+  sides = masking.sides(scene.script.lines, ["ada"])
+  db.openings.put(("parlour", actor_id, "{day}"), Opening { at: march(day).start_of_day(), sides })
+  db.catch_up()
+}
+
+fn save_again(edit db: State) { db.set_scene("parlour", db.scenes.get("parlour"), Map()) }
+
+test "a start lists the reader of a line that was corrected and tagged, but not if it was cut" {
+  var db = sample_state()
+  read_as(edit db, "Chiefs alive.", day: 2)
+  id = each(2, 9)
+  rewrite(edit db, written => { written.lines[1] = line(id, "ada", "Chief's alive.", "will") })
+  expect broken_rule(db, "", 0, started => started.catch_up()) == ""
+  db.catch_up()
+  expect db.knowers.get(("will", "bisi"))?.since
+    == if id == 2 { march(2).start_of_day() } else { none }
+}
+
+test "a coincidence that was saved with spaces in its words stands, for that line and secret" {
+  var db = sample_state()
+  read_as(edit db, "Yes, Mama.")
+  rewrite(edit db, written => { written.lines[1] = line(9, "ada", "Yes, Mama.", "will") })
+  var unrelated = copy db
+  db.verdicts.put(("parlour", 2, "yes mama", "will"), :coincidence)
+  if each(false, true) {
+    db.verdicts.put(("parlour", 2, "yesmama", "will"), :same_line)
+  }
+
+  save_again(edit db)
+  expect not db.knowers.has(("will", "bisi"))
+
+  unrelated.verdicts.put(("parlour", 1, "yes mama", "will"), :coincidence)
+  unrelated.verdicts.put(("parlour", 2, "no mama", "will"), :coincidence)
+  unrelated.verdicts.put(("parlour", 2, "yes mama", "alive"), :coincidence)
+  expect save_again(edit unrelated) fails e and e.code == "unanswered"
+}
+
+test "“Same line” doesn't come to list someone whom the writer wasn't asked about" {
+  var db = sample_state()
+  read_as(edit db, "Pa-pa?")
+  read_as(edit db, "Papa?", actor_id: "uche")
+  retype_and_tag(edit db)
+  db.verdicts.put(papa, :same_line)  // That question was only about Uche.
+  db.catch_up()
+  expect not db.knowers.has(("will", "bisi"))
+  expect save_again(edit db) fails e and e.code == "unanswered"
 }

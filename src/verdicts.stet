@@ -27,6 +27,18 @@ fn subject_of(reading: Reading, secret_id: Str) -> Subject {
   (reading.scene_id, reading.line.id, wording.of(reading.line.text), secret_id)
 }
 
+// An earlier release saved its answers with spaces in their words, and may have given several
+// for what's now one cut line. If any was "Coincidence", that stands.
+fn is_coincidence(verdicts: Verdicts, asked: Subject) -> Bool {
+  claim result == is_ruled_out(verdicts, asked)
+
+  verdicts.all().under((asked.0, asked.1)).to_list().any(((key, verdict)) => {
+    verdict is :coincidence
+      and key.3 == asked.3
+      and (key.2 == asked.2 or wording.of(key.2) == asked.2)
+  })
+}
+
 fn doubts_in(found: [Disclosure], knowers: Knowers, verdicts: Verdicts) -> List<Doubt> {
   claim every doubt in result { is_open(doubt, found, knowers, verdicts) }
   claim every doubt in result {
@@ -59,14 +71,14 @@ fn Disclosure.doubts(
         and @secret_ids.has(doubt.secret_id)
         and not knowers.has((doubt.secret_id, @reading.actor_id))
         and not certain.has((doubt.secret_id, @reading.actor_id))
-        and verdicts.row(doubt.subject()) is not some(:coincidence))
+        and not is_ruled_out(verdicts, doubt.subject()))
   }
 
   @secret_ids
     .filter(
       id => not knowers.has((id, @reading.actor_id)) and not certain.has((id, @reading.actor_id))
     )
-    .filter(id => verdicts.get(subject_of(@reading, id)) is not some(:coincidence))
+    .filter(id => not is_coincidence(verdicts, subject_of(@reading, id)))
     .map(secret_id => Doubt { reading: @reading, secret_id })
 }
 
@@ -106,9 +118,11 @@ fn verdict_for(doubt: Doubt, answers: Answers) -> Verdict? {
 fn Disclosure.given_away(self, verdicts: Verdicts) -> List<Text> {
   claim every id: Text { result.has(id) == @counts_for(id, verdicts) }
 
-  @secret_ids.filter(
-    id => not @is_cut or verdicts.get(subject_of(@reading, id)) is some(:same_line)
-  )
+  @secret_ids.filter(id => {
+    if not @is_cut { return true }
+    asked = subject_of(@reading, id)
+    verdicts.get(asked) is some(:same_line) and not is_coincidence(verdicts, asked)
+  })
 }
 
 // Whether the reader is on each secret's list, but for any that a writer has called a coincidence.
@@ -117,7 +131,7 @@ fn Disclosure.is_settled(self, knowers: Knowers, verdicts: Verdicts) -> Bool {
 
   @secret_ids.all(id => {
     knowers.has((id, @reading.actor_id))
-      or (@is_cut and verdicts.get(subject_of(@reading, id)) is some(:coincidence))
+      or (@is_cut and is_coincidence(verdicts, subject_of(@reading, id)))
   })
 }
 
@@ -128,6 +142,13 @@ spec fn subject(scene_id: Str, line: ShownLine, secret_id: Str) -> Subject {
 }
 
 spec fn Doubt.subject(self) -> Subject { subject(@reading.scene_id, @reading.line, @secret_id) }
+
+spec fn is_ruled_out(verdicts: Verdicts, asked: Subject) -> Bool {
+  any words: Text {
+    verdicts.row((asked.0, asked.1, words, asked.3)) is some(:coincidence)
+      and (words == asked.2 or wording.of_any(words) == asked.2)
+  }
+}
 
 // Each reader who may have been told by these words is listed, or a writer has ruled that out.
 spec fn settles_readers(
@@ -143,7 +164,7 @@ spec fn settles_readers(
         and may_give_away(scenes, scene_id, line, secret_id) {
       knowers.has((secret_id, actor_id))
         or (not is_still_in(scenes, scene_id, line)
-          and verdicts.row(subject(scene_id, line, secret_id)) is some(:coincidence))
+          and is_ruled_out(verdicts, subject(scene_id, line, secret_id)))
     }
   }
 }
@@ -152,20 +173,21 @@ spec fn is_settled(knowers: Knowers, verdicts: Verdicts, disclosure: Disclosure)
   Reading { scene_id, actor_id, line, .. } = disclosure.reading
   every id in disclosure.secret_ids {
     knowers.has((id, actor_id))
-      or (disclosure.is_cut and verdicts.row(subject(scene_id, line, id)) is some(:coincidence))
+      or (disclosure.is_cut and is_ruled_out(verdicts, subject(scene_id, line, id)))
   }
 }
 
 spec fn Disclosure.counts_for(self, secret_id: Str, verdicts: Verdicts) -> Bool {
+  asked = subject(@reading.scene_id, @reading.line, secret_id)
   @secret_ids.has(secret_id)
     and (not @is_cut
-      or verdicts.row(subject(@reading.scene_id, @reading.line, secret_id)) is some(:same_line))
+      or (verdicts.row(asked) is some(:same_line) and not is_ruled_out(verdicts, asked)))
 }
 
 spec fn is_open(doubt: Doubt, found: [Disclosure], knowers: Knowers, verdicts: Verdicts) -> Bool {
   not knowers.has((doubt.secret_id, doubt.reading.actor_id))
     and not is_certain(found, doubt.reading.actor_id, doubt.secret_id)
-    and verdicts.row(doubt.subject()) is not some(:coincidence)
+    and not is_ruled_out(verdicts, doubt.subject())
 }
 
 // Someone who isn't listed has read a cut line whose words are tagged, and that's no known
@@ -182,7 +204,7 @@ spec fn is_real(
     and not is_still_in(scenes, scene_id, line)
     and may_give_away(scenes, scene_id, line, doubt.secret_id)
     and not knowers.has((doubt.secret_id, actor_id))
-    and verdicts.row(doubt.subject()) is not some(:coincidence)
+    and not is_ruled_out(verdicts, doubt.subject())
 }
 
 spec fn is_answered(doubt: Doubt, answers: Answers) -> Bool {
@@ -232,7 +254,7 @@ proof fn State.disclosures_cover(self, found: [Disclosure], words: Str) {
     settles_readers(@knowers, @verdicts, @scenes, @openings, words)
   }
 
-  claim if every it in found { is_entered(@knowers, @verdicts, it) } {
+  claim if every it in found { it.is_cut or is_entered(@knowers, @verdicts, it) } {
     lists_readers(@knowers, @scenes, @openings, words)
   }
 }
