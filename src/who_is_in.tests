@@ -227,3 +227,70 @@ test "a long list of long names wraps, and leaves the button on the card" with t
     expect with_lines(tab) == [text] and not tab.overflows_horizontally(css("html, .others"))
   })
 }
+
+// ## Tagged lines that are held back
+
+// What their card says, which their page has to say too.
+fn told(person: TestClient, id: Str) -> Text {
+  tab = person.open_tab("/")
+  on_card = with_lines(tab)
+  tab.visit("/sides/{id}")
+  expect with_lines(tab) == on_card
+  tab.close()
+  on_card.join(" | ")
+}
+
+fn is_sent(person: TestClient, id: Str, name: Str) -> Bool {
+  tab = person.open_tab("/")
+  on_card = tab.received_text()
+  tab.visit("/sides/{id}")
+  on_card.contains(name) or tab.received_text().contains(name)
+}
+
+const maybe_more: Text = "There may be others."
+
+test "someone who is only in a tagged direction isn't named until the reader has opened it"
+    with test_tabs {
+  play(() => {
+    (show, kemi, kemi_id) = show_with_director()
+    lines: List<Line> = [
+      line(1, show.ada, "Who is there?"),
+      line(2, none, "Chief steps out of the shadows.", show.alive),
+    ]
+    id = show.write(Script { ..show.parlour(), silent: [uncast(show, "Chief")], lines })
+    at_first = "With Ada | {maybe_more}"
+    for _ in 0..2 {
+      expect told(show.bisi, id) == maybe_more and told(kemi, id) == at_first
+      expect not is_sent(show.bisi, id, "Chief") and not is_sent(kemi, id, "Chief")
+      _ = (read_scene(show.bisi, id), read_scene(kemi, id))
+    }
+
+    show.writer.send(clearing(kemi_id, show.alive))
+    expect told(kemi, id) == at_first and show.who_knows(show.alive).is_empty()
+    _ = read_scene(kemi, id)
+    expect told(kemi, id) == "With Ada and Chief" and show.who_knows(show.alive) == ["Kemi"]
+    show.writer.send(clearing(kemi_id, show.alive, is_cleared: false))
+    expect told(kemi, id) == at_first
+  })
+}
+
+test "a tagged cue names its speaker once it's opened, and the silent wait for every tagged line"
+    with test_tabs {
+  play(() => {
+    (show, _, _) = show_with_director()
+    id = show.write(Script { ..show.parlour(), silent: [uncast(show, "Nurse")] })
+    expect told(show.bisi, id) == "With Tunde | {maybe_more}"
+    expect told(show.uche, id) == "With Tunde and Ada | {maybe_more}"
+    _ = (read_scene(show.bisi, id), read_scene(show.uche, id))
+    expect told(show.bisi, id) == "With Tunde and Mama | {maybe_more}"
+    expect told(show.uche, id) == "With Tunde, Ada, and Nurse"
+
+    show.rewrite(id, written => { written.lines[0].text = "Thunder." })
+    expect told(show.uche, id) == "With Tunde and Ada | {maybe_more}"
+    show.rewrite(id, written => {
+      for edit untagged in written.lines { untagged.secrets.clear() }
+    })
+
+    expect told(show.femi, id) == "With Mama, Ada, and Nurse"
+  })
+}
