@@ -374,18 +374,19 @@ spec fn State.may_open(self, user_id: Str, scene_id: Str, now: Moment) -> Bool {
     and @is_theirs(scene.script, user_id)
 }
 
-// Rules 13 and 14, and that nobody is missing whom they may be told of.
+// Rules 13, 14 and 17, and that nobody is missing whom they may be told of.
 pub spec fn State.says_who_is_in(self, booking: Booking, user_id: Str, now: Moment) -> Bool {
   if @may_open(user_id, booking.id, now) and @scenes.row(booking.id) is some(scene) {
+    has_opened = @has_opened(user_id, booking.id, now)
     (every name in booking.others {
       any id: Text {
         @is_called(id, name)
           and scene.script.casts(id)
-          and @may_be_told_of(scene.script, user_id, id)
+          and @may_be_told_of(scene.script, user_id, has_opened, id)
       }
     })
       and every id: Text {
-        if @may_be_told_of(scene.script, user_id, id) {
+        if @may_be_told_of(scene.script, user_id, has_opened, id) {
           any name in booking.others { @is_called(id, name) }
         }
       }
@@ -394,13 +395,36 @@ pub spec fn State.says_who_is_in(self, booking: Booking, user_id: Str, now: Mome
   }
 }
 
-spec fn State.may_be_told_of(self, written: Script, user_id: Str, character_id: Str) -> Bool {
+spec fn State.may_be_told_of(
+  self,
+  written: Script,
+  user_id: Str,
+  has_opened: Bool,
+  character_id: Str,
+) -> Bool {
+  is_silent =
+    written.silent.has(character_id) and not @holds_any_back(written.lines, user_id, has_opened)
   not @plays(user_id, character_id)
-    and (written.silent.has(character_id) or any at in 0..written.lines.size {
+    and (is_silent or any at in 0..written.lines.size {
       written.lines[at].speaker is some(id)
         and id == character_id
-        and not @is_masked_for(written.lines, at, user_id)
+        and not @is_held_back(written.lines, at, user_id, has_opened)
     })
+}
+
+spec fn State.holds_any_back(self, lines: [Line], user_id: Str, has_opened: Bool) -> Bool {
+  any at in 0..lines.size { @is_held_back(lines, at, user_id, has_opened) }
+}
+
+spec fn State.is_held_back(self, lines: [Line], at: Int, user_id: Str, has_opened: Bool) -> Bool {
+  0 <= at < lines.size
+    and lines[at].secrets.size > 0
+    and (@is_masked_for(lines, at, user_id) or not has_opened)
+}
+
+// Whether they've opened the scene as it now stands.
+spec fn State.has_opened(self, user_id: Str, scene_id: Str, now: Moment) -> Bool {
+  @sides_due(user_id, scene_id, now) is some(sides) and @last_opened(user_id, scene_id, sides)
 }
 
 spec fn State.is_called(self, character_id: Str, name: Str) -> Bool {

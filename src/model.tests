@@ -161,7 +161,8 @@ type Model {
   today: Int = 1,
   last_number: Int = 9,
   has_read: List<(Int, PlainLine, Int)> = [],  // An actor, a line as it was then, and the day.
-  knows: Map<(Int, Int), Int> = Map(),         // By actor and secret, the day that they read it.
+  knows: Map<(Int, Int), Int> = Map(),  // By actor and secret, the day that they read it.
+  last_copies: Map<(Int, Int), List<Text>> = Map(),  // By actor and scene number.
   says: [Verdict; 3],
   answered: Map<(Int, Int, Int), Verdict> = Map(),  // By a cut line's id and words, and a secret.
 }
@@ -208,16 +209,35 @@ fn Model.is_open_to(self, person: Int, scene: PlainScene) -> Bool {
   not scene.is_draft and @has_scene(person, scene) and is_near
 }
 
-// Each character has the place of their first line that isn't masked, or else one after the lines.
+// All that their pages would tell them of each line.
+fn Model.copy_for(self, person: Int, scene: PlainScene) -> List<Text> {
+  parts = @parts_of(person)
+  List.filled_by(scene.lines.size, at => {
+    if not @gets(person, scene, at) { return "#" }
+    (line, is_own) = (scene.lines[at], scene.speaks(parts, at))
+    is_cue = not is_own and scene.speaks(parts, at + 1)
+    "{line.id} {line.speaker else -1} {line.text()} {line.tags.is_empty()} {is_own} {is_cue}"
+  })
+}
+
+// For each line, whether it's held back from them.
+fn Model.held_back(self, person: Int, scene: PlainScene) -> List<Bool> {
+  has_opened = @last_copies.get((person, scene.number)) == @copy_for(person, scene)
+  List.filled_by(scene.lines.size, at => {
+    not scene.lines[at].tags.is_empty() and not (has_opened and @gets(person, scene, at))
+  })
+}
+
+// Each character has the place of their first line that isn't held back, or else one after the
+// lines.
 fn Model.who_else(self, person: Int, scene: PlainScene) -> List<Text> {
   if not @is_open_to(person, scene) { return [] }
+  held_back = @held_back(person, scene)
+  silent: List<Int> = if held_back.has(true) { [] } else { scene.silent }
   var places = List<(Int, Text)>()
   for part in [0, 1, 2].filter(it => @players[it] != person) {
-    heard = List.filled_by(scene.lines.size, at => {
-      scene.speaks([part], at) and @gets(person, scene, at)
-    })
-
-    place: Int = heard.find(true) else scene.lines.size + (scene.silent.find(part) else continue)
+    heard = List.filled_by(scene.lines.size, at => scene.speaks([part], at) and not held_back[at])
+    place: Int = heard.find(true) else scene.lines.size + (silent.find(part) else continue)
     places.push((place, character_names[part]))
   }
 
@@ -227,6 +247,7 @@ fn Model.who_else(self, person: Int, scene: PlainScene) -> List<Text> {
 // Returns none if the actor can't open the scene.
 fn Model.open(edit self, actor: Int, scene: PlainScene) -> List<Text>? {
   if not @is_open_to(actor, scene) { return none }
+  @last_copies[(actor, scene.number)] = @copy_for(actor, scene)
   var page = List<Text>()
   for at, line in scene.lines {
     if @gets(actor, scene, at) { @has_read.push((actor, line, @today)) }

@@ -96,7 +96,8 @@ fn outcome<T, E>(call: fn() -> T fails E) -> Outcome<T, E> {
 
 // Anything that isn't named here may differ: the secrets and their lists, other people, what they
 // play, are given and have opened, drafts, other people's scenes, a sealed or closed scene's
-// heading, lines and other characters, and a masked line's id, words, speaker and tags.
+// heading, lines and other characters, the id, words, speaker and tags of a line that's held back,
+// and while there's such a line, who is there without lines.
 spec fn State.looks_like(self, other: State, user_id: Str, now: Moment) -> Bool {
   @names.row(user_id) == other.names.row(user_id)
     and (@crew.row(user_id) is none) == (other.crew.row(user_id) is none)
@@ -128,12 +129,41 @@ spec fn State.scene_looks_like(self, other: State, user_id: Str, id: Str, now: M
     (some(ours), some(theirs)) => @call_looks_like(ours, theirs, user_id)
       and if @may_open(user_id, id, now) {
         ours.heading == theirs.heading
-          and @lines_look_like(other, ours.lines, theirs.lines, user_id)
-          and ours.silent == theirs.silent
-          and every character_id in ours.silent { @has_same_name(other, character_id) }
+          and (@copy_looks_like(other, ours, theirs, user_id)
+            or (not @has_opened(user_id, id, now)
+              and not other.has_opened(user_id, id, now)
+              and @untagged_looks_like(other, ours, theirs)))
       }
     else => false
   }
+}
+
+// What they may know once they've opened it.
+spec fn State.copy_looks_like(
+  self,
+  other: State,
+  ours: Script,
+  theirs: Script,
+  user_id: Str,
+) -> Bool {
+  @lines_look_like(other, ours.lines, theirs.lines, user_id)
+    and ((any at in 0..ours.lines.size { @is_masked_for(ours.lines, at, user_id) })
+      or @silent_look_like(other, ours, theirs))
+}
+
+// Until then, they may know nothing of a tagged line but its place, even if it's their own.
+spec fn State.untagged_looks_like(self, other: State, ours: Script, theirs: Script) -> Bool {
+  ours.lines.size == theirs.lines.size
+    and (every at in 0..ours.lines.size {
+      (ours.lines[at].secrets.size > 0 and theirs.lines[at].secrets.size > 0)
+        or @line_looks_like(other, ours.lines[at], theirs.lines[at])
+    })
+    and ((any line in ours.lines { line.secrets.size > 0 })
+      or @silent_look_like(other, ours, theirs))
+}
+
+spec fn State.silent_look_like(self, other: State, ours: Script, theirs: Script) -> Bool {
+  ours.silent == theirs.silent and every id in ours.silent { @has_same_name(other, id) }
 }
 
 // None if the scene is a draft, isn't theirs or doesn't exist.
