@@ -1,8 +1,7 @@
 # Notes
 
 ## Open questions
-- **Should "With…" name someone who only speaks in lines that are masked for the reader?** The ticket asks for every speaker, but rule 4 says that a mask doesn't give away its speaker, and "With Chief" beside one mask would. Rule 4 is kept, so wardrobe may still miss such a character. To have them named, clear wardrobe for the secret, or add the character under "Also in the scene, without lines", which names them to everyone who has the scene.
-- **Should a writer be able to keep a character out of "With…"?** Today they can't, if the character is there without lines or has a line that the reader gets, even a tagged cue. So where just being there is the twist, the reader can learn it without opening the scene, and goes on no list.
+There are none.
 
 ## Who may do what
 - **A visitor** can only sign in. Nobody joins without an invitation.
@@ -28,6 +27,7 @@
 14. Nobody is told who is in a scene that isn't open to them, apart from their own parts.
 15. An entry on a list always names the person that it was made for, since an account never takes someone else's name.
 16. Changing only a line's capitals, spacing or punctuation neither cuts it nor keeps its readers off a list, unless it has nothing but marks.
+17. "With…" tells nobody anything from a tagged line that they haven't opened.
 
 ## Other rules that you'd notice
 - A scene opens to its cast three days before its shooting date, and to crew seven days before. For both, it closes at the end of the day after it. So someone who takes over a part isn't handed its past scenes. Days are Lagos days.
@@ -45,8 +45,9 @@
 - That goes for what an earlier release saved too, so starting the server lists the readers of a line that was tidied and tagged, from when they opened it. It lists nobody for a cut line, which waits for the next save of its words. Earlier answers stand, and if two are now about one cut line, "Coincidence" is the one that's kept to.
 - A scene's cast is everyone who speaks in it, and anyone who is added as being there without lines.
 - A scene's heading can't be masked. Its whole cast and its crew see it once the scene is open to them.
-- While a scene is open to someone, its card and its page say who else is in it, as in "With Tunde and Mama". That names characters, played or not, each once, and leaves out the reader's own. With nobody to name, there's no line.
-- "With…" has the speakers in the order that they first speak, and then those who are there without lines, in the order that they were added. A line that's masked for the reader counts for nothing, in who is named or in their order (rule 4).
+- While a scene is open to someone, its card and its page say who else is in it, as in "With Tunde and Mama". That names characters, played or not, each once, and leaves out the reader's own. With nobody to name, there's no "With…".
+- "With…" has the speakers in the order that they first speak, and then those who are there without lines, in the order that they were added.
+- A tagged line is *held back* from a reader if it's masked for them, or they haven't opened the scene as it now stands. It counts for nothing, in who is named or in their order. While any line is held back, being there without lines names nobody, and the card and the page say "There may be others.", whether or not there are.
 - "With…" is there before the scene is opened, and seeing it records nothing. It follows rewrites, renaming, recasting and clearances at once, and a change to it alone makes nobody open the scene again.
 - An actor may play several characters, and gets the lines and cues of them all. They're named in the order that the characters were added.
 - Opening a scene takes a press of a button. Following a link to it records nothing, and shows no lines.

@@ -16,6 +16,7 @@ pub data Booking {
   stage: Stage,
   characters: List<Text>,  // The names of those that they play in it.
   others: List<Text>,      // The names of the other characters that they may know are in it.
+  may_have_more: Bool,     // Whether a line is held back, so that `others` may not be everyone.
   progress: Progress,
 }
 
@@ -113,7 +114,9 @@ fn State.find_booking(self, user_id: Str, scene_id: Str, now: Moment) -> Booking
 
   is_open = stage is :open
   own = @parts_in(written, user_id)
-  others = if is_open { others_in(@sides_of(written, user_id), written.silent, own) } else { [] }
+  progress = if is_open { @progress(user_id, scene_id, written) } else { :unopened }
+  known = if is_open { @known_lines(written, user_id, progress) } else { [] }
+  others = if is_open { others_in(known, known_silent(written, known), own) } else { [] }
   Booking {
     id: scene_id,
     episode: written.episode,
@@ -123,26 +126,40 @@ fn State.find_booking(self, user_id: Str, scene_id: Str, now: Moment) -> Booking
     stage,
     characters: @character_names(own),
     others: @character_names(others),
-    progress: if is_open { @progress(user_id, scene_id, written) } else { :unopened },
+    may_have_more: known.has(:masked),
+    progress,
   }
 }
 
-// The speakers come from their own copy, since the scene's cast would give away who speaks behind a
-// mask (rule 4). So someone who is listed as silent is named even if they have a masked line.
-fn others_in(given: [SideLine], silent: [Text], own: [Text]) -> List<Text> {
+// The scene with a mask on each line that's held back from them. Until they've opened it as it
+// stands, that's every tagged line, as it is for someone with no part and no clearance.
+fn State.known_lines(self, written: Script, user_id: Str, progress: Progress) -> List<SideLine> {
+  claim result.has(:masked) == @holds_any_back(written.lines, user_id, progress is :opened)
   claim every id: Text {
-    result.has(id)
-      == (not own.has(id)
-        and (silent.has(id) or any side in given { side is :shown(line) and line.speaker == id }))
+    is_heard_in(result, id) == @is_heard_by(written.lines, user_id, progress is :opened, id)
   }
 
-  script.distinct(speaker_ids(given) + silent).filter(id => not own.has(id))
+  if progress is :opened { @sides_of(written, user_id) } else { masking.sides(written.lines, []) }
+}
+
+// Someone who is there without lines may only appear in a tagged direction (rule 17).
+fn known_silent(written: Script, known: [SideLine]) -> List<Text> {
+  if known.has(:masked) { [] } else { written.silent }
+}
+
+fn others_in(known: [SideLine], silent: [Text], own: [Text]) -> List<Text> {
+  claim every id: Text {
+    result.has(id) == (not own.has(id) and (silent.has(id) or is_heard_in(known, id)))
+  }
+
+  script.distinct(speaker_ids(known) + silent).filter(id => not own.has(id))
 }
 
 // Returns none unless they may open the scene now, and already has, just as it stands. So a
 // rewrite can't put a line on a screen that's been left open without its being recorded.
 pub fn State.pages(self, user: User, scene_id: Str, now: Moment) -> Pages? {
   claim if result is some(pages) { @sides_due(user.id, scene_id, now) == some(pages.lines) }
+  claim if result is not none { @has_opened(user.id, scene_id, now) }
   claim if @sides_due(user.id, scene_id, now) is some(sides)
       and @last_opened(user.id, scene_id, sides) {
     result is not none
@@ -308,6 +325,8 @@ fn State.parts_in(self, written: Script, user_id: Str) -> List<Text> {
 }
 
 fn State.progress(self, user_id: Str, scene_id: Str, written: Script) -> Progress {
+  claim (result is :opened) == @last_opened(user_id, scene_id, @sides_of(written, user_id))
+
   openings = @openings_by(user_id, scene_id)
   latest = openings.first() else return :unopened
   if latest.sides == @sides_of(written, user_id) { :opened } else { :revised }
@@ -321,6 +340,7 @@ fn State.openings_by(self, user_id: Str, scene_id: Str) -> List<Opening> {
     }
   }
 
+  claim result.size == 0 or any id: Text { @is_latest(user_id, scene_id, id) }
   claim every opening in result {
     any key: (Text, Text, Text) {
       key.0 == scene_id and key.1 == user_id and identical(@openings.row(key), some(opening))
@@ -385,13 +405,14 @@ pub spec fn State.says_who_is_in(self, booking: Booking, user_id: Str, now: Mome
           and @may_be_told_of(scene.script, user_id, has_opened, id)
       }
     })
+      and booking.may_have_more == @holds_any_back(scene.script.lines, user_id, has_opened)
       and every id: Text {
         if @may_be_told_of(scene.script, user_id, has_opened, id) {
           any name in booking.others { @is_called(id, name) }
         }
       }
   } else {
-    booking.others.size == 0
+    booking.others.size == 0 and not booking.may_have_more
   }
 }
 
@@ -405,11 +426,27 @@ spec fn State.may_be_told_of(
   is_silent =
     written.silent.has(character_id) and not @holds_any_back(written.lines, user_id, has_opened)
   not @plays(user_id, character_id)
-    and (is_silent or any at in 0..written.lines.size {
-      written.lines[at].speaker is some(id)
-        and id == character_id
-        and not @is_held_back(written.lines, at, user_id, has_opened)
-    })
+    and (is_silent or @is_heard_by(written.lines, user_id, has_opened, character_id))
+}
+
+spec fn State.is_heard_by(
+  self,
+  lines: [Line],
+  user_id: Str,
+  has_opened: Bool,
+  character_id: Str,
+) -> Bool {
+  any at in 0..lines.size {
+    lines[at].speaker is some(id)
+      and id == character_id
+      and not @is_held_back(lines, at, user_id, has_opened)
+  }
+}
+
+spec fn is_heard_in(known: [SideLine], character_id: Str) -> Bool {
+  any side in known {
+    side is :shown(line) and line.speaker is some(id) and id == character_id
+  }
 }
 
 spec fn State.holds_any_back(self, lines: [Line], user_id: Str, has_opened: Bool) -> Bool {

@@ -23,6 +23,7 @@ test "crew open a scene with a press, and get every untagged line, with none as 
       "INT. PARLOUR - NIGHT",
       "Ep 12 · Sc 1",
       "With Tunde and Ada",
+      "There may be others.",
       "Shoots Wed 3 Mar, in 2 days",
     ]
     expect kemi.send(Server.sides.one(id)).pages is none

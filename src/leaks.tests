@@ -86,6 +86,22 @@ test "who is named doesn't tell whether a mask hides someone silent, or who spea
   })
 }
 
+test "while a line is masked for them, nobody can tell who is there without lines" {
+  set_time_limit(5m)
+  two_worlds.run(play, worlds => {
+    (show, kemi, _) = show_with_director()
+    chief = show.writer.send(Server.casting.add("Chief", none))
+    with_chief = Script { ..show.parlour(), silent: [chief] }
+    _ = worlds.secretly_either(
+      owner: show.writer,
+      outsiders: [copy kemi, copy show.bisi],
+      () => show.writer.post_call(Server.scenes.add(show.parlour())),
+      () => show.writer.post_call(Server.scenes.add(with_chief)),
+    )
+    ask_for_episodes([kemi, copy show.bisi])
+  })
+}
+
 test "nobody can tell who else is in a scene that's sealed or closed" {
   set_time_limit(5m)
   shoots_on = each(date("2027-02-27"), march(9))

@@ -604,6 +604,8 @@ fn Run.compare(self) {
     bookings = client.send(Server.sides.mine())
     expect bookings.map(it => it.number) == theirs.map(it => it.number)
     expect bookings.map(it => copy it.others) == theirs.map(it => @model.who_else(actor, it))
+    expect bookings.map(it => it.may_have_more)
+      == theirs.map(it => @model.is_open_to(actor, it) and @model.held_back(actor, it).has(true))
   }
 }
 

@@ -213,6 +213,12 @@ spec fn State.same_booking(self, other: State, user_id: Str, id: Str, now: Momen
   }
 }
 
+spec fn State.has_same_speakers(self, other: State, lines: [SideLine]) -> Bool {
+  every side in lines {
+    if side is :shown(line) and line.speaker is some(id) { @has_same_name(other, id) }
+  }
+}
+
 proof fn State.lists_alike(self, other: State, user: User, now: Moment) {
   require @looks_like(other, user.id, now)
   claim if @bookings(user, now) returns ours and other.bookings(user, now) returns theirs {
@@ -235,14 +241,13 @@ proof fn State.scene_alike(self, other: State, user: User, id: Str, now: Moment)
   @bookings_alike(other, user.id, id, now)
   @sides_alike(other, user.id, id, now)
   @openings_alike(other, user.id, id)
-  if @sides_due(user.id, id, now) is some(lines) { @speakers_alike(other, lines) }
+  if @has_opened(user.id, id, now) and @sides_due(user.id, id, now) is some(lines) {
+    @speakers_alike(other, lines)
+  }
 }
 
 proof fn State.speakers_alike(self, other: State, lines: [SideLine]) {
-  require every side in lines {
-    if side is :shown(line) and line.speaker is some(id) { @has_same_name(other, id) }
-  }
-
+  require @has_same_speakers(other, lines)
   claim if @speakers_in(lines) returns ours and other.speakers_in(lines) returns theirs {
     identical(ours, theirs)
   }
@@ -262,13 +267,62 @@ proof fn State.bookings_alike(self, other: State, user_id: Str, id: Str, now: Mo
     if @parts_in(ours, user_id) returns own {
       @names_alike(other, own)
       if @may_open(user_id, id, now)
-          and @sides_of(ours, user_id) returns given
-          and other.sides_of(theirs, user_id) returns other_given {
-        prove identical(given, other_given)
-        prove ours.silent == theirs.silent
-        if others_in(given, ours.silent, own) returns others { @names_alike(other, others) }
+          and @progress(user_id, id, ours) returns progress
+          and other.progress(user_id, id, theirs) returns other_progress
+          and @known_lines(ours, user_id, progress) returns known
+          and other.known_lines(theirs, user_id, other_progress) returns other_known {
+        prove progress == other_progress
+        @known_lines_alike(other, user_id, id, now, ours, theirs, progress)
+        prove identical(known, other_known)
+        if known_silent(ours, known) returns silent
+            and known_silent(theirs, known) returns other_silent {
+          prove identical(silent, other_silent)
+          if others_in(known, silent, own) returns others { @names_alike(other, others) }
+        }
       }
     }
+  }
+}
+
+proof fn State.known_lines_alike(
+  self,
+  other: State,
+  user_id: Str,
+  id: Str,
+  now: Moment,
+  ours: Script,
+  theirs: Script,
+  progress: Progress,
+) {
+  require @looks_like(other, user_id, now) and @may_open(user_id, id, now)
+  require identical(@their_script(user_id, id), some(ours))
+  require identical(other.their_script(user_id, id), some(theirs))
+  require if progress is :opened { @has_opened(user_id, id, now) }
+  claim if @known_lines(ours, user_id, progress) returns known
+      and other.known_lines(theirs, user_id, progress) returns other_known {
+    identical(known, other_known)
+      and @has_same_speakers(other, known)
+      and (known.has(:masked) or @silent_look_like(other, ours, theirs))
+  }
+
+  prove @scene_looks_like(other, user_id, id, now)
+
+  if progress is :opened {
+    @sides_alike(other, user_id, id, now)
+  } else {
+    prove @untagged_looks_like(other, ours, theirs)
+    @untagged_alike(other, ours, theirs)
+  }
+}
+
+proof fn State.untagged_alike(self, other: State, ours: Script, theirs: Script) {
+  require @untagged_looks_like(other, ours, theirs)
+  claim identical(masking.sides(ours.lines, []), masking.sides(theirs.lines, []))
+  claim @has_same_speakers(other, masking.sides(ours.lines, []))
+  claim masking.sides(ours.lines, []).has(:masked) or @silent_look_like(other, ours, theirs)
+
+  prove every at in 0..ours.lines.size {
+    masking.sides(ours.lines, [])[at] == masking.sides(theirs.lines, [])[at]
   }
 }
 
@@ -282,13 +336,9 @@ proof fn State.names_alike(self, other: State, character_ids: [Text]) {
 
 proof fn State.sides_alike(self, other: State, user_id: Str, id: Str, now: Moment) {
   require @looks_like(other, user_id, now)
-  claim identical(@sides_due(user_id, id, now), other.sides_due(user_id, id, now))
-  claim if @sides_due(user_id, id, now) is some(given) {
-    every side in given {
-      if side is :shown(line) and line.speaker is some(speaker_id) {
-        @has_same_name(other, speaker_id)
-      }
-    }
+  claim @has_opened(user_id, id, now) == other.has_opened(user_id, id, now)
+  claim if @has_opened(user_id, id, now) and @sides_due(user_id, id, now) is some(given) {
+    identical(some(given), other.sides_due(user_id, id, now)) and @has_same_speakers(other, given)
   }
 
   prove @scene_looks_like(other, user_id, id, now)
@@ -296,10 +346,12 @@ proof fn State.sides_alike(self, other: State, user_id: Str, id: Str, now: Momen
 
   if @may_open(user_id, id, now)
       and @their_script(user_id, id) is some(ours)
-      and other.their_script(user_id, id) is some(theirs) {
+      and other.their_script(user_id, id) is some(theirs)
+      and @lines_look_like(other, ours.lines, theirs.lines, user_id) {
     parts = @parts_in(ours, user_id)
     ids.have_one_order(parts, other.parts_in(theirs, user_id))
     @masks_alike(other, ours.lines, theirs.lines, parts, user_id)
+    prove identical(@sides_due(user_id, id, now), other.sides_due(user_id, id, now))
   }
 }
 
@@ -321,9 +373,7 @@ proof fn State.masks_alike(
   }
 
   claim identical(masking.sides(ours, parts), masking.sides(theirs, parts))
-  claim every side in masking.sides(ours, parts) {
-    if side is :shown(line) and line.speaker is some(id) { @has_same_name(other, id) }
-  }
+  claim @has_same_speakers(other, masking.sides(ours, parts))
 
   prove every at in 0..ours.size {
     masking.sides(ours, parts)[at] == masking.sides(theirs, parts)[at]

@@ -23,10 +23,12 @@ test "an actor's first screen has their own scenes, soonest first" with test_tab
     tab.reload()
     expect tab.texts(css("[aria-label='Open now'] p")) == [
       "Ep 12 · Sc 2 · as Ada",
-      "With Tunde and Mama",
+      "With Tunde",
+      "There may be others.",
       "Shoots Tue 2 Mar, tomorrow",
       "Ep 12 · Sc 1 · as Ada",
-      "With Tunde and Mama",
+      "With Tunde",
+      "There may be others.",
       "Shoots Thu 4 Mar, in 3 days",
     ]
     expect tab.texts(css(".locked h3")) == ["Ep 12 · Sc 4", "Ep 12 · Sc 3"]

@@ -81,27 +81,33 @@ test "nobody is named before the scene is open to the reader, or after it has cl
   })
 }
 
-test "someone who only speaks behind masks isn't named, until the reader gets one of those lines" {
+test "someone who only speaks behind masks isn't named, until the reader opens one of those lines" {
   play(() => {
     (show, kemi, kemi_id) = show_with_director()
     id = show.write(show.parlour())
     expect named(show.femi, id) == ["Ada"] and named(kemi, id) == ["Tunde", "Ada"]
+    _ = (read_scene(show.femi, id), read_scene(show.bisi, id))
+    expect named(show.femi, id) == ["Ada"]
     expect named(show.bisi, id) == ["Tunde", "Mama"]  // One of Mama's lines is her cue.
 
     show.writer.send(clearing(kemi_id, show.will))
-    expect named(kemi, id) == ["Tunde", "Mama", "Ada"] and show.who_knows(show.will).is_empty()
+    expect named(kemi, id) == ["Tunde", "Ada"] and show.who_knows(show.will).is_empty()
+    _ = read_scene(kemi, id)
+    expect named(kemi, id) == ["Tunde", "Mama", "Ada"]
     show.writer.send(clearing(kemi_id, show.will, is_cleared: false))
     expect named(kemi, id) == ["Tunde", "Ada"]
   })
 }
 
-test "a masked line doesn't move its speaker up the order, or out of the silent" {
+test "a masked line doesn't move its speaker up the order, and hides the silent" {
   play(() => {
     (show, kemi, _) = show_with_director()
     (driver, nurse) = (uncast(show, "Driver"), uncast(show, "Nurse"))
     var written = Script { ..sitting_down(show), silent: [nurse, copy driver] }
     written.lines[0] = line(1, each(copy show.ada, copy driver), "He is alive.", show.alive)
-    expect named(kemi, show.write(written)) == ["Tunde", "Mama", "Ada", "Nurse", "Driver"]
+    id = show.write(written)
+    _ = read_scene(kemi, id)
+    expect named(kemi, id) == ["Tunde", "Mama", "Ada"]
   })
 }
 

@@ -57,7 +57,7 @@ view OpenBooking(booking: Booking, today: time.Date) {
         {@label}
         if not booking.characters.is_empty() { " · as {locale.list(booking.characters)}" }
       </p>
-      <Others names={booking.others}/>
+      <Others booking={booking}/>
       <p>"Shoots {dates.day_and_distance(booking.shoots_on, today)}"</p>
     </div>
     if booking.progress is :opened {
@@ -77,8 +77,9 @@ view OpenBooking(booking: Booking, today: time.Date) {
   </li>
 }
 
-pub view Others(names: [Text]) {
-  if not names.is_empty() { <p class="others">"With {locale.list(names)}"</p> }
+pub view Others(booking: Booking) {
+  if not booking.others.is_empty() { <p class="others">"With {locale.list(booking.others)}"</p> }
+  if booking.may_have_more { <p class="others">"There may be others."</p> }
 }
 
 view LockedBooking(booking: Booking, today: time.Date, audience: Audience) {

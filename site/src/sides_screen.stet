@@ -28,7 +28,7 @@ view SidesScreen(id: Text) at "/sides/{id}" in Shell {
         if @audience is :crew { "Shoots " } else { "As {locale.list(@booking.characters)} · " }
         {dates.day_and_distance(@booking.shoots_on, @me.today)}
       </p>
-      <Others names={@booking.others}/>
+      <Others booking={@booking}/>
     </hgroup>
     if @scene.pages is some(pages) {
       <Reader
