@@ -4,6 +4,7 @@ import server/scenarios { wait }
 import ../share/script { Script }
 import ./main { play }
 import ./people { invited }
+import ./secrets { Details }
 import ./show { Show, new_show }
 import ./sides { read_scene }
 import ./writing { tag }
@@ -100,4 +101,115 @@ test "rewording against untagging is a clash, whoever saves first, and even afte
     expect desk.saved().lines[2].text == poison
     expect read_scene(show.femi, id)[2] == if keeps_tag { "#" } else { poison }
   })
+}
+
+// What one writer does to line 3, which is Mama's and is tagged "The will is forged".
+data Redraft { rewords: Bool, untags: Bool, adds_a_tag: Bool, gives_away: Bool, deletes: Bool }
+
+fn Redraft.alters(self) -> Bool { @rewords or @untags or @adds_a_tag or @gives_away }
+
+// What Tola has to be told, from the ticket's words.
+fn to_be_told(hers: Redraft, other: Redraft) -> List<Text> {
+  if other.deletes {
+    return if hers.alters() and not hers.deletes { ["has been deleted"] } else { [] }
+  }
+
+  retags = hers.deletes or hers.untags or hers.adds_a_tag
+  loses_tag = other.untags and (hers.deletes or hers.rewords or (retags and not hers.untags))
+  facts: List<(Bool, Text)> = [
+    (other.gives_away and (hers.deletes or hers.gives_away), "Tunde"),
+    (
+      other.rewords and (hers.deletes or hers.rewords or (hers.untags and not other.untags)),
+      "“Theirs.”",
+    ),
+    (other.adds_a_tag and retags, "“Chief is alive”"),
+    (loses_tag, "“The will is forged”"),
+  ]
+  facts.filter(it => it.0).map(it => copy it.1)
+}
+
+type Arrival = at_once | after_a_reload | as_she_saves
+
+test "whatever two writers do to a line, the second is told of each clash and chooses" (
+  pairs: [(Redraft, Redraft, Arrival, Bool); 4],
+) with test_tabs {
+  set_time_limit(5m)
+  play(() => {
+    (show, (tola, _)) = (new_show(), invited("Tola", :writer))
+    _ = show.writer.send(Server.secrets.add(Details { title: "Ada has a twin", notes: "" }))
+    for at, (hers, other, arrival, keeps) in pairs {
+      id = show.write(show.parlour(number: at + 1))
+      desk = Desk { show, id, tab: tola.open_tab("/scenes/{id}/edit") }
+      desk.redraft(hers)
+      if arrival is :as_she_saves { desk.tab.set_network(:offline) }
+      desk.meanwhile(written => apply(other, show, edit written))
+      if arrival is :after_a_reload { desk.tab.reload() }
+      desk.tab.set_network(:ok)
+      desk.check_outcome(hers, other, keeps)
+      desk.tab.close()
+    }
+  })
+}
+
+fn Desk.redraft(self, hers: Redraft) {
+  @tab.type("Heading", "INT. HALL - DAY")
+  if hers.rewords { @tab.type("Line 3", "Hers.") }
+  if hers.untags { @tab.click("Untag The will is forged from line 3") }
+  if hers.adds_a_tag { tag(@tab, 3, "Ada has a twin") }
+  if hers.gives_away { @tab.type("Speaker of line 3", @show.ada) }
+  if hers.deletes { @tab.click("Delete line 3") }
+}
+
+fn apply(other: Redraft, show: Show, edit written: Script) {
+  if other.rewords { written.lines[2].text = "Theirs." }
+  if other.untags { written.lines[2].secrets.clear() }
+  if other.adds_a_tag { written.lines[2].secrets.push(show.alive) }
+  if other.gives_away { written.lines[2].speaker = show.tunde }
+  if other.deletes { _ = written.lines.remove(2) }
+}
+
+// She either keeps her own version and every tag, or takes the other's and lets the tags go.
+fn Desk.check_outcome(self, hers: Redraft, other: Redraft, keeps: Bool) {
+  facts = to_be_told(hers, other)
+  if not facts.is_empty() {
+    expect @saves_nothing() and not @shows_a_code()
+    expect facts.all(fact => @clashes().any(it => it.contains(fact)))
+    expect @clashes().all(it => it.lower_ascii().contains("line 3"))
+  }
+
+  for _ in 0..@clashes().size {
+    if @clashes().is_empty() { break }
+    @tab.click(css("#first-clash button:nth-of-type({if keeps { 1 } else { 2 }})"))
+  }
+
+  expect not @saves_nothing() and @saved().heading == "INT. HALL - DAY"
+  is_gone = if facts.is_empty() {
+    hers.deletes or other.deletes
+  } else if keeps {
+    hers.deletes
+  } else {
+    other.deletes
+  }
+
+  line = @saved().lines.first_where(it => it.id == 3)
+  expect (line is none) == is_gone and @saved().lines.size == if is_gone { 4 } else { 5 }
+  if hers.deletes or other.deletes { return }
+  has_hers = hers.rewords and (keeps or not other.rewords)
+  expect line?.text
+    == if has_hers {
+      "Hers."
+    } else if other.rewords {
+      "Theirs."
+    } else {
+      "I signed that will myself."
+    }
+
+  // The harm is that new words lose a tag which she wanted to keep.
+  tags = line?.secrets else []
+  if keeps {
+    is_untagged = (hers.untags or other.untags)
+      and not facts.has("“The will is forged”")
+      and not (hers.untags and other.rewords and not other.untags)
+    expect tags.has(@show.will) == not is_untagged and tags.has(@show.alive) == other.adds_a_tag
+  }
 }
