@@ -32,6 +32,11 @@ pub fn label(episode: Int, number: Int) -> Text { "Ep {episode} · Sc {number}" 
 
 pub fn Script.label(self) -> Text { label(@episode, @number) }
 
+// Where the line with this id comes, counting from 0.
+pub fn Script.place(self, id: Int) -> Size? { @lines.find_where(line => line.id == id) }
+
+pub fn Script.line(self, id: Int) -> Line? { @lines.first_where(line => line.id == id) }
+
 pub fn Script.stage(self, now: Moment, to: Audience = :cast) -> Stage {
   spec notice = if to is :crew { 7 } else { 3 }
   claim (result is :open)
