@@ -31,6 +31,9 @@ There are none.
 
 ## Other rules that you'd notice
 - A scene opens to its cast three days before its shooting date, and to crew seven days before. For both, it closes at the end of the day after it. So someone who takes over a part isn't handed its past scenes. Days are Lagos days.
+- If someone saves a scene while another writer is editing it, the change comes into that editor. It's a *clash* if saving would undo it, or if one of them took a tag off a line whose words the other changed, even by one mark. Each clash names its line or field and what the other writer did, and nothing is saved until the second writer has chosen for each. A tag is kept or let go by itself, so both writers' tags can stay.
+- A change that doesn't clash is listed above "Save scene", and stops one press, unless they've made a choice since.
+- Unsaved typing and its clashes come back after a reload. But if a line that was being changed is changed by someone else while that editor is closed, the typing may only be listed, to be copied.
 - A stage direction is a line, though nobody's own. It can be tagged, and if it comes just before an actor's line, it's their cue and the speech before it isn't.
 - Only an actor's account can be given a part.
 - Tagging a line lists those who have read it with the words that it has now, from the day that they did. A line that's reworded and then tagged lists nobody by itself, even if one letter changed. The editor says so, and quotes the old words.

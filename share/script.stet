@@ -1,4 +1,5 @@
 // A scene as the writers see it, with nothing masked.
+import json { Json }
 import time
 import ./calendar { Audience, Stage }
 import ./wording
@@ -27,6 +28,9 @@ pub data Script {
   silent: List<Text> = [],
   lines: List<Line> = [],
 }
+
+pub Line is Json
+pub Script is Json
 
 pub fn label(episode: Int, number: Int) -> Text { "Ep {episode} · Sc {number}" }
 

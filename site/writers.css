@@ -51,6 +51,9 @@ td dialog { text-align: start; white-space: normal }
 .has-tag textarea { border-color: var(--secret); background: color-mix(in srgb, var(--secret) 6%, transparent) }
 .note.missing-tags { padding: .15rem .5rem; border-radius: var(--radius); color: inherit; background: var(--highlighter) }
 .missing-tags svg { flex: none }
+.clash, .news { display: grid; gap: .4rem; overflow-wrap: anywhere; scroll-margin-block: 6rem }
+.clash p, .news ul { margin: 0 }
+.clash-count { margin: 0 auto 0 0; align-self: center; font-weight: 500 }
 .paste { width: 42rem }
 .paste textarea { min-height: 14rem; max-height: 50dvh; font-family: var(--font-script) }
 .silent-cast { display: grid; gap: .4rem }
@@ -59,6 +62,7 @@ td dialog { text-align: start; white-space: normal }
   .line-fields { grid-template-columns: minmax(0, 1fr) auto }
   .line-fields .words { grid-area: 2 / 1 / auto / -1 }
   .save-bar { position: static }
+  .save-bar .clash-count { flex-basis: 100% }
 }
 
 /* The questions about cut lines */

@@ -5,7 +5,7 @@ import ../share/script { Script }
 import ./main { play }
 import ./people { invited }
 import ./secrets { Details }
-import ./show { Show, new_show }
+import ./show { Show, line, new_show }
 import ./sides { read_scene }
 import ./writing { tag }
 
@@ -20,10 +20,12 @@ fn new_desk() -> Desk {
   Desk { tab: tola.open_tab("/scenes/{id}/edit"), show, id }
 }
 
-// The other writer saves a change, and it reaches her editor.
-fn Desk.meanwhile(self, change: fn(edit Script)) {
+// The other writer saves a change, and it reaches her editor, or she comes back to that.
+fn Desk.meanwhile(self, is_away: Bool = false, change: fn(edit Script)) {
   wait(2s)
+  if is_away { @tab.visit("/cast") }
   @show.rewrite(@id, change)
+  if is_away { @tab.visit("/scenes/{@id}/edit") }
   wait(2s)
 }
 
@@ -67,6 +69,7 @@ test "a clash names its line and what the other writer did, and waits for a choi
       "Line 5, which you deleted, now reads “Who is in the grave?”.",
     ]
 
+    expect tab.is_focused(css("#first-clash")) and tab.has_text(css(".save-bar"), "2 clashes")
     tab.click("Keep the tag")
     expect desk.saves_nothing()
     keeps_hers = each(true, false)
@@ -92,6 +95,7 @@ test "rewording against untagging is a clash, whoever saves first, and even afte
       "Line 3, which you took “The will is forged” off, now reads “{poison}”."
     }
 
+    expect desk.saves_nothing()
     if each(false, true) { tab.reload() }
     expect desk.saves_nothing()
     expect desk.clashes() == [told] and tab.value("Line 3") == poison
@@ -128,10 +132,11 @@ fn to_be_told(hers: Redraft, other: Redraft) -> List<Text> {
   facts.filter(it => it.0).map(it => copy it.1)
 }
 
-type Arrival = at_once | after_a_reload | as_she_saves
+// How the other writer's save reaches her.
+type Arrival = at_once | after_a_reload | while_she_is_away | after_an_outage
 
 test "whatever two writers do to a line, the second is told of each clash and chooses" (
-  pairs: [(Redraft, Redraft, Arrival, Bool); 4],
+  pairs: [(Redraft, Redraft, Arrival, Bool); 3],
 ) with test_tabs {
   set_time_limit(5m)
   play(() => {
@@ -141,11 +146,22 @@ test "whatever two writers do to a line, the second is told of each clash and ch
       id = show.write(show.parlour(number: at + 1))
       desk = Desk { show, id, tab: tola.open_tab("/scenes/{id}/edit") }
       desk.redraft(hers)
-      if arrival is :as_she_saves { desk.tab.set_network(:offline) }
-      desk.meanwhile(written => apply(other, show, edit written))
+      if arrival is :after_an_outage { desk.tab.set_network(:offline) }
+      desk.meanwhile(
+        is_away: arrival is :while_she_is_away,
+        written => apply(other, show, edit written),
+      )
       if arrival is :after_a_reload { desk.tab.reload() }
       desk.tab.set_network(:ok)
-      desk.check_outcome(hers, other, keeps)
+      if arrival is :while_she_is_away and desk.tab.value("Heading") != "INT. HALL - DAY" {
+        // The form won't put typing back into a line that has changed, and lists it to be copied.
+        expect desk.tab.is_visible("INT. HALL - DAY") and not desk.shows_a_code()
+        expect desk.tab.is_visible("Hers.") == (hers.rewords and not hers.deletes)
+        desk.tab.click("Discard")
+      } else {
+        desk.check_outcome(hers, other, keeps)
+      }
+
       desk.tab.close()
     }
   })
@@ -212,4 +228,187 @@ fn Desk.check_outcome(self, hers: Redraft, other: Redraft, keeps: Bool) {
       and not (hers.untags and other.rewords and not other.untags)
     expect tags.has(@show.will) == not is_untagged and tags.has(@show.alive) == other.adds_a_tag
   }
+}
+
+test "a choice stands through the other writer's next save, and through a reload" with test_tabs {
+  play(() => {
+    desk = new_desk()
+    Desk { show, tab, .. } = desk
+    tab.type("Line 3", poison)
+    tab.click("Delete line 5")
+    tab.type("Line 1", "Hers.")
+    desk.meanwhile(written => {
+      written.lines[2].secrets.clear()
+      written.lines[4].text = "Who is in the grave?"
+      _ = written.lines.remove(0)
+    })
+
+    for choice in ["Keep the tag", "Keep mine", "Keep mine"] {
+      tab.click(css("#first-clash button", text: choice))
+    }
+
+    (saves_again, reloads) = each((true, false), (false, true), (true, true))
+    if saves_again {
+      desk.meanwhile(written => { written.heading = "INT. HALL - DAY" })
+    }
+
+    wait(2s)
+    if reloads { tab.reload() }
+    expect desk.clashes().is_empty() and not desk.saves_nothing()
+    expect desk.saved().lines.map(it => Text(it.text))
+      == ["Hers.", "I will wait outside.", poison, "Your father is not dead."]
+    expect desk.saved().lines[2].secrets == [show.will]
+  })
+}
+
+test "a mistake is shown at its field, even while there's a clash" with test_tabs {
+  play(() => {
+    desk = new_desk()
+    tag(desk.tab, 2, "The will is forged")
+    desk.tab.type("Episode", "0")
+    desk.tab.type("Line 1", "a".repeat(1_001))
+    desk.meanwhile(written => { written.lines[1].secrets = [desk.show.alive] })
+    expect desk.saves_nothing() and desk.tab.count(css(".field-error")) == 2
+    expect desk.tab.is_visible("Enter a number from 1 to 9,999.")
+    expect not desk.tab.screen().contains("Keep mine")
+  })
+}
+
+test "a scene's details clash too, and either version can be kept" with test_tabs {
+  play(() => {
+    desk = new_desk()
+    Desk { show, tab, .. } = desk
+    for (label, text) in [("Episode", "13"), ("Scene", "2"), ("Heading", "HERS")] {
+      tab.type(label, text)
+    }
+
+    tab.type("Shooting date", "2027-03-04")
+    tab.type("Also in the scene, without lines", "tun")
+    tab.click(css("[role=option]", text: "Tunde"))
+    hers = Script { ..show.parlour(2, day: 4), episode: 13, heading: "HERS", silent: [show.tunde] }
+    theirs = Script {
+      ..show.parlour(3, day: 5),
+      episode: 14,
+      heading: "THEIRS",
+      silent: [show.ada],
+    }
+
+    desk.meanwhile(written => { written = copy theirs })
+    expect desk.saves_nothing()
+    expect desk.clashes() == [
+      "The episode is now 14.",
+      "The scene's number is now 3.",
+      "The heading is now “THEIRS”.",
+      "The shooting date is now Fri 5 Mar.",
+      "The scene now has Ada without lines.",
+    ]
+
+    (choice, kept) = each(("Keep mine", hers), ("Use theirs", theirs))
+    for _ in 0..5 { tab.click(css("#first-clash button", text: choice)) }
+    tab.click("Save scene")
+    expect tab.texts(css("h1")) == [kept.label()] and desk.saved() == kept
+  })
+}
+
+test "two moves clash, and a line that she has added stays below the one that it follows"
+    with test_tabs {
+  play(() => {
+    desk = new_desk()
+    tab = desk.tab
+    tab.press_in(css(".lines li:nth-child(3) > button"), "space")
+    tab.press("arrowdown")
+    tab.press("space")
+    tab.press_in("Line 1", "enter")
+    tab.type("Line 2", "Thunder.")
+    desk.meanwhile(written => written.lines.swap(0, 1))
+    expect desk.saves_nothing() and desk.clashes() == ["Line 3 has been moved above line 1."]
+    tab.click("Use theirs")
+    tab.click("Save scene")
+    expect desk.saved().lines.map(it => min(it.id, 9)) == [2, 1, 9, 3, 4, 5]
+  })
+}
+
+test "a change that doesn't clash is brought in, and stops one press to say what it was"
+    with test_tabs {
+  play(() => {
+    desk = new_desk()
+    Desk { show, id, tab } = desk
+    tab.click("Delete line 1")
+    desk.meanwhile(
+      is_away: each(false, true),
+      written => written.lines.push(line(6, show.mama, "Hush.", show.alive)),
+    )
+    expect desk.clashes().is_empty()
+    tab.click("Save scene")
+    expect tab.texts(css(".news li")) == ["Line 5 is new, and reads “Hush.”."]
+    tab.click("Save scene")
+    expect desk.saved().lines.map(it => it.id) == [2, 3, 4, 5, 6]
+    expect desk.saved().lines[4].secrets == [show.alive]
+
+    // Nothing is left over, and a change from before she begins stops nothing.
+    tab.visit("/scenes/{id}/edit")
+    desk.meanwhile(written => written.lines[1].secrets.clear())
+    tab.reload()
+    expect not tab.screen().contains("You typed this earlier")
+    desk.meanwhile(written => { written.lines[0].text = "Theirs." })
+    tab.type("Line 1", "Hers.")
+    tab.click("Save scene")
+    expect desk.saved().lines[0].text == "Hers."
+  })
+}
+
+test "a save that arrives after another's is refused, and then its clash is shown" with test_tabs {
+  play(() => {
+    desk = new_desk()
+    Desk { show, id, tab } = desk
+    tab.type("Line 3", poison)
+    wait(2s)
+    tab.set_network(:late_request(5s))
+    tab.click("Save scene")
+    show.rewrite(id, written => written.lines[2].secrets.clear())
+    tab.set_network(:ok)
+    wait(20s)
+    expect desk.saves_nothing() and desk.saved().lines[2].text == "I signed that will myself."
+    expect desk.clashes() == ["“The will is forged” was taken off line 3."]
+  })
+}
+
+test "if the scene is deleted, her typing is listed with no code" with test_tabs {
+  play(() => {
+    desk = new_desk()
+    desk.tab.type("Line 3", poison)
+    wait(2s)
+    desk.show.delete(desk.id)
+    wait(2s)
+    if each(false, true) { desk.tab.reload() }
+    expect desk.tab.is_visible(poison) and not desk.shows_a_code()
+  })
+}
+
+test "a save whose reply is lost isn't taken for another writer's" with test_tabs {
+  play(() => {
+    desk = new_desk()
+    Desk { id, tab, .. } = desk
+    tab.type("Line 3", poison)
+    tab.click("Untag The will is forged from line 3")
+    wait(2s)
+    tab.set_network(:lost_reply(1))
+    tab.click("Save scene")
+    wait(20s)
+    expect tab.address() == "/scenes/{id}" and desk.saved().lines[2].text == poison
+    tab.click("Edit scene")
+    expect desk.clashes().is_empty() and not tab.screen().contains("You typed this earlier")
+  })
+}
+
+test "a double click only makes one choice" with test_tabs {
+  play(() => {
+    desk = new_desk()
+    Desk { show, tab, .. } = desk
+    tag(tab, 2, "The will is forged")
+    twin = show.writer.send(Server.secrets.add(Details { title: "Ada has a twin", notes: "" }))
+    desk.meanwhile(written => { written.lines[1].secrets = [copy show.alive, copy twin] })
+    tab.double_click(css("#first-clash button", text: "Let it go"))
+    expect desk.clashes() == ["Line 2 has been tagged “Ada has a twin”."]
+  })
 }

@@ -1,4 +1,5 @@
 // Writing a scene, and rewriting one.
+import calls { Edit }
 import drafts
 import editing { Draft }
 import form_state
@@ -11,7 +12,9 @@ import ../../src/crew
 import ../../src/questions
 import ../../src/scenes
 import ../../src/secrets
+import ./clash_words { Names }
 import ./layout { Shell }
+import ./other_writers { ClashCount, Clashes, News, Rewrite, rivals }
 import ./questions_dialog { Asking, QuestionsDialog, is_unanswered }
 import ./scene_fields { Adding, AddingDialog, SceneFields }
 
@@ -86,7 +89,17 @@ view EditSceneScreen(id: Text) at "/scenes/{id}/edit" in Shell {
   live openings = await Server.scenes.openings(id)
   var adding: Adding? = none
   var asking = Asking {}
-  var draft = Draft.of(@scene.script)
+
+  // allow(unchecked-edit): `others` does the asking, and the save is an Edit of what it checked.
+  var draft = Draft.of(Rewrite { script: @scene.script })
+  live names = Names.of(@parts, @tracked, @me.today)
+  live others = rivals(
+    @draft,
+    @scene.script,
+    @names,
+    on.base: @draft.base.set(value),
+    on.choice: other_writers.apply(edit @draft.script, @scene.script, value),
+  )
 
   <title>"Edit {@scene.script.label()}"</title>
   <h1>"Edit {@scene.script.label()}"</h1>
@@ -95,20 +108,23 @@ view EditSceneScreen(id: Text) at "/scenes/{id}/edit" in Shell {
     edits={edit @draft}
     key={id}
     on.submit={
-      await Server.scenes.rewrite(id, form, answers: @asking.answers) catch refusal {
+      written = @draft.script.value() else return show_mistakes(form)
+      if not @others.may_save() { return }
+      change = Edit.of(@scene.script, written)
+      _ = await Server.scenes.rewrite(id, change, answers: @asking.answers) catch refusal {
         if not is_unanswered(refusal) { fail refusal }
-        written = @draft.value() else fail refusal
         @asking.topics = await Server.questions.before_saving(id, written)
         if @asking.topics.is_empty() { fail refusal }
         return
       }
 
+      form.reset()
       router.push("/scenes/{id}")
     }
   >
     <drafts.Autosave name="scene"/>
     <SceneFields
-      draft={edit @draft}
+      draft={edit @draft.script}
       parts={@parts}
       members={@members}
       tracked={@tracked}
@@ -116,9 +132,14 @@ view EditSceneScreen(id: Text) at "/scenes/{id}/edit" in Shell {
       openings={@openings}
       today={@me.today}
       on.add={@adding = value}
-    />
+    >
+      view beside(line_id) { <Clashes others={@others} line_id={line_id}/> }
+    </SceneFields>
+    <Clashes others={@others} line_id={none}/>
+    <News others={@others}/>
     <footer class="save-bar">
-      <button class="primary">"Save scene"</button>
+      <ClashCount others={@others}/>
+      <button id="save" class="primary">"Save scene"</button>
       <button
         type="button"
         on.click={
@@ -135,6 +156,9 @@ view EditSceneScreen(id: Text) at "/scenes/{id}/edit" in Shell {
   </form>
   <AddingDialog adding={edit @adding}/>
 }
+
+// Passing `form` to any call puts a message at each field that doesn't fit.
+fn show_mistakes(_: Rewrite) {}
 
 fn may_discard() -> Bool {
   if not form_state.is_dirty("editor") { return true }

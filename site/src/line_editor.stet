@@ -44,6 +44,7 @@ pub view LineEditor(
   tracked: [Tracked],
   scene_id: Text?,
   openings: [PastOpening],
+  beside: view(Int),
 ) {
   var is_pasting = false
   live ids = @draft.lines.map(line => line.id.value() else 0)
@@ -91,7 +92,9 @@ pub view LineEditor(
           tags_by_words={@all_tags.by_words}
           on.next={add_line(at + 1)}
           on.remove={@draft.lines.retain(line => line.id.value() != id)}
-        />
+        >
+          beside(id)
+        </LineFields>
       }
     </Sortable>
     <div class="row">
@@ -115,6 +118,7 @@ view LineFields(
   tracked: [Tracked],
   readings: [Reading],
   tags_by_words: Map<Text, List<Text>>,
+  children: view(),
   on.next,
   on.remove,
 ) {
@@ -196,6 +200,7 @@ view LineFields(
         <Icon name={icons.trash_2}/>
       </button>
     </div>
+    children()
     if not @typed.secrets.is_empty() {
       <EarlierReaders line={@typed} tracked={tracked} readings={readings}/>
     }

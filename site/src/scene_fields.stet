@@ -40,6 +40,7 @@ pub view SceneFields(
   scene_id: Text?,
   openings: [PastOpening],
   today: time.Date,
+  beside: view(Int) = view(_) {},  // Anything more to show at the line with this id.
   on.add: Adding,
 ) {
   live lines = @draft.lines.map(line_editor.as_typed)
@@ -79,6 +80,7 @@ pub view SceneFields(
         tracked={tracked}
         scene_id={scene_id}
         openings={openings}
+        beside={beside}
       />
       <SilentCast draft={edit @draft} parts={parts}/>
     </div>
