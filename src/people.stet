@@ -68,8 +68,7 @@ Invitation is backend.Change {
   fn save(self, staff: Staff, edit db: State, edit tx: Tx) {
     if @role.writes() { roles.check_is_showrunner(staff.role) }
 
-    // `invite` refuses to renew an invitation that outranks this writer, without saying whose it
-    // is.
+    // `invite` would refuse one that this writer doesn't outrank, without saying whose it is.
     if tx.members.by_name(@email) is some(holder) and holder.invited and holder.role >= staff.role {
       check_is_called(db, holder.id, @name)
     }
