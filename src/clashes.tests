@@ -136,33 +136,29 @@ fn to_be_told(hers: Redraft, other: Redraft) -> List<Text> {
 type Arrival = at_once | after_a_reload | while_she_is_away | after_an_outage
 
 test "whatever two writers do to a line, the second is told of each clash and chooses" (
-  pairs: [(Redraft, Redraft, Arrival, Bool); 3],
+  hers: Redraft,
+  other: Redraft,
+  arrival: Arrival,
+  keeps: Bool,
 ) with test_tabs {
   set_time_limit(5m)
   play(() => {
-    (show, (tola, _)) = (new_show(), invited("Tola", :writer))
+    desk = new_desk()
+    Desk { show, tab, .. } = desk
     _ = show.writer.send(Server.secrets.add(Details { title: "Ada has a twin", notes: "" }))
-    for at, (hers, other, arrival, keeps) in pairs {
-      id = show.write(show.parlour(number: at + 1))
-      desk = Desk { show, id, tab: tola.open_tab("/scenes/{id}/edit") }
-      desk.redraft(hers)
-      if arrival is :after_an_outage { desk.tab.set_network(:offline) }
-      desk.meanwhile(
-        is_away: arrival is :while_she_is_away,
-        written => apply(other, show, edit written),
-      )
-      if arrival is :after_a_reload { desk.tab.reload() }
-      desk.tab.set_network(:ok)
-      if arrival is :while_she_is_away and desk.tab.value("Heading") != "INT. HALL - DAY" {
-        // The form won't put typing back into a line that has changed, and lists it to be copied.
-        expect desk.tab.is_visible("INT. HALL - DAY") and not desk.shows_a_code()
-        expect desk.tab.is_visible("Hers.") == (hers.rewords and not hers.deletes)
-        desk.tab.click("Discard")
-      } else {
-        desk.check_outcome(hers, other, keeps)
-      }
-
-      desk.tab.close()
+    wait(2s)
+    desk.redraft(hers)
+    if arrival is :after_an_outage { tab.set_network(:offline) }
+    is_away = arrival is :while_she_is_away
+    desk.meanwhile(is_away: is_away, written => apply(other, show, edit written))
+    if arrival is :after_a_reload { tab.reload() }
+    tab.set_network(:ok)
+    if is_away and tab.value("Heading") != "INT. HALL - DAY" {
+      // The form won't put typing back into a line that has changed, and lists it to be copied.
+      expect tab.is_visible("INT. HALL - DAY") and not desk.shows_a_code()
+      expect tab.is_visible("Hers.") == (hers.rewords and not hers.deletes)
+    } else {
+      desk.check_outcome(hers, other, keeps)
     }
   })
 }
