@@ -142,7 +142,7 @@ fn State.known_lines(self, written: Script, user_id: Str, progress: Progress) ->
   if progress is :opened { @sides_of(written, user_id) } else { masking.sides(written.lines, []) }
 }
 
-// Someone who is there without lines may only appear in a tagged direction (rule 17).
+// Someone who is there without lines may only appear in a tagged direction (rule 11).
 fn known_silent(written: Script, known: [SideLine]) -> List<Text> {
   if known.has(:masked) { [] } else { written.silent }
 }
@@ -385,7 +385,7 @@ fn State.character_name(self, id: Str) -> Text {
 
 // ## For the claims
 
-// Rules 2 and 10, in terms of nothing but the saved rows.
+// Rule 2, in terms of nothing but the saved rows.
 spec fn State.may_open(self, user_id: Str, scene_id: Str, now: Moment) -> Bool {
   notice = if @crew.row(user_id) is none { 3 } else { 7 }
   @scenes.row(scene_id) is some(scene)
@@ -394,7 +394,7 @@ spec fn State.may_open(self, user_id: Str, scene_id: Str, now: Moment) -> Bool {
     and @is_theirs(scene.script, user_id)
 }
 
-// Rules 13, 14 and 17, and that nobody is missing whom they may be told of.
+// Rule 11, and that nobody is missing whom they may be told of.
 pub spec fn State.says_who_is_in(self, booking: Booking, user_id: Str, now: Moment) -> Bool {
   if @may_open(user_id, booking.id, now) and @scenes.row(booking.id) is some(scene) {
     has_opened = @has_opened(user_id, booking.id, now)

@@ -4,7 +4,7 @@ part of state
 import ./sides
 
 // This makes the two calls that the page does, on any saved rows. Unless the scene is shut to
-// them, neither is refused, and the reply has just the lines that rules 3, 4 and 10 give them.
+// them, neither is refused, and the reply has just the lines that rules 3 and 4 give them.
 pub fn opening_gives_the_pages(
   edit db: State,
   edit tx: saved_state.Tx,

@@ -68,7 +68,7 @@ pub fn rewriting_a_masked_line_is_hidden(
   proof_only(if was_masked and is_masked { before.looks_like(db, user_id, now) })
 }
 
-// Rule 11. It holds too across any change to a crew member's job, episodes and clearances, for
+// Rule 4. It holds too across any change to a crew member's job, episodes and clearances, for
 // everyone else.
 pub fn a_post_is_hidden(
   edit db: State,
