@@ -4,6 +4,7 @@ import tasks
 import test_tabs { css }
 import time
 import server/scenarios { kill, start, wait }
+import ./casting
 import ./main { play }
 import ./people { invited }
 import ./secrets
@@ -128,6 +129,30 @@ test "a disabled or invited actor can be listed, and stays by name when uninvite
     show.writer.send(listing(show, ngozi_id))
     show.writer.send(Server.people.withdraw(ngozi_id))
     expect show.who_knows(show.alive).sorted() == ["Bisi", "Femi", "Ngozi"]
+  })
+}
+
+test "someone who is uninvited and invited again can be listed a second time" with test_tabs {
+  play(() => {
+    show = new_show()
+    id = show.write(show.parlour())
+    first_id = only_invited(show, "Dayo")
+    show.writer.send(listing(show, first_id))
+    show.writer.send(Server.people.withdraw(first_id))
+    second_id = only_invited(show, "Dayo")
+    chief = show.writer.send(Server.casting.add("Chief", second_id))
+    show.rewrite(id, written => { written.lines[3].speaker = chief })
+    tab = show.writer.open_tab("/secrets/{show.alive}")
+    expect tab.texts(css(".knows .name")) == ["Dayo"]
+    expect tab.texts(css(".will-learn .name")) == ["Dayo", "Bisi"]
+
+    tab.click("List someone by hand")
+    tab.type("Actor or crew member", second_id)
+    tab.type("How they found out", heard)
+    tab.click("Add to the list")
+    tab.click("List for good")
+    expect tab.texts(css(".knows .name")) == ["Dayo", "Dayo"]
+    expect tab.texts(css(".will-learn .name")) == ["Bisi"]
   })
 }
 

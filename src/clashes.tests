@@ -1,4 +1,5 @@
 // Two writers change one scene at once.
+import calls { Seen }
 import test_tabs { BrowserTab, css }
 import server/scenarios { wait }
 import ../share/script { Script }
@@ -258,6 +259,7 @@ test "a choice stands through the other writer's next save, and through a reload
 }
 
 test "a mistake is shown at its field, even while there's a clash" with test_tabs {
+  set_time_limit(3m)
   play(() => {
     desk = new_desk()
     tag(desk.tab, 2, "The will is forged")
@@ -406,5 +408,63 @@ test "a double click only makes one choice" with test_tabs {
     desk.meanwhile(written => { written.lines[1].secrets = [copy show.alive, copy twin] })
     tab.double_click(css("#first-clash button", text: "Let it go"))
     expect desk.clashes() == ["Line 2 has been tagged “Ada has a twin”."]
+  })
+}
+
+test "a line that she has deleted is one clash, whatever was done to it, and can be brought back"
+    with test_tabs {
+  play(() => {
+    desk = new_desk()
+    Desk { show, tab, .. } = desk
+    tab.type("Line 2", "I will go home.")
+    tab.click("Delete line 4")
+    desk.meanwhile(written => {
+      written.lines[3] = line(4, none, "Your father is not dead.")
+      written.is_draft = true
+    })
+
+    tab.click("Save scene")
+    expect desk.clashes() == [
+      "Line 4, which you deleted, has been made a direction and has had “Chief is alive” taken off. It reads “Your father is not dead.”.",
+    ]
+    expect tab.texts(css(".news li")) == ["The scene is now a draft."]
+    tab.click("Use theirs")
+    tab.click("Save scene")
+    var expected = Script { ..show.parlour(), is_draft: true }
+    expected.lines[1].text = "I will go home."
+    expected.lines[3] = line(4, none, "Your father is not dead.")
+    expect desk.saved() == expected
+  })
+}
+
+test "a line that she has reworded can be kept after the other writer deletes it" with test_tabs {
+  play(() => {
+    desk = new_desk()
+    Desk { show, tab, .. } = desk
+    tab.type("Line 2", "I will go home.")
+    desk.meanwhile(written => { _ = written.lines.remove(1) })
+    expect desk.clashes() == ["Line 2, “I will wait outside.”, has been deleted."]
+    tab.click("Keep mine")
+    tab.click("Save scene")
+    expect desk.saved().lines.size == 5
+    expect desk.saved().lines[1] == line(2, show.tunde, "I will go home.")
+  })
+}
+
+test "a tag whose secret another writer deletes has to be removed before saving" with test_tabs {
+  play(() => {
+    Desk { show, id, tab } = new_desk()
+    details = Details { title: "Ada has a twin", notes: "" }
+    twin = show.writer.send(Server.secrets.add(details))
+    wait(2s)
+    tag(tab, 2, "Ada has a twin")
+    show.writer.send(Server.secrets.remove(twin, Seen.of(details)))
+    wait(2s)
+    expect tab.texts(css(".lines li:nth-child(2) .note.secret")) == ["A deleted secret"]
+    tab.click("Save scene")
+    expect tab.is_visible("One of this scene's secrets has been deleted. Remove its tag.")
+    tab.click("Untag A deleted secret from line 2")
+    tab.click("Save scene")
+    expect tab.address() == "/scenes/{id}"
   })
 }

@@ -5,11 +5,12 @@ import ../share/script { Script }
 import ./clearances { clearing }
 import ./crew { assigning, show_with_director }
 import ./main { play }
-import ./people
+import ./people { invited }
 import ./questions
 import ./show { march }
 import ./sides { read_scene }
 import ./writing { tag }
+import ./secrets
 
 with scenarios
 
@@ -79,6 +80,38 @@ test "a crew member's entry has their job and the line, and shows when they no l
 
     tab.reload()
     expect tab.texts(entry) == expected and tab.texts(css(".knows .badge")) == ["No longer gets it"]
+  })
+}
+
+test "an entry has its person's job as it is today, and still says how they found out"
+    with test_tabs {
+  play(() => {
+    ((show, kemi, kemi_id), (_, tola_id)) = (show_with_director(), invited("Tola", :writer))
+    show.writer.send(clearing(kemi_id, show.alive))
+    _ = read_scene(kemi, show.write(show.parlour()))
+    show.writer.send(Server.people.set_role(kemi_id, :actor))
+    show.writer.send(Server.people.set_role(tola_id, :crew))
+    tab = show.writer.open_tab("/secrets/{show.alive}")
+    expect tab.texts(css(".knows li :is(.name, .job, .badge, .how)")) == [
+      "Kemi",
+      "No longer gets it",
+      "From a line cleared for them in Ep 12 · Sc 1",
+      "Tola",
+      "Crew",
+      "Was a writer until then",
+    ]
+  })
+}
+
+test "making a scene a draft marks its crew's entries, but not its cast's" {
+  play(() => {
+    (show, kemi, kemi_id) = show_with_director()
+    id = show.write(show.parlour())
+    show.writer.send(clearing(kemi_id, show.alive))
+    _ = (read_scene(show.bisi, id), read_scene(kemi, id))
+    show.rewrite(id, written => { written.is_draft = true })
+    entries = show.writer.send(Server.secrets.one(show.alive)).known_by
+    expect entries.map(it => "{it.person.name} {it.is_cut_off}") == ["Bisi false", "Kemi true"]
   })
 }
 

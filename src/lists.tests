@@ -90,6 +90,19 @@ test "a twist that's written over a line doesn't list those who read the old wor
   })
 }
 
+test "a line that has only marks lists its reader just when it has those marks again" {
+  play(() => {
+    show = new_show()
+    id = show.write(show.parlour())
+    show.rewrite(id, written => { written.lines[0].text = "…" })
+    _ = read_scene(show.femi, id)
+    show.rewrite(id, written => { written.lines[0] = line(1, none, "?!", show.will) })
+    expect show.who_knows(show.will).is_empty()
+    show.rewrite(id, written => { written.lines[0].text = "…" })
+    expect show.who_knows(show.will) == ["Femi"]
+  })
+}
+
 test "a writer who is made an actor goes on every list" {
   play(() => {
     (show, (_, ngozi_id)) = (new_show(), invited("Ngozi", :writer))

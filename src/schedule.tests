@@ -1,6 +1,7 @@
 import test_tabs { BrowserTab, css }
 import server/scenarios { wait }
 import ./casting { give_part }
+import ./crew { show_with_director }
 import ./main { play }
 import ./show { line, new_show }
 import ./sides { read_scene }
@@ -45,6 +46,24 @@ test "the schedule has each scene on its shelf, with who has opened it" with tes
     tab.type("Search scenes", "market")
     wait(1s)
     expect listed(tab) == ["Ep 12 · Sc 2"]
+  })
+}
+
+test "“Unopened copies” counts the cast who haven't opened a scene as it stands, and no crew"
+    with test_tabs {
+  play(() => {
+    (show, _, _) = show_with_director()
+    id = show.write(show.parlour())
+    _ = (read_scene(show.bisi, id), read_scene(show.uche, id))
+    (tab, unopened) = (show.writer.open_tab("/"), css(".stats div:nth-child(2) :is(dt, dd)"))
+    expect tab.texts(unopened) == ["Unopened copies", "1"]
+    show.rewrite(id, written => { written.lines[2].text = "I forged it." })
+    tab.reload()
+    expect tab.texts(unopened) == ["Unopened copies", "2"]
+    offers = [copy show.uche, copy show.bisi, copy show.femi].flat_map(
+      actor => actor.open_tab("/").texts(css(".bookings :is(button, .button)"))
+    )
+    expect offers == ["Open new pages", "Read again", "Open scene"]
   })
 }
 

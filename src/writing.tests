@@ -101,6 +101,27 @@ test "Enter doesn't give out a half-written scene, and Discard asks first" with 
   })
 }
 
+test "“Discard changes” asks first, unless nothing has been typed" with test_tabs {
+  play(() => {
+    show = new_show()
+    id = show.write(show.parlour())
+    tab = show.writer.open_tab("/scenes/{id}/edit")
+    tab.type("Line 2", "I will go home.")
+    tab.click("Discard changes")
+    expect tab.is_visible("Throw away what you've written?")
+    tab.click("Keep writing")
+    expect tab.value("Line 2") == "I will go home."
+    tab.click("Discard changes")
+    tab.click("Throw it away")
+    expect tab.address() == "/scenes/{id}"
+
+    tab.click("Edit scene")
+    expect tab.value("Line 2") == "I will wait outside."
+    tab.click("Discard changes")
+    expect tab.address() == "/scenes/{id}"
+  })
+}
+
 // This goes through the form with Tab, so it also tries any field that's added later.
 test "Enter saves the scene from no field, whichever key is held" with test_tabs {
   play(() => {
