@@ -84,19 +84,6 @@ pub fn has_line(given: [SideLine], id: Int, text: Str) -> Bool {
   given.any(side => side is :shown(line) and line.id == id and line.text == text)
 }
 
-pub fn find_line(given: [SideLine], id: Int, text: Str) -> ShownLine? {
-  claim (result is not none) == has_line(given, id, text)
-  claim if result is some(line) {
-    given.has(:shown(line)) and (line.id, line.text) == (id, text)
-  }
-
-  for side in given {
-    if side is :shown(line) and line.id == id and line.text == text { return copy line }
-  }
-
-  none
-}
-
 // ## For the claims, which share no code with what they judge
 
 spec fn speaks_at(lines: [Line], at: Int, parts: [Text]) -> Bool {

@@ -174,9 +174,7 @@ pub fn State.pages(self, user: User, scene_id: Str, now: Moment) -> Pages? {
   }
 
   // No line reaches anyone until they're on the list of every secret that it gives away.
-  claim if @has_complete_lists()
-      and result is some(pages)
-      and @scenes.row(scene_id) is some(scene) {
+  claim if @lists_all_readers() and result is some(pages) and @scenes.row(scene_id) is some(scene) {
     every at in 0..scene.script.lines.size {
       pages.lines[at] is :masked
         or every id in scene.script.lines[at].secrets { @knowers.has((id, user.id)) }
@@ -243,7 +241,6 @@ pub fn State.open_scene(edit self, edit tx: saved_state.Tx, scene_id: Str) {
   claim identical(self, State { ..old self, openings: @openings, knowers: @knowers })
   claim has_cause_for_each(@knowers, old @knowers, @scenes, @openings, @verdicts)
   claim if (old self).lists_all_readers() { @lists_all_readers() }
-  claim if (old self).has_complete_lists() { @has_complete_lists() }
   claim if succeeds {
     (old self).sides_due(old tx.user_id, scene_id, old tx.now) is some(sides)
       and @last_opened(old tx.user_id, scene_id, sides)
@@ -260,7 +257,7 @@ pub fn State.open_scene(edit self, edit tx: saved_state.Tx, scene_id: Str) {
   opening = Opening { at: tx.now, sides }
   @openings.insert((scene_id, user_id, new_id), opening)
   scene = @scenes.get(scene_id) else panic("its sides are due")
-  list_reader(edit @knowers, user_id, opening, scene_id, scene.script)
+  list_on_opening(edit @knowers, user_id, opening, scene_id, scene.script)
 }
 
 fn State.why_shut(self, user_id: Str, scene_id: Str, now: Moment) -> calls.CallError {
@@ -351,10 +348,6 @@ fn State.openings_by(self, user_id: Str, scene_id: Str) -> List<Opening> {
     if key.0 == scene_id and key.1 == user_id and @openings.row(key) is some(opening) {
       result.has(opening)
     }
-  }
-
-  claim if @has_complete_lists() {
-    every opening in result { @is_reader_listed(scene_id, user_id, opening) }
   }
 
   @opening_ids(user_id, scene_id).reversed().map(id => @opening((scene_id, user_id, id)))

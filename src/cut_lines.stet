@@ -229,11 +229,11 @@ fn readings_in(openings: Openings, key: (Text, Text, Text), touched: Set<Text>) 
 
 // `catch_up` makes this true of the whole store, and every change keeps it true.
 spec fn State.lists_all_readers(self) -> Bool {
-  every words: Text { lists_readers(@knowers, @scenes, @openings, words) }
+  every words: Text { lists_readers_of(@knowers, @scenes, @openings, words) }
 }
 
 // Rule 5, for those who were given these words.
-spec fn lists_readers(knowers: Knowers, scenes: Scenes, openings: Openings, words: Str) -> Bool {
+spec fn lists_readers_of(knowers: Knowers, scenes: Scenes, openings: Openings, words: Str) -> Bool {
   every scene_id: Text, actor_id: Text, line: ShownLine, secret_id: Text {
     if was_given(openings, scene_id, actor_id, line)
         and wording.of_any(line.text) == words
@@ -328,18 +328,18 @@ proof fn other_words_stay_listed(
   words: Str,
 ) {
   require after.differs_only_at(before, id)
-  claim if lists_readers(knowers, before, openings, words)
+  claim if lists_readers_of(knowers, before, openings, words)
       and not has_words(before, id, words)
       and not has_words(after, id, words) {
-    lists_readers(knowers, after, openings, words)
+    lists_readers_of(knowers, after, openings, words)
   }
 }
 
 proof fn readers_stay_listed(before: Knowers, after: Knowers, scenes: Scenes, openings: Openings) {
   require has_only_grown(after, before)
   claim every words: Text {
-    if lists_readers(before, scenes, openings, words) {
-      lists_readers(after, scenes, openings, words)
+    if lists_readers_of(before, scenes, openings, words) {
+      lists_readers_of(after, scenes, openings, words)
     }
   }
 }

@@ -15,12 +15,10 @@ fn State.set_scene(edit self, id: Str, take scene: Scene?, answers: Answers) {
   claim has_only_grown(@knowers, old @knowers)
   claim keeps_coincidences(@verdicts, old @verdicts)
   claim has_cause_for_each(@knowers, old @knowers, @scenes, @openings, @verdicts)
-  claim if succeeds { @are_readers_listed(id) }
-  claim if succeeds and (old self).has_complete_lists() { @has_complete_lists() }
   claim if succeeds and (old self).lists_all_readers() { @lists_all_readers() }
   claim if succeeds {
     every words in (old self).words_in(id) + @words_in(id) {
-      settles_readers(@knowers, @verdicts, @scenes, @openings, words)
+      settles_readers_of(@knowers, @verdicts, @scenes, @openings, words)
     }
   }
 
@@ -43,22 +41,20 @@ fn State.set_scene(edit self, id: Str, take scene: Scene?, answers: Answers) {
   found = @replace_scene(id, scene)
   @settle(found, answers)
   prove every words in before.words_in(id) + @words_in(id) {
-    settles_readers(@knowers, @verdicts, @scenes, @openings, words)
-      and lists_readers(@knowers, @scenes, @openings, words)
+    settles_readers_of(@knowers, @verdicts, @scenes, @openings, words)
+      and lists_readers_of(@knowers, @scenes, @openings, words)
   } by {
     @disclosures_cover(found, words)
   }
 
   proof readers_stay_listed(before.knowers, @knowers, @scenes, @openings)
   prove every words: Text {
-    if lists_readers(before.knowers, before.scenes, @openings, words) {
-      lists_readers(@knowers, @scenes, @openings, words)
+    if lists_readers_of(before.knowers, before.scenes, @openings, words) {
+      lists_readers_of(@knowers, @scenes, @openings, words)
     }
   } by {
     other_words_stay_listed(before.knowers, before.scenes, @scenes, @openings, id, words)
   }
-
-  proof @listing_its_words_lists_a_scene(id)
 }
 
 // The first half of `set_scene`. Returns the readings that the change may bear on.
@@ -104,7 +100,7 @@ fn State.settle(edit self, found: [Disclosure], answers: Answers) {
   }
 
   record_answers(edit @verdicts, doubts_in(found, @knowers, @verdicts), answers)
-  @list_readers(found)
+  @enter_disclosures(found)
 }
 
 // Earlier releases followed fewer of the lines that were read, so each start lists anyone whom they
@@ -119,14 +115,14 @@ pub fn State.catch_up(edit self) {
 
   tagged = Set.of(all_tagged_words(@scenes))
   found = disclosures(@scenes, @openings, tagged)
-  @list_readers(found.filter(it => not it.is_cut))
-  prove every words in tagged { lists_readers(@knowers, @scenes, @openings, words) } by {
+  @enter_disclosures(found.filter(it => not it.is_cut))
+  prove every words in tagged { lists_readers_of(@knowers, @scenes, @openings, words) } by {
     @disclosures_cover(found, words)
   }
 }
 
 // Lists each of these readers, for each secret that their line gives away now.
-fn State.list_readers(edit self, found: [Disclosure]) {
+fn State.enter_disclosures(edit self, found: [Disclosure]) {
   proved require every disclosure in found { is_sound(@scenes, @openings, disclosure) }
   claim identical(self, State { ..old self, knowers: @knowers })
   claim has_only_grown(@knowers, old @knowers)
@@ -163,8 +159,8 @@ fn label_of(scenes: Scenes, id: Str) -> Text {
   scenes.get(id)?.script.label() else "a deleted scene"
 }
 
-// Lists an actor for each secret in the scene that they've just opened.
-fn list_reader(
+// Lists someone for each secret in the copy that they've just opened.
+fn list_on_opening(
   edit knowers: Knowers,
   actor_id: Str,
   opening: Opening,
@@ -172,7 +168,7 @@ fn list_reader(
   written: Script,
 ) {
   claim has_only_grown(knowers, old knowers)
-  claim is_listed(knowers, actor_id, opening, written.lines)
+  claim is_listed_for_exact_text(knowers, actor_id, opening, written.lines)
   claim every given in masking.shown_lines(opening.sides) {
     is_listed_for_each_tag(knowers, actor_id, given, written.lines)
   }
@@ -293,13 +289,6 @@ spec fn has_only_grown(knowers: Knowers, earlier: Knowers) -> Bool {
   }
 }
 
-// The invariants keep this true of the whole store, and `pages` relies on it.
-spec fn State.has_complete_lists(self) -> Bool {
-  every key: (Text, Text, Text) {
-    if @openings.row(key) is some(opening) { @is_reader_listed(key.0, key.1, opening) }
-  }
-}
-
 pub spec fn State.is_on_list(self, secret_id: Str, person_id: Str) -> Bool {
   @knowers.row((secret_id, person_id)) is not none
 }
@@ -316,11 +305,10 @@ pub spec fn State.is_on_every_list(self, person_id: Str) -> Bool {
   }
 }
 
-pub proof fn a_new_store_has_complete_lists() { claim State {}.has_complete_lists() }
-
-fn State.are_readers_of_listed(self, touched: Set<Text>) -> Bool {
+// Whether each reader of these words is on their secrets' lists, or a writer has ruled that out.
+fn State.are_words_settled(self, touched: Set<Text>) -> Bool {
   claim result == (every words in touched {
-    settles_readers(@knowers, @verdicts, @scenes, @openings, words)
+    settles_readers_of(@knowers, @verdicts, @scenes, @openings, words)
   })
 
   disclosures(@scenes, @openings, touched).all(it => it.is_settled(@knowers, @verdicts))
@@ -332,30 +320,17 @@ spec fn is_entered(knowers: Knowers, verdicts: Verdicts, disclosure: Disclosure)
   }
 }
 
-// Whether the actor is on the list of each secret that this opening gave away.
-fn is_listed(knowers: Knowers, actor_id: Str, opening: Opening, lines: [Line]) -> Bool {
-  lines.all(line => is_listed_for(knowers, actor_id, opening, line))
-}
-
-fn is_listed_for(knowers: Knowers, actor_id: Str, opening: Opening, line: Line) -> Bool {
-  not masking.has_line(opening.sides, line.id, line.text)
-    or line.secrets.all(secret_id => knowers.has((secret_id, actor_id)))
-}
-
-fn State.is_reader_listed(self, scene_id: Str, actor_id: Str, opening: Opening) -> Bool {
-  scene = @scenes.get(scene_id) else return true
-  is_listed(@knowers, actor_id, opening, scene.script.lines)
-}
-
-fn State.are_readers_listed(self, scene_id: Str) -> Bool {
-  claim result == (every key: (Text, Text, Text) {
-    if key.0 == scene_id and @openings.row(key) is some(opening) {
-      @is_reader_listed(scene_id, key.1, opening)
-    }
+// Less than rule 5 asks, since this passes over a line that's been tidied since it was opened.
+fn is_listed_for_exact_text(
+  knowers: Knowers,
+  actor_id: Str,
+  opening: Opening,
+  lines: [Line],
+) -> Bool {
+  lines.all(line => {
+    not masking.has_line(opening.sides, line.id, line.text)
+      or line.secrets.all(secret_id => knowers.has((secret_id, actor_id)))
   })
-
-  openings = @openings.all().under(scene_id).to_list()
-  openings.all(((key, opening)) => @is_reader_listed(scene_id, key.1, opening))
 }
 
 // Whether the actor has opened the line that the evidence names, and it gives the secret away.
@@ -455,39 +430,4 @@ spec fn may_give_away(scenes: Scenes, scene_id: Str, given: ShownLine, secret_id
 
   scenes.row(scene_id) is some(scene)
     and any line in scene.script.lines { is_same_line(line, given) and line.secrets.has(secret_id) }
-}
-
-proof fn State.listing_its_words_lists_a_scene(self, id: Str) {
-  require every words: Text {
-    if has_words(@scenes, id, words) { lists_readers(@knowers, @scenes, @openings, words) }
-  }
-
-  claim every key: (Text, Text, Text) {
-    if key.0 == id and @openings.row(key) is some(opening) and @scenes.row(id) is some(scene) {
-      every line in scene.script.lines { is_listed_for(@knowers, key.1, opening, line) }
-    }
-  } by {
-    if @openings.row(key) is some(opening) and @scenes.row(id) is some(scene) {
-      prove every line in scene.script.lines { is_listed_for(@knowers, key.1, opening, line) } by {
-        @listing_its_words_lists_a_line(key, opening, line)
-      }
-    }
-  }
-}
-
-proof fn State.listing_its_words_lists_a_line(
-  self,
-  key: (Text, Text, Text),
-  opening: Opening,
-  line: Line,
-) {
-  require identical(@openings.row(key), some(opening))
-  require @scenes.row(key.0) is some(scene) and scene.script.lines.has(line)
-  require lists_readers(@knowers, @scenes, @openings, wording.of_any(line.text))
-  claim is_listed_for(@knowers, key.1, opening, line)
-
-  if masking.find_line(opening.sides, line.id, line.text) is some(given) {
-    prove was_given(@openings, key.0, key.1, given) and is_still_in(@scenes, key.0, given)
-    prove every secret_id in line.secrets { may_give_away(@scenes, key.0, given, secret_id) }
-  }
 }

@@ -92,15 +92,15 @@ pub State is saved_state.Stored {
     kept_people = tx.keeps_rule("an account never takes someone else's name", people_stay)
     proved require kept_people
 
-    // This could be broken from either side: by cutting a line, or by tagging it or its words. It
-    // isn't an invariant, since an earlier release's rows only keep it after `catch_up`.
-    readers_are_listed = scenes.all_changes(before.scenes, (id, _, _) => {
-      after.are_readers_of_listed(Set.of(before.words_in(id) + after.words_in(id)))
+    // Rule 5, as a scene is saved. It could be broken by cutting a line, or by tagging it or its
+    // words. It isn't an invariant, since an earlier release's rows only keep it after `catch_up`.
+    words_are_settled = scenes.all_changes(before.scenes, (id, _, _) => {
+      after.are_words_settled(Set.of(before.words_in(id) + after.words_in(id)))
     })
 
     kept_readers = tx.keeps_rule(
       "a save lists whoever has read a line that it makes revealing",
-      readers_are_listed,
+      words_are_settled,
     )
     proved require kept_readers
 
@@ -126,14 +126,20 @@ pub State is saved_state.Stored {
   fn invariants(before: State, after: State, edit checks: saved_state.Checks) {
     State { secrets, characters, scenes, openings, knowers, .. } = after
 
-    // This could be broken from either side: by opening a line, or by tagging one that was opened.
-    readers_are_listed = openings.all_changes(before.openings, (key, _, opening) => {
-      if opening is some(added) { after.is_reader_listed(key.0, key.1, added) } else { true }
-    }) and scenes.all_changes(before.scenes, (id, _, _) => after.are_readers_listed(id))
+    // Rule 5, for each new opening, and at a start for them all. Unlike the check in `rules`, this
+    // compares exact text. A new opening has just that, and no release has kept to less, so a start
+    // accepts the rows that `catch_up` is about to mend.
+    openings_are_listed = openings.all_changes(before.openings, (key, _, opening) => {
+      if opening is some(added) and scenes.get(key.0) is some(scene) {
+        is_listed_for_exact_text(knowers, key.1, added, scene.script.lines)
+      } else {
+        true
+      }
+    })
 
-    kept_readers =
-      checks.keeps_rule("whoever has opened a revealing line is on its list", readers_are_listed)
-    proved require kept_readers
+    kept_openings =
+      checks.keeps_rule("whoever has opened a revealing line is on its list", openings_are_listed)
+    proved require kept_openings
 
     names_exist = scenes.all_changes(before.scenes, (_, _, scene) => {
       if scene is some(saved) { after.has_names_in(saved.script) } else { true }
@@ -157,10 +163,6 @@ pub State is saved_state.Stored {
 
     kept_secrets = checks.keeps_rule("a secret that's in use isn't deleted", secrets_stay)
     proved require kept_secrets
-
-    proved require if before.has_complete_lists() and checks.have_passed() {
-      after.has_complete_lists()
-    }
   }
 }
 

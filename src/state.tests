@@ -145,6 +145,16 @@ test "a save lists whoever has read a line that it makes revealing" {
   expect broken_rule(copied, "ngozi", writer, db => db.scenes.remove("parlour")) == rule
 }
 
+// A start makes this check before `catch_up`, so it has to pass the rows that that will mend.
+test "the check on an opening misses no reader of a line's exact text, and asks no more" {
+  db = after_bisi_opens()
+  opening = db.openings.get(("parlour", "bisi", "1")) else panic("she has opened it")
+  expect not is_listed_for_exact_text(db.knowers, "bisi", opening, [
+    line(2, "ada", "Papa?", "will"),
+  ])
+  expect is_listed_for_exact_text(db.knowers, "bisi", opening, [line(2, "ada", "PAPA!", "will")])
+}
+
 test "a start lists the readers of a tagged line that an earlier release missed" {
   var db = after_bisi_opens()
   rewrite(edit db, written => { written.lines[1] = line(2, "ada", "PAPA!", "will") })

@@ -151,7 +151,7 @@ spec fn is_ruled_out(verdicts: Verdicts, asked: Subject) -> Bool {
 }
 
 // Each reader who may have been told by these words is listed, or a writer has ruled that out.
-spec fn settles_readers(
+spec fn settles_readers_of(
   knowers: Knowers,
   verdicts: Verdicts,
   scenes: Scenes,
@@ -251,10 +251,10 @@ proof fn State.disclosures_cover(self, found: [Disclosure], words: Str) {
   require every it in found { is_sound(@scenes, @openings, it) }
   require has_each_disclosure(found, @scenes, @openings, words)
   claim if every it in found { is_settled(@knowers, @verdicts, it) } {
-    settles_readers(@knowers, @verdicts, @scenes, @openings, words)
+    settles_readers_of(@knowers, @verdicts, @scenes, @openings, words)
   }
 
   claim if every it in found { it.is_cut or is_entered(@knowers, @verdicts, it) } {
-    lists_readers(@knowers, @scenes, @openings, words)
+    lists_readers_of(@knowers, @scenes, @openings, words)
   }
 }
