@@ -227,21 +227,28 @@ fn readings_in(openings: Openings, key: (Text, Text, Text), touched: Set<Text>) 
 
 // ## For the claims, which use no index, and share only `wording.of` with what they judge
 
-// `catch_up` makes this true of the whole store, and every change keeps it true.
-spec fn State.lists_all_readers(self) -> Bool {
-  every words: Text { lists_readers_of(@knowers, @scenes, @openings, words) }
+// A line that's still there speaks for itself. Once it's been cut, any line with its words may be
+// it.
+spec fn may_give_away(scenes: Scenes, scene_id: Str, given: ShownLine, secret_id: Str) -> Bool {
+  if not is_still_in(scenes, scene_id, given) {
+    return is_tagged(scenes, wording.of_any(given.text), secret_id)
+  }
+
+  scenes.row(scene_id) is some(scene)
+    and any line in scene.script.lines { is_same_line(line, given) and line.secrets.has(secret_id) }
 }
 
-// Rule 5, for those who were given these words.
-spec fn lists_readers_of(knowers: Knowers, scenes: Scenes, openings: Openings, words: Str) -> Bool {
-  every scene_id: Text, actor_id: Text, line: ShownLine, secret_id: Text {
-    if was_given(openings, scene_id, actor_id, line)
-        and wording.of_any(line.text) == words
-        and is_still_in(scenes, scene_id, line)
-        and may_give_away(scenes, scene_id, line, secret_id) {
-      knowers.has((secret_id, actor_id))
-    }
-  }
+// A cut line only gives a secret away if a writer has said that it's the one with the tag.
+spec fn gives_away(
+  scenes: Scenes,
+  verdicts: Verdicts,
+  scene_id: Str,
+  given: ShownLine,
+  secret_id: Str,
+) -> Bool {
+  may_give_away(scenes, scene_id, given, secret_id)
+    and (is_still_in(scenes, scene_id, given)
+      or verdicts.row(subject(scene_id, given, secret_id)) is some(:same_line))
 }
 
 spec fn is_disclosure_of(scenes: Scenes, reading: Reading, found: Disclosure) -> Bool {
@@ -316,30 +323,4 @@ spec fn is_tagged_in(scenes: Scenes, scene_id: Str, words: Str, secret_id: Str) 
 spec fn has_words(scenes: Scenes, scene_id: Str, words: Str) -> Bool {
   scenes.row(scene_id) is some(scene)
     and any line in scene.script.lines { wording.of_any(line.text) == words }
-}
-
-// A change to a scene only matters to the words that it had, and those that it has now.
-proof fn other_words_stay_listed(
-  knowers: Knowers,
-  before: Scenes,
-  after: Scenes,
-  openings: Openings,
-  id: Str,
-  words: Str,
-) {
-  require after.differs_only_at(before, id)
-  claim if lists_readers_of(knowers, before, openings, words)
-      and not has_words(before, id, words)
-      and not has_words(after, id, words) {
-    lists_readers_of(knowers, after, openings, words)
-  }
-}
-
-proof fn readers_stay_listed(before: Knowers, after: Knowers, scenes: Scenes, openings: Openings) {
-  require has_only_grown(after, before)
-  claim every words: Text {
-    if lists_readers_of(before, scenes, openings, words) {
-      lists_readers_of(after, scenes, openings, words)
-    }
-  }
 }

@@ -5,8 +5,10 @@ part actor_access
 part cut_lines
 part delivery
 part ledger
+part list_checks
 part privacy
 part rules
+part saving
 part verdicts
 
 import calls

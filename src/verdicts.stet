@@ -150,25 +150,6 @@ spec fn is_ruled_out(verdicts: Verdicts, asked: Subject) -> Bool {
   }
 }
 
-// Each reader who may have been told by these words is listed, or a writer has ruled that out.
-spec fn settles_readers_of(
-  knowers: Knowers,
-  verdicts: Verdicts,
-  scenes: Scenes,
-  openings: Openings,
-  words: Str,
-) -> Bool {
-  every scene_id: Text, actor_id: Text, line: ShownLine, secret_id: Text {
-    if was_given(openings, scene_id, actor_id, line)
-        and wording.of_any(line.text) == words
-        and may_give_away(scenes, scene_id, line, secret_id) {
-      knowers.has((secret_id, actor_id))
-        or (not is_still_in(scenes, scene_id, line)
-          and is_ruled_out(verdicts, subject(scene_id, line, secret_id)))
-    }
-  }
-}
-
 spec fn is_settled(knowers: Knowers, verdicts: Verdicts, disclosure: Disclosure) -> Bool {
   Reading { scene_id, actor_id, line, .. } = disclosure.reading
   every id in disclosure.secret_ids {
