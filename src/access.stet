@@ -1,5 +1,5 @@
 // What writers may see and do. Each function takes a `Staff`, which the server only supplies for a
-// writer or the showrunner, so an export that actors can call has no way to use them.
+// writer or the showrunner, so an export that actors or crew can call has no way to use them.
 part of state
 
 // ## Secrets
@@ -148,7 +148,7 @@ pub fn State.scenes_where(
   found
 }
 
-// Each comes with its actor's id.
+// Each comes with its person's id.
 pub fn State.openings_of(self, _writer: Staff, scene_id: Str) -> List<(Text, Opening)> {
   @openings.all().under(scene_id).map(row => (row.key().1, row.value()))
 }
@@ -201,11 +201,11 @@ pub fn State.preview(self, _writer: Staff, id: Str, written: Script?) -> Preview
 pub fn State.progress_of(
   self,
   _writer: Staff,
-  actor_id: Str,
+  person_id: Str,
   scene_id: Str,
   written: Script,
 ) -> Progress {
-  @progress(actor_id, scene_id, written)
+  @progress(person_id, scene_id, written)
 }
 
 pub fn State.put_scene(edit self, _writer: Staff, id: Str, take scene: Scene, answers: Answers) {

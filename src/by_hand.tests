@@ -16,8 +16,8 @@ with scenarios
 
 const heard: state.HowNote = "Heard it at the table read"
 
-fn listing(show: Show, actor_id: Str, day: time.Date = march(1)) -> calls.ExportCall<()> {
-  Server.secrets.list_by_hand(show.alive, actor_id, day, heard)
+fn listing(show: Show, person_id: Str, day: time.Date = march(1)) -> calls.ExportCall<()> {
+  Server.secrets.list_by_hand(show.alive, person_id, day, heard)
 }
 
 // Returns the id of an actor who hasn't accepted.

@@ -4,9 +4,8 @@
 // may be it. Throughout, `words` and `touched` are in the form that `wording.of` gives.
 part of state
 
-// Someone's being given one line. To the lists, crew are no different from actors, so here and in
-// ledger.stet and verdicts.stet, an `actor_id` may be a crew member's.
-pub data Reading { scene_id: Text, actor_id: Text, at: Moment, line: ShownLine }
+// Someone's being given one line.
+pub data Reading { scene_id: Text, person_id: Text, at: Moment, line: ShownLine }
 
 // A reading, with the ids of the secrets that it gives away, or if its line is cut, that it may.
 data Disclosure { reading: Reading, secret_ids: List<Text>, is_cut: Bool }
@@ -159,10 +158,10 @@ fn tags_in(scenes: Scenes, scene_id: Str) -> List<(Text, Text)> {
   scene.script.lines.flat_map(line => line.secrets.map(id => (wording.of(line.text), copy id)))
 }
 
-// Each time that any of these words were given to an actor, in any scene.
+// Each time that any of these words were given to anyone, in any scene.
 fn readings_of(openings: Openings, touched: Set<Text>) -> List<Reading> {
   claim every reading in result {
-    was_given(openings, reading.scene_id, reading.actor_id, reading.line)
+    was_given(openings, reading.scene_id, reading.person_id, reading.line)
       and touched.has(wording.of_any(reading.line.text))
   }
 
@@ -170,7 +169,7 @@ fn readings_of(openings: Openings, touched: Set<Text>) -> List<Reading> {
     if openings.row(key) is some(opening)
         and opening.sides.has(:shown(line))
         and touched.has(wording.of_any(line.text)) {
-      result.has(Reading { scene_id: key.0, actor_id: key.1, at: opening.at, line })
+      result.has(Reading { scene_id: key.0, person_id: key.1, at: opening.at, line })
     }
   }
 
@@ -207,7 +206,7 @@ fn openings_with(openings: Openings, touched: Set<Text>) -> Set<(Text, Text, Tex
 
 fn readings_in(openings: Openings, key: (Text, Text, Text), touched: Set<Text>) -> List<Reading> {
   claim every reading in result {
-    was_given(openings, reading.scene_id, reading.actor_id, reading.line)
+    was_given(openings, reading.scene_id, reading.person_id, reading.line)
       and touched.has(wording.of_any(reading.line.text))
   }
 
@@ -215,14 +214,14 @@ fn readings_in(openings: Openings, key: (Text, Text, Text), touched: Set<Text>) 
     if openings.row(key) is some(opening)
         and opening.sides.has(:shown(line))
         and touched.has(wording.of_any(line.text)) {
-      result.has(Reading { scene_id: key.0, actor_id: key.1, at: opening.at, line })
+      result.has(Reading { scene_id: key.0, person_id: key.1, at: opening.at, line })
     }
   }
 
   opening = openings.get(key) else return []
   masking.shown_lines(opening.sides)
     .filter(line => touched.has(wording.of(line.text)))
-    .map(line => Reading { scene_id: key.0, actor_id: key.1, at: opening.at, line })
+    .map(line => Reading { scene_id: key.0, person_id: key.1, at: opening.at, line })
 }
 
 // ## For the claims, which use no index, and share only `wording.of` with what they judge
@@ -261,8 +260,8 @@ spec fn is_disclosure_of(scenes: Scenes, reading: Reading, found: Disclosure) ->
 }
 
 spec fn is_sound(scenes: Scenes, openings: Openings, disclosure: Disclosure) -> Bool {
-  Reading { scene_id, actor_id, line, .. } = disclosure.reading
-  was_given(openings, scene_id, actor_id, line)
+  Reading { scene_id, person_id, line, .. } = disclosure.reading
+  was_given(openings, scene_id, person_id, line)
     and disclosure.is_cut == not is_still_in(scenes, scene_id, line)
     and every secret_id in disclosure.secret_ids {
       may_give_away(scenes, scene_id, line, secret_id)
@@ -275,13 +274,13 @@ spec fn has_each_disclosure(
   openings: Openings,
   words: Str,
 ) -> Bool {
-  every scene_id: Text, actor_id: Text, line: ShownLine, secret_id: Text {
-    if was_given(openings, scene_id, actor_id, line)
+  every scene_id: Text, person_id: Text, line: ShownLine, secret_id: Text {
+    if was_given(openings, scene_id, person_id, line)
         and wording.of_any(line.text) == words
         and may_give_away(scenes, scene_id, line, secret_id) {
       any it in found {
         it.reading.scene_id == scene_id
-          and it.reading.actor_id == actor_id
+          and it.reading.person_id == person_id
           and it.reading.line == line
           and it.secret_ids.has(secret_id)
       }
@@ -289,10 +288,10 @@ spec fn has_each_disclosure(
   }
 }
 
-spec fn was_given(openings: Openings, scene_id: Str, actor_id: Str, line: ShownLine) -> Bool {
+spec fn was_given(openings: Openings, scene_id: Str, person_id: Str, line: ShownLine) -> Bool {
   any key: (Text, Text, Text) {
     key.0 == scene_id
-      and key.1 == actor_id
+      and key.1 == person_id
       and openings.row(key) is some(opening)
       and opening.sides.has(:shown(line))
   }

@@ -1,4 +1,4 @@
-// Lists of ids in a fixed order. What an actor is sent goes in this order, so that it depends only
+// Lists of ids in a fixed order. What a reader is sent goes in this order, so that it depends only
 // on which ids there are, and not on where they were found.
 
 // Each id once, oldest first.

@@ -29,7 +29,7 @@ fn State.enter_disclosures(edit self, found: [Disclosure]) {
   claim every key: (Text, Text) {
     if (old @knowers).row(key) is none and @knowers.row(key) is not none {
       any it in found {
-        it.reading.actor_id == key.1 and it.counts_for(key.0, @verdicts)
+        it.reading.person_id == key.1 and it.counts_for(key.0, @verdicts)
       }
     }
   }
@@ -41,8 +41,8 @@ fn State.enter_disclosures(edit self, found: [Disclosure]) {
 
     reading = disclosure.reading
     secret_ids = disclosure.given_away(@verdicts)
-    if secret_ids.all(id => @knowers.has((id, reading.actor_id))) { continue }
-    add_to_lists(edit @knowers, secret_ids, reading.actor_id, entry_for(@scenes, reading))
+    if secret_ids.all(id => @knowers.has((id, reading.person_id))) { continue }
+    add_to_lists(edit @knowers, secret_ids, reading.person_id, entry_for(@scenes, reading))
   }
 }
 
@@ -60,20 +60,20 @@ fn label_of(scenes: Scenes, id: Str) -> Text {
 // Lists someone for each secret in the copy that they've just opened.
 fn list_on_opening(
   edit knowers: Knowers,
-  actor_id: Str,
+  person_id: Str,
   opening: Opening,
   scene_id: Str,
   written: Script,
 ) {
   claim has_only_grown(knowers, old knowers)
-  claim is_listed_for_exact_text(knowers, actor_id, opening, written.lines)
+  claim is_listed_for_exact_text(knowers, person_id, opening, written.lines)
   claim every given in masking.shown_lines(opening.sides) {
-    is_listed_for_each_tag(knowers, actor_id, given, written.lines)
+    is_listed_for_each_tag(knowers, person_id, given, written.lines)
   }
 
   claim every key: (Text, Text) {
     if (old knowers).row(key) is none and knowers.row(key) is some(entry) {
-      key.1 == actor_id
+      key.1 == person_id
         and entry.source is :line(evidence)
         and evidence.scene_id == scene_id
         and any given in masking.shown_lines(opening.sides) {
@@ -87,12 +87,12 @@ fn list_on_opening(
   for done, given in shown {
     invariant has_only_grown(knowers, old knowers)
     invariant every i in 0..done {
-      is_listed_for_each_tag(knowers, actor_id, shown[i], written.lines)
+      is_listed_for_each_tag(knowers, person_id, shown[i], written.lines)
     }
 
     tags = tags_among(written.lines, given) else panic("the opening is of these lines")
     evidence = Evidence { scene_id, label: written.label(), text: given.text, reason: given.reason }
-    add_to_lists(edit knowers, tags, actor_id, Knower {
+    add_to_lists(edit knowers, tags, person_id, Knower {
       since: opening.at,
       source: :line(evidence),
     })
@@ -116,30 +116,30 @@ pub fn State.list_by_hand(
   writer: Staff,
   tx: saved_state.Tx,
   secret_id: Str,
-  actor_id: Str,
+  person_id: Str,
   day: time.Date,
   note: HowNote,
 ) {
   claim succeeds
     == (@secrets.row(secret_id) is not none
-      and tx.members.get(actor_id)?.role == Role.actor.rank()
+      and tx.members.get(person_id)?.role == Role.actor.rank()
       and day <= calendar.today(tx.now)
-      and not (old self).is_on_list(secret_id, actor_id))
+      and not (old self).is_on_list(secret_id, person_id))
   claim if succeeds {
-    @knowers.row((secret_id, actor_id)) is some(entry)
+    @knowers.row((secret_id, person_id)) is some(entry)
       and entry.source is :by_hand(report)
       and report.note == note
   }
 
-  claim @knowers.differs_only_at(old @knowers, (secret_id, actor_id))
+  claim @knowers.differs_only_at(old @knowers, (secret_id, person_id))
   claim identical(self, State { ..old self, knowers: @knowers })
 
   _ = @secret(writer, secret_id)
-  if tx.members.get(actor_id)?.role != Role.actor.rank() {
+  if tx.members.get(person_id)?.role != Role.actor.rank() {
     fail calls.invalid("That person isn't in the cast or the crew any more.", field: "actor_id")
   }
 
-  if @knowers.has((secret_id, actor_id)) {
+  if @knowers.has((secret_id, person_id)) {
     fail calls.invalid("They're already on this list.", field: "actor_id")
   }
 
@@ -148,7 +148,7 @@ pub fn State.list_by_hand(
   }
 
   source = Source.by_hand(Report { writer_id: tx.user_id, note })
-  @knowers.insert((secret_id, actor_id), Knower { since: calendar.start_of(day), source })
+  @knowers.insert((secret_id, person_id), Knower { since: calendar.start_of(day), source })
 }
 
 // Someone who is already on a list keeps the entry that they have.
@@ -192,19 +192,19 @@ spec fn has_only_grown(knowers: Knowers, earlier: Knowers) -> Bool {
 
 spec fn is_entered(knowers: Knowers, verdicts: Verdicts, disclosure: Disclosure) -> Bool {
   every id in disclosure.secret_ids {
-    if disclosure.counts_for(id, verdicts) { knowers.has((id, disclosure.reading.actor_id)) }
+    if disclosure.counts_for(id, verdicts) { knowers.has((id, disclosure.reading.person_id)) }
   }
 }
 
 spec fn is_listed_for_each_tag(
   knowers: Knowers,
-  actor_id: Str,
+  person_id: Str,
   given: ShownLine,
   lines: [Line],
 ) -> Bool {
   every line in lines {
     if is_same_line(line, given) {
-      every id in line.secrets { knowers.has((id, actor_id)) }
+      every id in line.secrets { knowers.has((id, person_id)) }
     }
   }
 }

@@ -11,12 +11,12 @@ spec fn State.lists_all_readers(self) -> Bool {
 
 // Rule 5, for those who were given these words.
 spec fn lists_readers_of(knowers: Knowers, scenes: Scenes, openings: Openings, words: Str) -> Bool {
-  every scene_id: Text, actor_id: Text, line: ShownLine, secret_id: Text {
-    if was_given(openings, scene_id, actor_id, line)
+  every scene_id: Text, person_id: Text, line: ShownLine, secret_id: Text {
+    if was_given(openings, scene_id, person_id, line)
         and wording.of_any(line.text) == words
         and is_still_in(scenes, scene_id, line)
         and may_give_away(scenes, scene_id, line, secret_id) {
-      knowers.has((secret_id, actor_id))
+      knowers.has((secret_id, person_id))
     }
   }
 }
@@ -29,11 +29,11 @@ spec fn settles_readers_of(
   openings: Openings,
   words: Str,
 ) -> Bool {
-  every scene_id: Text, actor_id: Text, line: ShownLine, secret_id: Text {
-    if was_given(openings, scene_id, actor_id, line)
+  every scene_id: Text, person_id: Text, line: ShownLine, secret_id: Text {
+    if was_given(openings, scene_id, person_id, line)
         and wording.of_any(line.text) == words
         and may_give_away(scenes, scene_id, line, secret_id) {
-      knowers.has((secret_id, actor_id))
+      knowers.has((secret_id, person_id))
         or (not is_still_in(scenes, scene_id, line)
           and is_ruled_out(verdicts, subject(scene_id, line, secret_id)))
     }
@@ -52,19 +52,19 @@ fn State.are_words_settled(self, touched: Set<Text>) -> Bool {
 // Less than rule 5 asks, since this passes over a line that's been tidied since it was opened.
 fn is_listed_for_exact_text(
   knowers: Knowers,
-  actor_id: Str,
+  person_id: Str,
   opening: Opening,
   lines: [Line],
 ) -> Bool {
   lines.all(line => {
     not masking.has_line(opening.sides, line.id, line.text)
-      or line.secrets.all(secret_id => knowers.has((secret_id, actor_id)))
+      or line.secrets.all(secret_id => knowers.has((secret_id, person_id)))
   })
 }
 
 // ## Nobody is there without cause
 
-// Each entry that's been added names a line that its actor has opened, and that tells its secret.
+// Each entry that's been added names a line that its person has opened, and that tells its secret.
 spec fn has_cause_for_each(
   knowers: Knowers,
   earlier: Knowers,
@@ -84,22 +84,22 @@ spec fn was_told(
   scenes: Scenes,
   openings: Openings,
   verdicts: Verdicts,
-  actor_id: Str,
+  person_id: Str,
   secret_id: Str,
   evidence: Evidence,
 ) -> Bool {
   any given: ShownLine {
-    was_given(openings, evidence.scene_id, actor_id, given)
+    was_given(openings, evidence.scene_id, person_id, given)
       and given.text == evidence.text
       and gives_away(scenes, verdicts, evidence.scene_id, given, secret_id)
   }
 }
 
-// Whether the actor has opened the line that the evidence names, and it gives the secret away.
-fn State.has_read(self, actor_id: Str, secret_id: Str, evidence: Evidence) -> Bool {
-  claim result == was_told(@scenes, @openings, @verdicts, actor_id, secret_id, evidence)
+// Whether they've opened the line that the evidence names, and it gives the secret away.
+fn State.has_read(self, person_id: Str, secret_id: Str, evidence: Evidence) -> Bool {
+  claim result == was_told(@scenes, @openings, @verdicts, person_id, secret_id, evidence)
 
-  lines = @lines_given(actor_id, evidence.scene_id)
+  lines = @lines_given(person_id, evidence.scene_id)
   for done, given in lines {
     invariant every i in 0..done {
       lines[i].text != evidence.text
@@ -115,12 +115,12 @@ fn State.has_read(self, actor_id: Str, secret_id: Str, evidence: Evidence) -> Bo
   false
 }
 
-fn State.lines_given(self, actor_id: Str, scene_id: Str) -> List<ShownLine> {
+fn State.lines_given(self, person_id: Str, scene_id: Str) -> List<ShownLine> {
   claim every line: ShownLine {
-    result.has(line) == was_given(@openings, scene_id, actor_id, line)
+    result.has(line) == was_given(@openings, scene_id, person_id, line)
   }
 
-  @openings_by(actor_id, scene_id).flat_map(opening => masking.shown_lines(opening.sides))
+  @openings_by(person_id, scene_id).flat_map(opening => masking.shown_lines(opening.sides))
 }
 
 fn is_revealing(

@@ -21,7 +21,7 @@ import ./state { Answer, Answers, Verdict }
 
 with scenarios
 
-// Actors, characters, secrets, scenes and lines are known by their positions. A step's scene or
+// People, characters, secrets, scenes and lines are known by their positions. A step's scene or
 // line counts round, so it always finds one if there are any.
 type OneOfThree = Int where 0 <= it <= 2
 type OneOfFour = Int where 0 <= it <= 3
@@ -111,7 +111,7 @@ type CrewStep =
 type AnyStep = story(Step) | crew(CrewStep)
 
 // Kemi starts in the crew. Any of them may move between that and the cast.
-const actor_names: List<Text> = ["Bisi", "Uche", "Femi", "Kemi"]
+const person_names: List<Text> = ["Bisi", "Uche", "Femi", "Kemi"]
 const character_names: List<Text> = ["Ada", "Mama", "Tunde"]
 
 // No two lines ever have the same `id`.
@@ -160,9 +160,9 @@ type Model {
   crew: Map<Int, PlainPost> = Map(),
   today: Int = 1,
   last_number: Int = 9,
-  has_read: List<(Int, PlainLine, Int)> = [],  // An actor, a line as it was then, and the day.
-  knows: Map<(Int, Int), Int> = Map(),  // By actor and secret, the day that they read it.
-  last_copies: Map<(Int, Int), List<Text>> = Map(),  // By actor and scene number.
+  has_read: List<(Int, PlainLine, Int)> = [],  // A person, a line as it was then, and the day.
+  knows: Map<(Int, Int), Int> = Map(),  // By person and secret, the day that they read it.
+  last_copies: Map<(Int, Int), List<Text>> = Map(),  // By person and scene number.
   says: [Verdict; 3],
   answered: Map<(Int, Int, Int), Verdict> = Map(),  // By a cut line's id and words, and a secret.
 }
@@ -172,7 +172,7 @@ fn Model.new_number(edit self) -> Int {
   @last_number
 }
 
-fn Model.parts_of(self, actor: Int) -> List<Int> { [0, 1, 2].filter(it => @players[it] == actor) }
+fn Model.parts_of(self, person: Int) -> List<Int> { [0, 1, 2].filter(it => @players[it] == person) }
 
 fn PlainScene.speaks(self, parts: [Int], at: Int) -> Bool {
   @lines.get(at)?.speaker is some(character) and parts.has(character)
@@ -244,14 +244,14 @@ fn Model.who_else(self, person: Int, scene: PlainScene) -> List<Text> {
   places.sorted().map(((_, name)) => copy name)
 }
 
-// Returns none if the actor can't open the scene.
-fn Model.open(edit self, actor: Int, scene: PlainScene) -> List<Text>? {
-  if not @is_open_to(actor, scene) { return none }
-  @last_copies[(actor, scene.number)] = @copy_for(actor, scene)
+// Returns none if they can't open the scene.
+fn Model.open(edit self, person: Int, scene: PlainScene) -> List<Text>? {
+  if not @is_open_to(person, scene) { return none }
+  @last_copies[(person, scene.number)] = @copy_for(person, scene)
   var page = List<Text>()
   for at, line in scene.lines {
-    if @gets(actor, scene, at) { @has_read.push((actor, line, @today)) }
-    page.push(if @gets(actor, scene, at) { line.text() } else { "#" })
+    if @gets(person, scene, at) { @has_read.push((person, line, @today)) }
+    page.push(if @gets(person, scene, at) { line.text() } else { "#" })
   }
 
   page
@@ -267,37 +267,37 @@ fn Model.tags_for(self, seen: PlainLine) -> (List<Int>, Bool) {
   }
 }
 
-fn Model.has_read_a_tagged_line(self, actor: Int, secret: Int) -> Bool {
+fn Model.has_read_a_tagged_line(self, person: Int, secret: Int) -> Bool {
   @has_read.any(((reader, seen, _)) => {
     (tags, is_cut) = @tags_for(seen)
-    reader == actor and tags.has(secret) and not is_cut
+    reader == person and tags.has(secret) and not is_cut
   })
 }
 
 // The writer's answer varies with the question and the day.
 fn Model.answer(self, words: Int, secret: Int) -> Verdict { @says[(words + secret + @today) % 3] }
 
-// Returns what the writer is asked, with an item for each cut line, secret and actor.
+// Returns what the writer is asked, with an item for each cut line, secret and person.
 fn Model.ask(edit self) -> List<Text> {
   var asked = Set<(Int, Int, Int, Int)>()
-  for (actor, seen, _) in @has_read {
+  for (person, seen, _) in @has_read {
     for secret in @tags_for(seen).0 {
-      if @knows.has((actor, secret)) or @has_read_a_tagged_line(actor, secret) { continue }
+      if @knows.has((person, secret)) or @has_read_a_tagged_line(person, secret) { continue }
       if @answered.get((seen.id, seen.words, secret)) is some(:coincidence) { continue }
-      _ = asked.add((seen.id, seen.words, secret, actor))
+      _ = asked.add((seen.id, seen.words, secret, person))
     }
   }
 
   for (id, words, secret, _) in asked { @answered[(id, words, secret)] = @answer(words, secret) }
-  asked.keys().map(((_, words, secret, actor)) => "{words}, {secret}, {actor_names[actor]}")
+  asked.keys().map(((_, words, secret, person)) => "{words}, {secret}, {person_names[person]}")
 }
 
 fn Model.learn(edit self) {
-  for (actor, seen, day) in @has_read {
+  for (person, seen, day) in @has_read {
     (tags, is_cut) = @tags_for(seen)
     for secret in tags {
       if not is_cut or @answered.get((seen.id, seen.words, secret)) is some(:same_line) {
-        _ = @knows.get_or_insert((actor, secret), day)
+        _ = @knows.get_or_insert((person, secret), day)
       }
     }
   }
@@ -319,7 +319,7 @@ fn Model.first_chance_in_crew(self, person: Int, secret: Int) -> Text? {
   for scene in @coming_up() {
     for at, line in scene.lines {
       if @has_scene(person, scene) and line.tags.has(secret) and @gets(person, scene, at) {
-        return "{actor_names[person]}, Ep {scene.episode} · Sc {scene.number}, cleared, {line.text()}, {scene.shoots_on - 7}"
+        return "{person_names[person]}, Ep {scene.episode} · Sc {scene.number}, cleared, {line.text()}, {scene.shoots_on - 7}"
       }
     }
   }
@@ -330,7 +330,7 @@ fn Model.first_chance_in_crew(self, person: Int, secret: Int) -> Text? {
 fn Model.will_learn(self, secret: Int) -> List<Text> {
   actors = [0, 1, 2]
     .filter(actor => not @knows.has((actor, secret)))
-    .filter_map(actor => @first_chance(actor_names[actor], @parts_of(actor), secret))
+    .filter_map(actor => @first_chance(person_names[actor], @parts_of(actor), secret))
   uncast = [0, 1, 2]
     .filter(part => @players[part] is none)
     .filter_map(part => @first_chance("Whoever plays {character_names[part]}", [part], secret))
@@ -381,11 +381,11 @@ type Run {
   asked: List<Text> = [],       // What the server has asked in this step, as `Model.ask` has it.
 }
 
-fn Run.actors(self) -> List<TestClient> {
+fn Run.people(self) -> List<TestClient> {
   [copy @show.bisi, copy @show.uche, copy @show.femi, copy @kemi]
 }
 
-fn Run.actor_ids(self) -> List<Text> {
+fn Run.person_ids(self) -> List<Text> {
   [copy @show.bisi_id, copy @show.uche_id, copy @show.femi_id, copy @kemi_id]
 }
 
@@ -429,17 +429,17 @@ fn Run.answer(edit self, asking: calls.ExportCall<List<Topic>>) -> Answers {
       digits = question.cut.text.bytes.filter(it => it.is_digit())
       words = digits.utf8_lossy().to_int() else panic("each line has its number")
       @asked.extend(question.people.map(person => "{words}, {secret}, {person.name}"))
-      actor_ids = question.people.map(person => person.id)
-      answers[question.id] = Answer { verdict: @model.answer(words, secret), actor_ids }
+      person_ids = question.people.map(person => person.id)
+      answers[question.id] = Answer { verdict: @model.answer(words, secret), person_ids }
     }
   }
 
   answers
 }
 
-fn Run.open(edit self, actor: Int, scene: PlainScene) {
-  (client, id) = (copy @actors()[actor], copy @ids[scene.number])
-  match @model.open(actor, scene) {
+fn Run.open(edit self, person: Int, scene: PlainScene) {
+  (client, id) = (copy @people()[person], copy @ids[scene.number])
+  match @model.open(person, scene) {
     some(page) => expect read_scene(client, id) == page
     none => expect client.send(Server.sides.open(id)) fails e and e.kind is :forbidden | :not_found
   }
@@ -448,8 +448,8 @@ fn Run.open(edit self, actor: Int, scene: PlainScene) {
 fn Run.take_scene_step(edit self, position: Size, step: SceneStep) {
   var scene = copy @model.scenes[position]
   match step {
-    :open(actor) => @open(actor, scene)
-    :everyone_opens => for actor in 0..4 { @open(actor, scene) }
+    :open(person) => @open(person, scene)
+    :everyone_opens => for person in 0..4 { @open(person, scene) }
     :add_line(at, speaker, tag, words) => {
       tags: List<Int> = if tag is some(secret) { [secret] } else { [] }
       line = said(@model.new_number(), speaker.map(it => Int(it)), tags)
@@ -500,7 +500,7 @@ fn Run.take_step(edit self, step: Step) {
       @model.scenes.push(scene)
     }
     :recast(character, actor) => {
-      (name, actor_id) = (character_names[character], actor.map(at => copy @actor_ids()[at]))
+      (name, actor_id) = (character_names[character], actor.map(at => copy @person_ids()[at]))
       if actor is some(person) and @model.crew.has(person) {
         expect give_part(@show.writer, name, actor_id) fails e and e.kind is :invalid
       } else {
@@ -508,14 +508,14 @@ fn Run.take_step(edit self, step: Step) {
         give_part(@show.writer, name, actor_id)
       }
     }
-    :list_by_hand(actor, secret, day) => {
-      (secret_id, actor_id) = (copy @secret_ids()[secret], copy @actor_ids()[actor])
-      listing = Server.secrets.list_by_hand(secret_id, actor_id, march(day), "Overheard it")
-      if day > @model.today or @model.knows.has((actor, secret)) {
+    :list_by_hand(person, secret, day) => {
+      (secret_id, person_id) = (copy @secret_ids()[secret], copy @person_ids()[person])
+      listing = Server.secrets.list_by_hand(secret_id, person_id, march(day), "Overheard it")
+      if day > @model.today or @model.knows.has((person, secret)) {
         expect @show.writer.send(listing) fails e and e.kind is :invalid
       } else {
         @show.writer.send(listing)
-        @model.knows[(actor, secret)] = day
+        @model.knows[(person, secret)] = day
       }
     }
     :next_day => {
@@ -533,7 +533,7 @@ fn Run.take_crew_step(edit self, step: CrewStep) {
       toggle(edit @model.crew[person].cleared, secret)
       is_cleared = @model.crew[person].cleared.has(secret)
       @show.writer.send(
-        clearing(@actor_ids()[person], @secret_ids()[secret], is_cleared: is_cleared)
+        clearing(@person_ids()[person], @secret_ids()[secret], is_cleared: is_cleared)
       )
     }
     :toggle_episode(position, episode) => if not in_crew.is_empty() {
@@ -551,10 +551,10 @@ fn Run.take_crew_step(edit self, step: CrewStep) {
     :change_role(person) => if @model.crew.swap_remove(person) is none {
       @model.players = @model.players.map(it => if it == Int(person) { none } else { it })
       @model.crew[person] = PlainPost { episodes: [1] }
-      @show.writer.send(Server.people.set_role(@actor_ids()[person], :crew))
+      @show.writer.send(Server.people.set_role(@person_ids()[person], :crew))
       @send_episodes(person)
     } else {
-      @show.writer.send(Server.people.set_role(@actor_ids()[person], :actor))
+      @show.writer.send(Server.people.set_role(@person_ids()[person], :actor))
     }
   }
 }
@@ -562,7 +562,7 @@ fn Run.take_crew_step(edit self, step: CrewStep) {
 fn Run.send_episodes(self, person: Int) {
   typed = @model.crew[person].episodes.map(it => "{it}").join(", ")
   valid = episodes.Typed.of(typed) else panic("those are numbers")
-  _ = @show.writer.send(assigning(@show, @actor_ids()[person], valid))
+  _ = @show.writer.send(assigning(@show, @person_ids()[person], valid))
 }
 
 fn Run.take_any_step(edit self, step: AnyStep) {
@@ -578,8 +578,8 @@ fn Run.take_any_step(edit self, step: AnyStep) {
 
 fn Run.compare(self) {
   for secret, tracked in @show.writer.send(Server.secrets.list()) {
-    knowers = [0, 1, 2, 3].filter_map(actor => {
-      @model.knows.get((actor, secret)).map(day => "{actor_names[actor]}, {march(day)}")
+    knowers = [0, 1, 2, 3].filter_map(person => {
+      @model.knows.get((person, secret)).map(day => "{person_names[person]}, {march(day)}")
     })
 
     expect tracked.known_by.map(it => "{it.person.name}, {time.date(it.since + 1h)}").sorted()
@@ -599,13 +599,13 @@ fn Run.compare(self) {
       == @model.untagged_copies(secret).sorted()
   }
 
-  for actor, client in @actors() {
-    theirs = @model.coming_up().filter(scene => @model.has_scene(actor, scene))
+  for person, client in @people() {
+    theirs = @model.coming_up().filter(scene => @model.has_scene(person, scene))
     bookings = client.send(Server.sides.mine())
     expect bookings.map(it => it.number) == theirs.map(it => it.number)
-    expect bookings.map(it => copy it.others) == theirs.map(it => @model.who_else(actor, it))
+    expect bookings.map(it => copy it.others) == theirs.map(it => @model.who_else(person, it))
     expect bookings.map(it => it.may_have_more)
-      == theirs.map(it => @model.is_open_to(actor, it) and @model.held_back(actor, it).has(true))
+      == theirs.map(it => @model.is_open_to(person, it) and @model.held_back(person, it).has(true))
   }
 }
 

@@ -33,7 +33,7 @@ fn topics(db: State, writer: Staff, preview: Preview) -> List<Topic> {
     cut = quote(preview.labels[reading.scene_id], reading.line.speaker, reading.line.text, names)
     edit alike = questions.get_or_insert((wording.of(cut.text), doubt.secret_id), Map())
     edit question = alike.get_or_insert(id, Question { id, cut, people: [] })
-    person = crew.person(db, writer, reading.actor_id)
+    person = crew.person(db, writer, reading.person_id)
     if not question.people.has(person) { question.people.push(person) }
   }
 

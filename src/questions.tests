@@ -113,6 +113,16 @@ test "a line that's put back and cut again asks about its new readers, unless it
   })
 }
 
+test "an answer is sent in the form that earlier releases' pages use" {
+  play(() => {
+    show = new_show()
+    (tea, _) = read_harmless_yes(show)
+    answers = show.answers(Server.questions.before_deleting(tea), :same_line)
+    deleting = Server.scenes.remove(tea, Seen.of(show.tea()), answers)
+    expect deleting.body.contains(`"actor_ids":["` + show.femi_id)
+  })
+}
+
 test "someone who opens the line as the writer answers isn't listed by that answer" {
   play(() => {
     show = new_show()

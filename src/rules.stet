@@ -59,15 +59,15 @@ pub State is saved_state.Stored {
     proved require kept_coincidences
 
     only_what_is_due = openings.all_changes(before.openings, (key, earlier, opening) => {
-      (scene_id, actor_id, _) = key
+      (scene_id, person_id, _) = key
       earlier is none
         and opening is some(added)
-        and actor_id == tx.user_id
-        and before.sides_due(actor_id, scene_id, tx.now) == some(added.sides)
+        and person_id == tx.user_id
+        and before.sides_due(person_id, scene_id, tx.now) == some(added.sides)
     })
 
     kept_openings = tx.keeps_rule(
-      "an actor only opens what's due to them, and that record stays",
+      "a reader only opens what's due to them, and that record stays",
       only_what_is_due,
     )
     proved require kept_openings

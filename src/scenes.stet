@@ -19,8 +19,8 @@ pub data PastOpening { person: Player, at: Moment, sides: List<SideLine> }
 
 // Each version of the scene that anyone has opened. Each person's are together, oldest first.
 export query openings(writer: Staff, db: State, id: Text) -> List<PastOpening> {
-  db.openings_of(writer, id).map(((actor_id, opening)) => PastOpening {
-    person: crew.person(db, writer, actor_id),
+  db.openings_of(writer, id).map(((person_id, opening)) => PastOpening {
+    person: crew.person(db, writer, person_id),
     at: opening.at,
     sides: opening.sides,
   })

@@ -162,6 +162,7 @@ export mutation update(writer: Staff, edit db: State, id: Text, change: Edit<Det
   details
 }
 
+// `actor_id` has the name that calls gave it before crew could be listed too.
 export mutation list_by_hand(
   writer: Staff,
   edit db: State,

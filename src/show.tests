@@ -102,7 +102,7 @@ pub fn Show.delete(self, id: Str, saying: Verdict? = none) {
 pub fn Show.answers(self, asking: calls.ExportCall<List<Topic>>, saying: Verdict?) -> Answers {
   verdict = saying else return Map()
   Map.of(@writer.send(asking).flat_map(topic => topic.questions), question => {
-    (copy question.id, Answer { verdict, actor_ids: question.people.map(person => person.id) })
+    (copy question.id, Answer { verdict, person_ids: question.people.map(person => person.id) })
   })
 }
 

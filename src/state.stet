@@ -1,7 +1,7 @@
 // What the server saves. Rows are held in memory, and each change is synced to a log on disk before
 // the reply is sent.
 part access
-part actor_access
+part reader_access
 part cut_lines
 part delivery
 part ledger
@@ -13,6 +13,7 @@ part verdicts
 
 import calls
 import codec
+import json { Json }
 import sha256
 import time
 import unicode
@@ -139,13 +140,13 @@ type Knowers = store.Table<(Text, Text), Knower>
 type Verdicts = store.Table<Subject, Verdict>
 
 // Every table but `names` is private to this module, so a query can only get its rows by asking
-// access.stet for a writer, or actor_access.stet for an actor or crew.
+// access.stet for a writer, or reader_access.stet for an actor or crew.
 pub type State {
   pub names: store.Table<Text, UserName> = store.Table(),  // by account id
   secrets: store.Table<Text, Secret> = store.Table(),
   characters: store.Table<Text, Character, store.InMemory, CharacterIndexes> = store.Table(),
   scenes: Scenes = store.Table(),
-  openings: Openings = store.Table(),  // by scene, actor and id
+  openings: Openings = store.Table(),  // by scene, person and id
   knowers: Knowers = store.Table(),    // by secret and person
   verdicts: Verdicts = store.Table(),
   crew: store.Table<Text, Post> = store.Table(),  // by account id

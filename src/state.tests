@@ -89,15 +89,15 @@ test "a scene never names a character or a secret that doesn't exist" {
 }
 
 // Records an opening without any of open_scene's checks.
-fn force_opening(edit db: State, actor_id: Str, parts: [Text] = ["ada"]) {
+fn force_opening(edit db: State, person_id: Str, parts: [Text] = ["ada"]) {
   scene = db.scenes.get("parlour") else panic("the sample has it")
   sides = masking.sides(scene.script.lines, parts)
-  db.openings.put(("parlour", actor_id, "1"), Opening { at: Moment.epoch(), sides })
+  db.openings.put(("parlour", person_id, "1"), Opening { at: Moment.epoch(), sides })
   db.catch_up()
 }
 
-test "an actor only opens what's due to them, and that record stays" {
-  rule = "an actor only opens what's due to them, and that record stays"
+test "a reader only opens what's due to them, and that record stays" {
+  rule = "a reader only opens what's due to them, and that record stays"
   expect as_actor(db => force_opening(edit db, "bisi")) == ""
   expect as_actor(db => force_opening(edit db, "bisi", parts: [])) == rule
   expect as_writer(db => force_opening(edit db, "bisi")) == rule
@@ -223,12 +223,12 @@ test "nobody is listed for a secret that they weren't given" {
   }
 
   // A writer has said so, but its words give away a different secret, and Uche never read it.
-  for (secret_id, actor_id) in [("twin", "bisi"), ("will", "uche")] {
+  for (secret_id, person_id) in [("twin", "bisi"), ("will", "uche")] {
     expect as_showrunner(db => {
       retype_and_tag(edit db)
       db.verdicts.put(papa, :same_line)
       db.knowers.put(("will", "bisi"), from_her_line)
-      db.knowers.put((secret_id, actor_id), from_her_line)
+      db.knowers.put((secret_id, person_id), from_her_line)
     }) == rule
   }
 }
@@ -330,11 +330,11 @@ test "two characters whose names differ only in an apostrophe keep them, but no 
 // ## Rows from when a space or a mark inside a line counted
 
 // Bisi opens the scene on this day, while Ada's line has this text.
-fn read_as(edit db: State, text: script.Words, day: Int = 1, actor_id: Str = "bisi") {
+fn read_as(edit db: State, text: script.Words, day: Int = 1, person_id: Str = "bisi") {
   rewrite(edit db, written => { written.lines[1] = line(2, "ada", text) })
   scene = db.scenes.get("parlour") else panic("the sample has it")
   sides = masking.sides(scene.script.lines, ["ada"])
-  db.openings.put(("parlour", actor_id, "{day}"), Opening { at: march(day).start_of_day(), sides })
+  db.openings.put(("parlour", person_id, "{day}"), Opening { at: march(day).start_of_day(), sides })
   db.catch_up()
 }
 
@@ -373,7 +373,7 @@ test "a coincidence that was saved with spaces in its words stands, for that lin
 test "“Same line” doesn't come to list someone whom the writer wasn't asked about" {
   var db = sample_state()
   read_as(edit db, "Pa-pa?")
-  read_as(edit db, "Papa?", actor_id: "uche")
+  read_as(edit db, "Papa?", person_id: "uche")
   retype_and_tag(edit db)
   db.verdicts.put(papa, :same_line)  // That question was only about Uche.
   db.catch_up()

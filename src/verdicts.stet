@@ -5,9 +5,12 @@ part of state
 // Someone who read a cut line, and whom nothing else puts on this secret's list.
 pub data Doubt { reading: Reading, secret_id: Text }
 
-// `actor_ids` has the people whom the writer was asked about. If anyone else has read the line
-// since, the writer is asked again.
-pub data Answer { verdict: Verdict, actor_ids: List<Text> }
+// `person_ids` has those whom the writer was asked about. If anyone else has read the line since,
+// the writer is asked again.
+pub data Answer { verdict: Verdict, person_ids: List<Text> }
+
+// The field had this name before there were crew, and pages that are still open send it.
+pub Answer is Json { person_ids as "actor_ids" }
 
 // Each is under its question's id.
 pub type Answers = Map<Text, Answer>
@@ -69,25 +72,25 @@ fn Disclosure.doubts(
     result.has(doubt)
       == (doubt.reading == @reading
         and @secret_ids.has(doubt.secret_id)
-        and not knowers.has((doubt.secret_id, @reading.actor_id))
-        and not certain.has((doubt.secret_id, @reading.actor_id))
+        and not knowers.has((doubt.secret_id, @reading.person_id))
+        and not certain.has((doubt.secret_id, @reading.person_id))
         and not is_ruled_out(verdicts, doubt.subject()))
   }
 
   @secret_ids
     .filter(
-      id => not knowers.has((id, @reading.actor_id)) and not certain.has((id, @reading.actor_id))
+      id => not knowers.has((id, @reading.person_id)) and not certain.has((id, @reading.person_id))
     )
     .filter(id => not is_coincidence(verdicts, subject_of(@reading, id)))
     .map(secret_id => Doubt { reading: @reading, secret_id })
 }
 
-// The secrets and actors that a tag on the very line brings together.
+// The secrets and people that a tag on the very line brings together.
 fn certain_entries(found: [Disclosure]) -> Set<(Text, Text)> {
   claim every key: (Text, Text) { result.has(key) == is_certain(found, key.1, key.0) }
 
   uncut = found.filter(it => not it.is_cut)
-  Set.of(uncut.flat_map(it => it.secret_ids.map(id => (copy id, copy it.reading.actor_id))))
+  Set.of(uncut.flat_map(it => it.secret_ids.map(id => (copy id, copy it.reading.person_id))))
 }
 
 fn record_answers(edit verdicts: Verdicts, doubts: [Doubt], answers: Answers) {
@@ -111,7 +114,7 @@ fn record_answers(edit verdicts: Verdicts, doubts: [Doubt], answers: Answers) {
 
 fn verdict_for(doubt: Doubt, answers: Answers) -> Verdict? {
   answer = try answers.get(doubt.question_id())
-  if answer.actor_ids.has(doubt.reading.actor_id) { answer.verdict } else { none }
+  if answer.person_ids.has(doubt.reading.person_id) { answer.verdict } else { none }
 }
 
 // The ids of the secrets that the reading is known to have given away.
@@ -130,7 +133,7 @@ fn Disclosure.is_settled(self, knowers: Knowers, verdicts: Verdicts) -> Bool {
   claim result == is_settled(knowers, verdicts, self)
 
   @secret_ids.all(id => {
-    knowers.has((id, @reading.actor_id))
+    knowers.has((id, @reading.person_id))
       or (@is_cut and is_coincidence(verdicts, subject_of(@reading, id)))
   })
 }
@@ -151,9 +154,9 @@ spec fn is_ruled_out(verdicts: Verdicts, asked: Subject) -> Bool {
 }
 
 spec fn is_settled(knowers: Knowers, verdicts: Verdicts, disclosure: Disclosure) -> Bool {
-  Reading { scene_id, actor_id, line, .. } = disclosure.reading
+  Reading { scene_id, person_id, line, .. } = disclosure.reading
   every id in disclosure.secret_ids {
-    knowers.has((id, actor_id))
+    knowers.has((id, person_id))
       or (disclosure.is_cut and is_ruled_out(verdicts, subject(scene_id, line, id)))
   }
 }
@@ -166,8 +169,8 @@ spec fn Disclosure.counts_for(self, secret_id: Str, verdicts: Verdicts) -> Bool 
 }
 
 spec fn is_open(doubt: Doubt, found: [Disclosure], knowers: Knowers, verdicts: Verdicts) -> Bool {
-  not knowers.has((doubt.secret_id, doubt.reading.actor_id))
-    and not is_certain(found, doubt.reading.actor_id, doubt.secret_id)
+  not knowers.has((doubt.secret_id, doubt.reading.person_id))
+    and not is_certain(found, doubt.reading.person_id, doubt.secret_id)
     and not is_ruled_out(verdicts, doubt.subject())
 }
 
@@ -180,44 +183,44 @@ spec fn is_real(
   scenes: Scenes,
   openings: Openings,
 ) -> Bool {
-  Reading { scene_id, actor_id, line, .. } = doubt.reading
-  was_given(openings, scene_id, actor_id, line)
+  Reading { scene_id, person_id, line, .. } = doubt.reading
+  was_given(openings, scene_id, person_id, line)
     and not is_still_in(scenes, scene_id, line)
     and may_give_away(scenes, scene_id, line, doubt.secret_id)
-    and not knowers.has((doubt.secret_id, actor_id))
+    and not knowers.has((doubt.secret_id, person_id))
     and not is_ruled_out(verdicts, doubt.subject())
 }
 
 spec fn is_answered(doubt: Doubt, answers: Answers) -> Bool {
   answers.get(id_of(doubt.subject())) is some(answer)
-    and answer.actor_ids.has(doubt.reading.actor_id)
+    and answer.person_ids.has(doubt.reading.person_id)
 }
 
-spec fn is_certain(found: [Disclosure], actor_id: Str, secret_id: Str) -> Bool {
+spec fn is_certain(found: [Disclosure], person_id: Str, secret_id: Str) -> Bool {
   any it in found {
-    not it.is_cut and it.reading.actor_id == actor_id and it.secret_ids.has(secret_id)
+    not it.is_cut and it.reading.person_id == person_id and it.secret_ids.has(secret_id)
   }
 }
 
 spec fn has_read_its_tag(
   scenes: Scenes,
   openings: Openings,
-  actor_id: Str,
+  person_id: Str,
   secret_id: Str,
 ) -> Bool {
   any scene_id: Text, line: ShownLine {
-    was_given(openings, scene_id, actor_id, line)
+    was_given(openings, scene_id, person_id, line)
       and is_still_in(scenes, scene_id, line)
       and may_give_away(scenes, scene_id, line, secret_id)
   }
 }
 
-spec fn says_same_line(answers: Answers, actor_id: Str, secret_id: Str) -> Bool {
+spec fn says_same_line(answers: Answers, person_id: Str, secret_id: Str) -> Bool {
   any asked: Subject {
     asked.3 == secret_id
       and answers.get(id_of(asked)) is some(answer)
       and answer.verdict is :same_line
-      and answer.actor_ids.has(actor_id)
+      and answer.person_ids.has(person_id)
   }
 }
 

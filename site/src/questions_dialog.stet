@@ -13,7 +13,7 @@ pub fn is_unanswered(refusal: CallError) -> Bool { refusal.code == "unanswered" 
 
 fn verdict_on(question: Question, answers: Answers) -> Verdict? {
   answer = try answers.get(question.id)
-  if question.people.all(it => answer.actor_ids.has(it.id)) { answer.verdict } else { none }
+  if question.people.all(it => answer.person_ids.has(it.id)) { answer.verdict } else { none }
 }
 
 table title_of(verdict: Verdict) -> Str {
@@ -92,7 +92,7 @@ view Quoted(quote: Quote, lead: Str) {
 view Choice(asked: [Question], edit answers: Answers, scope: Str = "") {
   fn choose(verdict: Verdict) {
     for question in asked {
-      @answers[question.id] = Answer { verdict, actor_ids: question.people.map(it => it.id) }
+      @answers[question.id] = Answer { verdict, person_ids: question.people.map(it => it.id) }
     }
   }
 
