@@ -4,28 +4,40 @@ import ./episodes
 import ./masking { Reason }
 import ./parts { Part }
 import ./posts { CrewMember }
-import ./script { Line }
+import ./script { Line, Script }
 
-// An actor, with all of their parts in one scene. A part that nobody plays yet is a reader too,
-// under its own id, since whoever gets it will read the scene. So is a crew member, who has a
-// `job` and clearances in place of parts.
-pub data Reader {
-  key id: Text,
-  name: Text,
-  is_cast: Bool,
-  parts: List<Part>,
-  job: Text? = none,
-  cleared: List<Text> = [],
+// Why someone reads a scene. A part that nobody plays yet is a reader too, under its own id, since
+// whoever gets it will read the scene.
+pub type ReaderKind =
+  | actor(List<Part>)  // All of their parts in the scene.
+  | vacant(Part)
+  | crew(job: Text, cleared: List<Text>)
+
+pub data Reader { key id: Text, name: Text, kind: ReaderKind }
+
+pub fn readers_of(written: Script, parts: [Part], crew: [CrewMember]) -> List<Reader> {
+  players_of(written.cast(), parts) + crew_of(written.episode, crew)
 }
 
-pub fn readers(cast: [Text], all_parts: [Part]) -> List<Reader> {
+pub fn players_of(character_ids: [Text], parts: [Part]) -> List<Reader> {
   var found = Map<Text, Reader>()
-  for character_id in cast {
-    part = all_parts.first_where(it => it.id == character_id) else continue
-    id = part.player?.id else part.id
-    name = part.player?.name else "Whoever plays {part.name}"
-    reader = Reader { id, name, is_cast: part.player is not none, parts: [] }
-    found.get_or_insert(id, reader).parts.push(part)
+  for character_id in character_ids {
+    part = parts.first_where(it => it.id == character_id) else continue
+    if part.player is some(player) {
+      edit reader = found.get_or_insert(player.id, Reader {
+        id: player.id,
+        name: player.name,
+        kind: :actor([]),
+      })
+
+      if edit reader.kind is :actor(played) { played.push(part) }
+    } else {
+      found[part.id] = Reader {
+        id: part.id,
+        name: "Whoever plays {part.name}",
+        kind: :vacant(part),
+      }
+    }
   }
 
   found.values()
@@ -35,34 +47,48 @@ pub fn crew_of(episode: Int, crew: [CrewMember]) -> List<Reader> {
   crew.filter(member => episodes.include(member.episodes, episode)).map(member => Reader {
     id: member.id,
     name: member.name,
-    is_cast: false,
-    parts: [],
-    job: member.job,
-    cleared: member.cleared,
+    kind: :crew(member.job, member.cleared),
   })
 }
 
 pub fn Reader.audience(self) -> Audience {
-  if @job is none { :cast } else { :crew }
+  match @kind {
+    :actor(_) | :vacant(_) => :cast
+    :crew(_, _) => :crew
+  }
 }
 
-// Whether this is a part that nobody plays yet.
-pub fn Reader.is_vacant(self) -> Bool { not @is_cast and @job is none }
+pub fn Reader.is_vacant(self) -> Bool { @kind is :vacant(_) }
 
-pub fn Reader.part_ids(self) -> List<Text> { @parts.map(part => part.id) }
+pub fn Reader.parts(self) -> List<Part> {
+  match @kind {
+    :actor(played) => played
+    :vacant(part) => [part]
+    :crew(_, _) => []
+  }
+}
 
-pub fn Reader.characters(self) -> Text { @parts.map(part => Text(part.name)).join(" and ") }
+pub fn Reader.job(self) -> Text? {
+  if @kind is :crew(job, _) { job } else { none }
+}
+
+pub fn Reader.part_ids(self) -> List<Text> { @parts().map(part => part.id) }
+
+pub fn Reader.characters(self) -> Text { @parts().map(part => Text(part.name)).join(" and ") }
 
 // What they're in the scene as.
 pub fn Reader.capacity(self) -> Text {
-  if @job is none { @characters() } else { "Crew" }
+  if @kind is :crew(_, _) { "Crew" } else { @characters() }
 }
 
 // A line that gives a secret away to someone, and why they get it.
 pub data Giveaway { text: Text, reason: Reason }
 
 pub fn Reader.first_giveaway(self, lines: [Line], secret_id: Str) -> Giveaway? {
-  first_giveaway(lines, @part_ids(), secret_id, cleared: @cleared)
+  match @kind {
+    :actor(_) | :vacant(_) => first_giveaway(lines, @part_ids(), secret_id)
+    :crew(_, cleared) => first_giveaway(lines, [], secret_id, cleared: cleared)
+  }
 }
 
 // The first line in these sides that gives the secret away, if there is one.
@@ -78,11 +104,44 @@ pub fn first_giveaway(
       and masking.sides(lines, parts, cleared: cleared)[at] is :shown(_)
   })
 
-  for at, side in masking.sides(lines, parts, cleared: cleared) {
-    if side is :shown(line) and lines[at].secrets.has(secret_id) {
-      return Giveaway { text: line.text, reason: line.reason }
+  for at, line in lines {
+    if line.secrets.has(secret_id) and masking.reason_to_show(lines, at, parts, cleared) is some(reason) {
+      return Giveaway { text: line.text, reason }
     }
   }
 
   none
+}
+
+// A reader as calls send one. Pages that are still open after an upgrade expect these fields.
+pub data SentReader {
+  id: Text,
+  name: Text,
+  is_cast: Bool,
+  parts: List<Part>,
+  job: Text? = none,
+  cleared: List<Text> = [],
+}
+
+pub Reader is StandIn {
+  fn stand_in(self) -> SentReader {
+    SentReader {
+      id: @id,
+      name: @name,
+      is_cast: @kind is :actor(_),
+      parts: @parts(),
+      job: @job(),
+      cleared: if @kind is :crew(_, cleared) { cleared } else { [] },
+    }
+  }
+
+  fn from_stand_in(take sent: SentReader) -> Reader? {
+    SentReader { id, name, is_cast, parts, job, cleared } = take sent
+    kind: ReaderKind = match job {
+      some(title) => :crew(title, cleared)
+      none => if is_cast { :actor(parts) } else { :vacant(try parts.first()) }
+    }
+
+    Reader { id, name, kind }
+  }
 }

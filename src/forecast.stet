@@ -16,10 +16,6 @@ pub fn link_to(id: Str, written: Script, now: Moment) -> SceneLink {
 // Someone's first chance to learn a secret. `opens_on` is the day that its scene opens to them.
 pub data Prospect { reader: Reader, scene: SceneLink, opens_on: time.Date, giveaway: Giveaway }
 
-fn readers_of(written: Script, parts: [Part], crew: [CrewMember]) -> List<Reader> {
-  exposure.readers(written.cast(), parts) + exposure.crew_of(written.episode, crew)
-}
-
 pub fn in_shooting_order(scenes: [(Text, Script)]) -> List<(Text, Script)> {
   claim is_permutation(result, scenes)
   claim every j in 0..result.size {
@@ -114,7 +110,7 @@ fn add_prospects(
   }
 
   if not written.stage(now).is_coming_up() { return }
-  for reader in readers_of(written, parts, crew) {
+  for reader in exposure.readers_of(written, parts, crew) {
     if known_by.has(reader.id) or found.any(earlier => earlier.reader.id == reader.id) { continue }
     giveaway = reader.first_giveaway(written.lines, secret_id) else continue
     opens_on = calendar.opens_on(written.shoots_on, to: reader.audience())
@@ -131,7 +127,7 @@ spec fn will_tell(
   now: Moment,
 ) -> Bool {
   written.stage(now) is :locked | :open
-    and readers_of(written, parts, crew).has(reader)
+    and exposure.readers_of(written, parts, crew).has(reader)
     and reader.first_giveaway(written.lines, secret_id) is not none
 }
 

@@ -1,5 +1,7 @@
 import server/scenarios { wait }
 import ./casting { give_part }
+import ./clearances { clearing }
+import ./crew { show_with_director }
 import ./main { play }
 import ./show { Show, new_show }
 import ./sides { read_scene }
@@ -48,5 +50,18 @@ test "the forecast follows a recasting, and the old actor is marked as cut off" 
     expect will_learn(show, show.alive) == ["Femi, Ep 12 · Sc 1, cue"]
     expect show.writer.send(Server.secrets.one(show.alive)).known_by.map(it => it.is_cut_off)
       == [false, true]
+  })
+}
+
+test "each kind of reader is sent in the form that earlier releases' pages expect" {
+  play(() => {
+    (show, _, kemi_id) = show_with_director()
+    _ = show.write(show.parlour())
+    give_part(show.writer, "Ada", none)
+    show.writer.send(clearing(kemi_id, show.alive))
+    sent = show.writer.post_call(Server.secrets.one(show.alive))
+    expect sent.contains(`"name":"Uche","is_cast":true,"parts":[{"id":"` + show.mama)
+    expect sent.contains(`"name":"Whoever plays Ada","is_cast":false,"parts":[{"id":"` + show.ada)
+    expect sent.contains(`"is_cast":false,"parts":[],"job":"Director","cleared":["` + show.alive)
   })
 }

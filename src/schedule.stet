@@ -60,7 +60,7 @@ fn slot(db: State, writer: Staff, id: Str, written: Script, parts: [Part], now: 
     heading: written.heading,
     shoots_on: written.shoots_on,
     stage: written.stage(now),
-    cast: exposure.readers(written.cast(), parts).map(reader => Recipient {
+    cast: exposure.players_of(written.cast(), parts).map(reader => Recipient {
       reader,
       progress: db.progress_of(writer, reader.id, id, written),
     }),

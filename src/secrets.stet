@@ -92,6 +92,7 @@ fn track(
   }
 }
 
+// Whether the scene would give them the secret as it stands. A draft only counts for its cast.
 fn tells(
   written: Script,
   person_id: Str,
@@ -99,14 +100,10 @@ fn tells(
   parts: [Part],
   members: [CrewMember],
 ) -> Bool {
-  if members.first_where(it => it.id == person_id) is some(member) {
-    return not written.is_draft
-      and exposure.crew_of(written.episode, [member])
-        .any(reader => reader.first_giveaway(written.lines, secret_id) is not none)
-  }
-
-  theirs = parts.filter(part => part.player?.id == person_id).map(part => part.id)
-  exposure.first_giveaway(written.lines, theirs, secret_id) is not none
+  their_parts = parts.filter(part => part.player?.id == person_id)
+  as_member = members.filter(member => member.id == person_id and not written.is_draft)
+  exposure.readers_of(written, their_parts, as_member)
+    .any(reader => reader.first_giveaway(written.lines, secret_id) is not none)
 }
 
 fn details_of(secret: Secret) -> Details { Details { title: secret.title, notes: secret.notes } }

@@ -4,7 +4,6 @@ import fields
 import icons { Icon }
 import time
 import extra/data_table
-import ../../share/exposure { Reader }
 import ../../share/parts { Player }
 import ../../src/secrets { Tracked }
 import ./marks
@@ -22,8 +21,8 @@ fn people_in(tracked: [Tracked]) -> List<Row> {
     }
 
     for prospect in secret.will_learn {
-      Reader { id, name, job, .. } = prospect.reader
-      rows[id] = Row { id, name, job }
+      reader = prospect.reader
+      rows[reader.id] = Row { id: reader.id, name: reader.name, job: reader.job() }
     }
   }
 

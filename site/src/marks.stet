@@ -30,7 +30,7 @@ pub view PersonOption(person: people.Person) {
 
 pub view ReaderName(reader: Reader) {
   if not reader.is_vacant() {
-    <Person name={reader.name} job={reader.job}/>
+    <Person name={reader.name} job={reader.job()}/>
   } else {
     <span class="person">
       <span class="vacant"><Icon name={icons.user}/></span><span class="name">{reader.name}</span>

@@ -44,7 +44,7 @@ pub view SceneFields(
   on.add: Adding,
 ) {
   live lines = @draft.lines.map(line_editor.as_typed)
-  live readers = exposure.readers(script.cast_of(@lines, @draft.silent.value() else []), parts)
+  live readers = exposure.players_of(script.cast_of(@lines, @draft.silent.value() else []), parts)
   live crew = @draft.episode.value().map(episode => exposure.crew_of(episode, members)) else []
   live is_draft = @draft.is_draft.value() else false
   live is_closed =

@@ -35,7 +35,7 @@ view SceneScreen(id: Text, edit read_as: Text = "") at "/scenes/{id}" in Shell {
     @crew_go_first and calendar.opens_on(@slot.shoots_on, to: :crew) <= @me.today
   live decision = calls.deciding_on(@written)
   live names =
-    Map.of(@slot.cast.flat_map(it => it.reader.parts), part => (copy part.id, Text(part.name)))
+    Map.of(@slot.cast.flat_map(it => it.reader.parts()), part => (copy part.id, Text(part.name)))
   live previewed = @slot.cast.map(it => it.reader).first_where(reader => reader.id == @read_as)
   var asking = Asking {}
 

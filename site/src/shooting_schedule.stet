@@ -83,10 +83,11 @@ pub view Schedule(today: time.Date, edit shelf: Shelf) {
 view Figures(coming_up: List<Slot>?) {
   live all = coming_up else []
   live open = @all.filter(slot => slot.stage is :open)
-  live unread =
-    @open.sum(slot => slot.cast.count(it => it.reader.is_cast and it.progress is not :opened))
+  live unread = @open.sum(
+    slot => slot.cast.count(it => not it.reader.is_vacant() and it.progress is not :opened)
+  )
   live uncast = script.distinct(
-    @all.flat_map(slot => slot.cast.filter(it => not it.reader.is_cast).map(it => it.reader.id))
+    @all.flat_map(slot => slot.cast.filter(it => it.reader.is_vacant()).map(it => it.reader.id))
   )
 
   <dl class="stats" aria-busy={coming_up is none}>
@@ -118,13 +119,13 @@ view Cell(slot: Slot, field: Str, today: time.Date) {
 }
 
 view CastChip(member: Recipient) {
-  live tip = if member.reader.is_cast {
-    "{member.reader.name}: {marks.progress_words(member.progress)}"
-  } else {
+  live tip = if member.reader.is_vacant() {
     "Not cast yet"
+  } else {
+    "{member.reader.name}: {marks.progress_words(member.progress)}"
   }
 
-  <li class={member.progress.name} class.uncast={not member.reader.is_cast} data-tip={@tip}>
+  <li class={member.progress.name} class.uncast={member.reader.is_vacant()} data-tip={@tip}>
     match member.progress {
       :opened => <Icon name={icons.check}/>
       :revised => <Icon name={icons.refresh_cw}/>
