@@ -45,6 +45,9 @@ test "the editor's crew follow the episode and the tags as they're typed" with t
       == ["Kemi", "Director", "Crew", "Learns “Chief is alive” from a line cleared for them"]
     writing.tag(tab, 4, "The will is forged")
     expect tab.texts(css(last_reader))[3..] == ["Gets no secrets"]
+    tab.click("Keep as a draft")
+    expect tab.is_visible("Its cast and crew can't see it while it's a draft.")
+    tab.click("Keep as a draft")
     tab.type("Episode", "13")
     expect tab.texts(css(".reader .name")) == ["Femi", "Uche", "Bisi"]
     expect tab.is_visible("Its cast can open it as soon as you save.")

@@ -56,6 +56,7 @@ test "a writer writes and tags a scene, and sees who'll learn what before saving
 test "the editor says when the cast can open a scene" with test_tabs {
   play(() => {
     tab = new_show().writer.open_tab("/write")
+    expect tab.is_visible("Its cast can open it 3 days before it's shot, and crew 7.")
     tab.type("Shooting date", "2027-02-20")
     expect tab.is_visible("That date has passed, so its cast can't open it.")
     tab.type("Shooting date", "2027-03-20")

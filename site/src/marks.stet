@@ -56,18 +56,6 @@ pub fn from_when(opens_on: time.Date, today: time.Date) -> Text {
   if opens_on <= today { "Any time now" } else { "From {dates.day(opens_on, today)}" }
 }
 
-// For a scene that has crew, and that its cast can't open yet. `if_open` says when the crew can, if
-// their day has come.
-pub fn crew_first(shoots_on: time.Date, today: time.Date, if_open: Str) -> Text {
-  crew_day = calendar.opens_on(shoots_on, to: :crew)
-  cast_day = dates.day(calendar.opens_on(shoots_on), today)
-  if crew_day <= today {
-    "Its crew can open it {if_open}, but its cast can't until {cast_day}."
-  } else {
-    "Its crew can open it from {dates.day(crew_day, today)}, and its cast from {cast_day}."
-  }
-}
-
 // How a secret line reaches someone. It's only harmless if it had no tag when they read it.
 pub table how(reason: Reason) -> Str {
   :own      => "their own line"

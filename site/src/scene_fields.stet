@@ -4,7 +4,6 @@ import icons { Icon }
 import text_search
 import time
 import widgets/combobox
-import ../../share/calendar { Audience }
 import ../../share/exposure
 import ../../share/naming
 import ../../share/parts { Part }
@@ -13,12 +12,12 @@ import ../../share/script { Script }
 import ../../src/scenes { PastOpening }
 import ../../src/secrets { Tracked }
 import ./cast_screen { NewCharacterDialog }
-import ./dates
 import ./layout { Field }
 import ./lessons { Lessons }
 import ./line_editor { LineEditor }
 import ./marks { ReaderName }
 import ./secret_dialogs { NewSecretDialog }
+import ./who_can_open { Access }
 
 // What a writer can add without leaving the scene.
 pub type Adding = character | secret
@@ -47,8 +46,8 @@ pub view SceneFields(
   live readers = exposure.players_of(script.cast_of(@lines, @draft.silent.value() else []), parts)
   live crew = @draft.episode.value().map(episode => exposure.crew_of(episode, members)) else []
   live is_draft = @draft.is_draft.value() else false
-  live is_closed =
-    @draft.shoots_on.value() is some(date) and calendar.stage(@is_draft, date, today) is :closed
+  live has_crew = not @crew.is_empty()
+  live access = @draft.shoots_on.value().map(date => Access.of(@is_draft, date, today, @has_crew))
 
   <div class="desk">
     <div class="stack">
@@ -87,7 +86,7 @@ pub view SceneFields(
     <aside class="card panel">
       <h2>"Who gets what"</h2>
       <p class="alert" role="status">
-        {when_it_opens(@is_draft, @draft.shoots_on.value(), today, has_crew: not @crew.is_empty())}
+        {@access?.describe(today, @has_crew, now: "as soon as you save") else who_can_open.with_no_date}
       </p>
       if @readers.is_empty() {
         <p class="muted">"Give someone a line, and they'll be listed here."</p>
@@ -96,7 +95,7 @@ pub view SceneFields(
         <div class="reader">
           <ReaderName reader={reader}/>
           <p class="how">{reader.capacity()}</p>
-          <Lessons reader={reader} lines={@lines} tracked={tracked} is_closed={@is_closed}/>
+          <Lessons reader={reader} lines={@lines} tracked={tracked} is_closed={@access is some(:closed)}/>
         </div>
       }
       <div class="row">
@@ -109,20 +108,6 @@ pub view SceneFields(
       </div>
     </aside>
   </div>
-}
-
-fn when_it_opens(is_draft: Bool, shoots_on: time.Date?, today: time.Date, has_crew: Bool) -> Text {
-  who = if has_crew { "cast and crew" } else { "cast" }
-  date = shoots_on
-    else return "Its cast can open it {Audience.cast.days_before} days before it's shot, and crew {Audience.crew.days_before}."
-  match calendar.stage(is_draft, date, today) {
-    :draft if has_crew => "Its cast and crew can't see it while it's a draft."
-    :draft => "No actor can see it while it's a draft."
-    :locked if has_crew => marks.crew_first(date, today, if_open: "as soon as you save")
-    :locked => "Its cast can open it from {dates.day(calendar.opens_on(date), today)}."
-    :open => "Its {who} can open it as soon as you save."
-    :closed => "That date has passed, so its {who} can't open it."
-  }
 }
 
 view SilentCast(edit draft: Draft<Script>, parts: [Part]) {

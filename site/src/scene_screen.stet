@@ -4,7 +4,6 @@ import icons { Icon }
 import locale
 import router
 import widgets/dialog
-import ../../share/calendar
 import ../../share/exposure { Reader }
 import ../../share/masking
 import ../../share/script { Script }
@@ -20,6 +19,7 @@ import ./lessons { Lessons }
 import ./marks { ReaderName, SecretTag, StageBadge }
 import ./paper { Paper, PaperLine, Sides }
 import ./questions_dialog { Asking, QuestionsDialog, is_unanswered }
+import ./who_can_open { Access }
 
 view SceneScreen(id: Text, edit read_as: Text = "") at "/scenes/{id}" in Shell {
   live me = await Server.account.me()
@@ -30,9 +30,8 @@ view SceneScreen(id: Text, edit read_as: Text = "") at "/scenes/{id}" in Shell {
   live tracked = await Server.secrets.list()
   live written = @scene.script
   live recipients = @slot.cast + @crew
-  live crew_go_first = not @crew.is_empty() and @slot.stage is :locked
-  live is_only_open_to_crew =
-    @crew_go_first and calendar.opens_on(@slot.shoots_on, to: :crew) <= @me.today
+  live has_crew = not @crew.is_empty()
+  live access = Access.of(@written.is_draft, @written.shoots_on, @me.today, @has_crew)
   live decision = calls.deciding_on(@written)
   live names =
     Map.of(@slot.cast.flat_map(it => it.reader.parts()), part => (copy part.id, Text(part.name)))
@@ -70,7 +69,7 @@ view SceneScreen(id: Text, edit read_as: Text = "") at "/scenes/{id}" in Shell {
       <h1>{@written.label()}</h1>
       <p>
         "Shoots {dates.long_day(@written.shoots_on)} "
-        if @is_only_open_to_crew {
+        if @access is :crew_only(_) {
           <span class="badge success">"Open to crew"</span>
         } else {
           <StageBadge stage={@slot.stage} shoots_on={@slot.shoots_on} today={@me.today}/>
@@ -104,8 +103,8 @@ view SceneScreen(id: Text, edit read_as: Text = "") at "/scenes/{id}" in Shell {
     </div>
     <aside class="card panel">
       <h2>"Who gets what"</h2>
-      if @crew_go_first {
-        <p class="alert">{marks.crew_first(@slot.shoots_on, @me.today, if_open: "now")}</p>
+      if @access.is_crew_first() {
+        <p class="alert">{@access.describe(@me.today, @has_crew, now: "now")}</p>
       }
       if @slot.cast.is_empty() { <p class="muted">"Nobody is in this scene yet."</p> }
       for member in @recipients key member.reader.id {
@@ -116,7 +115,7 @@ view SceneScreen(id: Text, edit read_as: Text = "") at "/scenes/{id}" in Shell {
             reader={member.reader}
             lines={@written.lines}
             tracked={@tracked}
-            is_closed={@slot.stage is :closed}
+            is_closed={@access is :closed}
           />
         </div>
       }
