@@ -31,11 +31,28 @@ test "a deletion clashes with a change, but not with a deletion" {
   expect between(base, reworded, gone) == [:deleted(1)] and changes(gone, base) == [:added(1)]
 }
 
+test "a new line is no clash, but isn't agreed while it's missing from the editor" {
+  (base, saved) = (in_order([1]), in_order([1, 2]))
+  expect between(base, base, saved).is_empty() and missing_lines(base, base, saved) == [2]
+  expect next_base(base, saved, [], [2]) == base and missing_lines(base, saved, saved).is_empty()
+}
+
+test "every change is listed, and a clash over a deleted line covers those to that line" {
+  base = scene([said(1, secrets: ["will"]), said(2), said(3)])
+  saved = Script { ..scene([said(2), said(4), said(1, "No.", ["alive"])]), is_draft: true }
+  to_line: List<Change> = [
+    :in_line(1, :words), :in_line(1, :tag("alive")), :in_line(1, :tag("will")),
+  ]
+  expect changes(base, saved)
+    == [Change.detail(:is_draft), :added(4)] + to_line + [Change.deleted(3), :moved(2, 1)]
+  expect changes(base, saved).filter(it => Clash.changed(1).covers(it)) == to_line
+}
+
 test "a tag that arrives while another line is in dispute can't then be lost unseen" {
   typed = scene([said(1, "Mine."), said(2, secrets: ["will"])])
   saved = scene([said(1, "Theirs."), said(2, secrets: ["will"])])
-  base = next_base(in_order([1, 2]), saved, between(in_order([1, 2]), typed, saved))
+  base = next_base(in_order([1, 2]), saved, between(in_order([1, 2]), typed, saved), [])
   reworded = scene([said(1, "Mine."), said(2, "I forged it.")])
   expect between(base, reworded, scene([said(1, "Theirs."), said(2)]))
-    == [:words(1), :tag(2, "will")]
+    == [:in_line(1, :words), :in_line(2, :tag("will"))]
 }

@@ -105,7 +105,8 @@ pub fn first_giveaway(
   })
 
   for at, line in lines {
-    if line.secrets.has(secret_id) and masking.reason_to_show(lines, at, parts, cleared) is some(reason) {
+    if line.secrets.has(secret_id)
+        and masking.reason_to_show(lines, at, parts, cleared) is some(reason) {
       return Giveaway { text: line.text, reason }
     }
   }

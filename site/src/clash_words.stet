@@ -1,7 +1,7 @@
 // Says what another writer did to a scene.
 import locale
 import time
-import ../../share/clashes { Clash, Detail }
+import ../../share/clashes { Change, Clash, Detail, LineChange }
 import ../../share/parts { Part }
 import ../../share/script { Line, Script }
 import ../../src/secrets { Tracked }
@@ -20,50 +20,64 @@ fn Names.character(self, id: Str) -> Text { @by_id.get(id) else "a deleted chara
 
 fn Names.secret(self, id: Str) -> Text { "“{@by_id.get(id) else "A deleted secret"}”" }
 
-pub fn describe(clash: Clash, base: Script, typed: Script, saved: Script, names: Names) -> Text {
-  versions = [typed, saved, base]
+// The three versions of the scene, as share/clashes.stet names them.
+pub data Versions { base: read Script, typed: read Script, saved: read Script }
+
+// A line goes by its number in the editor, if it's there.
+fn Versions.number(self, id: Int) -> Int {
+  (@typed.place(id) else @saved.place(id) else @base.place(id) else panic("one of them has it")) + 1
+}
+
+fn Versions.theirs(self, id: Int) -> Line {
+  @saved.line(id) else panic("they've changed that line")
+}
+
+pub fn describe_clash(clash: Clash, versions: Versions, names: Names) -> Text {
   match clash {
-    :detail(detail) => describe_detail(detail, saved, names)
-    :moved(id, passed) =>
-      "Line {number(id, versions)} has been moved above line {number(passed, versions)}."
-    :added(id) => "Line {number(id, versions)} is new, and reads {quote(saved.line(id))}."
-    :deleted(id) => "Line {number(id, versions)}, {quote(base.line(id))}, has been deleted."
-    :changed(id) | :speaker(id) | :words(id) | :tag(id, _) => {
-      theirs = saved.line(id) else panic("they've changed that line")
-      describe_line(clash, number(id, versions), base.line(id), theirs, names)
+    :detail(detail) => describe_change(:detail(detail), versions, names)
+    :moved(id, passed) => describe_change(:moved(id, passed), versions, names)
+    :deleted(id) => describe_change(:deleted(id), versions, names)
+    :in_line(id, :tag(secret_id))
+      if has_tag(versions.base, id, secret_id) and has_tag(versions.saved, id, secret_id) => "Line {versions.number(id)}, which you took {names.secret(secret_id)} off, now reads {quote(versions.theirs(id))}."
+    :in_line(id, what) => describe_change(:in_line(id, what), versions, names)
+    :changed(id) => {
+      theirs = versions.theirs(id)
+      changes =
+        clashes.line_changes(versions.base.line(id) else panic("it was deleted here"), theirs)
+      done = locale.list(changes.map(change => what_was_done(change, theirs, names)))
+      words = if changes.has(:words) { "" } else { " It reads {quote(theirs)}." }
+      "Line {versions.number(id)}, which you deleted, {done}.{words}"
     }
   }
 }
 
-// A line goes by its number in the editor, if it's there.
-fn number(id: Int, versions: [Script]) -> Int {
-  (versions.filter_map(it => it.place(id)).first() else panic("one of them has it")) + 1
+pub fn describe_change(change: Change, versions: Versions, names: Names) -> Text {
+  match change {
+    :detail(detail) => describe_detail(detail, versions.saved, names)
+    :moved(id, passed) =>
+      "Line {versions.number(id)} has been moved above line {versions.number(passed)}."
+    :added(id) => "Line {versions.number(id)} is new, and reads {quote(versions.saved.line(id))}."
+    :deleted(id) => "Line {versions.number(id)}, {quote(versions.base.line(id))}, has been deleted."
+    :in_line(id, :tag(secret_id)) if not has_tag(versions.saved, id, secret_id) =>
+      "{names.secret(secret_id)} was taken off line {versions.number(id)}."
+    :in_line(id, what) =>
+      "Line {versions.number(id)} {what_was_done(what, versions.theirs(id), names)}."
+  }
+}
+
+fn has_tag(written: Script, id: Int, secret_id: Str) -> Bool {
+  written.line(id) is some(line) and line.secrets.has(secret_id)
 }
 
 fn quote(line: read Line?) -> Text { "“{line?.text else ""}”" }
 
-fn describe_line(clash: Clash, at: Int, was: Line?, theirs: Line, names: Names) -> Text {
-  match (clash, was) {
-    (:changed(id), some(old_line)) => {
-      changes = clashes.on_line(old_line, old_line, theirs)
-      done = locale.list(changes.map(change => what_was_done(change, theirs, names)))
-      words = if changes.has(:words(id)) { "" } else { " It reads {quote(theirs)}." }
-      "Line {at}, which you deleted, {done}.{words}"
-    }
-    (:tag(_, id), _) if not theirs.secrets.has(id) => "{names.secret(id)} was taken off line {at}."
-    (:tag(_, id), some(old_line)) if old_line.secrets.has(id) =>
-      "Line {at}, which you took {names.secret(id)} off, now reads {quote(theirs)}."
-    else => "Line {at} {what_was_done(clash, theirs, names)}."
-  }
-}
-
-fn what_was_done(change: Clash, theirs: Line, names: Names) -> Text {
+fn what_was_done(change: LineChange, theirs: Line, names: Names) -> Text {
   match (change, theirs.speaker) {
-    (:speaker(_), some(id)) => "has been given to {names.character(id)}"
-    (:speaker(_), none) => "has been made a direction"
-    (:tag(_, id), _) if theirs.secrets.has(id) => "has been tagged {names.secret(id)}"
-    (:tag(_, id), _) => "has had {names.secret(id)} taken off"
-    else => "now reads {quote(theirs)}"
+    (:speaker, some(id)) => "has been given to {names.character(id)}"
+    (:speaker, none) => "has been made a direction"
+    (:words, _) => "now reads {quote(theirs)}"
+    (:tag(id), _) if theirs.secrets.has(id) => "has been tagged {names.secret(id)}"
+    (:tag(id), _) => "has had {names.secret(id)} taken off"
   }
 }
 

@@ -12,6 +12,7 @@ import ../../src/crew
 import ../../src/questions
 import ../../src/scenes
 import ../../src/secrets
+import ./clash_choices
 import ./clash_words { Names }
 import ./layout { Shell }
 import ./other_writers { ClashCount, Clashes, News, Rewrite, rivals }
@@ -98,7 +99,8 @@ view EditSceneScreen(id: Text) at "/scenes/{id}/edit" in Shell {
     @scene.script,
     @names,
     on.base: @draft.base.set(value),
-    on.choice: other_writers.apply(edit @draft.script, @scene.script, value),
+    on.choice: clash_choices.apply(edit @draft.script, @scene.script, value.0, value.1),
+    on.missing: clash_choices.bring_in(edit @draft.script, @scene.script, value),
   )
 
   <title>"Edit {@scene.script.label()}"</title>

@@ -6,45 +6,42 @@
 import calls
 import editing { Draft }
 import json
-import ../../share/clashes { Clash }
-import ../../share/script { Line, Script }
-import ./clash_words { Names, describe }
+import ../../share/clashes { Change, Clash }
+import ../../share/script { Script }
+import ./clash_choices { Choice }
+import ./clash_words { Names, Versions }
 import ./line_editor
 
 // `base` is the JSON of the last version that the typing agreed with, or "" if there's no typing.
 // It's in the draft so that both come back after a reload.
 pub data Rewrite { script: Script, base: Text = "" }
 
-// `keeps` is for the tag if the clash is about one, and otherwise for this writer's version.
-pub data Choice { clash: Clash, keeps: Bool }
-
-data Told { changes: List<Clash>, since: Script, until: Script }
-
-// Its owner puts each `on.base` in the draft, and passes each `on.choice` to `apply`.
+// Follows the three versions that share/clashes.stet compares. `saved` moves on when anyone saves,
+// and `typed` as this writer types or chooses. After either, `base` catches up with `saved`
+// wherever no clash is left open, so that nothing is asked twice.
+//
+// Only its owner can edit the draft, so that puts each `on.base` in it, passes each `on.choice` to
+// `clash_choices.apply`, and each `on.missing` to `clash_choices.bring_in`.
 pub helper rivals(
   draft: Draft<Rewrite>,
   saved: Script,
   names: Names,
   on.base: Text,
-  on.choice: Choice,
+  on.choice: (Clash, Choice),
+  on.missing: Int,
 ) {
-  var latest_base = saved
-  var last_checked = saved  // They've been told of each change up to this version.
-  var chosen = List<Clash>()
-  var told = Told { changes: [], since: saved, until: saved }
-  live kept_base = Text(draft.base.text())
-  live base = json.try_decode<Script>(@kept_base) else @latest_base
-  live typed = as_typed(draft.script, @base)
-  live unsettled = clashes.between(@base, @typed, saved).filter(it => not @chosen.has(it))
-  live next_base = clashes.next_base(@base, saved, @unsettled)
-  live next_json = json.encode(@next_base)
+  var chosen = List<Clash>()  // since the last save
+  live base = lasting_base(draft.base.text(), saved, on.store: on.base(value))
+  live briefing = briefing_on(saved)
+  live typed = as_typed(draft.script, @base.script)
 
-  // A new line needs no choice. One is only missing from a draft that has just been restored.
-  pub live open: List<Clash> = @unsettled.filter(clash => clash is not :added(_))
+  pub live open: List<Clash> =
+    clashes.between(@base.script, @typed, saved).filter(it => not @chosen.has(it))
 
-  // The other changes, as of the last time that they were stopped or made a choice.
-  pub live news: List<Text> =
-    @told.changes.map(it => describe(it, @told.since, @typed, @told.until, names))
+  // The form brings in a new line by itself, unless its draft has just been restored.
+  live missing = clashes.missing_lines(@base.script, @typed, saved)
+  live next_base = clashes.next_base(@base.script, saved, @open, @missing)
+  pub live news: List<Text> = @briefing.sentences(@typed, names)
 
   task forget_choices {
     restart on saved
@@ -52,33 +49,21 @@ pub helper rivals(
     @chosen.clear()
   }
 
-  task move_base_on {
+  task move_on {
     restart on @typed, @next_base
 
-    if @typed == saved { @last_checked = saved }
-    to_keep = if @typed == @next_base { "" } else { copy @next_json }
-    @latest_base = @next_base
-    if to_keep != @kept_base { on.base(to_keep) }
+    if @typed == saved { @briefing.skip() }
+    @base.move_to(@next_base, has_typing: @typed != @next_base)
   }
 
-  pub fn text_of(clash: Clash) -> Text { describe(clash, @base, @typed, saved, names) }
-
-  fn tell_news() {
-    new_lines = @unsettled.filter(clash => clash is :added(_))
-    if @last_checked == saved and new_lines.is_empty() { return }
-    for clash in new_lines { on.choice(Choice { clash, keeps: false }) }
-    others = clashes.changes(@last_checked, saved).filter(change => {
-      not new_lines.has(change) and not @open.any(clash => covers(clash, change))
-    })
-
-    @told = Told { changes: new_lines + others, since: @last_checked, until: saved }
-    @last_checked = saved
+  pub fn text_of(clash: Clash) -> Text {
+    clash_words.describe_clash(clash, Versions { base: @base.script, typed: @typed, saved }, names)
   }
 
   // A press is stopped while there's a clash, and once after any other change. Only that fails,
   // since a form's error would scroll the clash out of sight.
   pub fn may_save() -> Bool {
-    if @last_checked == saved and @unsettled.is_empty() { return true }
+    if not @briefing.is_due(@missing) and @open.is_empty() { return true }
     tell_news()
     if @open.is_empty() {
       fail calls.invalid(
@@ -90,16 +75,60 @@ pub helper rivals(
     false
   }
 
-  pub fn choose(clash: Clash, keeps: Bool) {
+  pub fn choose(clash: Clash, choice: Choice) {
     tell_news()
-    on.choice(Choice { clash, keeps })
+    on.choice((clash, choice))
     @chosen.push(clash)
     Window.focus(if @open.is_empty() { "save" } else { "first-clash" })
   }
+
+  fn tell_news() {
+    missing_ids = @missing
+    if not @briefing.is_due(missing_ids) { return }
+    for id in missing_ids { on.missing(id) }
+    @briefing.give(missing_ids, @open)
+  }
 }
 
-fn covers(clash: Clash, change: Clash) -> Bool {
-  change == clash or (clash is :changed(id) and change.line_id() == id)
+// Holds the base, which starts as `first`. While there's typing it's also `stored` in the draft,
+// and that copy wins, since after a reload it's the one that the typing began from.
+helper lasting_base(stored: Str, first: Script, on.store: Text) {
+  var latest = first
+  live as_json = json.encode(@latest)  // so that it isn't encoded at each keystroke
+  pub live script: Script = json.try_decode<Script>(stored) else @latest
+
+  pub fn move_to(next: Script, has_typing: Bool) {
+    if next != @latest { @latest = next }
+    to_store = if has_typing { copy @as_json } else { "" }
+    if to_store != stored { on.store(to_store) }
+  }
+}
+
+// The changes that were made between two saved versions.
+data Told { changes: List<Change>, since: Script, until: Script }
+
+// What the writer is told of the changes that don't clash, when they're stopped or make a choice.
+helper briefing_on(saved: Script) {
+  var known = saved  // They've been told of each change up to this version, or had no need to be.
+  var told = Told { changes: [], since: saved, until: saved }
+
+  pub fn is_due(missing: [Int]) -> Bool { @known != saved or not missing.is_empty() }
+
+  // For changes that came before they began to type.
+  pub fn skip() { @known = saved }
+
+  pub fn give(missing: [Int], open: [Clash]) {
+    new_lines = missing.map(id => Change.added(id))
+    others = clashes.changes(@known, saved)
+      .filter(change => not new_lines.has(change) and not open.any(clash => clash.covers(change)))
+    @told = Told { changes: new_lines + others, since: @known, until: saved }
+    @known = saved
+  }
+
+  pub fn sentences(typed: Script, names: Names) -> List<Text> {
+    versions = Versions { base: @told.since, typed, saved: @told.until }
+    @told.changes.map(change => clash_words.describe_change(change, versions, names))
+  }
 }
 
 // A detail that doesn't read counts as unchanged.
@@ -115,60 +144,9 @@ fn as_typed(draft: Draft<Script>, base: Script) -> Script {
   }
 }
 
-fn place_in(draft: Draft<Script>, id: Int) -> Size? {
-  draft.lines.find_where(line => line.id.value() == id)
-}
-
-fn set_tag(edit draft: Draft<Script>, id: Int, secret_id: Str, is_on: Bool) {
-  at = place_in(draft, id) else return
-  others = line_editor.as_typed(draft.lines[at]).secrets.filter(it => it != secret_id)
-  draft.lines[at].secrets.set(if is_on { others + [Text(secret_id)] } else { others })
-}
-
-pub fn apply(edit draft: Draft<Script>, saved: Script, choice: Choice) {
-  match choice.clash {
-    :tag(id, secret_id) => set_tag(edit draft, id, secret_id, choice.keeps)
-    _ if choice.keeps => {}
-    :detail(:episode) => draft.episode.set(saved.episode)
-    :detail(:number) => draft.number.set(saved.number)
-    :detail(:heading) => draft.heading.set(saved.heading)
-    :detail(:shoots_on) => draft.shoots_on.set(saved.shoots_on)
-    :detail(:is_draft) => draft.is_draft.set(saved.is_draft)
-    :detail(:silent) => draft.silent.set(saved.silent)
-    :moved(_, _) => take_order(edit draft, saved)
-    :deleted(id) => draft.lines.retain(line => line.id.value() != id)
-    :added(id) | :changed(id) => if saved.place(id) is some(at) {
-      above = saved.lines[..at].filter_map(line => place_in(draft, line.id)).last()
-      draft.lines.insert(above.map(it => it + 1) else 0, Draft.of(saved.lines[at]))
-    }
-    :speaker(id) => if place_in(draft, id) is some(at) and saved.line(id) is some(theirs) {
-      draft.lines[at].speaker.set(theirs.speaker)
-    }
-    :words(id) => if place_in(draft, id) is some(at) and saved.line(id) is some(theirs) {
-      draft.lines[at].text.set(theirs.text)
-    }
-  }
-}
-
-// A line that only this writer has stays below the one that it follows.
-fn take_order(edit draft: Draft<Script>, saved: Script) {
-  var ranks = Map<Int?, Int>(), rank = -1
-  for line in draft.lines {
-    if line.id.value() is some(id) and saved.place(id) is some(at) { rank = at }
-    ranks[line.id.value()] = rank
-  }
-
-  draft.lines.sort_by(line => ranks[line.id.value()])
-}
-
 // The open clashes about the line with this id, or with none, those that have no line to go beside.
 pub view Clashes(others: rivals, line_id: Int?) {
   for clash in others.open if beside(clash) == line_id key clash {
-    (keep, yield) = if clash is :tag(_, _) {
-      ("Keep the tag", "Let it go")
-    } else {
-      ("Keep mine", "Use theirs")
-    }
     <div
       id={if others.open.first() == clash { "first-clash" }}
       class="alert warning clash"
@@ -179,8 +157,11 @@ pub view Clashes(others: rivals, line_id: Int?) {
       <small>"While you were editing"</small>
       <p>{others.text_of(clash)}</p>
       <div class="row">
-        <button type="button" class="small" on.click={others.choose(clash, true)}>{keep}</button>
-        <button type="button" class="small" on.click={others.choose(clash, false)}>{yield}</button>
+        for choice in clash_choices.choices_for(clash) {
+          <button type="button" class="small" on.click={others.choose(clash, choice)}>
+            {choice.label}
+          </button>
+        }
       </div>
     </div>
   }

@@ -86,7 +86,10 @@ pub view SceneFields(
     <aside class="card panel">
       <h2>"Who gets what"</h2>
       <p class="alert" role="status">
-        {@access?.describe(today, @has_crew, now: "as soon as you save") else who_can_open.with_no_date}
+        {
+          @access?.describe(today, @has_crew, now: "as soon as you save")
+            else who_can_open.with_no_date
+        }
       </p>
       if @readers.is_empty() {
         <p class="muted">"Give someone a line, and they'll be listed here."</p>
@@ -95,7 +98,12 @@ pub view SceneFields(
         <div class="reader">
           <ReaderName reader={reader}/>
           <p class="how">{reader.capacity()}</p>
-          <Lessons reader={reader} lines={@lines} tracked={tracked} is_closed={@access is some(:closed)}/>
+          <Lessons
+            reader={reader}
+            lines={@lines}
+            tracked={tracked}
+            is_closed={@access is some(:closed)}
+          />
         </div>
       }
       <div class="row">

@@ -34,8 +34,7 @@ pub fn Access.describe(self, today: time.Date, has_crew: Bool, now: Str) -> Text
     :draft if has_crew => "Its cast and crew can't see it while it's a draft."
     :draft => "No actor can see it while it's a draft."
     :cast_later(cast_day) => "Its cast can open it from {dates.day(cast_day, today)}."
-    :both_later(crew_day, cast_day) =>
-      "Its crew can open it from {dates.day(crew_day, today)}, and its cast from {dates.day(cast_day, today)}."
+    :both_later(crew_day, cast_day) => "Its crew can open it from {dates.day(crew_day, today)}, and its cast from {dates.day(cast_day, today)}."
     :crew_only(cast_day) =>
       "Its crew can open it {now}, but its cast can't until {dates.day(cast_day, today)}."
     :open => "Its {who} can open it {now}."
@@ -43,5 +42,4 @@ pub fn Access.describe(self, today: time.Date, has_crew: Bool, now: Str) -> Text
   }
 }
 
-pub const with_no_date: Text =
-  "Its cast can open it {Audience.cast.days_before} days before it's shot, and crew {Audience.crew.days_before}."
+pub const with_no_date: Text = "Its cast can open it {Audience.cast.days_before} days before it's shot, and crew {Audience.crew.days_before}."
