@@ -33,10 +33,3 @@ spec fn State.is_their_copy(self, given: [SideLine], lines: [Line], user_id: Str
     }
   }
 }
-
-spec fn State.is_masked_for(self, lines: [Line], at: Int, user_id: Str) -> Bool {
-  0 <= at < lines.size
-    and (any id in lines[at].secrets { not @is_cleared(user_id, id) })
-    and not @speaks_at(lines, at, user_id)
-    and not @speaks_at(lines, at + 1, user_id)
-}

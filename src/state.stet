@@ -1,15 +1,19 @@
 // What the server saves. Rows are held in memory, and each change is synced to a log on disk before
 // the reply is sent.
 part access
-part reader_access
+part bookings
 part cut_lines
 part delivery
 part ledger
 part list_checks
+part openings
+part pages
 part privacy
+part reader_access
 part rules
 part saving
 part verdicts
+part who_is_in
 
 import calls
 import codec
@@ -140,7 +144,7 @@ type Knowers = store.Table<(Text, Text), Knower>
 type Verdicts = store.Table<Subject, Verdict>
 
 // Every table but `names` is private to this module, so a query can only get its rows by asking
-// access.stet for a writer, or reader_access.stet for an actor or crew.
+// access.stet for a writer, or bookings.stet, openings.stet or pages.stet for an actor or crew.
 pub type State {
   pub names: store.Table<Text, UserName> = store.Table(),  // by account id
   secrets: store.Table<Text, Secret> = store.Table(),
