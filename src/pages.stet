@@ -37,6 +37,7 @@ pub fn State.pages(self, user: User, scene_id: Str, now: Moment) -> Pages? {
   newest_first = @openings_by(user.id, scene_id)
   if (try newest_first.first()).sides != lines { return none }
 
+  proof @an_opened_copy_is_listed(user.id, scene_id, lines)
   lay_out(lines, @speakers_in(lines), newest_first)
 }
 
@@ -96,5 +97,23 @@ spec fn has_had(earlier: [SideLine], line: ShownLine) -> Bool {
     side is :shown(had)
       and (had.id, had.speaker, had.text) == (line.id, line.speaker, line.text)
       and if line.reason is :own { had.reason is :own }
+  }
+}
+
+// Rule 5 speaks of words, and a line that's sent as it stands has the words of its tags.
+proof fn State.an_opened_copy_is_listed(self, user_id: Str, scene_id: Str, sides: [SideLine]) {
+  require @last_opened(user_id, scene_id, sides)
+  claim every line: Line, given: ShownLine {
+    if @lists_all_readers()
+        and sides.has(:shown(given))
+        and @scenes.row(scene_id) is some(scene)
+        and scene.script.lines.has(line)
+        and (given.id, given.text) == (line.id, line.text) {
+      every id in line.secrets { @knowers.has((id, user_id)) }
+    }
+  } by {
+    prove was_given(@openings, scene_id, user_id, given) and is_still_in(@scenes, scene_id, given)
+    prove every id in line.secrets { may_give_away(@scenes, scene_id, given, id) }
+    prove lists_readers_of(@knowers, @scenes, @openings, wording.of_any(given.text))
   }
 }
