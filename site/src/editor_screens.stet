@@ -1,4 +1,5 @@
-// Writing a scene, and rewriting one.
+// Writing a scene, and rewriting one. Only a screen can await a query, and a form has to be in the
+// view that has its draft, so each screen has its own. The rest is in SceneFields and SaveBar.
 import calls { Edit }
 import drafts
 import editing { Draft }
@@ -16,7 +17,7 @@ import ./clash_choices
 import ./clash_words { Names }
 import ./layout { Shell }
 import ./other_writers { ClashCount, Clashes, News, Rewrite, rivals }
-import ./questions_dialog { Asking, QuestionsDialog, is_unanswered }
+import ./questions_dialog { Asking, QuestionsDialog, questions_behind }
 import ./scene_fields { Adding, AddingDialog, SceneFields }
 
 view NewSceneScreen() at "/write" in Shell {
@@ -40,10 +41,9 @@ view NewSceneScreen() at "/write" in Shell {
     key={1}
     on.submit={
       id = await Server.scenes.add(form, answers: @asking.answers) catch refusal {
-        if not is_unanswered(refusal) { fail refusal }
         written = @draft.value() else fail refusal
-        @asking.topics = await Server.questions.before_saving(none, written)
-        if @asking.topics.is_empty() { fail refusal }
+        @asking.topics =
+          await questions_behind(refusal, () => await Server.questions.before_saving(none, written))
         return
       }
 
@@ -62,21 +62,7 @@ view NewSceneScreen() at "/write" in Shell {
       today={@me.today}
       on.add={@adding = value}
     />
-    <footer class="save-bar">
-      <button class="primary">"Save scene"</button>
-      <button
-        type="button"
-        on.click={
-          if await may_discard() {
-            form.reset()
-            router.push("/")
-          }
-        }
-      >
-        "Discard"
-      </button>
-    </footer>
-    <QuestionsDialog asking={edit @asking} accept="Answer and save" on.click={form.submit()}/>
+    <SaveBar asking={edit @asking} discard="Discard" on.discard={router.push("/")}/>
   </form>
   <AddingDialog adding={edit @adding}/>
 }
@@ -114,9 +100,8 @@ view EditSceneScreen(id: Text) at "/scenes/{id}/edit" in Shell {
       if not @others.may_save() { return }
       change = Edit.of(@scene.script, written)
       _ = await Server.scenes.rewrite(id, change, answers: @asking.answers) catch refusal {
-        if not is_unanswered(refusal) { fail refusal }
-        @asking.topics = await Server.questions.before_saving(id, written)
-        if @asking.topics.is_empty() { fail refusal }
+        @asking.topics =
+          await questions_behind(refusal, () => await Server.questions.before_saving(id, written))
         return
       }
 
@@ -139,28 +124,39 @@ view EditSceneScreen(id: Text) at "/scenes/{id}/edit" in Shell {
     </SceneFields>
     <Clashes others={@others} line_id={none}/>
     <News others={@others}/>
-    <footer class="save-bar">
+    <SaveBar
+      asking={edit @asking}
+      discard="Discard changes"
+      on.discard={router.push("/scenes/{id}")}
+    >
       <ClashCount others={@others}/>
-      <button id="save" class="primary">"Save scene"</button>
-      <button
-        type="button"
-        on.click={
-          if await may_discard() {
-            form.reset()
-            router.push("/scenes/{id}")
-          }
-        }
-      >
-        "Discard changes"
-      </button>
-    </footer>
-    <QuestionsDialog asking={edit @asking} accept="Answer and save" on.click={form.submit()}/>
+    </SaveBar>
   </form>
   <AddingDialog adding={edit @adding}/>
 }
 
 // Passing `form` to any call puts a message at each field that doesn't fit.
 fn show_mistakes(_: Rewrite) {}
+
+// Ends the editor's form, with the questions that a save may raise. `discard` is a button's label.
+view SaveBar(edit asking: Asking, discard: Str, children: view(), on.discard) {
+  <footer class="save-bar">
+    children()
+    <button id="save" class="primary">"Save scene"</button>
+    <button
+      type="button"
+      on.click={
+        if await may_discard() {
+          form.reset()
+          await on.discard()
+        }
+      }
+    >
+      {discard}
+    </button>
+  </footer>
+  <QuestionsDialog asking={edit @asking} accept="Answer and save" on.click={form.submit()}/>
+}
 
 fn may_discard() -> Bool {
   if not form_state.is_dirty("editor") { return true }

@@ -9,7 +9,17 @@ import ../../src/state { Answer, Answers, Verdict }
 // the scene meanwhile, the answers to the other questions are kept.
 pub data Asking { topics: List<Topic> = [], answers: Answers = Map() }
 
-pub fn is_unanswered(refusal: CallError) -> Bool { refusal.code == "unanswered" }
+// What to ask, if a change was refused for want of answers. Otherwise this fails with the refusal,
+// as it does if another writer has settled the questions since.
+pub fn questions_behind(
+  refusal: CallError,
+  fetch: fn() -> List<Topic> fails CallError,
+) -> List<Topic> {
+  if refusal.code != "unanswered" { fail refusal }
+  topics = await fetch()
+  if topics.is_empty() { fail refusal }
+  topics
+}
 
 fn verdict_on(question: Question, answers: Answers) -> Verdict? {
   answer = try answers.get(question.id)

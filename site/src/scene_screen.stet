@@ -18,7 +18,7 @@ import ./layout { BackLink, Shell }
 import ./lessons { Lessons }
 import ./marks { ReaderName, SecretTag, StageBadge }
 import ./paper { Paper, PaperLine, Sides }
-import ./questions_dialog { Asking, QuestionsDialog, is_unanswered }
+import ./questions_dialog { Asking, QuestionsDialog, questions_behind }
 import ./who_can_open { Access }
 
 view SceneScreen(id: Text, edit read_as: Text = "") at "/scenes/{id}" in Shell {
@@ -53,9 +53,8 @@ view SceneScreen(id: Text, edit read_as: Text = "") at "/scenes/{id}" in Shell {
 
   fn delete_or_ask() {
     await Server.scenes.remove(id, @decision.seen, @asking.answers) catch refusal {
-      if not is_unanswered(refusal) { fail refusal }
-      @asking.topics = await Server.questions.before_deleting(id)
-      if @asking.topics.is_empty() { fail refusal }
+      @asking.topics =
+        await questions_behind(refusal, () => await Server.questions.before_deleting(id))
       return
     }
 
