@@ -5,13 +5,14 @@ import ../../src/people { Person }
 import ../../src/secrets { Tracked }
 import ../../src/state { HowNote }
 import ./dates
+import ./insiders { is_on_list }
 import ./layout { Field }
 import ./marks { PersonOption }
 
 pub view ByHandDialog(secret: Tracked, everyone: [Person], today: time.Date, on.close) {
   live unlisted = everyone
     .filter(
-      it => it.role is :actor | :crew and not secret.known_by.any(known => known.person.id == it.id)
+      it => it.role is :actor | :crew and not is_on_list(secret, it.id)
     )
     .sorted_by(it => it.name.lower_ascii())
 

@@ -11,7 +11,7 @@ import ../../share/parts { Part }
 import ../../src/casting
 import ../../src/people
 import ./layout { Field, Shell }
-import ./marks { Person }
+import ./marks { Person, PersonOption }
 
 data Row { character: Text, actor: Text, part: Part }
 
@@ -175,7 +175,7 @@ view ActorSelect(chosen: Str) {
         <select name="actor_id" value={chosen}>
           <option value="">"Nobody yet"</option>
           for person in everyone if person.role is :actor and not person.is_disabled {
-            <option value={person.id}>"{person.name} ({person.email})"</option>
+            <PersonOption person={person}/>
           }
         </select>
       } else {

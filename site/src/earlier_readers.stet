@@ -6,12 +6,13 @@ import ../../share/script { Line }
 import ../../share/wording
 import ../../src/scenes { PastOpening }
 import ../../src/secrets { Tracked }
+import ./insiders { is_on_list }
 
-// Someone's being given one of this scene's lines. `words` is its text in the standard form.
-pub data Reading { person: Player, line_id: Int, text: Text, words: Text }
+// One of this scene's lines, as someone opened it. `words` is its text in the standard form.
+pub data OpenedLine { person: Player, line_id: Int, text: Text, words: Text }
 
-pub fn readings_in(openings: [PastOpening]) -> List<Reading> {
-  openings.flat_map(opening => masking.shown_lines(opening.sides).map(line => Reading {
+pub fn lines_in(openings: [PastOpening]) -> List<OpenedLine> {
+  openings.flat_map(opening => masking.shown_lines(opening.sides).map(line => OpenedLine {
     person: opening.person,
     line_id: line.id,
     text: line.text,
@@ -19,12 +20,12 @@ pub fn readings_in(openings: [PastOpening]) -> List<Reading> {
   }))
 }
 
-pub view EarlierReaders(line: Line, tracked: [Tracked], readings: [Reading]) {
+pub view EarlierReaders(line: Line, tracked: [Tracked], opened_lines: [OpenedLine]) {
   live tags = tracked.filter(secret => line.secrets.has(secret.id))
   live words = wording.of(line.text)
-  live readers = readings.filter(it => it.line_id == line.id and it.words == @words)
+  live readers = opened_lines.filter(it => it.line_id == line.id and it.words == @words)
   live same_words = unlisted_names(@readers.map(it => it.person), @tags)
-  live missed = readings.filter(it => {
+  live missed = opened_lines.filter(it => {
     it.line_id == line.id
       and is_unlisted(it.person, @tags)
       and not @same_words.has(it.person.label())
@@ -45,12 +46,8 @@ pub view EarlierReaders(line: Line, tracked: [Tracked], readings: [Reading]) {
   }
 }
 
-fn is_known_by(secret: Tracked, person_id: Str) -> Bool {
-  secret.known_by.any(insider => insider.person.id == person_id)
-}
-
 fn is_unlisted(person: Player, tags: [Tracked]) -> Bool {
-  tags.any(secret => not is_known_by(secret, person.id))
+  tags.any(secret => not is_on_list(secret, person.id))
 }
 
 fn unlisted_names(people: [Player], tags: [Tracked]) -> List<Text> {

@@ -6,6 +6,7 @@ import time
 import extra/data_table
 import ../../share/parts { Player }
 import ../../src/secrets { Tracked }
+import ./insiders { is_on_list }
 import ./marks
 
 data Row { id: Text, name: Text, job: Text? }
@@ -64,7 +65,7 @@ pub view KnowledgeGrid(tracked: [Tracked], today: time.Date) {
 }
 
 view Standing(secret: Tracked, person_id: Str, today: time.Date) {
-  if secret.known_by.any(insider => insider.person.id == person_id) {
+  if is_on_list(secret, person_id) {
     <span class="badge danger"><Icon name={icons.eye}/>"Knows"</span>
   } else if secret.will_learn.first_where(it => it.reader.id == person_id) is some(prospect) {
     <span class="badge warning">{marks.from_when(prospect.opens_on, today)}</span>

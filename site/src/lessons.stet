@@ -3,6 +3,7 @@ import icons { Icon }
 import ../../share/exposure { Reader }
 import ../../share/script { Line }
 import ../../src/secrets { Tracked }
+import ./insiders { is_on_list }
 import ./marks
 
 pub view Lessons(reader: Reader, lines: [Line], tracked: [Tracked], is_closed: Bool) {
@@ -10,7 +11,7 @@ pub view Lessons(reader: Reader, lines: [Line], tracked: [Tracked], is_closed: B
 
   <ul class="lessons">
     for secret in @told {
-      if secret.known_by.any(insider => insider.person.id == reader.id) {
+      if is_on_list(secret, reader.id) {
         <li class="note">
           <Icon name={icons.eye}/><span>"Already knows “{secret.details.title}”"</span>
         </li>

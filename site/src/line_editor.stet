@@ -8,7 +8,7 @@ import ../../share/pasting { Pasted }
 import ../../share/script { Line, Script }
 import ../../src/scenes { PastOpening }
 import ../../src/secrets { Tracked }
-import ./earlier_readers { EarlierReaders, Reading }
+import ./earlier_readers { EarlierReaders, OpenedLine }
 import ./paste_dialog { PasteDialog }
 import ./untagged_copies { MissingTags, tags_anywhere }
 
@@ -49,7 +49,7 @@ pub view LineEditor(
   var is_pasting = false
   live ids = @draft.lines.map(line => line.id.value() else 0)
   live lines = @draft.lines.map(as_typed)
-  live readings = earlier_readers.readings_in(openings)
+  live opened_lines = earlier_readers.lines_in(openings)
   live all_tags = tags_anywhere(scene_id, @lines)
 
   // Dialogue mostly goes back and forth, so a new line starts as the last speaker's but one.
@@ -88,7 +88,7 @@ pub view LineEditor(
           number={at + 1}
           parts={parts}
           tracked={tracked}
-          readings={@readings}
+          opened_lines={@opened_lines}
           tags_by_words={@all_tags.by_words}
           on.next={add_line(at + 1)}
           on.remove={@draft.lines.retain(line => line.id.value() != id)}
@@ -116,7 +116,7 @@ view LineFields(
   number: Int,
   parts: [Part],
   tracked: [Tracked],
-  readings: [Reading],
+  opened_lines: [OpenedLine],
   tags_by_words: Map<Text, List<Text>>,
   children: view(),
   on.next,
@@ -202,7 +202,7 @@ view LineFields(
     </div>
     children()
     if not @typed.secrets.is_empty() {
-      <EarlierReaders line={@typed} tracked={tracked} readings={readings}/>
+      <EarlierReaders line={@typed} tracked={tracked} opened_lines={opened_lines}/>
     }
   </div>
 }

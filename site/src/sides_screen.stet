@@ -31,7 +31,7 @@ view SidesScreen(id: Text) at "/sides/{id}" in Shell {
       <Others booking={@booking}/>
     </hgroup>
     if @scene.pages is some(pages) {
-      <Reader
+      <OpenedPages
         booking={@booking}
         pages={pages}
         name={@me.name}
@@ -44,7 +44,7 @@ view SidesScreen(id: Text) at "/sides/{id}" in Shell {
   </div>
 }
 
-view Reader(booking: Booking, pages: Pages, name: Str, today: time.Date, audience: Audience) {
+view OpenedPages(booking: Booking, pages: Pages, name: Str, today: time.Date, audience: Audience) {
   var is_rehearsing = false
   live own_count = pages.lines.count(side => side is :shown(line) and line.reason is :own)
   live masked_count = pages.lines.count(side => side is :masked)
