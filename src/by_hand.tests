@@ -8,8 +8,8 @@ import ./casting
 import ./main { play }
 import ./people { invited }
 import ./secrets
-import ./show { Show, date, march, new_show }
-import ./sides { read_scene }
+import ./show { Show, date, march, new_show, read_scene }
+import ./sides
 import ./state
 
 with scenarios

@@ -5,18 +5,9 @@ import ../share/script { Script }
 import ./account { signed_in }
 import ./main { play }
 import ./people { invited }
-import ./show { line, new_show }
+import ./show { give_part, line, new_show, part_named }
 
 with scenarios
-
-pub fn part_named(writer: TestClient, name: Str) -> Part {
-  parts = writer.send(Server.casting.list())
-  copy (parts.first_where(part => part.name == name) else panic("there's no such character"))
-}
-
-pub fn give_part(writer: TestClient, name: Str, actor_id: Text?) {
-  writer.send(Server.casting.recast(Seen.of(part_named(writer, name)), actor_id))
-}
 
 fn characters(tab: BrowserTab) -> List<Text> { tab.texts(css("td strong")) }
 

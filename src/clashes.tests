@@ -3,12 +3,11 @@ import calls { Seen }
 import test_tabs { BrowserTab, css }
 import server/scenarios { wait }
 import ../share/script { Script }
+import ./editor_steps { tag }
 import ./main { play }
 import ./people { invited }
 import ./secrets { Details }
-import ./show { Show, line, new_show }
-import ./sides { read_scene }
-import ./writing { tag }
+import ./show { Show, line, new_show, read_scene }
 
 with scenarios
 

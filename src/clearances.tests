@@ -4,19 +4,15 @@ import tasks
 import test_tabs { css }
 import server/scenarios { becomes_true, kill, start }
 import ./account { signed_in }
-import ./crew { assigning, show_with_director }
+import ./crew
 import ./main { play }
 import ./people { invited }
 import ./scenes
 import ./secrets { Details }
-import ./show { Show }
-import ./sides { read_scene }
+import ./show { Show, assigning, clearing, read_scene, show_with_director }
+import ./sides
 
 with scenarios
-
-pub fn clearing(id: Str, secret_id: Str, is_cleared: Bool = true) -> calls.ExportCall<()> {
-  Server.crew.set_clearance(id, secret_id, is_cleared)
-}
 
 fn cleared(show: Show) -> List<Text> {
   show.writer.send(Server.crew.list()).flat_map(member => member.cleared)

@@ -1,10 +1,9 @@
 // Writers are told of a line that lacks a tag which the same words have on another.
 import test_tabs { BrowserTab, css }
 import server/scenarios { wait }
+import ./editor_steps { start_scene, tag, write_line }
 import ./main { play }
-import ./show { line, new_show }
-import ./sides { read_scene }
-import ./writing { start_scene, tag, write_line }
+import ./show { line, new_show, read_scene }
 
 with scenarios
 

@@ -2,30 +2,12 @@
 import calls { Edit }
 import test_tabs { css }
 import server/scenarios { TestClient }
-import ../share/episodes { Typed }
 import ../share/posts { Duties }
 import ./main { play }
 import ./people { id_of, invited }
-import ./show { Show, new_show }
+import ./show { Show, assigning, duties_of, new_show, show_with_director }
 
 with scenarios
-
-// The usual show, with Kemi as the director of episode 12. Returns her and her id too.
-pub fn show_with_director() -> (Show, TestClient, Text) {
-  (show, (kemi, kemi_id)) = (new_show(), invited("Kemi", :crew))
-  _ = show.writer.send(assigning(show, kemi_id, "12"))
-  (show, kemi, kemi_id)
-}
-
-pub fn duties_of(show: Show, id: Str) -> Duties {
-  everyone = show.writer.send(Server.people.list())
-  copy (everyone.first_where(it => it.id == id)?.duties else panic("they aren't crew"))
-}
-
-pub fn assigning(show: Show, id: Str, typed: Typed) -> calls.ExportCall<Duties> {
-  change = Edit.of(duties_of(show, id), Duties { job: "Director", episodes: typed })
-  Server.crew.assign(id, change)
-}
 
 test "a writer sets a crew member's job and episodes, and sees them by the name" with test_tabs {
   play(() => {

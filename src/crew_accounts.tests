@@ -1,13 +1,13 @@
 // Joining the crew, and leaving it.
 import test_tabs { css }
 import server/scenarios { kill, start }
-import ./casting { give_part, part_named }
+import ./account
+import ./casting
 import ./main { play }
 import ./people { id_of, invited }
 import ./roles { Role }
 import ./secrets
-import ./show { Show, new_show }
-import ./account
+import ./show { Show, give_part, new_show, part_named }
 
 with scenarios
 

@@ -2,15 +2,12 @@
 import test_tabs { css }
 import server/scenarios { wait }
 import ../share/script { Script }
-import ./clearances { clearing }
-import ./crew { assigning, show_with_director }
+import ./editor_steps { tag }
 import ./main { play }
 import ./people { invited }
 import ./questions
-import ./show { march }
-import ./sides { read_scene }
-import ./writing { tag }
 import ./secrets
+import ./show { assigning, clearing, march, read_scene, show_with_director }
 
 with scenarios
 

@@ -1,11 +1,9 @@
 // What a scene's page and its editor say of the crew.
 import test_tabs { css }
 import server/scenarios { wait }
-import ./clearances { clearing }
-import ./crew { assigning, show_with_director }
+import ./editor_steps { tag }
 import ./main { play }
-import ./sides { read_scene }
-import ./writing
+import ./show { assigning, clearing, read_scene, show_with_director }
 
 with scenarios
 
@@ -43,7 +41,7 @@ test "the editor's crew follow the episode and the tags as they're typed" with t
     expect tab.is_visible("Its cast and crew can open it as soon as you save.")
     expect tab.texts(css(last_reader))
       == ["Kemi", "Director", "Crew", "Learns “Chief is alive” from a line cleared for them"]
-    writing.tag(tab, 4, "The will is forged")
+    tag(tab, 4, "The will is forged")
     expect tab.texts(css(last_reader))[3..] == ["Gets no secrets"]
     tab.click("Keep as a draft")
     expect tab.is_visible("Its cast and crew can't see it while it's a draft.")

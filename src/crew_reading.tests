@@ -2,10 +2,10 @@
 import test_tabs { css }
 import server/scenarios { TestClient, becomes_true, wait }
 import ../share/script { Script }
-import ./crew { assigning, show_with_director }
 import ./main { play }
 import ./people
-import ./sides { read_scene }
+import ./show { assigning, read_scene, show_with_director }
+import ./sides
 
 with scenarios
 

@@ -1,11 +1,10 @@
 // Who is listed when a line that they've read is cut, and its words are entered again.
 import server/scenarios { kill, start, wait }
 import ./main { play }
-import ./secrets
-import ./show { Show, line, new_show }
-import ./sides { read_scene }
-import ./state { Verdict }
 import ./questions
+import ./secrets
+import ./show { Show, line, new_show, read_scene }
+import ./state { Verdict }
 
 with scenarios
 

@@ -1,11 +1,7 @@
 import server/scenarios { wait }
-import ./casting { give_part }
-import ./clearances { clearing }
-import ./crew { show_with_director }
 import ./main { play }
-import ./show { Show, new_show }
-import ./sides { read_scene }
 import ./secrets
+import ./show { Show, clearing, give_part, new_show, read_scene, show_with_director }
 
 with scenarios
 

@@ -4,25 +4,19 @@
 import calls { Edit, Seen }
 import server/scenarios { TestClient, anonymous }
 import server/two_worlds
-import ../share/posts { Duties }
 import ../share/script { Line, Script }
-import ./clearances { clearing }
-import ./crew { assigning, show_with_director }
+import ./casting
 import ./main { play }
-import ./questions { read_harmless_yes }
+import ./questions
 import ./scenes
 import ./secrets { Details }
-import ./show { date, line, march, new_show }
-import ./sides { read_scene }
-import ./casting
+import ./show {
+  ask_for_episodes, assigning, clearing, date, line, march, new_show, read_harmless_yes, read_scene,
+  show_with_director,
+}
+import ./sides
 
 with scenarios
-
-// The test can't make up this call's arguments by itself.
-pub fn ask_for_episodes(outsiders: [TestClient]) {
-  change = Edit.of(Duties { job: "", episodes: "" }, Duties { job: "", episodes: "12" })
-  for outsider in outsiders { _ = outsider.post_call(Server.crew.assign("nobody", change)) }
-}
 
 test "an actor can't tell a masked line's words, length, speaker or secret" {
   set_time_limit(5m)

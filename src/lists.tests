@@ -3,13 +3,12 @@ import calls { Edit, Seen }
 import tasks
 import time
 import server/scenarios { kill, start, wait }
-import ./casting { give_part }
 import ./main { play }
 import ./people { invited }
-import ./secrets { Details }
-import ./show { line, new_show }
-import ./sides { read_scene }
 import ./scenes
+import ./secrets { Details }
+import ./show { give_part, line, new_show, read_scene }
+import ./sides
 
 with scenarios
 

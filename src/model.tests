@@ -5,18 +5,15 @@ import calls { Edit, Seen }
 import time
 import unicode
 import server/scenarios { TestClient, wait }
-import ../share/script { Line, Script }
 import ../share/episodes
-import ./casting { give_part }
-import ./clearances { clearing }
-import ./crew { assigning, show_with_director }
+import ../share/script { Line, Script }
 import ./main { play }
 import ./people
-import ./show { Show, march }
-import ./sides { read_scene }
+import ./questions { Topic }
 import ./scenes
 import ./secrets
-import ./questions { Topic }
+import ./show { Show, assigning, clearing, give_part, march, read_scene, show_with_director }
+import ./sides
 import ./state { Answer, Answers, Verdict }
 
 with scenarios

@@ -1,13 +1,13 @@
 import test_tabs { css }
 import server/scenarios { TestClient, anonymous, checkpoint, wait }
 import ./account { mailed_code, signed_in }
-import ./casting { part_named }
+import ./casting
 import ./main { play }
 import ./people
 import ./reset
 import ./roles { Role }
 import ./secrets
-import ./show { march, new_show }
+import ./show { march, new_show, part_named }
 
 // Returns someone whom the admin has invited, and their account's id.
 pub fn invited(name: Str, role: Role = :actor) -> (TestClient, Text) {

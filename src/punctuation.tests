@@ -4,8 +4,7 @@ import ../share/script { Script, Words }
 import ./main { play }
 import ./questions
 import ./secrets
-import ./show { Show, line, new_show }
-import ./sides { read_scene }
+import ./show { Show, line, new_show, read_scene }
 
 with scenarios
 

@@ -8,17 +8,10 @@ import ./main { play }
 import ./questions
 import ./scenes
 import ./secrets
-import ./show { Show, line, new_show }
-import ./sides { read_scene }
+import ./show { Show, line, new_show, read_harmless_yes, read_scene }
+import ./sides
 
 with scenarios
-
-// Femi reads his harmless "Yes.", while the "Yes!" of a later scene is tagged. Returns both ids.
-pub fn read_harmless_yes(show: Show) -> (Text, Text) {
-  ids = (show.write(show.tea()), show.write(show.confession()))
-  _ = read_scene(show.femi, ids.0)
-  ids
-}
 
 // Each name on the list of "Chief is alive", with its date.
 pub fn listed(show: Show) -> List<Text> {

@@ -2,9 +2,8 @@
 import test_tabs { BrowserTab, css }
 import server/scenarios { becomes_true, wait }
 import ../share/script { Script }
-import ./casting { give_part }
 import ./main { play }
-import ./show { new_show }
+import ./show { give_part, new_show }
 
 with scenarios
 

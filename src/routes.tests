@@ -6,13 +6,12 @@ import server/two_worlds
 import ../share/posts { Duties }
 import ../share/script { Script }
 import ./account { signed_in }
-import ./casting { give_part, part_named }
+import ./casting
 import ./crew
-import ./leaks { ask_for_episodes }
 import ./main { play }
 import ./people { invited }
 import ./secrets { Details }
-import ./show { line, march, new_show }
+import ./show { ask_for_episodes, give_part, line, march, new_show, part_named }
 
 // This fails if an actor or a crew member can see or change what's another's, or use what's only
 // for writers. It finds each export by itself, so one that's added later is tested too.

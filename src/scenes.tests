@@ -1,9 +1,9 @@
 import test_tabs { css }
 import server/scenarios { kill, start }
-import ./casting { give_part, part_named }
+import ./casting
 import ./main { play }
-import ./show { line, new_show }
-import ./sides { read_scene }
+import ./show { give_part, line, new_show, part_named, read_scene }
+import ./sides
 
 with scenarios
 

@@ -1,10 +1,7 @@
 import test_tabs { BrowserTab, css }
 import server/scenarios { wait }
-import ./casting { give_part }
-import ./crew { show_with_director }
 import ./main { play }
-import ./show { line, new_show }
-import ./sides { read_scene }
+import ./show { give_part, line, new_show, read_scene, show_with_director }
 
 with scenarios
 

@@ -1,11 +1,9 @@
 import test_tabs { css }
 import server/scenarios { becomes_true, wait }
 import ./account { signed_in }
-import ./casting { give_part }
 import ./main { play }
 import ./people { invited }
-import ./show { Show, line, new_show }
-import ./sides { read_scene }
+import ./show { Show, give_part, line, new_show, read_scene }
 
 with scenarios
 

@@ -1,8 +1,12 @@
-// The show that most tests start from. A test begins on Monday 2027-03-01, just after 10:00 in
-// Lagos.
+// The show that most tests start from, and the helpers that they share. A test begins on Monday
+// 2027-03-01, just after 10:00 in Lagos. Steps in the editor are in editor_steps.tests. `play`,
+// `signed_in` and `invited` are where Stet's guide says, in main, account and people.tests.
 import calls { Edit, Seen }
 import time
 import server/scenarios { TestClient }
+import ../share/episodes { Typed }
+import ../share/parts { Part }
+import ../share/posts { Duties }
 import ../share/script { Line, Script, Words }
 import ./account { signed_in }
 import ./people { invited }
@@ -10,7 +14,9 @@ import ./questions { Topic }
 import ./state { Answer, Answers, Verdict }
 import ./secrets { Details }
 import ./casting
+import ./crew
 import ./scenes
+import ./sides
 
 // Bisi plays Ada, Uche plays Mama and Femi plays Tunde. The texts are ids.
 pub data Show {
@@ -48,6 +54,8 @@ pub fn line(id: Int, speaker: Text?, text: Words, secret: Text? = none) -> Line 
   Line { id, speaker, text, secrets: if secret is some(tag) { [tag] } else { [] } }
 }
 
+// ## Scenes to start from
+
 // Mama says both secrets. Ada has one of them as a cue, and Tunde has neither.
 pub fn Show.parlour(self, number: script.Number = 1, day: Int = 3) -> Script {
   Script {
@@ -78,6 +86,8 @@ pub fn Show.confession(self) -> Script {
   }
 }
 
+// ## Writing
+
 // Here and below, `saying` is the writer's answer to every question.
 pub fn Show.write(self, written: Script, saying: Verdict? = none) -> Text {
   answers = @answers(Server.questions.before_saving(none, written), saying)
@@ -105,6 +115,64 @@ pub fn Show.answers(self, asking: calls.ExportCall<List<Topic>>, saying: Verdict
     (copy question.id, Answer { verdict, person_ids: question.people.map(person => person.id) })
   })
 }
+
+// ## Casting
+
+pub fn part_named(writer: TestClient, name: Str) -> Part {
+  parts = writer.send(Server.casting.list())
+  copy (parts.first_where(part => part.name == name) else panic("there's no such character"))
+}
+
+pub fn give_part(writer: TestClient, name: Str, actor_id: Text?) {
+  writer.send(Server.casting.recast(Seen.of(part_named(writer, name)), actor_id))
+}
+
+// ## Crew
+
+// The usual show, with Kemi as the director of episode 12. Returns her and her id too.
+pub fn show_with_director() -> (Show, TestClient, Text) {
+  (show, (kemi, kemi_id)) = (new_show(), invited("Kemi", :crew))
+  _ = show.writer.send(assigning(show, kemi_id, "12"))
+  (show, kemi, kemi_id)
+}
+
+pub fn duties_of(show: Show, id: Str) -> Duties {
+  everyone = show.writer.send(Server.people.list())
+  copy (everyone.first_where(it => it.id == id)?.duties else panic("they aren't crew"))
+}
+
+pub fn assigning(show: Show, id: Str, typed: Typed) -> calls.ExportCall<Duties> {
+  change = Edit.of(duties_of(show, id), Duties { job: "Director", episodes: typed })
+  Server.crew.assign(id, change)
+}
+
+pub fn clearing(id: Str, secret_id: Str, is_cleared: Bool = true) -> calls.ExportCall<()> {
+  Server.crew.set_clearance(id, secret_id, is_cleared)
+}
+
+// A test that tries every route can't make up this call's arguments by itself.
+pub fn ask_for_episodes(outsiders: [TestClient]) {
+  change = Edit.of(Duties { job: "", episodes: "" }, Duties { job: "", episodes: "12" })
+  for outsider in outsiders { _ = outsider.post_call(Server.crew.assign("nobody", change)) }
+}
+
+// ## Reading
+
+// Opens a scene, and returns its lines' words, with "#" for each mask.
+pub fn read_scene(person: TestClient, id: Str) -> List<Text> {
+  person.send(Server.sides.open(id))
+  pages = copy (person.send(Server.sides.one(id)).pages else panic("it has just been opened"))
+  pages.lines.map(given => if given is :shown(line) { copy line.text } else { "#" })
+}
+
+// Femi reads his harmless "Yes.", while the "Yes!" of a later scene is tagged. Returns both ids.
+pub fn read_harmless_yes(show: Show) -> (Text, Text) {
+  ids = (show.write(show.tea()), show.write(show.confession()))
+  _ = read_scene(show.femi, ids.0)
+  ids
+}
+
+// ## The lists
 
 // The names on a secret's list, in the order that they found out.
 pub fn Show.who_knows(self, secret_id: Str) -> List<Text> {

@@ -1,19 +1,12 @@
 import server/scenarios { TestClient, anonymous, wait }
-import ./casting { give_part }
+import ../share/script { Script }
+import ./casting
 import ./main { play }
 import ./people { invited }
-import ./show { march, new_show }
-import ../share/script { Script }
 import ./scenes
+import ./show { give_part, march, new_show, read_scene }
 
 with scenarios
-
-// Opens a scene, and returns its lines' words, with "#" for each mask.
-pub fn read_scene(actor: TestClient, id: Str) -> List<Text> {
-  actor.send(Server.sides.open(id))
-  pages = copy (actor.send(Server.sides.one(id)).pages else panic("it has just been opened"))
-  pages.lines.map(given => if given is :shown(line) { copy line.text } else { "#" })
-}
 
 fn has_pages(actor: TestClient, id: Str) -> Bool {
   actor.send(Server.sides.one(id)).pages is not none

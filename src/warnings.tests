@@ -1,11 +1,11 @@
 // A list can't be undone, so a writer is told or asked before they put anyone on one.
-import test_tabs { BrowserTab, css, role }
+import test_tabs { BrowserTab, css }
 import server/scenarios { wait }
 import ../share/script { Line, Script }
+import ./editor_steps { tag }
 import ./main { play }
-import ./questions { listed, read_harmless_yes }
-import ./show { Show, line, new_show }
-import ./sides { read_scene }
+import ./questions { listed }
+import ./show { Show, line, new_show, read_harmless_yes, read_scene }
 
 with scenarios
 
@@ -183,10 +183,7 @@ fn revise(tab: BrowserTab, number: Int, revision: Revision) {
   match revision {
     :keep => {}
     :reword(phrase) => tab.type("Line {number}", phrase.text)
-    :toggle_tag => {
-      tab.click("Tag line {number}")
-      tab.click(role(:menuitemcheckbox, "Chief is alive"))
-    }
+    :toggle_tag => tag(tab, number, "Chief is alive")
     :delete => tab.click("Delete line {number}")
   }
 }

@@ -2,15 +2,13 @@
 import calls { Edit }
 import test_tabs { BrowserTab, css }
 import server/scenarios { TestClient, becomes_true, wait }
+import ../share/parts
 import ../share/script { Line, Script }
-import ./casting { give_part }
-import ./clearances { clearing }
-import ./crew { show_with_director }
+import ./casting
 import ./main { play }
 import ./scenes
-import ./show { Show, line, march }
-import ./sides { read_scene }
-import ../share/parts
+import ./show { Show, clearing, give_part, line, march, read_scene, show_with_director }
+import ./sides
 
 with scenarios
 

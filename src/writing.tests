@@ -1,29 +1,14 @@
 // The scene editor.
-import test_tabs { BrowserTab, css, role }
+import test_tabs { BrowserTab, css }
 import server/scenarios { becomes_true, wait }
+import ./casting
+import ./editor_steps { start_scene, tag, write_line }
 import ./main { play }
 import ./people { invited }
-import ./show { new_show }
-import ./sides { read_scene }
-import ./casting
+import ./show { new_show, read_scene }
+import ./sides
 
 with scenarios
-
-pub fn write_line(tab: BrowserTab, number: Int, speaker: Str, words: Str) {
-  tab.click("Add line")
-  tab.type("Speaker of line {number}", speaker)
-  tab.type("Line {number}", words)
-}
-
-pub fn tag(tab: BrowserTab, number: Int, title: Str) {
-  tab.click("Tag line {number}")
-  tab.click(role(:menuitemcheckbox, title))
-}
-
-pub fn start_scene(tab: BrowserTab, date: Str) {
-  tab.type("Heading", "EXT. YARD - DAY")
-  tab.type("Shooting date", date)
-}
 
 test "a writer writes and tags a scene, and sees who'll learn what before saving" with test_tabs {
   play(() => {

@@ -11,9 +11,7 @@ import ./marks { PersonOption }
 
 pub view ByHandDialog(secret: Tracked, everyone: [Person], today: time.Date, on.close) {
   live unlisted = everyone
-    .filter(
-      it => it.role is :actor | :crew and not is_on_list(secret, it.id)
-    )
+    .filter(it => it.role is :actor | :crew and not is_on_list(secret, it.id))
     .sorted_by(it => it.name.lower_ascii())
 
   fn confirm_and_list(actor_id: Text, day: time.Date, note: HowNote) {
