@@ -64,7 +64,8 @@ test "a line with two tags needs both clearances" {
     expect read_scene(kemi, id)[2..4] == ["#", "#"]
     for secret_id in [copy show.alive, copy show.will] {
       expect show.who_knows(secret_id).is_empty()
-      expect show.who_will_learn(secret_id) == ["Uche, Ep 12 · Sc 1", "Bisi, Ep 12 · Sc 1"]
+      expect show.who_will_learn(secret_id)
+        == ["Uche, Ep 12 · Sc 1, own", "Bisi, Ep 12 · Sc 1, cue"]
     }
 
     show.writer.send(clearing(kemi_id, show.will))

@@ -3,7 +3,8 @@ import test_tabs { BrowserTab, css }
 import server/scenarios { wait }
 import ./editor_steps { start_scene, tag, write_line }
 import ./main { play }
-import ./show { line, new_show, read_scene }
+import ./secrets
+import ./show { line, new_show, read_scene, read_untagged }
 
 with scenarios
 
@@ -36,6 +37,16 @@ test "an untagged copy is pointed out until its scene closes, but isn't masked a
     expect show.who_knows(show.alive).is_empty()
     wait(24h * 4)
     expect show.writer.open_tab("/secrets/{show.alive}").texts(css(".quoted")) == ["Tunde: Yes!"]
+  })
+}
+
+test "a line that's left alone is an untagged copy of its correction, and lists nobody" {
+  play(() => {
+    show = new_show()
+    _ = (read_untagged(show, "Chiefs alive."), show.write(show.tagged_elsewhere("Chief's alive.")))
+    expect show.writer.send(Server.secrets.untagged_copies(show.alive)).map(it => it.text)
+      == ["Chiefs alive."]
+    expect show.who_knows(show.alive).is_empty()
   })
 }
 

@@ -5,7 +5,7 @@ import ../share/script { Script }
 import ./editor_steps { tag }
 import ./main { play }
 import ./people { invited }
-import ./questions
+import ./secrets
 import ./secrets
 import ./show { assigning, clearing, march, read_scene, show_with_director }
 
@@ -40,8 +40,12 @@ test "the forecast goes by the day that each person can open their scene, and no
     show.writer.send(clearing(kemi_id, show.alive))
     _ = show.write(Script { ..show.parlour(day: 18), episode: 11 })
     _ = show.write(Script { ..show.confession(), shoots_on: march(21) })
-    expect show.who_will_learn(show.alive)
-      == ["Kemi, Ep 12 · Sc 2", "Uche, Ep 11 · Sc 1", "Bisi, Ep 11 · Sc 1", "Femi, Ep 12 · Sc 2"]
+    expect show.who_will_learn(show.alive) == [
+      "Kemi, Ep 12 · Sc 2, cleared",
+      "Uche, Ep 11 · Sc 1, own",
+      "Bisi, Ep 11 · Sc 1, cue",
+      "Femi, Ep 12 · Sc 2, own",
+    ]
   })
 }
 
@@ -123,7 +127,8 @@ test "a later tag lists crew, after a warning, and a cut line asks about them" w
     expect tab.texts(css(".line-fields .alert"))
       == ["Already read by Kemi (Director). Saving puts them on the list for good."]
     tab.click("Save scene")
-    expect questions.listed(show) == ["Kemi, 2027-03-01"]
+    expect show.who_knows(show.alive, in_full: true)
+      == ["Kemi, 2027-03-01, Ep 12 · Sc 1, I will wait outside."]
     expect read_scene(kemi, id)[1] == "#"
 
     show.rewrite(id, written => { _ = written.lines.remove(0) })

@@ -3,33 +3,10 @@ import server/scenarios { kill, start, wait }
 import ./main { play }
 import ./questions
 import ./secrets
-import ./show { Show, line, new_show, read_scene }
+import ./show { line, new_show, read_scene, read_untagged, twist }
 import ./state { Verdict }
 
 with scenarios
-
-const twist = "Your father lives."
-
-// Bisi opens a scene that has the twist in a line that nobody has tagged. Returns the scene's id.
-fn read_untagged(show: Show) -> Text {
-  lines: List<Line> = [line(1, show.mama, twist), line(2, show.ada, "Where?")]
-  id = show.write(Script { ..show.parlour(), lines })
-  _ = read_scene(show.bisi, id)
-  wait(24h)
-  id
-}
-
-fn write_tagged_elsewhere(show: Show, saying: Verdict? = none) {
-  lines: List<Line> = [line(7, show.tunde, twist, show.alive)]
-  _ = show.write(Script { ..show.parlour(number: 2, day: 20), lines }, saying)
-}
-
-fn entries(show: Show) -> List<Text> {
-  show.writer.send(Server.secrets.one(show.alive)).known_by.map(insider => {
-    :line(evidence) = insider.source else panic("no writer was made an actor")
-    "{insider.person.name}, {time.date(insider.since)}, {evidence.label}, {evidence.text}"
-  })
-}
 
 test "a line that's deleted, entered again and tagged lists whoever read it" {
   play(() => {
@@ -43,21 +20,43 @@ test "a line that's deleted, entered again and tagged lists whoever read it" {
       written.lines = [line(2, show.ada, "Where?"), line(3, show.mama, twist, show.alive)]
     })
 
-    expect entries(show) == ["Bisi, 2027-03-01, Ep 12 · Sc 1, Your father lives."]
+    expect show.who_knows(show.alive, in_full: true)
+      == ["Bisi, 2027-03-01, Ep 12 · Sc 1, Your father lives."]
   })
 }
 
-test "a line that's tidied or retyped as it's tagged lists whoever read the same words" {
+test "a line that's tidied or retyped as it's tagged lists its reader, unless an accent has changed" {
+  tidyings: List<(script.Words, script.Words, Bool)> = [
+    (twist, "Your father lives. ", true),
+    (twist, "your father lives", true),
+    (twist, "Your father… LIVES!", true),
+    ("Chiefs alive.", "Chief's alive.", true),
+    ("The DNA says so.", "The D.N.A. says so.", true),
+    ("My step father.", "My stepfather.", true),
+    ("He paid 5000.", "He paid 5,000.", true),
+    ("Oko mi.", "Ọkọ mi.", false),
+  ]
+  (was, now, is_same) = tidyings[each(0..8)]
   play(() => {
     show = new_show()
-    id = read_untagged(show)
-    retyped: script.Words = each("Your father lives. ", "your father lives", "Your father… LIVES!")
+    id = read_untagged(show, was)
     (line_id, verdict) = each((1, none), (3, some(Verdict.same_line)))
     show.rewrite(id, saying: verdict, written => {
-      written.lines[0] = line(line_id, show.mama, retyped, show.alive)
+      written.lines[0] = line(line_id, show.mama, now, show.alive)
     })
 
-    expect entries(show) == ["Bisi, 2027-03-01, Ep 12 · Sc 1, Your father lives."]
+    expect show.who_knows(show.alive, in_full: true).join("; ")
+      == if is_same { "Bisi, 2027-03-01, Ep 12 · Sc 1, {was}" } else { "" }
+  })
+}
+
+test "a cut line that's corrected in another scene is asked about" {
+  play(() => {
+    show = new_show()
+    show.rewrite(read_untagged(show, "Chiefs alive."), written => { _ = written.lines.remove(0) })
+    corrected = show.tagged_elsewhere("Chief's alive.")
+    expect show.write(corrected) fails e and e.code == "unanswered"
+    expect show.asked_about(Server.questions.before_saving(none, corrected)) == ["Bisi"]
   })
 }
 
@@ -65,9 +64,9 @@ test "tidying a harmless line doesn't cut it" {
   play(() => {
     show = new_show()
     id = read_untagged(show)
-    write_tagged_elsewhere(show)
+    _ = show.write(show.tagged_elsewhere())
     show.rewrite(id, written => { written.lines[0].text = "Your father lives. " })
-    expect entries(show).is_empty()
+    expect show.who_knows(show.alive, in_full: true).is_empty()
   })
 }
 
@@ -78,7 +77,7 @@ test "a line that's moved to another scene lists whoever read it, whichever is s
     show = new_show()
     id = read_untagged(show)
     (cut, is_cut_first) = (Cut.all[each(0..3)], each(true, false))
-    if not is_cut_first { write_tagged_elsewhere(show) }
+    if not is_cut_first { _ = show.write(show.tagged_elsewhere()) }
     match cut {
       :delete_line =>
         show.rewrite(id, saying: :same_line, written => { _ = written.lines.remove(0) })
@@ -90,11 +89,12 @@ test "a line that's moved to another scene lists whoever read it, whichever is s
     if is_cut_first {
       kill()
       start([])
-      write_tagged_elsewhere(show, saying: :same_line)
+      _ = show.write(show.tagged_elsewhere(), saying: :same_line)
     }
 
     label = if cut is :delete_scene { "a deleted scene" } else { "Ep 12 · Sc 1" }
-    expect entries(show) == ["Bisi, 2027-03-01, {label}, Your father lives."]
+    expect show.who_knows(show.alive, in_full: true)
+      == ["Bisi, 2027-03-01, {label}, Your father lives."]
     expect show.who_knows(show.will).is_empty()
   })
 }
@@ -103,10 +103,10 @@ test "a line that's still there keeps to its own tags, whatever else has its wor
   play(() => {
     show = new_show()
     id = read_untagged(show)
-    write_tagged_elsewhere(show)
+    _ = show.write(show.tagged_elsewhere())
     show.rewrite(id, written => written.lines.push(line(3, show.mama, twist, show.alive)))
     expect read_scene(show.bisi, id) == [twist, "Where?", "#"]
-    expect entries(show).is_empty()
+    expect show.who_knows(show.alive, in_full: true).is_empty()
   })
 }
 
@@ -121,7 +121,8 @@ test "a save that tags two lines lists their reader from the one that was read f
       written.lines[2] = line(4, show.mama, "In Accra.", show.alive)
     })
 
-    expect entries(show) == ["Bisi, 2027-03-01, Ep 12 · Sc 1, Your father lives."]
+    expect show.who_knows(show.alive, in_full: true)
+      == ["Bisi, 2027-03-01, Ep 12 · Sc 1, Your father lives."]
   })
 }
 

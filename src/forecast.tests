@@ -5,11 +5,6 @@ import ./show { Show, clearing, give_part, new_show, read_scene, show_with_direc
 
 with scenarios
 
-fn will_learn(show: Show, secret_id: Str) -> List<Text> {
-  prospects = copy show.writer.send(Server.secrets.one(secret_id)).will_learn
-  prospects.map(it => "{it.reader.name}, {it.scene.label}, {it.giveaway.reason.name}")
-}
-
 test "the forecast has each person's first chance, and leaves out drafts and closed scenes" {
   play(() => {
     show = new_show()
@@ -17,9 +12,9 @@ test "the forecast has each person's first chance, and leaves out drafts and clo
     _ = show.write(show.parlour(number: 2, day: 20))
     _ = show.write(show.parlour(number: 3, day: 10))
     _ = show.write(show.parlour(number: 4, day: 1))
-    expect will_learn(show, show.will) == ["Uche, Ep 12 · Sc 4, own"]
+    expect show.who_will_learn(show.will) == ["Uche, Ep 12 · Sc 4, own"]
     wait(48h)
-    expect will_learn(show, show.alive) == ["Uche, Ep 12 · Sc 3, own", "Bisi, Ep 12 · Sc 3, cue"]
+    expect show.who_will_learn(show.alive) == ["Uche, Ep 12 · Sc 3, own", "Bisi, Ep 12 · Sc 3, cue"]
   })
 }
 
@@ -28,9 +23,9 @@ test "those who were going to learn a secret are just those who know it once eve
     show = new_show()
     id = show.write(show.parlour())
     _ = read_scene(show.uche, id)
-    expect will_learn(show, show.alive) == ["Bisi, Ep 12 · Sc 1, cue"]
+    expect show.who_will_learn(show.alive) == ["Bisi, Ep 12 · Sc 1, cue"]
     _ = (read_scene(show.bisi, id), read_scene(show.femi, id))
-    expect will_learn(show, show.alive).is_empty()
+    expect show.who_will_learn(show.alive).is_empty()
       and show.who_knows(show.alive) == ["Uche", "Bisi"]
   })
 }
@@ -41,9 +36,9 @@ test "the forecast follows a recasting, and the old actor is marked as cut off" 
     id = show.write(show.parlour())
     _ = (read_scene(show.uche, id), read_scene(show.bisi, id))
     give_part(show.writer, "Ada", none)
-    expect will_learn(show, show.alive) == ["Whoever plays Ada, Ep 12 · Sc 1, cue"]
+    expect show.who_will_learn(show.alive) == ["Whoever plays Ada, Ep 12 · Sc 1, cue"]
     give_part(show.writer, "Ada", show.femi_id)
-    expect will_learn(show, show.alive) == ["Femi, Ep 12 · Sc 1, cue"]
+    expect show.who_will_learn(show.alive) == ["Femi, Ep 12 · Sc 1, cue"]
     expect show.writer.send(Server.secrets.one(show.alive)).known_by.map(it => it.is_cut_off)
       == [false, true]
   })

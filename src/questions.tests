@@ -13,12 +13,6 @@ import ./sides
 
 with scenarios
 
-// Each name on the list of "Chief is alive", with its date.
-pub fn listed(show: Show) -> List<Text> {
-  secret = show.writer.send(Server.secrets.one(show.alive))
-  secret.known_by.map(insider => "{insider.person.name}, {time.date(insider.since)}")
-}
-
 fn reworded(show: Show) -> Script {
   Script { ..show.tea(), lines: [line(1, show.mama, "Tea?"), line(2, show.tunde, "Yes, please.")] }
 }
@@ -34,7 +28,7 @@ test "with no answer, cutting a harmless line saves nothing and lists nobody" {
     }
 
     expect show.who_knows(show.alive).is_empty()
-    expect show.who_will_learn(show.alive) == ["Femi, Ep 12 · Sc 2"]
+    expect show.who_will_learn(show.alive) == ["Femi, Ep 12 · Sc 2, own"]
     expect show.script_of(tea) == show.tea()
   })
 }
@@ -48,12 +42,12 @@ test "a coincidence lists nobody, isn't asked again, and leaves the real line to
     kill()
     start([])
     show.rewrite(confession, written => { written.heading = "EXT. YARD - DAY" })
-    expect show.script_of(tea) == reworded(show) and listed(show).is_empty()
-    expect show.who_will_learn(show.alive) == ["Femi, Ep 12 · Sc 2"]
+    expect show.script_of(tea) == reworded(show) and show.who_knows(show.alive).is_empty()
+    expect show.who_will_learn(show.alive) == ["Femi, Ep 12 · Sc 2, own"]
 
     wait(24h * 16)
     _ = read_scene(show.femi, confession)
-    expect listed(show) == ["Femi, 2027-03-17"]
+    expect show.who_knows(show.alive, in_full: true) == ["Femi, 2027-03-17, Ep 12 · Sc 2, Yes!"]
   })
 }
 
@@ -80,15 +74,14 @@ test "a tag after the cut asks too, and a tag on the very line lists whatever wa
     _ = read_scene(show.femi, tea)
     show.rewrite(tea, written => { written = reworded(show) })
 
-    asked = show.writer.send(Server.questions.before_saving(confession, show.confession()))
-    expect asked.flat_map(it => it.questions).flat_map(it => it.people).map(it => it.name)
+    expect show.asked_about(Server.questions.before_saving(confession, show.confession()))
       == ["Femi"]
     show.rewrite(confession, saying: :coincidence, written => { written = show.confession() })
-    expect listed(show).is_empty()
+    expect show.who_knows(show.alive).is_empty()
 
     wait(24h)
     show.rewrite(tea, written => { written.lines[1] = line(2, show.tunde, "Yes.", show.alive) })
-    expect listed(show) == ["Femi, 2027-03-01"]
+    expect show.who_knows(show.alive, in_full: true) == ["Femi, 2027-03-01, Ep 12 · Sc 1, Yes."]
   })
 }
 
@@ -100,8 +93,7 @@ test "a line that's put back and cut again asks about its new readers, unless it
     show.rewrite(tea, saying: verdict, written => { written = reworded(show) })
     show.rewrite(tea, written => { written = show.tea() })
     _ = read_scene(show.uche, tea)
-    asked = show.writer.send(Server.questions.before_deleting(tea))
-    names = asked.flat_map(it => it.questions).flat_map(it => it.people).map(it => it.name)
+    names = show.asked_about(Server.questions.before_deleting(tea))
     expect names.join(", ") == if verdict is :same_line { "Uche" } else { "" }
   })
 }

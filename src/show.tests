@@ -3,7 +3,7 @@
 // `signed_in` and `invited` are where Stet's guide says, in main, account and people.tests.
 import calls { Edit, Seen }
 import time
-import server/scenarios { TestClient }
+import server/scenarios { TestClient, wait }
 import ../share/episodes { Typed }
 import ../share/parts { Part }
 import ../share/posts { Duties }
@@ -12,7 +12,7 @@ import ./account { signed_in }
 import ./people { invited }
 import ./questions { Topic }
 import ./state { Answer, Answers, Verdict }
-import ./secrets { Details }
+import ./secrets { Details, Tracked }
 import ./casting
 import ./crew
 import ./scenes
@@ -116,6 +116,11 @@ pub fn Show.answers(self, asking: calls.ExportCall<List<Topic>>, saying: Verdict
   })
 }
 
+// The names in the questions that a writer would be asked.
+pub fn Show.asked_about(self, asking: calls.ExportCall<List<Topic>>) -> List<Text> {
+  @writer.send(asking).flat_map(it => it.questions).flat_map(it => it.people).map(it => it.name)
+}
+
 // ## Casting
 
 pub fn part_named(writer: TestClient, name: Str) -> Part {
@@ -165,6 +170,22 @@ pub fn read_scene(person: TestClient, id: Str) -> List<Text> {
   pages.lines.map(given => if given is :shown(line) { copy line.text } else { "#" })
 }
 
+pub const twist: Words = "Your father lives."
+
+// Bisi opens a scene in which Mama says this with no tag, and a day passes. Returns the scene's id.
+pub fn read_untagged(show: Show, text: Words = twist) -> Text {
+  lines: List<Line> = [line(1, show.mama, text), line(2, show.ada, "Where?")]
+  id = show.write(Script { ..show.parlour(), lines })
+  _ = read_scene(show.bisi, id)
+  wait(24h)
+  id
+}
+
+// A later scene, in which this gives away that Chief is alive.
+pub fn Show.tagged_elsewhere(self, text: Words = twist) -> Script {
+  Script { ..@parlour(number: 2, day: 20), lines: [line(7, @tunde, text, @alive)] }
+}
+
 // Femi reads his harmless "Yes.", while the "Yes!" of a later scene is tagged. Returns both ids.
 pub fn read_harmless_yes(show: Show) -> (Text, Text) {
   ids = (show.write(show.tea()), show.write(show.confession()))
@@ -174,14 +195,25 @@ pub fn read_harmless_yes(show: Show) -> (Text, Text) {
 
 // ## The lists
 
-// The names on a secret's list, in the order that they found out.
-pub fn Show.who_knows(self, secret_id: Str) -> List<Text> {
-  listed = @writer.send(Server.secrets.list()).filter(secret => secret.id == secret_id)
-  listed[0].known_by.map(insider => insider.person.name)
+// A secret's own page and the list of them all have to agree.
+fn Show.tracked(self, secret_id: Str) -> Tracked {
+  secret = @writer.send(Server.secrets.one(secret_id))
+  expect @writer.send(Server.secrets.list()).has(secret)
+  secret
 }
 
-// Each name comes with the scene that will tell them.
+// The names on a secret's list, in the order that they found out. `in_full` adds the day, the scene
+// and the line that told each.
+pub fn Show.who_knows(self, secret_id: Str, in_full: Bool = false) -> List<Text> {
+  @tracked(secret_id).known_by.map(insider => {
+    if not in_full { return copy insider.person.name }
+    :line(evidence) = insider.source else panic("no line told them")
+    "{insider.person.name}, {time.date(insider.since)}, {evidence.label}, {evidence.text}"
+  })
+}
+
+// Each name comes with the scene that will tell them, and why they get its line.
 pub fn Show.who_will_learn(self, secret_id: Str) -> List<Text> {
-  secret = @writer.send(Server.secrets.one(secret_id))
-  secret.will_learn.map(prospect => "{prospect.reader.name}, {prospect.scene.label}")
+  @tracked(secret_id).will_learn
+    .map(it => "{it.reader.name}, {it.scene.label}, {it.giveaway.reason.name}")
 }

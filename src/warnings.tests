@@ -4,7 +4,6 @@ import server/scenarios { wait }
 import ../share/script { Line, Script }
 import ./editor_steps { tag }
 import ./main { play }
-import ./questions { listed }
 import ./show { Show, line, new_show, read_harmless_yes, read_scene }
 
 with scenarios
@@ -34,8 +33,9 @@ test "a writer who rewords a harmless line is shown both lines, and has to answe
     tab.set_network(each(:ok, :lost_reply(1)))
     tab.click("Answer and save")
     wait(10s)
-    expect tab.texts(css(".speech p")) == ["Tea?", "Yes, please."] and listed(show).is_empty()
-    expect show.who_will_learn(show.alive) == ["Femi, Ep 12 · Sc 2"]
+    expect tab.texts(css(".speech p")) == ["Tea?", "Yes, please."]
+      and show.who_knows(show.alive).is_empty()
+    expect show.who_will_learn(show.alive) == ["Femi, Ep 12 · Sc 2, own"]
   })
 }
 
@@ -52,7 +52,8 @@ test "deleting a scene asks too, and the same line lists its reader" with test_t
     expect tab.is_visible("Cut from Ep 12 · Sc 1") and show.script_of(tea) == show.tea()
     tab.click("Same line")
     tab.click("Answer and delete")
-    expect tab.address() == "/" and listed(show) == ["Femi, 2027-03-01"]
+    expect tab.address() == "/"
+    expect show.who_knows(show.alive, in_full: true) == ["Femi, 2027-03-01, a deleted scene, Yes."]
     expect show.who_will_learn(show.alive).is_empty()
   })
 }
@@ -67,13 +68,13 @@ test "a writer is asked about whoever opens the scene as they type, or as they a
     _ = read_scene(show.femi, tea)
     tab.click("Save scene")
     expect tab.is_visible("Read by Femi") and tab.value("Line 2") == "Yes, please."
-    expect show.script_of(tea) == show.tea() and listed(show).is_empty()
+    expect show.script_of(tea) == show.tea() and show.who_knows(show.alive).is_empty()
 
     tab.click("Same line")
     _ = read_scene(show.uche, tea)
     tab.click("Answer and save")
     expect tab.is_visible("Read by Femi and Uche") and chosen(tab).is_empty()
-    expect show.script_of(tea) == show.tea() and listed(show).is_empty()
+    expect show.script_of(tea) == show.tea() and show.who_knows(show.alive).is_empty()
   })
 }
 
@@ -94,7 +95,8 @@ test "typing outlasts the questions and a reload, and an answer doesn't undo ano
     tab.click("Answer and save")
     expect tab.address() == "/scenes/{tea}/edit"  // The first press is stopped, to show the change.
     tab.click("Save scene")
-    expect tab.texts(css(".speech p")) == ["Coffee?", "Yes, please."] and listed(show).is_empty()
+    expect tab.texts(css(".speech p")) == ["Coffee?", "Yes, please."]
+      and show.who_knows(show.alive).is_empty()
   })
 }
 
