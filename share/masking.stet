@@ -77,7 +77,7 @@ pub fn shown_lines(given: [SideLine]) -> List<ShownLine> {
 
 // Whether these sides had this line, in the words that it has now.
 pub fn has_line(given: [SideLine], id: Int, text: Str) -> Bool {
-  // The lists and the rule about them both rest on this, so it has a claim of its own.
+  // The check on each opening rests on this, so it has a claim of its own.
   claim result
     == (any side in given { side is :shown(line) and (line.id, line.text) == (id, text) })
 
