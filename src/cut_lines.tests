@@ -2,7 +2,6 @@
 import server/scenarios { kill, start, wait }
 import ./main { play }
 import ./questions
-import ./secrets
 import ./show { line, new_show, read_scene, read_untagged, twist }
 import ./state { Verdict }
 

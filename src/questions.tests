@@ -1,13 +1,11 @@
 // Asking a writer whether a cut line is the one that's tagged, or only has the same words.
 import calls { Edit, Seen }
 import tasks
-import time
 import server/scenarios { kill, start, wait }
 import ../share/script { Script }
 import ./main { play }
 import ./questions
 import ./scenes
-import ./secrets
 import ./show { Show, line, new_show, read_harmless_yes, read_scene }
 import ./sides
 
